@@ -1,0 +1,30 @@
+// What a chef tells the oven about one tray of food.
+import ./climate { Tolerance }
+
+pub const min_cooking_heat = 30
+pub const min_start_heat = -40
+pub const max_seconds = 24 * 60 * 60
+
+pub type Name = Text where is_name(it)
+pub type Thickness = Int where 1 <= it <= 200              // In millimeters.
+pub type StartHeat = Int where min_start_heat <= it <= 99  // In °C.
+pub type Target = Int where 30 <= it <= 99                 // In °C.
+pub type Seconds = Int where 1 <= it <= max_seconds
+
+// What has to happen before a dish is done.
+pub type Goal = timed(time: Seconds) | probed(target: Target, hold: Seconds)
+
+pub data Dish { name: Name, accepts: Tolerance, thickness: Thickness, start: StartHeat, goal: Goal }
+  where can_finish(accepts, goal)
+
+// Sharing may hold a dish at the coolest climate that it accepts, so even that has to cook it.
+pub fn can_finish(accepts: Tolerance, goal: Goal) -> Bool {
+  match goal {
+    :timed(_) => accepts.low.heat >= min_cooking_heat
+    :probed(target, _) => accepts.low.heat > target
+  }
+}
+
+fn is_name(text: Str) -> Bool {
+  1 <= text.size <= 32 and text.bytes.all(c => c is 'a'..='z' | '0'..='9' | '-')
+}

@@ -1,0 +1,23 @@
+// Why a request was refused. A refused request changes nothing.
+
+pub type Refusal =
+  | unknown_command
+  | usage
+  | bad(field: Text)
+  | never_done
+  | name_taken
+  | rack_full
+  | not_waiting
+
+// The reply: "no", a word for a program to match, and then a hint for a person.
+pub fn Refusal.reply(self) -> Text {
+  match self {
+    :unknown_command => "no unknown-command"
+    :usage => "no usage: that command takes other arguments"
+    :bad(field) => "no bad-value: {field} is missing, malformed or out of range"
+    :never_done => "no never-done: the lowest heat must be 30 or more, and above any probe target"
+    :name_taken => "no name-taken: another tray has that name"
+    :rack_full => "no rack-full: too many trays are waiting"
+    :not_waiting => "no not-waiting: no tray of that name is waiting"
+  }
+}
