@@ -1,8 +1,32 @@
 // The board is everything that a kitchen display shows.
 import ./kitchen { Kitchen }
+import ./oven { Oven, Shelf }
 
 // A count of lines, and then those lines.
 pub fn text(kitchen: Kitchen) -> Text {
-  lines = kitchen.waiting.map(dish => "waiting {dish.name}")
-  (["lines={lines.size}"] + lines).join("\n")
+  var lines: List<Text> = [oven_line(kitchen.oven)]
+  for at, shelf in kitchen.oven.shelves {
+    tray = shelf else continue
+    lines.push("inside {tray.dish.name} shelf={shelf_number(at)}")
+  }
+
+  for dish in kitchen.waiting { lines.push("waiting {dish.name}") }
+
+  "lines={lines.size}\n{lines.join("\n")}"
+}
+
+// What could join the trays that are inside.
+pub fn sharing(kitchen: Kitchen) -> Text {
+  common = kitchen.oven.tolerance()
+  names = kitchen.waiting.filter(dish => dish.accepts.can_share_with(common)).map(dish => dish.name)
+  heat = "{common.low.heat}-{common.high.heat}"
+  humidity = "{common.low.humidity}-{common.high.humidity}"
+  "heat={heat} humidity={humidity} free={kitchen.oven.free_shelves()} trays={names.join(",")}"
+}
+
+// A cook counts shelves from 1.
+pub fn shelf_number(shelf: Shelf) -> Int { shelf + 1 }
+
+fn oven_line(oven: Oven) -> Text {
+  "oven door={oven.door.name} set_heat={oven.setting.heat} set_humidity={oven.setting.humidity}"
 }

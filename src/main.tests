@@ -44,6 +44,17 @@ test "when two cooks add the same name at once, only one gets it" {
   })
 }
 
+test "when two cooks load dishes that can't share at once, only one goes in" {
+  with_server(() => {
+    simulate(only: [], () => {
+      fish = "add fish heat=80-90 humidity=90-100 thickness=20 probe=55 hold=30"
+      for line in [buns, fish, "open"] { expect send("chef", line) == "ok" }
+      replies = tasks.map(["buns", "fish"], name => send(name, "load {name}")).sorted()
+      expect replies[0].starts_with("no no-climate") and replies[1] == "ok shelf=1"
+    })
+  })
+}
+
 test "a shutdown doesn't wait for an idle client" {
   with_server(() => {
     expect send("chef", buns) == "ok"

@@ -6,7 +6,15 @@ import ./refusal { Refusal }
 const fridge_heat = 4
 const dish_keys: List<Text> = ["heat", "humidity", "thickness", "start", "time", "probe", "hold"]
 
-pub type Command = add(Dish) | cancel(Name) | status
+pub type Command =
+  | add(Dish)
+  | cancel(Name)
+  | open
+  | close
+  | load(Name)
+  | unload(Name)
+  | share
+  | status
 
 type Fields = Map<Text, Text>
 
@@ -16,13 +24,20 @@ pub fn parse(line: [u8]) -> Command {
   match words[..] {
     ["add", name, ..] => :add(parse_dish(parse_name(name), parse_fields(words[2..])))
     ["cancel", name] => :cancel(parse_name(name))
+    ["open"] => :open
+    ["close"] => :close
+    ["load", name] => :load(parse_name(name))
+    ["unload", name] => :unload(parse_name(name))
+    ["share"] => :share
     ["status"] => :status
     [word, ..] if is_command(word) => fail Refusal.usage
     else => fail Refusal.unknown_command
   }
 }
 
-fn is_command(word: Str) -> Bool { word is "add" | "cancel" | "status" }
+fn is_command(word: Str) -> Bool {
+  word is "add" | "cancel" | "open" | "close" | "load" | "unload" | "share" | "status"
+}
 
 fn parse_name(word: Str) -> Name { Name.of(word) else fail Refusal.bad("name") }
 

@@ -8,6 +8,10 @@ pub type Refusal =
   | name_taken
   | rack_full
   | not_waiting
+  | not_inside
+  | door_shut
+  | oven_full
+  | no_climate(clashes: List<Text>)
 
 // The reply: "no", a word for a program to match, and then a hint for a person.
 pub fn Refusal.reply(self) -> Text {
@@ -19,5 +23,9 @@ pub fn Refusal.reply(self) -> Text {
     :name_taken => "no name-taken: another tray has that name"
     :rack_full => "no rack-full: too many trays are waiting"
     :not_waiting => "no not-waiting: no tray of that name is waiting"
+    :not_inside => "no not-inside: no tray of that name is in the oven"
+    :door_shut => "no door-shut: open the door first"
+    :oven_full => "no oven-full: every shelf is occupied"
+    :no_climate(clashes) => "no no-climate: it can't share with {clashes.join(", ")}"
   }
 }

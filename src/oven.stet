@@ -1,0 +1,114 @@
+// The oven: its door, its shelves and what it's set to. Other modules can't write its fields, so
+// the claims on the type hold whatever callers send.
+import ./climate { Climate, Tolerance }
+import ./dish { Dish, Name }
+import ./refusal { Refusal }
+import ./tray { Tray }
+
+pub const shelf_count = 6
+
+pub type Shelf = Int where 0 <= it < shelf_count
+pub type Shelves = [Tray?; shelf_count]
+pub type Door = shut | open
+
+pub type Oven {
+  pub readonly shelves: Shelves = [none; shelf_count],
+  pub readonly door: Door = :shut,
+  pub readonly setting: Climate = Climate { heat: climate.room_heat, humidity: 0 },
+}
+  // **One climate.** The setting suits everything inside.
+  claim suits_all(@shelves, @setting)
+
+spec fn suits_all(shelves: [Tray?], setting: Climate) -> Bool {
+  every shelf in shelves {
+    if shelf is some(tray) { tray.dish.accepts.suits(setting) }
+  }
+}
+
+pub fn Oven.new() -> Oven { Oven {} }
+
+// ## What's inside
+
+pub fn Oven.free_shelves(self) -> Size { @shelves.count(shelf => shelf is none) }
+
+pub fn Oven.shelf_of(self, name: Name) -> Shelf? {
+  try @shelves.find_where(shelf => shelf is some(tray) and tray.dish.name == name)
+}
+
+// The climates that suit everything inside.
+pub fn Oven.tolerance(self) -> Tolerance {
+  claim every candidate: Climate { result.suits(candidate) == suits_all(@shelves, candidate) }
+
+  common_tolerance(@shelves)
+}
+
+fn common_tolerance(shelves: [Tray?]) -> Tolerance {
+  claim every candidate: Climate { result.suits(candidate) == suits_all(shelves, candidate) }
+
+  var common = climate.any_climate
+  for at, shelf in shelves {
+    invariant every candidate: Climate {
+      common.suits(candidate) == suits_all(shelves[..at], candidate)
+    }
+
+    tray = shelf else continue
+    common = common.overlap(tray.dish.accepts) else panic("the setting suits every tray")
+  }
+
+  common
+}
+
+// The trays inside that couldn't share with this dish.
+fn Oven.clashes_with(self, dish: Dish) -> List<Text> {
+  @shelves.filter_map(shelf => {
+    other = (try shelf).dish
+    if other.accepts.can_share_with(dish.accepts) { none } else { other.name }
+  })
+}
+
+// ## The door
+
+pub fn Oven.open(edit self) { @door = :open }
+
+pub fn Oven.close(edit self) { @door = :shut }
+
+// ## Loading and unloading
+
+pub fn Oven.load(edit self, dish: Dish) -> Shelf {
+  // **Admission.** A dish goes in exactly when the door is open, a shelf is free, and one climate
+  // suits it and everything inside.
+  claim succeeds
+    == (old @door is :open and old @shelves.any(shelf => shelf is none) and any candidate: Climate {
+      dish.accepts.suits(candidate) and suits_all(old @shelves, candidate)
+    })
+
+  // It takes a shelf that was free, and leaves the other trays alone.
+  claim if succeeds {
+    old @shelves[result] is none and @shelves[result] is some(tray) and tray.dish == dish
+  }
+
+  claim if succeeds {
+    every other in 0..shelf_count {
+      other == result or identical(@shelves[other], old @shelves[other])
+    }
+  }
+
+  claim if fails { identical(self, old self) }
+
+  if @door is not :open { fail Refusal.door_shut }
+  shared = @tolerance().overlap(dish.accepts) else fail Refusal.no_climate(@clashes_with(dish))
+  free = @shelves.find_where(shelf => shelf is none) else fail Refusal.oven_full
+
+  @shelves[free] = Tray(dish)
+  @setting = shared.middle()
+  free
+}
+
+pub fn Oven.unload(edit self, name: Name) -> Tray {
+  shelf = @shelf_of(name) else fail Refusal.not_inside
+  if @door is not :open { fail Refusal.door_shut }
+
+  tray = @shelves[shelf].take() else panic("the tray was just found there")
+  if @free_shelves() < shelf_count { @setting = @tolerance().middle() }
+  tray
+}
