@@ -1,4 +1,5 @@
 // The board is everything that a kitchen display shows.
+import ./air { Temperature }
 import ./kitchen { Kitchen }
 import ./oven { Oven, Shelf }
 
@@ -28,5 +29,12 @@ pub fn sharing(kitchen: Kitchen) -> Text {
 pub fn shelf_number(shelf: Shelf) -> Int { shelf + 1 }
 
 fn oven_line(oven: Oven) -> Text {
-  "oven door={oven.door.name} set_heat={oven.setting.heat} set_humidity={oven.setting.humidity}"
+  measured = "heat={degrees(oven.air.heat)} humidity={oven.air.steam / air.percent}"
+  setting = "set_heat={oven.setting.heat} set_humidity={oven.setting.humidity}"
+  "oven door={oven.door.name} {measured} {setting}"
+}
+
+// This rounds down to a tenth, so that a center never seems to be at a target that it's short of.
+fn degrees(temperature: Temperature) -> Text {
+  (F64(temperature.floor_div(air.degree / 10)) / 10.0).to_fixed(1)
 }

@@ -1,4 +1,4 @@
-import ./helpers { kitchen_after, put_in, send, send_all, shown }
+import ./helpers { kitchen_after, pass, put_in, send, send_all, shown }
 
 const buns = "add buns heat=170-190 humidity=0-40 thickness=30 start=20 time=10m"
 
@@ -64,4 +64,51 @@ test "a seventh tray has to wait for a shelf" {
   expect send(edit kitchen, "load buns") == "no oven-full"
   send_all(edit kitchen, ["unload tray-4"])
   expect send(edit kitchen, "load buns") == "ok shelf=4"
+}
+
+fn air_of(kitchen: Kitchen) -> Text {
+  "{shown(kitchen, "oven", "heat") else "?"} {shown(kitchen, "oven", "humidity") else "?"}"
+}
+
+test "the air climbs to the setting, escapes through an open door, and recovers" {
+  var kitchen = Kitchen()
+  put_in(edit kitchen, "bread", "heat=200 humidity=50 thickness=60 start=20 time=1h")
+  pass(edit kitchen, 20)
+  expect air_of(kitchen) == "30.0 40"
+  pass(edit kitchen, 600)
+  expect air_of(kitchen) == "200.0 50"
+
+  send_all(edit kitchen, ["open"])
+  pass(edit kitchen, 10)
+  expect air_of(kitchen) == "172.1 17"
+
+  send_all(edit kitchen, ["close"])
+  pass(edit kitchen, 56)
+  expect air_of(kitchen) == "200.0 50"
+}
+
+test "a tray chills the air more if it's colder or thicker, and a hot one doesn't" {
+  for (heat, tray, after) in [
+    (200, "thickness=20 start=20", "191.0 0"),
+    (200, "thickness=20 start=-20", "189.0 0"),
+    (200, "thickness=80 start=20", "173.0 0"),
+    (60, "thickness=80 start=90", "60.0 0"),
+  ] {
+    var kitchen = Kitchen()
+    put_in(edit kitchen, "first", timed("{heat}", "0"))
+    pass(edit kitchen, 600)
+    put_in(edit kitchen, "second", "heat={heat} humidity=0 {tray} time=1h")
+    expect air_of(kitchen) == after
+  }
+}
+
+test "a custard can't follow a pizza until the air has cooled" {
+  var kitchen = Kitchen()
+  put_in(edit kitchen, "pizza", timed("250", "0"))
+  pass(edit kitchen, 600)
+  send_all(edit kitchen, ["add custard {timed("80-90", "100")}", "open", "unload pizza"])
+  pass(edit kitchen, 70)
+  expect send(edit kitchen, "load custard") == "no too-hot"
+  pass(edit kitchen, 1)
+  expect send(edit kitchen, "load custard") == "ok shelf=1"
 }

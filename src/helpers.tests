@@ -13,6 +13,8 @@ pub fn send_all(edit kitchen: Kitchen, lines: [Str]) {
   for line in lines { expect send(edit kitchen, line).starts_with("ok") }
 }
 
+pub fn pass(edit kitchen: Kitchen, seconds: Int) { kitchen.advance_to(kitchen.now + seconds) }
+
 // Adds a dish, given as in an `add` command, and puts it in the oven.
 pub fn put_in(edit kitchen: Kitchen, name: Str, fields: Str) {
   send_all(edit kitchen, ["add {name} {fields}", "open", "load {name}", "close"])

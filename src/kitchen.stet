@@ -6,10 +6,21 @@ import ./tray { Tray }
 
 pub const max_waiting = 100
 
-pub type Kitchen { pub readonly oven: Oven = Oven(), pub readonly waiting: List<Dish> = [] }
+pub type Kitchen {
+  pub readonly now: Int = 0,  // The oven's seconds since it was switched on.
+  pub readonly oven: Oven = Oven(),
+  pub readonly waiting: List<Dish> = [],
+}
   claim @waiting.size <= max_waiting
 
 pub fn Kitchen.new() -> Kitchen { Kitchen {} }
+
+pub fn Kitchen.advance_to(edit self, time: Int) {
+  while @now < time {
+    @oven.tick()
+    @now += 1
+  }
+}
 
 fn Kitchen.has(self, name: Name) -> Bool {
   @waiting.any(dish => dish.name == name) or @oven.shelf_of(name) is not none

@@ -1,7 +1,7 @@
 // These tests run the real main on a simulated network and clock, so a wait takes no time and a
 // race can be repeated.
 import tasks
-import server/scenarios { checkpoint, send_sigterm, write_bytes }
+import server/scenarios { checkpoint, move_clock, send_sigterm, wait, write_bytes }
 
 with scenarios
 
@@ -20,6 +20,24 @@ test "callers share one kitchen" {
   with_server(() => {
     expect send("chef", buns) == "ok"
     expect send("display", "status").contains("\nwaiting buns")
+  })
+}
+
+test "the oven heats as time passes, and not when the date is changed" {
+  with_server(() => {
+    for line in [buns, "open", "load buns", "close"] { expect send("chef", line).starts_with("ok") }
+    move_clock(1h)
+    expect send("chef", "status").contains(" heat=20.")
+    wait(6m)
+    expect send("chef", "status").contains(" heat=180.0 ")
+  })
+}
+
+test "--speed makes the oven's time pass faster" {
+  scenarios.run(main, settings: ["--listen", "127.0.0.1:8090", "--speed", "60"], () => {
+    for line in [buns, "open", "load buns", "close"] { expect send("chef", line).starts_with("ok") }
+    wait(6s)
+    expect send("chef", "status").contains(" heat=180.0 ")
   })
 }
 

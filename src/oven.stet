@@ -1,5 +1,6 @@
-// The oven: its door, its shelves and what it's set to. Other modules can't write its fields, so
-// the claims on the type hold whatever callers send.
+// The oven: its door, its shelves, its air and what it's set to. Other modules can't write its
+// fields, so the claims on the type hold whatever callers send.
+import ./air { Air, degree }
 import ./climate { Climate, Tolerance }
 import ./dish { Dish, Name }
 import ./refusal { Refusal }
@@ -15,9 +16,15 @@ pub type Oven {
   pub readonly shelves: Shelves = [none; shelf_count],
   pub readonly door: Door = :shut,
   pub readonly setting: Climate = Climate { heat: climate.room_heat, humidity: 0 },
+  pub readonly air: Air = Air {},
 }
   // **One climate.** The setting suits everything inside.
   claim suits_all(@shelves, @setting)
+
+  // **No scorching.** Nothing inside is in air that's hotter than it accepts.
+  claim every shelf in @shelves {
+    if shelf is some(tray) { @air.heat <= tray.dish.accepts.high.heat * degree }
+  }
 
 spec fn suits_all(shelves: [Tray?], setting: Climate) -> Bool {
   every shelf in shelves {
@@ -75,12 +82,15 @@ pub fn Oven.close(edit self) { @door = :shut }
 // ## Loading and unloading
 
 pub fn Oven.load(edit self, dish: Dish) -> Shelf {
-  // **Admission.** A dish goes in exactly when the door is open, a shelf is free, and one climate
-  // suits it and everything inside.
-  claim succeeds
-    == (old @door is :open and old @shelves.any(shelf => shelf is none) and any candidate: Climate {
-      dish.accepts.suits(candidate) and suits_all(old @shelves, candidate)
-    })
+  // **Admission.** A dish goes in exactly when the door is open, a shelf is free, the air isn't
+  // too hot for it, and one climate suits it and everything inside.
+  spec has_room = old @shelves.any(shelf => shelf is none)
+  spec is_cool_enough = old @air.heat <= dish.accepts.high.heat * degree
+  spec can_share = any candidate: Climate {
+    dish.accepts.suits(candidate) and suits_all(old @shelves, candidate)
+  }
+
+  claim succeeds == (old @door is :open and has_room and is_cool_enough and can_share)
 
   // It takes a shelf that was free, and leaves the other trays alone.
   claim if succeeds {
@@ -98,9 +108,12 @@ pub fn Oven.load(edit self, dish: Dish) -> Shelf {
   if @door is not :open { fail Refusal.door_shut }
   shared = @tolerance().overlap(dish.accepts) else fail Refusal.no_climate(@clashes_with(dish))
   free = @shelves.find_where(shelf => shelf is none) else fail Refusal.oven_full
+  limit = dish.accepts.high.heat
+  if @air.heat > limit * degree { fail Refusal.too_hot(limit) }
 
   @shelves[free] = Tray(dish)
   @setting = shared.middle()
+  @air = @air.chilled_by(dish)
   free
 }
 
@@ -111,4 +124,14 @@ pub fn Oven.unload(edit self, name: Name) -> Tray {
   tray = @shelves[shelf].take() else panic("the tray was just found there")
   if @free_shelves() < shelf_count { @setting = @tolerance().middle() }
   tray
+}
+
+// ## Time
+
+// Lets one second pass.
+pub fn Oven.tick(edit self) {
+  @air = match @door {
+    :shut => @air.driven_toward(@setting)
+    :open => @air.leaked()
+  }
 }

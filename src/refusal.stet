@@ -12,6 +12,7 @@ pub type Refusal =
   | door_shut
   | oven_full
   | no_climate(clashes: List<Text>)
+  | too_hot(limit: Int)
 
 // The reply: "no", a word for a program to match, and then a hint for a person.
 pub fn Refusal.reply(self) -> Text {
@@ -27,5 +28,6 @@ pub fn Refusal.reply(self) -> Text {
     :door_shut => "no door-shut: open the door first"
     :oven_full => "no oven-full: every shelf is occupied"
     :no_climate(clashes) => "no no-climate: it can't share with {clashes.join(", ")}"
+    :too_hot(limit) => "no too-hot: leave the door open until the air is down to {limit}"
   }
 }
