@@ -9,7 +9,7 @@ pub const percent = 100
 pub const room = climate.room_heat * degree
 
 pub type Temperature = Int where dish.min_start_heat * degree <= it <= climate.max_heat * degree
-type Steam = Int where 0 <= it <= 100 * percent
+pub type Steam = Int where 0 <= it <= 100 * percent
 
 // What the heaters, the boiler and the vent can change in a second.
 const heat_step = degree / 2

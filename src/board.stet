@@ -2,13 +2,14 @@
 import ./air { Temperature }
 import ./kitchen { Kitchen }
 import ./oven { Oven, Shelf }
+import ./tray { full_pace, Tray }
 
 // A count of lines, and then those lines.
 pub fn text(kitchen: Kitchen) -> Text {
   var lines: List<Text> = [oven_line(kitchen.oven)]
   for at, shelf in kitchen.oven.shelves {
     tray = shelf else continue
-    lines.push("inside {tray.dish.name} shelf={shelf_number(at)}")
+    lines.push("inside {tray.dish.name} shelf={shelf_number(at)} {progress(tray)}")
   }
 
   for dish in kitchen.waiting { lines.push("waiting {dish.name}") }
@@ -23,6 +24,16 @@ pub fn sharing(kitchen: Kitchen) -> Text {
   heat = "{common.low.heat}-{common.high.heat}"
   humidity = "{common.low.humidity}-{common.high.humidity}"
   "heat={heat} humidity={humidity} free={kitchen.oven.free_shelves()} trays={names.join(",")}"
+}
+
+// How far a tray has got.
+pub fn progress(tray: Tray) -> Text {
+  center = "center={degrees(tray.center)}"
+  if tray.is_done { return "state=done {center}" }
+  match tray.dish.goal {
+    :timed(time) => "state=cooking {center} timer={tray.timer / full_pace}/{time}"
+    :probed(_, hold) => "state=cooking {center} hold={tray.seconds_held()}/{hold}"
+  }
 }
 
 // A cook counts shelves from 1.

@@ -10,7 +10,7 @@ pub fn run(edit kitchen: Kitchen, command: Command) -> Text {
     :open => kitchen.open()
     :close => kitchen.close()
     :load(name) => return "ok shelf={board.shelf_number(kitchen.load(name))}"
-    :unload(name) => _ = kitchen.unload(name)
+    :unload(name) => return "ok {board.progress(kitchen.unload(name))}"
     :share => return "ok {board.sharing(kitchen)}"
     :status => return "ok {board.text(kitchen)}"
   }

@@ -112,3 +112,64 @@ test "a custard can't follow a pizza until the air has cooled" {
   pass(edit kitchen, 1)
   expect send(edit kitchen, "load custard") == "ok shelf=1"
 }
+
+fn open_for(edit kitchen: Kitchen, seconds: Int) {
+  send_all(edit kitchen, ["open"])
+  pass(edit kitchen, seconds)
+  send_all(edit kitchen, ["close"])
+}
+
+// An oven that's at 180 °C, where some buns have just started.
+fn baking() -> Kitchen {
+  var kitchen = Kitchen()
+  put_in(edit kitchen, "stone", timed("180", "0"))
+  pass(edit kitchen, 600)
+  put_in(edit kitchen, "buns", "heat=180 humidity=0 thickness=30 start=20 time=10m")
+  pass(edit kitchen, 60)
+  kitchen
+}
+
+test "a timer stops while the door is open, and runs slowly until the air recovers" {
+  var kitchen = baking()
+  expect shown(kitchen, "inside buns", "timer") == "57/600"
+  open_for(edit kitchen, 10)
+  expect shown(kitchen, "inside buns", "timer") == "57/600"
+  pass(edit kitchen, 60)
+  expect shown(kitchen, "inside buns", "timer") == "102/600"
+  pass(edit kitchen, 60)
+  expect shown(kitchen, "inside buns", "timer") == "162/600"
+}
+
+test "a cold tray slows the other timers" {
+  var kitchen = baking()
+  put_in(edit kitchen, "pie", "heat=180 humidity=0 thickness=80 start=-18 time=1h")
+  pass(edit kitchen, 60)
+  expect shown(kitchen, "inside buns", "timer") == "95/600"
+}
+
+test "a hold that's broken by the door starts again from nothing" {
+  var kitchen = Kitchen()
+  put_in(edit kitchen, "eggs", "heat=64 humidity=100 thickness=5 probe=63 hold=5m")
+  while shown(kitchen, "inside eggs", "hold") != "200/300" { pass(edit kitchen, 1) }
+
+  open_for(edit kitchen, 40)
+  expect shown(kitchen, "inside eggs", "hold") == "0/300"
+
+  while shown(kitchen, "inside eggs", "hold") == "0/300" { pass(edit kitchen, 1) }
+  pass(edit kitchen, 298)
+  expect shown(kitchen, "inside eggs", "state") == "cooking"
+  pass(edit kitchen, 1)
+  expect shown(kitchen, "inside eggs", "state") == "done"
+
+  // Cooling afterward doesn't undo it.
+  open_for(edit kitchen, 600)
+  expect shown(kitchen, "inside eggs", "state") == "done"
+}
+
+test "unloading says whether the tray was done" {
+  var kitchen = baking()
+  pass(edit kitchen, 600)
+  send_all(edit kitchen, ["open"])
+  expect send(edit kitchen, "unload buns").starts_with("ok state=done center=")
+  expect send(edit kitchen, "unload stone").starts_with("ok state=cooking center=")
+}

@@ -4,7 +4,7 @@ import ./air { Air, degree }
 import ./climate { Climate, Tolerance }
 import ./dish { Dish, Name }
 import ./refusal { Refusal }
-import ./tray { Tray }
+import ./tray { Pace, Tray }
 
 pub const shelf_count = 6
 
@@ -130,8 +130,34 @@ pub fn Oven.unload(edit self, name: Name) -> Tray {
 
 // Lets one second pass.
 pub fn Oven.tick(edit self) {
+  claim every at in 0..shelf_count { is_a_second_later(old @shelves[at], @shelves[at]) }
+
+  // **Timers.** They stop while the door is open, and lose time while the air is short of the
+  // setting.
+  claim every at in 0..shelf_count {
+    if old @shelves[at] is some(before) and @shelves[at] is some(after) {
+      after.timer <= before.timer + tray.full_pace
+        and (@door is not :open or after.timer == before.timer)
+        and (@air.heat >= @setting.heat * degree or after.timer < before.timer + tray.full_pace)
+    }
+  }
+
   @air = match @door {
     :shut => @air.driven_toward(@setting)
     :open => @air.leaked()
+  }
+
+  pace: Pace = if @door is :open { 0 } else { tray.pace_in(@air, @setting) }
+  for edit shelf in @shelves {
+    if edit shelf is some(inside) { inside.cook(@air, pace) }
+  }
+}
+
+// The shelf has the same dish, with exactly one more reading, or else it's still empty.
+spec fn is_a_second_later(before: Tray?, after: Tray?) -> Bool {
+  if before is some(was) {
+    after is some(now) and now.dish == was.dish and now.readings == was.readings + [now.center]
+  } else {
+    after is none
   }
 }

@@ -1,6 +1,103 @@
-// A dish that's in the oven.
-import ./dish { Dish }
+// A dish that's in the oven: the heat at its center, and how near it is to being done.
+import ./air { Air, degree, Temperature }
+import ./climate { Climate }
+import ./dish { Dish, Thickness }
 
-pub type Tray { pub readonly dish: Dish }
+const boiling = 100 * degree  // Food is mostly water, so its center gets no hotter.
 
-pub fn Tray.new(dish: Dish) -> Tray { Tray { dish } }
+// A timer counts thousandths of a second, since it can run slowly.
+pub const full_pace = 1000
+pub type Pace = Int where 0 <= it <= full_pace
+
+const stall_margin = 40  // Cooking stops when the air is this many degrees short of the setting.
+
+pub type Tray {
+  pub readonly dish: Dish,
+  pub readonly center: Temperature,
+  pub readonly is_done: Bool = false,
+  pub readonly timer: Size = 0,  // How much of a timed dish's time has been counted.
+  streak: Size,                  // How many of a probed dish's latest readings are at its target.
+
+  // The center as the tray went in, and at each second since.
+  pub readonly readings: ProofOnly<List<Temperature>>,
+}
+  claim @readings.size > 0 and @readings[@readings.size - 1] == @center
+
+  // **The hold.** A probed dish is done exactly when it has had an unbroken hold at its target.
+  claim if @dish.goal is :probed(target, hold) {
+    @is_done == any end in hold..@readings.size { stayed_at(@readings, target, end - hold, end) }
+  }
+
+  claim if @dish.goal is :probed(target, _) { is_streak(@readings, target, @streak) }
+
+  // A timed dish is done exactly when its timer has counted all of its time.
+  claim if @dish.goal is :timed(time) { @is_done == (@timer >= time * full_pace) }
+
+spec fn stayed_at(readings: [Temperature], target: Int, first: Int, last: Int) -> Bool {
+  0 <= first
+    and last < readings.size
+    and every second in first..last + 1 { readings[second] >= target * degree }
+}
+
+spec fn is_streak(readings: [Temperature], target: Int, streak: Int) -> Bool {
+  first = readings.size - streak
+  0 <= streak
+    and stayed_at(readings, target, first, readings.size - 1)
+    and (first == 0 or readings[first - 1] < target * degree)
+}
+
+pub fn Tray.new(dish: Dish) -> Tray {
+  claim result.dish == dish and not result.is_done and result.timer == 0
+  claim result.readings == [dish.start * degree]
+
+  center: Temperature = dish.start * degree
+  is_at_target = dish.goal is :probed(target, _) and dish.start >= target
+  Tray { dish, center, streak: if is_at_target { 1 } else { 0 }, readings: proof_only([center]) }
+}
+
+// How many seconds the center has been at its target without a break.
+pub fn Tray.seconds_held(self) -> Int { max(@streak - 1, 0) }
+
+// Lets one second pass in this air.
+pub fn Tray.cook(edit self, around: Air, pace: Pace) {
+  claim @dish == old @dish and @readings == old @readings + [@center]
+  claim if old @is_done { @is_done }
+  claim old @timer <= @timer <= old @timer + pace
+  claim if @center < air.room { @timer == old @timer }
+
+  warming = (around.heat - @center) / lag(@dish.thickness, around.steam)
+  @center = min(@center + warming, boiling)
+  @readings = proof_only(@readings + [@center])
+
+  match @dish.goal {
+    :timed(time) => {
+      // A recipe's time is for food at room temperature, so a colder tray has to get there first.
+      if @center >= air.room { @timer += pace }
+      @is_done = @timer >= time * full_pace
+    }
+    :probed(target, hold) => {
+      @streak = if @center >= target * degree { @streak + 1 } else { 0 }
+      if @streak > hold { @is_done = true }  // A hold of n seconds spans n + 1 readings.
+    }
+  }
+}
+
+// Each second, a center closes one part in this many of its gap to the air. It's slower in thick
+// food, and two and a half times as fast in full steam as in dry air.
+fn lag(thickness: Thickness, steam: air.Steam) -> Int {
+  claim result >= 100
+
+  in_dry_air = 300 + 45 * thickness + thickness * thickness
+  in_dry_air * 200 * air.percent / (200 * air.percent + 3 * steam)
+}
+
+// How fast timers run while the door is shut.
+pub fn pace_in(around: Air, setting: Climate) -> Pace {
+  claim (result == full_pace) == (around.heat >= setting.heat * degree)
+
+  shortfall = setting.heat * degree - around.heat
+  if shortfall <= 0 { return full_pace }
+
+  margin = min(stall_margin, setting.heat - climate.room_heat) * degree
+  if shortfall >= margin { 0 } else { full_pace * (margin - shortfall) / margin }
+}

@@ -1,0 +1,60 @@
+import ./climate { Tolerance }
+import ./dish { Goal, StartHeat }
+
+fn tray_of(thickness: Thickness, start: StartHeat, goal: Goal) -> Tray {
+  accepts = Tolerance { ..climate.any_climate, low: Climate { heat: 100, humidity: 0 } }
+  Tray(Dish { name: "test", accepts, thickness, start, goal })
+}
+
+fn steady(heat: Int, humidity: Int) -> Air {
+  Air { heat: heat * degree, steam: humidity * air.percent }
+}
+
+fn seconds_in(around: Air, take tray: Tray) -> Int {
+  var cooking = tray, seconds = 0
+  while not cooking.is_done {
+    cooking.cook(around, full_pace)
+    seconds += 1
+  }
+
+  seconds
+}
+
+test "familiar dishes take about as long as a cook would expect" {
+  chicken_breast = tray_of(30, 4, :probed(74, 15))
+  expect seconds_in(steady(180, 0), chicken_breast) / 60 == 21
+  expect seconds_in(steady(180, 100), chicken_breast) / 60 == 8
+
+  roast_beef = tray_of(100, 4, :probed(55, 60))
+  expect seconds_in(steady(160, 0), roast_beef) / 60 == 98
+}
+
+test "a timer starts once the center is at room temperature" {
+  minutes =
+    [20, 4, -18].map(start => seconds_in(steady(180, 0), tray_of(30, start, :timed(600))) / 60)
+  expect minutes == [10, 14, 19]
+}
+
+test "a tray that goes in hot still needs its whole hold" {
+  expect seconds_in(steady(180, 0), tray_of(30, 74, :probed(74, 90))) == 90
+}
+
+test "a center stops at boiling" {
+  var tray = tray_of(1, 99, :timed(1))
+  for _ in 0..100 { tray.cook(steady(300, 100), full_pace) }
+  expect tray.center == 100 * degree
+}
+
+type Spell { heat: Int, seconds: Int } where 20 <= heat <= 100 and 1 <= seconds <= 40
+
+test "a probed dish is done just when its readings have an unbroken hold" (spells: List<Spell>) {
+  var tray = tray_of(1, 59, :probed(60, 30)), seen: List<Int> = [59 * degree], has_held = false
+  for spell in spells {
+    for _ in 0..spell.seconds {
+      tray.cook(steady(spell.heat, 100), full_pace)
+      seen.push(tray.center)
+      if seen.size > 30 and seen.last_items(31).all(heat => heat >= 60 * degree) { has_held = true }
+      expect tray.is_done == has_held
+    }
+  }
+}
