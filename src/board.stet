@@ -1,15 +1,19 @@
 // The board is everything that a kitchen display shows.
 import ./air { Temperature }
+import ./forecast
 import ./kitchen { Kitchen }
-import ./oven { Oven, Shelf }
+import ./oven { cleaning_climate, Oven, Shelf }
 import ./tray { full_pace, Tray }
 
 // A count of lines, and then those lines.
 pub fn text(kitchen: Kitchen) -> Text {
+  left = forecast.seconds_left(kitchen.oven)
   var lines: List<Text> = [oven_line(kitchen.oven)]
   for at, shelf in kitchen.oven.shelves {
     tray = shelf else continue
-    lines.push("inside {tray.dish.name} shelf={shelf_number(at)} {progress(tray)}")
+    lines.push(
+      "inside {tray.dish.name} shelf={shelf_number(at)} {progress(tray)} done_in={left[at]}"
+    )
   }
 
   for dish in kitchen.waiting { lines.push("waiting {dish.name}") }
@@ -26,6 +30,11 @@ pub fn sharing(kitchen: Kitchen) -> Text {
   "heat={heat} humidity={humidity} free={kitchen.oven.free_shelves()} trays={names.join(",")}"
 }
 
+// Where a tray has just gone, and when it will be done.
+pub fn arrival(oven: Oven, shelf: Shelf) -> Text {
+  "shelf={shelf_number(shelf)} done_in={forecast.seconds_left(oven)[shelf]}"
+}
+
 // How far a tray has got.
 pub fn progress(tray: Tray) -> Text {
   center = "center={degrees(tray.center)}"
@@ -37,12 +46,17 @@ pub fn progress(tray: Tray) -> Text {
 }
 
 // A cook counts shelves from 1.
-pub fn shelf_number(shelf: Shelf) -> Int { shelf + 1 }
+fn shelf_number(shelf: Shelf) -> Int { shelf + 1 }
 
 fn oven_line(oven: Oven) -> Text {
   measured = "heat={degrees(oven.air.heat)} humidity={oven.air.steam / air.percent}"
-  setting = "set_heat={oven.setting.heat} set_humidity={oven.setting.humidity}"
-  "oven door={oven.door.name} {measured} {setting}"
+  aim = if oven.door is :locked(_) { cleaning_climate } else { oven.setting }
+  setting = "set_heat={aim.heat} set_humidity={aim.humidity}"
+  match oven.door {
+    :shut => "oven door=shut {measured} {setting}"
+    :open => "oven door=open {measured} {setting}"
+    :locked(left) => "oven door=locked {measured} {setting} clean_in={left}"
+  }
 }
 
 // This rounds down to a tenth, so that a center never seems to be at a target that it's short of.

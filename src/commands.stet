@@ -9,8 +9,12 @@ pub fn run(edit kitchen: Kitchen, command: Command) -> Text {
     :cancel(name) => kitchen.cancel(name)
     :open => kitchen.open()
     :close => kitchen.close()
-    :load(name) => return "ok shelf={board.shelf_number(kitchen.load(name))}"
+    :load(name) => {
+      shelf = kitchen.load(name)
+      return "ok {board.arrival(kitchen.oven, shelf)}"
+    }
     :unload(name) => return "ok {board.progress(kitchen.unload(name))}"
+    :clean => kitchen.clean()
     :share => return "ok {board.sharing(kitchen)}"
     :status => return "ok {board.text(kitchen)}"
   }

@@ -21,7 +21,7 @@ test "a tray goes in and comes out only through an open door" {
   expect send(edit kitchen, "load buns") == "no door-shut"
   expect send(edit kitchen, "open") == "ok"
   expect send(edit kitchen, "unload buns") == "no not-inside"
-  expect send(edit kitchen, "load buns") == "ok shelf=1"
+  expect send(edit kitchen, "load buns") == "ok shelf=1 done_in=880"
   expect send(edit kitchen, "load buns") == "no not-waiting"
   expect send(edit kitchen, buns) == "no name-taken"
   expect send(edit kitchen, "close") == "ok"
@@ -47,14 +47,14 @@ test "a dish has to share a climate with everything inside, if only at one point
   expect kitchen.load("too-hot") fails :no_climate(["lamb"])
   expect kitchen.load("too-cool") fails :no_climate(["leeks"])
   expect kitchen.load("too-dry") fails :no_climate(["leeks"])
-  expect send(edit kitchen, "load corner") == "ok shelf=3"
+  expect send(edit kitchen, "load corner") == "ok shelf=3 done_in=3883"
   expect shown(kitchen, "oven", "set_heat") == "180"
   expect shown(kitchen, "oven", "set_humidity") == "60"
 
   send_all(edit kitchen, ["unload corner", "unload lamb"])
   expect shown(kitchen, "oven", "set_heat") == "195"
   expect shown(kitchen, "oven", "set_humidity") == "45"
-  expect send(edit kitchen, "load too-hot") == "ok shelf=1"
+  expect send(edit kitchen, "load too-hot") == "ok shelf=1 done_in=3904"
 }
 
 test "a seventh tray has to wait for a shelf" {
@@ -63,7 +63,7 @@ test "a seventh tray has to wait for a shelf" {
   send_all(edit kitchen, ["open"])
   expect send(edit kitchen, "load buns") == "no oven-full"
   send_all(edit kitchen, ["unload tray-4"])
-  expect send(edit kitchen, "load buns") == "ok shelf=4"
+  expect send(edit kitchen, "load buns") == "ok shelf=4 done_in=886"
 }
 
 fn air_of(kitchen: Kitchen) -> Text {
@@ -110,7 +110,7 @@ test "a custard can't follow a pizza until the air has cooled" {
   pass(edit kitchen, 70)
   expect send(edit kitchen, "load custard") == "no too-hot"
   pass(edit kitchen, 1)
-  expect send(edit kitchen, "load custard") == "ok shelf=1"
+  expect send(edit kitchen, "load custard") == "ok shelf=1 done_in=3683"
 }
 
 fn open_for(edit kitchen: Kitchen, seconds: Int) {
@@ -172,4 +172,27 @@ test "unloading says whether the tray was done" {
   send_all(edit kitchen, ["open"])
   expect send(edit kitchen, "unload buns").starts_with("ok state=done center=")
   expect send(edit kitchen, "unload stone").starts_with("ok state=cooking center=")
+}
+
+test "cleaning needs every shelf to be empty, even of finished trays" {
+  var kitchen = baking()
+  pass(edit kitchen, 7200)
+  expect kitchen.clean() fails :occupied(2)
+  send_all(edit kitchen, ["open", "unload stone", "close"])
+  expect send(edit kitchen, "clean") == "no occupied"
+  send_all(edit kitchen, ["open", "unload buns"])
+  expect send(edit kitchen, "clean") == "no door-open"
+  send_all(edit kitchen, ["close", "clean"])
+}
+
+test "the door stays locked for the whole of a cleaning" {
+  var kitchen = kitchen_after([buns, "clean", "close"])
+  pass(edit kitchen, 1199)
+  expect shown(kitchen, "oven", "clean_in") == "1"
+  expect air_of(kitchen) == "90.0 100"
+  for line in ["open", "load buns", "clean"] { expect send(edit kitchen, line) == "no cleaning" }
+
+  pass(edit kitchen, 1)
+  expect shown(kitchen, "oven", "door") == "shut"
+  send_all(edit kitchen, ["open", "load buns"])
 }

@@ -38,3 +38,37 @@ pub fn kitchen_after(lines: [Str]) -> Kitchen {
   send_all(edit kitchen, lines)
   kitchen
 }
+
+// Some of these can share the oven, and some can't.
+pub table Menu | fields: Str {
+  hen          | "heat=160-190 humidity=20-60 thickness=30 probe=74 hold=2m"
+  lamb         | "heat=130-180 humidity=0-50 thickness=45 probe=57 hold=1m"
+  roots        | "heat=160-220 humidity=0-60 thickness=20 time=15m"
+  buns         | "heat=170-190 humidity=0-40 thickness=30 start=20 time=10m"
+  pie          | "heat=170-200 humidity=0-30 thickness=35 start=-18 time=8m"
+  gratin       | "heat=150-250 humidity=0-100 thickness=25 start=70 time=5m"
+  toast        | "heat=150-250 humidity=0-30 thickness=5 start=20 time=90"
+  pizza        | "heat=240-280 humidity=0-10 thickness=8 time=4m"
+  fish         | "heat=70-90 humidity=80-100 thickness=20 probe=55 hold=30"
+  custard      | "heat=85-95 humidity=90-100 thickness=15 probe=80 hold=1m"
+}
+
+type Pause = Int where 0 <= it <= 600
+
+// A step of a generated service.
+pub type Action = add(Menu) | put_in(Menu) | take_out(Menu) | open | close | clean | wait(Pause)
+
+// Any of these may be refused.
+pub fn act(edit kitchen: Kitchen, action: Action) {
+  lines: List<Text> = match action {
+    :add(item) => ["add {item.name} {item.fields}"]
+    :put_in(item) => ["add {item.name} {item.fields}", "open", "load {item.name}", "close"]
+    :take_out(item) => ["open", "unload {item.name}", "close"]
+    :open => ["open"]
+    :close => ["close"]
+    :clean => ["clean"]
+    :wait(seconds) => return pass(edit kitchen, seconds)
+  }
+
+  for line in lines { _ = send(edit kitchen, line) }
+}

@@ -50,3 +50,5 @@ pub fn Kitchen.load(edit self, name: Name) -> Shelf {
 }
 
 pub fn Kitchen.unload(edit self, name: Name) -> Tray { @oven.unload(name) }
+
+pub fn Kitchen.clean(edit self) { @oven.clean() }

@@ -68,7 +68,20 @@ test "when two cooks load dishes that can't share at once, only one goes in" {
       fish = "add fish heat=80-90 humidity=90-100 thickness=20 probe=55 hold=30"
       for line in [buns, fish, "open"] { expect send("chef", line) == "ok" }
       replies = tasks.map(["buns", "fish"], name => send(name, "load {name}")).sorted()
-      expect replies[0].starts_with("no no-climate") and replies[1] == "ok shelf=1"
+      expect replies[0].starts_with("no no-climate") and replies[1].starts_with("ok shelf=1 ")
+    })
+  })
+}
+
+test "when one cook loads as another starts a cleaning, only one of them succeeds" {
+  with_server(() => {
+    simulate(only: [], () => {
+      expect send("chef", buns) == "ok"
+      (loading, cleaning) = tasks.all(
+        () => ["open", "load buns", "close"].map(line => send("cook", line)),
+        () => ["close", "clean"].map(line => send("porter", line)),
+      )
+      expect loading[1].starts_with("ok") != cleaning[1].starts_with("ok")
     })
   })
 }

@@ -7,10 +7,12 @@ import ./refusal { Refusal }
 import ./tray { Pace, Tray }
 
 pub const shelf_count = 6
+pub const cleaning_seconds = 20 * 60
+pub const cleaning_climate = Climate { heat: 90, humidity: 100 }
 
 pub type Shelf = Int where 0 <= it < shelf_count
 pub type Shelves = [Tray?; shelf_count]
-pub type Door = shut | open
+pub type Door = shut | open | locked(cleaning_left: Size)
 
 pub type Oven {
   pub readonly shelves: Shelves = [none; shelf_count],
@@ -26,6 +28,9 @@ pub type Oven {
     if shelf is some(tray) { @air.heat <= tray.dish.accepts.high.heat * degree }
   }
 
+  // **Cleaning.** There's no food in the oven at any time during a cleaning.
+  claim if @door is :locked(_) { @shelves.all(shelf => shelf is none) }
+
 spec fn suits_all(shelves: [Tray?], setting: Climate) -> Bool {
   every shelf in shelves {
     if shelf is some(tray) { tray.dish.accepts.suits(setting) }
@@ -37,6 +42,8 @@ pub fn Oven.new() -> Oven { Oven {} }
 // ## What's inside
 
 pub fn Oven.free_shelves(self) -> Size { @shelves.count(shelf => shelf is none) }
+
+pub fn Oven.is_empty(self) -> Bool { @shelves.all(shelf => shelf is none) }
 
 pub fn Oven.shelf_of(self, name: Name) -> Shelf? {
   try @shelves.find_where(shelf => shelf is some(tray) and tray.dish.name == name)
@@ -75,9 +82,39 @@ fn Oven.clashes_with(self, dish: Dish) -> List<Text> {
 
 // ## The door
 
-pub fn Oven.open(edit self) { @door = :open }
+pub fn Oven.open(edit self) {
+  claim if old @door is :locked(_) { fails and @door == old @door } else { @door is :open }
 
-pub fn Oven.close(edit self) { @door = :shut }
+  if @door is :locked(_) { fail Refusal.cleaning }
+  @door = :open
+}
+
+pub fn Oven.close(edit self) {
+  claim @door == if old @door is :open { Door.shut } else { old @door }
+
+  if @door is :open { @door = :shut }
+}
+
+pub fn Oven.clean(edit self) {
+  // It begins exactly when the door is shut and zero shelves are occupied, even by a finished tray.
+  claim succeeds == (old @door is :shut and old @shelves.count(shelf => shelf is not none) == 0)
+  claim if succeeds { @door == :locked(cleaning_seconds) } else { identical(self, old self) }
+
+  if not @is_empty() { fail Refusal.occupied(shelf_count - @free_shelves()) }
+  match @door {
+    :open => fail Refusal.door_open
+    :locked(_) => fail Refusal.cleaning
+    :shut => @door = :locked(cleaning_seconds)
+  }
+}
+
+fn Oven.check_door_is_open(self) {
+  match @door {
+    :open => {}
+    :shut => fail Refusal.door_shut
+    :locked(_) => fail Refusal.cleaning
+  }
+}
 
 // ## Loading and unloading
 
@@ -105,7 +142,7 @@ pub fn Oven.load(edit self, dish: Dish) -> Shelf {
 
   claim if fails { identical(self, old self) }
 
-  if @door is not :open { fail Refusal.door_shut }
+  @check_door_is_open()
   shared = @tolerance().overlap(dish.accepts) else fail Refusal.no_climate(@clashes_with(dish))
   free = @shelves.find_where(shelf => shelf is none) else fail Refusal.oven_full
   limit = dish.accepts.high.heat
@@ -119,10 +156,10 @@ pub fn Oven.load(edit self, dish: Dish) -> Shelf {
 
 pub fn Oven.unload(edit self, name: Name) -> Tray {
   shelf = @shelf_of(name) else fail Refusal.not_inside
-  if @door is not :open { fail Refusal.door_shut }
+  @check_door_is_open()
 
   tray = @shelves[shelf].take() else panic("the tray was just found there")
-  if @free_shelves() < shelf_count { @setting = @tolerance().middle() }
+  if not @is_empty() { @setting = @tolerance().middle() }
   tray
 }
 
@@ -142,9 +179,18 @@ pub fn Oven.tick(edit self) {
     }
   }
 
-  @air = match @door {
-    :shut => @air.driven_toward(@setting)
-    :open => @air.leaked()
+  // A cleaning runs for its whole time, and then unlocks the door.
+  claim if old @door is :locked(left) {
+    if left > 1 { @door is :locked(rest) and rest == left - 1 } else { @door is :shut }
+  }
+
+  match @door {
+    :shut => @air = @air.driven_toward(@setting)
+    :open => @air = @air.leaked()
+    :locked(left) => {
+      @air = @air.driven_toward(cleaning_climate)
+      @door = if left > 1 { :locked(left - 1) } else { :shut }
+    }
   }
 
   pace: Pace = if @door is :open { 0 } else { tray.pace_in(@air, @setting) }

@@ -13,6 +13,7 @@ pub type Command =
   | close
   | load(Name)
   | unload(Name)
+  | clean
   | share
   | status
 
@@ -28,6 +29,7 @@ pub fn parse(line: [u8]) -> Command {
     ["close"] => :close
     ["load", name] => :load(parse_name(name))
     ["unload", name] => :unload(parse_name(name))
+    ["clean"] => :clean
     ["share"] => :share
     ["status"] => :status
     [word, ..] if is_command(word) => fail Refusal.usage
@@ -36,7 +38,7 @@ pub fn parse(line: [u8]) -> Command {
 }
 
 fn is_command(word: Str) -> Bool {
-  word is "add" | "cancel" | "open" | "close" | "load" | "unload" | "share" | "status"
+  word is "add" | "cancel" | "open" | "close" | "load" | "unload" | "clean" | "share" | "status"
 }
 
 fn parse_name(word: Str) -> Name { Name.of(word) else fail Refusal.bad("name") }

@@ -13,6 +13,9 @@ pub type Refusal =
   | oven_full
   | no_climate(clashes: List<Text>)
   | too_hot(limit: Int)
+  | door_open
+  | occupied(shelves: Int)
+  | cleaning
 
 // The reply: "no", a word for a program to match, and then a hint for a person.
 pub fn Refusal.reply(self) -> Text {
@@ -29,5 +32,8 @@ pub fn Refusal.reply(self) -> Text {
     :oven_full => "no oven-full: every shelf is occupied"
     :no_climate(clashes) => "no no-climate: it can't share with {clashes.join(", ")}"
     :too_hot(limit) => "no too-hot: leave the door open until the air is down to {limit}"
+    :door_open => "no door-open: close the door first"
+    :occupied(shelves) => "no occupied: there's food on {shelves.with_noun("shelf", "shelves")}"
+    :cleaning => "no cleaning: the door is locked until the cleaning ends"
   }
 }

@@ -62,8 +62,12 @@ pub fn Tray.seconds_held(self) -> Int { max(@streak - 1, 0) }
 pub fn Tray.cook(edit self, around: Air, pace: Pace) {
   claim @dish == old @dish and @readings == old @readings + [@center]
   claim if old @is_done { @is_done }
-  claim old @timer <= @timer <= old @timer + pace
-  claim if @center < air.room { @timer == old @timer }
+  claim @timer
+    == old @timer + if @dish.goal is :timed(_) and @center >= air.room { pace } else { 0 }
+
+  // The center moves toward the air and never past it, and rounding can't stall it.
+  claim min(min(old @center, around.heat), boiling) <= @center <= max(old @center, around.heat)
+  claim if old @center + degree <= min(around.heat, boiling) { @center > old @center }
 
   warming = (around.heat - @center) / lag(@dish.thickness, around.steam)
   @center = min(@center + warming, boiling)
@@ -85,7 +89,7 @@ pub fn Tray.cook(edit self, around: Air, pace: Pace) {
 // Each second, a center closes one part in this many of its gap to the air. It's slower in thick
 // food, and two and a half times as fast in full steam as in dry air.
 fn lag(thickness: Thickness, steam: air.Steam) -> Int {
-  claim result >= 100
+  claim 100 <= result <= degree
 
   in_dry_air = 300 + 45 * thickness + thickness * thickness
   in_dry_air * 200 * air.percent / (200 * air.percent + 3 * steam)

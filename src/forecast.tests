@@ -1,0 +1,48 @@
+import ./helpers { Action, act, pass, put_in, send_all, shown }
+import ./kitchen { Kitchen }
+
+test "an open door and a cold tray each put a finish time back" {
+  var kitchen = Kitchen()
+  put_in(edit kitchen, "hen", "heat=180 humidity=50 thickness=40 probe=74 hold=2m")
+  put_in(edit kitchen, "buns", "heat=180 humidity=50 thickness=20 time=20m")
+  pass(edit kitchen, 600)
+  undisturbed = seconds_left(kitchen.oven)
+
+  send_all(edit kitchen, ["open"])
+  pass(edit kitchen, 20)
+  after_door = seconds_left(kitchen.oven)
+
+  put_in(edit kitchen, "pie", "heat=180 humidity=50 thickness=80 start=-18 time=1h")
+  after_pie = seconds_left(kitchen.oven)
+  for at in 0..2 {
+    expect undisturbed[at] < 20 + after_door[at] and after_door[at] < after_pie[at]
+  }
+
+  expect shown(kitchen, "inside hen", "done_in") == "{after_pie[0]}"
+}
+
+test "after any service, each tray is done at the very second reported" (actions: List<Action>) {
+  var kitchen = Kitchen()
+  for action in actions { act(edit kitchen, action) }
+
+  promised = seconds_left(kitchen.oven)
+  send_all(edit kitchen, ["close"])
+  start = kitchen.now
+  for seconds in promised.flat_map(left => [max(left - 1, 0), left]).sorted() {
+    kitchen.advance_to(start + seconds)
+    for at, shelf in kitchen.oven.shelves {
+      if shelf is some(tray) { expect tray.is_done == (seconds >= promised[at]) }
+    }
+  }
+}
+
+test "the slowest dishes that can be described do finish" {
+  for (fields, hours) in [
+    ("heat=100 humidity=0 thickness=200 start=-40 probe=99 hold=24h", 92),
+    ("heat=30 humidity=0 thickness=200 start=-40 time=24h", 50),
+  ] {
+    var kitchen = Kitchen()
+    put_in(edit kitchen, "ox", fields)
+    expect seconds_left(kitchen.oven)[0] / 3600 == hours
+  }
+}
