@@ -43,6 +43,9 @@ pub fn Air.chilled_by(self, dish: Dish) -> Air {
   Air { ..self, heat: @heat - gap * (10 + dish.thickness) / 600 }
 }
 
+// How long the air takes to heat or cool by this much, with the door shut.
+pub fn seconds_to_change(difference: Int) -> Int { difference.ceil_div(heat_step) }
+
 fn step_toward(value: Int, goal: Int, step: Int) -> Int {
   if value < goal { min(value + step, goal) } else { max(value - step, goal) }
 }

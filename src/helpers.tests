@@ -1,6 +1,7 @@
 // Lets a test drive a kitchen in the words of the protocol, with no server.
 import ./board
 import ./commands
+import ./dish { Dish }
 import ./kitchen { Kitchen }
 import ./protocol
 
@@ -51,6 +52,11 @@ pub table Menu | fields: Str {
   pizza        | "heat=240-280 humidity=0-10 thickness=8 time=4m"
   fish         | "heat=70-90 humidity=80-100 thickness=20 probe=55 hold=30"
   custard      | "heat=85-95 humidity=90-100 thickness=15 probe=80 hold=1m"
+}
+
+pub fn dish_of(item: Menu) -> Dish {
+  :add(dish) = protocol.parse("add {item.name} {item.fields}") else panic("that's an add")
+  dish
 }
 
 type Pause = Int where 0 <= it <= 600
