@@ -1,8 +1,11 @@
 // The board is everything that a kitchen display shows.
 import ./air { Temperature }
+import ./dish { Name }
 import ./forecast
 import ./kitchen { Kitchen }
 import ./oven { cleaning_climate, Oven, Shelf }
+import ./plan
+import ./refusal { Refusal }
 import ./tray { full_pace, Tray }
 
 // A count of lines, and then those lines.
@@ -11,14 +14,22 @@ pub fn text(kitchen: Kitchen) -> Text {
   var lines: List<Text> = [oven_line(kitchen.oven)]
   for at, shelf in kitchen.oven.shelves {
     tray = shelf else continue
-    lines.push(
-      "inside {tray.dish.name} shelf={shelf_number(at)} {progress(tray)} done_in={left[at]}"
-    )
+    times = finish(kitchen, tray.dish.name, left[at])
+    lines.push("inside {tray.dish.name} shelf={shelf_number(at)} {progress(tray)} {times}")
   }
 
-  for dish in kitchen.waiting { lines.push("waiting {dish.name}") }
+  for slot in plan.make_around(kitchen.oven, left, kitchen.orders()) {
+    times = finish(kitchen, slot.dish.name, slot.to)
+    lines.push("waiting {slot.dish.name} load_in={slot.from} {times}")
+  }
 
   "lines={lines.size}\n{lines.join("\n")}"
+}
+
+pub fn next_tray(kitchen: Kitchen) -> Text {
+  slots = plan.make(kitchen.oven, kitchen.orders())
+  next = slots.first() else fail Refusal.nothing_waiting
+  "tray={next.dish.name} load_in={next.from}"
 }
 
 // What could join the trays that are inside.
@@ -43,6 +54,11 @@ pub fn progress(tray: Tray) -> Text {
     :timed(time) => "state=cooking {center} timer={tray.timer / full_pace}/{time}"
     :probed(_, hold) => "state=cooking {center} hold={tray.seconds_held()}/{hold}"
   }
+}
+
+fn finish(kitchen: Kitchen, name: Name, done_in: Int) -> Text {
+  serve_in = kitchen.serve_in(name) else return "done_in={done_in}"
+  "done_in={done_in} serve_in={serve_in} late={max(done_in - serve_in, 0)}"
 }
 
 // A cook counts shelves from 1.

@@ -5,8 +5,9 @@ import ./protocol { Command }
 
 pub fn run(edit kitchen: Kitchen, command: Command) -> Text {
   match command {
-    :add(dish) => kitchen.add(dish)
+    :add(dish, serve_in) => kitchen.add(dish, serve_in)
     :cancel(name) => kitchen.cancel(name)
+    :serve(names, serve_in) => kitchen.serve(names, serve_in)
     :open => kitchen.open()
     :close => kitchen.close()
     :load(name) => {
@@ -16,6 +17,7 @@ pub fn run(edit kitchen: Kitchen, command: Command) -> Text {
     :unload(name) => return "ok {board.progress(kitchen.unload(name))}"
     :clean => kitchen.clean()
     :share => return "ok {board.sharing(kitchen)}"
+    :next => return "ok {board.next_tray(kitchen)}"
     :status => return "ok {board.text(kitchen)}"
   }
 

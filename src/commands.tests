@@ -196,3 +196,13 @@ test "the door stays locked for the whole of a cleaning" {
   expect shown(kitchen, "oven", "door") == "shut"
   send_all(edit kitchen, ["open", "load buns"])
 }
+
+test "a serving time follows its tray into the oven, and leaves with it" {
+  var kitchen = kitchen_after([buns, "serve 10m buns", "open", "load buns"])
+  expect send(edit kitchen, "serve 1h buns ghost") == "no no-such-tray"
+  expect shown(kitchen, "inside buns", "late") == "280"
+  expect send(edit kitchen, "next") == "no nothing-waiting"
+
+  send_all(edit kitchen, ["unload buns"])
+  expect kitchen.serve_in("buns") is none
+}

@@ -55,19 +55,28 @@ pub table Menu | fields: Str {
 }
 
 pub fn dish_of(item: Menu) -> Dish {
-  :add(dish) = protocol.parse("add {item.name} {item.fields}") else panic("that's an add")
+  :add(dish, _) = protocol.parse("add {item.name} {item.fields}") else panic("that's an add")
   dish
 }
 
 type Pause = Int where 0 <= it <= 600
 
 // A step of a generated service.
-pub type Action = add(Menu) | put_in(Menu) | take_out(Menu) | open | close | clean | wait(Pause)
+pub type Action =
+  | add(Menu)
+  | serve(Menu, minutes: u8)
+  | put_in(Menu)
+  | take_out(Menu)
+  | open
+  | close
+  | clean
+  | wait(Pause)
 
 // Any of these may be refused.
 pub fn act(edit kitchen: Kitchen, action: Action) {
   lines: List<Text> = match action {
     :add(item) => ["add {item.name} {item.fields}"]
+    :serve(item, minutes) => ["serve {minutes}m {item.name}"]
     :put_in(item) => ["add {item.name} {item.fields}", "open", "load {item.name}", "close"]
     :take_out(item) => ["open", "unload {item.name}", "close"]
     :open => ["open"]

@@ -4,17 +4,22 @@ import ./dish { Dish, Goal, Name, Seconds, StartHeat, Target, Thickness }
 import ./refusal { Refusal }
 
 const fridge_heat = 4
-const dish_keys: List<Text> = ["heat", "humidity", "thickness", "start", "time", "probe", "hold"]
+
+const dish_keys: List<Text> = [
+  "heat", "humidity", "thickness", "start", "time", "probe", "hold", "serve",
+]
 
 pub type Command =
-  | add(Dish)
+  | add(Dish, serve_in: Seconds?)
   | cancel(Name)
+  | serve(names: List<Name>, serve_in: Seconds?)
   | open
   | close
   | load(Name)
   | unload(Name)
   | clean
   | share
+  | next
   | status
 
 type Fields = Map<Text, Text>
@@ -23,14 +28,19 @@ pub fn parse(line: [u8]) -> Command {
   text = line.utf8() else fail Refusal.unknown_command
   words = text.words().list()
   match words[..] {
-    ["add", name, ..] => :add(parse_dish(parse_name(name), parse_fields(words[2..])))
+    ["add", name, ..] => {
+      fields = parse_fields(words[2..])
+      :add(parse_dish(parse_name(name), fields), parse_serving(fields.get("serve") else "asap"))
+    }
     ["cancel", name] => :cancel(parse_name(name))
+    ["serve", time, _, ..] => :serve(words[2..].map(parse_name), parse_serving(time))
     ["open"] => :open
     ["close"] => :close
     ["load", name] => :load(parse_name(name))
     ["unload", name] => :unload(parse_name(name))
     ["clean"] => :clean
     ["share"] => :share
+    ["next"] => :next
     ["status"] => :status
     [word, ..] if is_command(word) => fail Refusal.usage
     else => fail Refusal.unknown_command
@@ -38,7 +48,8 @@ pub fn parse(line: [u8]) -> Command {
 }
 
 fn is_command(word: Str) -> Bool {
-  word is "add" | "cancel" | "open" | "close" | "load" | "unload" | "clean" | "share" | "status"
+  word is "add" | "cancel" | "serve" | "open" | "close" | "load" | "unload" | "clean" | "share"
+    | "next" | "status"
 }
 
 fn parse_name(word: Str) -> Name { Name.of(word) else fail Refusal.bad("name") }
@@ -100,6 +111,12 @@ fn parse_goal(fields: Fields) -> Goal {
   if fields.has("time") { fail Refusal.usage }
   target = field(fields, "probe", text => Target.of(try text.to_int()))
   :probed(target, field(fields, "hold", parse_seconds))
+}
+
+fn parse_serving(text: Str) -> Seconds? {
+  if text == "asap" { return none }
+  seconds = parse_seconds(text) else fail Refusal.bad("serve")
+  seconds
 }
 
 // Reads "160-180", or "170" for just that value.

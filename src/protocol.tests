@@ -7,9 +7,9 @@ test "a dish's fields are read, and it comes from the fridge unless it says othe
   }
 
   expected = Dish { name: "hen", accepts, thickness: 40, start: 4, goal: :probed(74, 120) }
-  expect parse(hen) == :add(expected)
-  expect parse("add hen  time=2h start=-18 thickness=40 humidity=50-50 heat=160-180")
-    == :add(Dish { ..expected, start: -18, goal: :timed(7200) })
+  expect parse(hen) == :add(expected, none)
+  expect parse("add hen  time=2h serve=90s start=-18 thickness=40 humidity=50-50 heat=160-180")
+    == :add(Dish { ..expected, start: -18, goal: :timed(7200) }, 90)
 }
 
 fn refusal_of(line: Str) -> Refusal? {
@@ -36,6 +36,7 @@ test "a dish with a mistake is told which" {
     ("=2m", "=25h", :bad("hold")),
     ("=2m", "=9223372036854775807h", :bad("hold")),
     ("probe=74 hold=2m", "", :bad("time")),
+    ("=2m", "=2m serve=soon", :bad("serve")),
     ("=2m", "=2m time=5m", :usage),
     ("=2m", "=2m hold=1", :usage),
     ("=2m", "=2m salt=1", :usage),
@@ -47,6 +48,7 @@ test "a dish with a mistake is told which" {
 }
 
 expect parse("add ice heat=20-40 humidity=0 thickness=9 time=1") fails :never_done
+expect parse("serve 5m") fails :usage
 expect parse("cancel") fails :usage
 expect parse("STATUS") fails :unknown_command
 expect parse([0xff]) fails :unknown_command

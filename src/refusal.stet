@@ -9,6 +9,8 @@ pub type Refusal =
   | rack_full
   | not_waiting
   | not_inside
+  | no_such_tray
+  | nothing_waiting
   | door_shut
   | oven_full
   | no_climate(clashes: List<Text>)
@@ -28,6 +30,8 @@ pub fn Refusal.reply(self) -> Text {
     :rack_full => "no rack-full: too many trays are waiting"
     :not_waiting => "no not-waiting: no tray of that name is waiting"
     :not_inside => "no not-inside: no tray of that name is in the oven"
+    :no_such_tray => "no no-such-tray: no tray of that name is waiting or in the oven"
+    :nothing_waiting => "no nothing-waiting: there's no tray to load"
     :door_shut => "no door-shut: open the door first"
     :oven_full => "no oven-full: every shelf is occupied"
     :no_climate(clashes) => "no no-climate: it can't share with {clashes.join(", ")}"

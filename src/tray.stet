@@ -105,3 +105,18 @@ pub fn pace_in(around: Air, setting: Climate) -> Pace {
   margin = min(stall_margin, setting.heat - climate.room_heat) * degree
   if shortfall >= margin { 0 } else { full_pace * (margin - shortfall) / margin }
 }
+
+// How long a dish takes in air that stays at this setting. It's what `cook` does, in closed form,
+// since a plan asks this many times.
+pub fn steady_time(dish: Dish, setting: Climate) -> Int {
+  (threshold, then_for): (Int, Int) = match dish.goal {
+    :timed(time) => (climate.room_heat, time)
+    :probed(target, hold) => (target, hold)
+  }
+
+  if dish.start >= threshold { return then_for }
+
+  gap_ratio = F64(setting.heat - dish.start) / F64(setting.heat - threshold)
+  warming = F64(lag(dish.thickness, setting.humidity * air.percent)) * gap_ratio.ln()
+  then_for + (warming.ceil().to_int() else panic("a setting that suits a dish can cook it"))
+}

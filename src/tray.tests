@@ -58,3 +58,11 @@ test "a probed dish is done just when its readings have an unbroken hold" (spell
     }
   }
 }
+
+test "the closed form is within a second and 1% of the model" {
+  goal = each(Goal.timed(60), Goal.probed(55, 1), Goal.probed(99, 60))
+  tray = tray_of(each(1, 30, 200), each(-40, 20, 99), goal)
+  setting = each(Climate { heat: 100, humidity: 0 }, Climate { heat: 300, humidity: 100 })
+  modeled = seconds_in(steady(setting.heat, setting.humidity), tray)
+  expect (steady_time(tray.dish, setting) - modeled).abs() <= 1 + modeled / 100
+}

@@ -1,0 +1,72 @@
+import ./helpers { act, Action, kitchen_after, Menu, pass, put_in, send, send_all, shown }
+import ./kitchen { Kitchen }
+
+fn add(item: Menu, more: Str = "") -> Text { "add {item.name} {item.fields} {more}" }
+
+fn stays(kitchen: Kitchen) -> List<Text> {
+  make(kitchen.oven, kitchen.orders()).map(slot => "{slot.dish.name} {slot.from}..{slot.to}")
+}
+
+test "a tray is loaded in time to finish as it's served" {
+  var kitchen = kitchen_after([add(:buns, "serve=1h")])
+  expect send(edit kitchen, "next") == "ok tray=buns load_in=2940"
+  pass(edit kitchen, 100)
+  expect send(edit kitchen, "status")
+    .ends_with("\nwaiting buns load_in=2840 done_in=3500 serve_in=3500 late=0")
+}
+
+test "dishes for one table finish together, and the longer goes in first" {
+  var kitchen = kitchen_after([add(:buns), add(:roots), "serve 1h buns roots"])
+  expect stays(kitchen) == ["roots 2499..3600", "buns 2940..3600"]
+}
+
+test "of two dishes that can't share, one is cooked early and neither late" {
+  kitchen = kitchen_after([add(:buns, "serve=1h"), add(:fish, "serve=1h")])
+  expect stays(kitchen) == ["fish 1863..2710", "buns 2940..3600"]
+}
+
+test "a serving time that can't be met is reported as late" {
+  kitchen = kitchen_after([add(:buns, "serve=5m")])
+  expect stays(kitchen) == ["buns 300..960"]
+  expect shown(kitchen, "waiting buns", "late") == "660"
+}
+
+test "a tray with no serving time uses a gap only if it fits" {
+  var kitchen = kitchen_after([add(:fish), add(:buns, "serve=1h")])
+  expect stays(kitchen) == ["fish 100..947", "buns 2940..3600"]
+  send_all(edit kitchen, ["serve 20m buns"])
+  expect stays(kitchen) == ["buns 540..1200", "fish 1430..2277"]
+  send_all(edit kitchen, ["serve asap buns"])
+  expect stays(kitchen) == ["fish 100..947", "buns 1177..1837"]
+}
+
+test "a tray waits for a cleaning, and for the air to change after it" {
+  expect stays(kitchen_after([add(:buns), "clean"])) == ["buns 1360..2020"]
+}
+
+test "a finished tray keeps out what it can't share with until it's unloaded" {
+  var kitchen = Kitchen()
+  put_in(edit kitchen, "buns", Menu.buns.fields)
+  pass(edit kitchen, 3600)
+  send_all(edit kitchen, [add(:fish)])
+  expect send(edit kitchen, "next") == "ok tray=fish load_in=231"
+}
+
+test "after any service, every tray is planned, and one that's due can go in" (
+  actions: List<Action>,
+) {
+  var kitchen = Kitchen()
+  for action in actions { act(edit kitchen, action) }
+
+  slots = make(kitchen.oven, kitchen.orders())
+  expect slots.map(slot => slot.dish.name).sorted()
+    == kitchen.waiting.map(dish => dish.name).sorted()
+  for slot in slots {
+    expect 0 <= slot.from < slot.to
+    if slot.from > 0 { continue }
+
+    send_all(edit kitchen, ["open"])
+    while kitchen.oven.air.heat > slot.dish.accepts.high.heat * degree { pass(edit kitchen, 1) }
+    send_all(edit kitchen, ["load {slot.dish.name}"])
+  }
+}
