@@ -4,7 +4,6 @@ import ./dish { Name }
 import ./forecast
 import ./kitchen { Kitchen }
 import ./oven { cleaning_climate, Oven, Shelf }
-import ./plan
 import ./refusal { Refusal }
 import ./tray { full_pace, Tray }
 
@@ -18,7 +17,7 @@ pub fn text(kitchen: Kitchen) -> Text {
     lines.push("inside {tray.dish.name} shelf={shelf_number(at)} {progress(tray)} {times}")
   }
 
-  for slot in plan.make_around(kitchen.oven, left, kitchen.orders()) {
+  for slot in kitchen.upcoming_given(left) {
     times = finish(kitchen, slot.dish.name, slot.to)
     lines.push("waiting {slot.dish.name} load_in={slot.from} {times}")
   }
@@ -27,7 +26,7 @@ pub fn text(kitchen: Kitchen) -> Text {
 }
 
 pub fn next_tray(kitchen: Kitchen) -> Text {
-  slots = plan.make(kitchen.oven, kitchen.orders())
+  slots = kitchen.upcoming()
   next = slots.first() else fail Refusal.nothing_waiting
   "tray={next.dish.name} load_in={next.from}"
 }

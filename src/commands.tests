@@ -147,6 +147,16 @@ test "a cold tray slows the other timers" {
   expect shown(kitchen, "inside buns", "timer") == "95/600"
 }
 
+test "raising the setting for a new dish doesn't stall a timer whose air is hot enough" {
+  var kitchen = Kitchen()
+  put_in(edit kitchen, "stone", timed("150-250", "0"))
+  pass(edit kitchen, 600)
+  expect shown(kitchen, "inside stone", "timer") == "279/3600"
+  put_in(edit kitchen, "pizza", "heat=250 humidity=0 thickness=1 start=99 time=5m")
+  pass(edit kitchen, 60)
+  expect shown(kitchen, "inside stone", "timer") == "339/3600"
+}
+
 test "a hold that's broken by the door starts again from nothing" {
   var kitchen = Kitchen()
   put_in(edit kitchen, "eggs", "heat=64 humidity=100 thickness=5 probe=63 hold=5m")

@@ -1,8 +1,10 @@
 // The oven and the trays that wait for it. Nothing here waits or reads a clock.
 import ./dish { Dish, Name, Seconds }
+import ./forecast
 import ./oven { Oven, Shelf }
-import ./plan { Order }
+import ./plan { Order, Plan }
 import ./refusal { Refusal }
+import ./schedule { Slot }
 import ./tray { Tray }
 
 pub const max_waiting = 100
@@ -12,16 +14,26 @@ pub type Kitchen {
   pub readonly oven: Oven = Oven(),
   pub readonly waiting: List<Dish> = [],
   serving_times: Map<Name, Int> = Map(),  // For trays both waiting and inside.
+  plan: Plan = plan.empty(),
 }
   claim @waiting.size <= max_waiting
 
 pub fn Kitchen.new() -> Kitchen { Kitchen {} }
 
 pub fn Kitchen.advance_to(edit self, time: Int) {
+  if @now < time { @preheat() }
   while @now < time {
     @oven.tick()
     @now += 1
   }
+}
+
+// An empty oven heads for the climate of the next tray in the plan. Just the passing of time can
+// change which that is, so this doesn't wait for a command.
+fn Kitchen.preheat(edit self) {
+  if not @oven.is_empty() { return }
+  slots = @upcoming()
+  if slots.first() is some(next) { @oven.preheat_for(next.dish) }
 }
 
 fn Kitchen.has(self, name: Name) -> Bool {
@@ -42,6 +54,7 @@ pub fn Kitchen.add(edit self, dish: Dish, serve_in: Seconds?) {
 pub fn Kitchen.cancel(edit self, name: Name) {
   _ = @waiting.remove(@place_on_rack(name))
   @serving_times.swap_remove(name)
+  @replan()
 }
 
 // Sets or clears these trays' serving time.
@@ -54,13 +67,24 @@ pub fn Kitchen.serve(edit self, names: [Name], serve_in: Seconds?) {
       @serving_times.swap_remove(name)
     }
   }
+
+  @replan()
 }
 
 // This is negative once the serving time has passed.
 pub fn Kitchen.serve_in(self, name: Name) -> Int? { (try @serving_times.get(name)) - @now }
 
-pub fn Kitchen.orders(self) -> List<Order> {
-  @waiting.map(dish => Order { dish, serve_in: @serve_in(dish.name) })
+fn Kitchen.replan(edit self) {
+  orders = @waiting.map(dish => Order { dish, serve_in: @serve_in(dish.name) })
+  @plan = plan.make(@oven, @now, orders)
+}
+
+// When each waiting tray should go in and will come out, the next to load first.
+pub fn Kitchen.upcoming(self) -> List<Slot> { @upcoming_given(forecast.seconds_left(@oven)) }
+
+// The same, for a caller who already has the oven's forecast.
+pub fn Kitchen.upcoming_given(self, seconds_left: [Int]) -> List<Slot> {
+  @plan.slots(@oven, seconds_left, @now)
 }
 
 pub fn Kitchen.open(edit self) { @oven.open() }
@@ -71,6 +95,7 @@ pub fn Kitchen.load(edit self, name: Name) -> Shelf {
   place = @place_on_rack(name)
   shelf = @oven.load(@waiting[place])
   _ = @waiting.remove(place)
+  @plan.remove(name)
   shelf
 }
 

@@ -163,19 +163,33 @@ pub fn Oven.unload(edit self, name: Name) -> Tray {
   tray
 }
 
+// Gets an empty oven ready for a dish.
+pub fn Oven.preheat_for(edit self, dish: Dish) {
+  proved require @is_empty()
+
+  @setting = dish.accepts.middle()
+}
+
 // ## Time
 
 // Lets one second pass.
 pub fn Oven.tick(edit self) {
   claim every at in 0..shelf_count { is_a_second_later(old @shelves[at], @shelves[at]) }
 
-  // **Timers.** They stop while the door is open, and lose time while the air is short of the
-  // setting.
+  // **Timers.** One counts nothing while the door is open or its tray is cold, a whole second if
+  // the air is hot enough, and otherwise less.
   claim every at in 0..shelf_count {
-    if old @shelves[at] is some(before) and @shelves[at] is some(after) {
-      after.timer <= before.timer + tray.full_pace
-        and (@door is not :open or after.timer == before.timer)
-        and (@air.heat >= @setting.heat * degree or after.timer < before.timer + tray.full_pace)
+    if old @shelves[at] is some(before)
+        and @shelves[at] is some(after)
+        and after.dish.goal is :timed(_) {
+      counted = after.timer - before.timer
+      if @door is :open or after.center < air.room {
+        counted == 0
+      } else if tray.is_hot_enough(after.dish, @air, @setting) {
+        counted == tray.full_pace
+      } else {
+        0 <= counted < tray.full_pace
+      }
     }
   }
 
@@ -193,9 +207,11 @@ pub fn Oven.tick(edit self) {
     }
   }
 
-  pace: Pace = if @door is :open { 0 } else { tray.pace_in(@air, @setting) }
   for edit shelf in @shelves {
-    if edit shelf is some(inside) { inside.cook(@air, pace) }
+    if edit shelf is some(inside) {
+      pace: Pace = if @door is :open { 0 } else { tray.pace_of(inside.dish, @air, @setting) }
+      inside.cook(@air, pace)
+    }
   }
 }
 

@@ -1,14 +1,13 @@
 // Works out when to load each waiting tray. Times are in seconds from now.
 import ./air { degree }
-import ./dish { Dish }
+import ./climate { Climate, Tolerance }
+import ./dish { Dish, Goal, Name }
 import ./forecast
 import ./oven { cleaning_climate, Oven }
 import ./schedule { Schedule, Slot }
 import ./tray
 
-// About how much cooking a dish loses as it goes in, and each time the door opens for another.
-const loading_allowance = 60
-const visit_allowance = 30
+const loading_allowance = 60  // About how much cooking a dish loses as it goes in.
 
 // An open door soon takes the air this many degrees down. A cook who's holding a tray shouldn't be
 // told to wait for them to come back.
@@ -16,56 +15,103 @@ const door_dip = 40
 
 const climate_samples = 8
 
+const shares_with_any = Dish {
+  name: "occupied",
+  accepts: Tolerance {
+    low: Climate { heat: dish.min_cooking_heat, humidity: 0 },
+    high: climate.any_climate.high,
+  },
+  thickness: 1,
+  start: climate.room_heat,
+  goal: :timed(1),
+}
+
 // A waiting dish. With no serving time, it's cooked as soon as it can be without delaying others.
 pub data Order { dish: Dish, serve_in: Int? }
 
-type Job { order: Order, length: Int }
+// A start may be in the past. That's what keeps the sequence steady when a cook falls behind: the
+// dishes all slip a little, and none loses its turn.
+type Job { dish: Dish, length: Int, start: Int? }
 
-// Returns a slot for each order, the next to load first.
-pub fn make(oven: Oven, orders: [Order]) -> List<Slot> {
-  make_around(oven, forecast.seconds_left(oven), orders)
+// The sequence of the waiting trays, and when each would ideally start. It's made only when the
+// orders change. If it were made for every report, a near tie could reshuffle it in mid-service.
+pub type Plan { made_at: Int = 0, jobs: List<Job> = [] }
+
+pub fn empty() -> Plan { Plan {} }
+
+pub fn make(oven: Oven, now: Int, orders: [Order]) -> Plan {
+  inside = schedule_inside(oven, forecast.seconds_left(oven))
+
+  // How long a dish takes depends on its company, so a draft comes first, to see who that is.
+  draft = arrange(oven, inside, sequence(inside, orders, time_alone), 0)
+  Plan { made_at: now, jobs: sequence(inside, orders, dish => time_in_company(draft, dish)) }
 }
 
-// The same, for a caller who already has the forecast for each shelf.
-pub fn make_around(oven: Oven, seconds_left: [Int], orders: [Order]) -> List<Slot> {
+pub fn Plan.remove(edit self, name: Name) { @jobs.retain(job => job.dish.name != name) }
+
+// Fits the plan around the oven as it is now, given its forecast. Returns a slot for each waiting
+// tray, the next to load first.
+pub fn Plan.slots(self, oven: Oven, seconds_left: [Int], now: Int) -> List<Slot> {
+  inside = schedule_inside(oven, seconds_left)
+  schedule = arrange(oven, inside, @jobs, now - @made_at)
+  schedule.slots[inside.slots.size..].sorted_by(slot => slot.from)
+}
+
+fn schedule_inside(oven: Oven, seconds_left: [Int]) -> Schedule {
   var inside = Schedule()
   for at, shelf in oven.shelves {
     // A tray that's done still keeps others out until someone unloads it.
     if shelf is some(tray) { _ = inside.book(tray.dish, 0, max(seconds_left[at], 1)) }
   }
 
-  // How long a dish takes depends on its company, so a draft comes first, to see who that is.
-  draft = arrange(oven, inside, orders.map(order => Job { order, length: time_alone(order.dish) }))
-  jobs = orders.map(order => Job { order, length: time_in_company(draft, order.dish) })
-  arrange(oven, inside, jobs).slots[inside.slots.size..].sorted_by(slot => slot.from)
+  inside
 }
 
-fn arrange(oven: Oven, inside: Schedule, jobs: [Job]) -> Schedule {
+// Books the jobs in turn, `age` seconds after their starts were worked out.
+fn arrange(oven: Oven, inside: Schedule, jobs: [Job], age: Int) -> Schedule {
   var schedule = copy inside
-  for (job, ideal) in ideal_starts(jobs) {
-    _ = schedule.book(job.order.dish, max(ideal, ready_in(oven, job.order.dish)), job.length)
-  }
-
-  for job in jobs.filter(job => job.order.serve_in is none) {
-    _ = schedule.book(job.order.dish, ready_in(oven, job.order.dish), job.length)
+  for job in jobs {
+    wanted = if job.start is some(start) { start - age } else { 0 }
+    _ = schedule.book(job.dish, max(wanted, ready_in(oven, job.dish)), job.length)
   }
 
   schedule
 }
 
-// The latest start that gets each dish to its serving time, given the others, in order of start.
-// A start may be in the past. That's what keeps the order steady when a cook falls behind: the
-// dishes all slip a little, and none loses its turn.
-fn ideal_starts(jobs: [Job]) -> List<(Job, Int)> {
+// First the dishes that have a serving time, each with the latest start that meets it given the
+// others, and then the rest as they were ordered.
+fn sequence(inside: Schedule, orders: [Order], length_of: fn(Dish) -> Int) -> List<Job> {
   // With time running backward, the first stay that fits is the latest one.
-  deadlines = jobs.filter_map(job => (job, -(try job.order.serve_in)))
-  var mirrored = Schedule(), starts = List<(Job, Int)>()
-  for (job, deadline) in deadlines.sorted_by(((_, deadline)) => deadline) {
-    end = -mirrored.book(job.order.dish, deadline, job.length)
-    starts.push((job, end - job.length))
+  var mirrored = Schedule()
+
+  // Only the shelves of the trays inside count here. If their climates did, one that ran a second
+  // over would send the dish that follows it to the front of the line.
+  for slot in inside.slots { _ = mirrored.book(shares_with_any, -slot.to, slot.to) }
+
+  var unplaced = List<Slot>(), placed = List<Job>(), unhurried = List<Job>()
+  for order in orders {
+    length = length_of(order.dish)
+    if order.serve_in is some(serve_in) {
+      unplaced.push(mirrored.first_fit(order.dish, -serve_in, length))
+    } else {
+      unhurried.push(Job { dish: order.dish, length, start: none })
+    }
   }
 
-  starts.sorted_by(((_, start)) => start)
+  while unplaced.find_min_by(slot => slot.from) is some(at) {
+    wanted = unplaced.remove(at)
+    length = wanted.to - wanted.from
+    fit = mirrored.first_fit(wanted.dish, wanted.from, length)
+    if fit.from == wanted.from {
+      _ = mirrored.book(fit.dish, fit.from, length)
+      placed.push(Job { dish: fit.dish, length, start: -fit.to })
+    } else {
+      // It has to be early anyway, so those that needn't be as early choose first.
+      unplaced.insert(at, fit)
+    }
+  }
+
+  placed.sorted_by(job => job.start else panic("each was given a start")) + unhurried
 }
 
 // How long an empty oven needs to end any cleaning, and to bring its air into the dish's range. If
@@ -96,5 +142,13 @@ fn time_in_company(draft: Schedule, dish: Dish) -> Int {
     total += tray.steady_time(dish, draft.setting_during(slot, time))
   }
 
-  total / climate_samples + loading_allowance + visit_allowance * draft.visits_during(slot)
+  total / climate_samples
+    + loading_allowance
+    + visit_allowance(dish.goal) * draft.visits_during(slot)
+}
+
+// About how much it loses each time the door opens for another. A center hardly notices.
+table visit_allowance(goal: Goal) -> Int {
+  :timed(_)     => 30
+  :probed(_, _) => 10
 }

@@ -4,7 +4,7 @@ import ./kitchen { Kitchen }
 fn add(item: Menu, more: Str = "") -> Text { "add {item.name} {item.fields} {more}" }
 
 fn stays(kitchen: Kitchen) -> List<Text> {
-  make(kitchen.oven, kitchen.orders()).map(slot => "{slot.dish.name} {slot.from}..{slot.to}")
+  kitchen.upcoming().map(slot => "{slot.dish.name} {slot.from}..{slot.to}")
 }
 
 test "a tray is loaded in time to finish as it's served" {
@@ -58,7 +58,7 @@ test "after any service, every tray is planned, and one that's due can go in" (
   var kitchen = Kitchen()
   for action in actions { act(edit kitchen, action) }
 
-  slots = make(kitchen.oven, kitchen.orders())
+  slots = kitchen.upcoming()
   expect slots.map(slot => slot.dish.name).sorted()
     == kitchen.waiting.map(dish => dish.name).sorted()
   for slot in slots {

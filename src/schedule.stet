@@ -35,14 +35,23 @@ pub fn Schedule.book(edit self, dish: Dish, earliest: Int, length: Int) -> Int {
     and slot.from == result
     and slot.to == result + length
 
+  slot = @first_fit(dish, earliest, length)
+  @slots.push(slot)
+  slot.from
+}
+
+// The stay that `book` would book.
+pub fn Schedule.first_fit(self, dish: Dish, earliest: Int, length: Int) -> Slot {
+  claim result.dish == dish and result.from >= earliest and result.to == result.from + length
+  claim every slot in @slots { get_along(slot, result) }
+
   var from = earliest
   loop {
     to = from + length
     if @slots.first_where(slot => slot.keeps_out(dish, from, to)) is some(blocker) {
       from = blocker.to + changeover(blocker.dish, dish)
     } else if @free_shelf(from, to) is some(shelf) {
-      @slots.push(Slot { dish, shelf, from, to })
-      return from
+      return Slot { dish, shelf, from, to }
     } else {
       from = @first_departure(from, to)
     }

@@ -9,7 +9,7 @@ const boiling = 100 * degree  // Food is mostly water, so its center gets no hot
 pub const full_pace = 1000
 pub type Pace = Int where 0 <= it <= full_pace
 
-const stall_margin = 40  // Cooking stops when the air is this many degrees short of the setting.
+const stall_margin = 40  // Cooking stops when the air is this many degrees too cool.
 
 pub type Tray {
   pub readonly dish: Dish,
@@ -95,15 +95,22 @@ fn lag(thickness: Thickness, steam: air.Steam) -> Int {
   in_dry_air * 200 * air.percent / (200 * air.percent + 3 * steam)
 }
 
-// How fast timers run while the door is shut.
-pub fn pace_in(around: Air, setting: Climate) -> Pace {
-  claim (result == full_pace) == (around.heat >= setting.heat * degree)
+// How fast a dish's timer runs while the door is shut. It needs the air to be at the setting, or at
+// the middle of its own range if that's lower, so raising the setting for another doesn't stall it.
+pub fn pace_of(dish: Dish, around: Air, setting: Climate) -> Pace {
+  claim (result == full_pace) == is_hot_enough(dish, around, setting)
 
-  shortfall = setting.heat * degree - around.heat
+  needed = min(setting.heat, dish.accepts.middle().heat)
+  shortfall = needed * degree - around.heat
   if shortfall <= 0 { return full_pace }
 
-  margin = min(stall_margin, setting.heat - climate.room_heat) * degree
+  margin = min(stall_margin, needed - climate.room_heat) * degree
   if shortfall >= margin { 0 } else { full_pace * (margin - shortfall) / margin }
+}
+
+pub spec fn is_hot_enough(dish: Dish, around: Air, setting: Climate) -> Bool {
+  middle = (dish.accepts.low.heat + dish.accepts.high.heat) / 2
+  around.heat >= setting.heat * degree or around.heat >= middle * degree
 }
 
 // How long a dish takes in air that stays at this setting. It's what `cook` does, in closed form,

@@ -1,0 +1,95 @@
+// Whole services, by a cook who does what the plan says.
+import random
+import ./helpers { act, Action, kitchen_after, Menu, pass, send, send_all, shown }
+
+test "an empty oven preheats for the next tray, and keeps its setting if there's none" {
+  var kitchen = kitchen_after(["add pizza {Menu.pizza.fields}"])
+  pass(edit kitchen, 439)
+  expect send(edit kitchen, "next") == "ok tray=pizza load_in=1"
+  pass(edit kitchen, 1)
+  expect send(edit kitchen, "next") == "ok tray=pizza load_in=0"
+
+  // Opening the door for it doesn't put it off again.
+  send_all(edit kitchen, ["open"])
+  pass(edit kitchen, 10)
+  expect send(edit kitchen, "next") == "ok tray=pizza load_in=0"
+
+  send_all(edit kitchen, ["close", "cancel pizza"])
+  pass(edit kitchen, 600)
+  expect shown(kitchen, "oven", "heat") == "260.0"
+}
+
+fn Kitchen.finished(self) -> List<Name> {
+  @oven.shelves.filter_map(shelf => if (try shelf).is_done { (try shelf).dish.name } else { none })
+}
+
+fn Kitchen.due(self) -> List<Name> {
+  @upcoming().filter(slot => slot.from == 0).map(slot => slot.dish.name)
+}
+
+// The cook looks up every `glance` seconds, and each visit keeps the door open for ten. Returns
+// when each tray came out.
+fn Kitchen.run_service(edit self, glance: Int) -> Map<Name, Int> {
+  var came_out = Map<Name, Int>()
+  give_up_at = @now + 12 * 3600
+  while not (@waiting.is_empty() and @oven.is_empty()) {
+    expect @now < give_up_at
+    if @finished().is_empty() and @due().is_empty() {
+      pass(edit self, glance)
+      continue
+    }
+
+    @open()
+    for name in @finished() {
+      _ = @unload(name)
+      came_out[name] = @now
+    }
+
+    for name in @due() {
+      while send(edit self, "load {name}") == "no too-hot" { pass(edit self, 1) }
+    }
+
+    pass(edit self, 10)
+    @close()
+  }
+
+  came_out
+}
+
+// Most of the menu, to be served in two and a half hours or up to `spread` minutes after.
+fn random_service(edit rng: random.Rng, spread: Int) -> Kitchen {
+  var kitchen = Kitchen()
+  for item in Menu.all {
+    if rng.below(4) == 0 { continue }
+    send_all(edit kitchen, ["add {item.name} {item.fields} serve={150 + rng.below(spread)}m"])
+  }
+
+  kitchen
+}
+
+test "a cook who follows the plan gets each dish out within five minutes of the first estimate" {
+  set_time_limit(120s)
+  var rng = random.new(1)
+  for round in 0..150 {
+    var kitchen = random_service(edit rng, [1, 10, 40][round % 3])
+    first_plan = kitchen.upcoming()
+    for slot in first_plan {
+      expect shown(kitchen, "waiting {slot.dish.name}", "late") == "0"
+    }
+
+    came_out = kitchen.run_service(10)
+    for slot in first_plan {
+      expect came_out.get(slot.dish.name) is some(time) and (time - slot.to).abs() <= 300
+    }
+  }
+}
+
+test "a cook who's slow, or has ignored the plan, can still finish by it" (actions: List<Action>) {
+  var kitchen = Kitchen()
+  for action in actions { act(edit kitchen, action) }
+
+  send_all(edit kitchen, ["close"])
+  waiting = kitchen.waiting.map(dish => dish.name)
+  came_out = kitchen.run_service(180)
+  expect waiting.all(name => came_out.has(name))
+}
