@@ -19,6 +19,7 @@ pub fn run(edit kitchen: Kitchen, command: Command) -> Text {
     :share => return "ok {board.sharing(kitchen)}"
     :next => return "ok {board.next_tray(kitchen)}"
     :status => return "ok {board.text(kitchen)}"
+    :watch => {}  // This changes only the caller's connection.
   }
 
   "ok"

@@ -41,6 +41,36 @@ test "--speed makes the oven's time pass faster" {
   })
 }
 
+fn receive(connection: Str) -> Text { write_bytes(connection, "", 2s).bytes().utf8_lossy() }
+
+test "a watcher gets the board every second, and can still send commands" {
+  with_server(() => {
+    expect send("display", "watch") == "ok"
+    expect receive("display")
+      == "board lines=1\noven door=shut heat=20.0 humidity=0 set_heat=20 set_humidity=0\n"
+
+    expect send("chef", buns) == "ok"
+    expect receive("display").contains("\nwaiting buns load_in=")
+    expect send("display", "open") == "ok"
+    expect receive("display").contains("door=open")
+    expect receive("chef") == ""
+  })
+}
+
+test "a watcher that stops reading doesn't hold up the kitchen" {
+  with_server(() => {
+    for i in 0..50 {
+      expect send("chef", buns.replace("buns", "buns-{i}")) == "ok"
+    }
+
+    expect send("stuck", "watch") == "ok"
+    wait(50s)
+    expect send("display", "watch") == "ok"
+    expect send("chef", "open") == "ok"
+    expect receive("display").contains("door=open")
+  })
+}
+
 test "a refusal keeps the connection, and a line that isn't a command closes it" {
   with_server(() => {
     expect send("chef", "cancel buns").starts_with("no not-waiting")
@@ -86,8 +116,9 @@ test "when one cook loads as another starts a cleaning, only one of them succeed
   })
 }
 
-test "a shutdown doesn't wait for an idle client" {
+test "a shutdown doesn't wait for an idle client or a watcher" {
   with_server(() => {
+    expect send("display", "watch") == "ok"
     expect send("chef", buns) == "ok"
     since = checkpoint()
     send_sigterm()

@@ -21,6 +21,7 @@ pub type Command =
   | share
   | next
   | status
+  | watch
 
 type Fields = Map<Text, Text>
 
@@ -42,6 +43,7 @@ pub fn parse(line: [u8]) -> Command {
     ["share"] => :share
     ["next"] => :next
     ["status"] => :status
+    ["watch"] => :watch
     [word, ..] if is_command(word) => fail Refusal.usage
     else => fail Refusal.unknown_command
   }
@@ -49,7 +51,7 @@ pub fn parse(line: [u8]) -> Command {
 
 fn is_command(word: Str) -> Bool {
   word is "add" | "cancel" | "serve" | "open" | "close" | "load" | "unload" | "clean" | "share"
-    | "next" | "status"
+    | "next" | "status" | "watch"
 }
 
 fn parse_name(word: Str) -> Name { Name.of(word) else fail Refusal.bad("name") }

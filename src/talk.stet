@@ -8,24 +8,53 @@ const max_line_size = 1024
 
 pub const options: listener.Options = listener.Options {
   idle_timeout: 1h,  // A chef may have nothing to say for the length of a roast.
+  read_timeout: 30s,
   request_read_timeout: 30s,
   shutdown_timeout: 4s,
   files_per_connection: 0,
+  memory_per_connection: 64 << 10,  // A full board, and its copy in the output.
 }
 
 pub fn handle_connection(edit connection: listener.Connection) {
+  var last_board: Int? = none  // Once the caller is watching, the last board that it isn't owed.
   loop {
-    connection.mark_idle()  // A shutdown doesn't wait for a connection that is between requests.
-    line = connection.read_line(max_line_size)
+    line = next_line(edit connection, edit last_board)
     if line.trim().is_empty() { continue }
 
-    reply = state.run(protocol.parse(line)) catch refusal {
+    reply = {
+      command = protocol.parse(line)
+      if command is :watch {
+        last_board = state.latest_number()
+        connection.idle_timeout = forever  // A display may only listen.
+      }
+
+      state.run(command)
+    } catch refusal {
       // The client may be speaking another protocol, so its later lines mustn't run as commands.
       if refusal is :unknown_command { return connection.send("{refusal.reply()}\n") }
       refusal.reply()
     }
 
     connection.send("{reply}\n")
+  }
+}
+
+// A watcher is sent each new board while this waits. One that falls behind skips to the latest.
+fn next_line(edit connection: listener.Connection, edit last_board: Int?) -> List<u8> {
+  loop {
+    if last_board is some(number) and number != state.latest_number() {
+      posting = state.latest_posting()
+      last_board = posting.number
+      connection.send("board {posting.text}\n")
+    }
+
+    connection.mark_idle()  // A shutdown doesn't wait for a connection that is between requests.
+    seen = last_board else return connection.read_line(max_line_size)
+    return connection.read_line_or(
+      max_line_size,
+      state.board_posted,
+      () => state.latest_number() != seen,
+    ) else continue
   }
 }
 
