@@ -3,6 +3,7 @@
 import os
 import socket
 import subprocess
+import time
 
 PORT = int(os.environ["PORT"])
 
@@ -28,18 +29,81 @@ class Client:
         return reply
 
 
+def rows(board, kind):
+    """Returns the fields of each line of that kind, by the name of its tray."""
+    lines = [line.split() for line in board if line.startswith(kind + " ")]
+    return {words[1]: dict(word.split("=") for word in words[2:]) for words in lines}
+
+
 def cook_dinner():
+    """Does whatever the board says until the oven is empty, and then cleans it."""
     chef = Client()
     chef.do("add hen heat=160-190 humidity=20-60 thickness=30 probe=74 hold=2m")
-    assert any(line.startswith("waiting hen") for line in Client().do("status"))
+    chef.do("add roots heat=160-220 humidity=0-60 thickness=20 time=15m")
+    chef.do("add fish heat=70-90 humidity=80-100 thickness=20 probe=55 hold=30 serve=20m")
+    chef.do("serve 1h hen roots")
+
+    served = []
+    deadline = time.monotonic() + 60
+    while len(served) < 3:
+        assert time.monotonic() < deadline, served
+        board = chef.do("status")
+        done = [name for name, row in rows(board, "inside").items() if row["state"] == "done"]
+        due = [name for name, row in rows(board, "waiting").items() if row["load_in"] == "0"]
+        if done or due:
+            chef.do("open")
+            for name in done:
+                assert chef.do(f"unload {name}")[0].startswith("ok state=done")
+            for name in due:
+                while (reply := chef.ask(f"load {name}")[0]).startswith("no too-hot"):
+                    pass
+                assert reply.startswith("ok shelf="), reply
+            chef.do("close")
+            served += done
+        time.sleep(0.005)
+
+    assert served[0] == "fish" and sorted(served[1:]) == ["hen", "roots"], served
+    chef.do("clean")
 
 
-command = [os.environ["PROGRAM"], "--listen", f"127.0.0.1:{PORT}"]
-server = subprocess.Popen(command, stdout=subprocess.PIPE)
-try:
-    assert server.stdout.readline().startswith(b"listening on")
-    cook_dinner()
-    server.terminate()
-    assert server.wait(10) == 0
-finally:
-    server.kill()
+def crowd_the_kitchen():
+    """Fills the oven and the rack with the slowest dishes, while 200 displays watch."""
+    chef = Client()
+    chef.do("open")
+    for i in range(6):
+        chef.do(f"add ox-{i} heat=100 humidity=0 thickness=200 start=-40 probe=99 hold=24h")
+        chef.do(f"load ox-{i}")
+    chef.do("close")
+    for i in range(100):
+        fields = f"heat={200 + i} humidity={i} thickness=200 start=-40 time=24h serve=24h"
+        chef.do(f"add {i:032} {fields}")
+
+    displays = [Client() for _ in range(200)]
+    for display in displays:
+        display.do("watch")
+    for display in displays:
+        assert display.read()[0] == "board lines=107"
+
+    started = time.monotonic()
+    for _ in range(10):
+        chef.do(f"serve 23h {0:032}")
+        assert len(chef.do("status")) == 108
+    each = (time.monotonic() - started) / 20
+    print(f"a command in the fullest kitchen takes {each * 1000:.0f} ms")
+    assert each < 1
+
+
+def run(scenario, speed):
+    command = [os.environ["PROGRAM"], "--listen", f"127.0.0.1:{PORT}", "--speed", str(speed)]
+    server = subprocess.Popen(command, stdout=subprocess.PIPE)
+    try:
+        assert server.stdout.readline().startswith(b"listening on")
+        scenario()
+        server.terminate()
+        assert server.wait(10) == 0
+    finally:
+        server.kill()
+
+
+run(cook_dinner, speed=1000)
+run(crowd_the_kitchen, speed=1)
