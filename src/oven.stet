@@ -131,7 +131,7 @@ pub fn Oven.load(edit self, dish: Dish) -> Shelf {
 
   // It takes a shelf that was free, and leaves the other trays alone.
   claim if succeeds {
-    old @shelves[result] is none and @shelves[result] is some(tray) and tray.dish == dish
+    old @shelves[result] is none and @shelves[result] is some(tray) and identical(tray, Tray(dish))
   }
 
   claim if succeeds {
@@ -155,6 +155,18 @@ pub fn Oven.load(edit self, dish: Dish) -> Shelf {
 }
 
 pub fn Oven.unload(edit self, name: Name) -> Tray {
+  // It hands over the named tray just as it was, and leaves the others alone.
+  claim if succeeds {
+    old @shelf_of(name) is some(at)
+      and result.dish.name == name
+      and @shelves[at] is none
+      and old @shelves[at] is some(was)
+      and identical(result, was)
+      and every other in 0..shelf_count {
+        other == at or identical(@shelves[other], old @shelves[other])
+      }
+  }
+
   shelf = @shelf_of(name) else fail Refusal.not_inside
   @check_door_is_open()
 
