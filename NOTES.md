@@ -22,3 +22,29 @@ SPEC.md is a short brief, so these were decided without the owner.
 5. A timer never counts cooking that didn't happen: an open door or a cold tray makes it longer.
 6. If the door is shut and nobody touches the oven, a tray is done at the time that was reported.
 7. The plan never tells me to load a tray beside one that it can't share with, or into a full oven.
+
+## Other rules
+- The oven is set to the middle of the climates that suit everything inside. When it's empty, it
+  preheats for the next tray in the plan, or keeps its setting if no tray is waiting.
+- With the door shut, the air moves toward the setting by half a degree and 2% of steam a second.
+  An open door cuts the heat and the steam, and stays open until some caller closes it.
+- A tray chills the air as it goes in, more if it's colder or thicker. It keeps its starting
+  temperature on the rack.
+- A center warms faster in steam and slower in thick food, and stops at 100 °C.
+- A timer starts once its tray's center is at 20 °C. It runs at full pace when the air is at the
+  setting or at the middle of the dish's range, whichever is lower. It slows below that, and stops
+  40 degrees below, or at 20 °C.
+- A hold that's broken starts again from nothing. An open door doesn't break it unless the center
+  falls below the target.
+- A finished tray keeps its shelf, and its say in the climate, until it's unloaded.
+- A tray may be unloaded before it's done. The oven then forgets it, so it has to be added again.
+- The plan is advice. Any waiting tray may be loaded at any time, if the oven admits it.
+- If dishes can't all finish at their serving times, the plan cooks some early rather than any late,
+  where there's still time. A tray with no serving time takes the first gap that it fits.
+- The plan's sequence is worked out again only on `add`, `cancel` and `serve`. Between those, its
+  times slip with the oven.
+- A tray that's due may still be refused as `too-hot` beside a dish that had the oven hotter. Holding
+  the door open cools the air by a few degrees a second.
+- A cleaning can't be stopped, and leaves the air at 90 °C in full steam.
+- A caller that's silent for an hour is disconnected, unless it's watching. A watcher that falls
+  behind skips to the latest board, and one that reads nothing for a minute is disconnected.
