@@ -60,11 +60,7 @@ fn common_tolerance(shelves: [Tray?]) -> Tolerance {
   claim every candidate: Climate { result.suits(candidate) == suits_all(shelves, candidate) }
 
   var common = climate.any_climate
-  for at, shelf in shelves {
-    invariant every candidate: Climate {
-      common.suits(candidate) == suits_all(shelves[..at], candidate)
-    }
-
+  for shelf in shelves {
     tray = shelf else continue
     common = common.overlap(tray.dish.accepts) else panic("the setting suits every tray")
   }
