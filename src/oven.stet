@@ -163,6 +163,8 @@ pub fn Oven.unload(edit self, name: Name) -> Tray {
       }
   }
 
+  claim @door == old @door
+
   shelf = @shelf_of(name) else fail Refusal.not_inside
   @check_door_is_open()
 
@@ -174,6 +176,7 @@ pub fn Oven.unload(edit self, name: Name) -> Tray {
 // Gets an empty oven ready for a dish.
 pub fn Oven.preheat_for(edit self, dish: Dish) {
   proved require @is_empty()
+  claim @door == old @door
 
   @setting = dish.accepts.middle()
 }

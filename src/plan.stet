@@ -15,6 +15,7 @@ const door_dip = 40
 
 const climate_samples = 8
 
+// Stands in for a tray when only its shelf matters.
 const shares_with_any = Dish {
   name: "occupied",
   accepts: Tolerance {
