@@ -41,7 +41,11 @@ pub fn Tolerance.overlap(self, other: Tolerance) -> Tolerance? {
   Tolerance { low, high }
 }
 
-pub fn Tolerance.can_share_with(self, other: Tolerance) -> Bool { @overlap(other) is not none }
+pub fn Tolerance.can_share_with(self, other: Tolerance) -> Bool {
+  claim result == any climate: Climate { @suits(climate) and other.suits(climate) }
+
+  @overlap(other) is not none
+}
 
 pub fn Tolerance.middle(self) -> Climate {
   claim @suits(result)

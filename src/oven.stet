@@ -45,7 +45,14 @@ pub fn Oven.free_shelves(self) -> Size { @shelves.count(shelf => shelf is none) 
 
 pub fn Oven.is_empty(self) -> Bool { @shelves.all(shelf => shelf is none) }
 
+pub spec fn Oven.holds(self, name: Name) -> Bool {
+  any shelf in @shelves { shelf is some(tray) and tray.dish.name == name }
+}
+
 pub fn Oven.shelf_of(self, name: Name) -> Shelf? {
+  claim (result is not none) == @holds(name)
+  claim if result is some(at) { @shelves[at] is some(tray) and tray.dish.name == name }
+
   try @shelves.find_where(shelf => shelf is some(tray) and tray.dish.name == name)
 }
 
@@ -79,7 +86,9 @@ fn Oven.clashes_with(self, dish: Dish) -> List<Text> {
 // ## The door
 
 pub fn Oven.open(edit self) {
-  claim if old @door is :locked(_) { fails and @door == old @door } else { @door is :open }
+  // It opens unless it's locked, and nothing but the door changes.
+  claim fails == (old @door is :locked(_))
+  claim identical(self, Oven { ..old self, door: if fails { old @door } else { Door.open } })
 
   if @door is :locked(_) { fail Refusal.cleaning }
   @door = :open
@@ -87,6 +96,7 @@ pub fn Oven.open(edit self) {
 
 pub fn Oven.close(edit self) {
   claim @door == if old @door is :open { Door.shut } else { old @door }
+  claim identical(self, Oven { ..old self, door: @door })
 
   if @door is :open { @door = :shut }
 }
@@ -95,6 +105,7 @@ pub fn Oven.clean(edit self) {
   // It begins exactly when the door is shut and zero shelves are occupied, even by a finished tray.
   claim succeeds == (old @door is :shut and old @shelves.count(shelf => shelf is not none) == 0)
   claim if succeeds { @door == :locked(cleaning_seconds) } else { identical(self, old self) }
+  claim identical(self, Oven { ..old self, door: @door })
 
   if not @is_empty() { fail Refusal.occupied(shelf_count - @free_shelves()) }
   match @door {
@@ -136,6 +147,7 @@ pub fn Oven.load(edit self, dish: Dish) -> Shelf {
     }
   }
 
+  claim @door == old @door
   claim if fails { identical(self, old self) }
 
   @check_door_is_open()
@@ -151,6 +163,9 @@ pub fn Oven.load(edit self, dish: Dish) -> Shelf {
 }
 
 pub fn Oven.unload(edit self, name: Name) -> Tray {
+  // A tray comes out exactly when it's inside and the door is open, whether or not it's done.
+  claim succeeds == (old @door is :open and old @holds(name))
+
   // It hands over the named tray just as it was, and leaves the others alone.
   claim if succeeds {
     old @shelf_of(name) is some(at)
@@ -163,7 +178,8 @@ pub fn Oven.unload(edit self, name: Name) -> Tray {
       }
   }
 
-  claim @door == old @door
+  claim @door == old @door and @air == old @air
+  claim if fails { identical(self, old self) }
 
   shelf = @shelf_of(name) else fail Refusal.not_inside
   @check_door_is_open()
@@ -176,7 +192,8 @@ pub fn Oven.unload(edit self, name: Name) -> Tray {
 // Gets an empty oven ready for a dish.
 pub fn Oven.preheat_for(edit self, dish: Dish) {
   proved require @is_empty()
-  claim @door == old @door
+  claim dish.accepts.suits(@setting)
+  claim identical(self, Oven { ..old self, setting: @setting })
 
   @setting = dish.accepts.middle()
 }
@@ -208,6 +225,10 @@ pub fn Oven.tick(edit self) {
   claim if old @door is :locked(left) {
     if left > 1 { @door is :locked(rest) and rest == left - 1 } else { @door is :shut }
   }
+
+  // Otherwise the door stays as it was left, and time alone never changes the setting.
+  claim old @door is :locked(_) or @door == old @door
+  claim @setting == old @setting
 
   match @door {
     :shut => @air = @air.driven_toward(@setting)
