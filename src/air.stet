@@ -23,6 +23,11 @@ pub data Air { heat: Temperature = room, steam: Steam = 0 }
 
 // A second with the door shut.
 pub fn Air.driven_toward(self, setting: Climate) -> Air {
+  // It moves by half a degree and 2% of steam, or just to the setting if that's nearer.
+  claim result.heat - @heat == (setting.heat * degree - @heat).clamp(-degree / 2, degree / 2)
+  claim result.steam - @steam
+    == (setting.humidity * percent - @steam).clamp(-2 * percent, 2 * percent)
+
   Air {
     heat: step_toward(@heat, setting.heat * degree, heat_step),
     steam: step_toward(@steam, setting.humidity * percent, steam_step),
@@ -31,16 +36,34 @@ pub fn Air.driven_toward(self, setting: Climate) -> Air {
 
 // A second with the door open, which also cuts the heaters and the boiler.
 pub fn Air.leaked(self) -> Air {
+  // Hot air loses 1% to 2% of its lead over the room, and no air moves past the room's heat.
+  spec lead = @heat - room
+  claim if lead >= degree { lead <= 100 * (@heat - result.heat) <= 2 * lead }
+  claim min(@heat, room) <= result.heat <= max(@heat, room)
+
+  // At least a tenth of the steam escapes.
+  claim 10 * result.steam <= 9 * @steam
+
   Air { heat: @heat - (@heat - room) / heat_leak, steam: @steam - @steam.ceil_div(steam_leak) }
 }
 
 // A tray that has just gone in takes heat from the air: more if it's colder, and if it's thicker.
 pub fn Air.chilled_by(self, dish: Dish) -> Air {
-  claim result.heat <= @heat
+  claim result.heat <= @heat and result.steam == @steam
+
+  // A colder tray takes the air from a sixtieth to half of the way down to its own temperature.
+  spec lead = @heat - dish.start * degree
+  spec loss = @heat - result.heat
+  claim if lead > 0 { lead / 60 <= loss <= lead / 2 } else { loss == 0 }
 
   gap = @heat - dish.start * degree
   if gap <= 0 { return self }
   Air { ..self, heat: @heat - gap * (10 + dish.thickness) / 600 }
+}
+
+pub proof fn colder_or_thicker_chills_more(around: Air, mild: Dish, harsh: Dish) {
+  require harsh.start <= mild.start and harsh.thickness >= mild.thickness
+  claim around.chilled_by(harsh).heat <= around.chilled_by(mild).heat
 }
 
 // How long the air takes to heat or cool by this much, with the door shut.

@@ -147,6 +147,7 @@ pub fn Oven.load(edit self, dish: Dish) -> Shelf {
     }
   }
 
+  claim if succeeds { @air == (old @air).chilled_by(dish) }
   claim @door == old @door
   claim if fails { identical(self, old self) }
 
@@ -202,10 +203,17 @@ pub fn Oven.preheat_for(edit self, dish: Dish) {
 
 // Lets one second pass.
 pub fn Oven.tick(edit self) {
-  claim every at in 0..shelf_count { is_a_second_later(old @shelves[at], @shelves[at]) }
+  claim every at in 0..shelf_count { is_a_second_later(old @shelves[at], @shelves[at], @air) }
+
+  // The air escapes through an open door, and otherwise heads for its climate.
+  claim @air == match old @door {
+    :open => (old @air).leaked()
+    :shut => (old @air).driven_toward(@setting)
+    :locked(_) => (old @air).driven_toward(cleaning_climate)
+  }
 
   // **Timers.** One counts nothing while the door is open or its tray is cold, a whole second if
-  // the air is hot enough, and otherwise less.
+  // the air is hot enough, and otherwise less, in proportion.
   claim every at in 0..shelf_count {
     if old @shelves[at] is some(before)
         and @shelves[at] is some(after)
@@ -216,7 +224,7 @@ pub fn Oven.tick(edit self) {
       } else if tray.is_hot_enough(after.dish, @air, @setting) {
         counted == tray.full_pace
       } else {
-        0 <= counted < tray.full_pace
+        0 <= counted < tray.full_pace and tray.is_slowed(counted, after.dish, @air, @setting)
       }
     }
   }
@@ -247,10 +255,14 @@ pub fn Oven.tick(edit self) {
   }
 }
 
-// The shelf has the same dish, with exactly one more reading, or else it's still empty.
-spec fn is_a_second_later(before: Tray?, after: Tray?) -> Bool {
+// The shelf has the same dish, with exactly one more reading in this air, or else it's still empty.
+spec fn is_a_second_later(before: Tray?, after: Tray?, around: Air) -> Bool {
   if before is some(was) {
-    after is some(now) and now.dish == was.dish and now.readings == was.readings + [now.center]
+    after is some(now)
+      and now.dish == was.dish
+      and now.readings == was.readings + [now.center]
+      and tray.follows(was.center, now.center, around)
+      and (now.is_done or not was.is_done)
   } else {
     after is none
   }

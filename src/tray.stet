@@ -65,9 +65,7 @@ pub fn Tray.cook(edit self, around: Air, pace: Pace) {
   claim @timer
     == old @timer + if @dish.goal is :timed(_) and @center >= air.room { pace } else { 0 }
 
-  // The center moves toward the air and never past it, and rounding can't stall it.
-  claim min(min(old @center, around.heat), boiling) <= @center <= max(old @center, around.heat)
-  claim if old @center + degree <= min(around.heat, boiling) { @center > old @center }
+  claim follows(old @center, @center, around)
 
   warming = (around.heat - @center) / lag(@dish.thickness, around.steam)
   @center = min(@center + warming, boiling)
@@ -86,6 +84,13 @@ pub fn Tray.cook(edit self, around: Air, pace: Pace) {
   }
 }
 
+// A center moves toward the air and never past it, and rounding can't stall it either way.
+pub spec fn follows(was: Int, now: Int, around: Air) -> Bool {
+  min(min(was, around.heat), boiling) <= now <= max(was, around.heat)
+    and (was + degree > min(around.heat, boiling) or now > was)
+    and (was - degree < around.heat or now < was)
+}
+
 // Each second, a center closes one part in this many of its gap to the air. It's slower in thick
 // food, and two and a half times as fast in full steam as in dry air.
 fn lag(thickness: Thickness, steam: air.Steam) -> Int {
@@ -99,6 +104,7 @@ fn lag(thickness: Thickness, steam: air.Steam) -> Int {
 // the middle of its own range if that's lower, so raising the setting for another doesn't stall it.
 pub fn pace_of(dish: Dish, around: Air, setting: Climate) -> Pace {
   claim (result == full_pace) == is_hot_enough(dish, around, setting)
+  claim is_hot_enough(dish, around, setting) or is_slowed(result, dish, around, setting)
 
   needed = min(setting.heat, dish.accepts.middle().heat)
   shortfall = needed * degree - around.heat
@@ -111,6 +117,21 @@ pub fn pace_of(dish: Dish, around: Air, setting: Climate) -> Pace {
 pub spec fn is_hot_enough(dish: Dish, around: Air, setting: Climate) -> Bool {
   middle = (dish.accepts.low.heat + dish.accepts.high.heat) / 2
   around.heat >= setting.heat * degree or around.heat >= middle * degree
+}
+
+// In air that's too cool, a timer slows in proportion, down to a stop at 40 degrees short or at
+// 20 °C. The numbers are written out, so that changing the code's can't change the rule.
+pub spec fn is_slowed(pace: Int, dish: Dish, around: Air, setting: Climate) -> Bool {
+  full_at = min(setting.heat, (dish.accepts.low.heat + dish.accepts.high.heat) / 2) * degree
+  stops_at = max(full_at - 40 * degree, 20 * degree)
+  if around.heat <= stops_at { return pace == 0 }
+  around.heat < full_at and pace == full_pace * (around.heat - stops_at) / (full_at - stops_at)
+}
+
+// So whatever cools the air can only cost a timer time.
+pub proof fn cooler_air_is_never_faster(dish: Dish, cooler: Air, warmer: Air, setting: Climate) {
+  require cooler.heat <= warmer.heat
+  claim pace_of(dish, cooler, setting) <= pace_of(dish, warmer, setting)
 }
 
 // How long a dish takes in air that stays at this setting. It's what `cook` does, in closed form,
