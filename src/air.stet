@@ -44,7 +44,15 @@ pub fn Air.leaked(self) -> Air {
   // At least a tenth of the steam escapes.
   claim 10 * result.steam <= 9 * @steam
 
-  Air { heat: @heat - (@heat - room) / heat_leak, steam: @steam - @steam.ceil_div(steam_leak) }
+  // Frozen trays can leave the air far below the room, which mustn't then outdo the heaters.
+  change = min((room - @heat) / heat_leak, heat_step)
+  Air { heat: @heat + change, steam: @steam - @steam.ceil_div(steam_leak) }
+}
+
+// Opening the door is never a quicker way up to the setting.
+pub proof fn an_open_door_never_heats_faster(around: Air, setting: Climate) {
+  require around.heat <= setting.heat * degree
+  claim around.leaked().heat <= around.driven_toward(setting).heat
 }
 
 // A tray that has just gone in takes heat from the air: more if it's colder, and if it's thicker.

@@ -21,6 +21,20 @@ test "an open door and a cold tray each put a finish time back" {
   expect shown(kitchen, "inside hen", "done_in") == "{after_pie[0]}"
 }
 
+test "an open door doesn't bring a finish time forward, even in air that's far below freezing" {
+  var kitchen = Kitchen()
+  put_in(edit kitchen, "toast", "heat=180 humidity=0 thickness=1 start=20 time=90")
+  for i in 0..5 {
+    put_in(edit kitchen, "ox-{i}", "heat=180 humidity=0 thickness=200 start=-40 time=1h")
+  }
+
+  undisturbed = seconds_left(kitchen.oven)[0]
+  send_all(edit kitchen, ["open"])
+  seconds = each(1, 10, 30, 100)
+  pass(edit kitchen, seconds)
+  expect seconds + seconds_left(kitchen.oven)[0] >= undisturbed
+}
+
 test "after any service, each tray is done at the very second reported" (actions: List<Action>) {
   var kitchen = Kitchen()
   for action in actions { act(edit kitchen, action) }
