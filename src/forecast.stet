@@ -1,5 +1,7 @@
 // Finish times come from running a copy of the oven forward, so they can't disagree with it.
-import ./oven { Oven, shelf_count }
+part proofs/forecast
+
+import ./oven { Oven, Shelf, shelf_count }
 
 // For each shelf, the seconds until its tray is done, if the door is shut now and stays shut.
 // That's 0 for a tray that's done already, and for an empty shelf.
@@ -7,9 +9,23 @@ import ./oven { Oven, shelf_count }
 // Every tray does finish, since the air reaches the setting, and a Dish has to be one that any
 // climate it accepts can cook. The slowest takes four days.
 pub fn seconds_left(oven: Oven) -> [Int; shelf_count] {
-  var future = copy oven, left = [0; shelf_count]
-  future.close()
+  claim every at in 0..shelf_count { finishes_in(oven.closed(), at, result[at]) }
+  claim every at in 0..shelf_count { result[at] >= 0 and (result[at] > 0) == oven.is_cooking(at) }
+
+  var future = oven.closed(), left = [0; shelf_count]
+  spec start = future
+  spec var elapsed = 0
   loop {
+    invariant elapsed >= 0 and start.after(elapsed) is some(now) and identical(now, future)
+    invariant every at in 0..shelf_count {
+      0 <= left[at] <= elapsed
+        and if future.is_cooking(at) {
+          left[at] == elapsed and cooks_until(start, at, elapsed)
+        } else {
+          finishes_in(start, at, left[at])
+        }
+    }
+
     var is_any_cooking = false
     for at, shelf in future.shelves {
       if shelf is some(tray) and not tray.is_done {
@@ -20,5 +36,20 @@ pub fn seconds_left(oven: Oven) -> [Int; shelf_count] {
 
     if not is_any_cooking { return left }
     future.tick()
+    spec elapsed += 1
   }
+}
+
+// The shelf's tray is cooking at every second before this one, and at this one it isn't.
+pub spec fn finishes_in(oven: Oven, at: Shelf, seconds: Int) -> Bool {
+  opaque
+
+  seconds >= 0
+    and cooks_until(oven, at, seconds)
+    and oven.after(seconds) is some(then)
+    and not then.is_cooking(at)
+}
+
+spec fn cooks_until(oven: Oven, at: Shelf, end: Int) -> Bool {
+  every second in 0..end { oven.after(second) is some(then) and then.is_cooking(at) }
 }

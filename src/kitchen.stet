@@ -1,7 +1,7 @@
 // The oven and the trays that wait for it. Nothing here waits or reads a clock.
 import ./dish { Dish, Name, Seconds }
 import ./forecast
-import ./oven { Oven, Shelf }
+import ./oven { Oven, Shelf, shelf_count }
 import ./plan { Order, Plan }
 import ./refusal { Refusal }
 import ./schedule { Slot }
@@ -21,16 +21,52 @@ pub type Kitchen {
 pub fn Kitchen.new() -> Kitchen { Kitchen {} }
 
 pub fn Kitchen.advance_to(edit self, time: Int) {
+  claim @now == max(old @now, time)
+  claim identical(self, Kitchen { ..old self, now: @now, oven: @oven })
+
+  // The oven gets one tick for each second, and nothing else but a new setting if it's empty.
+  spec elapsed = max(time - old @now, 0)
+  claim identical((old @oven).preheating_to(@oven.setting).after(elapsed), some(@oven))
+
+  // **Finish times.** Behind a shut door, a tray is done at the very second that was reported, and
+  // the next report names the same second.
+  claim if old @oven.door is :shut and forecast.seconds_left(old @oven) returns promised {
+    every at in 0..shelf_count { @oven.is_cooking(at) == (elapsed < promised[at]) }
+  }
+
+  claim if old @oven.door is :shut
+      and forecast.seconds_left(old @oven) returns promised
+      and forecast.seconds_left(@oven) returns left {
+    every at in 0..shelf_count { left[at] == max(promised[at] - elapsed, 0) }
+  }
+
+  claim old @oven.door is :locked(_) or @oven.door == old @oven.door
+
   if @now < time { @preheat() }
+  spec start = @oven
   while @now < time {
+    invariant @now >= old @now and identical(start.after(@now - old @now), some(@oven))
+    invariant @oven.setting == start.setting and @oven.is_empty() == start.is_empty()
+    invariant start.door is :locked(_) or @oven.door == start.door
+
     @oven.tick()
     @now += 1
   }
+
+  prove if old @oven.door is :shut {
+    identical((old @oven).closed(), old @oven) and identical(@oven.closed(), @oven)
+  }
+
+  prove identical(start, old @oven) or (old @oven.is_empty() and @oven.is_empty())
+  prove identical(start.after(elapsed), some(@oven))
+  proof forecast.all_count_down(start, elapsed, @oven)
 }
 
 // An empty oven heads for the climate of the next tray in the plan. Just the passing of time can
 // change which that is, so this doesn't wait for a command.
 fn Kitchen.preheat(edit self) {
+  claim identical(self, Kitchen { ..old self, oven: (old @oven).preheating_to(@oven.setting) })
+
   if not @oven.is_empty() { return }
   slots = @upcoming()
   if slots.first() is some(next) { @oven.preheat_for(next.dish) }

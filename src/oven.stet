@@ -45,6 +45,10 @@ pub fn Oven.free_shelves(self) -> Size { @shelves.count(shelf => shelf is none) 
 
 pub fn Oven.is_empty(self) -> Bool { @shelves.all(shelf => shelf is none) }
 
+pub spec fn Oven.is_cooking(self, at: Shelf) -> Bool {
+  @shelves[at] is some(tray) and not tray.is_done
+}
+
 pub spec fn Oven.holds(self, name: Name) -> Bool {
   any shelf in @shelves { shelf is some(tray) and tray.dish.name == name }
 }
@@ -253,6 +257,30 @@ pub fn Oven.tick(edit self) {
       inside.cook(@air, pace)
     }
   }
+}
+
+// The oven after this many calls of `tick`. To a proof, that's none if one of them would panic.
+pub spec fn Oven.after(self, seconds: Int) -> Oven? {
+  if seconds <= 0 { return self }
+  (try @after(seconds - 1)).ticked()
+}
+
+// An empty oven with another setting. One that has food in it keeps its own.
+pub spec fn Oven.preheating_to(self, setting: Climate) -> Oven {
+  if @is_empty() { Oven { ..self, setting } } else { self }
+}
+
+// These two are for claims, which can't make a call that edits.
+fn Oven.ticked(self) -> Oven? {
+  var next = copy self
+  next.tick()
+  next
+}
+
+pub fn Oven.closed(self) -> Oven {
+  var next = copy self
+  next.close()
+  next
 }
 
 // The shelf has the same dish, with exactly one more reading in this air, or else it's still empty.

@@ -1,0 +1,49 @@
+// Lemmas for the claims about finish times.
+part of forecast
+
+proof fn finishes_once(oven: Oven, at: Shelf, a: Int, b: Int) {
+  about finishes_in(oven, at, a), finishes_in(oven, at, b)
+  claim if finishes_in(oven, at, a) and finishes_in(oven, at, b) { a == b }
+}
+
+// As time passes, a finish time isn't revised. It just counts down to 0.
+pub proof fn all_count_down(oven: Oven, seconds: Int, later: Oven) {
+  require seconds >= 0, identical(oven.after(seconds), some(later))
+  claim every at: Shelf {
+    every promised: Int {
+      if finishes_in(oven, at, promised) {
+        later.is_cooking(at) == (seconds < promised)
+          and finishes_in(later, at, max(promised - seconds, 0))
+      }
+    }
+  } by {
+    counts_down(oven, at, promised, seconds, later)
+  }
+}
+
+proof fn counts_down(oven: Oven, at: Shelf, promised: Int, seconds: Int, later: Oven) {
+  require finishes_in(oven, at, promised), seconds >= 0, identical(oven.after(seconds), some(later))
+  claim later.is_cooking(at) == (seconds < promised)
+  claim finishes_in(later, at, max(promised - seconds, 0))
+
+  if promised <= seconds { stays_done(oven, at, promised, seconds) }
+  prove every more in 0..promised - seconds + 1 {
+    identical(later.after(more), oven.after(seconds + more))
+  } by {
+    seconds_add_up(oven, seconds, later, more)
+  }
+}
+
+proof fn stays_done(oven: Oven, at: Shelf, done_at: Int, seconds: Int) {
+  require 0 <= done_at <= seconds, oven.after(done_at) is some(then) and not then.is_cooking(at)
+  claim if oven.after(seconds) is some(later) { not later.is_cooking(at) }
+
+  if seconds > done_at { stays_done(oven, at, done_at, seconds - 1) }
+}
+
+proof fn seconds_add_up(oven: Oven, first: Int, between: Oven, more: Int) {
+  require first >= 0, more >= 0, identical(oven.after(first), some(between))
+  claim identical(between.after(more), oven.after(first + more))
+
+  if more > 0 { seconds_add_up(oven, first, between, more - 1) }
+}
