@@ -233,6 +233,13 @@ pub fn Oven.tick(edit self) {
     }
   }
 
+  // Once the air is at the setting, every tray makes progress behind a shut door.
+  claim if old @door is :shut and old @air.heat == @setting.heat * degree {
+    every at in 0..shelf_count {
+      @work_left(at) + Int(old @is_cooking(at)) <= old @work_left(at)
+    }
+  }
+
   // A cleaning runs for its whole time, and then unlocks the door.
   claim if old @door is :locked(left) {
     if left > 1 { @door is :locked(rest) and rest == left - 1 } else { @door is :shut }
@@ -257,6 +264,12 @@ pub fn Oven.tick(edit self) {
       inside.cook(@air, pace)
     }
   }
+}
+
+pub spec fn Oven.work_left(self, at: Shelf) -> Int {
+  claim result >= 0
+
+  if @shelves[at] is some(tray) { tray.work_left() } else { 0 }
 }
 
 // The oven after this many calls of `tick`. To a proof, that's none if one of them would panic.

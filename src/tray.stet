@@ -58,6 +58,17 @@ pub fn Tray.new(dish: Dish) -> Tray {
 // How many seconds the center has been at its target without a break.
 pub fn Tray.seconds_held(self) -> Int { max(@streak - 1, 0) }
 
+// How far it is from being done, in no real unit. It's for proving that every tray gets there.
+pub spec fn Tray.work_left(self) -> Int {
+  claim result >= 0
+
+  if @is_done { return 0 }
+  match @dish.goal {
+    :timed(time) => max(air.room - @center, 0) + time * full_pace - @timer
+    :probed(target, hold) => max(target * degree - @center, 0) + max(hold - @streak, 0) + 1
+  }
+}
+
 // Lets one second pass in this air.
 pub fn Tray.cook(edit self, around: Air, pace: Pace) {
   claim @dish == old @dish and @readings == old @readings + [@center]
@@ -66,6 +77,13 @@ pub fn Tray.cook(edit self, around: Air, pace: Pace) {
     == old @timer + if @dish.goal is :timed(_) and @center >= air.room { pace } else { 0 }
 
   claim follows(old @center, @center, around)
+
+  // Even the coolest air that it accepts brings it nearer to being done.
+  claim if not old @is_done
+      and around.heat >= @dish.accepts.low.heat * degree
+      and pace == full_pace {
+    @work_left() < old @work_left()
+  }
 
   warming = (around.heat - @center) / lag(@dish.thickness, around.steam)
   @center = min(@center + warming, boiling)

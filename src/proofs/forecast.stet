@@ -47,3 +47,17 @@ proof fn seconds_add_up(oven: Oven, first: Int, between: Oven, more: Int) {
 
   if more > 0 { seconds_add_up(oven, first, between, more - 1) }
 }
+
+spec fn heat_to_go(oven: Oven) -> Int { (oven.air.heat - oven.setting.heat * degree).abs() }
+
+spec fn total_work_left(oven: Oven) -> Int {
+  range_list(0, shelf_count).sum(at => oven.work_left(at))
+}
+
+proof fn work_adds_up(before: Oven, after: Oven) {
+  claim if (every at in 0..shelf_count {
+    after.work_left(at) + Int(before.is_cooking(at)) <= before.work_left(at)
+  }) and (any at in 0..shelf_count { before.is_cooking(at) }) {
+    total_work_left(after) < total_work_left(before)
+  }
+}
