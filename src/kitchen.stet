@@ -18,6 +18,29 @@ pub type Kitchen {
 }
   claim @waiting.size <= max_waiting
 
+  // **One place.** No two trays have the same name, whether they're on the rack or in the oven.
+  claim @waiting.all_distinct(dish => dish.name)
+  claim every dish in @waiting { not @oven.holds(dish.name) }
+  claim @oven.has_distinct_names()
+
+  // A serving time leaves with its tray.
+  claim every name, _ in @serving_times { @oven.holds(name) or is_among(@waiting, name) }
+
+spec fn is_among(dishes: [Dish], name: Name) -> Bool {
+  any dish in dishes { dish.name == name }
+}
+
+pub spec fn Kitchen.is_waiting(self, name: Name) -> Bool { is_among(@waiting, name) }
+
+pub spec fn Kitchen.has_same_trays(self, other: Kitchen) -> Bool {
+  @waiting == other.waiting and identical(@oven.shelves, other.oven.shelves)
+}
+
+// The rest of the rack, in the same order.
+pub spec fn Kitchen.rack_without(self, name: Name) -> [Dish] {
+  @waiting.filter(dish => dish.name != name)
+}
+
 pub fn Kitchen.new() -> Kitchen { Kitchen {} }
 
 pub fn Kitchen.advance_to(edit self, time: Int) {
@@ -41,6 +64,7 @@ pub fn Kitchen.advance_to(edit self, time: Int) {
   }
 
   claim old @oven.door is :locked(_) or @oven.door == old @oven.door
+  claim @oven.has_same_dishes(old @oven)
 
   if @now < time { @preheat() }
   spec start = @oven
@@ -48,6 +72,7 @@ pub fn Kitchen.advance_to(edit self, time: Int) {
     invariant @now >= old @now and identical(start.after(@now - old @now), some(@oven))
     invariant @oven.setting == start.setting and @oven.is_empty() == start.is_empty()
     invariant start.door is :locked(_) or @oven.door == start.door
+    invariant @oven.has_same_dishes(start)
 
     @oven.tick()
     @now += 1
@@ -73,14 +98,27 @@ fn Kitchen.preheat(edit self) {
 }
 
 fn Kitchen.has(self, name: Name) -> Bool {
+  claim result == (@is_waiting(name) or @oven.holds(name))
+
   @waiting.any(dish => dish.name == name) or @oven.shelf_of(name) is not none
 }
 
 fn Kitchen.place_on_rack(self, name: Name) -> Int {
+  claim succeeds == @is_waiting(name)
+  claim if succeeds {
+    0 <= result < @waiting.size and @waiting[result].name == name
+  }
+
+  claim if succeeds { @waiting.without(result) == @rack_without(name) }
+
   @waiting.find_where(dish => dish.name == name) else fail Refusal.not_waiting
 }
 
 pub fn Kitchen.add(edit self, dish: Dish, serve_in: Seconds?) {
+  claim succeeds == (not old @has(dish.name) and old @waiting.size < max_waiting)
+  claim if succeeds { @waiting == old @waiting + [dish] } else { identical(self, old self) }
+  claim identical(@oven, old @oven) and @now == old @now
+
   if @has(dish.name) { fail Refusal.name_taken }
   if @waiting.size >= max_waiting { fail Refusal.rack_full }
   @waiting.push(dish)
@@ -88,6 +126,10 @@ pub fn Kitchen.add(edit self, dish: Dish, serve_in: Seconds?) {
 }
 
 pub fn Kitchen.cancel(edit self, name: Name) {
+  claim succeeds == old @is_waiting(name)
+  claim if succeeds { @waiting == old @rack_without(name) } else { identical(self, old self) }
+  claim identical(@oven, old @oven) and @now == old @now
+
   _ = @waiting.remove(@place_on_rack(name))
   @serving_times.swap_remove(name)
   @replan()
@@ -95,6 +137,10 @@ pub fn Kitchen.cancel(edit self, name: Name) {
 
 // Sets or clears these trays' serving time.
 pub fn Kitchen.serve(edit self, names: [Name], serve_in: Seconds?) {
+  claim succeeds == every name in names { old @has(name) }
+  claim if fails { identical(self, old self) }
+  claim @waiting == old @waiting and identical(@oven, old @oven) and @now == old @now
+
   if not names.all(name => @has(name)) { fail Refusal.no_such_tray }
   for name in names {
     if serve_in is some(seconds) {
@@ -123,11 +169,32 @@ pub fn Kitchen.upcoming_given(self, seconds_left: [Int]) -> List<Slot> {
   @plan.slots(@oven, seconds_left, @now)
 }
 
-pub fn Kitchen.open(edit self) { @oven.open() }
+pub fn Kitchen.open(edit self) {
+  claim @has_same_trays(old self)
 
-pub fn Kitchen.close(edit self) { @oven.close() }
+  @oven.open()
+}
+
+pub fn Kitchen.close(edit self) {
+  claim @has_same_trays(old self)
+
+  @oven.close()
+}
 
 pub fn Kitchen.load(edit self, name: Name) -> Shelf {
+  // A waiting tray goes in exactly when the oven admits it.
+  claim succeeds == any dish in old @waiting { dish.name == name and (old @oven).admits(dish) }
+
+  // The named dish leaves the rack for a shelf that was free, and no other tray moves.
+  claim if succeeds { @waiting == old @rack_without(name) } else { identical(self, old self) }
+  claim if succeeds {
+    any dish in old @waiting {
+      dish.name == name and @oven.has_gained(old @oven, result, dish)
+    }
+  }
+
+  claim @oven.door == old @oven.door and @now == old @now
+
   place = @place_on_rack(name)
   shelf = @oven.load(@waiting[place])
   _ = @waiting.remove(place)
@@ -136,9 +203,24 @@ pub fn Kitchen.load(edit self, name: Name) -> Shelf {
 }
 
 pub fn Kitchen.unload(edit self, name: Name) -> Tray {
+  claim succeeds == (old @oven.door is :open and (old @oven).holds(name))
+
+  // The named tray leaves the kitchen, and no other tray moves.
+  claim if succeeds {
+    @oven.has_lost(old @oven, name, result) and not @has(name)
+  } else {
+    identical(self, old self)
+  }
+
+  claim @waiting == old @waiting and @oven.door == old @oven.door and @now == old @now
+
   tray = @oven.unload(name)
   @serving_times.swap_remove(name)
   tray
 }
 
-pub fn Kitchen.clean(edit self) { @oven.clean() }
+pub fn Kitchen.clean(edit self) {
+  claim @has_same_trays(old self)
+
+  @oven.clean()
+}

@@ -53,6 +53,20 @@ pub spec fn Oven.holds(self, name: Name) -> Bool {
   any shelf in @shelves { shelf is some(tray) and tray.dish.name == name }
 }
 
+pub spec fn Oven.has_distinct_names(self) -> Bool {
+  every a in 0..shelf_count {
+    every b in 0..shelf_count {
+      if @shelves[a] is some(one) and @shelves[b] is some(other) {
+        a == b or one.dish.name != other.dish.name
+      }
+    }
+  }
+}
+
+pub spec fn Oven.has_same_dishes(self, other: Oven) -> Bool {
+  every at in 0..shelf_count { @shelves[at]?.dish == other.shelves[at]?.dish }
+}
+
 pub fn Oven.shelf_of(self, name: Name) -> Shelf? {
   claim (result is not none) == @holds(name)
   claim if result is some(at) { @shelves[at] is some(tray) and tray.dish.name == name }
@@ -129,28 +143,45 @@ fn Oven.check_door_is_open(self) {
 
 // ## Loading and unloading
 
+// **Admission.** A dish goes in exactly when the door is open, a shelf is free, the air isn't too
+// hot for it, and one climate suits it and everything inside.
+pub spec fn Oven.admits(self, dish: Dish) -> Bool {
+  @door is :open and @air.heat <= dish.accepts.high.heat * degree and @has_place_for(dish)
+}
+
+pub spec fn Oven.has_place_for(self, dish: Dish) -> Bool {
+  @shelves.any(shelf => shelf is none) and any candidate: Climate {
+    dish.accepts.suits(candidate) and suits_all(@shelves, candidate)
+  }
+}
+
+// A fresh tray of the dish is on a shelf that was free, and the other trays are as they were.
+pub spec fn Oven.has_gained(self, before: Oven, at: Shelf, dish: Dish) -> Bool {
+  before.shelves[at] is none
+    and @shelves[at] is some(tray)
+    and identical(tray, Tray(dish))
+    and @differs_only_at(before, at)
+}
+
+// The named tray was handed over just as it was, and the other trays are as they were.
+pub spec fn Oven.has_lost(self, before: Oven, name: Name, tray: Tray) -> Bool {
+  before.shelf_of(name) is some(at)
+    and tray.dish.name == name
+    and before.shelves[at] is some(was)
+    and identical(tray, was)
+    and @shelves[at] is none
+    and @differs_only_at(before, at)
+}
+
+spec fn Oven.differs_only_at(self, before: Oven, at: Shelf) -> Bool {
+  every other in 0..shelf_count {
+    other == at or identical(@shelves[other], before.shelves[other])
+  }
+}
+
 pub fn Oven.load(edit self, dish: Dish) -> Shelf {
-  // **Admission.** A dish goes in exactly when the door is open, a shelf is free, the air isn't
-  // too hot for it, and one climate suits it and everything inside.
-  spec has_room = old @shelves.any(shelf => shelf is none)
-  spec is_cool_enough = old @air.heat <= dish.accepts.high.heat * degree
-  spec can_share = any candidate: Climate {
-    dish.accepts.suits(candidate) and suits_all(old @shelves, candidate)
-  }
-
-  claim succeeds == (old @door is :open and has_room and is_cool_enough and can_share)
-
-  // It takes a shelf that was free, and leaves the other trays alone.
-  claim if succeeds {
-    old @shelves[result] is none and @shelves[result] is some(tray) and identical(tray, Tray(dish))
-  }
-
-  claim if succeeds {
-    every other in 0..shelf_count {
-      other == result or identical(@shelves[other], old @shelves[other])
-    }
-  }
-
+  claim succeeds == old @admits(dish)
+  claim if succeeds { @has_gained(old self, result, dish) }
   claim if succeeds { @air == (old @air).chilled_by(dish) }
   claim @door == old @door
   claim if fails { identical(self, old self) }
@@ -170,19 +201,7 @@ pub fn Oven.load(edit self, dish: Dish) -> Shelf {
 pub fn Oven.unload(edit self, name: Name) -> Tray {
   // A tray comes out exactly when it's inside and the door is open, whether or not it's done.
   claim succeeds == (old @door is :open and old @holds(name))
-
-  // It hands over the named tray just as it was, and leaves the others alone.
-  claim if succeeds {
-    old @shelf_of(name) is some(at)
-      and result.dish.name == name
-      and @shelves[at] is none
-      and old @shelves[at] is some(was)
-      and identical(result, was)
-      and every other in 0..shelf_count {
-        other == at or identical(@shelves[other], old @shelves[other])
-      }
-  }
-
+  claim if succeeds { @has_lost(old self, name, result) }
   claim @door == old @door and @air == old @air
   claim if fails { identical(self, old self) }
 
