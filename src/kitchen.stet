@@ -166,6 +166,8 @@ pub fn Kitchen.upcoming(self) -> List<Slot> { @upcoming_given(forecast.seconds_l
 
 // The same, for a caller who already has the oven's forecast.
 pub fn Kitchen.upcoming_given(self, seconds_left: [Int]) -> List<Slot> {
+  proved require seconds_left.size == shelf_count
+
   @plan.slots(@oven, seconds_left, @now)
 }
 

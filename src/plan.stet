@@ -3,7 +3,7 @@ import ./air { degree }
 import ./climate { Climate, Tolerance }
 import ./dish { Dish, Goal, Name }
 import ./forecast
-import ./oven { cleaning_climate, Oven }
+import ./oven { cleaning_climate, Oven, shelf_count }
 import ./schedule { Schedule, Slot }
 import ./tray
 
@@ -53,14 +53,23 @@ pub fn Plan.remove(edit self, name: Name) { @jobs.retain(job => job.dish.name !=
 // Fits the plan around the oven as it is now, given its forecast. Returns a slot for each waiting
 // tray, the next to load first.
 pub fn Plan.slots(self, oven: Oven, seconds_left: [Int], now: Int) -> List<Slot> {
+  proved require seconds_left.size == shelf_count
+
   inside = schedule_inside(oven, seconds_left)
   schedule = arrange(oven, inside, @jobs, now - @made_at)
   schedule.slots[inside.slots.size..].sorted_by(slot => slot.from)
 }
 
 fn schedule_inside(oven: Oven, seconds_left: [Int]) -> Schedule {
+  proved require seconds_left.size == shelf_count
+  claim books_inside(result.slots, oven, seconds_left, shelf_count)
+
   var inside = Schedule()
   for at, shelf in oven.shelves {
+    invariant inside.slots.size <= at
+    invariant every slot in inside.slots { slot.dish.accepts.suits(oven.setting) }
+    invariant books_inside(inside.slots, oven, seconds_left, at)
+
     // A tray that's done still keeps others out until someone unloads it.
     if shelf is some(tray) { _ = inside.book(tray.dish, 0, max(seconds_left[at], 1)) }
   }
@@ -152,4 +161,30 @@ fn time_in_company(draft: Schedule, dish: Dish) -> Int {
 table visit_allowance(goal: Goal) -> Int {
   :timed(_)     => 30
   :probed(_, _) => 10
+}
+
+// ## What the claims mean
+
+// A tray leaves when it's done, but not before the next second, since someone has to unload it.
+spec fn leaves_in(seconds_left: [Int], at: Int) -> Int { max(seconds_left.get(at) else 0, 1) }
+
+// How many of the trays on the first `count` shelves are still there at this time.
+spec fn trays_left(oven: Oven, seconds_left: [Int], count: Int, time: Int) -> Int {
+  range_list(0, count)
+    .count(at => oven.shelves.get(at) is some(some(_)) and time < leaves_in(seconds_left, at))
+}
+
+// The trays on the first `count` shelves are each booked from now until they leave, and no others.
+spec fn books_inside(slots: [Slot], oven: Oven, seconds_left: [Int], count: Int) -> Bool {
+  is_each_booked = every at in 0..min(count, shelf_count) {
+    if oven.shelves[at] is some(tray) {
+      any slot in slots {
+        slot.dish == tray.dish and slot.from == 0 and slot.to == leaves_in(seconds_left, at)
+      }
+    }
+  }
+
+  is_each_booked and every time: Size {
+    schedule.trays_at(slots, time) == trays_left(oven, seconds_left, count, time)
+  }
 }

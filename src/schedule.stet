@@ -15,15 +15,25 @@ pub type Schedule { pub readonly slots: List<Slot> = [] }
     every earlier in 0..later { get_along(@slots[earlier], @slots[later]) }
   }
 
-spec fn get_along(a: Slot, b: Slot) -> Bool {
+pub spec fn get_along(a: Slot, b: Slot) -> Bool {
   a.to <= b.from
     or b.to <= a.from
     or (a.shelf != b.shelf and a.dish.accepts.can_share_with(b.dish.accepts))
 }
 
+pub spec fn trays_at(slots: [Slot], time: Int) -> Int {
+  slots.count(slot => slot.from <= time < slot.to)
+}
+
 pub fn Schedule.new() -> Schedule { Schedule {} }
 
 fn Slot.overlaps(self, from: Int, to: Int) -> Bool { @from < to and from < @to }
+
+// The dish has nothing to wait for, even if all the others are in at once.
+pub spec fn Schedule.has_room_beside_all(self, dish: Dish) -> Bool {
+  @slots.size < shelf_count
+    and every slot in @slots { slot.dish.accepts.can_share_with(dish.accepts) }
+}
 
 // Books the first stay that fits and doesn't start before `earliest`, and returns its start.
 pub fn Schedule.book(edit self, dish: Dish, earliest: Int, length: Int) -> Int {
@@ -35,6 +45,8 @@ pub fn Schedule.book(edit self, dish: Dish, earliest: Int, length: Int) -> Int {
     and slot.from == result
     and slot.to == result + length
 
+  claim if @has_room_beside_all(dish) { result == earliest }
+
   slot = @first_fit(dish, earliest, length)
   @slots.push(slot)
   slot.from
@@ -44,9 +56,12 @@ pub fn Schedule.book(edit self, dish: Dish, earliest: Int, length: Int) -> Int {
 pub fn Schedule.first_fit(self, dish: Dish, earliest: Int, length: Int) -> Slot {
   claim result.dish == dish and result.from >= earliest and result.to == result.from + length
   claim every slot in @slots { get_along(slot, result) }
+  claim if @has_room_beside_all(dish) { result.from == earliest }
 
   var from = earliest
   loop {
+    invariant from >= earliest and (from == earliest or not @has_room_beside_all(dish))
+
     to = from + length
     if @slots.first_where(slot => slot.keeps_out(dish, from, to)) is some(blocker) {
       from = blocker.to + changeover(blocker.dish, dish)
@@ -77,7 +92,11 @@ fn Schedule.free_shelf(self, from: Int, to: Int) -> Shelf? {
     every slot in @slots { slot.shelf != shelf or not slot.overlaps(from, to) }
   }
 
+  claim if @slots.size < shelf_count { result is not none }
+
   for shelf in 0..shelf_count {
+    invariant @slots.count(slot => slot.shelf < shelf) >= shelf
+
     if not @slots.any(slot => slot.shelf == shelf and slot.overlaps(from, to)) { return shelf }
   }
 
