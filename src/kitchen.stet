@@ -162,11 +162,32 @@ fn Kitchen.replan(edit self) {
 }
 
 // When each waiting tray should go in and will come out, the next to load first.
-pub fn Kitchen.upcoming(self) -> List<Slot> { @upcoming_given(forecast.seconds_left(@oven)) }
+pub fn Kitchen.upcoming(self) -> List<Slot> {
+  claim plan.is_safe(result, @oven, forecast.seconds_left(@oven))
+
+  // A tray that's due now won't be refused for a cleaning, a full oven or its company.
+  claim every slot in result {
+    if slot.from == 0 {
+      @oven.door is not :locked(_) and @oven.has_place_for(slot.dish)
+    }
+  }
+
+  left = forecast.seconds_left(@oven)
+  slots = @upcoming_given(left)
+  prove every slot in slots {
+    if slot.from == 0 { @oven.has_place_for(slot.dish) }
+  } by {
+    plan.due_tray_fits(@oven, left, slots, slot)
+  }
+
+  slots
+}
 
 // The same, for a caller who already has the oven's forecast.
 pub fn Kitchen.upcoming_given(self, seconds_left: [Int]) -> List<Slot> {
   proved require seconds_left.size == shelf_count
+  claim plan.is_safe(result, @oven, seconds_left)
+  claim every slot in result { slot.from >= @oven.locked_for() }
 
   @plan.slots(@oven, seconds_left, @now)
 }

@@ -30,6 +30,7 @@ pub type Oven {
 
   // **Cleaning.** There's no food in the oven at any time during a cleaning.
   claim if @door is :locked(_) { @shelves.all(shelf => shelf is none) }
+  claim @door != :locked(0)
 
 spec fn suits_all(shelves: [Tray?], setting: Climate) -> Bool {
   every shelf in shelves {
@@ -102,6 +103,10 @@ fn Oven.clashes_with(self, dish: Dish) -> List<Text> {
 }
 
 // ## The door
+
+pub spec fn Oven.locked_for(self) -> Int {
+  if @door is :locked(left) { left } else { 0 }
+}
 
 pub fn Oven.open(edit self) {
   // It opens unless it's locked, and nothing but the door changes.

@@ -1,4 +1,6 @@
 // Works out when to load each waiting tray. Times are in seconds from now.
+part proofs/plan
+
 import ./air { degree }
 import ./climate { Climate, Tolerance }
 import ./dish { Dish, Goal, Name }
@@ -54,10 +56,19 @@ pub fn Plan.remove(edit self, name: Name) { @jobs.retain(job => job.dish.name !=
 // tray, the next to load first.
 pub fn Plan.slots(self, oven: Oven, seconds_left: [Int], now: Int) -> List<Slot> {
   proved require seconds_left.size == shelf_count
+  claim is_safe(result, oven, seconds_left)
+  claim every slot in result { slot.from >= oven.locked_for() }
+  claim every later in 0..result.size {
+    every earlier in 0..later { result[earlier].from <= result[later].from }
+  }
 
   inside = schedule_inside(oven, seconds_left)
   schedule = arrange(oven, inside, @jobs, now - @made_at)
-  schedule.slots[inside.slots.size..].sorted_by(slot => slot.from)
+  waiting = schedule.slots[inside.slots.size..]
+  sorted = waiting.sorted_by(slot => slot.from)
+  proof rest_is_safe(oven, seconds_left, schedule, inside.slots, waiting)
+  proof any_order_is_safe(oven, seconds_left, waiting, sorted)
+  sorted
 }
 
 fn schedule_inside(oven: Oven, seconds_left: [Int]) -> Schedule {
@@ -79,8 +90,12 @@ fn schedule_inside(oven: Oven, seconds_left: [Int]) -> Schedule {
 
 // Books the jobs in turn, `age` seconds after their starts were worked out.
 fn arrange(oven: Oven, inside: Schedule, jobs: [Job], age: Int) -> Schedule {
+  claim is_arranged(result.slots, oven, inside.slots, jobs)
+
   var schedule = copy inside
-  for job in jobs {
+  for at, job in jobs {
+    invariant is_arranged(schedule.slots, oven, inside.slots, jobs[..at])
+
     wanted = if job.start is some(start) { start - age } else { 0 }
     _ = schedule.book(job.dish, max(wanted, ready_in(oven, job.dish)), job.length)
   }
@@ -127,6 +142,8 @@ fn sequence(inside: Schedule, orders: [Order], length_of: fn(Dish) -> Int) -> Li
 // How long an empty oven needs to end any cleaning, and to bring its air into the dish's range. If
 // it isn't empty, the trays inside decide.
 fn ready_in(oven: Oven, dish: Dish) -> Int {
+  claim result >= oven.locked_for()
+
   if not oven.is_empty() { return 0 }
 
   (locked_for, heat) = if oven.door is :locked(left) {
@@ -164,6 +181,34 @@ table visit_allowance(goal: Goal) -> Int {
 }
 
 // ## What the claims mean
+
+// **The plan.** A cook who loads and unloads at these times never has two trays in together that
+// can't share, nor more trays than shelves. That includes the trays that are inside now.
+pub spec fn is_safe(slots: [Slot], oven: Oven, seconds_left: [Int]) -> Bool {
+  (every slot in slots {
+    0 <= slot.from < slot.to and shares_with_inside(slot, oven, seconds_left)
+  })
+    and (every a in slots {
+      every b in slots { may_meet(a, b) }
+    })
+    and every time: Size { has_enough_shelves(slots, oven, seconds_left, time) }
+}
+
+spec fn shares_with_inside(slot: Slot, oven: Oven, seconds_left: [Int]) -> Bool {
+  every at in 0..shelf_count {
+    if oven.shelves[at] is some(tray) and slot.from < leaves_in(seconds_left, at) {
+      tray.dish.accepts.can_share_with(slot.dish.accepts)
+    }
+  }
+}
+
+spec fn may_meet(a: Slot, b: Slot) -> Bool {
+  a.to <= b.from or b.to <= a.from or a.dish.accepts.can_share_with(b.dish.accepts)
+}
+
+spec fn has_enough_shelves(slots: [Slot], oven: Oven, seconds_left: [Int], time: Int) -> Bool {
+  trays_left(oven, seconds_left, shelf_count, time) + schedule.trays_at(slots, time) <= shelf_count
+}
 
 // A tray leaves when it's done, but not before the next second, since someone has to unload it.
 spec fn leaves_in(seconds_left: [Int], at: Int) -> Int { max(seconds_left.get(at) else 0, 1) }

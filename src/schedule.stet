@@ -1,4 +1,6 @@
 // A timetable for the oven's shelves. Times are in seconds, from any starting point.
+part proofs/schedule
+
 import ./air
 import ./climate { Climate }
 import ./dish { Dish }

@@ -1,0 +1,73 @@
+// Lemmas for the claims about the plan.
+part of plan
+
+// What's booked after the trays inside is safe beside them.
+proof fn rest_is_safe(
+  oven: Oven,
+  seconds_left: [Int],
+  whole: Schedule,
+  inside: [Slot],
+  rest: [Slot],
+) {
+  require books_inside(inside, oven, seconds_left, shelf_count), whole.slots == inside + rest
+  require every slot in rest { 0 <= slot.from < slot.to }
+  claim is_safe(rest, oven, seconds_left)
+
+  prove every i in 0..inside.size {
+    every j in 0..rest.size { schedule.get_along(inside[i], rest[j]) }
+  } by {
+    prove whole.slots[i] == inside[i] and whole.slots[inside.size + j] == rest[j]
+  }
+
+  prove every slot in rest { shares_with_inside(slot, oven, seconds_left) }
+  prove every i in 0..rest.size {
+    every j in 0..rest.size { may_meet(rest[i], rest[j]) }
+  } by {
+    prove whole.slots[inside.size + i] == rest[i] and whole.slots[inside.size + j] == rest[j]
+  }
+
+  prove every time: Size { has_enough_shelves(rest, oven, seconds_left, time) } by {
+    schedule.never_overfull(whole, time)
+  }
+}
+
+proof fn any_order_is_safe(oven: Oven, seconds_left: [Int], slots: [Slot], sorted: [Slot]) {
+  require is_safe(slots, oven, seconds_left), is_permutation(sorted, slots)
+  claim is_safe(sorted, oven, seconds_left)
+
+  prove every slot in sorted { slots.has(slot) }
+  prove every time: Size {
+    schedule.trays_at(sorted, time) == schedule.trays_at(slots, time)
+  }
+}
+
+// The slots inside, and then one for each job, which starts once the door can open.
+spec fn is_arranged(slots: [Slot], oven: Oven, inside: [Slot], jobs: [Job]) -> Bool {
+  slots.size == inside.size + jobs.size
+    and slots[..inside.size] == inside
+    and every at in inside.size..slots.size {
+      slots[at].dish == jobs[at - inside.size].dish
+        and oven.locked_for() <= slots[at].from < slots[at].to
+    }
+}
+
+pub proof fn due_tray_fits(oven: Oven, seconds_left: [Int], slots: [Slot], due: Slot) {
+  require is_safe(slots, oven, seconds_left), slots.has(due), due.from == 0
+  claim oven.has_place_for(due.dish)
+
+  prove has_enough_shelves(slots, oven, seconds_left, 0)
+  prove schedule.trays_at(slots, 0) > 0
+  prove oven.shelves.any(shelf => shelf is none)
+
+  // It can share with each tray, so its nearest climate to the setting suits them all at once.
+  accepts = due.dish.accepts
+  nearest = Climate {
+    heat: oven.setting.heat.clamp(accepts.low.heat, accepts.high.heat),
+    humidity: oven.setting.humidity.clamp(accepts.low.humidity, accepts.high.humidity),
+  }
+
+  prove shares_with_inside(due, oven, seconds_left)
+  prove accepts.suits(nearest) and every shelf in oven.shelves {
+    if shelf is some(tray) { tray.dish.accepts.suits(nearest) }
+  }
+}
