@@ -23,6 +23,9 @@ pub type Kitchen {
   claim every dish in @waiting { not @oven.holds(dish.name) }
   claim @oven.has_distinct_names()
 
+  // The plan has each waiting tray once, and no others.
+  claim is_permutation(@plan.dishes(), @waiting)
+
   // A serving time leaves with its tray.
   claim every name, _ in @serving_times { @oven.holds(name) or is_among(@waiting, name) }
 
@@ -122,7 +125,8 @@ pub fn Kitchen.add(edit self, dish: Dish, serve_in: Seconds?) {
   if @has(dish.name) { fail Refusal.name_taken }
   if @waiting.size >= max_waiting { fail Refusal.rack_full }
   @waiting.push(dish)
-  @serve([dish.name], serve_in)
+  if serve_in is some(seconds) { @serving_times[dish.name] = @now + seconds }
+  @plan = plan.make(@oven, @now, orders(@waiting, @serving_times, @now))
 }
 
 pub fn Kitchen.cancel(edit self, name: Name) {
@@ -132,7 +136,7 @@ pub fn Kitchen.cancel(edit self, name: Name) {
 
   _ = @waiting.remove(@place_on_rack(name))
   @serving_times.swap_remove(name)
-  @replan()
+  @plan = plan.make(@oven, @now, orders(@waiting, @serving_times, @now))
 }
 
 // Sets or clears these trays' serving time.
@@ -150,20 +154,27 @@ pub fn Kitchen.serve(edit self, names: [Name], serve_in: Seconds?) {
     }
   }
 
-  @replan()
+  @plan = plan.make(@oven, @now, orders(@waiting, @serving_times, @now))
 }
 
 // This is negative once the serving time has passed.
 pub fn Kitchen.serve_in(self, name: Name) -> Int? { (try @serving_times.get(name)) - @now }
 
-fn Kitchen.replan(edit self) {
-  orders = @waiting.map(dish => Order { dish, serve_in: @serve_in(dish.name) })
-  @plan = plan.make(@oven, @now, orders)
+// This isn't a method, because a kitchen whose plan is out of date can't be passed on.
+fn orders(waiting: [Dish], serving_times: Map<Name, Int>, now: Int) -> List<Order> {
+  claim result.map(order => order.dish) == waiting
+
+  waiting.map(dish => Order {
+    dish,
+    serve_in: serving_times.get(dish.name).map(time => time - now),
+  })
 }
 
 // When each waiting tray should go in and will come out, the next to load first.
 pub fn Kitchen.upcoming(self) -> List<Slot> {
   claim plan.is_safe(result, @oven, forecast.seconds_left(@oven))
+  claim every slot in result { slot.from >= @oven.locked_for() }
+  claim is_permutation(result.map(slot => slot.dish), @waiting) and plan.is_in_order(result)
 
   // A tray that's due now won't be refused for a cleaning, a full oven or its company.
   claim every slot in result {
@@ -187,6 +198,7 @@ pub fn Kitchen.upcoming(self) -> List<Slot> {
 pub fn Kitchen.upcoming_given(self, seconds_left: [Int]) -> List<Slot> {
   proved require seconds_left.size == shelf_count
   claim plan.is_safe(result, @oven, seconds_left)
+  claim is_permutation(result.map(slot => slot.dish), @waiting) and plan.is_in_order(result)
   claim every slot in result { slot.from >= @oven.locked_for() }
 
   @plan.slots(@oven, seconds_left, @now)

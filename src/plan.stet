@@ -40,9 +40,13 @@ type Job { dish: Dish, length: Int, start: Int? }
 // orders change. If it were made for every report, a near tie could reshuffle it in mid-service.
 pub type Plan { made_at: Int = 0, jobs: List<Job> = [] }
 
+pub spec fn Plan.dishes(self) -> [Dish] { @jobs.map(job => job.dish) }
+
 pub fn empty() -> Plan { Plan {} }
 
 pub fn make(oven: Oven, now: Int, orders: [Order]) -> Plan {
+  claim is_permutation(result.dishes(), orders.map(order => order.dish))
+
   inside = schedule_inside(oven, forecast.seconds_left(oven))
 
   // How long a dish takes depends on its company, so a draft comes first, to see who that is.
@@ -50,7 +54,11 @@ pub fn make(oven: Oven, now: Int, orders: [Order]) -> Plan {
   Plan { made_at: now, jobs: sequence(inside, orders, dish => time_in_company(draft, dish)) }
 }
 
-pub fn Plan.remove(edit self, name: Name) { @jobs.retain(job => job.dish.name != name) }
+pub fn Plan.remove(edit self, name: Name) {
+  claim @dishes() == (old @dishes()).filter(dish => dish.name != name)
+
+  @jobs.retain(job => job.dish.name != name)
+}
 
 // Fits the plan around the oven as it is now, given its forecast. Returns a slot for each waiting
 // tray, the next to load first.
@@ -58,9 +66,7 @@ pub fn Plan.slots(self, oven: Oven, seconds_left: [Int], now: Int) -> List<Slot>
   proved require seconds_left.size == shelf_count
   claim is_safe(result, oven, seconds_left)
   claim every slot in result { slot.from >= oven.locked_for() }
-  claim every later in 0..result.size {
-    every earlier in 0..later { result[earlier].from <= result[later].from }
-  }
+  claim is_permutation(result.map(slot => slot.dish), @dishes()) and is_in_order(result)
 
   inside = schedule_inside(oven, seconds_left)
   schedule = arrange(oven, inside, @jobs, now - @made_at)
@@ -106,6 +112,8 @@ fn arrange(oven: Oven, inside: Schedule, jobs: [Job], age: Int) -> Schedule {
 // First the dishes that have a serving time, each with the latest start that meets it given the
 // others, and then the rest as they were ordered.
 fn sequence(inside: Schedule, orders: [Order], length_of: fn(Dish) -> Int) -> List<Job> {
+  claim is_permutation(result.map(job => job.dish), orders.map(order => order.dish))
+
   // With time running backward, the first stay that fits is the latest one.
   var mirrored = Schedule()
 
@@ -114,7 +122,12 @@ fn sequence(inside: Schedule, orders: [Order], length_of: fn(Dish) -> Int) -> Li
   for slot in inside.slots { _ = mirrored.book(shares_with_any, -slot.to, slot.to) }
 
   var unplaced = List<Slot>(), placed = List<Job>(), unhurried = List<Job>()
-  for order in orders {
+  for at, order in orders {
+    invariant every dish: Dish {
+      copies(dish, unplaced, placed, unhurried)
+        == orders[..at].map(each => each.dish).count_of(dish)
+    }
+
     length = length_of(order.dish)
     if order.serve_in is some(serve_in) {
       unplaced.push(mirrored.first_fit(order.dish, -serve_in, length))
@@ -124,6 +137,10 @@ fn sequence(inside: Schedule, orders: [Order], length_of: fn(Dish) -> Int) -> Li
   }
 
   while unplaced.find_min_by(slot => slot.from) is some(at) {
+    invariant every dish: Dish {
+      copies(dish, unplaced, placed, unhurried) == orders.map(order => order.dish).count_of(dish)
+    }
+
     wanted = unplaced.remove(at)
     length = wanted.to - wanted.from
     fit = mirrored.first_fit(wanted.dish, wanted.from, length)
@@ -192,6 +209,12 @@ pub spec fn is_safe(slots: [Slot], oven: Oven, seconds_left: [Int]) -> Bool {
       every b in slots { may_meet(a, b) }
     })
     and every time: Size { has_enough_shelves(slots, oven, seconds_left, time) }
+}
+
+pub spec fn is_in_order(slots: [Slot]) -> Bool {
+  every later in 0..slots.size {
+    every earlier in 0..later { slots[earlier].from <= slots[later].from }
+  }
 }
 
 spec fn shares_with_inside(slot: Slot, oven: Oven, seconds_left: [Int]) -> Bool {

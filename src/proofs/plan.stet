@@ -71,3 +71,10 @@ pub proof fn due_tray_fits(oven: Oven, seconds_left: [Int], slots: [Slot], due: 
     if shelf is some(tray) { tray.dish.accepts.suits(nearest) }
   }
 }
+
+// How often a dish appears in the three lists that `sequence` works with.
+spec fn copies(dish: Dish, unplaced: [Slot], placed: [Job], unhurried: [Job]) -> Int {
+  unplaced.map(slot => slot.dish).count_of(dish)
+    + placed.map(job => job.dish).count_of(dish)
+    + unhurried.map(job => job.dish).count_of(dish)
+}
