@@ -3,29 +3,60 @@ import ./air { Temperature }
 import ./dish { Name }
 import ./forecast
 import ./kitchen { Kitchen }
-import ./oven { cleaning_climate, Oven, Shelf }
+import ./oven { cleaning_climate, Oven, Shelf, shelf_count }
 import ./refusal { Refusal }
+import ./schedule { Slot }
 import ./tray { full_pace, Tray }
 
 // A count of lines, and then those lines.
 pub fn text(kitchen: Kitchen) -> Text {
-  left = forecast.seconds_left(kitchen.oven)
-  var lines: List<Text> = [oven_line(kitchen.oven)]
-  for at, shelf in kitchen.oven.shelves {
-    tray = shelf else continue
-    times = finish(kitchen, tray.dish.name, left[at])
-    lines.push("inside {tray.dish.name} shelf={shelf_number(at)} {progress(tray)} {times}")
-  }
-
-  for slot in kitchen.upcoming_given(left) {
-    times = finish(kitchen, slot.dish.name, slot.to)
-    lines.push("waiting {slot.dish.name} load_in={slot.from} {times}")
-  }
-
+  lines = lines_of(kitchen)
   "lines={lines.size}\n{lines.join("\n")}"
 }
 
+fn lines_of(kitchen: Kitchen) -> List<Text> {
+  // Each tray has one line, whose times are those that the forecast and the plan are proved of.
+  claim result.size
+    == 1 + kitchen.oven.shelves.count(shelf => shelf is not none) + kitchen.waiting.size
+  claim if forecast.seconds_left(kitchen.oven) returns times {
+    every at in 0..shelf_count {
+      if kitchen.oven.shelves[at] is some(tray) {
+        result.has(inside_line(kitchen, tray, at, times[at]))
+      }
+    }
+  }
+
+  claim if kitchen.upcoming() returns slots {
+    result[result.size - slots.size..] == slots.map(slot => waiting_line(kitchen, slot))
+  }
+
+  left = forecast.seconds_left(kitchen.oven)
+  var lines: List<Text> = [oven_line(kitchen.oven)]
+  for at, shelf in kitchen.oven.shelves {
+    if shelf is some(tray) { lines.push(inside_line(kitchen, tray, at, left[at])) }
+  }
+
+  lines + kitchen.upcoming_given(left).map(slot => waiting_line(kitchen, slot))
+}
+
+fn inside_line(kitchen: Kitchen, tray: Tray, at: Shelf, done_in: Int) -> Text {
+  times = finish(kitchen, tray.dish.name, done_in)
+  "inside {tray.dish.name} shelf={shelf_number(at)} {progress(tray)} {times}"
+}
+
+fn waiting_line(kitchen: Kitchen, slot: Slot) -> Text {
+  "waiting {slot.dish.name} load_in={slot.from} {finish(kitchen, slot.dish.name, slot.to)}"
+}
+
 pub fn next_tray(kitchen: Kitchen) -> Text {
+  claim fails == kitchen.waiting.is_empty()
+  claim if succeeds and kitchen.upcoming() returns slots {
+    any next in slots {
+      result == "tray={next.dish.name} load_in={next.from}"
+        and every slot in slots { next.from <= slot.from }
+    }
+  }
+
   slots = kitchen.upcoming()
   next = slots.first() else fail Refusal.nothing_waiting
   "tray={next.dish.name} load_in={next.from}"

@@ -1,9 +1,25 @@
 // Carries out a command, and words its reply.
 import ./board
 import ./kitchen { Kitchen }
+import ./oven { shelf_count }
 import ./protocol { Command }
 
 pub fn run(edit kitchen: Kitchen, command: Command) -> Text {
+  // A refusal or a question changes nothing, and no command makes time pass.
+  claim if fails or command is :share | :next | :status | :watch { identical(kitchen, old kitchen) }
+  claim kitchen.now == old kitchen.now
+
+  claim if succeeds { moves_as_asked(command, old kitchen, kitchen) }
+
+  claim if command is :status { succeeds and result == "ok {board.text(kitchen)}" }
+  claim if command is :next {
+    if kitchen.waiting.is_empty() {
+      fails
+    } else {
+      succeeds and result == "ok {board.next_tray(kitchen)}"
+    }
+  }
+
   match command {
     :add(dish, serve_in) => kitchen.add(dish, serve_in)
     :cancel(name) => kitchen.cancel(name)
@@ -23,4 +39,18 @@ pub fn run(edit kitchen: Kitchen, command: Command) -> Text {
   }
 
   "ok"
+}
+
+// Only four commands move a tray, and each moves just the one that it names.
+spec fn moves_as_asked(command: Command, before: Kitchen, after: Kitchen) -> Bool {
+  match command {
+    :add(dish, _) => after.waiting == before.waiting + [dish] and identical(after.oven, before.oven)
+    :cancel(name) =>
+      after.waiting == before.rack_without(name) and identical(after.oven, before.oven)
+    :load(name) => any at in 0..shelf_count { after.has_loaded(before, name, at) }
+    :unload(name) => after.waiting == before.waiting and any shelf in before.oven.shelves {
+      shelf is some(tray) and after.oven.has_lost(before.oven, name, tray)
+    }
+    else => after.has_same_trays(before)
+  }
 }

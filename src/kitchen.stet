@@ -216,18 +216,17 @@ pub fn Kitchen.close(edit self) {
   @oven.close()
 }
 
+// The named dish has left the rack for a shelf that was free, and no other tray has moved.
+pub spec fn Kitchen.has_loaded(self, before: Kitchen, name: Name, at: Shelf) -> Bool {
+  @waiting == before.rack_without(name) and any dish in before.waiting {
+    dish.name == name and @oven.has_gained(before.oven, at, dish)
+  }
+}
+
 pub fn Kitchen.load(edit self, name: Name) -> Shelf {
   // A waiting tray goes in exactly when the oven admits it.
   claim succeeds == any dish in old @waiting { dish.name == name and (old @oven).admits(dish) }
-
-  // The named dish leaves the rack for a shelf that was free, and no other tray moves.
-  claim if succeeds { @waiting == old @rack_without(name) } else { identical(self, old self) }
-  claim if succeeds {
-    any dish in old @waiting {
-      dish.name == name and @oven.has_gained(old @oven, result, dish)
-    }
-  }
-
+  claim if succeeds { @has_loaded(old self, name, result) } else { identical(self, old self) }
   claim @oven.door == old @oven.door and @now == old @now
 
   place = @place_on_rack(name)
