@@ -1,0 +1,276 @@
+// Services of any dishes that `add` accepts, judged by the replies that a cook would see. The
+// model here shares no rule with the code.
+import random { Rng }
+import ./helpers { pass, send, send_all }
+
+type Range { low: Int, high: Int }
+
+type Recipe { heat: Range, humidity: Range, thickness: Int, start: Int, target: Int?, seconds: Int }
+
+fn Recipe.fields(self) -> Text {
+  goal = if @target is some(target) { "probe={target} hold={@seconds}" } else { "time={@seconds}" }
+  accepts = "heat={@heat.low}-{@heat.high} humidity={@humidity.low}-{@humidity.high}"
+  "{accepts} thickness={@thickness} start={@start} {goal}"
+}
+
+// Half of these are at one end or the other.
+fn draw(edit rng: Rng, low: Int, high: Int) -> Int {
+  match rng.below(4) {
+    0 => low
+    1 => high
+    else => low + rng.below(high - low + 1)
+  }
+}
+
+// Just the point, or a range that includes it.
+fn range_around(edit rng: Rng, point: Int, low: Int, high: Int) -> Range {
+  if rng.below(3) == 0 { return Range { low: point, high: point } }
+  Range { low: draw(edit rng, low, point), high: draw(edit rng, point, high) }
+}
+
+// Most of a service's dishes accept its usual climate, or the oven would seldom fill.
+fn draw_recipe(edit rng: Rng, usual: (Int, Int)) -> Recipe {
+  point = if rng.below(4) > 0 { usual } else { draw_climate(edit rng) }
+  heat = range_around(edit rng, point.0, 30, 300)
+  is_probed = heat.low > 30 and rng.below(2) == 0
+  longest = if rng.below(20) == 0 { 24 * 3600 } else { 1200 }
+  Recipe {
+    heat,
+    humidity: range_around(edit rng, point.1, 0, 100),
+    thickness: draw(edit rng, 1, 200),
+    start: draw(edit rng, -40, 99),
+    target: if is_probed { draw(edit rng, 30, min(heat.low - 1, 99)) } else { none },
+    seconds: draw(edit rng, 1, longest),
+  }
+}
+
+fn draw_climate(edit rng: Rng) -> (Int, Int) { (draw(edit rng, 30, 300), draw(edit rng, 0, 100)) }
+
+fn have_a_point_in_common(ranges: [Range]) -> Bool {
+  ranges.all(a => ranges.all(b => a.low <= b.high))
+}
+
+fn fit_in_one_oven(recipes: [Recipe]) -> Bool { recipes.size <= 6 and share_a_climate(recipes) }
+
+fn share_a_climate(recipes: [Recipe]) -> Bool {
+  have_a_point_in_common(recipes.map(recipe => recipe.heat))
+    and have_a_point_in_common(recipes.map(recipe => recipe.humidity))
+}
+
+// ## Reading the board
+
+// A tray's line. Only a waiting tray has a time to load.
+type Row { name: Text, load_in: Int?, done_in: Int, serve_in: Int?, is_done: Bool }
+
+fn number_in(line: Str, key: Str) -> Int? {
+  (try line.words().first_where(word => word.starts_with("{key}="))).trim_prefix("{key}=").to_int()
+}
+
+fn read_row(line: Str) -> Row {
+  done_in = number_in(line, "done_in") else panic("every tray has a finish time")
+  serve_in = number_in(line, "serve_in")
+  expect number_in(line, "late") == serve_in.map(time => max(done_in - time, 0))
+  Row {
+    name: line.words().list()[1],
+    load_in: number_in(line, "load_in"),
+    done_in,
+    serve_in,
+    is_done: line.contains(" state=done "),
+  }
+}
+
+// ## The model
+
+// A kitchen, beside what a cook would remember of it.
+type Service {
+  kitchen: Kitchen = Kitchen(),
+  recipes: Map<Text, Recipe> = Map(),
+  inside: Set<Text> = Set(),
+  serve_in: Map<Text, Int> = Map(),
+  is_open: Bool = false,
+  cleaning_left: Int = 0,
+}
+
+fn Service.ask(edit self, line: Str) -> Text { send(edit @kitchen, line) }
+
+// Expects the command to be accepted just if it's valid, and returns whether it was.
+fn Service.attempt(edit self, line: Str, is_valid: Bool) -> Bool {
+  expect @ask(line).starts_with("ok") == is_valid
+  is_valid
+}
+
+fn Service.forget(edit self, name: Str) {
+  @recipes.swap_remove(name)
+  @inside.swap_remove(name)
+  @serve_in.swap_remove(name)
+}
+
+fn Service.is_waiting(self, name: Str) -> Bool { @recipes.has(name) and not @inside.has(name) }
+
+fn Service.add(edit self, name: Str, recipe: Recipe) {
+  if @attempt("add {name} {recipe.fields()}", not @recipes.has(name)) { @recipes[name] = recipe }
+}
+
+fn Service.open(edit self) { @is_open = @attempt("open", @cleaning_left == 0) }
+
+fn Service.close(edit self) {
+  send_all(edit @kitchen, ["close"])
+  @is_open = false
+}
+
+fn Service.is_too_hot_for(self, name: Str) -> Bool {
+  @kitchen.oven.air.heat > @recipes[name].heat.high * air.degree
+}
+
+fn Service.load(edit self, name: Str) {
+  is_valid = @is_open
+    and @is_waiting(name)
+    and not @is_too_hot_for(name)
+    and fit_in_one_oven(@inside.map(other => @recipes[other]) + [@recipes[name]])
+  reply = @ask("load {name}")
+  expect reply.starts_with("ok") == is_valid
+  if not is_valid { return }
+
+  @inside.add(name)
+  expect @rows().any(row => row.name == name and row.done_in == number_in(reply, "done_in"))
+}
+
+fn Service.wait(edit self, seconds: Int) {
+  before = @rows()
+  pass(edit @kitchen, seconds)
+  @cleaning_left = max(@cleaning_left - seconds, 0)
+  for name in @serve_in.keys() { @serve_in[name] -= seconds }
+  if @is_open { return }
+
+  after = @rows()
+  for at in 0..@inside.size {
+    expect after[at].done_in == max(before[at].done_in - seconds, 0)
+  }
+}
+
+// Reads the board, and checks all that it says.
+fn Service.rows(edit self) -> List<Row> {
+  status = @ask("status")
+  lines = status.lines()
+  expect lines[0] == "ok lines={lines.size - 1}"
+  expect lines[1].contains("door=open") == @is_open
+  expect (number_in(lines[1], "clean_in") else 0) == @cleaning_left
+
+  rows = lines[2..].map(read_row)
+  expect rows.map(row => row.name).sorted() == @recipes.keys().sorted()
+  for row in rows {
+    expect (row.load_in is none) == @inside.has(row.name)
+    expect row.is_done == (row.done_in == 0)
+    expect row.serve_in == @serve_in.get(row.name)
+
+    time = row.load_in else continue
+    expect @cleaning_left <= time < row.done_in
+    company = rows.filter(other => (other.load_in else 0) <= time < max(other.done_in, 1))
+    expect fit_in_one_oven(company.map(other => @recipes[other.name]))
+  }
+
+  rows
+}
+
+// `share` names the waiting trays whose climate would do, even if no shelf is free.
+fn Service.check_share(edit self) {
+  inside = @inside.map(name => @recipes[name])
+  expected =
+    @recipes.keys().filter(name => @is_waiting(name) and share_a_climate(inside + [@recipes[name]]))
+  reply = @ask("share")
+  names = (reply.cut_text(" trays=").1 else panic("it lists the trays")).replace(",", " ")
+  expect names.words().list().sorted().join(" ") == expected.sorted().join(" ")
+  expect number_in(reply, "free") == 6 - inside.size
+}
+
+// Any of these may be refused.
+fn Service.do_anything(edit self, edit rng: Rng, usual: (Int, Int)) {
+  name = "tray-{rng.below(12)}"
+  match rng.below(16) {
+    0..=1 => @add(name, draw_recipe(edit rng, usual))
+    2 => if @attempt("cancel {name}", @is_waiting(name)) { @forget(name) }
+    3..=4 => {
+      seconds = draw(edit rng, 1, 24 * 3600)
+      if @attempt("serve {seconds} {name}", @recipes.has(name)) { @serve_in[name] = seconds }
+    }
+    5 => @open()
+    6..=7 => @close()
+    8 => @load(name)
+    9..=12 => {
+      @open()
+      @load(name)
+    }
+    13 => if @attempt("unload {name}", @is_open and @inside.has(name)) { @forget(name) }
+    14 => {
+      is_valid = @inside.is_empty() and not @is_open and @cleaning_left == 0
+      if @attempt("clean", is_valid) { @cleaning_left = 20 * 60 }
+    }
+    else => @wait(draw(edit rng, 1, 1500))
+  }
+}
+
+// Does just what `next` and `status` say, until every tray has come out done.
+fn Service.finish(edit self) {
+  for _ in 0..200 {
+    @close()
+    rows = @rows()
+    soonest = rows.map(row => row.load_in else row.done_in).min() else return
+    if soonest > 0 {
+      @wait(soonest)
+    } else if rows.first_where(row => row.is_done) is some(done) {
+      @open()
+      expect @ask("unload {done.name}").starts_with("ok state=done ")
+      @forget(done.name)
+    } else {
+      due = rows[@inside.size].name
+      expect @ask("next") == "ok tray={due} load_in=0"
+      @open()
+      while @is_too_hot_for(due) { @wait(10) }
+      @load(due)
+      expect @inside.has(due)
+    }
+  }
+
+  panic("the service never ended")
+}
+
+fn run_service(seed: Int) {
+  var rng = random.new(seed), service = Service {}
+  usual = draw_climate(edit rng)
+  for i in 0..rng.below(13) { service.add("tray-{i}", draw_recipe(edit rng, usual)) }
+  for _ in 0..rng.below(60) {
+    service.do_anything(edit rng, usual)
+    _ = service.rows()
+    service.check_share()
+  }
+
+  service.finish()
+}
+
+test "with any dishes, the board is true, and a cook who follows it finishes" (seed: u32) {
+  set_time_limit(120s)
+  run_service(seed)
+}
+
+test "the same holds in 200 services that are the same on every run" {
+  set_time_limit(120s)
+  run_service(each(0..200))
+}
+
+test "an extreme dish that's cooked alone finishes within five minutes and 1% of its estimate" {
+  heat = each(31, 100, 300)
+  humidity = each(0, 100)
+  var service = Service {}
+  service.add("odd", Recipe {
+    heat: Range { low: heat, high: each(heat, 300) },
+    humidity: Range { low: humidity, high: humidity },
+    thickness: each(1, 200),
+    start: each(-40, 20, 99),
+    target: if each(true, false) { min(heat - 1, 99) } else { none },
+    seconds: each(1, 24 * 3600),
+  })
+
+  estimate = service.rows()[0].done_in
+  service.finish()
+  expect (service.kitchen.now - estimate).abs() <= 300 + estimate / 100
+}
