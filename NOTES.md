@@ -28,7 +28,7 @@ SPEC.md is a short brief, so these were decided without the owner.
   preheats for the next tray in the plan, or keeps its setting if no tray is waiting.
 - With the door shut, the air moves toward the setting by half a degree and 2% of steam a second.
   An open door cuts the heat and the steam, and stays open until some caller closes it. The air
-  then drifts to the room's 20 °C, but never warms faster than it would with the door shut.
+  then drifts to the room's 20 °C, and is never left hotter or steamier than behind a shut door.
 - A tray chills the air as it goes in, more if it's colder or thicker. It keeps its starting
   temperature on the rack.
 - A center warms faster in steam and slower in thick food, and stops at 100 °C.

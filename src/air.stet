@@ -15,9 +15,13 @@ pub type Steam = Int where 0 <= it <= 100 * percent
 const heat_step = degree / 2
 const steam_step = 2 * percent
 
-// Each second, an open door lets out one part in this many.
+// Each second, an open door lets out one part in this many, and never less than the vent would.
 const heat_leak = 60
 const steam_leak = 10
+
+// What the room gives each second to air that cold trays have left below it. This has to be well
+// under `heat_step`, since dry air chills a center less, and the door would then shorten a timer.
+const thaw_step = degree / 10
 
 pub data Air { heat: Temperature = room, steam: Steam = 0 }
 
@@ -36,23 +40,25 @@ pub fn Air.driven_toward(self, setting: Climate) -> Air {
 
 // A second with the door open, which also cuts the heaters and the boiler.
 pub fn Air.leaked(self) -> Air {
-  // Hot air loses 1% to 2% of its lead over the room, and no air moves past the room's heat.
+  // Hot air loses 1% to 2% of its lead over the room, or half a degree if that's more. No air moves
+  // past the room's heat.
   spec lead = @heat - room
-  claim if lead >= degree { lead <= 100 * (@heat - result.heat) <= 2 * lead }
+  spec loss = @heat - result.heat
+  claim if lead > 0 { lead <= 100 * loss and loss <= max(lead / 50, degree / 2) }
   claim min(@heat, room) <= result.heat <= max(@heat, room)
 
   // At least a tenth of the steam escapes.
   claim 10 * result.steam <= 9 * @steam
 
-  // Frozen trays can leave the air far below the room, which mustn't then outdo the heaters.
-  change = min((room - @heat) / heat_leak, heat_step)
-  Air { heat: @heat + change, steam: @steam - @steam.ceil_div(steam_leak) }
+  heat_change = if @heat < room { thaw_step } else { max((@heat - room) / heat_leak, heat_step) }
+  steam_change = max(@steam.ceil_div(steam_leak), steam_step)
+  Air { heat: step_toward(@heat, room, heat_change), steam: step_toward(@steam, 0, steam_change) }
 }
 
-// Opening the door is never a quicker way up to the setting.
-pub proof fn an_open_door_never_heats_faster(around: Air, setting: Climate) {
-  require around.heat <= setting.heat * degree
+// An open door never leaves the air hotter or steamier than a shut one would, whatever the setting.
+pub proof fn an_open_door_never_helps(around: Air, setting: Climate) {
   claim around.leaked().heat <= around.driven_toward(setting).heat
+  claim around.leaked().steam <= around.driven_toward(setting).steam
 }
 
 // A tray that has just gone in takes heat from the air: more if it's colder, and if it's thicker.

@@ -274,3 +274,19 @@ test "an extreme dish that's cooked alone finishes within five minutes and 1% of
   service.finish()
   expect (service.kitchen.now - estimate).abs() <= 300 + estimate / 100
 }
+
+test "an open door never brings a timer's end forward" (seed: u32) {
+  var rng = random.new(seed), service = Service {}
+  usual = draw_climate(edit rng)
+  for i in 0..12 {
+    service.add("tray-{i}", Recipe { ..draw_recipe(edit rng, usual), target: none })
+  }
+
+  for _ in 0..rng.below(30) { service.do_anything(edit rng, usual) }
+  before = service.rows()
+  service.open()
+  seconds = draw(edit rng, 1, 60)
+  service.wait(seconds)
+  after = service.rows()
+  for at in 0..service.inside.size { expect after[at].done_in + seconds >= before[at].done_in }
+}

@@ -21,6 +21,14 @@ test "an open door and a cold tray each put a finish time back" {
   expect shown(kitchen, "inside hen", "done_in") == "{after_pie[0]}"
 }
 
+// How much later the tray on the first shelf is done, if the door is opened for this long.
+fn delay_from_door(edit kitchen: Kitchen, seconds: Int) -> Int {
+  undisturbed = seconds_left(kitchen.oven)[0]
+  send_all(edit kitchen, ["open"])
+  pass(edit kitchen, seconds)
+  seconds + seconds_left(kitchen.oven)[0] - undisturbed
+}
+
 test "an open door doesn't bring a finish time forward, even in air that's far below freezing" {
   var kitchen = Kitchen()
   put_in(edit kitchen, "toast", "heat=180 humidity=0 thickness=1 start=20 time=90")
@@ -28,11 +36,26 @@ test "an open door doesn't bring a finish time forward, even in air that's far b
     put_in(edit kitchen, "ox-{i}", "heat=180 humidity=0 thickness=200 start=-40 time=1h")
   }
 
-  undisturbed = seconds_left(kitchen.oven)[0]
-  send_all(edit kitchen, ["open"])
-  seconds = each(1, 10, 30, 100)
-  pass(edit kitchen, seconds)
-  expect seconds + seconds_left(kitchen.oven)[0] >= undisturbed
+  expect delay_from_door(edit kitchen, each(1, 10, 30, 100)) >= 0
+}
+
+test "an open door doesn't help a tray by keeping freezing air dry" {
+  var kitchen = Kitchen()
+  put_in(edit kitchen, "dough", "heat=30 humidity=65 thickness=175 start=18 time=1")
+  for i in 0..2 {
+    put_in(edit kitchen, "ox-{i}", "heat=30 humidity=65 thickness=200 start=-40 time=1h")
+  }
+
+  expect delay_from_door(edit kitchen, each(1, 7, 30, 100)) >= 0
+}
+
+test "an open door doesn't keep in the heat or the steam that the oven is venting" {
+  var kitchen = Kitchen()
+  accepts = each("heat=30-60 humidity=0", "heat=30 humidity=0-40")
+  put_in(edit kitchen, "dough", "{accepts} thickness=200 start={each(-40, 18)} time=1m")
+  pass(edit kitchen, 100)
+  put_in(edit kitchen, "other", "heat=30-45 humidity=0 thickness=1 start=99 time=1h")
+  expect delay_from_door(edit kitchen, each(1, 10, 20, 30)) >= 0
 }
 
 test "after any service, each tray is done at the very second reported" (actions: List<Action>) {
