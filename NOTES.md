@@ -22,6 +22,7 @@ SPEC.md is a short brief, so these were decided without the owner.
 5. A timer never counts cooking that didn't happen: an open door or a cold tray makes it longer.
 6. If the door is shut and nobody touches the oven, a tray is done at the time that was reported.
 7. The plan never tells me to load a tray beside one that it can't share with, or into a full oven.
+8. A tray is in exactly one place under a name of its own, and moves only when a command names it.
 
 ## Other rules
 - The oven is set to the middle of the climates that suit everything inside. When it's empty, it

@@ -80,25 +80,54 @@ waiting, it's an estimate. `late` is how far that falls after the serving time.
 
 ## What's proved
 
-These are about the model of the oven, and hold for any sequence of calls on it.
+These are about the model of the oven, and hold for any dishes and any sequence of commands. They
+cover the calls that return, and don't rule out a panic.
 
-- A dish goes in exactly when the door is open, a shelf is free, the air isn't too hot for it, and
-  one climate suits it and everything inside. The oven is always set to a climate that suits them all.
-- No dish inside is ever in air that's hotter than it accepts.
-- A probed dish is done exactly when its center, read every second, has stayed at or above its
-  target for the whole hold.
-- Cleaning begins exactly when the door is shut and zero shelves are occupied. The oven stays locked
-  and empty until it ends.
-- A timer counts nothing while the door is open or its tray is below room temperature, and less than
-  a second each second while the air is too cool. A timed dish is done when all its time is counted.
-- The plan's timetable never has two trays in together that can't share a climate or that are on the
-  same one of the six shelves. Copying the trays that are already inside into it is only tested.
+- **Admission.** A waiting dish goes in exactly when the door is open, a shelf is free, the air isn't
+  too hot for it, and one climate suits it and everything inside. The oven is always set to a climate
+  that suits them all.
+- **No scorching.** No dish inside is ever in air that's hotter than it accepts.
+- **The hold.** A probed dish is done exactly when its center, read every second, has stayed at or
+  above its target for the whole hold.
+- **Cleaning** begins exactly when the door is shut and zero shelves are occupied. The oven stays
+  locked and empty until it ends.
+- **Timers.** A timed dish is done when all its time is counted. Nothing is counted while the door is
+  open or the tray is below room temperature. In air that's too cool a timer slows in proportion, and
+  stops at 40 degrees short or at 20 °C.
+- **The air.** Each second, an open door lets out at least 1% of the air's lead over the room and a
+  tenth of its steam, and never leaves it hotter or steamier than a shut door would. A colder tray
+  takes the air at least a sixtieth of the way down to its own temperature.
+- **Finish times.** If the door is shut and nobody touches the oven, each tray inside is done at the
+  very second forecast, and every later forecast names that same second. No tray cooks forever.
+- **The plan** has each waiting tray once. At its times, no two trays that can't share are in
+  together, there are never more than six, and none is loaded during a cleaning. That counts the
+  trays already inside, and supposes that each tray is taken out at its `done_in`. A tray that's due
+  now has a free shelf and a climate, though the air may still have to cool.
+- **`status` and `next`** are made from that forecast and that plan. The board has one line for each
+  tray, and `next` names a tray with the earliest time. Writing the numbers into a line of the board,
+  or into the reply to `load`, is only tested.
+- **One place.** Each tray is either on the rack or on one shelf, under a name of its own. Only `add`,
+  `cancel`, `load` and `unload` move one, and each moves just the tray that it names. A tray comes out
+  exactly when it's inside and the door is open. A refused command changes nothing in the kitchen.
+- **Time.** The oven takes one step for each second on the kitchen's clock. Time alone never moves a
+  tray, and moves the door only to unlock it after a cleaning.
 
 ## What's only tested
 
-- That a tray inside finishes at the very second reported, and that every dish does finish.
-- The rates of heating and cooling, and preheating.
-- How good the plan is. In 150 simulated services, a cook who follows it gets every dish out within
-  five minutes of the first estimate. It isn't always the best possible plan.
-- Parsing, the wording of replies, that each command calls the right rule, the clock, watching, and
-  callers who act at the same time.
+- That the door never brings a timed dish's finish forward, and that a cold tray puts others' back.
+  The proofs compare a single second, and not a whole cooking.
+- The exact rates of an open door and of a center, the choice of setting, and preheating.
+- How good the plan is, and its `done_in` for a waiting tray. In 150 simulated services from a menu
+  of ten, a cook who follows it gets every dish out within five minutes of the first estimate. An
+  extreme dish that's cooked alone is within five minutes and 1%. In services of any dishes that
+  `add` accepts, the cook always finishes, but no test limits how late. It isn't always the best
+  possible plan.
+- Serving times, `late`, and the reply to `share`.
+- Parsing, the wording of replies, that `open`, `close` and `clean` call the right rule, the real
+  clock, watching, and callers who act at the same time.
+
+## What's checked as it runs
+
+- The range of every number in a command, and that a dish can finish at its lowest heat.
+- Indexes and overflow, and the few assumptions that are written as a `panic`. If one failed, it would
+  end that caller's connection and leave the kitchen as it was.
