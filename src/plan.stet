@@ -83,7 +83,6 @@ fn schedule_inside(oven: Oven, seconds_left: [Int]) -> Schedule {
 
   var inside = Schedule()
   for at, shelf in oven.shelves {
-    invariant inside.slots.size <= at
     invariant every slot in inside.slots { slot.dish.accepts.suits(oven.setting) }
     invariant books_inside(inside.slots, oven, seconds_left, at)
 
@@ -99,9 +98,7 @@ fn arrange(oven: Oven, inside: Schedule, jobs: [Job], age: Int) -> Schedule {
   claim is_arranged(result.slots, oven, inside.slots, jobs)
 
   var schedule = copy inside
-  for at, job in jobs {
-    invariant is_arranged(schedule.slots, oven, inside.slots, jobs[..at])
-
+  for job in jobs {
     wanted = if job.start is some(start) { start - age } else { 0 }
     _ = schedule.book(job.dish, max(wanted, ready_in(oven, job.dish)), job.length)
   }

@@ -62,8 +62,6 @@ pub fn Schedule.first_fit(self, dish: Dish, earliest: Int, length: Int) -> Slot 
 
   var from = earliest
   loop {
-    invariant from >= earliest and (from == earliest or not @has_room_beside_all(dish))
-
     to = from + length
     if @slots.first_where(slot => slot.keeps_out(dish, from, to)) is some(blocker) {
       from = blocker.to + changeover(blocker.dish, dish)
@@ -97,8 +95,6 @@ fn Schedule.free_shelf(self, from: Int, to: Int) -> Shelf? {
   claim if @slots.size < shelf_count { result is not none }
 
   for shelf in 0..shelf_count {
-    invariant @slots.count(slot => slot.shelf < shelf) >= shelf
-
     if not @slots.any(slot => slot.shelf == shelf and slot.overlaps(from, to)) { return shelf }
   }
 

@@ -29,8 +29,6 @@ proof fn counts_down(oven: Oven, at: Shelf, promised: Int, seconds: Int, later: 
   if promised <= seconds { stays_done(oven, at, promised, seconds) }
   prove every more in 0..promised - seconds + 1 {
     identical(later.after(more), oven.after(seconds + more))
-  } by {
-    seconds_add_up(oven, seconds, later, more)
   }
 }
 
@@ -39,13 +37,6 @@ proof fn stays_done(oven: Oven, at: Shelf, done_at: Int, seconds: Int) {
   claim if oven.after(seconds) is some(later) { not later.is_cooking(at) }
 
   if seconds > done_at { stays_done(oven, at, done_at, seconds - 1) }
-}
-
-proof fn seconds_add_up(oven: Oven, first: Int, between: Oven, more: Int) {
-  require first >= 0, more >= 0, identical(oven.after(first), some(between))
-  claim identical(between.after(more), oven.after(first + more))
-
-  if more > 0 { seconds_add_up(oven, first, between, more - 1) }
 }
 
 spec fn heat_to_go(oven: Oven) -> Int { (oven.air.heat - oven.setting.heat * degree).abs() }

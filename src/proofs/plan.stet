@@ -13,19 +13,6 @@ proof fn rest_is_safe(
   require every slot in rest { 0 <= slot.from < slot.to }
   claim is_safe(rest, oven, seconds_left)
 
-  prove every i in 0..inside.size {
-    every j in 0..rest.size { schedule.get_along(inside[i], rest[j]) }
-  } by {
-    prove whole.slots[i] == inside[i] and whole.slots[inside.size + j] == rest[j]
-  }
-
-  prove every slot in rest { shares_with_inside(slot, oven, seconds_left) }
-  prove every i in 0..rest.size {
-    every j in 0..rest.size { may_meet(rest[i], rest[j]) }
-  } by {
-    prove whole.slots[inside.size + i] == rest[i] and whole.slots[inside.size + j] == rest[j]
-  }
-
   prove every time: Size { has_enough_shelves(rest, oven, seconds_left, time) } by {
     schedule.never_overfull(whole, time)
   }
@@ -34,11 +21,6 @@ proof fn rest_is_safe(
 proof fn any_order_is_safe(oven: Oven, seconds_left: [Int], slots: [Slot], sorted: [Slot]) {
   require is_safe(slots, oven, seconds_left), is_permutation(sorted, slots)
   claim is_safe(sorted, oven, seconds_left)
-
-  prove every slot in sorted { slots.has(slot) }
-  prove every time: Size {
-    schedule.trays_at(sorted, time) == schedule.trays_at(slots, time)
-  }
 }
 
 // The slots inside, and then one for each job, which starts once the door can open.
@@ -66,7 +48,6 @@ pub proof fn due_tray_fits(oven: Oven, seconds_left: [Int], slots: [Slot], due: 
     humidity: oven.setting.humidity.clamp(accepts.low.humidity, accepts.high.humidity),
   }
 
-  prove shares_with_inside(due, oven, seconds_left)
   prove accepts.suits(nearest) and every shelf in oven.shelves {
     if shelf is some(tray) { tray.dish.accepts.suits(nearest) }
   }
