@@ -123,11 +123,10 @@ cover the calls that return, and don't rule out a panic.
   `add` accepts, the cook always finishes, but no test limits how late. It isn't always the best
   possible plan.
 - Serving times, `late`, and the reply to `share`.
-- Parsing, the wording of replies, that `open`, `close` and `clean` call the right rule, the real
-  clock, watching, and callers who act at the same time.
+- Parsing, the wording of replies, the real clock, watching, and callers who act at the same time.
 
 ## What's checked as it runs
 
 - The range of every number in a command, and that a dish can finish at its lowest heat.
-- Indexes and overflow, and the few assumptions that are written as a `panic`. If one failed, it would
-  end that caller's connection and leave the kitchen as it was.
+- Indexes and overflow, and the few assumptions that are written as a `panic`. If one failed in a
+  command, it would end that caller's connection and leave the kitchen as it was.

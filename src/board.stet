@@ -10,6 +10,8 @@ import ./tray { full_pace, Tray }
 
 // A count of lines, and then those lines.
 pub fn text(kitchen: Kitchen) -> Text {
+  claim if lines_of(kitchen) returns all { result.ends_with(all.join("\n")) }
+
   lines = lines_of(kitchen)
   "lines={lines.size}\n{lines.join("\n")}"
 }

@@ -1,7 +1,7 @@
 // Carries out a command, and words its reply.
 import ./board
-import ./kitchen { Kitchen }
-import ./oven { shelf_count }
+import ./kitchen { Kitchen, max_waiting }
+import ./oven { cleaning_seconds, Door, shelf_count }
 import ./protocol { Command }
 
 pub fn run(edit kitchen: Kitchen, command: Command) -> Text {
@@ -9,16 +9,14 @@ pub fn run(edit kitchen: Kitchen, command: Command) -> Text {
   claim if fails or command is :share | :next | :status | :watch { identical(kitchen, old kitchen) }
   claim kitchen.now == old kitchen.now
 
+  claim succeeds == is_valid(command, old kitchen)
   claim if succeeds { moves_as_asked(command, old kitchen, kitchen) }
+  claim if succeeds {
+    kitchen.oven.door == door_after(command, old kitchen.oven.door)
+  }
 
   claim if command is :status { succeeds and result == "ok {board.text(kitchen)}" }
-  claim if command is :next {
-    if kitchen.waiting.is_empty() {
-      fails
-    } else {
-      succeeds and result == "ok {board.next_tray(kitchen)}"
-    }
-  }
+  claim if command is :next and succeeds { result == "ok {board.next_tray(kitchen)}" }
 
   match command {
     :add(dish, serve_in) => kitchen.add(dish, serve_in)
@@ -39,6 +37,31 @@ pub fn run(edit kitchen: Kitchen, command: Command) -> Text {
   }
 
   "ok"
+}
+
+spec fn is_valid(command: Command, kitchen: Kitchen) -> Bool {
+  oven = kitchen.oven
+  match command {
+    :add(dish, _) => not (kitchen.is_waiting(dish.name) or oven.holds(dish.name))
+      and kitchen.waiting.size < max_waiting
+    :cancel(name) => kitchen.is_waiting(name)
+    :serve(names, _) => every name in names { kitchen.is_waiting(name) or oven.holds(name) }
+    :open => oven.door is not :locked(_)
+    :load(name) => any dish in kitchen.waiting { dish.name == name and oven.admits(dish) }
+    :unload(name) => oven.door is :open and oven.holds(name)
+    :clean => oven.door is :shut and every shelf in oven.shelves { shelf is none }
+    :next => not kitchen.waiting.is_empty()
+    :close | :share | :status | :watch => true
+  }
+}
+
+spec fn door_after(command: Command, door: Door) -> Door {
+  match command {
+    :open => :open
+    :close if door is :open => :shut
+    :clean => :locked(cleaning_seconds)
+    else => door
+  }
 }
 
 // Only four commands move a tray, and each moves just the one that it names.
