@@ -110,7 +110,8 @@ cover the calls that return, and don't rule out a panic.
   `cancel`, `load` and `unload` move one, and each moves just the tray that it names. A tray comes out
   exactly when it's inside and the door is open. A refused command changes nothing in the kitchen.
 - **Time.** The oven takes one step for each second on the kitchen's clock. Time alone never moves a
-  tray, and moves the door only to unlock it after a cleaning.
+  tray, and moves the door only to unlock it after a cleaning. `add` and `serve` count a serving
+  time from now, and set it for just the trays that they name.
 
 ## What's only tested
 
@@ -122,7 +123,7 @@ cover the calls that return, and don't rule out a panic.
   extreme dish that's cooked alone is within five minutes and 1%. In services of any dishes that
   `add` accepts, the cook always finishes, but no test limits how late. It isn't always the best
   possible plan.
-- Serving times, `late`, and the reply to `share`.
+- The `serve_in` and `late` that the board shows, and the reply to `share`.
 - Parsing, the wording of replies, the real clock, watching, and callers who act at the same time.
 
 ## What's checked as it runs

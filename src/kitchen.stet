@@ -117,9 +117,28 @@ fn Kitchen.place_on_rack(self, name: Name) -> Int {
   @waiting.find_where(dish => dish.name == name) else fail Refusal.not_waiting
 }
 
+// These trays are to be served this long from now, and no other serving time has changed.
+pub spec fn Kitchen.has_set_serving(
+  self,
+  before: Kitchen,
+  names: [Name],
+  serve_in: Seconds?,
+) -> Bool {
+  every name: Name {
+    if not names.has(name) {
+      @serving_times.get(name) == before.serving_times.get(name)
+    } else if serve_in is some(seconds) {
+      @serving_times.get(name) is some(time) and time - @now == seconds
+    } else {
+      not @serving_times.has(name)
+    }
+  }
+}
+
 pub fn Kitchen.add(edit self, dish: Dish, serve_in: Seconds?) {
   claim succeeds == (not old @has(dish.name) and old @waiting.size < max_waiting)
   claim if succeeds { @waiting == old @waiting + [dish] } else { identical(self, old self) }
+  claim if succeeds { @has_set_serving(old self, [dish.name], serve_in) }
   claim identical(@oven, old @oven) and @now == old @now
 
   if @has(dish.name) { fail Refusal.name_taken }
@@ -142,7 +161,12 @@ pub fn Kitchen.cancel(edit self, name: Name) {
 // Sets or clears these trays' serving time.
 pub fn Kitchen.serve(edit self, names: [Name], serve_in: Seconds?) {
   claim succeeds == every name in names { old @has(name) }
-  claim if fails { identical(self, old self) }
+  claim if succeeds {
+    @has_set_serving(old self, names, serve_in)
+  } else {
+    identical(self, old self)
+  }
+
   claim @waiting == old @waiting and identical(@oven, old @oven) and @now == old @now
 
   if not names.all(name => @has(name)) { fail Refusal.no_such_tray }
