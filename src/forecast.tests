@@ -49,6 +49,17 @@ test "an open door doesn't help a tray by keeping freezing air dry" {
   expect delay_from_door(edit kitchen, each(1, 7, 30, 100)) >= 0
 }
 
+test "an open door doesn't help a tray by holding back full steam from freezing air" {
+  var kitchen = Kitchen()
+  put_in(edit kitchen, "dough", "heat=30 humidity=100 thickness=200 start=20 time=22")
+  pass(edit kitchen, 4)
+  for i in 0..5 {
+    put_in(edit kitchen, "ox-{i}", "heat=30 humidity=100 thickness=200 start=-40 time=1h")
+  }
+
+  expect delay_from_door(edit kitchen, each(1..=10)) >= 0
+}
+
 test "an open door doesn't keep in the heat or the steam that the oven is venting" {
   var kitchen = Kitchen()
   accepts = each("heat=30-60 humidity=0", "heat=30 humidity=0-40")
