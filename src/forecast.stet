@@ -1,8 +1,9 @@
 // Finish times come from running a copy of the oven forward, so they can't disagree with it.
-part proofs/forecast
+part proofs/forecast, proofs/timers
 
 import ./air { degree }
 import ./oven { Oven, Shelf, shelf_count }
+import ./tray
 
 // For each shelf, the seconds until its tray is done, if the door is shut now and stays shut.
 // That's 0 for a tray that's done already, and for an empty shelf.

@@ -66,6 +66,15 @@ pub fn Kitchen.advance_to(edit self, time: Int) {
     every at in 0..shelf_count { left[at] == max(promised[at] - elapsed, 0) }
   }
 
+  // **Timers.** However long the door stands open, no timed dish ends sooner than was reported.
+  claim if old @oven.door is :open
+      and forecast.seconds_left(old @oven) returns promised
+      and forecast.seconds_left(@oven) returns left {
+    every at in 0..shelf_count {
+      if @oven.has_timer(at) { elapsed + left[at] >= promised[at] }
+    }
+  }
+
   claim old @oven.door is :locked(_) or @oven.door == old @oven.door
   claim @oven.has_same_dishes(old @oven)
 
@@ -88,6 +97,7 @@ pub fn Kitchen.advance_to(edit self, time: Int) {
   prove identical(start, old @oven) or (old @oven.is_empty() and @oven.is_empty())
   prove identical(start.after(elapsed), some(@oven))
   proof forecast.all_count_down(start, elapsed, @oven)
+  proof forecast.no_timer_gains_by_the_door(start, elapsed, @oven)
 }
 
 // An empty oven heads for the climate of the next tray in the plan. Just the passing of time can
@@ -253,8 +263,19 @@ pub fn Kitchen.load(edit self, name: Name) -> Shelf {
   claim if succeeds { @has_loaded(old self, name, result) } else { identical(self, old self) }
   claim @oven.door == old @oven.door and @now == old @now
 
+  // **Timers.** Unless the new tray changes the setting, no timed dish ends sooner for it.
+  claim if succeeds
+      and @oven.setting == old @oven.setting
+      and forecast.seconds_left(old @oven) returns promised
+      and forecast.seconds_left(@oven) returns left {
+    every at in 0..shelf_count {
+      if (old @oven).has_timer(at) { left[at] >= promised[at] }
+    }
+  }
+
   place = @place_on_rack(name)
   shelf = @oven.load(@waiting[place])
+  proof forecast.no_timer_gains_by_a_chill(old @oven, @oven)
   _ = @waiting.remove(place)
   @plan.remove(name)
   shelf

@@ -50,6 +50,10 @@ pub spec fn Oven.is_cooking(self, at: Shelf) -> Bool {
   @shelves[at] is some(tray) and not tray.is_done
 }
 
+pub spec fn Oven.has_timer(self, at: Shelf) -> Bool {
+  @shelves[at] is some(tray) and tray.dish.goal is :timed(_)
+}
+
 pub spec fn Oven.holds(self, name: Name) -> Bool {
   any shelf in @shelves { shelf is some(tray) and tray.dish.name == name }
 }
@@ -327,6 +331,7 @@ spec fn is_a_second_later(before: Tray?, after: Tray?, around: Air) -> Bool {
       and now.dish == was.dish
       and now.readings == was.readings + [now.center]
       and tray.follows(was.center, now.center, around)
+      and now.center == tray.next_center(was.center, was.dish.thickness, around)
       and (now.is_done or not was.is_done)
   } else {
     after is none

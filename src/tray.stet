@@ -77,6 +77,7 @@ pub fn Tray.cook(edit self, around: Air, pace: Pace) {
     == old @timer + if @dish.goal is :timed(_) and @center >= air.room { pace } else { 0 }
 
   claim follows(old @center, @center, around)
+  claim @center == next_center(old @center, @dish.thickness, around)
 
   // Even the coolest air that it accepts brings it nearer to being done.
   claim if not old @is_done
@@ -85,8 +86,7 @@ pub fn Tray.cook(edit self, around: Air, pace: Pace) {
     @work_left() < old @work_left()
   }
 
-  warming = (around.heat - @center) / lag(@dish.thickness, around.steam)
-  @center = min(@center + warming, boiling)
+  @center = next_center(@center, @dish.thickness, around)
   @readings = proof_only(@readings + [@center])
 
   match @dish.goal {
@@ -100,6 +100,23 @@ pub fn Tray.cook(edit self, around: Air, pace: Pace) {
       if @streak > hold { @is_done = true }  // A hold of n seconds spans n + 1 readings.
     }
   }
+}
+
+pub fn next_center(center: Temperature, thickness: Thickness, around: Air) -> Temperature {
+  min(center + (around.heat - center) / lag(thickness, around.steam), boiling)
+}
+
+// In cooler or drier air, a center never overtakes one that's still short of room temperature.
+pub proof fn cooler_air_never_thaws_faster(
+  thickness: Thickness,
+  behind: Temperature,
+  cooler: Air,
+  ahead: Temperature,
+  warmer: Air,
+) {
+  require behind <= ahead, cooler.heat <= warmer.heat, cooler.steam <= warmer.steam
+  require min(ahead, warmer.heat) < air.room
+  claim next_center(behind, thickness, cooler) <= next_center(ahead, thickness, warmer)
 }
 
 // A center moves toward the air and never past it, and rounding can't stall it either way.
