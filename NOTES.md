@@ -32,7 +32,8 @@ SPEC.md is a short brief, so these were decided without the owner.
   then drifts to the room's 20 °C, and is never left hotter or steamier than behind a shut door.
 - A tray chills the air as it goes in, more if it's colder or thicker. It keeps its starting
   temperature on the rack.
-- A center warms faster in steam and slower in thick food, and stops at 100 °C.
+- A center warms faster in steam and slower in thick food, and stops at 100 °C. Steam makes no
+  difference in air that's below 20 °C.
 - A timer starts once its tray's center is at 20 °C. It runs at full pace when the air is at the
   setting or at the middle of the dish's range, whichever is lower. It slows below that, and stops
   40 degrees below, or at 20 °C.

@@ -93,7 +93,8 @@ cover the calls that return, and don't rule out a panic.
   locked and empty until it ends.
 - **Timers.** A timed dish is done when all its time is counted. Nothing is counted while the door is
   open or the tray is below room temperature. In air that's too cool a timer slows in proportion, and
-  stops at 40 degrees short or at 20 °C.
+  stops at 40 degrees short or at 20 °C. Opening the door never brings a timed dish's finish forward,
+  and nor does loading a tray, unless that changes the setting.
 - **The air.** Each second, an open door lets out at least 1% of the air's lead over the room and a
   tenth of its steam, and never leaves it hotter or steamier than a shut door would. A colder tray
   takes the air at least a sixtieth of the way down to its own temperature.
@@ -115,8 +116,7 @@ cover the calls that return, and don't rule out a panic.
 
 ## What's only tested
 
-- That the door never brings a timed dish's finish forward, and that a cold tray puts others' back.
-  The proofs compare a single second, and not a whole cooking.
+- That the door and a cold tray put a probed dish's finish back, in one ordinary case.
 - The exact rates of an open door and of a center, the choice of setting, and preheating.
 - How good the plan is, and its `done_in` for a waiting tray. In 150 simulated services from a menu
   of ten, a cook who follows it gets every dish out within five minutes of the first estimate. An

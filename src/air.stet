@@ -19,8 +19,7 @@ const steam_step = 2 * percent
 const heat_leak = 60
 const steam_leak = 10
 
-// What the room gives each second to air that cold trays have left below it. This has to be well
-// under `heat_step`, since dry air chills a center less, and the door would then shorten a timer.
+// What the room gives each second to air that cold trays have left below it.
 const thaw_step = degree / 10
 
 pub data Air { heat: Temperature = room, steam: Steam = 0 }

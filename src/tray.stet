@@ -103,7 +103,10 @@ pub fn Tray.cook(edit self, around: Air, pace: Pace) {
 }
 
 pub fn next_center(center: Temperature, thickness: Thickness, around: Air) -> Temperature {
-  min(center + (around.heat - center) / lag(thickness, around.steam), boiling)
+  // Air that's colder than the room acts as dry. If steam made it chill a tray faster, letting that
+  // out through the door would shorten a timer.
+  steam: air.Steam = if around.heat < air.room { 0 } else { around.steam }
+  min(center + (around.heat - center) / lag(thickness, steam), boiling)
 }
 
 // In cooler or drier air, a center never overtakes one that's still short of room temperature.
