@@ -71,6 +71,16 @@ test "a watcher that stops reading doesn't hold up the kitchen" {
   })
 }
 
+test "a watcher who opens the door just as a board is posted isn't then shown it shut" {
+  pause = each(780..1000) * 1ms
+  with_server(() => {
+    expect send("display", "watch") == "ok"
+    wait(pause)
+    heard = "{send("display", "open")}\n{receive("display")}"
+    expect heard.cut_text("ok\n").1 is some(later) and not later.contains("door=shut")
+  })
+}
+
 test "a refusal keeps the connection, and a line that isn't a command closes it" {
   with_server(() => {
     expect send("chef", "cancel buns").starts_with("no not-waiting")
