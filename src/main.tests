@@ -81,6 +81,29 @@ test "a watcher who opens the door just as a board is posted isn't then shown it
   })
 }
 
+test "when watchers act at once, each board shows just the commands that were answered before it" {
+  with_server(() => {
+    simulate(only: [], () => {
+      _ = tasks.map(["ann", "bob", "cy"], cook => {
+        var heard = send(cook, "watch")
+        for i in 0..25 {
+          heard.add("\n{send(cook, buns.replace("buns", "{cook}-{i}"))}")
+        }
+
+        // Each piece but the first is a board, and then the replies that followed it.
+        var answered = 0
+        pieces = heard.split_text("board ").list()
+        for at, piece in pieces {
+          if at > 0 { expect piece.count("waiting {cook}-") == answered - 1 }
+          answered += piece.lines().count(line => line == "ok")
+        }
+
+        expect answered == 26 and pieces.size > 2
+      })
+    })
+  })
+}
+
 test "a refusal keeps the connection, and a line that isn't a command closes it" {
   with_server(() => {
     expect send("chef", "cancel buns").starts_with("no not-waiting")
