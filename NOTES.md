@@ -49,5 +49,6 @@ SPEC.md is a short brief, so these were decided without the owner.
 - A tray that's due may still be refused as `too-hot` beside a dish that had the oven hotter. Holding
   the door open cools the air by a few degrees a second.
 - A cleaning can't be stopped, and leaves the air at 90 °C in full steam.
+- A watcher's boards and replies come in order: a board shows every command answered before it.
 - A caller that's silent for an hour is disconnected, unless it's watching. A watcher that falls
   behind skips to the latest board, and one that reads nothing for a minute is disconnected.

@@ -35,19 +35,25 @@ pub fn handle_connection(edit connection: listener.Connection) {
       refusal.reply()
     }
 
+    // A board that was posted as the line arrived is older than the reply, so it has to go first.
+    send_new_board(edit connection, edit last_board)
     connection.send("{reply}\n")
   }
 }
 
-// A watcher is sent each new board while this waits. One that falls behind skips to the latest.
+// A watcher that falls behind skips to the latest board.
+fn send_new_board(edit connection: listener.Connection, edit last_board: Int?) {
+  if last_board is some(number) and number != state.latest_number() {
+    posting = state.latest_posting()
+    last_board = posting.number
+    connection.send("board {posting.text}\n")
+  }
+}
+
+// A watcher is sent each new board while this waits.
 fn next_line(edit connection: listener.Connection, edit last_board: Int?) -> List<u8> {
   loop {
-    if last_board is some(number) and number != state.latest_number() {
-      posting = state.latest_posting()
-      last_board = posting.number
-      connection.send("board {posting.text}\n")
-    }
-
+    send_new_board(edit connection, edit last_board)
     connection.mark_idle()  // A shutdown doesn't wait for a connection that is between requests.
     seen = last_board else return connection.read_line(max_line_size)
     return connection.read_line_or(
