@@ -1,6 +1,6 @@
 // Whole services, by a cook who does what the plan says.
 import random
-import ./helpers { act, Action, kitchen_after, Menu, pass, send, send_all, shown }
+import ./helpers { act, Action, kitchen_after, Menu, pass, put_in, send, send_all, shown }
 
 test "an empty oven preheats for the next tray, and keeps its setting if there's none" {
   var kitchen = kitchen_after(["add pizza {Menu.pizza.fields}"])
@@ -92,4 +92,19 @@ test "a cook who's slow, or has ignored the plan, can still finish by it" (actio
   waiting = kitchen.waiting.map(dish => dish.name)
   came_out = kitchen.run_service(180)
   expect waiting.all(name => came_out.has(name))
+}
+
+const beef = "add beef heat=110-220 humidity=0-20 thickness=80 probe=70 hold=2m serve=3h"
+
+test "a roast is still served on time if the dish that kept the oven hot is taken out" {
+  var kitchen = Kitchen()
+  put_in(edit kitchen, "ribs", "heat=220 humidity=0-20 thickness=30 time=5h")
+  send_all(edit kitchen, [beef, "open", "unload ribs", "close"])
+  expect (kitchen.run_service(10)["beef"] - 3 * 3600).abs() <= 300
+}
+
+test "a roast is still served on time if a cool dish is loaded out of turn" {
+  var kitchen = kitchen_after([beef])
+  put_in(edit kitchen, "meringue", "heat=100-110 humidity=0-20 thickness=20 time=4h serve=10h")
+  expect (kitchen.run_service(10)["beef"] - 3 * 3600).abs() <= 300
 }
