@@ -275,6 +275,53 @@ test "an extreme dish that's cooked alone finishes within five minutes and 1% of
   expect (service.kitchen.now - estimate).abs() <= 300 + estimate / 100
 }
 
+test "whatever else goes in or out, a dish that's loaded when it's due is on time" (seed: u32) {
+  set_time_limit(120s)
+  var rng = random.new(seed), service = Service {}
+  roast = Recipe {
+    heat: Range { low: 110, high: 250 },
+    humidity: Range { low: 0, high: 100 },
+    thickness: draw(edit rng, 1, 50),
+    start: draw(edit rng, -40, 20),
+    target: if rng.below(2) == 0 { draw(edit rng, 30, 90) } else { none },
+    seconds: draw(edit rng, 1, 1200),
+  }
+
+  // Each of the others holds the oven to one climate, and outlasts the roast.
+  for i in 0..3 {
+    heat = draw(edit rng, 110, 250)
+    humidity = draw(edit rng, 0, 100)
+    service.add("other-{i}", Recipe {
+      ..roast,
+      heat: Range { low: heat, high: heat },
+      humidity: Range { low: humidity, high: humidity },
+      target: none,
+      seconds: 4 * 3600,
+    })
+
+    send_all(edit service.kitchen, ["serve 24h other-{i}"])
+  }
+
+  service.open()
+  added_at = rng.below(6)
+  for step in 0..6 {
+    if step == added_at {
+      service.add("roast", roast)
+      send_all(edit service.kitchen, ["serve 3h roast"])
+    }
+
+    _ = service.ask("{if rng.below(2) == 0 { "load" } else { "unload" }} other-{rng.below(3)}")
+  }
+
+  service.close()
+  next = service.ask("next").trim_prefix("ok tray=roast load_in=")
+  load_in = next.to_int() else panic("the roast is next")
+  pass(edit service.kitchen, load_in)
+  service.open()
+  done_in = number_in(service.ask("load roast"), "done_in") else panic("the roast is due")
+  expect (load_in + done_in - 3 * 3600).abs() <= 300
+}
+
 test "an open door never brings a timer's end forward" (seed: u32) {
   var rng = random.new(seed), service = Service {}
   usual = draw_climate(edit rng)
