@@ -45,7 +45,8 @@ SPEC.md is a short brief, so these were decided without the owner.
 - If dishes can't all finish at their serving times, the plan cooks some early rather than any late,
   where there's still time. A tray with no serving time takes the first gap that it fits.
 - The plan's sequence is worked out again only on `add`, `cancel` and `serve`. Between those, its
-  times slip with the oven.
+  times slip with the oven, and a tray's times are revised if its company would make it over two
+  minutes faster or slower.
 - A tray that's due may still be refused as `too-hot` beside a dish that had the oven hotter. Holding
   the door open cools the air by a few degrees a second.
 - A cleaning can't be stopped, and leaves the air at 90 °C in full steam.

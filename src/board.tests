@@ -307,7 +307,7 @@ test "whatever else goes in or out, a dish that's loaded when it's due is on tim
   for step in 0..6 {
     if step == added_at {
       service.add("roast", roast)
-      send_all(edit service.kitchen, ["serve 3h roast"])
+      send_all(edit service.kitchen, ["serve 200m roast"])
     }
 
     _ = service.ask("{if rng.below(2) == 0 { "load" } else { "unload" }} other-{rng.below(3)}")
@@ -319,7 +319,7 @@ test "whatever else goes in or out, a dish that's loaded when it's due is on tim
   pass(edit service.kitchen, load_in)
   service.open()
   done_in = number_in(service.ask("load roast"), "done_in") else panic("the roast is due")
-  expect (load_in + done_in - 3 * 3600).abs() <= 300
+  expect (load_in + done_in - 200 * 60).abs() <= 300
 }
 
 test "an open door never brings a timer's end forward" (seed: u32) {

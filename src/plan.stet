@@ -17,6 +17,9 @@ const door_dip = 40
 
 const climate_samples = 8
 
+// An estimate that's off by no more than this stands, so that a display's times don't flicker.
+const estimate_slack = 120
+
 // Stands in for a tray when only its shelf matters.
 const shares_with_any = Dish {
   name: "occupied",
@@ -69,7 +72,8 @@ pub fn Plan.slots(self, oven: Oven, seconds_left: [Int], now: Int) -> List<Slot>
   claim is_permutation(result.map(slot => slot.dish), @dishes()) and is_in_order(result)
 
   inside = schedule_inside(oven, seconds_left)
-  schedule = arrange(oven, inside, @jobs, now - @made_at)
+  age = now - @made_at
+  schedule = arrange(oven, inside, revise(@jobs, arrange(oven, inside, @jobs, age)), age)
   waiting = schedule.slots[inside.slots.size..]
   sorted = waiting.sorted_by(slot => slot.from)
   proof rest_is_safe(oven, seconds_left, schedule, inside.slots, waiting)
@@ -104,6 +108,18 @@ fn arrange(oven: Oven, inside: Schedule, jobs: [Job], age: Int) -> Schedule {
   }
 
   schedule
+}
+
+// A dish's company may not be what it was when the plan was made. If it now takes longer or shorter
+// in the draft, its start moves so that it ends at the same time.
+fn revise(jobs: [Job], draft: Schedule) -> List<Job> {
+  claim result.map(job => job.dish) == jobs.map(job => job.dish)
+
+  jobs.map(job => {
+    length = time_in_company(draft, job.dish)
+    if (length - job.length).abs() <= estimate_slack { return job }
+    Job { ..job, length, start: job.start.map(start => start + job.length - length) }
+  })
 }
 
 // First the dishes that have a serving time, each with the latest start that meets it given the
