@@ -25,6 +25,13 @@ test "of two dishes that can't share, one is cooked early and neither late" {
   expect stays(kitchen) == ["fish 1863..2710", "buns 2940..3600"]
 }
 
+test "a dish that would be late behind another is cooked early, beside what's inside" {
+  var kitchen = Kitchen()
+  put_in(edit kitchen, "ham", "heat=160-180 humidity=0-40 thickness=30 start=20 time=55m")
+  send_all(edit kitchen, [add(:buns, "serve=80m"), add(:fish, "serve=80m")])
+  for name in ["buns", "fish"] { expect shown(kitchen, "waiting {name}", "late") == "0" }
+}
+
 test "a serving time that can't be met is reported as late" {
   kitchen = kitchen_after([add(:buns, "serve=5m")])
   expect stays(kitchen) == ["buns 300..960"]
