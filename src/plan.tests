@@ -1,3 +1,4 @@
+import random
 import ./helpers { act, Action, kitchen_after, Menu, pass, put_in, send, send_all, shown }
 import ./kitchen { Kitchen }
 
@@ -75,5 +76,40 @@ test "after any service, every tray is planned, and one that's due can go in" (
     send_all(edit kitchen, ["open"])
     while kitchen.oven.air.heat > slot.dish.accepts.high.heat * degree { pass(edit kitchen, 1) }
     send_all(edit kitchen, ["load {slot.dish.name}"])
+  }
+}
+
+// Whether a shelf is free for this whole stay, with ten minutes to spare on each side of any tray
+// that it can't share with. That's more than any change of air takes.
+fn is_plainly_free(others: [Slot], dish: Dish, from: Int, to: Int) -> Bool {
+  near = others.filter(other => other.from < to + 600 and from - 600 < other.to)
+  near.size < 6 and near.all(other => other.dish.accepts.can_share_with(dish.accepts))
+}
+
+test "whatever is inside, no dish is planned late if there's a gap for it in time" (seed: u32) {
+  set_time_limit(120s)
+  var rng = random.new(seed), kitchen = Kitchen()
+  accepts = Menu.all[rng.below(Menu.all.size)].fields.cut_text(" thickness").0
+  for i in 0..rng.below(7) {
+    put_in(edit kitchen, "ham-{i}", "{accepts} thickness=30 start=20 time={1 + rng.below(90)}m")
+  }
+
+  for item in Menu.all {
+    if rng.below(3) == 0 {
+      send_all(edit kitchen, [add(item, "serve={60 + rng.below(60)}m")])
+    }
+  }
+
+  waiting = kitchen.upcoming()
+  all = schedule_inside(kitchen.oven, forecast.seconds_left(kitchen.oven)).slots + waiting
+  for slot in waiting {
+    serve_in = kitchen.serve_in(slot.dish.name) else panic("each has a serving time")
+    if slot.to <= serve_in { continue }
+
+    others = all.filter(other => other.dish != slot.dish)
+    length = slot.to - slot.from
+    for from in 600..serve_in - length by 60 {
+      expect not is_plainly_free(others, slot.dish, from, from + length)
+    }
   }
 }
