@@ -43,7 +43,9 @@ SPEC.md is a short brief, so these were decided without the owner.
 - A tray may be unloaded before it's done. The oven then forgets it, so it has to be added again.
 - The plan is advice. Any waiting tray may be loaded at any time, if the oven admits it.
 - If dishes can't all finish at their serving times, the plan cooks some early rather than any late,
-  where there's still time. A tray with no serving time takes the first gap that it fits.
+  where there's still time. A dish that the trays inside would hold up takes the last gap that's in
+  time, but others aren't moved to make one. A tray with no serving time takes the first gap that it
+  fits.
 - The plan's sequence is worked out again only on `add`, `cancel` and `serve`. Between those, its
   times slip with the oven, and a tray's times are revised if its company would make it over two
   minutes faster or slower.

@@ -16,6 +16,7 @@ const loading_allowance = 60  // About how much cooking a dish loses as it goes 
 const door_dip = 40
 
 const climate_samples = 8
+const max_gap_rounds = 4
 
 // An estimate that's off by no more than this stands, so that a display's times don't flicker.
 const estimate_slack = 120
@@ -54,7 +55,17 @@ pub fn make(oven: Oven, now: Int, orders: [Order]) -> Plan {
 
   // How long a dish takes depends on its company, so a draft comes first, to see who that is.
   draft = arrange(oven, inside, sequence(inside, orders, time_alone), 0)
-  Plan { made_at: now, jobs: sequence(inside, orders, dish => time_in_company(draft, dish)) }
+  var jobs = sequence(inside, orders, dish => time_in_company(draft, dish))
+
+  // Moving one dish changes the company of others, which may then need a gap too.
+  for _ in 0..max_gap_rounds {
+    revised = revise(jobs, arrange(oven, inside, jobs, 0))
+    moved = use_earlier_gaps(oven, inside, revised)
+    if moved == revised { break }
+    jobs = moved
+  }
+
+  Plan { made_at: now, jobs }
 }
 
 pub fn Plan.remove(edit self, name: Name) {
@@ -167,6 +178,33 @@ fn sequence(inside: Schedule, orders: [Order], length_of: fn(Dish) -> Int) -> Li
   }
 
   placed.sorted_by(job => job.start else panic("each was given a start")) + unhurried
+}
+
+// The trays inside may hold a sequence up. A dish that would then be late takes the last gap that's
+// in time, if there is one. The jobs come back in the order that they'd be loaded, unhurried last.
+fn use_earlier_gaps(oven: Oven, inside: Schedule, jobs: [Job]) -> List<Job> {
+  claim is_permutation(result.map(job => job.dish), jobs.map(job => job.dish))
+
+  var schedule = copy inside, booked = List<(Int, Job)>(), unhurried = List<Job>()
+  for at, job in jobs {
+    invariant every dish: Dish {
+      booked.map(entry => entry.1.dish).count_of(dish)
+          + unhurried.map(each => each.dish).count_of(dish)
+        == jobs[..at].map(each => each.dish).count_of(dish)
+    }
+
+    ideal = job.start else {
+      unhurried.push(job)
+      continue
+    }
+
+    ready = ready_in(oven, job.dish)
+    gap = schedule.last_start(job.dish, ideal, job.length)
+    start = if gap >= ready { gap } else { ideal }
+    booked.push((schedule.book(job.dish, max(start, ready), job.length), Job { ..job, start }))
+  }
+
+  booked.sorted_by(((from, _)) => from).map(((_, job)) => job) + unhurried
 }
 
 // How long an empty oven needs to end any cleaning, and to bring its air into the dish's range. If

@@ -73,6 +73,12 @@ pub fn Schedule.first_fit(self, dish: Dish, earliest: Int, length: Int) -> Slot 
   }
 }
 
+// The start of the last stay that fits and doesn't start after `latest`.
+pub fn Schedule.last_start(self, dish: Dish, latest: Int, length: Int) -> Int {
+  mirrored = Schedule { slots: @slots.map(slot => Slot { ..slot, from: -slot.to, to: -slot.from }) }
+  -mirrored.first_fit(dish, -(latest + length), length).to
+}
+
 // Dishes that can't share have to be apart by enough time for the air to change.
 fn Slot.keeps_out(self, dish: Dish, from: Int, to: Int) -> Bool {
   if @dish.accepts.can_share_with(dish.accepts) { return false }
