@@ -15,6 +15,14 @@ pub fn run(edit kitchen: Kitchen, command: Command) -> Text {
     kitchen.oven.door == door_after(command, old kitchen.oven.door)
   }
 
+  claim if succeeds and command is :add(dish, serve_in) {
+    kitchen.has_set_serving(old kitchen, [dish.name], serve_in)
+  }
+
+  claim if succeeds and command is :serve(names, serve_in) {
+    kitchen.has_set_serving(old kitchen, names, serve_in)
+  }
+
   claim if command is :status { succeeds and result == "ok {board.text(kitchen)}" }
   claim if command is :next and succeeds { result == "ok {board.next_tray(kitchen)}" }
 
@@ -74,6 +82,7 @@ spec fn moves_as_asked(command: Command, before: Kitchen, after: Kitchen) -> Boo
     :unload(name) => after.waiting == before.waiting and any shelf in before.oven.shelves {
       shelf is some(tray) and after.oven.has_lost(before.oven, name, tray)
     }
-    else => after.has_same_trays(before)
+    :serve(_, _) => after.waiting == before.waiting and identical(after.oven, before.oven)
+    else => after.differs_only_by_door(before)
   }
 }

@@ -35,8 +35,8 @@ spec fn is_among(dishes: [Dish], name: Name) -> Bool {
 
 pub spec fn Kitchen.is_waiting(self, name: Name) -> Bool { is_among(@waiting, name) }
 
-pub spec fn Kitchen.has_same_trays(self, other: Kitchen) -> Bool {
-  @waiting == other.waiting and identical(@oven.shelves, other.oven.shelves)
+pub spec fn Kitchen.differs_only_by_door(self, other: Kitchen) -> Bool {
+  @oven.differs_only_by_door(other.oven) and identical(self, Kitchen { ..other, oven: @oven })
 }
 
 // The rest of the rack, in the same order.
@@ -239,13 +239,13 @@ pub fn Kitchen.upcoming_given(self, seconds_left: [Int]) -> List<Slot> {
 }
 
 pub fn Kitchen.open(edit self) {
-  claim @has_same_trays(old self)
+  claim @differs_only_by_door(old self)
 
   @oven.open()
 }
 
 pub fn Kitchen.close(edit self) {
-  claim @has_same_trays(old self)
+  claim @differs_only_by_door(old self)
 
   @oven.close()
 }
@@ -299,7 +299,7 @@ pub fn Kitchen.unload(edit self, name: Name) -> Tray {
 }
 
 pub fn Kitchen.clean(edit self) {
-  claim @has_same_trays(old self)
+  claim @differs_only_by_door(old self)
 
   @oven.clean()
 }

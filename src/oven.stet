@@ -112,6 +112,10 @@ pub spec fn Oven.locked_for(self) -> Int {
   if @door is :locked(left) { left } else { 0 }
 }
 
+pub spec fn Oven.differs_only_by_door(self, other: Oven) -> Bool {
+  identical(@shelves, other.shelves) and @setting == other.setting and @air == other.air
+}
+
 pub fn Oven.open(edit self) {
   // It opens unless it's locked, and nothing but the door changes.
   claim fails == (old @door is :locked(_))
