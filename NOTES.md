@@ -7,6 +7,12 @@ SPEC.md is a short brief, so these were decided without the owner.
   still hotter than it accepts, or a custard could follow a pizza into 250 °C. Air that's too cool,
   too damp or too dry doesn't keep a dish out.
 - **Does a probed dish stay done if it cools afterward?** Yes. One unbroken hold is enough.
+- **May the plan slow a tray that's inside?** It may. A tray that can share is due at once, even with
+  no serving time, and even if it lowers the setting. A meringue at 100-110 °C can so make a roast at
+  110-220 °C an hour late, which the board shows only once it's in. The alternative is to hold the
+  meringue back. For now, a later serving time does that.
+- **Is a finished tray late while it's still inside?** Yes. Its `late` grows once its serving time has
+  passed, even if it was done in time. The alternative is to stop counting when it's done.
 - **Should the oven survive a restart?** It doesn't. Nobody could vouch for a hold while the server
   was down, so it starts cold and empty.
 - **Who may call?** Anyone who can reach the port, and any caller may move any tray.
@@ -20,6 +26,7 @@ SPEC.md is a short brief, so these were decided without the owner.
 3. A probed dish is done only after an unbroken hold at its target temperature.
 4. Cleaning begins only when exactly zero shelves are occupied, and no food goes in until it ends.
 5. A timer never counts cooking that didn't happen: an open door or a cold tray makes it longer.
+   A tray that changes the setting may make it shorter.
 6. If the door is shut and nobody touches the oven, a tray is done at the time that was reported.
 7. The plan never tells me to load a tray beside one that it can't share with, or into a full oven.
 8. A tray is in exactly one place under a name of its own, and moves only when a command names it.
@@ -55,3 +62,4 @@ SPEC.md is a short brief, so these were decided without the owner.
 - A watcher's boards and replies come in order: a board shows every command answered before it.
 - A caller that's silent for an hour is disconnected, unless it's watching. A watcher that falls
   behind skips to the latest board, and one that reads nothing for a minute is disconnected.
+  So is any caller that takes 30 seconds over a line, or closes its sending side.

@@ -121,8 +121,11 @@ cover the calls that return, and don't rule out a panic.
 - How good the plan is, and its `done_in` for a waiting tray. In 150 simulated services from a menu
   of ten, a cook who follows it gets every dish out within five minutes of the first estimate. An
   extreme dish that's cooked alone is within five minutes and 1%. In services of any dishes that
-  `add` accepts, the cook always finishes, but no test limits how late. It isn't always the best
-  possible plan.
+  `add` accepts, the cook always finishes, but no test limits how late. Where trays change each
+  other's climate a lot, an estimate can be ten minutes out, and over an hour for extreme dishes.
+  It isn't always the best possible plan.
+- That a waiting tray's times are revised when others go in or out, and that a dish which would be
+  late takes an earlier gap.
 - The `serve_in` and `late` that the board shows, and the reply to `share`.
 - Parsing, the wording of replies, the real clock, watching, and callers who act at the same time.
 

@@ -33,7 +33,7 @@ const shares_with_any = Dish {
   goal: :timed(1),
 }
 
-// A waiting dish. With no serving time, it's cooked as soon as it can be without delaying others.
+// A waiting dish. With no serving time, it takes the first gap that the others leave.
 pub data Order { dish: Dish, serve_in: Int? }
 
 // A start may be in the past. That's what keeps the sequence steady when a cook falls behind: the
