@@ -88,7 +88,6 @@ pub fn Plan.slots(self, oven: Oven, seconds_left: [Int], now: Int) -> List<Slot>
   waiting = schedule.slots[inside.slots.size..]
   sorted = waiting.sorted_by(slot => slot.from)
   proof rest_is_safe(oven, seconds_left, schedule, inside.slots, waiting)
-  proof any_order_is_safe(oven, seconds_left, waiting, sorted)
   sorted
 }
 

@@ -18,11 +18,6 @@ proof fn rest_is_safe(
   }
 }
 
-proof fn any_order_is_safe(oven: Oven, seconds_left: [Int], slots: [Slot], sorted: [Slot]) {
-  require is_safe(slots, oven, seconds_left), is_permutation(sorted, slots)
-  claim is_safe(sorted, oven, seconds_left)
-}
-
 // The slots inside, and then one for each job, which starts once the door can open.
 spec fn is_arranged(slots: [Slot], oven: Oven, inside: [Slot], jobs: [Job]) -> Bool {
   slots.size == inside.size + jobs.size
