@@ -1,23 +1,7 @@
 # Notes
 
 ## Open questions
-SPEC.md is a short brief, so these were decided without the owner.
-
-- **Is a shared climate enough to admit a dish?** Not here. A dish is also refused while the air is
-  still hotter than it accepts, or a custard could follow a pizza into 250 °C. Air that's too cool,
-  too damp or too dry doesn't keep a dish out.
-- **Does a probed dish stay done if it cools afterward?** Yes. One unbroken hold is enough.
-- **May the plan slow a tray that's inside?** It may. A tray that can share is due at once, even with
-  no serving time, and even if it lowers the setting. A meringue at 100-110 °C can so make a roast at
-  110-220 °C an hour late, which the board shows only once it's in. The alternative is to hold the
-  meringue back. For now, a later serving time does that.
-- **Is a finished tray late while it's still inside?** Yes. Its `late` grows once its serving time has
-  passed, even if it was done in time. The alternative is to stop counting when it's done.
-- **Should the oven survive a restart?** It doesn't. Nobody could vouch for a hold while the server
-  was down, so it starts cold and empty.
-- **Who may call?** Anyone who can reach the port, and any caller may move any tray.
-- **Which oven is it?** One with six shelves, and with plausible rates of heating and cooling that
-  weren't measured on any real one.
+None.
 
 ## Rules that must always hold
 1. A dish goes in only if one climate suits it and everything already inside, and the oven stays set
@@ -30,8 +14,17 @@ SPEC.md is a short brief, so these were decided without the owner.
 6. If the door is shut and nobody touches the oven, a tray is done at the time that was reported.
 7. The plan never tells me to load a tray beside one that it can't share with, or into a full oven.
 8. A tray is in exactly one place under a name of its own, and moves only when a command names it.
+9. The plan never tells me to load a tray now if its change to the setting would add more than five
+   minutes to the `late` of a tray that's inside.
+10. Once a tray is done, its `late` changes only if I change its serving time.
 
 ## Other rules
+- A dish is refused while the air is still hotter than it accepts, even if it shares a climate. Air
+  that's too cool, too damp or too dry doesn't keep a dish out.
+- A probed dish stays done if it cools afterward.
+- Nothing is saved, so the oven starts cold and empty.
+- There's no sign-in. Anyone who can reach the port may move any tray.
+- The oven has six shelves, and plausible rates of heating and cooling that weren't measured.
 - The oven is set to the middle of the climates that suit everything inside. When it's empty, it
   preheats for the next tray in the plan, or keeps its setting if no tray is waiting.
 - With the door shut, the air moves toward the setting by half a degree and 2% of steam a second.
@@ -47,12 +40,18 @@ SPEC.md is a short brief, so these were decided without the owner.
 - A hold that's broken starts again from nothing. An open door doesn't break it unless the center
   falls below the target.
 - A finished tray keeps its shelf, and its say in the climate, until it's unloaded.
+- A finished tray's `late` is how far the second at which it was done fell after its serving time,
+  or 0. A new serving time is measured against that same second.
 - A tray may be unloaded before it's done. The oven then forgets it, so it has to be added again.
 - The plan is advice. Any waiting tray may be loaded at any time, if the oven admits it.
 - If dishes can't all finish at their serving times, the plan cooks some early rather than any late,
   where there's still time. A dish that the trays inside would hold up takes the last gap that's in
   time, but others aren't moved to make one. A tray with no serving time takes the first gap that it
   fits.
+- The plan holds a tray back if its change to the setting would add more than five minutes to the
+  `late` of a tray that's inside, or that will be by then. A tray with no serving time also gives way
+  to those that have one and go in after it. The cost of the door or of a cold tray doesn't count.
+- A tray is held back no longer than until the one that it would harm is out and the air has changed.
 - The plan's sequence is worked out again only on `add`, `cancel` and `serve`. Between those, its
   times slip with the oven, and a tray's times are revised if its company would make it over two
   minutes faster or slower.
