@@ -42,12 +42,13 @@ fn lines_of(kitchen: Kitchen) -> List<Text> {
 }
 
 fn inside_line(kitchen: Kitchen, tray: Tray, at: Shelf, done_in: Int) -> Text {
-  times = finish(kitchen, tray.dish.name, done_in)
+  times = finish(kitchen, tray.dish.name, done_in, kitchen.late_inside(tray, done_in))
   "inside {tray.dish.name} shelf={shelf_number(at)} {progress(tray)} {times}"
 }
 
 fn waiting_line(kitchen: Kitchen, slot: Slot) -> Text {
-  "waiting {slot.dish.name} load_in={slot.from} {finish(kitchen, slot.dish.name, slot.to)}"
+  times = finish(kitchen, slot.dish.name, slot.to, kitchen.late(slot.dish.name, slot.to))
+  "waiting {slot.dish.name} load_in={slot.from} {times}"
 }
 
 pub fn next_tray(kitchen: Kitchen) -> Text {
@@ -88,9 +89,9 @@ pub fn progress(tray: Tray) -> Text {
   }
 }
 
-fn finish(kitchen: Kitchen, name: Name, done_in: Int) -> Text {
+fn finish(kitchen: Kitchen, name: Name, done_in: Int, late: Int) -> Text {
   serve_in = kitchen.serve_in(name) else return "done_in={done_in}"
-  "done_in={done_in} serve_in={serve_in} late={max(done_in - serve_in, 0)}"
+  "done_in={done_in} serve_in={serve_in} late={late}"
 }
 
 // A cook counts shelves from 1.

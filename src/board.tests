@@ -60,21 +60,19 @@ fn share_a_climate(recipes: [Recipe]) -> Bool {
 // ## Reading the board
 
 // A tray's line. Only a waiting tray has a time to load.
-type Row { name: Text, load_in: Int?, done_in: Int, serve_in: Int?, is_done: Bool }
+type Row { name: Text, load_in: Int?, done_in: Int, serve_in: Int?, late: Int?, is_done: Bool }
 
 fn number_in(line: Str, key: Str) -> Int? {
   (try line.words().first_where(word => word.starts_with("{key}="))).trim_prefix("{key}=").to_int()
 }
 
 fn read_row(line: Str) -> Row {
-  done_in = number_in(line, "done_in") else panic("every tray has a finish time")
-  serve_in = number_in(line, "serve_in")
-  expect number_in(line, "late") == serve_in.map(time => max(done_in - time, 0))
   Row {
     name: line.words().list()[1],
     load_in: number_in(line, "load_in"),
-    done_in,
-    serve_in,
+    done_in: number_in(line, "done_in") else panic("every tray has a finish time"),
+    serve_in: number_in(line, "serve_in"),
+    late: number_in(line, "late"),
     is_done: line.contains(" state=done "),
   }
 }
@@ -87,6 +85,7 @@ type Service {
   recipes: Map<Text, Recipe> = Map(),
   inside: Set<Text> = Set(),
   serve_in: Map<Text, Int> = Map(),
+  done_at: Map<Text, Int> = Map(),  // The second at which each finished tray was first seen done.
   is_open: Bool = false,
   cleaning_left: Int = 0,
 }
@@ -103,6 +102,7 @@ fn Service.forget(edit self, name: Str) {
   @recipes.swap_remove(name)
   @inside.swap_remove(name)
   @serve_in.swap_remove(name)
+  @done_at.swap_remove(name)
 }
 
 fn Service.is_waiting(self, name: Str) -> Bool { @recipes.has(name) and not @inside.has(name) }
@@ -135,8 +135,22 @@ fn Service.load(edit self, name: Str) {
   expect @rows().any(row => row.name == name and row.done_in == number_in(reply, "done_in"))
 }
 
+// Watches a copy of the oven second by second, since a hold may end while the door is open.
+fn Service.note_finishes(edit self, seconds: Int) {
+  var watched = copy @kitchen.oven
+  for second in 1..=seconds {
+    watched.tick()
+    for shelf in watched.shelves {
+      if shelf is some(tray) and tray.is_done {
+        _ = @done_at.get_or_insert(tray.dish.name, @kitchen.now + second)
+      }
+    }
+  }
+}
+
 fn Service.wait(edit self, seconds: Int) {
   before = @rows()
+  @note_finishes(seconds)
   pass(edit @kitchen, seconds)
   @cleaning_left = max(@cleaning_left - seconds, 0)
   for name in @serve_in.keys() { @serve_in[name] -= seconds }
@@ -162,6 +176,8 @@ fn Service.rows(edit self) -> List<Row> {
     expect (row.load_in is none) == @inside.has(row.name)
     expect row.is_done == (row.done_in == 0)
     expect row.serve_in == @serve_in.get(row.name)
+    ends_in = if row.is_done { @done_at[row.name] - @kitchen.now } else { row.done_in }
+    expect row.late == row.serve_in.map(serve_in => max(ends_in - serve_in, 0))
 
     time = row.load_in else continue
     expect @cleaning_left <= time < row.done_in

@@ -216,3 +216,26 @@ test "a serving time follows its tray into the oven, and leaves with it" {
   send_all(edit kitchen, ["unload buns"])
   expect kitchen.serve_in("buns") is none
 }
+
+const rolls = "heat=190-230 humidity=0-50 thickness=25 time=8m start=20"
+
+test "a tray that was done in time isn't late, however long it stays inside" {
+  var kitchen = Kitchen()
+  put_in(edit kitchen, "rolls", "{rolls} serve=20m")
+  expect shown(kitchen, "inside rolls", "done_in") == "820"
+  pass(edit kitchen, 1500)
+  expect send(edit kitchen, "status").ends_with(" done_in=0 serve_in=-300 late=0")
+}
+
+test "a tray that was done late stays just that late, until it has a new serving time" {
+  var kitchen = Kitchen()
+  put_in(edit kitchen, "rolls", "{rolls} serve=10m")
+  for second in [0, 819, 820, 821, 1500] {
+    kitchen.advance_to(second)
+    expect shown(kitchen, "inside rolls", "late") == "220"
+  }
+
+  expect send(edit kitchen, "status").ends_with(" done_in=0 serve_in=-900 late=220")
+  send_all(edit kitchen, ["serve 5m rolls"])
+  expect send(edit kitchen, "status").ends_with(" done_in=0 serve_in=300 late=0")
+}

@@ -194,6 +194,17 @@ pub fn Kitchen.serve(edit self, names: [Name], serve_in: Seconds?) {
 // This is negative once the serving time has passed.
 pub fn Kitchen.serve_in(self, name: Name) -> Int? { (try @serving_times.get(name)) - @now }
 
+// How far a finish this long from now falls after the tray's serving time. With none, it's never
+// late.
+pub fn Kitchen.late(self, name: Name, done_in: Int) -> Int {
+  if @serve_in(name) is some(serve_in) { max(done_in - serve_in, 0) } else { 0 }
+}
+
+// The same for a tray that's inside, given its forecast. One that's done finished in the past.
+pub fn Kitchen.late_inside(self, tray: Tray, seconds_left: Int) -> Int {
+  @late(tray.dish.name, seconds_left - tray.done_for)
+}
+
 // This isn't a method, because a kitchen whose plan is out of date can't be passed on.
 fn orders(waiting: [Dish], serving_times: Map<Name, Int>, now: Int) -> List<Order> {
   claim result.map(order => order.dish) == waiting

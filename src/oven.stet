@@ -337,6 +337,7 @@ spec fn is_a_second_later(before: Tray?, after: Tray?, around: Air) -> Bool {
       and tray.follows(was.center, now.center, around)
       and now.center == tray.next_center(was.center, was.dish.thickness, around)
       and (now.is_done or not was.is_done)
+      and now.done_for == was.done_for + Int(was.is_done)
   } else {
     after is none
   }

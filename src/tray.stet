@@ -15,13 +15,15 @@ pub type Tray {
   pub readonly dish: Dish,
   pub readonly center: Temperature,
   pub readonly is_done: Bool = false,
+  pub readonly done_for: Size = 0,  // The seconds since it was done.
   pub readonly timer: Size = 0,  // How much of a timed dish's time has been counted.
-  streak: Size,                  // How many of a probed dish's latest readings are at its target.
+  streak: Size,  // How many of a probed dish's latest readings are at its target.
 
   // The center as the tray went in, and at each second since.
   pub readonly readings: ProofOnly<List<Temperature>>,
 }
   claim @readings.size > 0 and @readings[@readings.size - 1] == @center
+  claim @is_done or @done_for == 0
 
   // **The hold.** A probed dish is done exactly when it has had an unbroken hold at its target.
   claim if @dish.goal is :probed(target, hold) {
@@ -73,6 +75,7 @@ pub spec fn Tray.work_left(self) -> Int {
 pub fn Tray.cook(edit self, around: Air, pace: Pace) {
   claim @dish == old @dish and @readings == old @readings + [@center]
   claim if old @is_done { @is_done }
+  claim @done_for == old @done_for + Int(old @is_done)
   claim @timer
     == old @timer + if @dish.goal is :timed(_) and @center >= air.room { pace } else { 0 }
 
@@ -86,6 +89,7 @@ pub fn Tray.cook(edit self, around: Air, pace: Pace) {
     @work_left() < old @work_left()
   }
 
+  if @is_done { @done_for += 1 }
   @center = next_center(@center, @dish.thickness, around)
   @readings = proof_only(@readings + [@center])
 
