@@ -3,19 +3,16 @@ part proofs/plan
 
 import ./air { degree }
 import ./climate { Climate, Tolerance }
-import ./dish { Dish, Goal, Name }
+import ./dish { Dish, Name }
+import ./estimate { time_alone, time_in_company }
 import ./forecast
 import ./oven { cleaning_climate, Oven, shelf_count }
 import ./schedule { Schedule, Slot }
-import ./tray
-
-const loading_allowance = 60  // About how much cooking a dish loses as it goes in.
 
 // An open door soon takes the air this many degrees down. A cook who's holding a tray shouldn't be
 // told to wait for them to come back.
 const door_dip = 40
 
-const climate_samples = 8
 const max_gap_rounds = 4
 
 // An estimate that's off by no more than this stands, so that a display's times don't flicker.
@@ -222,29 +219,6 @@ fn ready_in(oven: Oven, dish: Dish) -> Int {
   coolest = dish.accepts.low.heat - if oven.door is :open { door_dip } else { 0 }
   gap = max(coolest * degree - heat, heat - dish.accepts.high.heat * degree)
   locked_for + air.seconds_to_change(max(gap, 0))
-}
-
-fn time_alone(dish: Dish) -> Int {
-  tray.steady_time(dish, dish.accepts.middle()) + loading_allowance
-}
-
-fn time_in_company(draft: Schedule, dish: Dish) -> Int {
-  slot = draft.slots.first_where(slot => slot.dish.name == dish.name) else panic("it was booked")
-  var total = 0
-  for sample in 0..climate_samples {
-    time = slot.from + (slot.to - slot.from) * (2 * sample + 1) / (2 * climate_samples)
-    total += tray.steady_time(dish, draft.setting_during(slot, time))
-  }
-
-  total / climate_samples
-    + loading_allowance
-    + visit_allowance(dish.goal) * draft.visits_during(slot)
-}
-
-// About how much it loses each time the door opens for another. A center hardly notices.
-table visit_allowance(goal: Goal) -> Int {
-  :timed(_)     => 30
-  :probed(_, _) => 10
 }
 
 // ## What the claims mean

@@ -115,11 +115,11 @@ fn Schedule.first_departure(self, from: Int, to: Int) -> Int {
 }
 
 // What the oven would be set to at a moment of this slot.
-pub fn Schedule.setting_during(self, slot: Slot, time: Int) -> Climate {
-  require slot.from <= time < slot.to
+pub fn Slot.setting_among(self, company: [Slot], time: Int) -> Climate {
+  require @from <= time < @to
 
-  var common = slot.dish.accepts
-  for other in @slots {
+  var common = @dish.accepts
+  for other in company {
     if not other.overlaps(time, time + 1) { continue }
 
     // Ranges that overlap in pairs all have a point in common.

@@ -24,9 +24,9 @@ test "a slot's company sets its climate, and opens its door" {
   _ = schedule.book(dish_of(:roots), 210, 2000)
 
   lamb = schedule.slots[0]
-  expect schedule.setting_during(lamb, 0) == Climate { heat: 155, humidity: 25 }
-  expect schedule.setting_during(lamb, 200) == Climate { heat: 175, humidity: 20 }
-  expect schedule.setting_during(lamb, 500) == Climate { heat: 170, humidity: 25 }
+  expect lamb.setting_among(schedule.slots, 0) == Climate { heat: 155, humidity: 25 }
+  expect lamb.setting_among(schedule.slots, 200) == Climate { heat: 175, humidity: 20 }
+  expect lamb.setting_among(schedule.slots, 500) == Climate { heat: 170, humidity: 25 }
   expect schedule.visits_during(lamb) == 2
 }
 
@@ -37,7 +37,7 @@ test "every dish gets a slot that has a climate" (bookings: List<(Menu, u8, Leng
   for (item, earliest, length) in bookings { _ = schedule.book(dish_of(item), earliest, length) }
 
   for slot in schedule.slots {
-    setting = schedule.setting_during(slot, slot.from)
+    setting = slot.setting_among(schedule.slots, slot.from)
     inside = schedule.slots.filter(other => other.from <= slot.from < other.to)
     expect inside.size <= 6
     for other in inside {

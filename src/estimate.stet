@@ -1,0 +1,36 @@
+// Quick estimates of how long a dish takes, for the plan. Running the oven forward is exact, but a
+// plan asks too often for that.
+import ./dish { Dish, Goal }
+import ./schedule { Schedule, Slot }
+import ./tray
+
+const loading_allowance = 60  // About how much cooking a dish loses as it goes in.
+const climate_samples = 8
+
+pub fn time_alone(dish: Dish) -> Int {
+  tray.steady_time(dish, dish.accepts.middle()) + loading_allowance
+}
+
+pub fn time_in_company(draft: Schedule, dish: Dish) -> Int {
+  slot = draft.slots.first_where(slot => slot.dish.name == dish.name) else panic("it was booked")
+  cooking_time(slot, draft.slots)
+    + loading_allowance
+    + visit_allowance(dish.goal) * draft.visits_during(slot)
+}
+
+// How long the slot's dish takes at the settings that this company gives it, behind a shut door.
+pub fn cooking_time(slot: Slot, company: [Slot]) -> Int {
+  var total = 0
+  for sample in 0..climate_samples {
+    time = slot.from + (slot.to - slot.from) * (2 * sample + 1) / (2 * climate_samples)
+    total += tray.steady_time(slot.dish, slot.setting_among(company, time))
+  }
+
+  total / climate_samples
+}
+
+// About how much it loses each time the door opens for another. A center hardly notices.
+table visit_allowance(goal: Goal) -> Int {
+  :timed(_)     => 30
+  :probed(_, _) => 10
+}
