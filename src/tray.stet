@@ -179,14 +179,39 @@ pub proof fn cooler_air_is_never_faster(dish: Dish, cooler: Air, warmer: Air, se
 // How long a dish takes in air that stays at this setting. It's what `cook` does, in closed form,
 // since a plan asks this many times.
 pub fn steady_time(dish: Dish, setting: Climate) -> Int {
-  (threshold, then_for): (Int, Int) = match dish.goal {
+  (threshold, then_for) = stages_of(dish)
+  if dish.start >= threshold { return then_for }
+  then_for + warming_time(dish, setting, F64(dish.start), threshold)
+}
+
+// How long a dish has left once the setting changes, if it had `left` seconds to go before. Only
+// the warming of its center is affected.
+pub fn time_left_after_change(dish: Dish, left: Int, before: Climate, after: Climate) -> Int {
+  (threshold, then_for) = stages_of(dish)
+  if before == after or left <= then_for { return left }
+
+  whole = steady_time(dish, before)
+  if left >= whole { return left - whole + steady_time(dish, after) }
+
+  gap_ratio = (F64(left - then_for) / steady_lag(dish, before)).exp()
+  center = F64(before.heat) - F64(before.heat - threshold) * gap_ratio
+  then_for + warming_time(dish, after, center, threshold)
+}
+
+// The heat that a dish's center has to reach, and how long it cooks from then on.
+fn stages_of(dish: Dish) -> (Int, Int) {
+  match dish.goal {
     :timed(time) => (climate.room_heat, time)
     :probed(target, hold) => (target, hold)
   }
+}
 
-  if dish.start >= threshold { return then_for }
+fn warming_time(dish: Dish, setting: Climate, center: F64, threshold: Int) -> Int {
+  gap_ratio = (F64(setting.heat) - center) / F64(setting.heat - threshold)
+  warming = steady_lag(dish, setting) * gap_ratio.ln()
+  warming.ceil().to_int() else panic("a setting that suits a dish can cook it")
+}
 
-  gap_ratio = F64(setting.heat - dish.start) / F64(setting.heat - threshold)
-  warming = F64(lag(dish.thickness, setting.humidity * air.percent)) * gap_ratio.ln()
-  then_for + (warming.ceil().to_int() else panic("a setting that suits a dish can cook it"))
+fn steady_lag(dish: Dish, setting: Climate) -> F64 {
+  F64(lag(dish.thickness, setting.humidity * air.percent))
 }

@@ -66,3 +66,18 @@ test "the closed form is within a second and 1% of the model" {
   modeled = seconds_in(steady(setting.heat, setting.humidity), tray)
   expect (steady_time(tray.dish, setting) - modeled).abs() <= 1 + modeled / 100
 }
+
+test "after a change of setting, the closed form is within a minute and 1% of the model" {
+  goal = each(Goal.timed(600), Goal.probed(55, 1), Goal.probed(90, 600))
+  var tray = tray_of(each(1, 30, 200), each(-40, 20, 99), goal)
+  cool = Climate { heat: 110, humidity: 0 }
+  hot = Climate { heat: 250, humidity: 100 }
+  (before, after) = each((cool, hot), (hot, cool))
+
+  first_air = steady(before.heat, before.humidity)
+  for _ in 0..seconds_in(first_air, tray) * each(0, 3, 9) / 10 { tray.cook(first_air, full_pace) }
+
+  estimated = time_left_after_change(tray.dish, seconds_in(first_air, tray), before, after)
+  modeled = seconds_in(steady(after.heat, after.humidity), tray)
+  expect (estimated - modeled).abs() <= 60 + modeled / 100
+}
