@@ -353,3 +353,73 @@ test "an open door never brings a timer's end forward" (seed: u32) {
   after = service.rows()
   for at in 0..service.inside.size { expect after[at].done_in + seconds >= before[at].done_in }
 }
+
+// ## Trays that slow each other
+
+// These all share with some and slow some, and take from minutes to a few hours.
+fn draw_sharer(edit rng: Rng) -> Recipe {
+  low = 100 + 10 * rng.below(4)
+  Recipe {
+    heat: Range { low, high: draw(edit rng, low + 10, 240) },
+    humidity: Range { low: 0, high: draw(edit rng, 0, 100) },
+    thickness: draw(edit rng, 20, 80),
+    start: draw(edit rng, -18, 20),
+    target: if rng.below(2) == 0 { draw(edit rng, 50, 75) } else { none },
+    seconds: draw(edit rng, 60, 1800),
+  }
+}
+
+fn Service.add_sharer(edit self, edit rng: Rng, name: Str) {
+  @add(name, draw_sharer(edit rng))
+  if rng.below(3) == 0 { return }
+  @serve_in[name] = 1200 + rng.below(7200)
+  send_all(edit @kitchen, ["serve {@serve_in[name]} {name}"])
+}
+
+// The board, if a tray of this recipe went in as soon as the air was cool enough for the named one.
+fn Service.rows_after_trying(self, name: Str, recipe: Recipe) -> List<Row> {
+  var trial = copy self
+  trial.add("trial", recipe)
+  trial.open()
+  while trial.is_too_hot_for(name) { trial.wait(1) }
+  trial.load("trial")
+  trial.rows()
+}
+
+// Compares each tray that's due with one that's as cold and thick, but leaves the setting alone.
+fn Service.check_due_trays(edit self) {
+  for due in @rows().filter(row => row.load_in == 0) {
+    recipe = @recipes[due.name]
+    easygoing = Recipe {
+      ..recipe,
+      heat: Range { low: 30, high: 300 },
+      humidity: Range { low: 0, high: 100 },
+      target: none,
+    }
+
+    unchanged = Map.of(@rows_after_trying(due.name, easygoing), row => (row.name, row.late))
+    for row in @rows_after_trying(due.name, recipe) {
+      if @inside.has(row.name) and row.late is some(late) {
+        expect unchanged[row.name] is some(anyway) and late <= anyway + 300
+      }
+    }
+  }
+}
+
+test "no tray that's due adds over five minutes to a `late` by its setting" (seed: u32) {
+  set_time_limit(120s)
+  var rng = random.new(seed), service = Service {}
+  for i in 0..6 {
+    service.add_sharer(edit rng, "tray-{i}")
+    if i == 0 or rng.below(4) == 0 {
+      service.open()
+      service.load("tray-{rng.below(i + 1)}")
+      service.close()
+    }
+
+    service.wait(draw(edit rng, 0, 600))
+    service.check_due_trays()
+  }
+
+  service.finish()
+}

@@ -1,4 +1,5 @@
 // The oven and the trays that wait for it. Nothing here waits or reads a clock.
+import ./delay { Serving }
 import ./dish { Dish, Name, Seconds }
 import ./forecast
 import ./oven { Oven, Shelf, shelf_count }
@@ -191,8 +192,10 @@ pub fn Kitchen.serve(edit self, names: [Name], serve_in: Seconds?) {
   @plan = plan.make(@oven, @now, orders(@waiting, @serving_times, @now))
 }
 
+pub fn Kitchen.serving(self) -> Serving { Serving { times: @serving_times, now: @now } }
+
 // This is negative once the serving time has passed.
-pub fn Kitchen.serve_in(self, name: Name) -> Int? { (try @serving_times.get(name)) - @now }
+pub fn Kitchen.serve_in(self, name: Name) -> Int? { @serving().serve_in(name) }
 
 // How far a finish this long from now falls after the tray's serving time. With none, it's never
 // late.
@@ -246,7 +249,7 @@ pub fn Kitchen.upcoming_given(self, seconds_left: [Int]) -> List<Slot> {
   claim is_permutation(result.map(slot => slot.dish), @waiting) and plan.is_in_order(result)
   claim every slot in result { slot.from >= @oven.locked_for() }
 
-  @plan.slots(@oven, seconds_left, @now)
+  @plan.slots(@oven, seconds_left, @serving())
 }
 
 pub fn Kitchen.open(edit self) {

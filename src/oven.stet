@@ -235,6 +235,27 @@ pub fn Oven.preheat_for(edit self, dish: Dish) {
   @setting = dish.accepts.middle()
 }
 
+// ## What loading a dish would do to the others
+
+// The oven once the door has stood open until the air isn't too hot, and how long that takes.
+pub fn Oven.cooled_for(self, dish: Dish) -> (Oven, Int) {
+  var cooled = Oven { ..self, door: :open }, seconds = 0
+  while cooled.air.heat > dish.accepts.high.heat * degree {
+    cooled.tick()
+    seconds += 1
+  }
+
+  (cooled, seconds)
+}
+
+pub fn Oven.chilled_by(self, dish: Dish) -> Oven { Oven { ..self, air: @air.chilled_by(dish) } }
+
+// A dish that can't share wouldn't be admitted, so it changes nothing.
+pub fn Oven.set_for(self, dish: Dish) -> Oven {
+  shared = @tolerance().overlap(dish.accepts) else return self
+  Oven { ..self, setting: shared.middle() }
+}
+
 // ## Time
 
 // Lets one second pass.

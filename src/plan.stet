@@ -3,6 +3,7 @@ part proofs/plan
 
 import ./air { degree }
 import ./climate { Climate, Tolerance }
+import ./delay { Serving }
 import ./dish { Dish, Name }
 import ./estimate { time_alone, time_in_company }
 import ./forecast
@@ -73,15 +74,16 @@ pub fn Plan.remove(edit self, name: Name) {
 
 // Fits the plan around the oven as it is now, given its forecast. Returns a slot for each waiting
 // tray, the next to load first.
-pub fn Plan.slots(self, oven: Oven, seconds_left: [Int], now: Int) -> List<Slot> {
+pub fn Plan.slots(self, oven: Oven, seconds_left: [Int], serving: Serving) -> List<Slot> {
   proved require seconds_left.size == shelf_count
   claim is_safe(result, oven, seconds_left)
   claim every slot in result { slot.from >= oven.locked_for() }
   claim is_permutation(result.map(slot => slot.dish), @dishes()) and is_in_order(result)
 
   inside = schedule_inside(oven, seconds_left)
-  age = now - @made_at
-  schedule = arrange(oven, inside, revise(@jobs, arrange(oven, inside, @jobs, age)), age)
+  age = serving.now - @made_at
+  var schedule = arrange(oven, inside, revise(@jobs, arrange(oven, inside, @jobs, age)), age)
+  delay.hold_back(edit schedule, inside.slots, oven, serving)
   waiting = schedule.slots[inside.slots.size..]
   sorted = waiting.sorted_by(slot => slot.from)
   proof rest_is_safe(oven, seconds_left, schedule, inside.slots, waiting)

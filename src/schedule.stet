@@ -54,6 +54,14 @@ pub fn Schedule.book(edit self, dish: Dish, earliest: Int, length: Int) -> Int {
   slot.from
 }
 
+// Moves one slot to the first stay that fits and doesn't start before `earliest`.
+pub fn Schedule.postpone(edit self, at: Int, earliest: Int) {
+  require 0 <= at < @slots.size and earliest > @slots[at].from
+
+  slot = @slots.remove(at)
+  @slots.insert(at, @first_fit(slot.dish, earliest, slot.to - slot.from))
+}
+
 // The stay that `book` would book.
 pub fn Schedule.first_fit(self, dish: Dish, earliest: Int, length: Int) -> Slot {
   claim result.dish == dish and result.from >= earliest and result.to == result.from + length
@@ -64,7 +72,7 @@ pub fn Schedule.first_fit(self, dish: Dish, earliest: Int, length: Int) -> Slot 
   loop {
     to = from + length
     if @slots.first_where(slot => slot.keeps_out(dish, from, to)) is some(blocker) {
-      from = blocker.to + changeover(blocker.dish, dish)
+      from = blocker.makes_way_for(dish)
     } else if @free_shelf(from, to) is some(shelf) {
       return Slot { dish, shelf, from, to }
     } else {
@@ -85,6 +93,9 @@ fn Slot.keeps_out(self, dish: Dish, from: Int, to: Int) -> Bool {
   gap = changeover(@dish, dish)
   @overlaps(from - gap, to + gap)
 }
+
+// When this slot's tray is out, and the air has had time to change for the dish.
+pub fn Slot.makes_way_for(self, dish: Dish) -> Int { @to + changeover(@dish, dish) }
 
 fn changeover(a: Dish, b: Dish) -> Int {
   claim result > 0

@@ -1,0 +1,57 @@
+import ./helpers { kitchen_after, pass, put_in, send, send_all, shown }
+import ./kitchen { Kitchen }
+
+const roast = "heat=110-220 humidity=0-40 thickness=80 probe=60 hold=5m"
+const meringue = "heat=100-110 humidity=0-20 thickness=30 time=90m start=20"
+
+fn number(kitchen: Kitchen, subject: Str, key: Str) -> Int {
+  shown(kitchen, subject, key)?.to_int() else panic("the board shows that")
+}
+
+fn roasting(serving: Str) -> Kitchen {
+  var kitchen = Kitchen()
+  put_in(edit kitchen, "roast", "{roast} {serving}")
+  kitchen
+}
+
+test "a tray that would make one inside late waits until that's out and the air has changed" {
+  var kitchen = roasting("serve=70m")
+  send_all(edit kitchen, ["add meringue {meringue}"])
+  expect send(edit kitchen, "status").contains(" done_in=3822 serve_in=4200 late=0\n")
+  expect number(kitchen, "waiting meringue", "load_in") == 3972
+  expect send(edit kitchen, "next") == "ok tray=meringue load_in=3972"
+}
+
+test "a tray doesn't wait for one that will still be in time, or that has no serving time" {
+  var kitchen = roasting(each("serve=3h", ""))
+  send_all(edit kitchen, ["add meringue {meringue}"])
+  expect send(edit kitchen, "next") == "ok tray=meringue load_in=0"
+}
+
+test "a tray may add five minutes to another's lateness, and not a second more" {
+  var kitchen = roasting("serve={7111 - 300}")
+  send_all(edit kitchen, ["add meringue {meringue}"])
+  expect send(edit kitchen, "next") == "ok tray=meringue load_in=0"
+  send_all(edit kitchen, ["serve {7111 - 301} roast"])
+  expect send(edit kitchen, "next") == "ok tray=meringue load_in=3972"
+}
+
+test "the cost of a cold tray is no reason to wait, even if it breaks a hold" {
+  var kitchen = Kitchen()
+  put_in(edit kitchen, "eggs", "heat=64 humidity=90-100 thickness=5 probe=63 hold=30m serve=1m")
+  pass(edit kitchen, 2400)
+  late = number(kitchen, "inside eggs", "late")
+  send_all(edit kitchen, ["add ox heat=64 humidity=94 thickness=200 start=-40 time=1h"])
+  expect send(edit kitchen, "next") == "ok tray=ox load_in=0"
+  send_all(edit kitchen, ["open", "load ox"])
+  expect number(kitchen, "inside eggs", "late") > late + 300
+}
+
+test "a tray that's held back can still share, and be loaded against the advice" {
+  var kitchen = roasting("serve=70m")
+  send_all(edit kitchen, ["add meringue {meringue}", "open"])
+  expect send(edit kitchen, "share") == "ok heat=110-220 humidity=0-40 free=5 trays=meringue"
+  expect send(edit kitchen, "load meringue") == "ok shelf=2 done_in=5535"
+  send_all(edit kitchen, ["close"])
+  expect send(edit kitchen, "status").contains(" done_in=7111 serve_in=4200 late=2911\n")
+}
