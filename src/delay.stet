@@ -1,6 +1,7 @@
 // A tray that goes in may change the setting, and so slow the others. It *spoils* one if that adds
 // more than five minutes to its `late`. Times are in seconds from now.
 import ./dish { Dish, Name }
+import ./estimate { Outlook }
 import ./forecast
 import ./oven { Oven }
 import ./schedule { Schedule, Slot }
@@ -39,24 +40,50 @@ fn spoiled_now(oven: Oven, serving: Serving, dish: Dish) -> List<Name> {
   spoiled
 }
 
-// Goes through the waiting trays in order of loading, and puts off each that would spoil another
-// until that one is out. The schedule begins with the slots of the trays inside.
+// A schedule, as its waiting trays are gone through in order of loading.
+type Review {
+  oven: read Oven,
+  serving: Serving,
+  inside: [Slot],
+  earlier: List<Slot>,  // The trays inside, and the waiting ones that have passed so far.
+}
+
+// Holds back each waiting tray that would spoil another, until that one is out. The schedule begins
+// with the slots of the trays inside.
 pub fn hold_back(edit schedule: Schedule, inside: [Slot], oven: Oven, serving: Serving) {
+  var review = Review { oven, serving, inside, earlier: inside }
   var pending = List.filled_by(schedule.slots.size - inside.size, i => inside.size + i)
   while pending.find_min_by(at => schedule.slots[at].from) is some(place) {
     at = pending[place]
     newcomer = schedule.slots[at]
-    names: List<Name> = if newcomer.from == 0 {
-      spoiled_now(oven, serving, newcomer.dish)
+    if review.spoiled_by(newcomer).max_by(slot => slot.to) is some(spoiled) {
+      schedule.postpone(at, spoiled.makes_way_for(newcomer.dish))
     } else {
-      []
-    }
-
-    victims = inside.filter(slot => names.has(slot.dish.name))
-    if victims.max_by(slot => slot.to) is some(victim) {
-      schedule.postpone(at, victim.makes_way_for(newcomer.dish))
-    } else {
+      review.earlier.push(newcomer)
       _ = pending.remove(place)
     }
   }
+}
+
+fn Review.spoiled_by(self, newcomer: Slot) -> List<Slot> {
+  // A cook may load any of the trays that are due first, so each has to be harmless by itself.
+  if newcomer.from == 0 {
+    names = spoiled_now(@oven, @serving, newcomer.dish)
+    is_first = @earlier.size == @inside.size
+    if is_first or not names.is_empty() { return @inside.filter(slot => names.has(slot.dish.name)) }
+  }
+
+  @inside.filter(slot => {
+    @spoils_on_entry(newcomer, slot, Outlook { setting: @oven.setting, done_in: slot.to })
+  })
+}
+
+// Whether the board would show the slot's tray as spoiled once the newcomer was in beside it.
+fn Review.spoils_on_entry(self, newcomer: Slot, slot: Slot, start: Outlook) -> Bool {
+  time = newcomer.from
+  if not (slot.from <= time < slot.to) { return false }
+
+  before = start.at(time, slot, @earlier)
+  after = start.at(time, slot, @earlier + [newcomer])
+  @serving.is_spoiled(slot.dish.name, before.done_in, after.done_in)
 }

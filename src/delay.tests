@@ -55,3 +55,31 @@ test "a tray that's held back can still share, and be loaded against the advice"
   send_all(edit kitchen, ["close"])
   expect send(edit kitchen, "status").contains(" done_in=7111 serve_in=4200 late=2911\n")
 }
+
+test "a tray with a serving time waits too, and shows how late that makes it" {
+  var kitchen = roasting("serve=70m")
+  send_all(edit kitchen, ["add meringue {meringue} serve=100m"])
+  expect send(edit kitchen, "status")
+    .ends_with(" load_in=3972 done_in=9462 serve_in=6000 late=3462")
+  expect send(edit kitchen, "next") == "ok tray=meringue load_in=3972"
+}
+
+test "a tray doesn't wait if the other will be nearly done by its time" {
+  var kitchen = roasting("serve=70m")
+  send_all(edit kitchen, ["add meringue {meringue} serve=145m"])
+  expect send(edit kitchen, "next") == "ok tray=meringue load_in=3210"
+}
+
+test "of two trays that are harmless only by themselves, the second waits" {
+  var kitchen = roasting("serve=70m")
+  send_all(edit kitchen, [
+    "add dry heat=110-220 humidity=0 thickness=9 time=2h",
+    "add cool heat=110-180 humidity=0-40 thickness=9 time=2h",
+    "serve 80m roast",
+  ])
+
+  expect number(kitchen, "waiting dry", "load_in") == 0
+  expect number(kitchen, "waiting cool", "load_in") > 3822
+  send_all(edit kitchen, ["cancel dry"])
+  expect number(kitchen, "waiting cool", "load_in") == 0
+}

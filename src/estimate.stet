@@ -1,5 +1,6 @@
 // Quick estimates of how long a dish takes, for the plan. Running the oven forward is exact, but a
 // plan asks too often for that.
+import ./climate { Climate }
 import ./dish { Dish, Goal }
 import ./schedule { Schedule, Slot }
 import ./tray
@@ -33,4 +34,23 @@ pub fn cooking_time(slot: Slot, company: [Slot]) -> Int {
 table visit_allowance(goal: Goal) -> Int {
   :timed(_)     => 30
   :probed(_, _) => 10
+}
+
+// When a tray would be done if the oven stayed at this setting, which is what the board supposes of
+// a tray that's inside.
+pub data Outlook { setting: Climate, done_in: Int }
+
+// Follows a tray's outlook from the start of its slot to `time`, as its company comes and goes.
+pub fn Outlook.at(self, time: Int, slot: Slot, company: [Slot]) -> Outlook {
+  met = company.filter(other => other.overlaps(slot.from, time + 1))
+  changes = met.flat_map(other => [max(other.from, slot.from), other.to])
+  var outlook = self
+  for change in changes.filter(change => change <= time).sorted() {
+    setting = slot.setting_among(met, change)
+    left =
+      tray.time_left_after_change(slot.dish, outlook.done_in - change, outlook.setting, setting)
+    outlook = Outlook { setting, done_in: change + left }
+  }
+
+  outlook
 }

@@ -29,7 +29,7 @@ pub spec fn trays_at(slots: [Slot], time: Int) -> Int {
 
 pub fn Schedule.new() -> Schedule { Schedule {} }
 
-fn Slot.overlaps(self, from: Int, to: Int) -> Bool { @from < to and from < @to }
+pub fn Slot.overlaps(self, from: Int, to: Int) -> Bool { @from < to and from < @to }
 
 // The dish has nothing to wait for, even if all the others are in at once.
 pub spec fn Schedule.has_room_beside_all(self, dish: Dish) -> Bool {
