@@ -49,20 +49,29 @@ type Review {
 }
 
 // Holds back each waiting tray that would spoil another, until that one is out. The schedule begins
-// with the slots of the trays inside.
-pub fn hold_back(edit schedule: Schedule, inside: [Slot], oven: Oven, serving: Serving) {
-  var review = Review { oven, serving, inside, earlier: inside }
+// with the slots of the trays inside. For each tray that moved, returns the first that it waits
+// for.
+pub fn hold_back(
+  edit schedule: Schedule,
+  inside: [Slot],
+  oven: Oven,
+  serving: Serving,
+) -> Map<Name, Name> {
+  var review = Review { oven, serving, inside, earlier: inside }, waits = Map<Name, Name>()
   var pending = List.filled_by(schedule.slots.size - inside.size, i => inside.size + i)
   while pending.find_min_by(at => schedule.slots[at].from) is some(place) {
     at = pending[place]
     newcomer = schedule.slots[at]
     if review.spoiled_by(newcomer).max_by(slot => slot.to) is some(spoiled) {
+      _ = waits.get_or_insert(newcomer.dish.name, spoiled.dish.name)
       schedule.postpone(at, spoiled.makes_way_for(newcomer.dish))
     } else {
       review.earlier.push(newcomer)
       _ = pending.remove(place)
     }
   }
+
+  waits
 }
 
 fn Review.spoiled_by(self, newcomer: Slot) -> List<Slot> {

@@ -1,8 +1,5 @@
-import ./helpers { kitchen_after, pass, put_in, send, send_all, shown }
+import ./helpers { kitchen_after, Menu, meringue, pass, put_in, roast, send, send_all, shown }
 import ./kitchen { Kitchen }
-
-const roast = "heat=110-220 humidity=0-40 thickness=80 probe=60 hold=5m"
-const meringue = "heat=100-110 humidity=0-20 thickness=30 time=90m start=20"
 
 fn number(kitchen: Kitchen, subject: Str, key: Str) -> Int {
   shown(kitchen, subject, key)?.to_int() else panic("the board shows that")
@@ -82,4 +79,43 @@ test "of two trays that are harmless only by themselves, the second waits" {
   expect number(kitchen, "waiting cool", "load_in") > 3822
   send_all(edit kitchen, ["cancel dry"])
   expect number(kitchen, "waiting cool", "load_in") == 0
+}
+
+test "a tray that's held back counts down steadily" {
+  var kitchen = roasting("serve=70m")
+  send_all(edit kitchen, ["add meringue {meringue}"])
+  while kitchen.now < 3822 {
+    expect number(kitchen, "waiting meringue", "load_in") == 3972 - kitchen.now
+    pass(edit kitchen, 100)
+  }
+}
+
+test "a tray stops waiting when it would no longer do harm" {
+  var kitchen = roasting("serve=70m")
+  send_all(edit kitchen, ["add meringue {meringue}", "add pavlova {meringue}", "open"])
+  send_all(edit kitchen, [each("serve 3h roast", "serve asap roast", "load pavlova")])
+  expect number(kitchen, "waiting meringue", "load_in") == 0
+}
+
+test "a tray waits only for the air once the other is taken out" {
+  var kitchen = roasting("serve=70m")
+  send_all(edit kitchen, ["add meringue {meringue}", "open", "unload roast", "close"])
+  expect send(edit kitchen, "next") == "ok tray=meringue load_in=165"  // From 17.6 °C.
+}
+
+test "trays that are held back leave their shelves to others" {
+  var kitchen = roasting("serve=70m")
+  for i in 0..12 { send_all(edit kitchen, ["add meringue-{i} {meringue}"]) }
+  send_all(edit kitchen, ["add buns {Menu.buns.fields}"])
+  expect send(edit kitchen, "next") == "ok tray=buns load_in=0"
+}
+
+test "a tray that's held back doesn't push out a later dish that's on time" {
+  var kitchen = roasting("serve=70m")
+  send_all(edit kitchen, [
+    "add meringue {meringue} serve=100m",
+    "add fish {Menu.fish.fields} serve=130m",
+  ])
+
+  expect number(kitchen, "waiting fish", "late") == 0
 }

@@ -13,7 +13,7 @@ pub fn time_alone(dish: Dish) -> Int {
 }
 
 pub fn time_in_company(draft: Schedule, dish: Dish) -> Int {
-  slot = draft.slots.first_where(slot => slot.dish.name == dish.name) else panic("it was booked")
+  slot = draft.slot_of(dish)
   cooking_time(slot, draft.slots)
     + loading_allowance
     + visit_allowance(dish.goal) * draft.visits_during(slot)

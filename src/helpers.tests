@@ -54,6 +54,10 @@ pub table Menu | fields: Str {
   custard      | "heat=85-95 humidity=90-100 thickness=15 probe=80 hold=1m"
 }
 
+// These two can share, but the roast then takes nearly twice as long.
+pub const roast = "heat=110-220 humidity=0-40 thickness=80 probe=60 hold=5m"
+pub const meringue = "heat=100-110 humidity=0-20 thickness=30 time=90m start=20"
+
 pub fn dish_of(item: Menu) -> Dish {
   :add(dish, _) = protocol.parse("add {item.name} {item.fields}") else panic("that's an add")
   dish

@@ -156,7 +156,7 @@ pub fn Kitchen.add(edit self, dish: Dish, serve_in: Seconds?) {
   if @waiting.size >= max_waiting { fail Refusal.rack_full }
   @waiting.push(dish)
   if serve_in is some(seconds) { @serving_times[dish.name] = @now + seconds }
-  @plan = plan.make(@oven, @now, orders(@waiting, @serving_times, @now))
+  @plan = plan_for(@oven, @waiting, Serving { times: @serving_times, now: @now })
 }
 
 pub fn Kitchen.cancel(edit self, name: Name) {
@@ -166,7 +166,7 @@ pub fn Kitchen.cancel(edit self, name: Name) {
 
   _ = @waiting.remove(@place_on_rack(name))
   @serving_times.swap_remove(name)
-  @plan = plan.make(@oven, @now, orders(@waiting, @serving_times, @now))
+  @plan = plan_for(@oven, @waiting, Serving { times: @serving_times, now: @now })
 }
 
 // Sets or clears these trays' serving time.
@@ -189,7 +189,7 @@ pub fn Kitchen.serve(edit self, names: [Name], serve_in: Seconds?) {
     }
   }
 
-  @plan = plan.make(@oven, @now, orders(@waiting, @serving_times, @now))
+  @plan = plan_for(@oven, @waiting, Serving { times: @serving_times, now: @now })
 }
 
 pub fn Kitchen.serving(self) -> Serving { Serving { times: @serving_times, now: @now } }
@@ -209,13 +209,13 @@ pub fn Kitchen.late_inside(self, tray: Tray, seconds_left: Int) -> Int {
 }
 
 // This isn't a method, because a kitchen whose plan is out of date can't be passed on.
-fn orders(waiting: [Dish], serving_times: Map<Name, Int>, now: Int) -> List<Order> {
-  claim result.map(order => order.dish) == waiting
+fn plan_for(oven: Oven, waiting: [Dish], serving: Serving) -> Plan {
+  claim is_permutation(result.dishes(), waiting)
 
-  waiting.map(dish => Order {
+  plan.make(oven, serving, waiting.map(dish => Order {
     dish,
-    serve_in: serving_times.get(dish.name).map(time => time - now),
-  })
+    serve_in: serving.serve_in(dish.name),
+  }))
 }
 
 // When each waiting tray should go in and will come out, the next to load first.
@@ -292,6 +292,7 @@ pub fn Kitchen.load(edit self, name: Name) -> Shelf {
   proof forecast.no_timer_gains_by_a_chill(old @oven, @oven)
   _ = @waiting.remove(place)
   @plan.remove(name)
+  @plan.review_waits(@oven, Serving { times: @serving_times, now: @now })
   shelf
 }
 
@@ -309,6 +310,7 @@ pub fn Kitchen.unload(edit self, name: Name) -> Tray {
 
   tray = @oven.unload(name)
   @serving_times.swap_remove(name)
+  @plan.review_waits(@oven, Serving { times: @serving_times, now: @now })
   tray
 }
 

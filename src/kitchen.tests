@@ -1,6 +1,8 @@
 // Whole services, by a cook who does what the plan says.
 import random
-import ./helpers { act, Action, kitchen_after, Menu, pass, put_in, send, send_all, shown }
+import ./helpers {
+  act, Action, kitchen_after, Menu, meringue, pass, put_in, roast, send, send_all, shown,
+}
 
 test "an empty oven preheats for the next tray, and keeps its setting if there's none" {
   var kitchen = kitchen_after(["add pizza {Menu.pizza.fields}"])
@@ -107,4 +109,11 @@ test "a roast is still served on time if a cool dish is loaded out of turn" {
   var kitchen = kitchen_after([beef])
   put_in(edit kitchen, "meringue", "heat=100-110 humidity=0-20 thickness=20 time=4h serve=10h")
   expect (kitchen.run_service(10)["beef"] - 3 * 3600).abs() <= 300
+}
+
+test "a cook who follows the board has a roast on time, though a meringue is waiting" {
+  var kitchen = Kitchen()
+  put_in(edit kitchen, "roast", "{roast} serve=70m")
+  send_all(edit kitchen, ["add meringue {meringue} {each("", "serve=100m")}"])
+  expect kitchen.run_service(10)["roast"] == 3830
 }

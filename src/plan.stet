@@ -15,6 +15,7 @@ import ./schedule { Schedule, Slot }
 const door_dip = 40
 
 const max_gap_rounds = 4
+const max_wait_rounds = 4
 
 // An estimate that's off by no more than this stands, so that a display's times don't flicker.
 const estimate_slack = 120
@@ -36,7 +37,15 @@ pub data Order { dish: Dish, serve_in: Int? }
 
 // A start may be in the past. That's what keeps the sequence steady when a cook falls behind: the
 // dishes all slip a little, and none loses its turn.
-type Job { dish: Dish, length: Int, start: Int? }
+type Job {
+  dish: Dish,
+  length: Int,
+  start: Int?,
+
+  // The trays that it would have spoiled. If these weren't kept, it would fall due without warning,
+  // as soon as it would make them just five minutes late.
+  waits_for: List<Name> = [],
+}
 
 // The sequence of the waiting trays, and when each would ideally start. It's made only when the
 // orders change. If it were made for every report, a near tie could reshuffle it in mid-service.
@@ -46,7 +55,7 @@ pub spec fn Plan.dishes(self) -> [Dish] { @jobs.map(job => job.dish) }
 
 pub fn empty() -> Plan { Plan {} }
 
-pub fn make(oven: Oven, now: Int, orders: [Order]) -> Plan {
+pub fn make(oven: Oven, serving: Serving, orders: [Order]) -> Plan {
   claim is_permutation(result.dishes(), orders.map(order => order.dish))
 
   inside = schedule_inside(oven, forecast.seconds_left(oven))
@@ -63,13 +72,23 @@ pub fn make(oven: Oven, now: Int, orders: [Order]) -> Plan {
     jobs = moved
   }
 
-  Plan { made_at: now, jobs }
+  Plan { made_at: serving.now, jobs: settle(oven, inside, jobs, serving, 0).0 }
 }
 
 pub fn Plan.remove(edit self, name: Name) {
   claim @dishes() == (old @dishes()).filter(dish => dish.name != name)
 
   @jobs.retain(job => job.dish.name != name)
+}
+
+// Works out again which trays have to wait for which, after one has gone in or out.
+pub fn Plan.review_waits(edit self, oven: Oven, serving: Serving) {
+  claim is_permutation(@dishes(), old @dishes())
+
+  if @jobs.is_empty() { return }
+  inside = schedule_inside(oven, forecast.seconds_left(oven))
+  freed = @jobs.map(job => Job { ..job, waits_for: [] })
+  @jobs = settle(oven, inside, freed, serving, serving.now - @made_at).0
 }
 
 // Fits the plan around the oven as it is now, given its forecast. Returns a slot for each waiting
@@ -81,9 +100,7 @@ pub fn Plan.slots(self, oven: Oven, seconds_left: [Int], serving: Serving) -> Li
   claim is_permutation(result.map(slot => slot.dish), @dishes()) and is_in_order(result)
 
   inside = schedule_inside(oven, seconds_left)
-  age = serving.now - @made_at
-  var schedule = arrange(oven, inside, revise(@jobs, arrange(oven, inside, @jobs, age)), age)
-  delay.hold_back(edit schedule, inside.slots, oven, serving)
+  (_, schedule) = settle(oven, inside, @jobs, serving, serving.now - @made_at)
   waiting = schedule.slots[inside.slots.size..]
   sorted = waiting.sorted_by(slot => slot.from)
   proof rest_is_safe(oven, seconds_left, schedule, inside.slots, waiting)
@@ -106,6 +123,43 @@ fn schedule_inside(oven: Oven, seconds_left: [Int]) -> Schedule {
   inside
 }
 
+// Books the jobs so that none spoils another, and returns them with what each now waits for. To
+// hold one back changes the company of others and frees a shelf, so they're all booked again.
+fn settle(
+  oven: Oven,
+  inside: Schedule,
+  jobs: [Job],
+  serving: Serving,
+  age: Int,
+) -> (List<Job>, Schedule) {
+  var settled = copy jobs, rounds = 0
+  loop {
+    var schedule = arrange(oven, inside, revise(settled, arrange(oven, inside, settled, age)), age)
+    waits = delay.hold_back(edit schedule, inside.slots, oven, serving)
+    if waits.is_empty() { return (settled, schedule) }
+
+    settled = with_waits(settled, waits, schedule)
+    rounds += 1
+    if rounds == max_wait_rounds { return (settled, schedule) }
+  }
+}
+
+// A job that waits goes to the back, though ahead of the unhurried ones if it has a serving time.
+// It's then booked after those that it waits for, and can't push out a dish that's on time.
+fn with_waits(jobs: [Job], waits: Map<Name, Name>, schedule: Schedule) -> List<Job> {
+  claim is_permutation(result.map(job => job.dish), jobs.map(job => job.dish))
+
+  marked = jobs.map(job => {
+    other = waits.get(job.dish.name) else return job
+    Job { ..job, waits_for: job.waits_for + [other] }
+  })
+
+  marked.sorted_by(job => {
+    turn = if job.waits_for.is_empty() { 0 } else { schedule.slot_of(job.dish).from }
+    (job.start is none, turn)
+  })
+}
+
 // Books the jobs in turn, `age` seconds after their starts were worked out.
 fn arrange(oven: Oven, inside: Schedule, jobs: [Job], age: Int) -> Schedule {
   claim is_arranged(result.slots, oven, inside.slots, jobs)
@@ -113,10 +167,16 @@ fn arrange(oven: Oven, inside: Schedule, jobs: [Job], age: Int) -> Schedule {
   var schedule = copy inside
   for job in jobs {
     wanted = if job.start is some(start) { start - age } else { 0 }
-    _ = schedule.book(job.dish, max(wanted, ready_in(oven, job.dish)), job.length)
+    earliest = max(ready_in(oven, job.dish), end_of_wait(schedule, job))
+    _ = schedule.book(job.dish, max(wanted, earliest), job.length)
   }
 
   schedule
+}
+
+fn end_of_wait(schedule: Schedule, job: Job) -> Int {
+  awaited = schedule.slots.filter(slot => job.waits_for.has(slot.dish.name))
+  awaited.map(slot => slot.makes_way_for(job.dish)).max() else 0
 }
 
 // A dish's company may not be what it was when the plan was made. If it now takes longer or shorter

@@ -29,6 +29,10 @@ pub spec fn trays_at(slots: [Slot], time: Int) -> Int {
 
 pub fn Schedule.new() -> Schedule { Schedule {} }
 
+pub fn Schedule.slot_of(self, dish: Dish) -> read Slot {
+  @slots.first_where(slot => slot.dish.name == dish.name) else panic("it was booked")
+}
+
 pub fn Slot.overlaps(self, from: Int, to: Int) -> Bool { @from < to and from < @to }
 
 // The dish has nothing to wait for, even if all the others are in at once.
