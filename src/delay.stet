@@ -13,6 +13,8 @@ pub data Serving { times: read Map<Name, Int>, now: Int }
 
 pub fn Serving.serve_in(self, name: Name) -> Int? { (try @times.get(name)) - @now }
 
+fn Serving.has_time_for(self, dish: Dish) -> Bool { @times.has(dish.name) }
+
 // Whether it spoils the tray to move its finish from `before` to `after`.
 fn Serving.is_spoiled(self, name: Name, before: Int, after: Int) -> Bool {
   @serve_in(name) is some(serve_in) and after - max(before, serve_in) > max_added_late
@@ -22,7 +24,7 @@ fn Serving.is_spoiled(self, name: Name, before: Int, after: Int) -> Bool {
 // here pay for the door and the cold tray, so only the setting differs.
 fn spoiled_now(oven: Oven, serving: Serving, dish: Dish) -> List<Name> {
   is_any_at_stake =
-    oven.shelves.any(shelf => { shelf is some(tray) and serving.times.has(tray.dish.name) })
+    oven.shelves.any(shelf => { shelf is some(tray) and serving.has_time_for(tray.dish) })
 
   if not is_any_at_stake or oven.set_for(dish).setting == oven.setting { return [] }
 
@@ -45,6 +47,7 @@ type Review {
   oven: read Oven,
   serving: Serving,
   inside: [Slot],
+  draft: Schedule,      // As it was before any tray was held back.
   earlier: List<Slot>,  // The trays inside, and the waiting ones that have passed so far.
 }
 
@@ -57,14 +60,18 @@ pub fn hold_back(
   oven: Oven,
   serving: Serving,
 ) -> Map<Name, Name> {
-  var review = Review { oven, serving, inside, earlier: inside }, waits = Map<Name, Name>()
+  var review = Review { oven, serving, inside, draft: schedule, earlier: inside }
+  var waits = Map<Name, Name>()
   var pending = List.filled_by(schedule.slots.size - inside.size, i => inside.size + i)
   while pending.find_min_by(at => schedule.slots[at].from) is some(place) {
     at = pending[place]
     newcomer = schedule.slots[at]
-    if review.spoiled_by(newcomer).max_by(slot => slot.to) is some(spoiled) {
-      _ = waits.get_or_insert(newcomer.dish.name, spoiled.dish.name)
-      schedule.postpone(at, spoiled.makes_way_for(newcomer.dish))
+    waiting = schedule.slots[inside.size..]
+    spoiled = review.spoiled_inside(newcomer)
+      + waiting.filter(slot => review.spoils_waiting(newcomer, slot, schedule))
+    if spoiled.max_by(slot => slot.to) is some(last) {
+      _ = waits.get_or_insert(newcomer.dish.name, last.dish.name)
+      schedule.postpone(at, last.makes_way_for(newcomer.dish))
     } else {
       review.earlier.push(newcomer)
       _ = pending.remove(place)
@@ -74,7 +81,7 @@ pub fn hold_back(
   waits
 }
 
-fn Review.spoiled_by(self, newcomer: Slot) -> List<Slot> {
+fn Review.spoiled_inside(self, newcomer: Slot) -> List<Slot> {
   // A cook may load any of the trays that are due first, so each has to be harmless by itself.
   if newcomer.from == 0 {
     names = spoiled_now(@oven, @serving, newcomer.dish)
@@ -85,6 +92,29 @@ fn Review.spoiled_by(self, newcomer: Slot) -> List<Slot> {
   @inside.filter(slot => {
     @spoils_on_entry(newcomer, slot, Outlook { setting: @oven.setting, done_in: slot.to })
   })
+}
+
+// A waiting tray's times already allow for its company, so one that's in time is no reason to wait.
+fn Review.spoils_waiting(self, newcomer: Slot, slot: Slot, schedule: Schedule) -> Bool {
+  name = slot.dish.name
+  if not slot.overlaps(newcomer.from, newcomer.to) or name == newcomer.dish.name { return false }
+
+  serve_in = @serving.serve_in(name) else return false
+  is_unhurried = not @serving.has_time_for(newcomer.dish)
+  gives_way = is_unhurried or slot.from <= newcomer.from
+  if not gives_way or @end_among(slot, schedule.slots) <= serve_in { return false }
+
+  // The trays that have a serving time have first call on any time that there is to spare.
+  ahead = schedule.slots.filter(other => is_unhurried and @serving.has_time_for(other.dish))
+  company = @earlier + ahead
+  @serving.is_spoiled(name, @end_among(slot, company), @end_among(slot, company + [newcomer]))
+    or @spoils_on_entry(newcomer, slot, estimate.outlook_alone(slot))
+}
+
+// When a waiting tray would be done with this company, in place of what it had in the draft.
+fn Review.end_among(self, slot: Slot, company: [Slot]) -> Int {
+  drafted = estimate.cooking_time(@draft.slot_of(slot.dish), @draft.slots)
+  slot.to - drafted + estimate.cooking_time(slot, company)
 }
 
 // Whether the board would show the slot's tray as spoiled once the newcomer was in beside it.

@@ -1,3 +1,4 @@
+import ./board
 import ./helpers { kitchen_after, Menu, meringue, pass, put_in, roast, send, send_all, shown }
 import ./kitchen { Kitchen }
 
@@ -118,4 +119,19 @@ test "a tray that's held back doesn't push out a later dish that's on time" {
   ])
 
   expect number(kitchen, "waiting fish", "late") == 0
+}
+
+test "a tray gives way to one that isn't in yet" {
+  var kitchen = kitchen_after(["add roast {roast} serve=70m", "add meringue {meringue}"])
+  for line in ["status", "serve 100m meringue"] {
+    send_all(edit kitchen, [line])
+    expect number(kitchen, "waiting roast", "late") == 0
+    expect send(edit kitchen, "next").starts_with("ok tray=roast ")
+    expect number(kitchen, "waiting meringue", "load_in") == 4200 + 150
+  }
+}
+
+test "dishes that slow each other and are both in time still share" {
+  kitchen = kitchen_after(["add roast {roast} serve=3h", "add meringue {meringue} serve=3h"])
+  expect board.text(kitchen).count(" done_in=10800 serve_in=10800 late=0") == 2
 }

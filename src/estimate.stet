@@ -40,6 +40,11 @@ table visit_allowance(goal: Goal) -> Int {
 // a tray that's inside.
 pub data Outlook { setting: Climate, done_in: Int }
 
+// A waiting tray's outlook as it goes in, before any company is counted.
+pub fn outlook_alone(slot: Slot) -> Outlook {
+  Outlook { setting: slot.dish.accepts.middle(), done_in: slot.from + time_alone(slot.dish) }
+}
+
 // Follows a tray's outlook from the start of its slot to `time`, as its company comes and goes.
 pub fn Outlook.at(self, time: Int, slot: Slot, company: [Slot]) -> Outlook {
   met = company.filter(other => other.overlaps(slot.from, time + 1))

@@ -117,3 +117,12 @@ test "a cook who follows the board has a roast on time, though a meringue is wai
   send_all(edit kitchen, ["add meringue {meringue} {each("", "serve=100m")}"])
   expect kitchen.run_service(10)["roast"] == 3830
 }
+
+test "the roast is on time too if both trays start on the rack" {
+  var kitchen = kitchen_after([
+    "add roast {roast} serve=70m",
+    "add meringue {meringue} {each("", "serve=97m", "serve=100m")}",
+  ])
+
+  expect kitchen.run_service(each(10, 180))["roast"] <= 4500
+}
