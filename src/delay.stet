@@ -126,3 +126,21 @@ fn Review.spoils_on_entry(self, newcomer: Slot, slot: Slot, start: Outlook) -> B
   after = start.at(time, slot, @earlier + [newcomer])
   @serving.is_spoiled(slot.dish.name, before.done_in, after.done_in)
 }
+
+// Compares a schedule with one that's `without` its unhurried trays, and returns none if they spoil
+// nothing. Otherwise each that slows a tray on the way has to wait for the last that's spoiled.
+pub fn knock_on_waits(schedule: Schedule, without: Schedule, serving: Serving) -> Map<Name, Name>? {
+  others = without.slots.map(slot => schedule.slot_of(slot.dish))
+  spoiled = others.filter(
+    slot => serving.is_spoiled(slot.dish.name, without.slot_of(slot.dish).to, slot.to)
+  )
+  last = try spoiled.max_by(slot => slot.to)
+  unhurried = schedule.slots.filter(slot => slot.from < last.to and not others.has(slot))
+  culprits = unhurried.filter(slot => others.any(other => slows(slot, other, others)))
+  Map.of(culprits, slot => (slot.dish.name, last.dish.name))
+}
+
+fn slows(newcomer: Slot, slot: Slot, company: [Slot]) -> Bool {
+  slot.overlaps(newcomer.from, newcomer.to)
+    and estimate.cooking_time(slot, company + [newcomer]) > estimate.cooking_time(slot, company)
+}

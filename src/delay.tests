@@ -135,3 +135,25 @@ test "dishes that slow each other and are both in time still share" {
   kitchen = kitchen_after(["add roast {roast} serve=3h", "add meringue {meringue} serve=3h"])
   expect board.text(kitchen).count(" done_in=10800 serve_in=10800 late=0") == 2
 }
+
+test "an unhurried tray gives way if slowing one dish would make the next one late" {
+  // Beside the rusks, the pork would be in time, but the meringue can't go in until it's out.
+  kitchen = kitchen_after([
+    "add pork heat=120-240 humidity=0-19 thickness=73 probe=61 hold=5m serve=2h",
+    "add meringue {meringue} serve=165m",
+    "add rusks heat=110-129 humidity=0-28 thickness=28 time=40m",
+  ])
+
+  for name in ["pork", "meringue"] { expect number(kitchen, "waiting {name}", "late") == 0 }
+}
+
+test "an unhurried tray doesn't use up the spare time that one with a serving time needs" {
+  var kitchen = roasting("serve=80m")
+  send_all(edit kitchen, [
+    "add dry heat=110-220 humidity=0 thickness=9 time=2h",
+    "add cool heat=110-180 humidity=0-40 thickness=9 time=2h serve=125m",
+  ])
+
+  expect send(edit kitchen, "next").starts_with("ok tray=cool ")
+  expect number(kitchen, "waiting cool", "late") == 0
+}

@@ -72,7 +72,7 @@ pub fn make(oven: Oven, serving: Serving, orders: [Order]) -> Plan {
     jobs = moved
   }
 
-  Plan { made_at: serving.now, jobs: settle(oven, inside, jobs, serving, 0).0 }
+  Plan { made_at: serving.now, jobs: decide_waits(oven, inside, jobs, serving, 0) }
 }
 
 pub fn Plan.remove(edit self, name: Name) {
@@ -88,7 +88,7 @@ pub fn Plan.review_waits(edit self, oven: Oven, serving: Serving) {
   if @jobs.is_empty() { return }
   inside = schedule_inside(oven, forecast.seconds_left(oven))
   freed = @jobs.map(job => Job { ..job, waits_for: [] })
-  @jobs = settle(oven, inside, freed, serving, serving.now - @made_at).0
+  @jobs = decide_waits(oven, inside, freed, serving, serving.now - @made_at)
 }
 
 // Fits the plan around the oven as it is now, given its forecast. Returns a slot for each waiting
@@ -121,6 +121,28 @@ fn schedule_inside(oven: Oven, seconds_left: [Int]) -> Schedule {
   }
 
   inside
+}
+
+// An unhurried tray may slow one that's still in time, and so hold up the next. That shows only
+// beside a plan that has no unhurried trays.
+fn decide_waits(
+  oven: Oven,
+  inside: Schedule,
+  jobs: [Job],
+  serving: Serving,
+  age: Int,
+) -> List<Job> {
+  claim is_permutation(result.map(job => job.dish), jobs.map(job => job.dish))
+
+  (settled, schedule) = settle(oven, inside, jobs, serving, age)
+  if jobs.all(job => job.start is not none) { return settled }
+
+  (_, without) = settle(oven, inside, jobs.filter(job => job.start is not none), serving, age)
+  waits = delay.knock_on_waits(schedule, without, serving) else return settled
+
+  // The others may have waited only because of the unhurried ones.
+  freed = settled.map(job => if job.start is none { job } else { Job { ..job, waits_for: [] } })
+  settle(oven, inside, with_waits(freed, waits, schedule), serving, age).0
 }
 
 // Books the jobs so that none spoils another, and returns them with what each now waits for. To

@@ -29,7 +29,7 @@ pub spec fn trays_at(slots: [Slot], time: Int) -> Int {
 
 pub fn Schedule.new() -> Schedule { Schedule {} }
 
-pub fn Schedule.slot_of(self, dish: Dish) -> read Slot {
+pub fn Schedule.slot_of(self, dish: Dish) -> Slot {
   @slots.first_where(slot => slot.dish.name == dish.name) else panic("it was booked")
 }
 
