@@ -5,8 +5,10 @@ import ./estimate { Outlook }
 import ./forecast
 import ./oven { Oven }
 import ./schedule { Schedule, Slot }
+import ./tray
 
 const max_added_late = 5 * 60
+const outlook_margin = 150  // For the error of an estimate, and the door that it leaves out.
 
 // Each tray's serving time on the kitchen's clock, and what that clock says.
 pub data Serving { times: read Map<Name, Int>, now: Int }
@@ -143,4 +145,32 @@ pub fn knock_on_waits(schedule: Schedule, without: Schedule, serving: Serving) -
 fn slows(newcomer: Slot, slot: Slot, company: [Slot]) -> Bool {
   slot.overlaps(newcomer.from, newcomer.to)
     and estimate.cooking_time(slot, company + [newcomer]) > estimate.cooking_time(slot, company)
+}
+
+// The board's `late` supposes that a newcomer stays. So one that's planned to leave again in good
+// time could still be held back when it falls due. Returns how much sooner the slot's tray has to
+// go in for the board to show it in time throughout, or none if there's no such risk.
+pub fn head_start(slot: Slot, slots: [Slot], serving: Serving) -> Int? {
+  serve_in = try serving.serve_in(slot.dish.name)
+  if slot.to > serve_in { return none }
+
+  company = slots.filter(other => other.overlaps(slot.from, slot.to))
+  start = estimate.outlook_alone(slot)
+  leads = company.filter_map(newcomer => {
+    time = newcomer.from
+    comes_and_goes = slot.from < time and newcomer.to < slot.to
+    if not (comes_and_goes and serving.has_time_for(newcomer.dish)) { return none }
+
+    before = start.at(time, slot, company.filter(other => other.from < time))
+    after = start.at(time, slot, company)
+    if not serving.is_spoiled(slot.dish.name, before.done_in, after.done_in + outlook_margin) {
+      return none
+    }
+
+    affordable =
+      tray.time_left_after_change(slot.dish, serve_in - time, after.setting, before.setting)
+    before.done_in - time - affordable
+  })
+
+  leads.max()
 }

@@ -126,3 +126,20 @@ test "the roast is on time too if both trays start on the rack" {
 
   expect kitchen.run_service(each(10, 180))["roast"] <= 4500
 }
+
+test "a roast starts early enough that a short, cool dish can still share with it" {
+  var kitchen = kitchen_after([
+    "add roast {roast} serve=3h",
+    "add meringue {meringue.replace("90m", each("5m", "20m", "1h"))} serve=150m",
+  ])
+
+  came_out = kitchen.run_service(10)
+  expect (came_out["meringue"] - 150 * 60).abs() <= 300
+  expect 160 * 60 <= came_out["roast"] <= 3 * 3600
+}
+
+test "a roast and a meringue for the same table are cooked together, and neither is late" {
+  var kitchen = kitchen_after(["add roast {roast} serve=3h", "add meringue {meringue} serve=3h"])
+  came_out = kitchen.run_service(10)
+  expect (came_out["roast"], came_out["meringue"]) == (10229, 10769)
+}

@@ -67,7 +67,8 @@ pub fn make(oven: Oven, serving: Serving, orders: [Order]) -> Plan {
   // Moving one dish changes the company of others, which may then need a gap too.
   for _ in 0..max_gap_rounds {
     revised = revise(jobs, arrange(oven, inside, jobs, 0))
-    moved = use_earlier_gaps(oven, inside, revised)
+    advanced = give_head_starts(revised, arrange(oven, inside, revised, 0), serving)
+    moved = use_earlier_gaps(oven, inside, advanced)
     if moved == revised { break }
     jobs = moved
   }
@@ -210,6 +211,17 @@ fn revise(jobs: [Job], draft: Schedule) -> List<Job> {
     length = time_in_company(draft, job.dish)
     if (length - job.length).abs() <= estimate_slack { return job }
     Job { ..job, length, start: job.start.map(start => start + job.length - length) }
+  })
+}
+
+// A dish starts early if that saves a later one from having to wait for it.
+fn give_head_starts(jobs: [Job], draft: Schedule, serving: Serving) -> List<Job> {
+  claim result.map(job => job.dish) == jobs.map(job => job.dish)
+
+  jobs.map(job => {
+    slot = draft.slot_of(job.dish)
+    lead = delay.head_start(slot, draft.slots, serving) else return job
+    Job { ..job, start: job.start.map(start => min(start, slot.from - lead)) }
   })
 }
 
