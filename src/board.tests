@@ -423,3 +423,72 @@ test "no tray that's due adds over five minutes to a `late` by its setting" (see
 
   service.finish()
 }
+
+test "a tray waits only if it would do harm, and only until the other is out" (seed: u32) {
+  set_time_limit(120s)
+  var rng = random.new(seed), service = Service {}
+  service.add_sharer(edit rng, "first")
+  service.open()
+  service.load("first")
+  service.close()
+  service.wait(draw(edit rng, 0, 1200))
+
+  recipe = draw_sharer(edit rng)
+  if not share_a_climate([service.recipes["first"], recipe]) { return }
+  service.add("second", recipe)
+  [first, second] = service.rows() else panic("there are two trays")
+  if second.load_in == 0 { return }
+
+  // No two of these dishes are more than 80 degrees apart, which with the swap takes 190 seconds.
+  expect second.load_in is some(time) and time <= first.done_in + 190
+  slowed = service.rows_after_trying("second", recipe)[0]
+  expect first.late is some(before) and slowed.late is some(after) and after > before + 300
+}
+
+fn check_unhurried_trays(seed: Int) {
+  var rng = random.new(seed), service = Service {}
+  for i in 0..=rng.below(4) { service.add_sharer(edit rng, "tray-{i}") }
+
+  service.add("unhurried", draw_sharer(edit rng))
+  with_them = Map.of(service.rows(), row => (row.name, row.late))
+  unhurried = service.rows().filter(row => row.serve_in is none)
+  for row in unhurried {
+    send_all(edit service.kitchen, ["cancel {row.name}"])
+    service.forget(row.name)
+  }
+
+  door_cost = 60 * unhurried.size  // The door opens twice for each, which is no reason to wait.
+  for row in service.rows() {
+    expect with_them[row.name] is some(late)
+      and row.late is some(anyway)
+      and late <= anyway + 300 + door_cost
+  }
+}
+
+test "unhurried trays add at most five minutes to a waiting one's `late`" (seed: u32) {
+  set_time_limit(120s)
+  check_unhurried_trays(seed)
+}
+
+test "nor do they add more by changing which of the others goes first" {
+  check_unhurried_trays(
+    each(
+      1579665371,
+      2989050781,
+      1307738673,
+      763,
+      1802,
+      2712,
+      3384,
+      4277,
+      4769,
+      35420,
+      35469,
+      71305,
+      86420,
+      89622,
+      166335,
+      220945,
+    )
+  )
+}

@@ -104,7 +104,7 @@ fn Review.spoils_waiting(self, newcomer: Slot, slot: Slot, schedule: Schedule) -
   serve_in = @serving.serve_in(name) else return false
   is_unhurried = not @serving.has_time_for(newcomer.dish)
   gives_way = is_unhurried or slot.from <= newcomer.from
-  if not gives_way or @end_among(slot, schedule.slots) <= serve_in { return false }
+  if not gives_way or @end_among(slot, schedule.slots) <= serve_in + max_added_late { return false }
 
   // The trays that have a serving time have first call on any time that there is to spare.
   ahead = schedule.slots.filter(other => is_unhurried and @serving.has_time_for(other.dish))
@@ -129,22 +129,16 @@ fn Review.spoils_on_entry(self, newcomer: Slot, slot: Slot, start: Outlook) -> B
   @serving.is_spoiled(slot.dish.name, before.done_in, after.done_in)
 }
 
-// Compares a schedule with one that's `without` its unhurried trays, and returns none if they spoil
-// nothing. Otherwise each that slows a tray on the way has to wait for the last that's spoiled.
-pub fn knock_on_waits(schedule: Schedule, without: Schedule, serving: Serving) -> Map<Name, Name>? {
-  others = without.slots.map(slot => schedule.slot_of(slot.dish))
-  spoiled = others.filter(
-    slot => serving.is_spoiled(slot.dish.name, without.slot_of(slot.dish).to, slot.to)
-  )
-  last = try spoiled.max_by(slot => slot.to)
-  unhurried = schedule.slots.filter(slot => slot.from < last.to and not others.has(slot))
-  culprits = unhurried.filter(slot => others.any(other => slows(slot, other, others)))
-  Map.of(culprits, slot => (slot.dish.name, last.dish.name))
-}
+// The last tray in a schedule `without` the unhurried trays that's spoiled in the `whole` one.
+pub fn last_spoiled(without: Schedule, whole: Schedule, serving: Serving) -> Slot? {
+  unhurried = whole.slots.filter(slot => not without.slots.any(other => other.dish == slot.dish))
+  spoiled = without.slots.filter(slot => {
+    end = whole.slot_of(slot.dish).to
+    visits = 2 * unhurried.count(other => other.from < end)
+    serving.is_spoiled(slot.dish.name, slot.to + visits * estimate.max_visit_allowance, end)
+  })
 
-fn slows(newcomer: Slot, slot: Slot, company: [Slot]) -> Bool {
-  slot.overlaps(newcomer.from, newcomer.to)
-    and estimate.cooking_time(slot, company + [newcomer]) > estimate.cooking_time(slot, company)
+  spoiled.max_by(slot => slot.to)
 }
 
 // The board's `late` supposes that a newcomer stays. So one that's planned to leave again in good

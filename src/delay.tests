@@ -157,3 +157,16 @@ test "an unhurried tray doesn't use up the spare time that one with a serving ti
   expect send(edit kitchen, "next").starts_with("ok tray=cool ")
   expect number(kitchen, "waiting cool", "late") == 0
 }
+
+test "the door's cost is no reason to wait, however many trays it opens for" {
+  var kitchen =
+    kitchen_after(["add ham heat=150-250 humidity=0-40 thickness=30 start=20 time=2h serve=2h"])
+  for i in 1..=20 {
+    send_all(edit kitchen, [
+      "add toast-{i} heat=160-240 humidity=0-30 thickness=5 start=20 time={i}m",
+    ])
+  }
+
+  expect number(kitchen, "waiting ham", "late") > 320 + 300
+  expect kitchen.upcoming().all(slot => slot.from < 3600)
+}

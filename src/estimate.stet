@@ -6,6 +6,7 @@ import ./schedule { Schedule, Slot }
 import ./tray
 
 const loading_allowance = 60  // About how much cooking a dish loses as it goes in.
+pub const max_visit_allowance = 30
 const climate_samples = 8
 
 pub fn time_alone(dish: Dish) -> Int {
@@ -32,7 +33,7 @@ pub fn cooking_time(slot: Slot, company: [Slot]) -> Int {
 
 // About how much it loses each time the door opens for another. A center hardly notices.
 table visit_allowance(goal: Goal) -> Int {
-  :timed(_)     => 30
+  :timed(_)     => max_visit_allowance
   :probed(_, _) => 10
 }
 

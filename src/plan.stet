@@ -59,6 +59,20 @@ pub fn make(oven: Oven, serving: Serving, orders: [Order]) -> Plan {
   claim is_permutation(result.dishes(), orders.map(order => order.dish))
 
   inside = schedule_inside(oven, forecast.seconds_left(oven))
+  jobs = line_up(oven, inside, orders, serving)
+  hurried = orders.filter(order => order.serve_in is not none)
+  unhurried = orders.filter(order => order.serve_in is none)
+  fallback = if unhurried.is_empty() {
+    copy jobs
+  } else {
+    line_up(oven, inside, hurried, serving) + sequence(inside, unhurried, time_alone)
+  }
+
+  Plan { made_at: serving.now, jobs: decide_waits(oven, inside, jobs, fallback, serving, 0) }
+}
+
+fn line_up(oven: Oven, inside: Schedule, orders: [Order], serving: Serving) -> List<Job> {
+  claim is_permutation(result.map(job => job.dish), orders.map(order => order.dish))
 
   // How long a dish takes depends on its company, so a draft comes first, to see who that is.
   draft = arrange(oven, inside, sequence(inside, orders, time_alone), 0)
@@ -73,7 +87,7 @@ pub fn make(oven: Oven, serving: Serving, orders: [Order]) -> Plan {
     jobs = moved
   }
 
-  Plan { made_at: serving.now, jobs: decide_waits(oven, inside, jobs, serving, 0) }
+  jobs
 }
 
 pub fn Plan.remove(edit self, name: Name) {
@@ -89,7 +103,7 @@ pub fn Plan.review_waits(edit self, oven: Oven, serving: Serving) {
   if @jobs.is_empty() { return }
   inside = schedule_inside(oven, forecast.seconds_left(oven))
   freed = @jobs.map(job => Job { ..job, waits_for: [] })
-  @jobs = decide_waits(oven, inside, freed, serving, serving.now - @made_at)
+  @jobs = decide_waits(oven, inside, freed, freed, serving, serving.now - @made_at)
 }
 
 // Fits the plan around the oven as it is now, given its forecast. Returns a slot for each waiting
@@ -101,7 +115,7 @@ pub fn Plan.slots(self, oven: Oven, seconds_left: [Int], serving: Serving) -> Li
   claim is_permutation(result.map(slot => slot.dish), @dishes()) and is_in_order(result)
 
   inside = schedule_inside(oven, seconds_left)
-  (_, schedule) = settle(oven, inside, @jobs, serving, serving.now - @made_at)
+  schedule = settle(oven, inside, @jobs, serving, serving.now - @made_at).schedule
   waiting = schedule.slots[inside.slots.size..]
   sorted = waiting.sorted_by(slot => slot.from)
   proof rest_is_safe(oven, seconds_left, schedule, inside.slots, waiting)
@@ -125,51 +139,63 @@ fn schedule_inside(oven: Oven, seconds_left: [Int]) -> Schedule {
 }
 
 // An unhurried tray may slow one that's still in time, and so hold up the next. That shows only
-// beside a plan that has no unhurried trays.
+// beside a plan that has no unhurried trays. The same jobs then go in the sequence of `fallback`.
 fn decide_waits(
   oven: Oven,
   inside: Schedule,
   jobs: [Job],
+  fallback: [Job],
   serving: Serving,
   age: Int,
 ) -> List<Job> {
+  proved require is_permutation(fallback.map(job => job.dish), jobs.map(job => job.dish))
   claim is_permutation(result.map(job => job.dish), jobs.map(job => job.dish))
 
-  (settled, schedule) = settle(oven, inside, jobs, serving, age)
-  if jobs.all(job => job.start is not none) { return settled }
+  var settled = settle(oven, inside, jobs, serving, age)
+  unhurried = fallback.filter(job => job.start is none)
+  if unhurried.is_empty() { return settled.jobs }
 
-  (_, without) = settle(oven, inside, jobs.filter(job => job.start is not none), serving, age)
-  waits = delay.knock_on_waits(schedule, without, serving) else return settled
+  hurried = settle(oven, inside, fallback.filter(job => job.start is not none), serving, age)
+  for is_last_resort in [false, true] {
+    spoiled = delay.last_spoiled(hurried.schedule, settled.schedule, serving) else break
+    behind = unhurried.map(job => {
+      awaited = hurried.schedule.slots.filter(
+        slot => is_last_resort or (slot.from < spoiled.to and narrows(job.dish, slot.dish))
+      )
+      Job { ..job, waits_for: awaited.map(slot => slot.dish.name) }
+    })
 
-  // The others may have waited only because of the unhurried ones.
-  freed = settled.map(job => if job.start is none { job } else { Job { ..job, waits_for: [] } })
-  settle(oven, inside, with_waits(freed, waits, schedule), serving, age).0
+    settled = settle(oven, inside, copy hurried.jobs + behind, serving, age)
+  }
+
+  settled.jobs
 }
+
+// Whether the newcomer could change the setting by joining the other dish.
+fn narrows(newcomer: Dish, other: Dish) -> Bool {
+  other.accepts.overlap(newcomer.accepts) is some(shared) and shared != other.accepts
+}
+
+type Settled { jobs: List<Job>, schedule: Schedule }
 
 // Books the jobs so that none spoils another, and returns them with what each now waits for. To
 // hold one back changes the company of others and frees a shelf, so they're all booked again.
-fn settle(
-  oven: Oven,
-  inside: Schedule,
-  jobs: [Job],
-  serving: Serving,
-  age: Int,
-) -> (List<Job>, Schedule) {
+fn settle(oven: Oven, inside: Schedule, jobs: [Job], serving: Serving, age: Int) -> Settled {
   var settled = copy jobs, rounds = 0
   loop {
     var schedule = arrange(oven, inside, revise(settled, arrange(oven, inside, settled, age)), age)
     waits = delay.hold_back(edit schedule, inside.slots, oven, serving)
-    if waits.is_empty() { return (settled, schedule) }
+    if waits.is_empty() { return Settled { jobs: settled, schedule } }
 
-    settled = with_waits(settled, waits, schedule)
+    settled = with_waits(settled, waits)
     rounds += 1
-    if rounds == max_wait_rounds { return (settled, schedule) }
+    if rounds == max_wait_rounds { return Settled { jobs: settled, schedule } }
   }
 }
 
 // A job that waits goes to the back, though ahead of the unhurried ones if it has a serving time.
 // It's then booked after those that it waits for, and can't push out a dish that's on time.
-fn with_waits(jobs: [Job], waits: Map<Name, Name>, schedule: Schedule) -> List<Job> {
+fn with_waits(jobs: [Job], waits: Map<Name, Name>) -> List<Job> {
   claim is_permutation(result.map(job => job.dish), jobs.map(job => job.dish))
 
   marked = jobs.map(job => {
@@ -177,10 +203,7 @@ fn with_waits(jobs: [Job], waits: Map<Name, Name>, schedule: Schedule) -> List<J
     Job { ..job, waits_for: job.waits_for + [other] }
   })
 
-  marked.sorted_by(job => {
-    turn = if job.waits_for.is_empty() { 0 } else { schedule.slot_of(job.dish).from }
-    (job.start is none, turn)
-  })
+  marked.sorted_by(job => (job.start is none, waits.has(job.dish.name)))
 }
 
 // Books the jobs in turn, `age` seconds after their starts were worked out.
@@ -190,16 +213,22 @@ fn arrange(oven: Oven, inside: Schedule, jobs: [Job], age: Int) -> Schedule {
   var schedule = copy inside
   for job in jobs {
     wanted = if job.start is some(start) { start - age } else { 0 }
-    earliest = max(ready_in(oven, job.dish), end_of_wait(schedule, job))
-    _ = schedule.book(job.dish, max(wanted, earliest), job.length)
+    earliest = end_of_wait(schedule, job, max(wanted, ready_in(oven, job.dish)))
+    _ = schedule.book(job.dish, earliest, job.length)
   }
 
   schedule
 }
 
-fn end_of_wait(schedule: Schedule, job: Job) -> Int {
+// A job goes in after the trays that it waits for, unless it can be out before any is in.
+fn end_of_wait(schedule: Schedule, job: Job, earliest: Int) -> Int {
+  claim result >= earliest
+
   awaited = schedule.slots.filter(slot => job.waits_for.has(slot.dish.name))
-  awaited.map(slot => slot.makes_way_for(job.dish)).max() else 0
+  clear = awaited.map(slot => slot.makes_way_for(job.dish)).max() else return earliest
+  fit = schedule.first_fit(job.dish, earliest, job.length)
+  if awaited.all(slot => fit.makes_way_for(slot.dish) <= slot.from) { return earliest }
+  max(earliest, clear)
 }
 
 // A dish's company may not be what it was when the plan was made. If it now takes longer or shorter

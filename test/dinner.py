@@ -93,6 +93,28 @@ def crowd_the_kitchen():
     assert each < 1
 
 
+def crowd_the_plan():
+    """Fills the rack with trays that change the setting, beside the slowest dishes, already late."""
+    chef = Client()
+    chef.do("open")
+    for i in range(3):
+        fields = "heat=100-102 humidity=0-10 thickness=200 start=-40 probe=99 hold=24h serve=1h"
+        chef.do(f"add ox-{i} {fields}")
+        chef.do(f"load ox-{i}")
+
+    slowest = 0
+    for i in range(100):
+        accepts = "heat=101-102 humidity=10" if i >= 97 else "heat=100-101 humidity=0-10"
+        started = time.monotonic()
+        chef.do(f"add {i} {accepts} thickness={i + 1} time=5m" + (" serve=1m" if i >= 97 else ""))
+        slowest = max(slowest, time.monotonic() - started)
+
+    waiting = rows(chef.do("status"), "waiting")
+    assert sorted(name for name, row in waiting.items() if row["load_in"] == "0") == ["97", "98", "99"]
+    print(f"an add that holds back the most trays takes {slowest * 1000:.0f} ms")
+    assert slowest < 2
+
+
 def run(scenario, speed):
     command = [os.environ["PROGRAM"], "--listen", f"127.0.0.1:{PORT}", "--speed", str(speed)]
     server = subprocess.Popen(command, stdout=subprocess.PIPE)
@@ -107,3 +129,4 @@ def run(scenario, speed):
 
 run(cook_dinner, speed=1000)
 run(crowd_the_kitchen, speed=1)
+run(crowd_the_plan, speed=1)
