@@ -23,6 +23,12 @@ pub fn run(edit kitchen: Kitchen, command: Command) -> Text {
     kitchen.has_set_serving(old kitchen, names, serve_in)
   }
 
+  claim if command is :serve(names, _) {
+    kitchen.keeps_late(old kitchen, names)
+  } else {
+    kitchen.keeps_late(old kitchen, [])
+  }
+
   claim if command is :status { succeeds and result == "ok {board.text(kitchen)}" }
   claim if command is :next and succeeds { result == "ok {board.next_tray(kitchen)}" }
 

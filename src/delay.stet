@@ -3,7 +3,7 @@
 import ./dish { Dish, Name }
 import ./estimate { Outlook }
 import ./forecast
-import ./oven { Oven }
+import ./oven { Oven, shelf_count }
 import ./schedule { Schedule, Slot }
 import ./tray
 
@@ -25,15 +25,21 @@ fn Serving.is_spoiled(self, name: Name, before: Int, after: Int) -> Bool {
 // The trays inside that the dish would spoil if it went in now, by the exact forecast. Both ovens
 // here pay for the door and the cold tray, so only the setting differs.
 fn spoiled_now(oven: Oven, serving: Serving, dish: Dish) -> List<Name> {
+  claim if result.is_empty() { is_harmless(oven, serving, dish) }
+  claim every name in result { oven.holds(name) }
+
   is_any_at_stake =
     oven.shelves.any(shelf => { shelf is some(tray) and serving.has_time_for(tray.dish) })
 
-  if not is_any_at_stake or oven.set_for(dish).setting == oven.setting { return [] }
+  if not is_any_at_stake { return [] }
 
   (cooled, waited) = oven.cooled_for(dish)
   chilled = cooled.chilled_by(dish)
+  changed = chilled.set_for(dish)
+  if changed.setting == chilled.setting { return [] }
+
   before = forecast.seconds_left(chilled)
-  after = forecast.seconds_left(chilled.set_for(dish))
+  after = forecast.seconds_left(changed)
 
   var spoiled = List<Name>()
   for at, shelf in oven.shelves {
@@ -62,10 +68,29 @@ pub fn hold_back(
   oven: Oven,
   serving: Serving,
 ) -> Map<Name, Name> {
+  proved require inside.size <= schedule.slots.size and lists_all(inside, oven)
+  claim is_postponed(schedule.slots, old schedule.slots, inside.size)
+  claim every at in inside.size..schedule.slots.size {
+    if schedule.slots[at].from == 0 { is_harmless(oven, serving, schedule.slots[at].dish) }
+  }
+
   var review = Review { oven, serving, inside, draft: schedule, earlier: inside }
   var waits = Map<Name, Name>()
-  var pending = List.filled_by(schedule.slots.size - inside.size, i => inside.size + i)
+  var pending = List<Int>()
+  for at in inside.size..schedule.slots.size {
+    invariant every other: Int { pending.has(other) == (inside.size <= other < at) }
+
+    pending.push(at)
+  }
+
   while pending.find_min_by(at => schedule.slots[at].from) is some(place) {
+    invariant is_postponed(schedule.slots, old schedule.slots, inside.size)
+    invariant every at in pending { inside.size <= at < schedule.slots.size }
+    invariant every at in inside.size..schedule.slots.size {
+      slot = schedule.slots[at]
+      pending.has(at) or slot.from != 0 or is_harmless(oven, serving, slot.dish)
+    }
+
     at = pending[place]
     newcomer = schedule.slots[at]
     waiting = schedule.slots[inside.size..]
@@ -84,11 +109,19 @@ pub fn hold_back(
 }
 
 fn Review.spoiled_inside(self, newcomer: Slot) -> List<Slot> {
+  proved require lists_all(@inside, @oven)
+  claim if result.is_empty() and newcomer.from == 0 { is_harmless(@oven, @serving, newcomer.dish) }
+
   // A cook may load any of the trays that are due first, so each has to be harmless by itself.
   if newcomer.from == 0 {
     names = spoiled_now(@oven, @serving, newcomer.dish)
+    spoiled = @inside.filter(slot => names.has(slot.dish.name))
+    prove if names.first() is some(name) {
+      any slot in spoiled { slot.dish.name == name }
+    }
+
     is_first = @earlier.size == @inside.size
-    if is_first or not names.is_empty() { return @inside.filter(slot => names.has(slot.dish.name)) }
+    if is_first or not spoiled.is_empty() { return spoiled }
   }
 
   @inside.filter(slot => {
@@ -167,4 +200,40 @@ pub fn head_start(slot: Slot, slots: [Slot], serving: Serving) -> Int? {
   })
 
   leads.max()
+}
+
+// ## What the claims mean
+
+// **Waiting.** Suppose that the door is opened now, and the dish goes in as soon as the air is cool
+// enough. Then its setting adds at most five minutes to the `late` of each tray inside. The number
+// is written out, so that changing the code's can't change the rule.
+pub spec fn is_harmless(oven: Oven, serving: Serving, dish: Dish) -> Bool {
+  if oven.cooled_for(dish) returns (cooled, waited)
+      and forecast.seconds_left(cooled.chilled_by(dish)) returns anyway
+      and forecast.seconds_left(cooled.chilled_by(dish).set_for(dish)) returns left {
+    every at in 0..shelf_count {
+      if oven.shelves[at] is some(tray) and serving.times.get(tray.dish.name) is some(time) {
+        serve_in = time - serving.now - waited
+        max(left[at] - serve_in, 0) <= max(anyway[at] - serve_in, 0) + 300
+      }
+    }
+  }
+}
+
+pub spec fn lists_all(inside: [Slot], oven: Oven) -> Bool {
+  every shelf in oven.shelves {
+    if shelf is some(tray) {
+      any slot in inside { slot.dish == tray.dish }
+    }
+  }
+}
+
+// The same stays, none of them sooner, and the first `fixed` just as they were.
+pub spec fn is_postponed(slots: [Slot], before: [Slot], fixed: Int) -> Bool {
+  slots.size == before.size and every at in 0..slots.size {
+    slots[at].dish == before[at].dish
+      and slots[at].from >= before[at].from
+      and slots[at].to - slots[at].from == before[at].to - before[at].from
+      and (at >= fixed or slots[at] == before[at])
+  }
 }

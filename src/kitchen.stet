@@ -78,6 +78,7 @@ pub fn Kitchen.advance_to(edit self, time: Int) {
 
   claim old @oven.door is :locked(_) or @oven.door == old @oven.door
   claim @oven.has_same_dishes(old @oven)
+  claim @keeps_late(old self, [])
 
   if @now < time { @preheat() }
   spec start = @oven
@@ -86,6 +87,13 @@ pub fn Kitchen.advance_to(edit self, time: Int) {
     invariant @oven.setting == start.setting and @oven.is_empty() == start.is_empty()
     invariant start.door is :locked(_) or @oven.door == start.door
     invariant @oven.has_same_dishes(start)
+    invariant every at in 0..shelf_count {
+      if start.shelves[at] is some(was) and was.is_done {
+        @oven.shelves[at] is some(tray)
+          and tray.is_done
+          and tray.done_for == was.done_for + @now - old @now
+      }
+    }
 
     @oven.tick()
     @now += 1
@@ -208,6 +216,21 @@ pub fn Kitchen.late_inside(self, tray: Tray, seconds_left: Int) -> Int {
   @late(tray.dish.name, seconds_left - tray.done_for)
 }
 
+// **Lateness.** Each tray that was done and is still inside is as late as it was, unless it's one
+// of those `rescheduled`. The forecast for such a tray is 0.
+pub spec fn Kitchen.keeps_late(self, before: Kitchen, rescheduled: [Name]) -> Bool {
+  every at in 0..shelf_count {
+    if before.oven.shelves[at] is some(was)
+        and was.is_done
+        and not rescheduled.has(was.dish.name)
+        and @oven.shelves[at] is some(tray)
+        and before.late_inside(was, 0) returns shown
+        and @late_inside(tray, 0) returns late {
+      tray.is_done and late == shown
+    }
+  }
+}
+
 // This isn't a method, because a kitchen whose plan is out of date can't be passed on.
 fn plan_for(oven: Oven, waiting: [Dish], serving: Serving) -> Plan {
   claim is_permutation(result.dishes(), waiting)
@@ -223,6 +246,9 @@ pub fn Kitchen.upcoming(self) -> List<Slot> {
   claim plan.is_safe(result, @oven, forecast.seconds_left(@oven))
   claim every slot in result { slot.from >= @oven.locked_for() }
   claim is_permutation(result.map(slot => slot.dish), @waiting) and plan.is_in_order(result)
+
+  // **Waiting.** No tray is due now whose setting would add over five minutes to a `late` inside.
+  claim plan.spoils_none_now(result, @oven, @serving())
 
   // A tray that's due now won't be refused for a cleaning, a full oven or its company.
   claim every slot in result {
@@ -246,6 +272,7 @@ pub fn Kitchen.upcoming(self) -> List<Slot> {
 pub fn Kitchen.upcoming_given(self, seconds_left: [Int]) -> List<Slot> {
   proved require seconds_left.size == shelf_count
   claim plan.is_safe(result, @oven, seconds_left)
+  claim plan.spoils_none_now(result, @oven, @serving())
   claim is_permutation(result.map(slot => slot.dish), @waiting) and plan.is_in_order(result)
   claim every slot in result { slot.from >= @oven.locked_for() }
 
@@ -287,9 +314,21 @@ pub fn Kitchen.load(edit self, name: Name) -> Shelf {
     }
   }
 
+  // **Waiting.** The plan foresees just what loading a tray does to the others' finish times.
+  claim every dish in old @waiting {
+    if succeeds
+        and dish.name == name
+        and forecast.seconds_left((old @oven).chilled_by(dish).set_for(dish)) returns foreseen
+        and forecast.seconds_left(@oven) returns left {
+      every at in 0..shelf_count { at == result or left[at] == foreseen[at] }
+    }
+  }
+
   place = @place_on_rack(name)
   shelf = @oven.load(@waiting[place])
   proof forecast.no_timer_gains_by_a_chill(old @oven, @oven)
+  spec loaded = @waiting[place]
+  proof forecast.only_the_air_matters(@oven, (old @oven).chilled_by(loaded).set_for(loaded))
   _ = @waiting.remove(place)
   @plan.remove(name)
   @plan.review_waits(@oven, Serving { times: @serving_times, now: @now })

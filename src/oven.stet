@@ -195,6 +195,7 @@ spec fn Oven.differs_only_at(self, before: Oven, at: Shelf) -> Bool {
 pub fn Oven.load(edit self, dish: Dish) -> Shelf {
   claim succeeds == old @admits(dish)
   claim if succeeds { @has_gained(old self, result, dish) }
+  claim if succeeds { @setting == (old self).set_for(dish).setting }
   claim if succeeds { @air == (old @air).chilled_by(dish) }
   claim @door == old @door
   claim if fails { identical(self, old self) }
@@ -239,8 +240,17 @@ pub fn Oven.preheat_for(edit self, dish: Dish) {
 
 // The oven once the door has stood open until the air isn't too hot, and how long that takes.
 pub fn Oven.cooled_for(self, dish: Dish) -> (Oven, Int) {
+  claim result.0.setting == @setting and result.0.has_same_dishes(self)
+  claim result.1 >= 0 and identical(Oven { ..self, door: :open }.after(result.1), some(result.0))
+  claim result.0.air.heat <= dish.accepts.high.heat * degree
+  claim if @air.heat <= dish.accepts.high.heat * degree { result.1 == 0 }
+
   var cooled = Oven { ..self, door: :open }, seconds = 0
   while cooled.air.heat > dish.accepts.high.heat * degree {
+    invariant cooled.setting == @setting and cooled.has_same_dishes(self)
+    invariant seconds >= 0 and identical(Oven { ..self, door: :open }.after(seconds), some(cooled))
+    invariant if @air.heat <= dish.accepts.high.heat * degree { seconds == 0 }
+
     cooled.tick()
     seconds += 1
   }
@@ -283,6 +293,13 @@ pub fn Oven.tick(edit self) {
       } else {
         0 <= counted < tray.full_pace and tray.is_slowed(counted, after.dish, @air, @setting)
       }
+    }
+  }
+
+  // Behind a shut door, a tray feels nothing but the air and the setting.
+  claim every at in 0..shelf_count {
+    if old @door is :shut and old @shelves[at] is some(before) and @shelves[at] is some(after) {
+      identical(after, before.cooked(@air, tray.pace_of(before.dish, @air, @setting)))
     }
   }
 

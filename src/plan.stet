@@ -62,6 +62,7 @@ pub fn make(oven: Oven, serving: Serving, orders: [Order]) -> Plan {
   jobs = line_up(oven, inside, orders, serving)
   hurried = orders.filter(order => order.serve_in is not none)
   unhurried = orders.filter(order => order.serve_in is none)
+  proof orders_split(orders)
   fallback = if unhurried.is_empty() {
     copy jobs
   } else {
@@ -113,6 +114,7 @@ pub fn Plan.slots(self, oven: Oven, seconds_left: [Int], serving: Serving) -> Li
   claim is_safe(result, oven, seconds_left)
   claim every slot in result { slot.from >= oven.locked_for() }
   claim is_permutation(result.map(slot => slot.dish), @dishes()) and is_in_order(result)
+  claim spoils_none_now(result, oven, serving)
 
   inside = schedule_inside(oven, seconds_left)
   schedule = settle(oven, inside, @jobs, serving, serving.now - @made_at).schedule
@@ -148,6 +150,7 @@ fn decide_waits(
   serving: Serving,
   age: Int,
 ) -> List<Job> {
+  proved require delay.lists_all(inside.slots, oven)
   proved require is_permutation(fallback.map(job => job.dish), jobs.map(job => job.dish))
   claim is_permutation(result.map(job => job.dish), jobs.map(job => job.dish))
 
@@ -156,7 +159,10 @@ fn decide_waits(
   if unhurried.is_empty() { return settled.jobs }
 
   hurried = settle(oven, inside, fallback.filter(job => job.start is not none), serving, age)
+  proof jobs_split(fallback)
   for is_last_resort in [false, true] {
+    invariant is_permutation(settled.jobs.map(job => job.dish), jobs.map(job => job.dish))
+
     spoiled = delay.last_spoiled(hurried.schedule, settled.schedule, serving) else break
     behind = unhurried.map(job => {
       awaited = hurried.schedule.slots.filter(
@@ -165,6 +171,11 @@ fn decide_waits(
       Job { ..job, waits_for: awaited.map(slot => slot.dish.name) }
     })
 
+    prove behind.map(job => job.dish) == unhurried.map(job => job.dish)
+    prove is_permutation(
+      (hurried.jobs + behind).map(job => job.dish),
+      fallback.map(job => job.dish),
+    )
     settled = settle(oven, inside, copy hurried.jobs + behind, serving, age)
   }
 
@@ -181,10 +192,23 @@ type Settled { jobs: List<Job>, schedule: Schedule }
 // Books the jobs so that none spoils another, and returns them with what each now waits for. To
 // hold one back changes the company of others and frees a shelf, so they're all booked again.
 fn settle(oven: Oven, inside: Schedule, jobs: [Job], serving: Serving, age: Int) -> Settled {
+  proved require delay.lists_all(inside.slots, oven)
+  claim is_permutation(result.jobs.map(job => job.dish), jobs.map(job => job.dish))
+  claim result.schedule.slots.size >= inside.slots.size
+    and result.schedule.slots[..inside.slots.size] == inside.slots
+
+  spec waiting = result.schedule.slots[inside.slots.size..]
+  claim is_permutation(waiting.map(slot => slot.dish), jobs.map(job => job.dish))
+  claim every slot in waiting { oven.locked_for() <= slot.from < slot.to }
+  claim spoils_none_now(waiting, oven, serving)
+
   var settled = copy jobs, rounds = 0
   loop {
+    invariant is_permutation(settled.map(job => job.dish), jobs.map(job => job.dish))
+
     var schedule = arrange(oven, inside, revise(settled, arrange(oven, inside, settled, age)), age)
     waits = delay.hold_back(edit schedule, inside.slots, oven, serving)
+    prove schedule.slots[inside.slots.size..].map(slot => slot.dish) == settled.map(job => job.dish)
     if waits.is_empty() { return Settled { jobs: settled, schedule } }
 
     settled = with_waits(settled, waits)
@@ -358,6 +382,12 @@ pub spec fn is_safe(slots: [Slot], oven: Oven, seconds_left: [Int]) -> Bool {
       every b in slots { may_meet(a, b) }
     })
     and every time: Size { has_enough_shelves(slots, oven, seconds_left, time) }
+}
+
+pub spec fn spoils_none_now(slots: [Slot], oven: Oven, serving: Serving) -> Bool {
+  every slot in slots {
+    if slot.from == 0 { delay.is_harmless(oven, serving, slot.dish) }
+  }
 }
 
 pub spec fn is_in_order(slots: [Slot]) -> Bool {

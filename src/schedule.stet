@@ -61,6 +61,10 @@ pub fn Schedule.book(edit self, dish: Dish, earliest: Int, length: Int) -> Int {
 // Moves one slot to the first stay that fits and doesn't start before `earliest`.
 pub fn Schedule.postpone(edit self, at: Int, earliest: Int) {
   require 0 <= at < @slots.size and earliest > @slots[at].from
+  claim @slots.size == old @slots.size
+  claim every other in 0..@slots.size { other == at or @slots[other] == old @slots[other] }
+  claim @slots[at].dish == old @slots[at].dish and @slots[at].from >= earliest
+  claim @slots[at].to - @slots[at].from == old @slots[at].to - old @slots[at].from
 
   slot = @slots.remove(at)
   @slots.insert(at, @first_fit(slot.dish, earliest, slot.to - slot.from))

@@ -106,6 +106,13 @@ pub fn Tray.cook(edit self, around: Air, pace: Pace) {
   }
 }
 
+// This is for claims, which can't make a call that edits.
+pub fn Tray.cooked(self, around: Air, pace: Pace) -> Tray {
+  var next = copy self
+  next.cook(around, pace)
+  next
+}
+
 pub fn next_center(center: Temperature, thickness: Thickness, around: Air) -> Temperature {
   // Air that's colder than the room acts as dry. If steam made it chill a tray faster, letting that
   // out through the door would shorten a timer.

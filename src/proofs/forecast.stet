@@ -52,3 +52,59 @@ proof fn work_adds_up(before: Oven, after: Oven) {
     total_work_left(after) < total_work_left(before)
   }
 }
+
+// The two ovens differ only in what's on the other shelves.
+spec fn is_alike_at(a: Oven, b: Oven, at: Shelf) -> Bool {
+  a.door is :shut
+    and b.door is :shut
+    and a.setting == b.setting
+    and a.air == b.air
+    and identical(a.shelves[at], b.shelves[at])
+}
+
+proof fn alike_a_second_later(a: Oven, b: Oven, at: Shelf, next_a: Oven, next_b: Oven) {
+  require is_alike_at(a, b, at)
+  require identical(a.after(1), some(next_a)), identical(b.after(1), some(next_b))
+  claim is_alike_at(next_a, next_b, at)
+}
+
+proof fn stays_alike(a: Oven, b: Oven, at: Shelf, seconds: Int) {
+  require is_alike_at(a, b, at), seconds >= 0
+  claim if a.after(seconds) is some(one) and b.after(seconds) is some(other) {
+    is_alike_at(one, other, at)
+  }
+
+  if seconds > 0
+      and a.after(seconds - 1) is some(one)
+      and b.after(seconds - 1) is some(other)
+      and a.after(seconds) is some(next_one)
+      and b.after(seconds) is some(next_other) {
+    stays_alike(a, b, at, seconds - 1)
+    alike_a_second_later(one, other, at, next_one, next_other)
+  }
+}
+
+proof fn finishes_alike(a: Oven, b: Oven, at: Shelf, one: Int, other: Int) {
+  require is_alike_at(a, b, at), finishes_in(a, at, one), finishes_in(b, at, other)
+  claim one == other
+
+  stays_alike(a, b, at, min(one, other))
+}
+
+// Other trays affect a finish time only through the air and the setting.
+pub proof fn only_the_air_matters(a: Oven, b: Oven) {
+  require a.door is :open, b.door is :open, a.setting == b.setting, a.air == b.air
+  claim every at: Shelf {
+    every one: Int {
+      every other: Int {
+        if identical(a.shelves[at], b.shelves[at])
+            and finishes_in(a.closed(), at, one)
+            and finishes_in(b.closed(), at, other) {
+          one == other
+        }
+      }
+    }
+  } by {
+    finishes_alike(a.closed(), b.closed(), at, one, other)
+  }
+}

@@ -54,3 +54,20 @@ spec fn copies(dish: Dish, unplaced: [Slot], placed: [Job], unhurried: [Job]) ->
     + placed.map(job => job.dish).count_of(dish)
     + unhurried.map(job => job.dish).count_of(dish)
 }
+
+// Each order is either hurried or unhurried, and so is each job.
+proof fn orders_split(orders: [Order]) {
+  claim every dish: Dish {
+    orders.filter(order => order.serve_in is not none).map(order => order.dish).count_of(dish)
+        + orders.filter(order => order.serve_in is none).map(order => order.dish).count_of(dish)
+      == orders.map(order => order.dish).count_of(dish)
+  }
+}
+
+proof fn jobs_split(jobs: [Job]) {
+  claim every dish: Dish {
+    jobs.filter(job => job.start is not none).map(job => job.dish).count_of(dish)
+        + jobs.filter(job => job.start is none).map(job => job.dish).count_of(dish)
+      == jobs.map(job => job.dish).count_of(dish)
+  }
+}
