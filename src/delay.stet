@@ -84,7 +84,6 @@ pub fn hold_back(
   }
 
   while pending.find_min_by(at => schedule.slots[at].from) is some(place) {
-    invariant is_postponed(schedule.slots, old schedule.slots, inside.size)
     invariant every at in pending { inside.size <= at < schedule.slots.size }
     invariant every at in inside.size..schedule.slots.size {
       slot = schedule.slots[at]

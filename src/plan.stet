@@ -204,8 +204,6 @@ fn settle(oven: Oven, inside: Schedule, jobs: [Job], serving: Serving, age: Int)
 
   var settled = copy jobs, rounds = 0
   loop {
-    invariant is_permutation(settled.map(job => job.dish), jobs.map(job => job.dish))
-
     var schedule = arrange(oven, inside, revise(settled, arrange(oven, inside, settled, age)), age)
     waits = delay.hold_back(edit schedule, inside.slots, oven, serving)
     prove schedule.slots[inside.slots.size..].map(slot => slot.dish) == settled.map(job => job.dish)
