@@ -381,27 +381,29 @@ fn Service.rows_after_trying(self, name: Str, recipe: Recipe) -> List<Row> {
   var trial = copy self
   trial.add("trial", recipe)
   trial.open()
-  while trial.is_too_hot_for(name) { trial.wait(1) }
+
+  // A model's wait reads the board twice, which is too slow to do for each second.
+  var cooling = copy trial
+  while cooling.is_too_hot_for(name) { pass(edit cooling.kitchen, 1) }
+  trial.wait(cooling.kitchen.now - trial.kitchen.now)
   trial.load("trial")
   trial.rows()
 }
 
-// Compares each tray that's due with one that's as cold and thick, but leaves the setting alone.
-fn Service.check_due_trays(edit self) {
-  for due in @rows().filter(row => row.load_in == 0) {
-    recipe = @recipes[due.name]
-    easygoing = Recipe {
-      ..recipe,
-      heat: Range { low: 30, high: 300 },
-      humidity: Range { low: 0, high: 100 },
-      target: none,
-    }
+// Compares loading this tray with one that's as cold and thick, but leaves the setting alone.
+fn Service.check_is_harmless(self, name: Str) {
+  recipe = @recipes[name]
+  easygoing = Recipe {
+    ..recipe,
+    heat: Range { low: 30, high: 300 },
+    humidity: Range { low: 0, high: 100 },
+    target: none,
+  }
 
-    unchanged = Map.of(@rows_after_trying(due.name, easygoing), row => (row.name, row.late))
-    for row in @rows_after_trying(due.name, recipe) {
-      if @inside.has(row.name) and row.late is some(late) {
-        expect unchanged[row.name] is some(anyway) and late <= anyway + 300
-      }
+  unchanged = Map.of(@rows_after_trying(name, easygoing), row => (row.name, row.late))
+  for row in @rows_after_trying(name, recipe) {
+    if @inside.has(row.name) and row.late is some(late) {
+      expect unchanged[row.name] is some(anyway) and late <= anyway + 300
     }
   }
 }
@@ -418,7 +420,9 @@ test "no tray that's due adds over five minutes to a `late` by its setting" (see
     }
 
     service.wait(draw(edit rng, 0, 600))
-    service.check_due_trays()
+    for row in service.rows() {
+      if row.load_in == 0 { service.check_is_harmless(row.name) }
+    }
   }
 
   service.finish()

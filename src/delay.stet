@@ -29,8 +29,7 @@ fn spoiled_now(oven: Oven, serving: Serving, dish: Dish) -> List<Name> {
   claim every name in result { oven.holds(name) }
 
   is_any_at_stake =
-    oven.shelves.any(shelf => { shelf is some(tray) and serving.has_time_for(tray.dish) })
-
+    oven.shelves.any(shelf => shelf is some(tray) and serving.has_time_for(tray.dish))
   if not is_any_at_stake { return [] }
 
   (cooled, waited) = oven.cooled_for(dish)
@@ -60,8 +59,7 @@ type Review {
 }
 
 // Holds back each waiting tray that would spoil another, until that one is out. The schedule begins
-// with the slots of the trays inside. For each tray that moved, returns the first that it waits
-// for.
+// with the slots of the trays inside. Returns the first tray that each of those had to wait for.
 pub fn hold_back(
   edit schedule: Schedule,
   inside: [Slot],
