@@ -139,6 +139,7 @@ fn Service.load(edit self, name: Str) {
 fn Service.note_finishes(edit self, seconds: Int) {
   var watched = copy @kitchen.oven
   for second in 1..=seconds {
+    if @done_at.size == @inside.size { return }
     watched.tick()
     for shelf in watched.shelves {
       if shelf is some(tray) and tray.is_done {
@@ -495,4 +496,24 @@ test "nor do they add more by changing which of the others goes first" {
       220945,
     )
   )
+}
+
+test "a tray that's planned to join one inside isn't put off when its time comes" {
+  set_time_limit(120s)
+  var rng = random.new(1), joins = 0
+  while joins < 100 {
+    var service = Service {}
+    service.add_sharer(edit rng, "first")
+    service.open()
+    service.load("first")
+    service.close()
+    service.wait(draw(edit rng, 0, 1200))
+    service.add_sharer(edit rng, "second")
+    [first, second] = service.rows() else panic("there are two trays")
+    if second.load_in is some(time) and 0 < time < first.done_in {
+      service.wait(time)
+      expect service.ask("next") == "ok tray=second load_in=0"
+      joins += 1
+    }
+  }
 }
