@@ -51,10 +51,17 @@ None.
 - The plan holds a tray back if its change to the setting would add more than five minutes to the
   `late` of a tray that's inside, or that will be by then. A tray with no serving time also gives way
   to those that have one and go in after it. The cost of the door or of a cold tray doesn't count.
-- A tray is held back no longer than until the one that it would harm is out and the air has changed.
-- The plan's sequence is worked out again only on `add`, `cancel` and `serve`. Between those, its
-  times slip with the oven, and a tray's times are revised if its company would make it over two
-  minutes faster or slower.
+- For a tray that's inside, that `late` is the one that the board would show, which supposes that the
+  newcomer stays. So even a short dish may be held back. If both have serving times and there's
+  room, the plan starts the slowed dish early instead, so that they can still share.
+- A tray is held back until the one that it would harm is out and the air has had time to change. It
+  then takes the first gap that it fits, and doesn't push out a dish that has a serving time. Each
+  `add`, `cancel`, `serve`, `load` and `unload` frees any tray that would no longer do harm.
+- Trays with no serving time also wait if they'd make a waiting dish over five minutes later in some
+  roundabout way, as by slowing the one that it has to follow.
+- The plan's sequence is worked out again only on `add`, `cancel` and `serve`. Between those, a tray
+  loses its turn only by being held back. The times slip with the oven, and a tray's are revised if
+  its company would make it over two minutes faster or slower.
 - A tray that's due may still be refused as `too-hot` beside a dish that had the oven hotter. Holding
   the door open cools the air by a few degrees a second.
 - A cleaning can't be stopped, and leaves the air at 90 °C in full steam.

@@ -76,7 +76,12 @@ lines follow. [src/refusal.stet](src/refusal.stet) lists the reasons. The server
 connection after `no unknown-command`, `no too-long` (a line of over 1,024 bytes) and `no busy`.
 
 For a tray that's inside, `done_in` is exact if the door is shut now and stays shut. For one that's
-waiting, it's an estimate. `late` is how far that falls after the serving time.
+waiting, it's an estimate. `late` is how far that falls after the serving time. Once a tray is done,
+its `late` goes by the second at which it was done.
+
+A tray that goes in may change the setting, and so slow the others. The plan holds it back if that
+would add over five minutes to another's `late`, and its own times show the wait. That's only advice:
+`share` still lists it, and `load` still admits it.
 
 ## What's proved
 
@@ -104,6 +109,11 @@ cover the calls that return, and don't rule out a panic.
   together, there are never more than six, and none is loaded during a cleaning. That counts the
   trays already inside, and supposes that each tray is taken out at its `done_in`. A tray that's due
   now has a free shelf and a climate, though the air may still have to cool.
+- **Waiting.** If a tray that's due now goes in as soon as the open door has cooled the air enough,
+  its change to the setting adds at most five minutes to the `late` of any tray inside. That's on
+  top of what the door and the cold tray cost.
+- **Lateness.** Once a tray is done, neither time nor any command changes its `late`, except a `serve`
+  that names it.
 - **`status` and `next`** are made from that forecast and that plan. The board has one line for each
   tray, and `next` names a tray with the earliest time. Writing the numbers into a line of the board,
   or into the reply to `load`, is only tested.
@@ -126,7 +136,11 @@ cover the calls that return, and don't rule out a panic.
   It isn't always the best possible plan.
 - That a waiting tray's times are revised when others go in or out, and that a dish which would be
   late takes an earlier gap.
-- The `serve_in` and `late` that the board shows, and the reply to `share`.
+- Which trays are held back, apart from those that are due now, and for how long: that a tray waits
+  only if it would do harm, that it gives way to trays that aren't in yet, and that dishes which are
+  in time still share. These go by estimates, so a tray that was planned to share may yet be held
+  back once the other is inside, by as long as that one takes.
+- The values of `serve_in` and `late` that the board shows, and the reply to `share`.
 - Parsing, the wording of replies, the real clock, watching, and callers who act at the same time.
 
 ## What's checked as it runs
