@@ -17,6 +17,10 @@ None.
 9. The plan never tells me to load a tray now if its change to the setting would add more than five
    minutes to the `late` of a tray that's inside.
 10. Once a tray is done, its `late` changes only if I change its serving time.
+11. No dish is ever sent unless it's done and has waited no longer than its `keeps`.
+12. The plan never has a waiting tray finish more than its `keeps` before its serving time.
+13. While no dish has `keeps`, the commands other than `send` answer as they did before there was
+    such a field.
 
 ## Other rules
 - A dish is refused while the air is still hotter than it accepts, even if it shares a climate. Air
@@ -43,11 +47,23 @@ None.
 - A finished tray's `late` is how far the second at which it was done fell after its serving time,
   or 0. A new serving time is measured against that same second.
 - A tray may be unloaded before it's done. The oven then forgets it, so it has to be added again.
+- A dish's `keeps` counts from the second at which it's done, in the oven or out. Its `stale` goes
+  by that second too, and then changes only with its serving time.
+- A done tray with `keeps` goes to the pass when it's unloaded, however old it is. Any other is
+  forgotten. On the pass it has no shelf and no say in the climate, and doesn't stop a cleaning. Its
+  name stays taken until `send` or `cancel` takes it away.
+- `send` takes all of its trays or none, whatever the door, a cleaning or their serving times.
+- `add` is refused while the rack and the pass together hold 100 or more. `unload` is never refused
+  for room.
 - The plan is advice. Any waiting tray may be loaded at any time, if the oven admits it.
 - If dishes can't all finish at their serving times, the plan cooks some early rather than any late,
   where there's still time. A dish that the trays inside would hold up takes the last gap that's in
   time, but others aren't moved to make one. A tray with no serving time takes the first gap that it
   fits.
+- Of dishes that can't all finish at their serving times, those that can wait go first. If the plan
+  finds no way to have all both fresh and in time, a dish is late rather than stale. Staying fresh
+  outranks taking an earlier gap, and starting early to share.
+- Hurrying a tray that's inside is no reason to hold another back, even if it makes that one stale.
 - The plan holds a tray back if its change to the setting would add more than five minutes to the
   `late` of a tray that's inside, or that will be by then. A tray with no serving time also gives way
   to those that have one and go in after it. The cost of the door or of a cold tray doesn't count.
