@@ -1,6 +1,6 @@
 // The board is everything that a kitchen display shows.
 import ./air { Temperature }
-import ./dish { Name }
+import ./dish { Dish }
 import ./forecast
 import ./kitchen { Kitchen }
 import ./oven { cleaning_climate, Oven, Shelf, shelf_count }
@@ -42,12 +42,13 @@ fn lines_of(kitchen: Kitchen) -> List<Text> {
 }
 
 fn inside_line(kitchen: Kitchen, tray: Tray, at: Shelf, done_in: Int) -> Text {
-  times = finish(kitchen, tray.dish.name, done_in, kitchen.late_inside(tray, done_in))
-  "inside {tray.dish.name} shelf={shelf_number(at)} {progress(tray)} {times}"
+  times = "done_in={done_in}{serving(kitchen, tray.dish, done_in - tray.done_for)}"
+  line = "inside {tray.dish.name} shelf={shelf_number(at)} {progress(tray)} {times}"
+  if tray.fit_for() is some(seconds) { "{line} fit_for={seconds}" } else { line }
 }
 
 fn waiting_line(kitchen: Kitchen, slot: Slot) -> Text {
-  times = finish(kitchen, slot.dish.name, slot.to, kitchen.late(slot.dish.name, slot.to))
+  times = "done_in={slot.to}{serving(kitchen, slot.dish, slot.to)}"
   "waiting {slot.dish.name} load_in={slot.from} {times}"
 }
 
@@ -89,9 +90,12 @@ pub fn progress(tray: Tray) -> Text {
   }
 }
 
-fn finish(kitchen: Kitchen, name: Name, done_in: Int, late: Int) -> Text {
-  serve_in = kitchen.serve_in(name) else return "done_in={done_in}"
-  "done_in={done_in} serve_in={serve_in} late={late}"
+// The fields that compare a dish's finish with its serving time, if it has one, each after a space.
+// A dish that's done finished in the past.
+fn serving(kitchen: Kitchen, dish: Dish, finish: Int) -> Text {
+  serve_in = kitchen.serve_in(dish.name) else return ""
+  fields = " serve_in={serve_in} late={kitchen.late(dish.name, finish)}"
+  if dish.keeps is none { fields } else { "{fields} stale={kitchen.stale(dish, finish)}" }
 }
 
 // A cook counts shelves from 1.

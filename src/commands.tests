@@ -239,3 +239,27 @@ test "a tray that was done late stays just that late, until it has a new serving
   send_all(edit kitchen, ["serve 5m rolls"])
   expect send(edit kitchen, "status").ends_with(" done_in=0 serve_in=300 late=0")
 }
+
+test "a tray that goes in too soon shows how stale it will be, and then how long it has left" {
+  var kitchen = Kitchen()
+  put_in(edit kitchen, "rolls", "{rolls} keeps=10m serve=30m")
+  for (second, end) in [
+    (0, "done_in=820 serve_in=1800 late=0 stale=380"),
+    (819, "done_in=1 serve_in=981 late=0 stale=380"),
+    (820, "done_in=0 serve_in=980 late=0 stale=380 fit_for=600"),
+    (1000, "done_in=0 serve_in=800 late=0 stale=380 fit_for=420"),
+    (2000, "done_in=0 serve_in=-200 late=0 stale=380 fit_for=-580"),
+  ] {
+    kitchen.advance_to(second)
+    expect send(edit kitchen, "status").ends_with(" {end}")
+  }
+}
+
+test "a tray with no serving time shows only how long it has left" {
+  var kitchen = kitchen_after(["add rolls {rolls} keeps=10m"])
+  expect shown(kitchen, "waiting rolls", "stale") is none
+  send_all(edit kitchen, ["open", "load rolls", "close"])
+  expect send(edit kitchen, "status").ends_with(" done_in=820")
+  pass(edit kitchen, 1000)
+  expect send(edit kitchen, "status").ends_with(" done_in=0 fit_for=420")
+}

@@ -14,8 +14,14 @@ pub type Seconds = Int where 1 <= it <= max_seconds
 // What has to happen before a dish is done.
 pub type Goal = timed(time: Seconds) | probed(target: Target, hold: Seconds)
 
-pub data Dish { name: Name, accepts: Tolerance, thickness: Thickness, start: StartHeat, goal: Goal }
-  where can_finish(accepts, goal)
+pub data Dish {
+  name: Name,
+  accepts: Tolerance,
+  thickness: Thickness,
+  start: StartHeat,
+  goal: Goal,
+  keeps: Seconds? = none,  // How long it's fit to serve once it's done. With none, that's any time.
+} where can_finish(accepts, goal)
 
 // Sharing may hold a dish at the coolest climate that it accepts, so even that has to cook it.
 pub fn can_finish(accepts: Tolerance, goal: Goal) -> Bool {

@@ -211,21 +211,25 @@ pub fn Kitchen.late(self, name: Name, done_in: Int) -> Int {
   if @serve_in(name) is some(serve_in) { max(done_in - serve_in, 0) } else { 0 }
 }
 
-// The same for a tray that's inside, given its forecast. One that's done finished in the past.
-pub fn Kitchen.late_inside(self, tray: Tray, seconds_left: Int) -> Int {
-  @late(tray.dish.name, seconds_left - tray.done_for)
+// How far the dish's serving time falls after a finish this long from now, plus its `keeps`.
+pub fn Kitchen.stale(self, dish: Dish, done_in: Int) -> Int {
+  if @serve_in(dish.name) is some(serve_in) and dish.keeps is some(keeps) {
+    max(serve_in - (done_in + keeps), 0)
+  } else {
+    0
+  }
 }
 
 // **Lateness.** Each tray that was done and is still inside is as late as it was, unless it's one
-// of those `rescheduled`. The forecast for such a tray is 0.
+// of those `rescheduled`.
 pub spec fn Kitchen.keeps_late(self, before: Kitchen, rescheduled: [Name]) -> Bool {
   every at in 0..shelf_count {
     if before.oven.shelves[at] is some(was)
         and was.is_done
         and not rescheduled.has(was.dish.name)
         and @oven.shelves[at] is some(tray)
-        and before.late_inside(was, 0) returns shown
-        and @late_inside(tray, 0) returns late {
+        and before.late(was.dish.name, -was.done_for) returns shown
+        and @late(tray.dish.name, -tray.done_for) returns late {
       tray.is_done and late == shown
     }
   }

@@ -6,7 +6,7 @@ import ./refusal { Refusal }
 const fridge_heat = 4
 
 const dish_keys: List<Text> = [
-  "heat", "humidity", "thickness", "start", "time", "probe", "hold", "serve",
+  "heat", "humidity", "thickness", "start", "time", "probe", "hold", "keeps", "serve",
 ]
 
 pub type Command =
@@ -84,8 +84,9 @@ fn parse_dish(name: Name, fields: Fields) -> Dish {
   }
 
   goal = parse_goal(fields)
+  keeps: Seconds? = if fields.has("keeps") { field(fields, "keeps", parse_seconds) } else { none }
   if not dish.can_finish(accepts, goal) { fail Refusal.never_done }
-  Dish { name, accepts, thickness, start, goal }
+  Dish { name, accepts, thickness, start, goal, keeps }
 }
 
 fn parse_tolerance(fields: Fields) -> Tolerance {

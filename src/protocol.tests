@@ -10,6 +10,7 @@ test "a dish's fields are read, and it comes from the fridge unless it says othe
   expect parse(hen) == :add(expected, none)
   expect parse("add hen  time=2h serve=90s start=-18 thickness=40 humidity=50-50 heat=160-180")
     == :add(Dish { ..expected, start: -18, goal: :timed(7200) }, 90)
+  expect parse("{hen} keeps=5m") == :add(Dish { ..expected, keeps: 300 }, none)
 }
 
 fn refusal_of(line: Str) -> Refusal? {
@@ -37,6 +38,10 @@ test "a dish with a mistake is told which" {
     ("=2m", "=9223372036854775807h", :bad("hold")),
     ("probe=74 hold=2m", "", :bad("time")),
     ("=2m", "=2m serve=soon", :bad("serve")),
+    ("=2m", "=2m keeps=0", :bad("keeps")),
+    ("=2m", "=2m keeps=25h", :bad("keeps")),
+    ("=2m", "=2m keeps=soon", :bad("keeps")),
+    ("=2m", "=2m keeps=asap", :bad("keeps")),
     ("=2m", "=2m time=5m", :usage),
     ("=2m", "=2m hold=1", :usage),
     ("=2m", "=2m salt=1", :usage),

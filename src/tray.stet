@@ -60,6 +60,12 @@ pub fn Tray.new(dish: Dish) -> Tray {
 // How many seconds the center has been at its target without a break.
 pub fn Tray.seconds_held(self) -> Int { max(@streak - 1, 0) }
 
+// How many more seconds it's fit to serve, counting down past zero. That's none until it's done,
+// and for a dish that can wait any time.
+pub fn Tray.fit_for(self) -> Int? {
+  if @is_done { (try @dish.keeps) - @done_for } else { none }
+}
+
 // How far it is from being done, in no real unit. It's for proving that every tray gets there.
 pub spec fn Tray.work_left(self) -> Int {
   claim result >= 0
