@@ -1,6 +1,7 @@
 // The board is everything that a kitchen display shows.
 import ./air { Temperature }
 import ./dish { Dish }
+import ./finished { Finished }
 import ./forecast
 import ./kitchen { Kitchen }
 import ./oven { cleaning_climate, Oven, Shelf, shelf_count }
@@ -19,7 +20,10 @@ pub fn text(kitchen: Kitchen) -> Text {
 fn lines_of(kitchen: Kitchen) -> List<Text> {
   // Each tray has one line, whose times are those that the forecast and the plan are proved of.
   claim result.size
-    == 1 + kitchen.oven.shelves.count(shelf => shelf is not none) + kitchen.waiting.size
+    == 1
+      + kitchen.oven.shelves.count(shelf => shelf is not none)
+      + kitchen.waiting.size
+      + kitchen.pass.size
   claim if forecast.seconds_left(kitchen.oven) returns times {
     every at in 0..shelf_count {
       if kitchen.oven.shelves[at] is some(tray) {
@@ -29,8 +33,11 @@ fn lines_of(kitchen: Kitchen) -> List<Text> {
   }
 
   claim if kitchen.upcoming() returns slots {
-    result[result.size - slots.size..] == slots.map(slot => waiting_line(kitchen, slot))
+    end = result.size - kitchen.pass.size
+    result[end - slots.size..end] == slots.map(slot => waiting_line(kitchen, slot))
   }
+
+  claim result[result.size - kitchen.pass.size..] == pass_lines(kitchen)
 
   left = forecast.seconds_left(kitchen.oven)
   var lines: List<Text> = [oven_line(kitchen.oven)]
@@ -38,7 +45,9 @@ fn lines_of(kitchen: Kitchen) -> List<Text> {
     if shelf is some(tray) { lines.push(inside_line(kitchen, tray, at, left[at])) }
   }
 
-  lines + kitchen.upcoming_given(left).map(slot => waiting_line(kitchen, slot))
+  lines
+    + kitchen.upcoming_given(left).map(slot => waiting_line(kitchen, slot))
+    + pass_lines(kitchen)
 }
 
 fn inside_line(kitchen: Kitchen, tray: Tray, at: Shelf, done_in: Int) -> Text {
@@ -50,6 +59,20 @@ fn inside_line(kitchen: Kitchen, tray: Tray, at: Shelf, done_in: Int) -> Text {
 fn waiting_line(kitchen: Kitchen, slot: Slot) -> Text {
   times = "done_in={slot.to}{serving(kitchen, slot.dish, slot.to)}"
   "waiting {slot.dish.name} load_in={slot.from} {times}"
+}
+
+// The tray with the least time left comes first.
+fn pass_lines(kitchen: Kitchen) -> List<Text> {
+  claim result.size == kitchen.pass.size
+  claim every each in kitchen.pass { result.has(pass_line(kitchen, each)) }
+
+  sorted = kitchen.pass.sorted_by(each => (each.fit_for(kitchen.now), each.dish.name[..]))
+  sorted.map(each => pass_line(kitchen, each))
+}
+
+fn pass_line(kitchen: Kitchen, finished: Finished) -> Text {
+  times = serving(kitchen, finished.dish, finished.done_at - kitchen.now)
+  "pass {finished.dish.name}{times} fit_for={finished.fit_for(kitchen.now)}"
 }
 
 pub fn next_tray(kitchen: Kitchen) -> Text {

@@ -1,5 +1,7 @@
 // Carries out a command, and words its reply.
 import ./board
+import ./dish { Name }
+import ./finished
 import ./kitchen { Kitchen, max_waiting }
 import ./oven { cleaning_seconds, Door, shelf_count }
 import ./protocol { Command }
@@ -56,10 +58,10 @@ pub fn run(edit kitchen: Kitchen, command: Command) -> Text {
 spec fn is_valid(command: Command, kitchen: Kitchen) -> Bool {
   oven = kitchen.oven
   match command {
-    :add(dish, _) => not (kitchen.is_waiting(dish.name) or oven.holds(dish.name))
-      and kitchen.waiting.size < max_waiting
-    :cancel(name) => kitchen.is_waiting(name)
-    :serve(names, _) => every name in names { kitchen.is_waiting(name) or oven.holds(name) }
+    :add(dish, _) =>
+      not is_taken(dish.name, kitchen) and kitchen.waiting.size + kitchen.pass.size < max_waiting
+    :cancel(name) => kitchen.is_waiting(name) or kitchen.is_on_pass(name)
+    :serve(names, _) => every name in names { is_taken(name, kitchen) }
     :open => oven.door is not :locked(_)
     :load(name) => any dish in kitchen.waiting { dish.name == name and oven.admits(dish) }
     :unload(name) => oven.door is :open and oven.holds(name)
@@ -67,6 +69,10 @@ spec fn is_valid(command: Command, kitchen: Kitchen) -> Bool {
     :next => not kitchen.waiting.is_empty()
     :close | :share | :status | :watch => true
   }
+}
+
+spec fn is_taken(name: Name, kitchen: Kitchen) -> Bool {
+  kitchen.is_waiting(name) or kitchen.oven.holds(name) or kitchen.is_on_pass(name)
 }
 
 spec fn door_after(command: Command, door: Door) -> Door {
@@ -80,7 +86,17 @@ spec fn door_after(command: Command, door: Door) -> Door {
 
 // Only four commands move a tray, and each moves just the one that it names.
 spec fn moves_as_asked(command: Command, before: Kitchen, after: Kitchen) -> Bool {
-  match command {
+  is_pass_as_asked = match command {
+    :cancel(name) => after.pass == before.pass_without([name])
+    :unload(name) => every shelf in before.oven.shelves {
+      if shelf is some(tray) and tray.dish.name == name {
+        finished.has_received(after.pass, before.pass, tray, before.now)
+      }
+    }
+    else => after.pass == before.pass
+  }
+
+  is_pass_as_asked and match command {
     :add(dish, _) => after.waiting == before.waiting + [dish] and identical(after.oven, before.oven)
     :cancel(name) =>
       after.waiting == before.rack_without(name) and identical(after.oven, before.oven)

@@ -1,6 +1,7 @@
-// The oven and the trays that wait for it. Nothing here waits or reads a clock.
+// The oven, the trays that wait for it, and the pass. Nothing here waits or reads a clock.
 import ./delay { Serving }
 import ./dish { Dish, Name, Seconds }
+import ./finished { Finished }
 import ./forecast
 import ./oven { Oven, Shelf, shelf_count }
 import ./plan { Order, Plan }
@@ -14,27 +15,36 @@ pub type Kitchen {
   pub readonly now: Int = 0,  // The oven's seconds since it was switched on.
   pub readonly oven: Oven = Oven(),
   pub readonly waiting: List<Dish> = [],
-  serving_times: Map<Name, Int> = Map(),  // For trays both waiting and inside.
+  pub readonly pass: List<Finished> = [],
+  serving_times: Map<Name, Int> = Map(),  // For trays in any of those three places.
   plan: Plan = plan.empty(),
 }
   claim @waiting.size <= max_waiting
 
-  // **One place.** No two trays have the same name, whether they're on the rack or in the oven.
+  // **One place.** No two trays have the same name, on the rack, in the oven or on the pass.
   claim @waiting.all_distinct(dish => dish.name)
   claim every dish in @waiting { not @oven.holds(dish.name) }
   claim @oven.has_distinct_names()
+  claim @pass.all_distinct(each => each.dish.name)
+  claim every each in @pass {
+    not @oven.holds(each.dish.name) and not is_among(@waiting, each.dish.name)
+  }
 
   // The plan has each waiting tray once, and no others.
   claim is_permutation(@plan.dishes(), @waiting)
 
   // A serving time leaves with its tray.
-  claim every name, _ in @serving_times { @oven.holds(name) or is_among(@waiting, name) }
+  claim every name, _ in @serving_times {
+    @oven.holds(name) or is_among(@waiting, name) or finished.is_among(@pass, name)
+  }
 
 spec fn is_among(dishes: [Dish], name: Name) -> Bool {
   any dish in dishes { dish.name == name }
 }
 
 pub spec fn Kitchen.is_waiting(self, name: Name) -> Bool { is_among(@waiting, name) }
+
+pub spec fn Kitchen.is_on_pass(self, name: Name) -> Bool { finished.is_among(@pass, name) }
 
 pub spec fn Kitchen.differs_only_by_door(self, other: Kitchen) -> Bool {
   @oven.differs_only_by_door(other.oven) and identical(self, Kitchen { ..other, oven: @oven })
@@ -43,6 +53,10 @@ pub spec fn Kitchen.differs_only_by_door(self, other: Kitchen) -> Bool {
 // The rest of the rack, in the same order.
 pub spec fn Kitchen.rack_without(self, name: Name) -> [Dish] {
   @waiting.filter(dish => dish.name != name)
+}
+
+pub spec fn Kitchen.pass_without(self, names: [Name]) -> [Finished] {
+  @pass.filter(each => not names.has(each.dish.name))
 }
 
 pub fn Kitchen.new() -> Kitchen { Kitchen {} }
@@ -120,10 +134,12 @@ fn Kitchen.preheat(edit self) {
 }
 
 fn Kitchen.has(self, name: Name) -> Bool {
-  claim result == (@is_waiting(name) or @oven.holds(name))
+  claim result == (@is_waiting(name) or @oven.holds(name) or @is_on_pass(name))
 
-  @waiting.any(dish => dish.name == name) or @oven.shelf_of(name) is not none
+  @waiting.any(dish => dish.name == name) or @oven.shelf_of(name) is not none or @has_on_pass(name)
 }
+
+fn Kitchen.has_on_pass(self, name: Name) -> Bool { @pass.any(each => each.dish.name == name) }
 
 fn Kitchen.place_on_rack(self, name: Name) -> Int {
   claim succeeds == @is_waiting(name)
@@ -155,24 +171,35 @@ pub spec fn Kitchen.has_set_serving(
 }
 
 pub fn Kitchen.add(edit self, dish: Dish, serve_in: Seconds?) {
-  claim succeeds == (not old @has(dish.name) and old @waiting.size < max_waiting)
+  claim succeeds == (not old @has(dish.name) and old @waiting.size + old @pass.size < max_waiting)
   claim if succeeds { @waiting == old @waiting + [dish] } else { identical(self, old self) }
   claim if succeeds { @has_set_serving(old self, [dish.name], serve_in) }
-  claim identical(@oven, old @oven) and @now == old @now
+  claim identical(@oven, old @oven) and @pass == old @pass and @now == old @now
 
   if @has(dish.name) { fail Refusal.name_taken }
-  if @waiting.size >= max_waiting { fail Refusal.rack_full }
+  if @waiting.size + @pass.size >= max_waiting { fail Refusal.rack_full }
   @waiting.push(dish)
   if serve_in is some(seconds) { @serving_times[dish.name] = @now + seconds }
   @plan = plan_for(@oven, @waiting, Serving { times: @serving_times, now: @now })
 }
 
+// Takes a tray off the rack, or throws one on the pass away.
 pub fn Kitchen.cancel(edit self, name: Name) {
-  claim succeeds == old @is_waiting(name)
-  claim if succeeds { @waiting == old @rack_without(name) } else { identical(self, old self) }
+  claim succeeds == (old @is_waiting(name) or old @is_on_pass(name))
+  claim if succeeds {
+    @waiting == old @rack_without(name) and @pass == old @pass_without([name])
+  } else {
+    identical(self, old self)
+  }
+
   claim identical(@oven, old @oven) and @now == old @now
 
-  _ = @waiting.remove(@place_on_rack(name))
+  if @has_on_pass(name) {
+    @pass.retain(each => each.dish.name != name)
+  } else {
+    _ = @waiting.remove(@place_on_rack(name))
+  }
+
   @serving_times.swap_remove(name)
   @plan = plan_for(@oven, @waiting, Serving { times: @serving_times, now: @now })
 }
@@ -186,7 +213,8 @@ pub fn Kitchen.serve(edit self, names: [Name], serve_in: Seconds?) {
     identical(self, old self)
   }
 
-  claim @waiting == old @waiting and identical(@oven, old @oven) and @now == old @now
+  claim @waiting == old @waiting and @pass == old @pass
+  claim identical(@oven, old @oven) and @now == old @now
 
   if not names.all(name => @has(name)) { fail Refusal.no_such_tray }
   for name in names {
@@ -220,18 +248,32 @@ pub fn Kitchen.stale(self, dish: Dish, done_in: Int) -> Int {
   }
 }
 
-// **Lateness.** Each tray that was done and is still inside is as late as it was, unless it's one
-// of those `rescheduled`.
+// **Lateness.** Each tray that was done, and is still inside or on the pass, is as late and as
+// stale as it was, unless it's one of those `rescheduled`.
 pub spec fn Kitchen.keeps_late(self, before: Kitchen, rescheduled: [Name]) -> Bool {
-  every at in 0..shelf_count {
+  stays_inside = every at in 0..shelf_count {
     if before.oven.shelves[at] is some(was)
         and was.is_done
         and not rescheduled.has(was.dish.name)
-        and @oven.shelves[at] is some(tray)
-        and before.late(was.dish.name, -was.done_for) returns shown
-        and @late(tray.dish.name, -tray.done_for) returns late {
-      tray.is_done and late == shown
+        and @oven.shelves[at] is some(tray) {
+      tray.is_done
+        and tray.dish == was.dish
+        and @shows_same(before, was.dish, -tray.done_for, -was.done_for)
     }
+  }
+
+  stays_inside and every each in @pass {
+    rescheduled.has(each.dish.name)
+      or @shows_same(before, each.dish, each.done_at - @now, each.done_at - before.now)
+  }
+}
+
+spec fn Kitchen.shows_same(self, before: Kitchen, dish: Dish, finish: Int, was: Int) -> Bool {
+  if before.late(dish.name, was) returns was_late
+      and before.stale(dish, was) returns was_stale
+      and @late(dish.name, finish) returns late
+      and @stale(dish, finish) returns stale {
+    late == was_late and stale == was_stale
   }
 }
 
@@ -306,7 +348,7 @@ pub fn Kitchen.load(edit self, name: Name) -> Shelf {
   // A waiting tray goes in exactly when the oven admits it.
   claim succeeds == any dish in old @waiting { dish.name == name and (old @oven).admits(dish) }
   claim if succeeds { @has_loaded(old self, name, result) } else { identical(self, old self) }
-  claim @oven.door == old @oven.door and @now == old @now
+  claim @oven.door == old @oven.door and @pass == old @pass and @now == old @now
 
   // **Timers.** Unless the new tray changes the setting, no timed dish ends sooner for it.
   claim if succeeds
@@ -342,9 +384,11 @@ pub fn Kitchen.load(edit self, name: Name) -> Shelf {
 pub fn Kitchen.unload(edit self, name: Name) -> Tray {
   claim succeeds == (old @oven.door is :open and (old @oven).holds(name))
 
-  // The named tray leaves the kitchen, and no other tray moves.
+  // The named tray goes to the pass or else leaves the kitchen, and no other tray moves.
   claim if succeeds {
-    @oven.has_lost(old @oven, name, result) and not @has(name)
+    @oven.has_lost(old @oven, name, result)
+      and finished.has_received(@pass, old @pass, result, @now)
+      and @has(name) == (result.is_done and result.dish.keeps is not none)
   } else {
     identical(self, old self)
   }
@@ -352,7 +396,12 @@ pub fn Kitchen.unload(edit self, name: Name) -> Tray {
   claim @waiting == old @waiting and @oven.door == old @oven.door and @now == old @now
 
   tray = @oven.unload(name)
-  @serving_times.swap_remove(name)
+  if finished.from_tray(tray, @now) is some(kept) {
+    @pass.push(kept)
+  } else {
+    @serving_times.swap_remove(name)
+  }
+
   @plan.review_waits(@oven, Serving { times: @serving_times, now: @now })
   tray
 }
