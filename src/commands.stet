@@ -45,6 +45,7 @@ pub fn run(edit kitchen: Kitchen, command: Command) -> Text {
       return "ok {board.arrival(kitchen.oven, shelf)}"
     }
     :unload(name) => return "ok {board.progress(kitchen.unload(name))}"
+    :send(names) => kitchen.send(names)
     :clean => kitchen.clean()
     :share => return "ok {board.sharing(kitchen)}"
     :next => return "ok {board.next_tray(kitchen)}"
@@ -65,6 +66,7 @@ spec fn is_valid(command: Command, kitchen: Kitchen) -> Bool {
     :open => oven.door is not :locked(_)
     :load(name) => any dish in kitchen.waiting { dish.name == name and oven.admits(dish) }
     :unload(name) => oven.door is :open and oven.holds(name)
+    :send(names) => kitchen.can_send(names)
     :clean => oven.door is :shut and every shelf in oven.shelves { shelf is none }
     :next => not kitchen.waiting.is_empty()
     :close | :share | :status | :watch => true
@@ -84,10 +86,11 @@ spec fn door_after(command: Command, door: Door) -> Door {
   }
 }
 
-// Only four commands move a tray, and each moves just the one that it names.
+// Only five commands move a tray, and each moves just those that it names.
 spec fn moves_as_asked(command: Command, before: Kitchen, after: Kitchen) -> Bool {
   is_pass_as_asked = match command {
     :cancel(name) => after.pass == before.pass_without([name])
+    :send(names) => after.pass == before.pass_without(names)
     :unload(name) => every shelf in before.oven.shelves {
       if shelf is some(tray) and tray.dish.name == name {
         finished.has_received(after.pass, before.pass, tray, before.now)
@@ -104,7 +107,8 @@ spec fn moves_as_asked(command: Command, before: Kitchen, after: Kitchen) -> Boo
     :unload(name) => after.waiting == before.waiting and any shelf in before.oven.shelves {
       shelf is some(tray) and after.oven.has_lost(before.oven, name, tray)
     }
-    :serve(_, _) => after.waiting == before.waiting and identical(after.oven, before.oven)
+    :serve(_, _) | :send(_) =>
+      after.waiting == before.waiting and identical(after.oven, before.oven)
     else => after.differs_only_by_door(before)
   }
 }

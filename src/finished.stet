@@ -23,6 +23,11 @@ pub spec fn is_among(pass: [Finished], name: Name) -> Bool {
   any each in pass { each.dish.name == name }
 }
 
+// It has waited no longer than its `keeps` since it was done.
+pub spec fn Finished.is_fresh(self, now: Int) -> Bool {
+  @dish.keeps is some(keeps) and now - @done_at <= keeps
+}
+
 // The pass has gained this tray if it's done and has `keeps`, and is otherwise as it was.
 pub spec fn has_received(pass: [Finished], before: [Finished], tray: Tray, now: Int) -> Bool {
   if not tray.is_done or tray.dish.keeps is none { return pass == before }

@@ -105,3 +105,58 @@ test "the pass counts toward a full rack, but always has room for a tray that co
   expect send(edit kitchen, "add more {rolls}") == "no rack-full"
   send_all(edit kitchen, ["cancel roots", "add more {rolls}"])
 }
+
+test "a tray can't be sent from the rack or the oven, or once it's forgotten" {
+  var kitchen = kitchen_after(["add rolls {rolls} keeps=10m serve=30m"])
+  expect send(edit kitchen, "send rolls") == "no not-on-pass"
+  send_all(edit kitchen, ["open", "load rolls", "close"])
+  second = each(100, 1000)
+  kitchen.advance_to(second)
+  expect send(edit kitchen, "send rolls") == "no not-on-pass"
+  send_all(edit kitchen, ["open", "unload rolls"])
+  expect send(edit kitchen, "send rolls") == if second == 100 { "no not-on-pass" } else { "ok" }
+}
+
+test "a tray can be sent until its last second, even early or during a cleaning" {
+  var kitchen = rolls_on_the_pass()
+  send_all(edit kitchen, [each("serve asap rolls", "serve 1h rolls"), "close", "clean"])
+  kitchen.advance_to(1420)
+  expect send(edit kitchen, "send rolls") == "ok"
+  expect send(edit kitchen, "status").starts_with("ok lines=1\n")
+  send_all(edit kitchen, ["add rolls {rolls}"])
+  expect shown(kitchen, "waiting rolls", "serve_in") is none
+}
+
+test "a second later it can only be thrown away" {
+  var kitchen = rolls_on_the_pass()
+  send_all(edit kitchen, ["serve asap rolls", "close", "clean"])
+  kitchen.advance_to(1421)
+  expect send(edit kitchen, "send rolls") == "no stale"
+  expect last_line(edit kitchen) == "pass rolls fit_for=-1"
+  send_all(edit kitchen, ["cancel rolls", "add rolls {rolls}"])
+}
+
+test "`send` takes all of its trays or none, and a repeated name counts once" {
+  var kitchen = two_on_the_pass()
+  kitchen.advance_to(1500)
+  expect send(edit kitchen, "send roots rolls") == "no stale"
+  expect send(edit kitchen, "send rolls hen") == "no not-on-pass"
+  expect send(edit kitchen, "status").starts_with("ok lines=3\n")
+  expect send(edit kitchen, "send roots roots") == "ok"
+  expect send(edit kitchen, "status").starts_with("ok lines=2\n")
+  expect last_line(edit kitchen) == "pass rolls serve_in=-900 late=212 stale=0 fit_for=-88"
+}
+
+fn refusal_to_send(edit kitchen: Kitchen, names: [Name]) -> Text {
+  kitchen.send(names) catch refusal { return refusal.reply() }
+  panic("it's refused")
+}
+
+test "a refusal names just the trays at fault, each once" {
+  var kitchen = two_on_the_pass()
+  kitchen.advance_to(1500)
+  expect refusal_to_send(edit kitchen, ["hen", "rolls", "fish", "hen"])
+    == "no not-on-pass: the pass doesn't have hen, fish"
+  expect refusal_to_send(edit kitchen, ["rolls", "roots", "rolls"])
+    == "no stale: it's too late to send rolls"
+}

@@ -406,6 +406,36 @@ pub fn Kitchen.unload(edit self, name: Name) -> Tray {
   tray
 }
 
+// **Sending.** Each of these trays is on the pass, and has waited no longer than its `keeps`.
+pub spec fn Kitchen.can_send(self, names: [Name]) -> Bool {
+  every name in names {
+    any each in @pass { each.dish.name == name and each.is_fresh(@now) }
+  }
+}
+
+// Takes all of these trays off the pass to the table, or none of them.
+pub fn Kitchen.send(edit self, names: [Name]) {
+  claim succeeds == old @can_send(names)
+  claim if succeeds { @pass == old @pass_without(names) } else { identical(self, old self) }
+  claim @waiting == old @waiting and identical(@oven, old @oven) and @now == old @now
+  claim @keeps_late(old self, [])
+
+  missing = names.filter(name => not @has_on_pass(name))
+  if not missing.is_empty() { fail Refusal.not_on_pass(each_once(missing)) }
+
+  stale = @pass.filter(each => names.has(each.dish.name) and each.fit_for(@now) < 0)
+  if not stale.is_empty() { fail Refusal.stale(stale.map(each => each.dish.name)) }
+
+  @pass.retain(each => not names.has(each.dish.name))
+  @serving_times.retain((name, _) => not names.has(name))
+}
+
+fn each_once(names: [Name]) -> List<Text> {
+  var distinct = List<Text>()
+  for name in names { distinct.push_unique(name) }
+  distinct
+}
+
 pub fn Kitchen.clean(edit self) {
   claim @differs_only_by_door(old self)
 

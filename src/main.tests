@@ -149,6 +149,33 @@ test "when one cook loads as another starts a cleaning, only one of them succeed
   })
 }
 
+test "when two waiters send the same tray at once, only one takes it and what goes with it" {
+  scenarios.run(main, settings: ["--listen", "127.0.0.1:8090", "--speed", "100"], () => {
+    names = ["buns", "for-ann", "for-bob"]
+    expect send("chef", "open") == "ok"
+    for name in names {
+      expect send("chef", "{buns.replace("buns", name)} keeps=24h") == "ok"
+      expect send("chef", "load {name}").starts_with("ok")
+    }
+
+    expect send("chef", "close") == "ok"
+    wait(12s)
+    expect send("chef", "open") == "ok"
+    for name in names {
+      expect send("chef", "unload {name}").starts_with("ok state=done")
+    }
+
+    replies = simulate(
+      only: [],
+      () => tasks.map(["ann", "bob"], waiter => send(waiter, "send for-{waiter} buns")),
+    )
+    expect replies.sorted() == ["no not-on-pass: the pass doesn't have buns", "ok"]
+    left = if replies[0] == "ok" { "for-bob" } else { "for-ann" }
+    status = send("chef", "status")
+    expect status.starts_with("ok lines=2\n") and status.contains("\npass {left} ")
+  })
+}
+
 test "a shutdown doesn't wait for an idle client or a watcher" {
   with_server(() => {
     expect send("display", "watch") == "ok"

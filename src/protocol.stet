@@ -17,6 +17,7 @@ pub type Command =
   | close
   | load(Name)
   | unload(Name)
+  | send(List<Name>)
   | clean
   | share
   | next
@@ -39,6 +40,7 @@ pub fn parse(line: [u8]) -> Command {
     ["close"] => :close
     ["load", name] => :load(parse_name(name))
     ["unload", name] => :unload(parse_name(name))
+    ["send", _, ..] => :send(words[1..].map(parse_name))
     ["clean"] => :clean
     ["share"] => :share
     ["next"] => :next
@@ -50,8 +52,8 @@ pub fn parse(line: [u8]) -> Command {
 }
 
 fn is_command(word: Str) -> Bool {
-  word is "add" | "cancel" | "serve" | "open" | "close" | "load" | "unload" | "clean" | "share"
-    | "next" | "status" | "watch"
+  word is "add" | "cancel" | "serve" | "open" | "close" | "load" | "unload" | "send" | "clean"
+    | "share" | "next" | "status" | "watch"
 }
 
 fn parse_name(word: Str) -> Name { Name.of(word) else fail Refusal.bad("name") }

@@ -55,6 +55,8 @@ test "a dish with a mistake is told which" {
 expect parse("add ice heat=20-40 humidity=0 thickness=9 time=1") fails :never_done
 expect parse("serve 5m") fails :usage
 expect parse("cancel") fails :usage
+expect parse("send") fails :usage
+expect parse("send hen Hen") fails :bad("name")
 expect parse("STATUS") fails :unknown_command
 expect parse([0xff]) fails :unknown_command
 

@@ -9,6 +9,8 @@ pub type Refusal =
   | rack_full
   | not_waiting
   | not_inside
+  | not_on_pass(names: List<Text>)
+  | stale(names: List<Text>)
   | no_such_tray
   | nothing_waiting
   | door_shut
@@ -30,6 +32,8 @@ pub fn Refusal.reply(self) -> Text {
     :rack_full => "no rack-full: too many trays are waiting"
     :not_waiting => "no not-waiting: no tray of that name is waiting"
     :not_inside => "no not-inside: no tray of that name is in the oven"
+    :not_on_pass(names) => "no not-on-pass: the pass doesn't have {names.join(", ")}"
+    :stale(names) => "no stale: it's too late to send {names.join(", ")}"
     :no_such_tray => "no no-such-tray: no tray of that name is waiting or in the oven"
     :nothing_waiting => "no nothing-waiting: there's no tray to load"
     :door_shut => "no door-shut: open the door first"
