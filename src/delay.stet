@@ -15,6 +15,11 @@ pub data Serving { times: read Map<Name, Int>, now: Int }
 
 pub fn Serving.serve_in(self, name: Name) -> Int? { (try @times.get(name)) - @now }
 
+// The soonest that the dish can be done and still be fit to serve at its serving time.
+pub fn Serving.fresh_from(self, dish: Dish) -> Int? {
+  (try @serve_in(dish.name)) - (try dish.keeps)
+}
+
 fn Serving.has_time_for(self, dish: Dish) -> Bool { @times.has(dish.name) }
 
 // Whether it spoils the tray to move its finish from `before` to `after`.

@@ -1,10 +1,6 @@
 import ./board
-import ./helpers { kitchen_after, Menu, meringue, pass, put_in, roast, send, send_all, shown }
+import ./helpers { kitchen_after, Menu, meringue, number, pass, put_in, roast, send, send_all }
 import ./kitchen { Kitchen }
-
-fn number(kitchen: Kitchen, subject: Str, key: Str) -> Int {
-  shown(kitchen, subject, key)?.to_int() else panic("the board shows that")
-}
 
 fn roasting(serving: Str) -> Kitchen {
   var kitchen = Kitchen()

@@ -34,6 +34,10 @@ pub fn shown(kitchen: Kitchen, subject: Str, key: Str) -> Text? {
   none
 }
 
+pub fn number(kitchen: Kitchen, subject: Str, key: Str) -> Int {
+  shown(kitchen, subject, key)?.to_int() else panic("the board shows that")
+}
+
 pub fn kitchen_after(lines: [Str]) -> Kitchen {
   var kitchen = Kitchen()
   send_all(edit kitchen, lines)
@@ -53,6 +57,20 @@ pub table Menu | fields: Str {
   fish         | "heat=70-90 humidity=80-100 thickness=20 probe=55 hold=30"
   custard      | "heat=85-95 humidity=90-100 thickness=15 probe=80 hold=1m"
 }
+
+// The dishes of the owner's services, which are tried with various `keeps`.
+pub table Dinner | fields: Str {
+  hen            | "heat=160-190 humidity=20-60 thickness=30 probe=74 hold=2m"
+  roots          | "heat=160-220 humidity=0-60 thickness=20 time=15m"
+  gratin         | "heat=160-200 humidity=0-40 thickness=35 time=25m"
+  fish           | "heat=70-90 humidity=80-100 thickness=20 probe=55 hold=30"
+  greens         | "heat=85-100 humidity=90-100 thickness=8 time=4m"
+  beef           | "heat=110-180 humidity=0-50 thickness=80 probe=54 hold=10m"
+  rolls          | "heat=190-230 humidity=0-50 thickness=25 time=8m start=20"
+  souffle        | "heat=180-190 humidity=0-20 thickness=40 time=12m start=20"
+}
+
+pub fn order(item: Dinner, more: Str) -> Text { "add {item.name} {item.fields} {more}" }
 
 // These two can share, but the roast then takes nearly twice as long.
 pub const roast = "heat=110-220 humidity=0-40 thickness=80 probe=60 hold=5m"

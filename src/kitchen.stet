@@ -296,6 +296,9 @@ pub fn Kitchen.upcoming(self) -> List<Slot> {
   // **Waiting.** No tray is due now whose setting would add over five minutes to a `late` inside.
   claim plan.spoils_none_now(result, @oven, @serving())
 
+  // **Freshness.** No tray finishes more than its `keeps` before its serving time.
+  claim plan.is_all_fresh(result, @serving())
+
   // A tray that's due now won't be refused for a cleaning, a full oven or its company.
   claim every slot in result {
     if slot.from == 0 {
@@ -318,7 +321,7 @@ pub fn Kitchen.upcoming(self) -> List<Slot> {
 pub fn Kitchen.upcoming_given(self, seconds_left: [Int]) -> List<Slot> {
   proved require seconds_left.size == shelf_count
   claim plan.is_safe(result, @oven, seconds_left)
-  claim plan.spoils_none_now(result, @oven, @serving())
+  claim plan.spoils_none_now(result, @oven, @serving()) and plan.is_all_fresh(result, @serving())
   claim is_permutation(result.map(slot => slot.dish), @waiting) and plan.is_in_order(result)
   claim every slot in result { slot.from >= @oven.locked_for() }
 

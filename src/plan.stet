@@ -76,14 +76,14 @@ fn line_up(oven: Oven, inside: Schedule, orders: [Order], serving: Serving) -> L
   claim is_permutation(result.map(job => job.dish), orders.map(order => order.dish))
 
   // How long a dish takes depends on its company, so a draft comes first, to see who that is.
-  draft = arrange(oven, inside, sequence(inside, orders, time_alone), 0)
+  draft = arrange(oven, inside, sequence(inside, orders, time_alone), serving, 0)
   var jobs = sequence(inside, orders, dish => time_in_company(draft, dish))
 
   // Moving one dish changes the company of others, which may then need a gap too.
   for _ in 0..max_gap_rounds {
-    revised = revise(jobs, arrange(oven, inside, jobs, 0))
-    advanced = give_head_starts(revised, arrange(oven, inside, revised, 0), serving)
-    moved = use_earlier_gaps(oven, inside, advanced)
+    revised = revise(jobs, arrange(oven, inside, jobs, serving, 0))
+    advanced = give_head_starts(revised, arrange(oven, inside, revised, serving, 0), serving)
+    moved = use_earlier_gaps(oven, inside, advanced, serving)
     if moved == revised { break }
     jobs = moved
   }
@@ -114,7 +114,7 @@ pub fn Plan.slots(self, oven: Oven, seconds_left: [Int], serving: Serving) -> Li
   claim is_safe(result, oven, seconds_left)
   claim every slot in result { slot.from >= oven.locked_for() }
   claim is_permutation(result.map(slot => slot.dish), @dishes()) and is_in_order(result)
-  claim spoils_none_now(result, oven, serving)
+  claim spoils_none_now(result, oven, serving) and is_all_fresh(result, serving)
 
   inside = schedule_inside(oven, seconds_left)
   schedule = settle(oven, inside, @jobs, serving, serving.now - @made_at).schedule
@@ -200,11 +200,12 @@ fn settle(oven: Oven, inside: Schedule, jobs: [Job], serving: Serving, age: Int)
   spec waiting = result.schedule.slots[inside.slots.size..]
   claim is_permutation(waiting.map(slot => slot.dish), jobs.map(job => job.dish))
   claim every slot in waiting { oven.locked_for() <= slot.from < slot.to }
-  claim spoils_none_now(waiting, oven, serving)
+  claim spoils_none_now(waiting, oven, serving) and is_all_fresh(waiting, serving)
 
   var settled = copy jobs, rounds = 0
   loop {
-    var schedule = arrange(oven, inside, revise(settled, arrange(oven, inside, settled, age)), age)
+    draft = arrange(oven, inside, settled, serving, age)
+    var schedule = arrange(oven, inside, revise(settled, draft), serving, age)
     waits = delay.hold_back(edit schedule, inside.slots, oven, serving)
     prove schedule.slots[inside.slots.size..].map(slot => slot.dish) == settled.map(job => job.dish)
     if waits.is_empty() { return Settled { jobs: settled, schedule } }
@@ -229,13 +230,14 @@ fn with_waits(jobs: [Job], waits: Map<Name, Name>) -> List<Job> {
 }
 
 // Books the jobs in turn, `age` seconds after their starts were worked out.
-fn arrange(oven: Oven, inside: Schedule, jobs: [Job], age: Int) -> Schedule {
+fn arrange(oven: Oven, inside: Schedule, jobs: [Job], serving: Serving, age: Int) -> Schedule {
   claim is_arranged(result.slots, oven, inside.slots, jobs)
+  claim is_all_fresh(result.slots[inside.slots.size..], serving)
 
   var schedule = copy inside
   for job in jobs {
     wanted = if job.start is some(start) { start - age } else { 0 }
-    earliest = end_of_wait(schedule, job, max(wanted, ready_in(oven, job.dish)))
+    earliest = end_of_wait(schedule, job, max(wanted, soonest_start(oven, serving, job)))
     _ = schedule.book(job.dish, earliest, job.length)
   }
 
@@ -325,7 +327,7 @@ fn sequence(inside: Schedule, orders: [Order], length_of: fn(Dish) -> Int) -> Li
 
 // The trays inside may hold a sequence up. A dish that would then be late takes the last gap that's
 // in time, if there is one. The jobs come back in the order that they'd be loaded, unhurried last.
-fn use_earlier_gaps(oven: Oven, inside: Schedule, jobs: [Job]) -> List<Job> {
+fn use_earlier_gaps(oven: Oven, inside: Schedule, jobs: [Job], serving: Serving) -> List<Job> {
   claim is_permutation(result.map(job => job.dish), jobs.map(job => job.dish))
 
   var schedule = copy inside, booked = List<(Int, Job)>(), unhurried = List<Job>()
@@ -341,13 +343,19 @@ fn use_earlier_gaps(oven: Oven, inside: Schedule, jobs: [Job]) -> List<Job> {
       continue
     }
 
-    ready = ready_in(oven, job.dish)
+    ready = soonest_start(oven, serving, job)
     gap = schedule.last_start(job.dish, ideal, job.length)
     start = if gap >= ready { gap } else { ideal }
     booked.push((schedule.book(job.dish, max(start, ready), job.length), Job { ..job, start }))
   }
 
   booked.sorted_by(((from, _)) => from).map(((_, job)) => job) + unhurried
+}
+
+// A job can't start until the oven is ready, nor so soon that it would be stale when it's served.
+fn soonest_start(oven: Oven, serving: Serving, job: Job) -> Int {
+  ready = ready_in(oven, job.dish)
+  if serving.fresh_from(job.dish) is some(end) { max(ready, end - job.length) } else { ready }
 }
 
 // How long an empty oven needs to end any cleaning, and to bring its air into the dish's range. If
@@ -385,6 +393,15 @@ pub spec fn is_safe(slots: [Slot], oven: Oven, seconds_left: [Int]) -> Bool {
 pub spec fn spoils_none_now(slots: [Slot], oven: Oven, serving: Serving) -> Bool {
   every slot in slots {
     if slot.from == 0 { delay.is_harmless(oven, serving, slot.dish) }
+  }
+}
+
+// **Freshness.** No tray finishes more than its `keeps` before its serving time.
+pub spec fn is_all_fresh(slots: [Slot], serving: Serving) -> Bool {
+  every slot in slots {
+    if slot.dish.keeps is some(keeps) and serving.times.get(slot.dish.name) is some(time) {
+      time - (serving.now + slot.to) <= keeps
+    }
   }
 }
 

@@ -1,5 +1,8 @@
 import random
-import ./helpers { act, Action, kitchen_after, Menu, pass, put_in, send, send_all, shown }
+import ./helpers {
+  act, Action, Dinner, kitchen_after, Menu, meringue, number, order, pass, put_in, roast, send,
+  send_all, shown,
+}
 import ./kitchen { Kitchen }
 
 fn add(item: Menu, more: Str = "") -> Text { "add {item.name} {item.fields} {more}" }
@@ -112,4 +115,47 @@ test "whatever is inside, no dish is planned late if there's a gap for it in tim
       expect not is_plainly_free(others, slot.dish, from, from + length)
     }
   }
+}
+
+// ## Dishes that don't keep
+
+test "of two dishes that can't share or wait, one is late and neither is stale" {
+  (one, other) = each((Dinner.fish, Dinner.souffle), (Dinner.souffle, Dinner.fish))
+  kitchen = kitchen_after([order(one, "keeps=2m serve=60m"), order(other, "keeps=2m serve=60m")])
+  [first, second] = kitchen.upcoming().map(slot => "waiting {slot.dish.name}") else panic("two")
+  expect number(kitchen, first, "stale") == 0 and number(kitchen, second, "stale") == 0
+  expect number(kitchen, first, "late") == 0 and 3480 <= number(kitchen, first, "done_in") <= 3600
+  expect 600 <= number(kitchen, second, "late") <= 1300
+}
+
+test "a dish doesn't take an earlier gap if it wouldn't keep" {
+  var kitchen = Kitchen()
+  put_in(edit kitchen, "beef", Dinner.beef.fields)
+  expect number(kitchen, "inside beef", "done_in") == 3996
+  send_all(edit kitchen, [order(:roots, "keeps=2m serve=75m"), order(:fish, "keeps=5m serve=75m")])
+  for name in ["roots", "fish"] { expect number(kitchen, "waiting {name}", "stale") == 0 }
+  expect number(kitchen, "waiting roots", "done_in") >= 4380
+  send_all(edit kitchen, ["serve 2h roots"])
+  expect number(kitchen, "waiting roots", "done_in") >= 7080
+}
+
+test "a dish doesn't start early to share if it wouldn't keep" {
+  for (keeps, is_early) in [("", true), ("keeps=1m", false)] {
+    kitchen = kitchen_after([
+      "add roast {roast} serve=3h {keeps}",
+      "add meringue {meringue.replace("90m", "20m")} serve=150m",
+    ])
+
+    expect (number(kitchen, "waiting roast", "done_in") < 3 * 3600 - 60) == is_early
+  }
+}
+
+test "hurrying a tray that's inside is no reason to hold another back" {
+  var kitchen = Kitchen()
+  put_in(edit kitchen, "beef", "{Dinner.beef.fields} keeps=1m serve=4000")
+  expect number(kitchen, "inside beef", "stale") == 0
+  send_all(edit kitchen, [order(:gratin, "")])
+  expect send(edit kitchen, "next") == "ok tray=gratin load_in=0"
+  send_all(edit kitchen, ["open", "load gratin", "close"])
+  expect number(kitchen, "inside beef", "stale") > 300
 }
