@@ -72,6 +72,17 @@ pub table Dinner | fields: Str {
 
 pub fn order(item: Dinner, more: Str) -> Text { "add {item.name} {item.fields} {more}" }
 
+pub fn every_order(lines: [Text]) -> List<List<Text>> {
+  if lines.is_empty() { return [[]] }
+
+  var orders = List<List<Text>>()
+  for first in lines {
+    for rest in every_order(lines.filter(line => line != first)) { orders.push([first] + rest) }
+  }
+
+  orders
+}
+
 // These two can share, but the roast then takes nearly twice as long.
 pub const roast = "heat=110-220 humidity=0-40 thickness=80 probe=60 hold=5m"
 pub const meringue = "heat=100-110 humidity=0-20 thickness=30 time=90m start=20"

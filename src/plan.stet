@@ -7,6 +7,7 @@ import ./delay { Serving }
 import ./dish { Dish, Name }
 import ./estimate { time_alone, time_in_company }
 import ./forecast
+import ./freshness { Wish }
 import ./oven { cleaning_climate, Oven, shelf_count }
 import ./schedule { Schedule, Slot }
 
@@ -76,8 +77,9 @@ fn line_up(oven: Oven, inside: Schedule, orders: [Order], serving: Serving) -> L
   claim is_permutation(result.map(job => job.dish), orders.map(order => order.dish))
 
   // How long a dish takes depends on its company, so a draft comes first, to see who that is.
-  draft = arrange(oven, inside, sequence(inside, orders, time_alone), serving, 0)
-  var jobs = sequence(inside, orders, dish => time_in_company(draft, dish))
+  alone = fresh_sequence(oven, inside, orders, serving, time_alone)
+  draft = arrange(oven, inside, alone, serving, 0)
+  var jobs = fresh_sequence(oven, inside, orders, serving, dish => time_in_company(draft, dish))
 
   // Moving one dish changes the company of others, which may then need a gap too.
   for _ in 0..max_gap_rounds {
@@ -323,6 +325,37 @@ fn sequence(inside: Schedule, orders: [Order], length_of: fn(Dish) -> Int) -> Li
   }
 
   placed.sorted_by(job => job.start else panic("each was given a start")) + unhurried
+}
+
+// The same, except that if any dish could be stale, those that can wait are the ones to go early.
+fn fresh_sequence(
+  oven: Oven,
+  inside: Schedule,
+  orders: [Order],
+  serving: Serving,
+  length_of: fn(Dish) -> Int,
+) -> List<Job> {
+  claim is_permutation(result.map(job => job.dish), orders.map(order => order.dish))
+
+  if orders.all(order => serving.fresh_from(order.dish) is none) {
+    return sequence(inside, orders, length_of)
+  }
+
+  jobs = orders.map(order => {
+    length = length_of(order.dish)
+    Job { dish: order.dish, length, start: order.serve_in.map(serve_in => serve_in - length) }
+  })
+
+  starts = freshness.starts(inside, jobs.filter_map(job => {
+    serve_in = try serving.serve_in(job.dish.name)
+    soonest = inside.first_fit(job.dish, soonest_start(oven, serving, job), job.length).from
+    Wish { dish: job.dish, length: job.length, serve_in, soonest }
+  }))
+
+  // A dish that's late keeps its ideal start, so that it goes in as soon as it can.
+  jobs
+    .sorted_by(job => (job.start is none, starts.get(job.dish.name) else 0))
+    .map(job => Job { ..job, start: job.start.map(start => min(start, starts[job.dish.name])) })
 }
 
 // The trays inside may hold a sequence up. A dish that would then be late takes the last gap that's

@@ -1,0 +1,79 @@
+// Which dishes are cooked early, as the board shows it.
+import ./board
+import ./helpers { Dinner, every_order, kitchen_after, number, order, put_in, send_all }
+import ./kitchen { Kitchen }
+
+fn done_in(kitchen: Kitchen, name: Str) -> Int { number(kitchen, "waiting {name}", "done_in") }
+
+fn is_all_in_time(kitchen: Kitchen) -> Bool {
+  board.text(kitchen).count(" late=0") == kitchen.waiting.size
+}
+
+test "the fish and greens are cooked last, after the dishes that can wait" {
+  keeps = each("keeps=30m", "")
+  sturdy = [Dinner.hen, :roots, :gratin].map(item => order(item, "{keeps} serve=90m"))
+  delicate = [Dinner.fish, :greens].map(item => order(item, "keeps=5m serve=90m"))
+  for lines in every_order(sturdy + delicate) {
+    kitchen = kitchen_after(lines)
+    expect is_all_in_time(kitchen)
+    expect board.text(kitchen).count(" stale=0") == if keeps == "" { 2 } else { 5 }
+    expect ["fish", "greens"].all(name => 5100 <= done_in(kitchen, name) <= 5400)
+    expect ["hen", "roots", "gratin"].all(name => done_in(kitchen, name) < 5100)
+  }
+}
+
+test "a dinner in three climates and a souffle are all fresh and in time" {
+  set_time_limit(120s)
+  for lines in every_order([
+    order(:beef, "keeps=45m serve=150m"),
+    order(:roots, "keeps=30m serve=150m"),
+    order(:gratin, "keeps=30m serve=150m"),
+    order(:rolls, "keeps=2h serve=150m"),
+    order(:greens, "keeps=5m serve=150m"),
+    order(:souffle, "keeps=2m serve=3h"),
+  ]) {
+    kitchen = kitchen_after(lines)
+    expect board.text(kitchen).count(" late=0 stale=0") == 6
+    expect 8700 <= done_in(kitchen, "greens") <= 9000
+  }
+}
+
+test "of two dishes that can't share, the one that keeps longer goes first" {
+  fish = order(:fish, each("keeps=2m serve=60m", "keeps=25m serve=60m"))
+  souffle = order(:souffle, each("keeps=30m serve=60m", "serve=60m"))
+  for lines in every_order([fish, souffle]) {
+    kitchen = kitchen_after(lines)
+    expect is_all_in_time(kitchen)
+    expect (done_in(kitchen, "souffle"), done_in(kitchen, "fish")) == (2513, 3600)
+  }
+}
+
+test "but it goes last if that's the only way for both to be fresh and in time" {
+  // The rolls can wait longer, but not for as long as the beef takes.
+  kitchen = kitchen_after([order(:beef, "keeps=20m serve=3h"), order(:rolls, "keeps=30m serve=3h")])
+  expect is_all_in_time(kitchen) and done_in(kitchen, "rolls") == 3 * 3600
+}
+
+test "it goes last too if the oven isn't free for it any sooner" {
+  var kitchen = Kitchen()
+  put_in(edit kitchen, "beef", Dinner.beef.fields)
+  send_all(edit kitchen, [order(:fish, "serve=90m"), order(:roots, "keeps=30m serve=90m")])
+  expect is_all_in_time(kitchen) and done_in(kitchen, "fish") == 5400
+}
+
+test "a dish has some of its `keeps` to spare if the next is late anyway" {
+  kitchen =
+    kitchen_after([order(:fish, "keeps=2m serve=60m"), order(:souffle, "keeps=2m serve=60m")])
+  expect done_in(kitchen, "fish") + 120 == 3600 + 90
+}
+
+test "dishes that can't all be in time don't disturb another table" {
+  kitchen = kitchen_after([
+    order(:fish, "keeps=2m serve=60m"),
+    order(:souffle, "keeps=2m serve=60m"),
+    order(:beef, "serve=5h"),
+    order(:greens, "keeps=4h serve=5h"),
+  ])
+
+  expect done_in(kitchen, "greens") == 5 * 3600 and done_in(kitchen, "beef") < 5 * 3600
+}
