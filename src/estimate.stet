@@ -13,11 +13,33 @@ pub fn time_alone(dish: Dish) -> Int {
   tray.steady_time(dish, dish.accepts.middle()) + loading_allowance
 }
 
-pub fn time_in_company(draft: Schedule, dish: Dish) -> Int {
+// An average over its settings is often minutes too long for a roast. That only makes it early,
+// which does no harm unless it `can_go_stale`.
+pub fn time_in_company(draft: Schedule, dish: Dish, can_go_stale: Bool) -> Int {
   slot = draft.slot_of(dish)
-  cooking_time(slot, draft.slots)
-    + loading_allowance
-    + visit_allowance(dish.goal) * draft.visits_during(slot)
+  cooking = if can_go_stale {
+    time_to_finish(slot, draft.slots)
+  } else {
+    cooking_time(slot, draft.slots)
+  }
+
+  cooking + loading_allowance + visit_allowance(dish.goal) * draft.visits_during(slot)
+}
+
+// How long before the end of its slot a dish has to go in. It follows the center back from there,
+// through each change of company.
+fn time_to_finish(slot: Slot, company: [Slot]) -> Int {
+  met = company.filter(other => other.overlaps(slot.from, slot.to))
+  changes = met.flat_map(other => [other.from, other.to]).filter(time => slot.from < time < slot.to)
+  var time = slot.to, setting = slot.setting_among(met, time - 1), left = 0
+  for change in reverse changes.sorted() {
+    earlier = slot.setting_among(met, change - 1)
+    left = tray.time_left_after_change(slot.dish, left + time - change, setting, earlier)
+    time = change
+    setting = earlier
+  }
+
+  slot.to - time + tray.steady_time(slot.dish, setting) - left
 }
 
 // How long the slot's dish takes at the settings that this company gives it, behind a shut door.

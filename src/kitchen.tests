@@ -1,7 +1,7 @@
 // Whole services, by a cook who does what the plan says.
 import random
 import ./helpers {
-  act, Action, kitchen_after, Menu, meringue, pass, put_in, roast, send, send_all, shown,
+  act, Action, kitchen_after, Menu, meringue, number, pass, put_in, roast, send, send_all, shown,
 }
 
 test "an empty oven preheats for the next tray, and keeps its setting if there's none" {
@@ -142,4 +142,17 @@ test "a roast and a meringue for the same table are cooked together, and neither
   var kitchen = kitchen_after(["add roast {roast} serve=3h", "add meringue {meringue} serve=3h"])
   came_out = kitchen.run_service(10)
   expect (came_out["roast"], came_out["meringue"]) == (10229, 10769)
+}
+
+// ## Dishes that don't keep
+
+test "a roast that doesn't keep isn't done early for sharing with a cool dish at the end" {
+  var kitchen = kitchen_after([
+    "add roast {roast} keeps=5m serve=3h",
+    "add meringue {meringue.replace("90m", each("5m", "20m", "1h", "90m"))} serve=3h",
+  ])
+
+  came_out = kitchen.run_service(10)
+  expect came_out["meringue"] <= 3 * 3600 + 10
+  expect number(kitchen, "pass roast", "stale") == 0 and number(kitchen, "pass roast", "late") == 0
 }

@@ -79,11 +79,17 @@ fn line_up(oven: Oven, inside: Schedule, orders: [Order], serving: Serving) -> L
   // How long a dish takes depends on its company, so a draft comes first, to see who that is.
   alone = fresh_sequence(oven, inside, orders, serving, time_alone)
   draft = arrange(oven, inside, alone, serving, 0)
-  var jobs = fresh_sequence(oven, inside, orders, serving, dish => time_in_company(draft, dish))
+  var jobs = fresh_sequence(
+    oven,
+    inside,
+    orders,
+    serving,
+    dish => time_in_company(draft, dish, serving.can_go_stale(dish)),
+  )
 
   // Moving one dish changes the company of others, which may then need a gap too.
   for _ in 0..max_gap_rounds {
-    revised = revise(jobs, arrange(oven, inside, jobs, serving, 0))
+    revised = revise(jobs, arrange(oven, inside, jobs, serving, 0), serving)
     advanced = give_head_starts(revised, arrange(oven, inside, revised, serving, 0), serving)
     moved = use_earlier_gaps(oven, inside, advanced, serving)
     if moved == revised { break }
@@ -207,7 +213,7 @@ fn settle(oven: Oven, inside: Schedule, jobs: [Job], serving: Serving, age: Int)
   var settled = copy jobs, rounds = 0
   loop {
     draft = arrange(oven, inside, settled, serving, age)
-    var schedule = arrange(oven, inside, revise(settled, draft), serving, age)
+    var schedule = arrange(oven, inside, revise(settled, draft, serving), serving, age)
     waits = delay.hold_back(edit schedule, inside.slots, oven, serving)
     prove schedule.slots[inside.slots.size..].map(slot => slot.dish) == settled.map(job => job.dish)
     if waits.is_empty() { return Settled { jobs: settled, schedule } }
@@ -259,11 +265,11 @@ fn end_of_wait(schedule: Schedule, job: Job, earliest: Int) -> Int {
 
 // A dish's company may not be what it was when the plan was made. If it now takes longer or shorter
 // in the draft, its start moves so that it ends at the same time.
-fn revise(jobs: [Job], draft: Schedule) -> List<Job> {
+fn revise(jobs: [Job], draft: Schedule, serving: Serving) -> List<Job> {
   claim result.map(job => job.dish) == jobs.map(job => job.dish)
 
   jobs.map(job => {
-    length = time_in_company(draft, job.dish)
+    length = time_in_company(draft, job.dish, serving.can_go_stale(job.dish))
     if (length - job.length).abs() <= estimate_slack { return job }
     Job { ..job, length, start: job.start.map(start => start + job.length - length) }
   })
@@ -337,7 +343,7 @@ fn fresh_sequence(
 ) -> List<Job> {
   claim is_permutation(result.map(job => job.dish), orders.map(order => order.dish))
 
-  if orders.all(order => serving.fresh_from(order.dish) is none) {
+  if not orders.any(order => serving.can_go_stale(order.dish)) {
     return sequence(inside, orders, length_of)
   }
 
