@@ -180,8 +180,14 @@ pub fn last_spoiled(without: Schedule, whole: Schedule, serving: Serving) -> Slo
 
 // The board's `late` supposes that a newcomer stays. So one that's planned to leave again in good
 // time could still be held back when it falls due. Returns how much sooner the slot's tray has to
-// go in for the board to show it in time throughout, or none if there's no such risk.
-pub fn head_start(slot: Slot, slots: [Slot], serving: Serving) -> Int? {
+// go in for the board to show it in time throughout, or none if there's no such risk, even
+// with an estimate that's `margin` too short.
+pub fn head_start(
+  slot: Slot,
+  slots: [Slot],
+  serving: Serving,
+  margin: Int = outlook_margin,
+) -> Int? {
   serve_in = try serving.serve_in(slot.dish.name)
   if slot.to > serve_in { return none }
 
@@ -194,7 +200,7 @@ pub fn head_start(slot: Slot, slots: [Slot], serving: Serving) -> Int? {
 
     before = start.at(time, slot, company.filter(other => other.from < time))
     after = start.at(time, slot, company)
-    if not serving.is_spoiled(slot.dish.name, before.done_in, after.done_in + outlook_margin) {
+    if not serving.is_spoiled(slot.dish.name, before.done_in, after.done_in + margin) {
       return none
     }
 

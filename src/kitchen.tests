@@ -156,3 +156,34 @@ test "a roast that doesn't keep isn't done early for sharing with a cool dish at
   expect came_out["meringue"] <= 3 * 3600 + 10
   expect number(kitchen, "pass roast", "stale") == 0 and number(kitchen, "pass roast", "late") == 0
 }
+
+fn roast_and_short_meringue(roast_keeps: Str, meringue_keeps: Str) -> Kitchen {
+  kitchen_after([
+    "add roast {roast} keeps={roast_keeps} serve=3h",
+    "add meringue {meringue.replace("90m", each("5m", "20m"))} keeps={meringue_keeps} serve=150m",
+  ])
+}
+
+test "if a roast doesn't keep long enough to start early, a cool dish that can wait goes first" {
+  var kitchen = roast_and_short_meringue(each("1m", "5m"), "1h")
+  came_out = kitchen.run_service(10)
+  expect came_out["meringue"] < came_out["roast"] <= 3 * 3600
+  for name in ["roast", "meringue"] { expect number(kitchen, "pass {name}", "stale") == 0 }
+}
+
+test "if that dish can't wait either, the board says from the start how late one will be" {
+  var kitchen = roast_and_short_meringue("5m", "10m")
+  first_plan = kitchen.upcoming()
+  came_out = kitchen.run_service(10)
+  for slot in first_plan {
+    expect (came_out[slot.dish.name] - slot.to).abs() <= 60
+    expect number(kitchen, "pass {slot.dish.name}", "stale") == 0
+  }
+}
+
+test "a roast that keeps long enough still starts early to share" {
+  var kitchen = roast_and_short_meringue("20m", "10m")
+  came_out = kitchen.run_service(10)
+  expect (came_out["meringue"] - 150 * 60).abs() <= 60 and came_out["roast"] <= 3 * 3600
+  expect number(kitchen, "pass roast", "stale") == 0
+}

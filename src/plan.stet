@@ -73,17 +73,44 @@ pub fn make(oven: Oven, serving: Serving, orders: [Order]) -> Plan {
   Plan { made_at: serving.now, jobs: decide_waits(oven, inside, jobs, fallback, serving, 0) }
 }
 
+// A dish may not keep long enough for the head start that it needs. Its company would then be held
+// back when it fell due, and the dish would be done early without it. So they're planned apart.
 fn line_up(oven: Oven, inside: Schedule, orders: [Order], serving: Serving) -> List<Job> {
   claim is_permutation(result.map(job => job.dish), orders.map(order => order.dish))
 
+  jobs = line_up_with(oven, inside, orders, serving, [])
+  if not orders.any(order => serving.can_go_stale(order.dish)) { return jobs }
+
+  draft = arrange(oven, inside, jobs, serving, 0)
+  unslowed = draft.slots[inside.slots.size..].filter(slot => {
+    serving.fresh_from(slot.dish) is some(soonest)
+      and delay.head_start(slot, draft.slots, serving, margin: 0) is some(lead)
+      and slot.to - lead < soonest
+  })
+
+  if unslowed.is_empty() { return jobs }
+  line_up_with(oven, inside, orders, serving, unslowed.map(slot => slot.dish.name))
+}
+
+// The `unslowed` dishes get no company that needs cooler or drier air than they'd have alone.
+fn line_up_with(
+  oven: Oven,
+  inside: Schedule,
+  orders: [Order],
+  serving: Serving,
+  unslowed: [Name],
+) -> List<Job> {
+  claim is_permutation(result.map(job => job.dish), orders.map(order => order.dish))
+
   // How long a dish takes depends on its company, so a draft comes first, to see who that is.
-  alone = fresh_sequence(oven, inside, orders, serving, time_alone)
+  alone = fresh_sequence(oven, inside, orders, serving, unslowed, time_alone)
   draft = arrange(oven, inside, alone, serving, 0)
   var jobs = fresh_sequence(
     oven,
     inside,
     orders,
     serving,
+    unslowed,
     dish => time_in_company(draft, dish, serving.can_go_stale(dish)),
   )
 
@@ -339,6 +366,7 @@ fn fresh_sequence(
   inside: Schedule,
   orders: [Order],
   serving: Serving,
+  unslowed: [Name],
   length_of: fn(Dish) -> Int,
 ) -> List<Job> {
   claim is_permutation(result.map(job => job.dish), orders.map(order => order.dish))
@@ -355,13 +383,23 @@ fn fresh_sequence(
   starts = freshness.starts(inside, jobs.filter_map(job => {
     serve_in = try serving.serve_in(job.dish.name)
     soonest = inside.first_fit(job.dish, soonest_start(oven, serving, job), job.length).from
-    Wish { dish: job.dish, length: job.length, serve_in, soonest }
+    wished = if unslowed.has(job.dish.name) { without_slow_air(job.dish) } else { job.dish }
+    Wish { dish: wished, length: job.length, serve_in, soonest }
   }))
 
-  // A dish that's late keeps its ideal start, so that it goes in as soon as it can.
-  jobs
-    .sorted_by(job => (job.start is none, starts.get(job.dish.name) else 0))
-    .map(job => Job { ..job, start: job.start.map(start => min(start, starts[job.dish.name])) })
+  // A dish that's late keeps its ideal start, so that it goes in as soon as it can. But that could
+  // put it back beside one that it mustn't slow.
+  jobs.sorted_by(job => (job.start is none, starts.get(job.dish.name) else 0)).map(job => Job {
+    ..job,
+    start: job.start.map(ideal => {
+      found = starts[job.dish.name]
+      if unslowed.is_empty() { min(ideal, found) } else { found }
+    }),
+  })
+}
+
+fn without_slow_air(dish: Dish) -> Dish {
+  Dish { ..dish, accepts: Tolerance { low: dish.accepts.middle(), high: dish.accepts.high } }
 }
 
 // The trays inside may hold a sequence up. A dish that would then be late takes the last gap that's
