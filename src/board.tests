@@ -5,12 +5,21 @@ import ./helpers { pass, send, send_all }
 
 type Range { low: Int, high: Int }
 
-type Recipe { heat: Range, humidity: Range, thickness: Int, start: Int, target: Int?, seconds: Int }
+type Recipe {
+  heat: Range,
+  humidity: Range,
+  thickness: Int,
+  start: Int,
+  target: Int?,
+  seconds: Int,
+  keeps: Int? = none,
+}
 
 fn Recipe.fields(self) -> Text {
   goal = if @target is some(target) { "probe={target} hold={@seconds}" } else { "time={@seconds}" }
   accepts = "heat={@heat.low}-{@heat.high} humidity={@humidity.low}-{@humidity.high}"
-  "{accepts} thickness={@thickness} start={@start} {goal}"
+  keeps = if @keeps is some(seconds) { " keeps={seconds}" } else { "" }
+  "{accepts} thickness={@thickness} start={@start} {goal}{keeps}"
 }
 
 // Half of these are at one end or the other.
@@ -59,8 +68,17 @@ fn share_a_climate(recipes: [Recipe]) -> Bool {
 
 // ## Reading the board
 
-// A tray's line. Only a waiting tray has a time to load.
-type Row { name: Text, load_in: Int?, done_in: Int, serve_in: Int?, late: Int?, is_done: Bool }
+// The line of a tray that isn't on the pass. Only a waiting tray has a time to load.
+type Row {
+  name: Text,
+  load_in: Int?,
+  done_in: Int,
+  serve_in: Int?,
+  late: Int?,
+  stale: Int?,
+  fit_for: Int?,
+  is_done: Bool,
+}
 
 fn number_in(line: Str, key: Str) -> Int? {
   (try line.words().first_where(word => word.starts_with("{key}="))).trim_prefix("{key}=").to_int()
@@ -73,6 +91,8 @@ fn read_row(line: Str) -> Row {
     done_in: number_in(line, "done_in") else panic("every tray has a finish time"),
     serve_in: number_in(line, "serve_in"),
     late: number_in(line, "late"),
+    stale: number_in(line, "stale"),
+    fit_for: number_in(line, "fit_for"),
     is_done: line.contains(" state=done "),
   }
 }
@@ -84,6 +104,7 @@ type Service {
   kitchen: Kitchen = Kitchen(),
   recipes: Map<Text, Recipe> = Map(),
   inside: Set<Text> = Set(),
+  on_pass: Set<Text> = Set(),
   serve_in: Map<Text, Int> = Map(),
   done_at: Map<Text, Int> = Map(),  // The second at which each finished tray was first seen done.
   is_open: Bool = false,
@@ -101,11 +122,52 @@ fn Service.attempt(edit self, line: Str, is_valid: Bool) -> Bool {
 fn Service.forget(edit self, name: Str) {
   @recipes.swap_remove(name)
   @inside.swap_remove(name)
+  @on_pass.swap_remove(name)
   @serve_in.swap_remove(name)
   @done_at.swap_remove(name)
 }
 
-fn Service.is_waiting(self, name: Str) -> Bool { @recipes.has(name) and not @inside.has(name) }
+fn Service.note_unloaded(edit self, name: Str) {
+  if @fit_for(name) is none { return @forget(name) }
+  @inside.swap_remove(name)
+  @on_pass.add(name)
+}
+
+fn Service.is_waiting(self, name: Str) -> Bool {
+  @recipes.has(name) and not @inside.has(name) and not @on_pass.has(name)
+}
+
+fn Service.fit_for(self, name: Str) -> Int? {
+  (try @done_at.get(name)) + (try @recipes[name].keeps) - @kitchen.now
+}
+
+fn Service.stale(self, name: Str, ends_in: Int) -> Int? {
+  max((try @serve_in.get(name)) - ends_in - (try @recipes[name].keeps), 0)
+}
+
+fn Service.pass_lines(self) -> List<Text> {
+  ordered = @on_pass.map(name => (@fit_for(name) else panic("it's done"), name)).sorted()
+  ordered.map(((fit_for, name)) => {
+    serve_in = @serve_in.get(name) else return "pass {name} fit_for={fit_for}"
+    late = max(@done_at[name] - @kitchen.now - serve_in, 0)
+    stale = max(serve_in - fit_for, 0)
+    "pass {name} serve_in={serve_in} late={late} stale={stale} fit_for={fit_for}"
+  })
+}
+
+fn Service.send_out(edit self, names: [Text]) {
+  expected = if not names.all(name => @on_pass.has(name)) {
+    "no not-on-pass"
+  } else if names.any(name => @fit_for(name) is some(left) and left < 0) {
+    "no stale"
+  } else {
+    "ok"
+  }
+
+  expect @ask("send {names.join(" ")}") == expected
+  if expected != "ok" { return }
+  for name in names { @forget(name) }
+}
 
 fn Service.add(edit self, name: Str, recipe: Recipe) {
   if @attempt("add {name} {recipe.fields()}", not @recipes.has(name)) { @recipes[name] = recipe }
@@ -139,7 +201,7 @@ fn Service.load(edit self, name: Str) {
 fn Service.note_finishes(edit self, seconds: Int) {
   var watched = copy @kitchen.oven
   for second in 1..=seconds {
-    if @done_at.size == @inside.size { return }
+    if @done_at.size == @inside.size + @on_pass.size { return }
     watched.tick()
     for shelf in watched.shelves {
       if shelf is some(tray) and tray.is_done {
@@ -171,16 +233,21 @@ fn Service.rows(edit self) -> List<Row> {
   expect lines[1].contains("door=open") == @is_open
   expect (number_in(lines[1], "clean_in") else 0) == @cleaning_left
 
-  rows = lines[2..].map(read_row)
-  expect rows.map(row => row.name).sorted() == @recipes.keys().sorted()
+  pass_at = lines.size - @on_pass.size
+  expect lines[pass_at..].join("\n") == @pass_lines().join("\n")
+
+  rows = lines[2..pass_at].map(read_row)
+  expect (rows.map(row => row.name) + @on_pass.keys()).sorted() == @recipes.keys().sorted()
   for row in rows {
     expect (row.load_in is none) == @inside.has(row.name)
     expect row.is_done == (row.done_in == 0)
     expect row.serve_in == @serve_in.get(row.name)
     ends_in = if row.is_done { @done_at[row.name] - @kitchen.now } else { row.done_in }
     expect row.late == row.serve_in.map(serve_in => max(ends_in - serve_in, 0))
+    expect row.stale == @stale(row.name, ends_in) and row.fit_for == @fit_for(row.name)
 
     time = row.load_in else continue
+    expect row.stale is none or row.stale == 0
     expect @cleaning_left <= time < row.done_in
     company = rows.filter(other => (other.load_in else 0) <= time < max(other.done_in, 1))
     expect fit_in_one_oven(company.map(other => @recipes[other.name]))
@@ -205,7 +272,7 @@ fn Service.do_anything(edit self, edit rng: Rng, usual: (Int, Int)) {
   name = "tray-{rng.below(12)}"
   match rng.below(16) {
     0..=1 => @add(name, draw_recipe(edit rng, usual))
-    2 => if @attempt("cancel {name}", @is_waiting(name)) { @forget(name) }
+    2 => if @attempt("cancel {name}", @is_waiting(name) or @on_pass.has(name)) { @forget(name) }
     3..=4 => {
       seconds = draw(edit rng, 1, 24 * 3600)
       if @attempt("serve {seconds} {name}", @recipes.has(name)) { @serve_in[name] = seconds }
@@ -217,7 +284,7 @@ fn Service.do_anything(edit self, edit rng: Rng, usual: (Int, Int)) {
       @open()
       @load(name)
     }
-    13 => if @attempt("unload {name}", @is_open and @inside.has(name)) { @forget(name) }
+    13 => if @attempt("unload {name}", @is_open and @inside.has(name)) { @note_unloaded(name) }
     14 => {
       is_valid = @inside.is_empty() and not @is_open and @cleaning_left == 0
       if @attempt("clean", is_valid) { @cleaning_left = 20 * 60 }
@@ -229,26 +296,33 @@ fn Service.do_anything(edit self, edit rng: Rng, usual: (Int, Int)) {
 // Does just what `next` and `status` say, until every tray has come out done.
 fn Service.finish(edit self) {
   for _ in 0..200 {
-    @close()
-    rows = @rows()
-    soonest = rows.map(row => row.load_in else row.done_in).min() else return
-    if soonest > 0 {
-      @wait(soonest)
-    } else if rows.first_where(row => row.is_done) is some(done) {
-      @open()
-      expect @ask("unload {done.name}").starts_with("ok state=done ")
-      @forget(done.name)
-    } else {
-      due = rows[@inside.size].name
-      expect @ask("next") == "ok tray={due} load_in=0"
-      @open()
-      while @is_too_hot_for(due) { @wait(10) }
-      @load(due)
-      expect @inside.has(due)
-    }
+    if not @follow_board() { return }
   }
 
   panic("the service never ended")
+}
+
+// Takes one such step, or returns false if there's none left.
+fn Service.follow_board(edit self) -> Bool {
+  @close()
+  rows = @rows()
+  soonest = rows.map(row => row.load_in else row.done_in).min() else return false
+  if soonest > 0 {
+    @wait(soonest)
+  } else if rows.first_where(row => row.is_done) is some(done) {
+    @open()
+    expect @ask("unload {done.name}").starts_with("ok state=done ")
+    @note_unloaded(done.name)
+  } else {
+    due = rows[@inside.size].name
+    expect @ask("next") == "ok tray={due} load_in=0"
+    @open()
+    while @is_too_hot_for(due) { @wait(10) }
+    @load(due)
+    expect @inside.has(due)
+  }
+
+  true
 }
 
 fn run_service(seed: Int) {
@@ -516,4 +590,49 @@ test "a tray that's planned to join one inside isn't put off when its time comes
       joins += 1
     }
   }
+}
+
+// ## Dishes that don't keep
+
+// Most of these have `keeps` and a serving time. The cook follows the board for about half the
+// steps, so that trays reach the pass.
+fn run_service_with_keeps(seed: Int) {
+  var rng = random.new(seed), service = Service {}
+  usual = draw_climate(edit rng)
+  are_sharers = rng.below(2) == 0
+  for i in 0..rng.below(9) {
+    name = "tray-{i}"
+    recipe = if are_sharers { draw_sharer(edit rng) } else { draw_recipe(edit rng, usual) }
+    keeps = draw(edit rng, 1, if rng.below(4) == 0 { 24 * 3600 } else { 1800 })
+    service.add(name, Recipe { ..recipe, keeps: if rng.below(5) > 0 { keeps } else { none } })
+    if rng.below(5) == 0 { continue }
+    service.serve_in[name] = 1 + rng.below(4 * 3600)
+    send_all(edit service.kitchen, ["serve {service.serve_in[name]} {name}"])
+  }
+
+  for _ in 0..rng.below(60) {
+    match rng.below(6) {
+      0..=2 => _ = service.follow_board()
+      3..=4 => service.do_anything(edit rng, usual)
+      else => {
+        names = service.on_pass.keys() + ["tray-{rng.below(12)}"]
+        service.send_out(List.filled_by(1 + rng.below(3), _ => names[rng.below(names.size)]))
+      }
+    }
+
+    _ = service.rows()
+    service.check_share()
+  }
+
+  service.finish()
+}
+
+test "with any `keeps`, the board is true, and only a fresh tray is sent" (seed: u32) {
+  set_time_limit(120s)
+  run_service_with_keeps(seed)
+}
+
+test "the same holds in 100 services with `keeps` that are the same on every run" {
+  set_time_limit(120s)
+  run_service_with_keeps(each(0..100))
 }
