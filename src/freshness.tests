@@ -1,6 +1,9 @@
 // Which dishes are cooked early, as the board shows it.
+import random
 import ./board
-import ./helpers { Dinner, every_order, kitchen_after, number, order, put_in, send_all }
+import ./helpers {
+  Dinner, every_order, kitchen_after, number, order, put_in, send_all, three_climates,
+}
 import ./kitchen { Kitchen }
 
 fn done_in(kitchen: Kitchen, name: Str) -> Int { number(kitchen, "waiting {name}", "done_in") }
@@ -24,14 +27,7 @@ test "the fish and greens are cooked last, after the dishes that can wait" {
 
 test "a dinner in three climates and a souffle are all fresh and in time" {
   set_time_limit(120s)
-  for lines in every_order([
-    order(:beef, "keeps=45m serve=150m"),
-    order(:roots, "keeps=30m serve=150m"),
-    order(:gratin, "keeps=30m serve=150m"),
-    order(:rolls, "keeps=2h serve=150m"),
-    order(:greens, "keeps=5m serve=150m"),
-    order(:souffle, "keeps=2m serve=3h"),
-  ]) {
+  for lines in every_order(three_climates()) {
     kitchen = kitchen_after(lines)
     expect board.text(kitchen).count(" late=0 stale=0") == 6
     expect 8700 <= done_in(kitchen, "greens") <= 9000
@@ -76,4 +72,27 @@ test "dishes that can't all be in time don't disturb another table" {
   ])
 
   expect done_in(kitchen, "greens") == 5 * 3600 and done_in(kitchen, "beef") < 5 * 3600
+}
+
+// Lays dishes out one after another with time to spare, and gives each a serving time and a `keeps`
+// that this meets. So there's a plan that has them all fresh and in time.
+fn possible_service(edit rng: random.Rng) -> List<Text> {
+  var items = copy Dinner.all[..], lines = List<Text>(), end = 0
+  rng.shuffle(edit items)
+  for item in items[..2 + rng.below(5)] {
+    end += done_in(kitchen_after([order(item, "")]), item.name) + 300
+    wait = rng.below(3600)
+    lines.push(order(item, "serve={end + wait} keeps={wait + 120 + rng.below(600)}"))
+  }
+
+  rng.shuffle(edit lines)
+  lines
+}
+
+test "in 500 services that can be all fresh and in time, the plan finds a way" {
+  set_time_limit(120s)
+  var rng = random.new(1)
+  for _ in 0..500 {
+    expect is_all_in_time(kitchen_after(possible_service(edit rng)))
+  }
 }

@@ -72,6 +72,17 @@ pub table Dinner | fields: Str {
 
 pub fn order(item: Dinner, more: Str) -> Text { "add {item.name} {item.fields} {more}" }
 
+pub fn three_climates() -> List<Text> {
+  [
+    order(:beef, "keeps=45m serve=150m"),
+    order(:roots, "keeps=30m serve=150m"),
+    order(:gratin, "keeps=30m serve=150m"),
+    order(:rolls, "keeps=2h serve=150m"),
+    order(:greens, "keeps=5m serve=150m"),
+    order(:souffle, "keeps=2m serve=3h"),
+  ]
+}
+
 pub fn every_order(lines: [Text]) -> List<List<Text>> {
   if lines.is_empty() { return [[]] }
 

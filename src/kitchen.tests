@@ -1,7 +1,8 @@
 // Whole services, by a cook who does what the plan says.
 import random
 import ./helpers {
-  act, Action, kitchen_after, Menu, meringue, number, pass, put_in, roast, send, send_all, shown,
+  act, Action, Dinner, kitchen_after, Menu, meringue, number, order, pass, put_in, roast, send,
+  send_all, shown, three_climates,
 }
 
 test "an empty oven preheats for the next tray, and keeps its setting if there's none" {
@@ -186,4 +187,80 @@ test "a roast that keeps long enough still starts early to share" {
   came_out = kitchen.run_service(10)
   expect (came_out["meringue"] - 150 * 60).abs() <= 60 and came_out["roast"] <= 3 * 3600
   expect number(kitchen, "pass roast", "stale") == 0
+}
+
+test "a cook who follows the board has the fish and greens fresh, and the rest in time" {
+  keeps = each("keeps=30m", "")
+  sturdy = [Dinner.hen, :roots, :gratin].map(item => order(item, "{keeps} serve=90m"))
+  delicate = [Dinner.fish, :greens].map(item => order(item, "keeps=5m serve=90m"))
+  var kitchen = kitchen_after(each(sturdy + delicate, delicate + sturdy))
+  expect kitchen.run_service(each(10, 60)).all((_, time) => time <= 90 * 60 + 300)
+  expect kitchen.pass.size == if keeps == "" { 2 } else { 5 }
+  expect kitchen.worst_on_pass("late") <= 60 and kitchen.worst_on_pass("stale") == 0
+}
+
+test "so does one with a dinner in three climates and a souffle" {
+  var kitchen = kitchen_after(each(three_climates(), three_climates().reversed()))
+  _ = kitchen.run_service(each(10, 60))
+  expect kitchen.pass.size == 6
+  expect kitchen.worst_on_pass("late") <= 60 and kitchen.worst_on_pass("stale") == 0
+}
+
+fn Kitchen.worst_on_pass(self, key: Str) -> Int {
+  @pass.map(each => number(self, "pass {each.dish.name}", key)).max() else panic("it has trays")
+}
+
+table usual_keeps(item: Dinner) -> Str {
+  :souffle                  => "2m"
+  :fish or :greens          => "5m"
+  :hen or :roots or :gratin => "30m"
+  :beef                     => "45m"
+  :rolls                    => "2h"
+}
+
+// One to three tables of two to four dishes each, 20 to 60 minutes apart. Nothing stops a table
+// from ordering two dishes that can neither share nor wait.
+fn ordinary_service(edit rng: random.Rng) -> Kitchen {
+  var kitchen = Kitchen(), minutes = 90 + rng.below(60)
+  for table_number in 0..=rng.below(3) {
+    var items = copy Dinner.all[..]
+    rng.shuffle(edit items)
+    for item in items[..2 + rng.below(3)] {
+      more = "keeps={usual_keeps(item)} serve={minutes}m"
+      send_all(edit kitchen, ["add {item.name}-{table_number} {item.fields} {more}"])
+    }
+
+    minutes += 20 + rng.below(41)
+  }
+
+  kitchen
+}
+
+// How a dish came out, beside the `late` that the board first showed for it.
+type Outcome { planned_late: Int, late: Int, stale: Int }
+
+// README.md gives these figures.
+test "how stale and how late dishes really come out, in 300 ordinary services" {
+  set_time_limit(240s)
+  var rng = random.new(1), outcomes = List<Outcome>()
+  for _ in 0..300 {
+    var kitchen = ordinary_service(edit rng)
+    first_plan =
+      Map.of(kitchen.upcoming(), slot => (slot.dish.name, kitchen.late(slot.dish.name, slot.to)))
+    _ = kitchen.run_service(10)
+    for name, planned_late in first_plan {
+      late = number(kitchen, "pass {name}", "late")
+      outcomes.push(Outcome { planned_late, late, stale: number(kitchen, "pass {name}", "stale") })
+    }
+  }
+
+  in_time = outcomes.filter(outcome => outcome.planned_late == 0)
+  expect outcomes.size == 1783 and in_time.size >= 1534
+  expect outcomes.count(outcome => outcome.stale > 0) <= 2
+  expect outcomes.all(outcome => outcome.stale <= 60 and outcome.late <= 30 * 60)
+  expect in_time.all(outcome => outcome.late <= 180)
+  expect outcomes.count(outcome => outcome.late > 300) <= 210
+
+  // That one is a souffle, which is held back when it falls due beside a beef that's late already.
+  expect outcomes.count(outcome => outcome.late > outcome.planned_late + 300) <= 1
 }

@@ -115,6 +115,41 @@ def crowd_the_plan():
     assert slowest < 2
 
 
+def crowd_the_search():
+    """Plans 100 trays that don't keep and can't all be in time."""
+    chef = Client()
+    slowest = 0
+    for i in range(100):
+        fields = f"heat={60 + 2 * i}-{70 + 2 * i} humidity=0-{i} thickness={i + 1} probe=55 hold=5m"
+        started = time.monotonic()
+        chef.do(f"add {i} {fields} keeps={1 + i % 30}m serve={600 + i % 7}m")
+        slowest = max(slowest, time.monotonic() - started)
+
+    waiting = rows(chef.do("status"), "waiting")
+    assert [row["stale"] for row in waiting.values()] == ["0"] * 100
+    print(f"an add among trays that don't keep takes {slowest * 1000:.0f} ms")
+    assert slowest < 2
+
+
+def crowd_the_pass():
+    """Fills the pass, and sends it all at once."""
+    chef = Client()
+    fields = "heat=30 humidity=0 thickness=1 start=30 time=1 keeps=24h"
+    names = [str(i) for i in range(100)]
+    for name in names:
+        for line in [f"add {name} {fields}", "open", f"load {name}", "close"]:
+            chef.do(line)
+        while rows(chef.do("status"), "inside")[name]["state"] != "done":
+            pass
+        chef.do("open")
+        chef.do(f"unload {name}")
+
+    assert list(rows(chef.do("status"), "pass")) == names
+    assert chef.ask(f"add more {fields}")[0].startswith("no rack-full")
+    chef.do("send " + " ".join(names))
+    assert len(chef.do("status")) == 2
+
+
 def run(scenario, speed):
     command = [os.environ["PROGRAM"], "--listen", f"127.0.0.1:{PORT}", "--speed", str(speed)]
     server = subprocess.Popen(command, stdout=subprocess.PIPE)
@@ -130,3 +165,5 @@ def run(scenario, speed):
 run(cook_dinner, speed=1000)
 run(crowd_the_kitchen, speed=1)
 run(crowd_the_plan, speed=1)
+run(crowd_the_search, speed=1)
+run(crowd_the_pass, speed=1000)
