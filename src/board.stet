@@ -71,7 +71,7 @@ fn pass_lines(kitchen: Kitchen) -> List<Text> {
 }
 
 fn pass_line(kitchen: Kitchen, finished: Finished) -> Text {
-  times = serving(kitchen, finished.dish, finished.done_at - kitchen.now)
+  times = serving(kitchen, finished.dish, finished.done_in(kitchen.now))
   "pass {finished.dish.name}{times} fit_for={finished.fit_for(kitchen.now)}"
 }
 

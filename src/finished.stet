@@ -11,10 +11,13 @@ pub fn from_tray(tray: Tray, now: Int) -> Finished? {
   Finished { dish: tray.dish, done_at: now - tray.done_for }
 }
 
+// Its finish, counted from now as the board's other times are. That's never in the future.
+pub fn Finished.done_in(self, now: Int) -> Int { @done_at - now }
+
 // How many more seconds it's fit to serve, counting down past zero.
 pub fn Finished.fit_for(self, now: Int) -> Int {
   keeps = @dish.keeps else panic("only a dish with `keeps` goes to the pass")
-  keeps - (now - @done_at)
+  @done_in(now) + keeps
 }
 
 // ## What the claims mean

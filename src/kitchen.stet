@@ -263,8 +263,11 @@ pub spec fn Kitchen.keeps_late(self, before: Kitchen, rescheduled: [Name]) -> Bo
   }
 
   stays_inside and every each in @pass {
-    rescheduled.has(each.dish.name)
-      or @shows_same(before, each.dish, each.done_at - @now, each.done_at - before.now)
+    if not rescheduled.has(each.dish.name)
+        and each.done_in(before.now) returns was
+        and each.done_in(@now) returns finish {
+      @shows_same(before, each.dish, finish, was)
+    }
   }
 }
 
@@ -298,6 +301,9 @@ pub fn Kitchen.upcoming(self) -> List<Slot> {
 
   // **Freshness.** No tray finishes more than its `keeps` before its serving time.
   claim plan.is_all_fresh(result, @serving())
+  claim every slot in result {
+    if @stale(slot.dish, slot.to) returns shown { shown == 0 }
+  }
 
   // A tray that's due now won't be refused for a cleaning, a full oven or its company.
   claim every slot in result {

@@ -387,14 +387,22 @@ fn fresh_sequence(
     Wish { dish: wished, length: job.length, serve_in, soonest }
   }))
 
-  // A dish that's late keeps its ideal start, so that it goes in as soon as it can. But that could
-  // put it back beside one that it mustn't slow.
-  jobs.sorted_by(job => (job.start is none, starts.get(job.dish.name) else 0)).map(job => Job {
-    ..job,
-    start: job.start.map(ideal => {
-      found = starts[job.dish.name]
-      if unslowed.is_empty() { min(ideal, found) } else { found }
-    }),
+  prove jobs.map(job => job.dish) == orders.map(order => order.dish)
+  sorted = jobs.sorted_by(job => (job.start is none, starts.get(job.dish.name) else 0))
+  prove is_permutation(sorted.map(job => job.dish), orders.map(order => order.dish))
+
+  with_starts(sorted, starts, unslowed)
+}
+
+// A dish that's late keeps its ideal start, so that it goes in as soon as it can, unless that could
+// put it back beside one that it mustn't slow.
+fn with_starts(jobs: [Job], starts: Map<Name, Int>, unslowed: [Name]) -> List<Job> {
+  claim result.map(job => job.dish) == jobs.map(job => job.dish)
+
+  jobs.map(job => {
+    ideal = job.start else return job
+    found = starts[job.dish.name]
+    Job { ..job, start: if unslowed.is_empty() { min(ideal, found) } else { found } }
   })
 }
 
