@@ -1,4 +1,5 @@
-import ./helpers { kitchen_after, pass, put_in, send, send_all, shown }
+import random
+import ./helpers { kitchen_after, Menu, meringue, pass, put_in, roast, send, send_all, shown }
 
 const buns = "add buns heat=170-190 humidity=0-40 thickness=30 start=20 time=10m"
 
@@ -262,4 +263,39 @@ test "a tray with no serving time shows only how long it has left" {
   expect send(edit kitchen, "status").ends_with(" done_in=820")
   pass(edit kitchen, 1000)
   expect send(edit kitchen, "status").ends_with(" done_in=0 fit_for=420")
+}
+
+fn any_old_command(edit rng: random.Rng) -> List<Text> {
+  item = Menu.all[rng.below(Menu.all.size)]
+  fields = [item.fields, roast, meringue][rng.below(3)]
+  serve_in = 1 + rng.below(3 * 3600)
+  match rng.below(9) {
+    0 => ["add {item.name} {fields}"]
+    1..=3 => ["add {item.name} {fields} serve={serve_in}"]
+    4 => ["serve {serve_in} {item.name}"]
+    5 => ["cancel {item.name}"]
+    6 => ["open", "load {item.name}", "close"]
+    7 => ["open", "unload {item.name}", "close"]
+    else => ["share", "next", "clean"]
+  }
+}
+
+// The checksum is what the program gave before it knew of `keeps`. It has to change only when the
+// owner asks for other answers.
+test "with no `keeps`, each reply and each board is as it was" {
+  set_time_limit(120s)
+  var rng = random.new(1), checksum: u64 = 0
+  for _ in 0..40 {
+    var kitchen = Kitchen()
+    for _ in 0..40 {
+      for line in any_old_command(edit rng) + ["status"] {
+        reply = run(edit kitchen, protocol.parse(line)) catch refusal { refusal.reply() }
+        for byte in reply.bytes { checksum = checksum *% 31 +% u64(byte) }
+      }
+
+      pass(edit kitchen, rng.below(300))
+    }
+  }
+
+  expect checksum == 13618992134565779308
 }
