@@ -57,12 +57,18 @@ None.
   for room.
 - The plan is advice. Any waiting tray may be loaded at any time, if the oven admits it.
 - If dishes can't all finish at their serving times, the plan cooks some early rather than any late,
-  where there's still time. A dish that the trays inside would hold up takes the last gap that's in
-  time, but others aren't moved to make one. A tray with no serving time takes the first gap that it
-  fits.
+  where there's still time and they'd keep. A dish that the trays inside would hold up takes the last
+  gap that's in time. Others are moved to make one only if some waiting dish has both `keeps` and a
+  serving time. A tray with no serving time takes the first gap that it fits, whatever its `keeps`.
 - Of dishes that can't all finish at their serving times, those that can wait go first. If the plan
   finds no way to have all both fresh and in time, a dish is late rather than stale. Staying fresh
   outranks taking an earlier gap, and starting early to share.
+- A dish that can wait still goes last if that's the way to have all fresh and in time, or less late.
+  Where some have to be late, the plan prefers two short waits to one long one.
+- A dish that's cooked early has 90 seconds of its `keeps` to spare, if that only delays dishes that
+  are late anyway.
+- If a dish doesn't keep long enough to start early and share with one that would slow it, the two
+  are planned apart, even if one is then late.
 - Hurrying a tray that's inside is no reason to hold another back, even if it makes that one stale.
 - The plan holds a tray back if its change to the setting would add more than five minutes to the
   `late` of a tray that's inside, or that will be by then. A tray with no serving time also gives way

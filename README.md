@@ -2,7 +2,8 @@
 
 A TCP server that plays a six-shelf steam and convection oven for a kitchen display. It models the
 air and the center of each dish, says what can share the oven, corrects each timer for opened doors
-and cold trays, and says when to load the next tray so that it meets its serving time.
+and cold trays, and says when to load the next tray so that it meets its serving time. If it's told
+how long a dish keeps, it plans by that, and watches the dish on the pass until it's sent.
 
     stet build
     tmp/main --listen 127.0.0.1:9000
@@ -48,16 +49,17 @@ Your times and temperatures will differ as the clock runs.
 
 | Command | What it does |
 |-|-|
-| `add NAME FIELD…` | Puts a tray on the rack, where up to 100 can wait. A name is 1 to 32 of `a-z`, `0-9` and `-` |
-| `cancel NAME` | Takes a tray off the rack |
+| `add NAME FIELD…` | Puts a tray on the rack, unless the rack and the pass together hold 100 or more. A name is 1 to 32 of `a-z`, `0-9` and `-` |
+| `cancel NAME` | Takes a tray off the rack, or throws one on the pass away |
 | `serve TIME NAME…` | Sets these trays' serving time, counted from now. `asap` clears it |
 | `open`, `close` | Moves the door |
 | `load NAME` | Moves a tray from the rack to a free shelf, through the open door |
-| `unload NAME` | Takes a tray out through the open door, and says whether it was done |
+| `unload NAME` | Takes a tray out through the open door, and says whether it was done. A done tray with `keeps` goes to the pass, and any other is forgotten |
+| `send NAME…` | Takes these trays off the pass to the table, or none if any isn't there or is past its `keeps` |
 | `clean` | Locks the shut, empty oven for a cleaning of 20 minutes |
 | `share` | Gives the climates that suit everything inside, and the waiting trays that accept one |
 | `next` | Names the next tray to load, and says when |
-| `status` | Gives the board: the oven, the trays inside, and the waiting trays in order of loading |
+| `status` | Gives the board: the oven, the trays inside, the waiting trays in order of loading, and the pass |
 | `watch` | Also sends the board every second from now on, headed `board lines=N` |
 
 | Field of `add` | Meaning |
@@ -68,6 +70,7 @@ Your times and temperatures will differ as the clock runs.
 | `time=TIME` | For a timed dish: how long it takes from room temperature |
 | `probe=HEAT hold=TIME` | For a probed dish: a target from 30 to 99 °C, below its lowest heat, and how long its center has to stay there |
 | `start=HEAT` | Optional. The tray's own temperature, from -40 to 99 °C. The default is 4 |
+| `keeps=TIME` | Optional. How long it's fit to serve, from the second at which it's done. Without it, a dish can wait any time |
 | `serve=TIME` | Optional. Its serving time |
 
 A TIME is `90`, `90s`, `12m` or `2h`, from a second to 24 hours. Replies give times in the oven's
@@ -82,6 +85,33 @@ its `late` goes by the second at which it was done.
 A tray that goes in may change the setting, and so slow the others. The plan holds it back if that
 would add over five minutes to another's `late`, and its own times show the wait. That's only advice:
 `share` still lists it, and `load` still admits it.
+
+## Dishes that don't keep
+
+A tray with `keeps` and a serving time shows `stale` after `late`: how far its serving time falls after
+its finish plus its `keeps`, or 0. Once it's done, any tray with `keeps` shows `fit_for`, the seconds
+that it has left, counting down past zero. The pass comes last on the board, the lowest `fit_for`
+first, with ties by name:
+
+    pass rolls serve_in=-700 late=212 stale=0 fit_for=112
+    pass roots fit_for=1702
+
+The plan never makes a waiting tray stale. Dishes that can wait go first, and if it finds no way to
+have all both fresh and in time, a dish is late instead. It goes by estimates, so here's how dishes
+really come out for a cook who looks at the board every ten seconds. A test runs 300 ordinary
+services, each of one to three tables that order two to four of eight dishes at random. Those keep
+from two minutes to two hours.
+
+| Of 1,783 dishes | How many | The worst |
+|-|-|-|
+| Stale at their serving time | 2 | 40 seconds |
+| In time on the first board | 1,534 | under 3 minutes late |
+| Over five minutes late | 210 | 30 minutes late |
+| Over five minutes later than the first board said | 1 | 16 minutes later, for being held back |
+
+Many of those tables can't be served in time, as when one orders both a fish and a souffle. Dishes
+with wide ranges, which slow or hurry each other a lot, do worse. In 3,600 such services, run once by
+hand, about one in 600 had a dish over five minutes stale, and the worst was 16 minutes.
 
 ## What's proved
 
@@ -112,14 +142,20 @@ cover the calls that return, and don't rule out a panic.
 - **Waiting.** If a tray that's due now goes in as soon as the open door has cooled the air enough,
   its change to the setting adds at most five minutes to the `late` of any tray inside. That's on
   top of what the door and the cold tray cost.
-- **Lateness.** Once a tray is done, neither time nor any command changes its `late`, except a `serve`
-  that names it.
+- **Freshness.** The plan never has a waiting tray finish more than its `keeps` before its serving
+  time, so its `stale` is 0. That's about the planned finish, and not the real one.
+- **Sending.** A tray reaches the pass exactly when it's unloaded done and has `keeps`. `send` succeeds
+  exactly when each tray that it names is on the pass, and has waited no longer than its `keeps` since
+  the second at which it was done.
+- **Lateness.** Once a tray is done, inside or on the pass, neither time nor any command changes its
+  `late` or its `stale`, except a `serve` that names it.
 - **`status` and `next`** are made from that forecast and that plan. The board has one line for each
   tray, and `next` names a tray with the earliest time. Writing the numbers into a line of the board,
   or into the reply to `load`, is only tested.
-- **One place.** Each tray is either on the rack or on one shelf, under a name of its own. Only `add`,
-  `cancel`, `load` and `unload` move one, and each moves just the tray that it names. A tray comes out
-  exactly when it's inside and the door is open. A refused command changes nothing in the kitchen.
+- **One place.** Each tray is on the rack, on one shelf or on the pass, under a name of its own. Only
+  `add`, `cancel`, `load`, `unload` and `send` move one, and each moves just the trays that it names.
+  A tray comes out exactly when it's inside and the door is open. A refused command changes nothing in
+  the kitchen.
 - **Time.** The oven takes one step for each second on the kitchen's clock. Time alone never moves a
   tray, and moves the door only to unlock it after a cleaning. `add` and `serve` count a serving
   time from now, and set it for just the trays that they name.
@@ -140,7 +176,12 @@ cover the calls that return, and don't rule out a panic.
   only if it would do harm, that it gives way to trays that aren't in yet, and that dishes which are
   in time still share. These go by estimates, so a tray that was planned to share may yet be held
   back once the other is inside, by as long as that one takes.
-- The values of `serve_in` and `late` that the board shows, and the reply to `share`.
+- Which dishes are cooked early when some don't keep, and how stale and late they really come out. In
+  500 services that are built so that all can be fresh and in time, the plan finds a way. Its search
+  is short, and shorter with over 35 trays, so it can miss one.
+- That the old commands answer as they did while no dish has `keeps`, in 40 generated services.
+- The values of `serve_in`, `late`, `stale` and `fit_for` that the board shows, the order of the pass,
+  and the reply to `share`.
 - Parsing, the wording of replies, the real clock, watching, and callers who act at the same time.
 
 ## What's checked as it runs
