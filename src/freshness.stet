@@ -22,7 +22,7 @@ fn with_margin(wish: Wish) -> Wish {
   Wish { ..wish, soonest: max(wish.soonest, safe_end - wish.length) }
 }
 
-// When each dish should start, so that all are fresh and none is later than it has to be.
+// When each dish should start, by the best sequence that the search finds.
 pub fn starts(inside: Schedule, wishes: [Wish]) -> Map<Name, Int> {
   require not wishes.is_empty()
 
