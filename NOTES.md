@@ -1,17 +1,23 @@
 # Notes
 
 ## Open questions
-None.
+- Is this what you want when a target is raised during a hold? You asked that the tray keep "its hold
+  so far", but seconds below the new target would then count, against rule 3. So it keeps just the
+  latest unbroken part of that hold that was at or above the new target. Beef at 56.4 °C with 204
+  seconds held at 54 keeps the part since it reached 55 after `target beef 55`, and none after
+  `target beef 60`.
 
 ## Rules that must always hold
 1. A dish goes in only if one climate suits it and everything already inside, and the oven stays set
    to such a climate.
 2. No dish is ever in air that's hotter than it accepts.
-3. A probed dish is done only after an unbroken hold at its target temperature.
+3. A probed dish is done only after an unbroken hold at its target temperature. That's the target
+   that it has when it's done.
 4. Cleaning begins only when exactly zero shelves are occupied, and no food goes in until it ends.
 5. A timer never counts cooking that didn't happen: an open door or a cold tray makes it longer.
    A tray that changes the setting may make it shorter.
-6. If the door is shut and nobody touches the oven, a tray is done at the time that was reported.
+6. If the door is shut and nobody touches the oven or changes the tray's target, a tray is done at
+   the time that was reported.
 7. The plan never tells me to load a tray beside one that it can't share with, or into a full oven.
 8. A tray is in exactly one place under a name of its own, and moves only when a command names it.
 9. The plan never tells me to load a tray now if its change to the setting would add more than five
@@ -19,8 +25,10 @@ None.
 10. Once a tray is done, its `late` changes only if I change its serving time.
 11. No dish is ever sent unless it's done and has waited no longer than its `keeps`.
 12. The plan never has a waiting tray finish more than its `keeps` before its serving time.
-13. While no dish has `keeps`, the commands other than `send` answer as they did before there was
-    such a field.
+13. While no dish has `keeps`, the commands other than `send` and `target` answer as they did before
+    there was such a field.
+14. `target` moves no tray, and changes no dish but the one that it names.
+15. Until `target` is used, every other command answers as it did before there was such a command.
 
 ## Other rules
 - A dish is refused while the air is still hotter than it accepts, even if it shares a climate. Air
@@ -43,6 +51,8 @@ None.
   40 degrees below, or at 20 °C.
 - A hold that's broken starts again from nothing. An open door doesn't break it unless the center
   falls below the target.
+- A new target never adds to a hold. One that's above the center breaks the hold, and changing it
+  straight back doesn't restore it.
 - A finished tray keeps its shelf, and its say in the climate, until it's unloaded.
 - A finished tray's `late` is how far the second at which it was done fell after its serving time,
   or 0. A new serving time is measured against that same second.
@@ -78,12 +88,12 @@ None.
   room, the plan starts the slowed dish early instead, so that they can still share.
 - A tray is held back until the one that it would harm is out and the air has had time to change. It
   then takes the first gap that it fits, and doesn't push out a dish that has a serving time. Each
-  `add`, `cancel`, `serve`, `load` and `unload` frees any tray that would no longer do harm.
+  `add`, `cancel`, `serve`, `target`, `load` and `unload` frees any tray that would no longer do harm.
 - Trays with no serving time also wait if they'd make a waiting dish over five minutes later in some
   roundabout way, as by slowing the one that it has to follow.
-- The plan's sequence is worked out again only on `add`, `cancel` and `serve`. Between those, a tray
-  loses its turn only by being held back. The times slip with the oven, and a tray's are revised if
-  its company would make it over two minutes faster or slower.
+- The plan's sequence is worked out again only on `add`, `cancel`, `serve` and `target`. Between
+  those, a tray loses its turn only by being held back. The times slip with the oven, and a tray's are
+  revised if its company would make it over two minutes faster or slower.
 - A tray that's due may still be refused as `too-hot` beside a dish that had the oven hotter. Holding
   the door open cools the air by a few degrees a second.
 - A cleaning can't be stopped, and leaves the air at 90 °C in full steam.
