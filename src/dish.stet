@@ -1,14 +1,16 @@
 // What a chef tells the oven about one tray of food.
 import ./climate { Tolerance }
+import ./refusal { Refusal }
 
 pub const min_cooking_heat = 30
 pub const min_start_heat = -40
+pub const max_target = 99
 pub const max_seconds = 24 * 60 * 60
 
 pub type Name = Text where is_name(it)
 pub type Thickness = Int where 1 <= it <= 200              // In millimeters.
 pub type StartHeat = Int where min_start_heat <= it <= 99  // In °C.
-pub type Target = Int where 30 <= it <= 99                 // In °C.
+pub type Target = Int where 30 <= it <= max_target         // In °C.
 pub type Seconds = Int where 1 <= it <= max_seconds
 
 // What has to happen before a dish is done.
@@ -29,6 +31,14 @@ pub fn can_finish(accepts: Tolerance, goal: Goal) -> Bool {
     :timed(_) => accepts.low.heat >= min_cooking_heat
     :probed(target, _) => accepts.low.heat > target
   }
+}
+
+// The same dish, as if it had been added with this `probe`.
+pub fn Dish.with_target(self, target: Target) -> Dish {
+  :probed(_, hold) = @goal else fail Refusal.not_probed
+  goal = Goal.probed(target, hold)
+  if not can_finish(@accepts, goal) { fail Refusal.never_done }
+  Dish { ..self, goal }
 }
 
 fn is_name(text: Str) -> Bool {

@@ -12,6 +12,8 @@ pub type Refusal =
   | not_on_pass(names: List<Text>)
   | stale(names: List<Text>)
   | no_such_tray
+  | already_done
+  | not_probed
   | nothing_waiting
   | door_shut
   | oven_full
@@ -35,6 +37,8 @@ pub fn Refusal.reply(self) -> Text {
     :not_on_pass(names) => "no not-on-pass: the pass doesn't have {names.join(", ")}"
     :stale(names) => "no stale: it's too late to send {names.join(", ")}"
     :no_such_tray => "no no-such-tray: no tray of that name is waiting or in the oven"
+    :already_done => "no already-done: it's too late to change that tray's target"
+    :not_probed => "no not-probed: a timed dish has no target"
     :nothing_waiting => "no nothing-waiting: there's no tray to load"
     :door_shut => "no door-shut: open the door first"
     :oven_full => "no oven-full: every shelf is occupied"

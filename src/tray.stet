@@ -1,7 +1,9 @@
 // A dish that's in the oven: the heat at its center, and how near it is to being done.
+import hint
 import ./air { Air, degree, Temperature }
 import ./climate { Climate }
-import ./dish { Dish, Thickness }
+import ./dish { Dish, max_target, Target, Thickness }
+import ./refusal { Refusal }
 
 const boiling = 100 * degree  // Food is mostly water, so its center gets no hotter.
 
@@ -11,6 +13,8 @@ pub type Pace = Int where 0 <= it <= full_pace
 
 const stall_margin = 40  // Cooking stops when the air is this many degrees too cool.
 
+type ByTarget = [Size; max_target + 1]
+
 pub type Tray {
   pub readonly dish: Dish,
   pub readonly center: Temperature,
@@ -18,6 +22,10 @@ pub type Tray {
   pub readonly done_for: Size = 0,  // The seconds since it was done.
   pub readonly timer: Size = 0,  // How much of a timed dish's time has been counted.
   streak: Size,  // How many of a probed dish's latest readings are at its target.
+
+  // For each higher target that the center is at, how much of the streak came before it last got
+  // there. That's what the hold would lose if the target were raised.
+  reached_after: ByTarget = [0; max_target + 1],
 
   // The center as the tray went in, and at each second since.
   pub readonly readings: ProofOnly<List<Temperature>>,
@@ -31,6 +39,11 @@ pub type Tray {
   }
 
   claim if @dish.goal is :probed(target, _) { is_streak(@readings, target, @streak) }
+  claim if @dish.goal is :probed(target, _) {
+    every higher in target + 1..max_target + 1 {
+      @center < higher * degree or is_streak(@readings, higher, @streak - @reached_after[higher])
+    }
+  }
 
   // A timed dish is done exactly when its timer has counted all of its time.
   claim if @dish.goal is :timed(time) { @is_done == (@timer >= time * full_pace) }
@@ -96,7 +109,8 @@ pub fn Tray.cook(edit self, around: Air, pace: Pace) {
   }
 
   if @is_done { @done_for += 1 }
-  @center = next_center(@center, @dish.thickness, around)
+  was = @center
+  @center = next_center(was, @dish.thickness, around)
   @readings = proof_only(@readings + [@center])
 
   match @dish.goal {
@@ -106,10 +120,43 @@ pub fn Tray.cook(edit self, around: Air, pace: Pace) {
       @is_done = @timer >= time * full_pace
     }
     :probed(target, hold) => {
-      @streak = if @center >= target * degree { @streak + 1 } else { 0 }
+      if @center >= target * degree {
+        if @center / degree * degree > was { note_rise(edit @reached_after, was, @center, @streak) }
+        @streak += 1
+      } else {
+        @streak = 0
+      }
+
       if @streak > hold { @is_done = true }  // A hold of n seconds spans n + 1 readings.
     }
   }
+}
+
+// The center has risen to one or more whole degrees, after a streak this long.
+fn note_rise(edit reached_after: ByTarget, was: Temperature, center: Temperature, streak: Size) {
+  hint.no_inline()  // It's seldom called, and would slow the forecast's loop.
+  for heat in was / degree + 1..center / degree + 1 {
+    if Target.of(heat) is some(target) { reached_after[target] = streak }
+  }
+}
+
+// Carries on toward another target. The hold keeps just its latest seconds that were all at that
+// target, which is all of them unless it's higher. With no hold running, one may start now.
+pub fn Tray.set_target(edit self, target: Target) {
+  if @is_done { fail Refusal.already_done }
+  dish = @dish.with_target(target)
+
+  streak = @streak_at(target)
+  var reached_after: ByTarget = [0; max_target + 1]
+  for higher in target + 1..max_target + 1 { reached_after[higher] = streak - @streak_at(higher) }
+  self = Tray { ..self, dish, streak, reached_after }
+}
+
+// How many of the latest readings would count toward a hold, if this became the target.
+fn Tray.streak_at(self, target: Target) -> Size {
+  if @center < target * degree { return 0 }
+  is_raised = @dish.goal is :probed(current, _) and target > current
+  if is_raised { @streak - @reached_after[target] } else { max(@streak, 1) }
 }
 
 // This is for claims, which can't make a call that edits.

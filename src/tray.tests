@@ -1,5 +1,6 @@
+import random
 import ./climate { Tolerance }
-import ./dish { Goal, StartHeat }
+import ./dish { Goal, Seconds, StartHeat }
 
 fn tray_of(thickness: Thickness, start: StartHeat, goal: Goal) -> Tray {
   accepts = Tolerance { ..climate.any_climate, low: Climate { heat: 100, humidity: 0 } }
@@ -56,6 +57,30 @@ test "a probed dish is done just when its readings have an unbroken hold" (spell
       if seen.size > 30 and seen.last_items(31).all(heat => heat >= 60 * degree) { has_held = true }
       expect tray.is_done == has_held
     }
+  }
+}
+
+// This keeps every reading of the hold, where a tray keeps only counts.
+test "whatever targets a dish is given, it's done just after an unbroken hold at the last" {
+  var rng = random.new(each(0..300)), target: Target = 60
+  hold: Seconds = 1 + rng.below(120)
+  var tray = tray_of(1, 50 + rng.below(20), :probed(target, hold))
+  var held: List<Int> = if tray.center >= target * degree { [tray.center] } else { [] }
+  for _ in 0..100 {
+    // The hottest of this air takes the center past two whole degrees in a second.
+    around = steady(if rng.below(8) == 0 { 300 } else { 20 + rng.below(70) }, 100)
+    for _ in 0..rng.below(3) * rng.below(10) {
+      tray.cook(around, full_pace)
+      if tray.center >= target * degree { held.push(tray.center) } else { held.clear() }
+      expect tray.is_done == (held.size > hold)
+      if tray.is_done { return }
+    }
+
+    target = (tray.center / degree + 2 - rng.below(12)).clamp(30, 99)
+    tray.set_target(target)
+    if held.is_empty() { held.push(tray.center) }
+    while held.any(heat => heat < target * degree) { _ = held.remove(0) }
+    expect tray.seconds_held() == max(held.size - 1, 0) and not tray.is_done
   }
 }
 
