@@ -38,6 +38,7 @@ pub fn run(edit kitchen: Kitchen, command: Command) -> Text {
     :add(dish, serve_in) => kitchen.add(dish, serve_in)
     :cancel(name) => kitchen.cancel(name)
     :serve(names, serve_in) => kitchen.serve(names, serve_in)
+    :target(name, target) => kitchen.set_target(name, target)
     :open => kitchen.open()
     :close => kitchen.close()
     :load(name) => {
@@ -63,6 +64,7 @@ spec fn is_valid(command: Command, kitchen: Kitchen) -> Bool {
       not is_taken(dish.name, kitchen) and kitchen.waiting.size + kitchen.pass.size < max_waiting
     :cancel(name) => kitchen.is_waiting(name) or kitchen.is_on_pass(name)
     :serve(names, _) => every name in names { is_taken(name, kitchen) }
+    :target(name, target) => kitchen.can_set_target(name, target)
     :open => oven.door is not :locked(_)
     :load(name) => any dish in kitchen.waiting { dish.name == name and oven.admits(dish) }
     :unload(name) => oven.door is :open and oven.holds(name)

@@ -1,5 +1,7 @@
 import random
-import ./helpers { kitchen_after, Menu, meringue, pass, put_in, roast, send, send_all, shown }
+import ./helpers {
+  Dinner, kitchen_after, Menu, meringue, order, pass, put_in, roast, send, send_all, shown,
+}
 
 const buns = "add buns heat=170-190 humidity=0-40 thickness=30 start=20 time=10m"
 
@@ -298,4 +300,134 @@ test "with no `keeps`, each reply and each board is as it was" {
   }
 
   expect checksum == 13618992134565779308
+}
+
+// ## Changing a target
+
+fn beef_inside_at(second: Int, more: Str = "") -> Kitchen {
+  var kitchen = Kitchen()
+  put_in(edit kitchen, "beef", "{Dinner.beef.fields} {more}")
+  kitchen.advance_to(second)
+  kitchen
+}
+
+fn expect_beef_done_at(edit kitchen: Kitchen, second: Int) {
+  kitchen.advance_to(second - 1)
+  expect shown(kitchen, "inside beef", "hold") == "599/600"
+  kitchen.advance_to(second)
+  expect shown(kitchen, "inside beef", "state") == "done"
+}
+
+test "a new target moves a tray's finish and the plan at once, and leaves the oven alone" {
+  (target, done_in, late, load_in) = each((60, 3506, 306, 3666), (50, 2673, 0, 2833))
+  var kitchen = beef_inside_at(0, "serve=70m")
+  send_all(edit kitchen, [order(:fish, "")])
+  kitchen.advance_to(1000)
+  before = send(edit kitchen, "status")
+  expect before.contains(" done_in=2996 serve_in=3200 late=0\nwaiting fish load_in=3156 ")
+
+  expect send(edit kitchen, "target beef {target}") == "ok"
+  after = send(edit kitchen, "status")
+  times = "done_in={done_in} serve_in=3200 late={late}"
+  expect after.lines()[1] == before.lines()[1]
+  expect after.lines()[2] == "inside beef shelf=1 state=cooking center=19.7 hold=0/600 {times}"
+  expect shown(kitchen, "waiting fish", "load_in") == "{load_in}"
+  expect_beef_done_at(edit kitchen, 1000 + done_in)
+}
+
+test "a lower target shows at once that a tray inside will be stale" {
+  var kitchen = beef_inside_at(1000, "keeps=5m serve=70m")
+  expect shown(kitchen, "inside beef", "stale") == "0"
+  send_all(edit kitchen, [each("open", "close"), "target beef 50"])
+  expect shown(kitchen, "inside beef", "stale") == "227"
+}
+
+test "if the center is already at a new target, the hold starts now" {
+  var kitchen = beef_inside_at(3200)
+  expect send(edit kitchen, "status").ends_with(" center=51.5 hold=0/600 done_in=796")
+  send_all(edit kitchen, ["target beef 48"])
+  expect send(edit kitchen, "status").ends_with(" center=51.5 hold=0/600 done_in=600")
+  expect_beef_done_at(edit kitchen, 3800)
+}
+
+test "a hold carries on through any targets that all of it has met" {
+  var kitchen = beef_inside_at(3600)
+  before = send(edit kitchen, "status")
+  expect before.ends_with(" center=56.4 hold=204/600 done_in=396")
+  for target in [54, 50, 53, 54][..each(2, 4)] {
+    send_all(edit kitchen, ["target beef {target}"])
+    expect send(edit kitchen, "status") == before
+  }
+
+  expect_beef_done_at(edit kitchen, 3996)
+}
+
+test "a target that's raised during a hold is held for as long as if it had been ordered" {
+  target = each(55, 56, 57, 60)
+  var ordered = Kitchen()
+  put_in(edit ordered, "beef", Dinner.beef.fields.replace("probe=54", "probe={target}"))
+  ordered.advance_to(3600)
+
+  var kitchen = beef_inside_at(3600)
+  send_all(edit kitchen, ["target beef {target}"])
+  expect send(edit kitchen, "status") == send(edit ordered, "status")
+  expect_beef_done_at(edit kitchen, 3600 + helpers.number(ordered, "inside beef", "done_in"))
+}
+
+test "changing a target back doesn't restore the seconds that a hold lost" {
+  var kitchen = beef_inside_at(3600)
+  for (target, held) in [(55, 122), (54, 122), (60, 0), (54, 0)] {
+    send_all(edit kitchen, ["target beef {target}"])
+    expect shown(kitchen, "inside beef", "hold") == "{held}/600"
+  }
+
+  expect_beef_done_at(edit kitchen, 4200)
+}
+
+test "a waiting tray can get a new target, even during a cleaning" {
+  var kitchen = kitchen_after([order(:beef, "keeps=45m serve=2h")])
+  expect shown(kitchen, "waiting beef", "load_in") == "3260"
+  send_all(edit kitchen, ["target beef 60"])
+  expect send(edit kitchen, "status")
+    .ends_with("\nwaiting beef load_in=2749 done_in=7200 serve_in=7200 late=0 stale=0")
+  send_all(edit kitchen, ["clean"])
+  expect send(edit kitchen, "target beef 54") == "ok"
+}
+
+test "a waiting tray is then just as if it had been added with that `probe`" {
+  orders = helpers.three_climates()
+  var kitchen = kitchen_after(orders + ["target beef 60"])
+  as_medium = orders.map(line => line.replace("probe=54", "probe=60"))
+  var ordered = kitchen_after(as_medium)
+  for line in ["status", "share", "open", "load beef", "status"] {
+    expect send(edit kitchen, line) == send(edit ordered, line)
+  }
+}
+
+test "it's too late for a new target once a tray is done" {
+  var kitchen = beef_inside_at(3996, "keeps=45m")
+  expect send(edit kitchen, "target beef 50") == "no already-done"
+  send_all(edit kitchen, ["open", "unload beef"])
+  expect send(edit kitchen, "target beef 50") == "no already-done"
+  send_all(edit kitchen, ["send beef"])
+  expect send(edit kitchen, "target beef 50") == "no no-such-tray"
+}
+
+test "a target needs a probed dish that can reach it" {
+  var kitchen = kitchen_after([order(:fish, ""), order(:roots, "")])
+  before = send(edit kitchen, "status")
+  expect send(edit kitchen, "target hen 60") == "no no-such-tray"
+  expect send(edit kitchen, "target roots 60") == "no not-probed"
+  expect send(edit kitchen, "target fish 70") == "no never-done"
+  expect send(edit kitchen, "status") == before
+  send_all(edit kitchen, ["target fish 69", "target fish 30"])
+}
+
+test "a tray inside is refused for the same reasons, until it's done" {
+  (item, reason) = each((Dinner.greens, "not-probed"), (Dinner.fish, "never-done"))
+  var kitchen = Kitchen()
+  put_in(edit kitchen, item.name, item.fields)
+  expect send(edit kitchen, "target {item.name} 99") == "no {reason}"
+  pass(edit kitchen, 3600)
+  expect send(edit kitchen, "target {item.name} 99") == "no already-done"
 }

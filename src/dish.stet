@@ -33,6 +33,10 @@ pub fn can_finish(accepts: Tolerance, goal: Goal) -> Bool {
   }
 }
 
+pub spec fn Dish.can_aim_for(self, target: Target) -> Bool {
+  @goal is :probed(_, _) and target < @accepts.low.heat
+}
+
 // The same dish, as if it had been added with this `probe`.
 pub fn Dish.with_target(self, target: Target) -> Dish {
   :probed(_, hold) = @goal else fail Refusal.not_probed

@@ -1,6 +1,6 @@
 // The oven, the trays that wait for it, and the pass. Nothing here waits or reads a clock.
 import ./delay { Serving }
-import ./dish { Dish, Name, Seconds }
+import ./dish { Dish, Name, Seconds, Target }
 import ./finished { Finished }
 import ./forecast
 import ./oven { Oven, Shelf, shelf_count }
@@ -223,6 +223,23 @@ pub fn Kitchen.serve(edit self, names: [Name], serve_in: Seconds?) {
     } else {
       @serving_times.swap_remove(name)
     }
+  }
+
+  @plan = plan_for(@oven, @waiting, Serving { times: @serving_times, now: @now })
+}
+
+pub spec fn Kitchen.can_set_target(self, name: Name, target: Target) -> Bool {
+  @oven.can_set_target(name, target)
+    or any dish in @waiting { dish.name == name and dish.can_aim_for(target) }
+}
+
+// Gives a probed dish another target, on the rack or in the oven.
+pub fn Kitchen.set_target(edit self, name: Name, target: Target) {
+  if @has_on_pass(name) { fail Refusal.already_done }
+  if @waiting.find_where(dish => dish.name == name) is some(place) {
+    @waiting[place] = @waiting[place].with_target(target)
+  } else {
+    @oven.set_target(name, target)
   }
 
   @plan = plan_for(@oven, @waiting, Serving { times: @serving_times, now: @now })

@@ -2,7 +2,7 @@
 // fields, so the claims on the type hold whatever callers send.
 import ./air { Air, degree }
 import ./climate { Climate, Tolerance }
-import ./dish { Dish, Name }
+import ./dish { Dish, Name, Target }
 import ./refusal { Refusal }
 import ./tray { Pace, Tray }
 
@@ -234,6 +234,23 @@ pub fn Oven.preheat_for(edit self, dish: Dish) {
   claim identical(self, Oven { ..old self, setting: @setting })
 
   @setting = dish.accepts.middle()
+}
+
+// ## Changing a target
+
+pub spec fn Oven.can_set_target(self, name: Name, target: Target) -> Bool {
+  any shelf in @shelves {
+    shelf is some(tray)
+      and tray.dish.name == name
+      and not tray.is_done
+      and tray.dish.can_aim_for(target)
+  }
+}
+
+pub fn Oven.set_target(edit self, name: Name, target: Target) {
+  shelf = @shelf_of(name) else fail Refusal.no_such_tray
+  edit tray = @shelves[shelf] else panic("the tray was just found there")
+  tray.set_target(target)
 }
 
 // ## What loading a dish would do to the others

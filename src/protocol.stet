@@ -13,6 +13,7 @@ pub type Command =
   | add(Dish, serve_in: Seconds?)
   | cancel(Name)
   | serve(names: List<Name>, serve_in: Seconds?)
+  | target(Name, Target)
   | open
   | close
   | load(Name)
@@ -36,6 +37,8 @@ pub fn parse(line: [u8]) -> Command {
     }
     ["cancel", name] => :cancel(parse_name(name))
     ["serve", time, _, ..] => :serve(words[2..].map(parse_name), parse_serving(time))
+    ["target", name, heat] =>
+      :target(parse_name(name), parse_target(heat) else fail Refusal.bad("target"))
     ["open"] => :open
     ["close"] => :close
     ["load", name] => :load(parse_name(name))
@@ -52,8 +55,8 @@ pub fn parse(line: [u8]) -> Command {
 }
 
 fn is_command(word: Str) -> Bool {
-  word is "add" | "cancel" | "serve" | "open" | "close" | "load" | "unload" | "send" | "clean"
-    | "share" | "next" | "status" | "watch"
+  word is "add" | "cancel" | "serve" | "target" | "open" | "close" | "load" | "unload" | "send"
+    | "clean" | "share" | "next" | "status" | "watch"
 }
 
 fn parse_name(word: Str) -> Name { Name.of(word) else fail Refusal.bad("name") }
@@ -114,9 +117,11 @@ fn parse_goal(fields: Fields) -> Goal {
   }
 
   if fields.has("time") { fail Refusal.usage }
-  target = field(fields, "probe", text => Target.of(try text.to_int()))
+  target = field(fields, "probe", parse_target)
   :probed(target, field(fields, "hold", parse_seconds))
 }
+
+fn parse_target(text: Str) -> Target? { Target.of(try text.to_int()) }
 
 fn parse_serving(text: Str) -> Seconds? {
   if text == "asap" { return none }

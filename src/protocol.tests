@@ -57,6 +57,9 @@ expect parse("serve 5m") fails :usage
 expect parse("cancel") fails :usage
 expect parse("send") fails :usage
 expect parse("send hen Hen") fails :bad("name")
+expect parse(each("target", "target fish", "target fish 60 61", "target Fish")) fails :usage
+expect parse(each("target Fish 60", "target Fish rare")) fails :bad("name")
+expect parse("target {each("fish 29", "fish 100", "fish 55.5", "hen rare")}") fails :bad("target")
 expect parse("STATUS") fails :unknown_command
 expect parse([0xff]) fails :unknown_command
 
