@@ -636,3 +636,61 @@ test "the same holds in 100 services with `keeps` that are the same on every run
   set_time_limit(120s)
   run_service_with_keeps(each(0..100))
 }
+
+// ## Changing a target
+
+// The oven's line, and those of the other trays that are inside.
+fn Service.oven_lines_without(edit self, name: Str) -> Text {
+  status = @ask("status")
+  lines = status.lines()
+  lines[1..2 + @inside.size].filter(line => not line.starts_with("inside {name} ")).join("\n")
+}
+
+fn Service.set_target(edit self, name: Str, target: Int) {
+  expected = if not @recipes.has(name) {
+    "no no-such-tray"
+  } else if @done_at.has(name) {
+    "no already-done"
+  } else if @recipes[name].target is none {
+    "no not-probed"
+  } else if target >= @recipes[name].heat.low {
+    "no never-done"
+  } else {
+    "ok"
+  }
+
+  status = @ask("status")
+  others = @oven_lines_without(name)
+  expect @ask("target {name} {target}") == expected
+  expect @oven_lines_without(name) == others
+  if expected == "ok" { @recipes[name].target = target } else { expect @ask("status") == status }
+}
+
+test "as targets change, the board is true, and a cook who follows it finishes" (seed: u32) {
+  set_time_limit(120s)
+  var rng = random.new(seed), service = Service {}
+  usual = draw_climate(edit rng)
+  for i in 0..6 {
+    name = "tray-{i}"
+    recipe = if rng.below(2) == 0 { draw_sharer(edit rng) } else { draw_recipe(edit rng, usual) }
+    service.add(name, Recipe { ..recipe, keeps: draw(edit rng, 1, 3600) })
+    service.serve_in[name] = 1 + rng.below(4 * 3600)
+    send_all(edit service.kitchen, ["serve {service.serve_in[name]} {name}"])
+  }
+
+  for _ in 0..rng.below(60) {
+    match rng.below(6) {
+      0..=1 => _ = service.follow_board()
+      2 => service.do_anything(edit rng, usual)
+      3 => service.wait(draw(edit rng, 1, 600))
+      else => {
+        names = service.inside.keys() + ["tray-{rng.below(7)}"]
+        service.set_target(names[rng.below(names.size)], draw(edit rng, 30, 99))
+      }
+    }
+
+    _ = service.rows()
+  }
+
+  service.finish()
+}

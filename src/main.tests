@@ -176,6 +176,21 @@ test "when two waiters send the same tray at once, only one takes it and what go
   })
 }
 
+test "when one cook loads a tray as another changes its target, it cooks to the new one" {
+  with_server(() => {
+    simulate(only: [], () => {
+      beef = "add beef heat=110-180 humidity=0-50 thickness=80 start=50 probe=60 hold=10m"
+      for line in [beef, "open"] { expect send("chef", line) == "ok" }
+      replies = tasks.map(["load beef", "target beef 40"], line => send(line, line))
+      expect replies[0].starts_with("ok shelf=1 ") and replies[1] == "ok"
+    })
+
+    expect send("chef", "close") == "ok"
+    wait(10m)
+    expect send("chef", "status").contains("\ninside beef shelf=1 state=done ")
+  })
+}
+
 test "a shutdown doesn't wait for an idle client or a watcher" {
   with_server(() => {
     expect send("display", "watch") == "ok"

@@ -92,6 +92,13 @@ def crowd_the_kitchen():
     print(f"a command in the fullest kitchen takes {each * 1000:.0f} ms")
     assert each < 1
 
+    started = time.monotonic()
+    for i in range(6):
+        chef.do(f"target ox-{i} 98")
+    each = (time.monotonic() - started) / 6
+    print(f"a new target in the fullest kitchen takes {each * 1000:.0f} ms")
+    assert each < 1
+
 
 def crowd_the_plan():
     """Fills the rack with trays that change the setting, beside the slowest dishes, already late."""
@@ -128,6 +135,17 @@ def crowd_the_search():
     waiting = rows(chef.do("status"), "waiting")
     assert [row["stale"] for row in waiting.values()] == ["0"] * 100
     print(f"an add among trays that don't keep takes {slowest * 1000:.0f} ms")
+    assert slowest < 2
+
+    slowest = 0
+    for i in range(100):
+        started = time.monotonic()
+        chef.do(f"target {i} {min(59 + 2 * i, 99)}")
+        slowest = max(slowest, time.monotonic() - started)
+
+    waiting = rows(chef.do("status"), "waiting")
+    assert [row["stale"] for row in waiting.values()] == ["0"] * 100
+    print(f"a new target among them takes {slowest * 1000:.0f} ms")
     assert slowest < 2
 
 
