@@ -109,6 +109,7 @@ spec fn moves_as_asked(command: Command, before: Kitchen, after: Kitchen) -> Boo
     :unload(name) => after.waiting == before.waiting and any shelf in before.oven.shelves {
       shelf is some(tray) and after.oven.has_lost(before.oven, name, tray)
     }
+    :target(name, target) => after.has_retargeted(before, name, target)
     :serve(_, _) | :send(_) =>
       after.waiting == before.waiting and identical(after.oven, before.oven)
     else => after.differs_only_by_door(before)

@@ -37,8 +37,17 @@ pub spec fn Dish.can_aim_for(self, target: Target) -> Bool {
   @goal is :probed(_, _) and target < @accepts.low.heat
 }
 
+pub spec fn Dish.is_retargeted(self, before: Dish, target: Target) -> Bool {
+  before.goal is :probed(_, hold)
+    and before.can_aim_for(target)
+    and self == Dish { ..before, goal: :probed(target, hold) }
+}
+
 // The same dish, as if it had been added with this `probe`.
 pub fn Dish.with_target(self, target: Target) -> Dish {
+  claim succeeds == @can_aim_for(target)
+  claim if succeeds { result.is_retargeted(self, target) }
+
   :probed(_, hold) = @goal else fail Refusal.not_probed
   goal = Goal.probed(target, hold)
   if not can_finish(@accepts, goal) { fail Refusal.never_done }

@@ -233,8 +233,30 @@ pub spec fn Kitchen.can_set_target(self, name: Name, target: Target) -> Bool {
     or any dish in @waiting { dish.name == name and dish.can_aim_for(target) }
 }
 
+// **Targets.** The named dish has the new target. No tray has moved, and no other dish has changed.
+pub spec fn Kitchen.has_retargeted(self, before: Kitchen, name: Name, target: Target) -> Bool {
+  is_rack_as_asked = @waiting.size == before.waiting.size and every at, was in before.waiting {
+    if was.name == name { @waiting[at].is_retargeted(was, target) } else { @waiting[at] == was }
+  }
+
+  is_oven_as_asked = if before.is_waiting(name) {
+    identical(@oven, before.oven)
+  } else {
+    @oven.has_retargeted(before.oven, name, target)
+  }
+
+  is_rack_as_asked
+    and is_oven_as_asked
+    and @pass == before.pass
+    and identical(@serving_times, before.serving_times)
+}
+
 // Gives a probed dish another target, on the rack or in the oven.
 pub fn Kitchen.set_target(edit self, name: Name, target: Target) {
+  claim succeeds == old @can_set_target(name, target)
+  claim if succeeds { @has_retargeted(old self, name, target) } else { identical(self, old self) }
+  claim @now == old @now
+
   if @has_on_pass(name) { fail Refusal.already_done }
   if @waiting.find_where(dish => dish.name == name) is some(place) {
     @waiting[place] = @waiting[place].with_target(target)

@@ -247,7 +247,23 @@ pub spec fn Oven.can_set_target(self, name: Name, target: Target) -> Bool {
   }
 }
 
+// The named tray is on its shelf with the new target, and all else is as it was.
+pub spec fn Oven.has_retargeted(self, before: Oven, name: Name, target: Target) -> Bool {
+  before.shelf_of(name) is some(at)
+    and before.shelves[at] is some(was)
+    and @shelves[at] is some(tray)
+    and tray.is_retargeted(was, target)
+    and @differs_only_at(before, at)
+    and @door == before.door
+    and @setting == before.setting
+    and @air == before.air
+}
+
 pub fn Oven.set_target(edit self, name: Name, target: Target) {
+  proved require @has_distinct_names()
+  claim succeeds == old @can_set_target(name, target)
+  claim if succeeds { @has_retargeted(old self, name, target) } else { identical(self, old self) }
+
   shelf = @shelf_of(name) else fail Refusal.no_such_tray
   edit tray = @shelves[shelf] else panic("the tray was just found there")
   tray.set_target(target)
@@ -389,6 +405,7 @@ spec fn is_a_second_later(before: Tray?, after: Tray?, around: Air) -> Bool {
     after is some(now)
       and now.dish == was.dish
       and now.readings == was.readings + [now.center]
+      and now.counts_from == was.counts_from
       and tray.follows(was.center, now.center, around)
       and now.center == tray.next_center(was.center, was.dish.thickness, around)
       and (now.is_done or not was.is_done)

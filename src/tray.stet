@@ -15,6 +15,8 @@ const stall_margin = 40  // Cooking stops when the air is this many degrees too 
 
 type ByTarget = [Size; max_target + 1]
 
+pub spec data Position { index: Int }  // Among the readings, of which there may be any number.
+
 pub type Tray {
   pub readonly dish: Dish,
   pub readonly center: Temperature,
@@ -29,19 +31,33 @@ pub type Tray {
 
   // The center as the tray went in, and at each second since.
   pub readonly readings: ProofOnly<List<Temperature>>,
+
+  // The first reading that can be part of a hold. Only a new target moves it.
+  pub readonly counts_from: ProofOnly<Position>,
 }
   claim @readings.size > 0 and @readings[@readings.size - 1] == @center
+  claim 0 <= @counts_from.index < @readings.size
   claim @is_done or @done_for == 0
 
   // **The hold.** A probed dish is done exactly when it has had an unbroken hold at its target.
   claim if @dish.goal is :probed(target, hold) {
-    @is_done == any end in hold..@readings.size { stayed_at(@readings, target, end - hold, end) }
+    @is_done == any end in @counts_from.index + hold..@readings.size {
+      stayed_at(@readings, target, end - hold, end)
+    }
   }
 
-  claim if @dish.goal is :probed(target, _) { is_streak(@readings, target, @streak) }
+  // So however its target has changed, it's never done without a whole hold at the one that it has.
+  claim if @is_done and @dish.goal is :probed(target, hold) {
+    any end in hold..@readings.size { stayed_at(@readings, target, end - hold, end) }
+  }
+
+  claim if @dish.goal is :probed(target, _) {
+    is_streak(@readings, @counts_from.index, target, @streak)
+  }
   claim if @dish.goal is :probed(target, _) {
     every higher in target + 1..max_target + 1 {
-      @center < higher * degree or is_streak(@readings, higher, @streak - @reached_after[higher])
+      @center < higher * degree
+        or is_streak(@readings, @counts_from.index, higher, @streak - @reached_after[higher])
     }
   }
 
@@ -54,20 +70,27 @@ spec fn stayed_at(readings: [Temperature], target: Int, first: Int, last: Int) -
     and every second in first..last + 1 { readings[second] >= target * degree }
 }
 
-spec fn is_streak(readings: [Temperature], target: Int, streak: Int) -> Bool {
+spec fn is_streak(readings: [Temperature], counts_from: Int, target: Int, streak: Int) -> Bool {
   first = readings.size - streak
   0 <= streak
+    and counts_from <= first
     and stayed_at(readings, target, first, readings.size - 1)
-    and (first == 0 or readings[first - 1] < target * degree)
+    and (first == counts_from or (first > 0 and readings[first - 1] < target * degree))
 }
 
 pub fn Tray.new(dish: Dish) -> Tray {
   claim result.dish == dish and not result.is_done and result.timer == 0
-  claim result.readings == [dish.start * degree]
+  claim result.readings == [dish.start * degree] and result.counts_from.index == 0
 
   center: Temperature = dish.start * degree
   is_at_target = dish.goal is :probed(target, _) and dish.start >= target
-  Tray { dish, center, streak: if is_at_target { 1 } else { 0 }, readings: proof_only([center]) }
+  Tray {
+    dish,
+    center,
+    streak: if is_at_target { 1 } else { 0 },
+    readings: proof_only([center]),
+    counts_from: proof_only(Position { index: 0 }),
+  }
 }
 
 // How many seconds the center has been at its target without a break.
@@ -93,6 +116,7 @@ pub spec fn Tray.work_left(self) -> Int {
 // Lets one second pass in this air.
 pub fn Tray.cook(edit self, around: Air, pace: Pace) {
   claim @dish == old @dish and @readings == old @readings + [@center]
+  claim @counts_from == old @counts_from
   claim if old @is_done { @is_done }
   claim @done_for == old @done_for + Int(old @is_done)
   claim @timer
@@ -140,16 +164,42 @@ fn note_rise(edit reached_after: ByTarget, was: Temperature, center: Temperature
   }
 }
 
+// Only its target has changed, and no hold can begin before the one that was running, or else now.
+pub spec fn Tray.is_retargeted(self, before: Tray, target: Target) -> Bool {
+  @dish.is_retargeted(before.dish, target)
+    and @center == before.center
+    and @readings == before.readings
+    and not before.is_done
+    and not @is_done
+    and @counts_from.index == before.readings.size - 1 - before.seconds_held()
+}
+
 // Carries on toward another target. The hold keeps just its latest seconds that were all at that
 // target, which is all of them unless it's higher. With no hold running, one may start now.
 pub fn Tray.set_target(edit self, target: Target) {
+  claim succeeds == (not old @is_done and (old @dish).can_aim_for(target))
+  claim if succeeds { @is_retargeted(old self, target) } else { identical(self, old self) }
+
+  // The hold never grows, and it loses nothing if all of it was at the new target.
+  spec held = old @seconds_held()
+  spec last = old @readings.size - 1
+  claim @seconds_held() <= held
+  claim if stayed_at(@readings, target, last - held, last) { @seconds_held() == held }
+
   if @is_done { fail Refusal.already_done }
   dish = @dish.with_target(target)
 
   streak = @streak_at(target)
   var reached_after: ByTarget = [0; max_target + 1]
   for higher in target + 1..max_target + 1 { reached_after[higher] = streak - @streak_at(higher) }
-  self = Tray { ..self, dish, streak, reached_after }
+  spec first = @readings.size - 1 - @seconds_held()
+  self = Tray {
+    ..self,
+    dish,
+    streak,
+    reached_after,
+    counts_from: proof_only(Position { index: first }),
+  }
 }
 
 // How many of the latest readings would count toward a hold, if this became the target.
