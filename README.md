@@ -52,6 +52,7 @@ Your times and temperatures will differ as the clock runs.
 | `add NAME FIELD…` | Puts a tray on the rack, unless the rack and the pass together hold 100 or more. A name is 1 to 32 of `a-z`, `0-9` and `-` |
 | `cancel NAME` | Takes a tray off the rack, or throws one on the pass away |
 | `serve TIME NAME…` | Sets these trays' serving time, counted from now. `asap` clears it |
+| `target NAME HEAT` | Gives a probed dish that isn't done a new target, on the rack or in the oven. HEAT is as for `probe` |
 | `open`, `close` | Moves the door |
 | `load NAME` | Moves a tray from the rack to a free shelf, through the open door |
 | `unload NAME` | Takes a tray out through the open door, and says whether it was done. A done tray with `keeps` goes to the pass, and any other is forgotten |
@@ -85,6 +86,18 @@ its `late` goes by the second at which it was done.
 A tray that goes in may change the setting, and so slow the others. The plan holds it back if that
 would add over five minutes to another's `late`, and its own times show the wait. That's only advice:
 `share` still lists it, and `load` still admits it.
+
+## When a table changes its mind
+
+After `target beef 60`, a waiting beef is as if it had been added with `probe=60`. One that's inside
+carries on from where it is, with no need to open the door. Its times and the plan change at once.
+
+| The new target is | The hold |
+|-|-|
+| Above the center | Starts from nothing, once the center gets there |
+| At or below the center, with no hold running | Starts now |
+| The same or lower, during a hold | Carries on |
+| Higher but not above the center, during a hold | Keeps just its latest seconds that were all at or above the new target |
 
 ## Dishes that don't keep
 
@@ -123,7 +136,12 @@ cover the calls that return, and don't rule out a panic.
   that suits them all.
 - **No scorching.** No dish inside is ever in air that's hotter than it accepts.
 - **The hold.** A probed dish is done exactly when its center, read every second, has stayed at or
-  above its target for the whole hold.
+  above its target for the whole hold. After `target`, that's the new target, and a hold can't begin
+  before the one that was running then, or before the command if none was.
+- **Targets.** `target` succeeds exactly when it names a probed dish that isn't done, and the heat is
+  below that dish's lowest. It moves no tray, and changes no other dish, no other field, no center and
+  no serving time, nor the door, the air or the setting. It never adds to a hold, and takes nothing
+  from one that was all at or above the new target.
 - **Cleaning** begins exactly when the door is shut and zero shelves are occupied. The oven stays
   locked and empty until it ends.
 - **Timers.** A timed dish is done when all its time is counted. Nothing is counted while the door is
@@ -133,8 +151,9 @@ cover the calls that return, and don't rule out a panic.
 - **The air.** Each second, an open door lets out at least 1% of the air's lead over the room and a
   tenth of its steam, and never leaves it hotter or steamier than a shut door would. A colder tray
   takes the air at least a sixtieth of the way down to its own temperature.
-- **Finish times.** If the door is shut and nobody touches the oven, each tray inside is done at the
-  very second forecast, and every later forecast names that same second. No tray cooks forever.
+- **Finish times.** If the door is shut and nobody touches the oven or changes a target, each tray
+  inside is done at the very second forecast, and every later forecast names that same second. No
+  tray cooks forever.
 - **The plan** has each waiting tray once. At its times, no two trays that can't share are in
   together, there are never more than six, and none is loaded during a cleaning. That counts the
   trays already inside, and supposes that each tray is taken out at its `done_in`. A tray that's due
@@ -179,7 +198,10 @@ cover the calls that return, and don't rule out a panic.
 - Which dishes are cooked early when some don't keep, and how stale and late they really come out. In
   500 services that are built so that all can be fresh and in time, the plan finds a way. Its search
   is short, and shorter with over 35 trays, so it can miss one.
-- That the old commands answer as they did while no dish has `keeps`, in 40 generated services.
+- That the old commands answer as they did while no dish has `keeps` and `target` isn't used, in 40
+  generated services.
+- Which reason a refused `target` gives, and that a waiting tray with a new target is planned as if it
+  had been added with it.
 - The values of `serve_in`, `late`, `stale` and `fit_for` that the board shows, the order of the pass,
   and the reply to `share`.
 - Parsing, the wording of replies, the real clock, watching, and callers who act at the same time.
