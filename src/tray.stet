@@ -1,5 +1,4 @@
 // A dish that's in the oven: the heat at its center, and how near it is to being done.
-import hint
 import ./air { Air, degree, Temperature }
 import ./climate { Climate }
 import ./dish { Dish, max_target, Target, Thickness }
@@ -158,7 +157,6 @@ pub fn Tray.cook(edit self, around: Air, pace: Pace) {
 
 // The center has risen to one or more whole degrees, after a streak this long.
 fn note_rise(edit reached_after: ByTarget, was: Temperature, center: Temperature, streak: Size) {
-  hint.no_inline()  // It's seldom called, and would slow the forecast's loop.
   for heat in was / degree + 1..center / degree + 1 {
     if Target.of(heat) is some(target) { reached_after[target] = streak }
   }
