@@ -179,14 +179,14 @@ test "when two waiters send the same tray at once, only one takes it and what go
 test "when one cook loads a tray as another changes its target, it cooks to the new one" {
   with_server(() => {
     simulate(only: [], () => {
-      beef = "add beef heat=110-180 humidity=0-50 thickness=80 start=50 probe=60 hold=10m"
+      beef = "add beef heat=110-180 humidity=0-50 thickness=80 start=50 probe=60 hold=2"
       for line in [beef, "open"] { expect send("chef", line) == "ok" }
       replies = tasks.map(["load beef", "target beef 40"], line => send(line, line))
       expect replies[0].starts_with("ok shelf=1 ") and replies[1] == "ok"
     })
 
     expect send("chef", "close") == "ok"
-    wait(10m)
+    wait(2s)
     expect send("chef", "status").contains("\ninside beef shelf=1 state=done ")
   })
 }
