@@ -129,38 +129,43 @@ hand, about one in 600 had a dish over five minutes stale, and the worst was 16 
 ## What's proved
 
 These are about the model of the oven, and hold for any dishes and any sequence of commands. They
-cover the calls that return, and don't rule out a panic.
+cover the calls that return, and don't rule out a panic. Reading a command is only tested. So are the
+numbers as the board and the reply to `load` show them, and the sums behind `late` and `stale`.
+
+Nothing here proves that a cook who follows the plan gets a dish out on time, or fresh.
 
 - **Admission.** A waiting dish goes in exactly when the door is open, a shelf is free, the air isn't
   too hot for it, and one climate suits it and everything inside. The oven is always set to a climate
   that suits them all.
 - **No scorching.** No dish inside is ever in air that's hotter than it accepts.
 - **The hold.** A probed dish is done exactly when its center, read every second, has stayed at or
-  above its target for the whole hold. After `target`, that's the new target, and a hold can't begin
-  before the one that was running then, or before the command if none was.
+  above its target for the whole hold. After `target`, that's the new target, and earlier seconds
+  count only if they're part of the hold that was running.
 - **Targets.** `target` succeeds exactly when it names a probed dish that isn't done, and the heat is
-  below that dish's lowest. It moves no tray, and changes no other dish, no other field, no center and
-  no serving time, nor the door, the air or the setting. It never adds to a hold, and takes nothing
-  from one that was all at or above the new target.
+  below the lowest that the dish accepts. It moves no tray and changes no other dish. The dish keeps
+  its center, its serving time and its other fields, and the door, the air and the setting stay as they
+  are. It never adds to a hold, and takes nothing from one that was all at or above the new target.
 - **Cleaning** begins exactly when the door is shut and zero shelves are occupied. The oven stays
   locked and empty until it ends.
 - **Timers.** A timed dish is done when all its time is counted. Nothing is counted while the door is
-  open or the tray is below room temperature. In air that's too cool a timer slows in proportion, and
-  stops at 40 degrees short or at 20 °C. Opening the door never brings a timed dish's finish forward,
-  and nor does loading a tray, unless that changes the setting.
-- **The air.** Each second, an open door lets out at least 1% of the air's lead over the room and a
-  tenth of its steam, and never leaves it hotter or steamier than a shut door would. A colder tray
-  takes the air at least a sixtieth of the way down to its own temperature.
+  open or the tray is below room temperature. A timer needs the air at the setting, or at the middle of
+  the dish's range if that's lower. It slows in cooler air, and stops 40 degrees below that or at
+  20 °C. Opening the door never makes a timed dish finish sooner. Nor does loading a tray, unless that
+  changes the setting.
+- **The air.** Each second, an open door takes hot air at least 1% of the way down to room temperature,
+  and lets out at least a tenth of the steam. It never leaves the air hotter or steamier than a shut
+  door would. A colder tray takes the air at least a sixtieth of the way down to its own temperature.
 - **Finish times.** If the door is shut and nobody touches the oven or changes a target, each tray
-  inside is done at the very second forecast, and every later forecast names that same second. No
-  tray cooks forever.
+  inside is done at the very second forecast, and every later forecast names that same second. Every
+  such tray gets done, though it goes on heating until it's unloaded.
 - **The plan** has each waiting tray once. At its times, no two trays that can't share are in
   together, there are never more than six, and none is loaded during a cleaning. That counts the
   trays already inside, and supposes that each tray is taken out at its `done_in`. A tray that's due
   now has a free shelf and a climate, though the air may still have to cool.
 - **Waiting.** If a tray that's due now goes in as soon as the open door has cooled the air enough,
-  its change to the setting adds at most five minutes to the `late` of any tray inside. That's on
-  top of what the door and the cold tray cost.
+  its change to the setting adds at most five minutes to the `late` of any tray inside. That's five
+  minutes for each tray loaded, on top of what the door and the cold tray cost. No limit is proved on
+  how late it makes a tray that's still on the rack.
 - **Freshness.** The plan never has a waiting tray finish more than its `keeps` before its serving
   time, so its `stale` is 0. That's about the planned finish, and not the real one.
 - **Sending.** A tray reaches the pass exactly when it's unloaded done and has `keeps`. `send` succeeds
@@ -169,15 +174,15 @@ cover the calls that return, and don't rule out a panic.
 - **Lateness.** Once a tray is done, inside or on the pass, neither time nor any command changes its
   `late` or its `stale`, except a `serve` that names it.
 - **`status` and `next`** are made from that forecast and that plan. The board has one line for each
-  tray, and `next` names a tray with the earliest time. Writing the numbers into a line of the board,
-  or into the reply to `load`, is only tested.
+  tray, and `next` names a tray with the earliest time.
 - **One place.** Each tray is on the rack, on one shelf or on the pass, under a name of its own. Only
   `add`, `cancel`, `load`, `unload` and `send` move one, and each moves just the trays that it names.
   A tray comes out exactly when it's inside and the door is open. A refused command changes nothing in
   the kitchen.
 - **Time.** The oven takes one step for each second on the kitchen's clock. Time alone never moves a
   tray, and moves the door only to unlock it after a cleaning. `add` and `serve` count a serving
-  time from now, and set it for just the trays that they name.
+  time from now, and set it for just the trays that they name. That an unfinished tray keeps its
+  serving time through a `load`, `unload`, `cancel` or `send` is only tested.
 
 ## What's only tested
 
