@@ -9,8 +9,8 @@ Three bugs, all in the plan's advice. In each, a cook who does just what the boa
 24 callers loading at once, a watcher with half a line sent, a flood of `status`, and a cleaning.
 Through the same commands with a clock moved by hand: 19,000 random runs, with extreme dishes and
 full racks (no panic, and no command over 0.3 s); 29,000 holds with changes of target and an open
-door, against a separate model (no difference); and over 40,000 services by a cook who follows the
-board, more than half with a `target` in the middle. I found nothing wrong with admission, the hold,
+door, against a separate model (no difference); and 18,000 services by a cook who follows the board,
+plus thousands with a `target` in the middle. I found nothing wrong with admission, the hold,
 cleaning or `target`.
 
 ### Bugs
