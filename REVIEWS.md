@@ -75,3 +75,84 @@ hand.
    is at 51.2 °C after 11 minutes. `target hen 47` makes it done two minutes later, at about 60 °C, and
    `target hen 74` then gives `no already-done`. The board never shows a target, so the slip is easy to
    miss.
+
+## 2027-01-08, second review, at c6526b0
+
+Four more bugs, all in the plan's advice. In the worst, a dish waits four hours beside an empty oven.
+The code is the same as above, so those three bugs still stand.
+
+**Tried.** Mostly what happens when a service doesn't go as first planned. With a clock moved by hand:
+54,000 small services, with a new order, a `cancel` or a later `serve` tried in the middle, or just
+after a tray fell due; 120,000 boards after an early `unload`; and 8,000 banquets of up to 27 trays,
+where every dish got cooked and none was over ten minutes stale. On full racks of trays that hold each
+other back, the slowest command took about a second. On the built server: lines cut short by a closed
+or silent connection (none ran), the limit on a line, HTTP, commands after an unknown one, 500
+watchers that all drop at once, a watcher that stops reading, and a port that's in use. I found no bug
+in those.
+
+### Bugs
+
+Each was seen on the built server, at `--speed` 100 and 300. Start with a new oven and follow the
+board, as above. To "put in" is to `add`, `open`, `load` and `close`. The roast, meringue and fish are
+as above, and the others are:
+
+    add pudding heat=95-99 humidity=90-100 thickness=60 time=4h start=20
+    add crisps heat=100-110 humidity=0-20 thickness=10 time=20m start=20
+    add rolls heat=190-230 humidity=0-50 thickness=25 time=8m start=20
+    add roots heat=160-220 humidity=0-60 thickness=20 time=15m
+    add gratin heat=160-200 humidity=0-40 thickness=35 time=25m
+    add hen heat=160-190 humidity=20-60 thickness=30 probe=74 hold=2m
+    add souffle heat=180-190 humidity=0-20 thickness=40 time=12m start=20
+
+**4. A dish goes on waiting for a tray that has been taken out, and ends three and a half hours late.**
+- Input: put in the pudding. Add the rolls with `serve=40m`, the roast with `keeps=10m serve=7h`, and
+  the crisps with `keeps=10m serve=380m`. At second 300, `open`, `unload pudding` and `close`.
+- Right: the rolls are in time. They're first in line, the oven is empty, and nothing else is due for
+  over five hours. NOTES.md says that the times slip with the oven. With no crisps ordered, the rolls
+  show `load_in=1559` after the `unload`, and end `late=0`.
+- Seen: `next` gives `ok tray=rolls load_in=14469`, as if the pudding were still inside. The oven stands
+  empty for four hours, and the rolls end `late=12903`.
+
+**5. Trays that are held back keep a harmless one off a free shelf for over two and a half hours.**
+- Input: put in five roasts, `roast1` to `roast5`, each with `serve=70m`. Add eight meringues,
+  `meringue1` to `meringue8`, and then the roots, all with no serving time.
+- Right: the roots are due now, on the sixth shelf. By NOTES.md, a tray with no serving time takes the
+  first gap that it fits. With seven meringues they do show `load_in=0`, and are out by second 1240.
+- Seen: `next` gives `ok tray=roots load_in=5690`, which is half an hour after the roasts are done. No
+  meringue is due until second 6950, so the board has the oven empty while nine trays wait. The roots
+  come out at second 10774 or later.
+
+**6. A new order takes away the turn of a tray that's due now, which then ends 16 minutes late.**
+- Input: put in the gratin. Add the hen and then the fish, each with `serve=50m`. The hen falls due at
+  second 867. Ten seconds later, before it's loaded, add the roots with `serve=3h`.
+- Right: the hen is still due, since the roots aren't wanted for hours. Just before the `add` it shows
+  `load_in=0 late=0`. Loaded at that moment with no roots ordered, it and the fish both end `late=0`.
+- Seen: the hen jumps to `load_in=2295 late=1192`, and `next` says to wait 20 minutes and load the fish.
+  The hen ends `late=986`.
+
+**7. A dish that will be in time is shown 34 minutes late, and a new order then makes it 16 minutes
+late.**
+- Input: add the fish with `serve=170m`, the meringue with `serve=105m`, and the souffle and the roast
+  with `serve=170m`. At about second 5650, add the roots with `keeps=30m serve=5h`.
+- Right: all four are in time, as the first board says. With no roots ordered they all end `late=0`,
+  and the roots aren't due until hours after the last is out.
+- Seen: with the roast and the meringue inside, the waiting fish shows about `late=2025`, even if no
+  roots are ordered. With the roots, the souffle is put off by 17 minutes but stays ahead of the fish,
+  which ends `late=943`.
+
+### For the owner to decide
+
+I saw 5 and 6 with the clock moved by hand, and 7 on the built server.
+
+5. **Should unloading a tray before it's done work the sequence out again?** NOTES.md says that it
+   doesn't. Put in the beef, add the gratin with `serve=70m` and greens
+   (`heat=85-100 humidity=90-100 thickness=8 time=4m serve=35m`), and unload the beef. The oven stands
+   empty for 35 minutes, and the greens end 37 minutes late. Repeating `serve 70m gratin` has both in
+   time.
+6. **Should the cost to the tray that's held back count?** By NOTES.md it doesn't. Put in the fish, and
+   add the roast and the meringue with `serve=105m`. They're planned 24 and 2 minutes late. Once the
+   fish is done and out, the meringue waits for the roast, which ends in time, and is itself 91 minutes
+   late.
+7. **Should a board say when it was made?** NOTES.md says that a watcher that falls behind skips to the
+   latest board, but it first gets all that the connection had buffered. With 99 trays, one that stopped
+   reading for 98 seconds was still connected, and got 54 old boards with nothing to show their age.
