@@ -1,11 +1,7 @@
 # Notes
 
 ## Open questions
-- Is this what you want when a target is raised during a hold? You asked that the tray keep "its hold
-  so far", but seconds below the new target would then count, against rule 3. So it keeps just the
-  latest unbroken part of that hold that was at or above the new target. Beef at 56.4 °C with 204
-  seconds held at 54 keeps the part since it reached 55 after `target beef 55`, and none after
-  `target beef 60`.
+None.
 
 ## Rules that must always hold
 1. A dish goes in only if one climate suits it and everything already inside, and the oven stays set
@@ -26,9 +22,10 @@
 11. No dish is ever sent unless it's done and has waited no longer than its `keeps`.
 12. The plan never has a waiting tray finish more than its `keeps` before its serving time.
 13. While no dish has `keeps`, the commands other than `send` and `target` answer as they did before
-    there was such a field.
+    there was such a field, apart from the plan's advice and the preheating that follows it.
 14. `target` moves no tray, and changes no dish but the one that it names.
-15. Until `target` is used, every other command answers as it did before there was such a command.
+15. Until `target` is used, every other command answers as it did before there was such a command,
+    with the same exception.
 
 ## Other rules
 - A dish is refused while the air is still hotter than it accepts, even if it shares a climate. Air

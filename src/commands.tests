@@ -282,24 +282,42 @@ fn any_old_command(edit rng: random.Rng) -> List<Text> {
   }
 }
 
-// The checksum is what the program gave before it knew of `keeps`. It has to change only when the
-// owner asks for other answers.
-test "with no `keeps`, each reply and each board is as it was" {
-  set_time_limit(120s)
+// Sums up what `wanted` keeps of each reply, in 40 services that each begin with this kitchen.
+fn checksum_of_replies(start: Kitchen, wanted: fn(Text) -> Text) -> u64 {
   var rng = random.new(1), checksum: u64 = 0
   for _ in 0..40 {
-    var kitchen = Kitchen()
+    var kitchen = copy start
     for _ in 0..40 {
       for line in any_old_command(edit rng) + ["status"] {
         reply = run(edit kitchen, protocol.parse(line)) catch refusal { refusal.reply() }
-        for byte in reply.bytes { checksum = checksum *% 31 +% u64(byte) }
+        for byte in wanted(reply).bytes { checksum = checksum *% 31 +% u64(byte) }
       }
 
       pass(edit kitchen, rng.below(300))
     }
   }
 
-  expect checksum == 13618992134565779308
+  checksum
+}
+
+fn without_advice(reply: Text) -> Text {
+  if reply.starts_with("ok tray=") { return "ok" }
+  reply.lines().filter(line => not line.starts_with("waiting ")).join("\n")
+}
+
+// These checksums have to change only when the owner asks for other answers.
+test "with no `keeps`, each reply and each board is as it was, apart from the advice" {
+  set_time_limit(120s)
+
+  // An oven that's never empty never preheats.
+  var kitchen = Kitchen()
+  put_in(edit kitchen, "brick", "heat=30-300 humidity=0-100 thickness=1 time=10m")
+  expect checksum_of_replies(kitchen, without_advice) == 11720573917834798937
+}
+
+test "with no `keeps`, the advice changes only on purpose" {
+  set_time_limit(120s)
+  expect checksum_of_replies(Kitchen(), reply => reply) == 13618992134565779308
 }
 
 // ## Changing a target
