@@ -264,3 +264,25 @@ test "how stale and how late dishes really come out, in 300 ordinary services" {
   // That one is a souffle, which is held back when it falls due beside a beef that's late already.
   expect outcomes.count(outcome => outcome.late > outcome.planned_late + 300) <= 1
 }
+
+// ## Following the board makes no dish needlessly late
+
+const crisps = "heat=100-110 humidity=0-20 thickness=10 time=20m start=20"
+const pudding = "heat=95-99 humidity=90-100 thickness=60 time=4h start=20"
+
+test "rolls don't go on waiting for a pudding that's been taken out" {
+  var kitchen = Kitchen()
+  put_in(edit kitchen, "pudding", pudding)
+  send_all(edit kitchen, [
+    order(:rolls, "serve=40m"),
+    "add roast {roast} keeps=10m serve=7h",
+    "add crisps {crisps} keeps=10m serve=380m",
+  ])
+
+  pass(edit kitchen, 300)
+  send_all(edit kitchen, ["open", "unload pudding", "close"])
+  expect send(edit kitchen, "next").starts_with("ok tray=rolls ")
+  expect number(kitchen, "waiting rolls", "load_in") <= 1560
+  expect number(kitchen, "waiting rolls", "late") == 0
+  expect kitchen.run_service(10)["rolls"] <= 40 * 60
+}
