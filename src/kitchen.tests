@@ -267,6 +267,7 @@ test "how stale and how late dishes really come out, in 300 ordinary services" {
 
 // ## Following the board makes no dish needlessly late
 
+const confit = "heat=90-130 humidity=0-40 thickness=30 time=1h"
 const crisps = "heat=100-110 humidity=0-20 thickness=10 time=20m start=20"
 const pudding = "heat=95-99 humidity=90-100 thickness=60 time=4h start=20"
 
@@ -285,4 +286,56 @@ test "rolls don't go on waiting for a pudding that's been taken out" {
   expect number(kitchen, "waiting rolls", "load_in") <= 1560
   expect number(kitchen, "waiting rolls", "late") == 0
   expect kitchen.run_service(10)["rolls"] <= 40 * 60
+}
+
+// Many of these can share, but slow or hurry each other a lot. The two roasts are listed twice.
+fn any_sharer(edit rng: random.Rng) -> Text {
+  items = [Dinner.beef, :beef, :hen, :fish, :gratin, :roots, :rolls]
+  menu: List<Text> = [roast, roast, confit, meringue, crisps]
+  at = rng.below(menu.size + items.size)
+  if at < menu.size { menu[at] } else { items[at - menu.size].fields }
+}
+
+// Orders for two to five of them, for one table or several.
+fn sharing_orders(edit rng: random.Rng) -> List<Text> {
+  var lines = List<Text>(), minutes = 80 + rng.below(120)
+  for i in 0..2 + rng.below(4) {
+    keeps = ["", "", "keeps=10m", "keeps=30m", "keeps=2h"][rng.below(5)]
+    lines.push("add tray-{i} {any_sharer(edit rng)} {keeps} serve={minutes}m")
+    if rng.below(2) == 0 { minutes += 10 + rng.below(60) }
+  }
+
+  lines
+}
+
+fn Kitchen.planned_late(self) -> Map<Name, Int> {
+  Map.of(@upcoming(), slot => (slot.dish.name, @late(slot.dish.name, slot.to)))
+}
+
+test "once a tray is taken out, no dish is later than if it had never been in" (seed: u32) {
+  var rng = random.new(seed), held_up = Kitchen()
+  put_in(edit held_up, "gone", each(pudding, meringue, roast))
+  orders = sharing_orders(edit rng)
+  take_out: List<Text> = ["open", "unload gone", "close"]
+
+  var free = copy held_up
+  send_all(edit held_up, orders + take_out)
+  send_all(edit free, take_out + orders)
+  for name, late in held_up.planned_late() { expect late <= free.planned_late()[name] }
+}
+
+test "once a tray has been cooked out of turn, the other waits only for the air" {
+  var kitchen = kitchen_after([
+    "add hot {each(roast, Dinner.beef.fields)} keeps={each("1m", "10m", "1h")} serve=3h",
+    "add cool {each(crisps, confit, meringue)} keeps=10m serve={120 + 10 * each(0..10)}m",
+  ])
+
+  [first, second] = kitchen.upcoming() else panic("there are two trays")
+  send_all(edit kitchen, ["open", "load {first.dish.name}", "close"])
+  pass(edit kitchen, number(kitchen, "inside {first.dish.name}", "done_in"))
+  send_all(edit kitchen, ["open", "unload {first.dish.name}", "close"])
+
+  // No two of these dishes need air that's more than 120 degrees apart.
+  subject = "waiting {second.dish.name}"
+  expect number(kitchen, subject, "late") == 0 or number(kitchen, subject, "load_in") <= 240
 }
