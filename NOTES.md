@@ -26,6 +26,7 @@ None.
 14. `target` moves no tray, and changes no dish but the one that it names.
 15. Until `target` is used, every other command answers as it did before there was such a command,
     with the same exception.
+16. A tray that has left the oven holds no other back, beyond the time that the air needs to change.
 
 ## Other rules
 - A dish is refused while the air is still hotter than it accepts, even if it shares a climate. Air
@@ -88,9 +89,9 @@ None.
   `add`, `cancel`, `serve`, `target`, `load` and `unload` frees any tray that would no longer do harm.
 - Trays with no serving time also wait if they'd make a waiting dish over five minutes later in some
   roundabout way, as by slowing the one that it has to follow.
-- The plan's sequence is worked out again only on `add`, `cancel`, `serve` and `target`. Between
-  those, a tray loses its turn only by being held back. The times slip with the oven, and a tray's are
-  revised if its company would make it over two minutes faster or slower.
+- The plan's sequence is worked out again only on `add`, `cancel`, `serve`, `target`, and the `unload`
+  of an unfinished tray. Between those, a tray loses its turn only by being held back. The times slip
+  with the oven, and a tray's are revised if its company would make it over two minutes faster or slower.
 - A tray that's due may still be refused as `too-hot` beside a dish that had the oven hotter. Holding
   the door open cools the air by a few degrees a second.
 - A cleaning can't be stopped, and leaves the air at 90 °C in full steam.

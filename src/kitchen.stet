@@ -451,6 +451,12 @@ pub fn Kitchen.unload(edit self, name: Name) -> Tray {
   }
 
   @plan.review_waits(@oven, Serving { times: @serving_times, now: @now })
+
+  // The sequence supposed that the tray would stay until it was done.
+  if not tray.is_done {
+    @plan = plan_for(@oven, @waiting, Serving { times: @serving_times, now: @now })
+  }
+
   tray
 }
 

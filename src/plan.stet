@@ -46,10 +46,14 @@ type Job {
   // The trays that it would have spoiled. If these weren't kept, it would fall due without warning,
   // as soon as it would make them just five minutes late.
   waits_for: List<Name> = [],
+
+  // The trays that it could share with, but is planned apart from.
+  apart_from: List<Name> = [],
 }
 
 // The sequence of the waiting trays, and when each would ideally start. It's made only when the
-// orders change. If it were made for every report, a near tie could reshuffle it in mid-service.
+// orders change or a tray comes out unfinished. If it were made for every report, a near tie could
+// reshuffle it in mid-service.
 pub type Plan { made_at: Int = 0, jobs: List<Job> = [] }
 
 pub spec fn Plan.dishes(self) -> [Dish] { @jobs.map(job => job.dish) }
@@ -283,7 +287,9 @@ fn arrange(oven: Oven, inside: Schedule, jobs: [Job], serving: Serving, age: Int
 fn end_of_wait(schedule: Schedule, job: Job, earliest: Int) -> Int {
   claim result >= earliest
 
-  awaited = schedule.slots.filter(slot => job.waits_for.has(slot.dish.name))
+  awaited = schedule.slots.filter(
+    slot => job.waits_for.has(slot.dish.name) or job.apart_from.has(slot.dish.name)
+  )
   clear = awaited.map(slot => slot.makes_way_for(job.dish)).max() else return earliest
   fit = schedule.first_fit(job.dish, earliest, job.length)
   if awaited.all(slot => fit.makes_way_for(slot.dish) <= slot.from) { return earliest }
@@ -383,8 +389,8 @@ fn fresh_sequence(
   starts = freshness.starts(inside, jobs.filter_map(job => {
     serve_in = try serving.serve_in(job.dish.name)
     soonest = inside.first_fit(job.dish, soonest_start(oven, serving, job), job.length).from
-    wished = if unslowed.has(job.dish.name) { without_slow_air(job.dish) } else { job.dish }
-    Wish { dish: wished, length: job.length, serve_in, soonest }
+    dish = Dish { ..job.dish, accepts: wished(job.dish, unslowed) }
+    Wish { dish, length: job.length, serve_in, soonest }
   }))
 
   prove jobs.map(job => job.dish) == orders.map(order => order.dish)
@@ -394,20 +400,32 @@ fn fresh_sequence(
   with_starts(sorted, starts, unslowed)
 }
 
-// A dish that's late keeps its ideal start, so that it goes in as soon as it can, unless that could
-// put it back beside one that it mustn't slow.
+// A dish that's late keeps its ideal start, so that it goes in as soon as it can. A later start
+// would outlast the trays that caused it, so the job names any that it has to avoid instead.
 fn with_starts(jobs: [Job], starts: Map<Name, Int>, unslowed: [Name]) -> List<Job> {
   claim result.map(job => job.dish) == jobs.map(job => job.dish)
 
   jobs.map(job => {
     ideal = job.start else return job
     found = starts[job.dish.name]
-    Job { ..job, start: if unslowed.is_empty() { min(ideal, found) } else { found } }
+    if found <= ideal { return Job { ..job, start: found } }
+
+    wish = wished(job.dish, unslowed)
+    apart = jobs.filter(other => {
+      starts.get(other.dish.name) is some(start)
+        and start < found
+        and job.dish.accepts.can_share_with(other.dish.accepts)
+        and not wish.can_share_with(wished(other.dish, unslowed))
+    })
+
+    Job { ..job, apart_from: apart.map(other => other.dish.name) }
   })
 }
 
-fn without_slow_air(dish: Dish) -> Dish {
-  Dish { ..dish, accepts: Tolerance { low: dish.accepts.middle(), high: dish.accepts.high } }
+// The climates that a dish is planned to be in.
+fn wished(dish: Dish, unslowed: [Name]) -> Tolerance {
+  if not unslowed.has(dish.name) { return dish.accepts }
+  Tolerance { low: dish.accepts.middle(), high: dish.accepts.high }
 }
 
 // The trays inside may hold a sequence up. A dish that would then be late takes the last gap that's
@@ -431,7 +449,8 @@ fn use_earlier_gaps(oven: Oven, inside: Schedule, jobs: [Job], serving: Serving)
     ready = soonest_start(oven, serving, job)
     gap = schedule.last_start(job.dish, ideal, job.length)
     start = if gap >= ready { gap } else { ideal }
-    booked.push((schedule.book(job.dish, max(start, ready), job.length), Job { ..job, start }))
+    earliest = end_of_wait(schedule, job, max(start, ready))
+    booked.push((schedule.book(job.dish, earliest, job.length), Job { ..job, start }))
   }
 
   booked.sorted_by(((from, _)) => from).map(((_, job)) => job) + unhurried
