@@ -341,3 +341,11 @@ test "once a tray has been cooked out of turn, the other waits only for the air"
   subject = "waiting {second.dish.name}"
   expect number(kitchen, subject, "late") == 0 or number(kitchen, subject, "load_in") <= 240
 }
+
+test "a plan that has a roast and a meringue in time stays that way while nothing is touched" {
+  var kitchen = kitchen_after(["add roast {roast} serve=3h", "add meringue {meringue} serve=210m"])
+  while kitchen.due().is_empty() {
+    expect kitchen.planned_late().values() == [0, 0]
+    pass(edit kitchen, 10)
+  }
+}
