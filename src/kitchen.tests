@@ -349,3 +349,46 @@ test "a plan that has a roast and a meringue in time stays that way while nothin
     pass(edit kitchen, 10)
   }
 }
+
+// Lets time pass until there's something to do, with the door shut.
+fn Kitchen.expect_steady_board(edit self) {
+  var in_time = Set<Name>()
+  while not @waiting.is_empty() and @finished().is_empty() and @due().is_empty() {
+    for name, late in @planned_late() {
+      expect late <= 300 or not in_time.has(name)
+      if late == 0 { in_time.add(name) }
+    }
+
+    pass(edit self, 60)
+  }
+}
+
+// The cook mostly follows the board, but may dawdle, leave the door open or load out of turn.
+fn check_steady_service(seed: Int) {
+  var rng = random.new(seed)
+  var kitchen = kitchen_after(sharing_orders(edit rng) + ["add unhurried {any_sharer(edit rng)}"])
+  for _ in 0..8 {
+    kitchen.expect_steady_board()
+    pass(edit kitchen, [0, 0, 0, 300][rng.below(4)])
+    kitchen.open()
+    for name in kitchen.finished() { _ = kitchen.unload(name) }
+    for name in kitchen.due() { _ = send(edit kitchen, "load {name}") }
+    if rng.below(8) == 0 { _ = send(edit kitchen, "load tray-{rng.below(5)}") }
+    pass(edit kitchen, [0, 10, 10, 100][rng.below(4)])
+    kitchen.close()
+  }
+}
+
+test "time alone never takes a dish from in time to over five minutes late, in 300 services" {
+  set_time_limit(120s)
+  check_steady_service(each(0..300))
+}
+
+test "a tray isn't put off as it falls due, even if an estimate would just have let it in" {
+  var kitchen = Kitchen()
+  ham = "heat=63-149 humidity=0-100 thickness=70 probe=59 hold=30m serve=21m"
+  put_in(edit kitchen, "ham", ham)
+  send_all(edit kitchen, ["add pie heat=111-193 humidity=0-10 thickness=30 time=18m serve=54m"])
+  pass(edit kitchen, number(kitchen, "waiting pie", "load_in"))
+  expect kitchen.due() + kitchen.finished() != []
+}
