@@ -392,3 +392,27 @@ test "a tray isn't put off as it falls due, even if an estimate would just have 
   pass(edit kitchen, number(kitchen, "waiting pie", "load_in"))
   expect kitchen.due() + kitchen.finished() != []
 }
+
+// Follows the board. Each dish has to come out fresh, and within two minutes of any serving time.
+fn Kitchen.expect_to_end_well(edit self) {
+  serving_times = copy @serving_times
+  came_out = @run_service(10)
+  for name, time in serving_times { expect came_out[name] <= time + 120 }
+  expect @pass.is_empty() or @worst_on_pass("stale") == 0
+}
+
+test "a meringue with no serving time gives way to a roast that doesn't keep" {
+  orders: List<Text> = [
+    "add roast {roast} keeps={each("30m", "24h")} serve=100m",
+    "add meringue {meringue}",
+  ]
+
+  var kitchen = kitchen_after(each(orders, orders.reversed()))
+  kitchen.expect_to_end_well()
+}
+
+test "a confit with no serving time still goes first if it can be out in time" {
+  var kitchen = kitchen_after([order(:fish, "serve=85m"), "add confit {confit}"])
+  expect send(edit kitchen, "next") == "ok tray=confit load_in=140"
+  kitchen.expect_to_end_well()
+}
