@@ -416,3 +416,32 @@ test "a confit with no serving time still goes first if it can be out in time" {
   expect send(edit kitchen, "next") == "ok tray=confit load_in=140"
   kitchen.expect_to_end_well()
 }
+
+test "an unhurried tray really makes no dish over five minutes late" {
+  set_time_limit(240s)
+  serve = "serve={80 + 5 * each(0..10)}m"
+  slow = "add slow {each(roast, Dinner.beef.fields)} {each("", "keeps=30m")} {serve}"
+  var without = kitchen_after([slow])
+  if each(false, true) { send_all(edit without, [order(:fish, "keeps=5m {serve}")]) }
+
+  serving_times = copy without.serving_times
+  var kitchen = copy without
+  send_all(edit kitchen, ["add unhurried {each(meringue, confit, crisps)}"])
+  anyway = without.run_service(10)
+  came_out = kitchen.run_service(10)
+
+  door_cost = 60  // The door opens twice for it, which is no reason to wait.
+  for name, time in serving_times {
+    expect came_out[name] <= max(time, anyway[name]) + 300 + door_cost
+  }
+}
+
+test "a confit doesn't slow a beef that's inside, if a fish has to follow that" {
+  var kitchen = kitchen_after([
+    order(:fish, "keeps=5m serve=87m"),
+    order(:beef, "keeps=45m serve=87m"),
+    "add confit {confit}",
+  ])
+
+  kitchen.expect_to_end_well()
+}
