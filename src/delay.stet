@@ -15,6 +15,10 @@ pub data Serving { times: read Map<Name, Int>, now: Int }
 
 pub fn Serving.serve_in(self, name: Name) -> Int? { (try @times.get(name)) - @now }
 
+pub fn Serving.late(self, slot: Slot) -> Int {
+  if @serve_in(slot.dish.name) is some(serve_in) { max(slot.to - serve_in, 0) } else { 0 }
+}
+
 // The soonest that the dish can be done and still be fit to serve at its serving time.
 pub fn Serving.fresh_from(self, dish: Dish) -> Int? {
   (try @serve_in(dish.name)) - (try dish.keeps)

@@ -17,13 +17,24 @@ pub fn time_alone(dish: Dish) -> Int {
 // which does no harm unless it `can_go_stale`.
 pub fn time_in_company(draft: Schedule, dish: Dish, can_go_stale: Bool) -> Int {
   slot = draft.slot_of(dish)
-  cooking = if can_go_stale {
-    time_to_finish(slot, draft.slots)
-  } else {
-    cooking_time(slot, draft.slots)
-  }
+  if can_go_stale { return time_to_end(draft, slot) }
+  cooking_time(slot, draft.slots) + loading_allowance + door_allowance(draft, slot)
+}
 
-  cooking + loading_allowance + visit_allowance(dish.goal) * draft.visits_during(slot)
+// How long a dish takes if it's to be done at the end of its slot.
+pub fn time_to_end(draft: Schedule, slot: Slot) -> Int {
+  time_to_finish(slot, draft.slots) + loading_allowance + door_allowance(draft, slot)
+}
+
+// How long a dish takes if it goes in at the start of its slot. It follows the center on from
+// there, through each change of company.
+pub fn time_from_start(draft: Schedule, slot: Slot) -> Int {
+  outlook = outlook_alone(slot).at(slot.to - 1, slot, draft.slots)
+  outlook.done_in - slot.from + door_allowance(draft, slot)
+}
+
+fn door_allowance(draft: Schedule, slot: Slot) -> Int {
+  visit_allowance(slot.dish.goal) * draft.visits_during(slot)
 }
 
 // How long before the end of its slot a dish has to go in. It follows the center back from there,

@@ -16,6 +16,7 @@ import ./schedule { Schedule, Slot }
 const door_dip = 40
 
 const max_gap_rounds = 4
+const max_length_rounds = 4
 const max_wait_rounds = 4
 
 // An estimate that's off by no more than this stands, so that a display's times don't flicker.
@@ -120,10 +121,10 @@ fn line_up_with(
 
   // Moving one dish changes the company of others, which may then need a gap too.
   for _ in 0..max_gap_rounds {
-    revised = revise(jobs, arrange(oven, inside, jobs, serving, 0), serving)
-    advanced = give_head_starts(revised, arrange(oven, inside, revised, serving, 0), serving)
+    revised = arrange_revised(oven, inside, jobs, serving, 0)
+    advanced = give_head_starts(revised.jobs, revised.schedule, serving)
     moved = use_earlier_gaps(oven, inside, advanced, serving)
-    if moved == revised { break }
+    if moved == revised.jobs { break }
     jobs = moved
   }
 
@@ -243,8 +244,7 @@ fn settle(oven: Oven, inside: Schedule, jobs: [Job], serving: Serving, age: Int)
 
   var settled = copy jobs, rounds = 0
   loop {
-    draft = arrange(oven, inside, settled, serving, age)
-    var schedule = arrange(oven, inside, revise(settled, draft, serving), serving, age)
+    var schedule = arrange_revised(oven, inside, settled, serving, age).schedule
     waits = delay.hold_back(edit schedule, inside.slots, oven, serving)
     prove schedule.slots[inside.slots.size..].map(slot => slot.dish) == settled.map(job => job.dish)
     if waits.is_empty() { return Settled { jobs: settled, schedule } }
@@ -296,13 +296,55 @@ fn end_of_wait(schedule: Schedule, job: Job, earliest: Int) -> Int {
   max(earliest, clear)
 }
 
-// A dish's company may not be what it was when the plan was made. If it now takes longer or shorter
-// in the draft, its start moves so that it ends at the same time.
-fn revise(jobs: [Job], draft: Schedule, serving: Serving) -> List<Job> {
+// Books the jobs for as long as they take in their company, which may not be what it was when the
+// plan was made. A new length moves a job into other company again, so that's then checked.
+fn arrange_revised(
+  oven: Oven,
+  inside: Schedule,
+  jobs: [Job],
+  serving: Serving,
+  age: Int,
+) -> Settled {
+  claim is_arranged(result.schedule.slots, oven, inside.slots, jobs)
+  claim is_all_fresh(result.schedule.slots[inside.slots.size..], serving)
+  claim result.jobs.map(job => job.dish) == jobs.map(job => job.dish)
+
+  draft = arrange(oven, inside, jobs, serving, age)
+  var revised =
+    revise(jobs, job => time_in_company(draft, job.dish, serving.can_go_stale(job.dish)))
+  var rounds = 0
+  loop {
+    schedule = arrange(oven, inside, revised, serving, age)
+    checked = revise(revised, job => checked_length(job, schedule, serving, age))
+    if checked == revised or rounds == max_length_rounds {
+      return Settled { jobs: revised, schedule }
+    }
+
+    revised = checked
+    rounds += 1
+  }
+}
+
+// A job that's been held up has a fixed start, and any other has a fixed end.
+fn checked_length(job: Job, schedule: Schedule, serving: Serving, age: Int) -> Int {
+  slot = schedule.slot_of(job.dish)
+  length = if job.start == slot.from + age {
+    estimate.time_to_end(schedule, slot)
+  } else {
+    estimate.time_from_start(schedule, slot)
+  }
+
+  // A stay that's too long does no harm, unless it makes the dish stale or shows it as late.
+  is_close_needed = serving.can_go_stale(job.dish) or serving.late(slot) > 0
+  if is_close_needed { length } else { max(length, job.length) }
+}
+
+// If a job now takes longer or shorter, its start moves so that it ends at the same time.
+fn revise(jobs: [Job], length_of: fn(Job) -> Int) -> List<Job> {
   claim result.map(job => job.dish) == jobs.map(job => job.dish)
 
   jobs.map(job => {
-    length = time_in_company(draft, job.dish, serving.can_go_stale(job.dish))
+    length = length_of(job)
     if (length - job.length).abs() <= estimate_slack { return job }
     Job { ..job, length, start: job.start.map(start => start + job.length - length) }
   })
