@@ -27,6 +27,8 @@ None.
 15. Until `target` is used, every other command answers as it did before there was such a command,
     with the same exception.
 16. A tray that has left the oven holds no other back, beyond the time that the air needs to change.
+17. While the door is shut and no tray is due or done, time alone never takes a dish from `late=0` to
+    over five minutes late.
 
 ## Other rules
 - A dish is refused while the air is still hotter than it accepts, even if it shares a climate. Air
@@ -92,6 +94,8 @@ None.
 - The plan's sequence is worked out again only on `add`, `cancel`, `serve`, `target`, and the `unload`
   of an unfinished tray. Between those, a tray loses its turn only by being held back. The times slip
   with the oven, and a tray's are revised if its company would make it over two minutes faster or slower.
+- Behind a shut door, the board's times just count down until a tray is done, or has been due for 90
+  seconds. In those 90 seconds it may push the others back, even if it has no serving time.
 - A tray that's due may still be refused as `too-hot` beside a dish that had the oven hotter. Holding
   the door open cools the air by a few degrees a second.
 - A cleaning can't be stopped, and leaves the air at 90 °C in full steam.

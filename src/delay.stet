@@ -35,7 +35,7 @@ fn Serving.is_spoiled(self, name: Name, before: Int, after: Int) -> Bool {
 
 // The trays inside that the dish would spoil if it went in now, by the exact forecast. Both ovens
 // here pay for the door and the cold tray, so only the setting differs.
-fn spoiled_now(oven: Oven, serving: Serving, dish: Dish) -> List<Name> {
+pub fn spoiled_now(oven: Oven, serving: Serving, dish: Dish) -> List<Name> {
   claim if result.is_empty() { is_harmless(oven, serving, dish) }
   claim every name in result { oven.holds(name) }
 
@@ -58,6 +58,15 @@ fn spoiled_now(oven: Oven, serving: Serving, dish: Dish) -> List<Name> {
   }
 
   spoiled
+}
+
+// The same, if the oven is left shut for this long first.
+fn spoiled_after(seconds: Int, oven: Oven, serving: Serving, dish: Dish) -> List<Name> {
+  if oven.is_empty() or oven.set_for(dish).setting == oven.setting { return [] }
+
+  var future = oven.closed()
+  for _ in 0..seconds { future.tick() }
+  spoiled_now(future, Serving { ..serving, now: serving.now + seconds }, dish)
 }
 
 // A schedule, as its waiting trays are gone through in order of loading.
@@ -121,6 +130,7 @@ fn Review.spoiled_inside(self, newcomer: Slot) -> List<Slot> {
   claim if result.is_empty() and newcomer.from == 0 { is_harmless(@oven, @serving, newcomer.dish) }
 
   // A cook may load any of the trays that are due first, so each has to be harmless by itself.
+  is_first = @earlier.size == @inside.size
   if newcomer.from == 0 {
     names = spoiled_now(@oven, @serving, newcomer.dish)
     spoiled = @inside.filter(slot => names.has(slot.dish.name))
@@ -128,13 +138,18 @@ fn Review.spoiled_inside(self, newcomer: Slot) -> List<Slot> {
       any slot in spoiled { slot.dish.name == name }
     }
 
-    is_first = @earlier.size == @inside.size
     if is_first or not spoiled.is_empty() { return spoiled }
   }
 
-  @inside.filter(slot => {
+  estimated = @inside.filter(slot => {
     @spoils_on_entry(newcomer, slot, Outlook { setting: @oven.setting, done_in: slot.to })
   })
+
+  // If it's the cook's next job, the check that it will face when it falls due can be made now.
+  is_next = is_first and @inside.all(slot => newcomer.from < slot.to)
+  if not is_next or not estimated.is_empty() { return estimated }
+  foreseen = spoiled_after(newcomer.from, @oven, @serving, newcomer.dish)
+  @inside.filter(slot => foreseen.has(slot.dish.name))
 }
 
 // A waiting tray's times already allow for its company, so one that's in time is no reason to wait.

@@ -63,7 +63,8 @@ pub fn Kitchen.new() -> Kitchen { Kitchen {} }
 
 pub fn Kitchen.advance_to(edit self, time: Int) {
   claim @now == max(old @now, time)
-  claim identical(self, Kitchen { ..old self, now: @now, oven: @oven })
+  claim identical(self, Kitchen { ..old self, now: @now, oven: @oven, plan: @plan })
+  claim @plan.has_same_sequence(old @plan)
 
   // The oven gets one tick for each second, and nothing else but a new setting if it's empty.
   spec elapsed = max(time - old @now, 0)
@@ -94,7 +95,11 @@ pub fn Kitchen.advance_to(edit self, time: Int) {
   claim @oven.has_same_dishes(old @oven)
   claim @keeps_late(old self, [])
 
-  if @now < time { @preheat() }
+  if @now < time {
+    @plan.keep_steady(@oven, Serving { times: @serving_times, now: @now })
+    @preheat()
+  }
+
   spec start = @oven
   while @now < time {
     invariant @now >= old @now and identical(start.after(@now - old @now), some(@oven))

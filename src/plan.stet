@@ -1,5 +1,5 @@
 // Works out when to load each waiting tray. Times are in seconds from now.
-part proofs/plan
+part timetable, proofs/plan
 
 import ./air { degree }
 import ./climate { Climate, Tolerance }
@@ -55,7 +55,12 @@ type Job {
 // The sequence of the waiting trays, and when each would ideally start. It's made only when the
 // orders change or a tray comes out unfinished. If it were made for every report, a near tie could
 // reshuffle it in mid-service.
-pub type Plan { made_at: Int = 0, jobs: List<Job> = [] }
+pub type Plan {
+  made_at: Int = 0,
+  jobs: List<Job> = [],
+  posted: List<Job> = [],  // The times that the board is counting down, if any.
+}
+  claim @posted.is_empty() or is_permutation(@posted.map(job => job.dish), @dishes())
 
 pub spec fn Plan.dishes(self) -> [Dish] { @jobs.map(job => job.dish) }
 
@@ -134,6 +139,7 @@ fn line_up_with(
 pub fn Plan.remove(edit self, name: Name) {
   claim @dishes() == (old @dishes()).filter(dish => dish.name != name)
 
+  @posted = []
   @jobs.retain(job => job.dish.name != name)
 }
 
@@ -142,6 +148,7 @@ pub fn Plan.review_waits(edit self, oven: Oven, serving: Serving) {
   claim is_permutation(@dishes(), old @dishes())
 
   if @jobs.is_empty() { return }
+  @posted = []
   inside = schedule_inside(oven, forecast.seconds_left(oven))
   freed = @jobs.map(job => Job { ..job, waits_for: [] })
   @jobs = decide_waits(oven, inside, freed, freed, serving, serving.now - @made_at)
@@ -157,7 +164,8 @@ pub fn Plan.slots(self, oven: Oven, seconds_left: [Int], serving: Serving) -> Li
   claim spoils_none_now(result, oven, serving) and is_all_fresh(result, serving)
 
   inside = schedule_inside(oven, seconds_left)
-  schedule = settle(oven, inside, @jobs, serving, serving.now - @made_at).schedule
+  schedule = @count_down(oven, inside, serving)
+    else settle(oven, inside, @jobs, serving, serving.now - @made_at).schedule
   waiting = schedule.slots[inside.slots.size..]
   sorted = waiting.sorted_by(slot => slot.from)
   proof rest_is_safe(oven, seconds_left, schedule, inside.slots, waiting)
@@ -234,13 +242,7 @@ type Settled { jobs: List<Job>, schedule: Schedule }
 fn settle(oven: Oven, inside: Schedule, jobs: [Job], serving: Serving, age: Int) -> Settled {
   proved require delay.lists_all(inside.slots, oven)
   claim is_permutation(result.jobs.map(job => job.dish), jobs.map(job => job.dish))
-  claim result.schedule.slots.size >= inside.slots.size
-    and result.schedule.slots[..inside.slots.size] == inside.slots
-
-  spec waiting = result.schedule.slots[inside.slots.size..]
-  claim is_permutation(waiting.map(slot => slot.dish), jobs.map(job => job.dish))
-  claim every slot in waiting { oven.locked_for() <= slot.from < slot.to }
-  claim spoils_none_now(waiting, oven, serving) and is_all_fresh(waiting, serving)
+  claim is_fitted(result.schedule, oven, inside, jobs.map(job => job.dish), serving)
 
   var settled = copy jobs, rounds = 0
   loop {

@@ -28,6 +28,23 @@ spec fn is_arranged(slots: [Slot], oven: Oven, inside: [Slot], jobs: [Job]) -> B
     }
 }
 
+// The slots inside, and then one for each dish that's fit to be shown on the board.
+spec fn is_fitted(
+  whole: Schedule,
+  oven: Oven,
+  inside: Schedule,
+  dishes: [Dish],
+  serving: Serving,
+) -> Bool {
+  if whole.slots.size < inside.slots.size { return false }
+  waiting = whole.slots[inside.slots.size..]
+  whole.slots[..inside.slots.size] == inside.slots
+    and is_permutation(waiting.map(slot => slot.dish), dishes)
+    and (every slot in waiting { oven.locked_for() <= slot.from < slot.to })
+    and spoils_none_now(waiting, oven, serving)
+    and is_all_fresh(waiting, serving)
+}
+
 pub proof fn due_tray_fits(oven: Oven, seconds_left: [Int], slots: [Slot], due: Slot) {
   require is_safe(slots, oven, seconds_left), slots.has(due), due.from == 0
   claim oven.has_place_for(due.dish)
