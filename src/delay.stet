@@ -112,6 +112,7 @@ pub fn hold_back(
     newcomer = schedule.slots[at]
     waiting = schedule.slots[inside.size..]
     spoiled = review.spoiled_inside(newcomer)
+      + inside.filter(slot => review.holds_up_follower(newcomer, slot, waiting))
       + waiting.filter(slot => review.spoils_waiting(newcomer, slot, schedule))
     if spoiled.max_by(slot => slot.to) is some(last) {
       _ = waits.get_or_insert(newcomer.dish.name, last.dish.name)
@@ -150,6 +151,20 @@ fn Review.spoiled_inside(self, newcomer: Slot) -> List<Slot> {
   if not is_next or not estimated.is_empty() { return estimated }
   foreseen = spoiled_after(newcomer.from, @oven, @serving, newcomer.dish)
   @inside.filter(slot => foreseen.has(slot.dish.name))
+}
+
+// An unhurried tray may slow one inside that's still in time, and so spoil the next.
+fn Review.holds_up_follower(self, newcomer: Slot, slot: Slot, waiting: [Slot]) -> Bool {
+  if @serving.has_time_for(newcomer.dish) or newcomer.from >= slot.to { return false }
+
+  before = estimate.stay_among(slot, @oven.setting, @earlier)
+  after = estimate.stay_among(slot, @oven.setting, @earlier + [newcomer])
+  waiting.any(next => {
+    if next.dish.accepts.can_share_with(slot.dish.accepts) { return false }
+    length = next.to - next.from
+    anyway = max(next.to, before.makes_way_for(next.dish) + length)
+    @serving.is_spoiled(next.dish.name, anyway, after.makes_way_for(next.dish) + length)
+  })
 }
 
 // A waiting tray's times already allow for its company, so one that's in time is no reason to wait.

@@ -93,3 +93,11 @@ pub fn Outlook.at(self, time: Int, slot: Slot, company: [Slot]) -> Outlook {
 
   outlook
 }
+
+// The stay of a tray that's inside, if this company comes and goes. Its slot supposes that the
+// `setting` stays as it is.
+pub fn stay_among(slot: Slot, setting: Climate, company: [Slot]) -> Slot {
+  last = company.map(other => other.to).max() else return slot
+  start = Outlook { setting, done_in: slot.to }
+  Slot { ..slot, to: start.at(last, Slot { ..slot, to: last + 1 }, company).done_in }
+}
