@@ -445,3 +445,23 @@ test "a confit doesn't slow a beef that's inside, if a fish has to follow that" 
 
   kitchen.expect_to_end_well()
 }
+
+test "a roast, a gratin and a beef for one table are cooked together" {
+  serve = each("serve=3h", "serve=2h")
+  orders: List<Text> = [
+    "add roast {roast} keeps=30m {serve}",
+    order(:gratin, "keeps=30m {serve}"),
+    order(:beef, "keeps=45m {serve}"),
+  ]
+
+  var kitchen = kitchen_after(each(orders, orders.reversed()))
+  kitchen.expect_to_end_well()
+}
+
+test "a roast and a meringue for half an hour later are both in time" {
+  set_time_limit(120s)
+  var kitchen =
+    kitchen_after(["add roast {roast} serve=3h", "add meringue {meringue} serve={each(200..221)}m"])
+
+  kitchen.expect_to_end_well()
+}
