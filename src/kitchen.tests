@@ -465,3 +465,13 @@ test "a roast and a meringue for half an hour later are both in time" {
 
   kitchen.expect_to_end_well()
 }
+
+test "if the first board has all in time, none ends over five minutes late, in 400 services" {
+  set_time_limit(240s)
+  var rng = random.new(each(0..400))
+  var kitchen = kitchen_after(sharing_orders(edit rng))
+  if kitchen.planned_late().any((_, late) => late > 0) { return }
+
+  serving_times = copy kitchen.serving_times
+  for name, time in kitchen.run_service(10) { expect time <= serving_times[name] + 300 }
+}
