@@ -78,14 +78,15 @@ None.
 - A dish that's cooked early has 90 seconds of its `keeps` to spare, if that only delays dishes that
   are late anyway.
 - If a dish doesn't keep long enough to start early and share with one that would slow it, the two
-  are planned apart, even if one is then late.
+  are planned apart, even if one is then late, unless that makes for more lateness.
 - Hurrying a tray that's inside is no reason to hold another back, even if it makes that one stale.
 - The plan holds a tray back if its change to the setting would add more than five minutes to the
   `late` of a tray that's inside, or that will be by then. A tray with no serving time also gives way
   to those that have one and go in after it. The cost of the door or of a cold tray doesn't count.
 - For a tray that's inside, that `late` is the one that the board would show, which supposes that the
-  newcomer stays. So even a short dish may be held back. If both have serving times and there's
-  room, the plan starts the slowed dish early instead, so that they can still share.
+  newcomer stays, and that no hotter dish joins them. So even a short dish may be held back. If both
+  have serving times and there's room, the plan starts the slowed dish early instead, so that they can
+  still share. Otherwise the board shows the wait from the start, unless it's a close call.
 - A tray is held back until the one that it would harm is out and the air has had time to change. It
   then takes the first gap that it fits, and doesn't push out a dish that has a serving time. Each
   `add`, `cancel`, `serve`, `target`, `load` and `unload` frees any tray that would no longer do harm.

@@ -19,6 +19,9 @@ pub fn Serving.late(self, slot: Slot) -> Int {
   if @serve_in(slot.dish.name) is some(serve_in) { max(slot.to - serve_in, 0) } else { 0 }
 }
 
+// For choosing between plans. One long wait at a table is worse than two short ones.
+pub fn Serving.cost(self, slots: [Slot]) -> F64 { slots.sum(slot => F64(@late(slot)).powi(2)) }
+
 // The soonest that the dish can be done and still be fit to serve at its serving time.
 pub fn Serving.fresh_from(self, dish: Dish) -> Int? {
   (try @serve_in(dish.name)) - (try dish.keeps)
@@ -167,12 +170,14 @@ fn Review.holds_up_follower(self, newcomer: Slot, slot: Slot, waiting: [Slot]) -
   })
 }
 
-// A waiting tray's times already allow for its company, so one that's in time is no reason to wait.
 fn Review.spoils_waiting(self, newcomer: Slot, slot: Slot, schedule: Schedule) -> Bool {
   name = slot.dish.name
   if not slot.overlaps(newcomer.from, newcomer.to) or name == newcomer.dish.name { return false }
 
   serve_in = @serving.serve_in(name) else return false
+  if @will_be_held_back(newcomer, slot) { return true }
+
+  // A waiting tray's times already allow for its company, so one that's in time is unharmed.
   is_unhurried = not @serving.has_time_for(newcomer.dish)
   gives_way = is_unhurried or slot.from <= newcomer.from
   if not gives_way or @end_among(slot, schedule.slots) <= serve_in + max_added_late { return false }
@@ -182,6 +187,14 @@ fn Review.spoils_waiting(self, newcomer: Slot, slot: Slot, schedule: Schedule) -
   company = @earlier + ahead
   @serving.is_spoiled(name, @end_among(slot, company), @end_among(slot, company + [newcomer]))
     or @spoils_on_entry(newcomer, slot, estimate.outlook_alone(slot))
+}
+
+// Once the slot's tray is inside, its `late` won't allow for any company that's still to come or
+// go. A close call is left until then, when it can be made exactly.
+fn Review.will_be_held_back(self, newcomer: Slot, slot: Slot) -> Bool {
+  if not @earlier.any(other => other.dish == slot.dish) { return false }
+  outlook = estimate.outlook_alone(slot)
+  @spoils_on_entry(newcomer, slot, Outlook { ..outlook, done_in: outlook.done_in - outlook_margin })
 }
 
 // When a waiting tray would be done with this company, in place of what it had in the draft.
@@ -212,10 +225,10 @@ pub fn last_spoiled(without: Schedule, whole: Schedule, serving: Serving) -> Slo
   spoiled.max_by(slot => slot.to)
 }
 
-// The board's `late` supposes that a newcomer stays. So one that's planned to leave again in good
-// time could still be held back when it falls due. Returns how much sooner the slot's tray has to
-// go in for the board to show it in time throughout, or none if there's no such risk, even
-// with an estimate that's `margin` too short.
+// The board's `late` supposes that the setting stays as a newcomer leaves it. So one that's planned
+// to share could still be held back when it falls due. Returns how much sooner the slot's tray has
+// to go in for the board to show it in time throughout, or none if there's no such risk, even with
+// an estimate that's `margin` too short.
 pub fn head_start(
   slot: Slot,
   slots: [Slot],
@@ -229,8 +242,8 @@ pub fn head_start(
   start = estimate.outlook_alone(slot)
   leads = company.filter_map(newcomer => {
     time = newcomer.from
-    comes_and_goes = slot.from < time and newcomer.to < slot.to
-    if not (comes_and_goes and serving.has_time_for(newcomer.dish)) { return none }
+    joins = slot.from <= time and newcomer.dish != slot.dish
+    if not (joins and serving.has_time_for(newcomer.dish)) { return none }
 
     before = start.at(time, slot, company.filter(other => other.from < time))
     after = start.at(time, slot, company)

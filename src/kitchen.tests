@@ -142,7 +142,7 @@ test "a roast starts early enough that a short, cool dish can still share with i
 test "a roast and a meringue for the same table are cooked together, and neither is late" {
   var kitchen = kitchen_after(["add roast {roast} serve=3h", "add meringue {meringue} serve=3h"])
   came_out = kitchen.run_service(10)
-  expect (came_out["roast"], came_out["meringue"]) == (10709, 10769)
+  expect (came_out["roast"], came_out["meringue"]) == (10239, 10769)
 }
 
 // ## Dishes that don't keep

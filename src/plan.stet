@@ -84,8 +84,10 @@ pub fn make(oven: Oven, serving: Serving, orders: [Order]) -> Plan {
 }
 
 // A dish may not keep long enough for the head start that it needs. Its company would then be held
-// back when it fell due, and the dish would be done early without it. So they're planned apart.
+// back when it fell due, and the dish would be done early without it. So they're planned apart,
+// unless that makes for more lateness.
 fn line_up(oven: Oven, inside: Schedule, orders: [Order], serving: Serving) -> List<Job> {
+  proved require delay.lists_all(inside.slots, oven)
   claim is_permutation(result.map(job => job.dish), orders.map(order => order.dish))
 
   jobs = line_up_with(oven, inside, orders, serving, [])
@@ -99,7 +101,10 @@ fn line_up(oven: Oven, inside: Schedule, orders: [Order], serving: Serving) -> L
   })
 
   if unslowed.is_empty() { return jobs }
-  line_up_with(oven, inside, orders, serving, unslowed.map(slot => slot.dish.name))
+  apart = line_up_with(oven, inside, orders, serving, unslowed.map(slot => slot.dish.name))
+  cost_together = serving.cost(settle(oven, inside, jobs, serving, 0).schedule.slots)
+  cost_apart = serving.cost(settle(oven, inside, apart, serving, 0).schedule.slots)
+  if cost_together < cost_apart { jobs } else { apart }
 }
 
 // The `unslowed` dishes get no company that needs cooler or drier air than they'd have alone.
@@ -126,11 +131,9 @@ fn line_up_with(
 
   // Moving one dish changes the company of others, which may then need a gap too.
   for _ in 0..max_gap_rounds {
-    revised = arrange_revised(oven, inside, jobs, serving, 0)
-    advanced = give_head_starts(revised.jobs, revised.schedule, serving)
-    moved = use_earlier_gaps(oven, inside, advanced, serving)
-    if moved == revised.jobs { break }
-    jobs = moved
+    revised = arrange_revised(oven, inside, jobs, serving, 0).jobs
+    jobs = use_earlier_gaps(oven, inside, revised, serving)
+    if jobs == revised { break }
   }
 
   jobs
@@ -300,6 +303,7 @@ fn end_of_wait(schedule: Schedule, job: Job, earliest: Int) -> Int {
 
 // Books the jobs for as long as they take in their company, which may not be what it was when the
 // plan was made. A new length moves a job into other company again, so that's then checked.
+// Head starts go by the lengths, and so come last.
 fn arrange_revised(
   oven: Oven,
   inside: Schedule,
@@ -317,7 +321,8 @@ fn arrange_revised(
   var rounds = 0
   loop {
     schedule = arrange(oven, inside, revised, serving, age)
-    checked = revise(revised, job => checked_length(job, schedule, serving, age))
+    var checked = revise(revised, job => checked_length(job, schedule, serving, age))
+    if checked == revised { checked = give_head_starts(revised, schedule, serving, age) }
     if checked == revised or rounds == max_length_rounds {
       return Settled { jobs: revised, schedule }
     }
@@ -353,13 +358,13 @@ fn revise(jobs: [Job], length_of: fn(Job) -> Int) -> List<Job> {
 }
 
 // A dish starts early if that saves a later one from having to wait for it.
-fn give_head_starts(jobs: [Job], draft: Schedule, serving: Serving) -> List<Job> {
+fn give_head_starts(jobs: [Job], draft: Schedule, serving: Serving, age: Int) -> List<Job> {
   claim result.map(job => job.dish) == jobs.map(job => job.dish)
 
   jobs.map(job => {
     slot = draft.slot_of(job.dish)
     lead = delay.head_start(slot, draft.slots, serving) else return job
-    Job { ..job, start: job.start.map(start => min(start, slot.from - lead)) }
+    Job { ..job, start: job.start.map(start => min(start, slot.from + age - lead)) }
   })
 }
 
