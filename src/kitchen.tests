@@ -475,3 +475,26 @@ test "if the first board has all in time, none ends over five minutes late, in 4
   serving_times = copy kitchen.serving_times
   for name, time in kitchen.run_service(10) { expect time <= serving_times[name] + 300 }
 }
+
+// The hen has to be out before the fish can go in, and there's no time to spare.
+fn hen_overdue(more_orders: [Text]) -> Kitchen {
+  var kitchen = Kitchen()
+  put_in(edit kitchen, "gratin", Dinner.gratin.fields)
+  send_all(edit kitchen, [order(:hen, "serve=50m"), order(:fish, "serve=50m")] + more_orders)
+  pass(edit kitchen, number(kitchen, "waiting hen", "load_in") + each(10, 60))
+  kitchen
+}
+
+test "a hen that's due stays due when a later order is added" {
+  var kitchen = hen_overdue([])
+  send_all(edit kitchen, [order(:roots, each("serve=3h", "serve=80m", ""))])
+  expect send(edit kitchen, "next") == "ok tray=hen load_in=0"
+  kitchen.expect_to_end_well()
+}
+
+test "so it does when a later order is canceled or changed" {
+  var kitchen = hen_overdue([order(:roots, "serve=3h"), order(:beef, "serve=6h")])
+  send_all(edit kitchen, [each("cancel roots", "serve 4h roots", "target beef 60")])
+  expect send(edit kitchen, "next") == "ok tray=hen load_in=0"
+  kitchen.expect_to_end_well()
+}
