@@ -498,3 +498,26 @@ test "so it does when a later order is canceled or changed" {
   expect send(edit kitchen, "next") == "ok tray=hen load_in=0"
   kitchen.expect_to_end_well()
 }
+
+test "an order for hours later never takes the turn of a tray that's due, in 300 services" {
+  set_time_limit(120s)
+  var rng = random.new(each(0..300)), kitchen = Kitchen()
+  put_in(edit kitchen, "first", any_sharer(edit rng))
+  send_all(edit kitchen, sharing_orders(edit rng) + ["add later {any_sharer(edit rng)} serve=24h"])
+  pass(edit kitchen, kitchen.upcoming()[0].from + rng.below(120))
+
+  due = kitchen.due()
+  for line in ["add more {any_sharer(edit rng)} serve=16h", "cancel later", "serve 16h later"] {
+    var changed = copy kitchen
+    send_all(edit changed, [line])
+    expect due.all(name => changed.due().has(name))
+  }
+}
+
+test "an urgent order may still take the turn of a tray that can wait" {
+  var kitchen = kitchen_after(["add confit {confit}"])
+  pass(edit kitchen, 140)
+  expect send(edit kitchen, "next") == "ok tray=confit load_in=0"
+  send_all(edit kitchen, [each(order(:fish, "serve=20m"), "add pudding {pudding} serve=250m")])
+  expect kitchen.planned_late().values() == [0, 0]
+}
