@@ -1,7 +1,10 @@
 # Notes
 
 ## Open questions
-None.
+- Is this what you mean by "clear of all the others by an hour" in rule 18? I took it to cover any
+  order whose serving time is an hour or more after the due tray would be done. If that tray has no
+  serving time, the order's start has to be that much later. So an urgent order can still take the
+  turn of a long dish, even if their serving times are hours apart.
 
 ## Rules that must always hold
 1. A dish goes in only if one climate suits it and everything already inside, and the oven stays set
@@ -29,6 +32,8 @@ None.
 16. A tray that has left the oven holds no other back, beyond the time that the air needs to change.
 17. While the door is shut and no tray is due or done, time alone never takes a dish from `late=0` to
     over five minutes late.
+18. A tray that's due now and in time stays due when I add, cancel or move an order that's clear of
+    all the others by an hour or more.
 
 ## Other rules
 - A dish is refused while the air is still hotter than it accepts, even if it shares a climate. Air
@@ -95,6 +100,9 @@ None.
 - The plan's sequence is worked out again only on `add`, `cancel`, `serve`, `target`, and the `unload`
   of an unfinished tray. Between those, a tray loses its turn only by being held back. The times slip
   with the oven, and a tray's are revised if its company would make it over two minutes faster or slower.
+- A tray that's due keeps its turn as in rule 18 even if it's late, or the command is `target`. Nor
+  does a nearer order or an early `unload` put it off and leave it late, if there's less lateness in
+  all with it going in now.
 - Behind a shut door, the board's times just count down until a tray is done, or has been due for 90
   seconds. In those 90 seconds it may push the others back, even if it has no serving time.
 - A tray that's due may still be refused as `too-hot` beside a dish that had the oven hotter. Holding

@@ -317,7 +317,7 @@ test "with no `keeps`, each reply and each board is as it was, apart from the ad
 
 test "with no `keeps`, the advice changes only on purpose" {
   set_time_limit(120s)
-  expect checksum_of_replies(Kitchen(), reply => reply) == 8711007287926480290
+  expect checksum_of_replies(Kitchen(), reply => reply) == 9059093802767183923
 }
 
 // ## Changing a target

@@ -29,7 +29,7 @@ pub fn Serving.fresh_from(self, dish: Dish) -> Int? {
 
 pub fn Serving.can_go_stale(self, dish: Dish) -> Bool { @fresh_from(dish) is not none }
 
-fn Serving.has_time_for(self, dish: Dish) -> Bool { @times.has(dish.name) }
+pub fn Serving.has_time_for(self, dish: Dish) -> Bool { @times.has(dish.name) }
 
 // Whether it spoils the tray to move its finish from `before` to `after`.
 fn Serving.is_spoiled(self, name: Name, before: Int, after: Int) -> Bool {

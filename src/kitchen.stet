@@ -4,7 +4,7 @@ import ./dish { Dish, Name, Seconds, Target }
 import ./finished { Finished }
 import ./forecast
 import ./oven { Oven, Shelf, shelf_count }
-import ./plan { Order, Plan }
+import ./plan { Change, Order, Plan }
 import ./refusal { Refusal }
 import ./schedule { Slot }
 import ./tray { Tray }
@@ -183,9 +183,10 @@ pub fn Kitchen.add(edit self, dish: Dish, serve_in: Seconds?) {
 
   if @has(dish.name) { fail Refusal.name_taken }
   if @waiting.size + @pass.size >= max_waiting { fail Refusal.rack_full }
+  change = @change_to([Order { dish, serve_in }])
   @waiting.push(dish)
   if serve_in is some(seconds) { @serving_times[dish.name] = @now + seconds }
-  @plan = plan_for(@oven, @waiting, Serving { times: @serving_times, now: @now })
+  @plan = plan_for(@oven, @waiting, Serving { times: @serving_times, now: @now }, change)
 }
 
 // Takes a tray off the rack, or throws one on the pass away.
@@ -199,6 +200,7 @@ pub fn Kitchen.cancel(edit self, name: Name) {
 
   claim identical(@oven, old @oven) and @now == old @now
 
+  change = @change_to(@orders_of([name]))
   if @has_on_pass(name) {
     @pass.retain(each => each.dish.name != name)
   } else {
@@ -206,7 +208,7 @@ pub fn Kitchen.cancel(edit self, name: Name) {
   }
 
   @serving_times.swap_remove(name)
-  @plan = plan_for(@oven, @waiting, Serving { times: @serving_times, now: @now })
+  @plan = plan_for(@oven, @waiting, Serving { times: @serving_times, now: @now }, change)
 }
 
 // Sets or clears these trays' serving time.
@@ -222,6 +224,7 @@ pub fn Kitchen.serve(edit self, names: [Name], serve_in: Seconds?) {
   claim identical(@oven, old @oven) and @now == old @now
 
   if not names.all(name => @has(name)) { fail Refusal.no_such_tray }
+  change = @change_to(@orders_of(names).flat_map(order => [order, Order { ..order, serve_in }]))
   for name in names {
     if serve_in is some(seconds) {
       @serving_times[name] = @now + seconds
@@ -230,7 +233,7 @@ pub fn Kitchen.serve(edit self, names: [Name], serve_in: Seconds?) {
     }
   }
 
-  @plan = plan_for(@oven, @waiting, Serving { times: @serving_times, now: @now })
+  @plan = plan_for(@oven, @waiting, Serving { times: @serving_times, now: @now }, change)
 }
 
 pub spec fn Kitchen.can_set_target(self, name: Name, target: Target) -> Bool {
@@ -263,13 +266,14 @@ pub fn Kitchen.set_target(edit self, name: Name, target: Target) {
   claim @now == old @now
 
   if @has_on_pass(name) { fail Refusal.already_done }
+  change = @change_to(@orders_of([name]))
   if @waiting.find_where(dish => dish.name == name) is some(place) {
     @waiting[place] = @waiting[place].with_target(target)
   } else {
     @oven.set_target(name, target)
   }
 
-  @plan = plan_for(@oven, @waiting, Serving { times: @serving_times, now: @now })
+  @plan = plan_for(@oven, @waiting, Serving { times: @serving_times, now: @now }, change)
 }
 
 pub fn Kitchen.serving(self) -> Serving { Serving { times: @serving_times, now: @now } }
@@ -325,13 +329,24 @@ spec fn Kitchen.shows_same(self, before: Kitchen, dish: Dish, finish: Int, was: 
 }
 
 // This isn't a method, because a kitchen whose plan is out of date can't be passed on.
-fn plan_for(oven: Oven, waiting: [Dish], serving: Serving) -> Plan {
+fn plan_for(oven: Oven, waiting: [Dish], serving: Serving, change: Change) -> Plan {
   claim is_permutation(result.dishes(), waiting)
 
-  plan.make(oven, serving, waiting.map(dish => Order {
-    dish,
-    serve_in: serving.serve_in(dish.name),
-  }))
+  orders = waiting.map(dish => Order { dish, serve_in: serving.serve_in(dish.name) })
+  plan.remake(oven, serving, orders, change)
+}
+
+// Call this while the plan still fits the rack.
+fn Kitchen.change_to(self, named: [Order]) -> Change {
+  Change { due: @upcoming().filter(slot => slot.from == 0), named }
+}
+
+// Those of these trays that are on the rack or in the oven.
+fn Kitchen.orders_of(self, names: [Name]) -> List<Order> {
+  dishes = @waiting + @oven.shelves.filter_map(shelf => shelf?.dish)
+  dishes
+    .filter(dish => names.has(dish.name))
+    .map(dish => Order { dish, serve_in: @serve_in(dish.name) })
 }
 
 // When each waiting tray should go in and will come out, the next to load first.
@@ -457,9 +472,10 @@ pub fn Kitchen.unload(edit self, name: Name) -> Tray {
 
   @plan.review_waits(@oven, Serving { times: @serving_times, now: @now })
 
-  // The sequence supposed that the tray would stay until it was done.
+  // The sequence supposed that the tray would stay until it was done, whatever its serving time.
   if not tray.is_done {
-    @plan = plan_for(@oven, @waiting, Serving { times: @serving_times, now: @now })
+    change = @change_to([Order { dish: tray.dish, serve_in: none }])
+    @plan = plan_for(@oven, @waiting, Serving { times: @serving_times, now: @now }, change)
   }
 
   tray

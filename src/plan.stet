@@ -1,5 +1,5 @@
 // Works out when to load each waiting tray. Times are in seconds from now.
-part timetable, proofs/plan
+part timetable, turns, proofs/plan
 
 import ./air { degree }
 import ./climate { Climate, Tolerance }
@@ -66,7 +66,7 @@ pub spec fn Plan.dishes(self) -> [Dish] { @jobs.map(job => job.dish) }
 
 pub fn empty() -> Plan { Plan {} }
 
-pub fn make(oven: Oven, serving: Serving, orders: [Order]) -> Plan {
+fn make(oven: Oven, serving: Serving, orders: [Order]) -> Plan {
   claim is_permutation(result.dishes(), orders.map(order => order.dish))
 
   inside = schedule_inside(oven, forecast.seconds_left(oven))

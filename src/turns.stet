@@ -1,0 +1,90 @@
+// Lets a tray that's due keep its turn when the sequence is worked out again. A sequence may have
+// no time to spare, so a new one would find that the tray had missed its gap by a few seconds.
+part of plan
+
+// An order that isn't wanted until this long after a due tray is out never takes its turn.
+const clear_gap = 60 * 60
+
+// The trays that were due before a command, and each order that it names, as it was and as it is.
+pub data Change { due: List<Slot>, named: List<Order> }
+
+pub fn remake(oven: Oven, serving: Serving, orders: [Order], change: Change) -> Plan {
+  claim is_permutation(result.dishes(), orders.map(order => order.dish))
+
+  var fresh = make(oven, serving, orders)
+  turns = change.due.filter(slot => not change.named.any(order => order.dish == slot.dish))
+  if turns.is_empty() { return fresh }
+
+  seconds_left = forecast.seconds_left(oven)
+  slots = fresh.slots(oven, seconds_left, serving)
+  put_off = slots.filter(slot => slot.from > 0 and has_dish(turns, slot.dish))
+  firm = turns.filter(turn => change.named.all(order => is_clear_of(order, turn, serving)))
+  if put_off.any(slot => has_dish(firm, slot.dish)) {
+    return make_after(firm, oven, serving, orders)
+  }
+
+  // A nearer order may take a turn, but not if that only makes for more lateness.
+  if put_off.any(slot => serving.late(slot) > 0) {
+    kept = make_after(turns, oven, serving, orders)
+    if serving.cost(kept.slots(oven, seconds_left, serving)) < serving.cost(slots) { return kept }
+  }
+
+  // This saves working them out again for the next report.
+  if slots.any(slot => slot.from == 0) { fresh.post(slots, oven, serving) }
+  fresh
+}
+
+fn is_clear_of(order: Order, turn: Slot, serving: Serving) -> Bool {
+  serve_in = order.serve_in else return false
+
+  // An unhurried tray gives way to any that has a serving time, so it has to be clear of the start.
+  wanted_in = if serving.has_time_for(turn.dish) {
+    serve_in
+  } else {
+    serve_in - time_alone(order.dish)
+  }
+
+  wanted_in >= turn.to + clear_gap
+}
+
+fn has_dish(slots: [Slot], dish: Dish) -> Bool { slots.any(slot => slot.dish == dish) }
+
+// These trays stay due, and the other orders are planned as if they had just gone in.
+fn make_after(turns: [Slot], oven: Oven, serving: Serving, orders: [Order]) -> Plan {
+  claim is_permutation(result.dishes(), orders.map(order => order.dish))
+
+  var loaded = copy oven, due = List<Slot>(), others = List<Order>()
+  for at, order in orders {
+    invariant every dish: Dish {
+      due.map(slot => slot.dish).count_of(dish) + others.map(each => each.dish).count_of(dish)
+        == orders[..at].map(each => each.dish).count_of(dish)
+    }
+
+    if turns.first_where(slot => slot.dish == order.dish) is some(turn) {
+      loaded = loaded.cooled_for(turn.dish).0
+      _ = loaded.load(turn.dish) catch _ { panic("trays that are due together can all go in") }
+      due.push(turn)
+    } else {
+      others.push(order)
+    }
+  }
+
+  first = due.map(slot => Job {
+    dish: slot.dish,
+    length: slot.to - slot.from,
+    start: if serving.has_time_for(slot.dish) { 0 } else { none },
+  })
+
+  rest = make(loaded, serving, others)
+  prove first.map(job => job.dish) == due.map(slot => slot.dish)
+  prove is_permutation((first + rest.jobs).map(job => job.dish), orders.map(order => order.dish))
+  jobs = (first + rest.jobs).sorted_by(job => job.start is none)
+  prove is_permutation(jobs.map(job => job.dish), orders.map(order => order.dish))
+
+  slots = due + rest.slots(loaded, forecast.seconds_left(loaded), serving)
+  prove is_permutation(slots.map(slot => slot.dish), orders.map(order => order.dish))
+
+  var plan = Plan { made_at: serving.now, jobs }
+  plan.post(slots, oven, serving)
+  plan
+}
