@@ -123,8 +123,32 @@ from two minutes to two hours.
 | Over five minutes later than the first board said | 1 | 16 minutes later, for being held back |
 
 Many of those tables can't be served in time, as when one orders both a fish and a souffle. Dishes
-with wide ranges, which slow or hurry each other a lot, do worse. In 3,600 such services, run once by
-hand, about one in 600 had a dish over five minutes stale, and the worst was 16 minutes.
+with wide ranges, which slow or hurry each other a lot, do worse. In 6,000 such services, run once by
+hand, three dishes were over five minutes stale, and the worst was 12 minutes.
+
+## Where the board can still make a dish needlessly late
+
+While the door is shut and there's nothing to load or unload, the board's times count down. A tray
+that's due stays due if you change an order for an hour or more after it would be done. Unloading an
+unfinished tray plans the rest again.
+
+But the plan comes from a short search, by estimates, so it can miss a way to have all in time. These
+are the worst cases known. Most involve a thick roast or beef, which a cool dish slows a lot.
+
+| What goes wrong | An example | How late |
+|-|-|-|
+| The plan misses a sequence that would work, and shows a dish late from the start | Rolls and a meringue (`keeps=2h`) and a roast (`keeps=30m`), all with `serve=110m`. The rolls could go first | The meringue, 94 minutes |
+| A tray is held back for another, whatever that costs it | With a fish inside, a roast and a meringue with `serve=105m`. The roast ends in time | The meringue, 91 minutes |
+| With no room for a head start, a tray that showed `late=0` is held back once the other is in | A roast, a gratin and a beef with `serve=70m`. The beef could go first | The beef, 31 minutes |
+| A tray with no serving time changes what a crowded oven can share | Seven dishes for three tables, and a roast with no serving time | Crisps, 18 minutes |
+| A tray inside is supposed to stay as slow as it is now, so any new order may reshuffle those that aren't yet due | A meringue with `serve=105m`, and a fish, a souffle and a roast with `serve=170m`. Roots are added after 94 minutes | The fish, 15 minutes |
+
+Eight or more trays that are held back can also keep a harmless one off a free shelf. With five roasts
+inside and eight meringues waiting, roots are told to wait 95 minutes. [REVIEWS.md](REVIEWS.md) has
+these dishes' fields.
+
+In 4,738 of those 6,000 services, the first board had every dish in time. Two of them still ended
+with a dish over five minutes late, and the worse by 35 minutes.
 
 ## What's proved
 
@@ -194,6 +218,8 @@ Nothing here proves that a cook who follows the plan gets a dish out on time, or
   `add` accepts, the cook always finishes, but no test limits how late. Where trays change each
   other's climate a lot, an estimate can be ten minutes out, and over an hour for extreme dishes.
   It isn't always the best possible plan.
+- That a tray which has left holds no other back, that time alone never takes a dish from `late=0` to
+  over five minutes late, and that a tray that's due keeps its turn. Each is tried in generated services.
 - That a waiting tray's times are revised when others go in or out, and that a dish which would be
   late takes an earlier gap.
 - Which trays are held back, apart from those that are due now, and for how long: that a tray waits
@@ -203,8 +229,8 @@ Nothing here proves that a cook who follows the plan gets a dish out on time, or
 - Which dishes are cooked early when some don't keep, and how stale and late they really come out. In
   500 services that are built so that all can be fresh and in time, the plan finds a way. Its search
   is short, and shorter with over 35 trays, so it can miss one.
-- That the old commands answer as they did while no dish has `keeps` and `target` isn't used, in 40
-  generated services.
+- That the old commands answer as they did while no dish has `keeps` and `target` isn't used, apart
+  from the plan's advice and preheating, in 40 generated services.
 - Which reason a refused `target` gives, and that a waiting tray with a new target is planned as if it
   had been added with it.
 - The values of `serve_in`, `late`, `stale` and `fit_for` that the board shows, the order of the pass,

@@ -290,7 +290,8 @@ test "rolls don't go on waiting for a pudding that's been taken out" {
   expect kitchen.run_service(10)["rolls"] <= 40 * 60
 }
 
-// Many of these can share, but slow or hurry each other a lot. The two roasts are listed twice.
+// Many of these can share, but slow or hurry the roast and the beef, which are drawn twice as
+// often.
 fn any_sharer(edit rng: random.Rng) -> Text {
   items = [Dinner.beef, :beef, :hen, :fish, :gratin, :roots, :rolls]
   menu: List<Text> = [roast, roast, confit, meringue, crisps]
