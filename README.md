@@ -129,7 +129,7 @@ hand, three dishes were over five minutes stale, and the worst was 12 minutes.
 ## Where the board can still make a dish needlessly late
 
 While the door is shut and there's nothing to load or unload, the board's times count down. A tray
-that's due stays due if you change an order for an hour or more after it would be done. Unloading an
+that's due stays due if you change an order that's an hour or more clear of it. Unloading an
 unfinished tray plans the rest again.
 
 But the plan comes from a short search, by estimates, so it can miss a way to have all in time. These
@@ -139,7 +139,7 @@ are the worst cases known. Most involve a thick roast or beef, which a cool dish
 |-|-|-|
 | The plan misses a sequence that would work, and shows a dish late from the start | Rolls and a meringue (`keeps=2h`) and a roast (`keeps=30m`), all with `serve=110m`. The rolls could go first | The meringue, 94 minutes |
 | A tray is held back for another, whatever that costs it | With a fish inside, a roast and a meringue with `serve=105m`. The roast ends in time | The meringue, 91 minutes |
-| With no room for a head start, a tray that showed `late=0` is held back once the other is in | A roast, a gratin and a beef with `serve=70m`. The beef could go first | The beef, 31 minutes |
+| With no room for a head start, a tray that showed `late=0` is held back once the other is in | A roast and a gratin (`keeps=30m`) and a beef (`keeps=45m`), all with `serve=70m`. The beef could go first | The beef, 31 minutes |
 | A tray with no serving time changes what a crowded oven can share | Seven dishes for three tables, and a roast with no serving time | Crisps, 18 minutes |
 | A tray inside is supposed to stay as slow as it is now, so any new order may reshuffle those that aren't yet due | A meringue with `serve=105m`, and a fish, a souffle and a roast with `serve=170m`. Roots are added after 94 minutes | The fish, 15 minutes |
 
