@@ -1,7 +1,7 @@
 // Services of any dishes that `add` accepts, judged by the replies that a cook would see. The
 // model here shares no rule with the code.
 import random { Rng }
-import ./helpers { pass, send, send_all }
+import ./helpers { wait, ask, tell }
 
 type Range { low: Int, high: Int }
 
@@ -111,7 +111,7 @@ type Service {
   cleaning_left: Int = 0,
 }
 
-fn Service.ask(edit self, line: Str) -> Text { send(edit @kitchen, line) }
+fn Service.ask(edit self, line: Str) -> Text { ask(edit @kitchen, line) }
 
 // Expects the command to be accepted just if it's valid, and returns whether it was.
 fn Service.attempt(edit self, line: Str, is_valid: Bool) -> Bool {
@@ -176,7 +176,7 @@ fn Service.add(edit self, name: Str, recipe: Recipe) {
 fn Service.open(edit self) { @is_open = @attempt("open", @cleaning_left == 0) }
 
 fn Service.close(edit self) {
-  send_all(edit @kitchen, ["close"])
+  tell(edit @kitchen, ["close"])
   @is_open = false
 }
 
@@ -214,7 +214,7 @@ fn Service.note_finishes(edit self, seconds: Int) {
 fn Service.wait(edit self, seconds: Int) {
   before = @rows()
   @note_finishes(seconds)
-  pass(edit @kitchen, seconds)
+  wait(edit @kitchen, seconds)
   @cleaning_left = max(@cleaning_left - seconds, 0)
   for name in @serve_in.keys() { @serve_in[name] -= seconds }
   if @is_open { return }
@@ -390,7 +390,7 @@ test "whatever else goes in or out, a dish that's loaded when it's due is on tim
       seconds: 4 * 3600,
     })
 
-    send_all(edit service.kitchen, ["serve 24h other-{i}"])
+    tell(edit service.kitchen, ["serve 24h other-{i}"])
   }
 
   service.open()
@@ -398,7 +398,7 @@ test "whatever else goes in or out, a dish that's loaded when it's due is on tim
   for step in 0..6 {
     if step == added_at {
       service.add("roast", roast)
-      send_all(edit service.kitchen, ["serve 200m roast"])
+      tell(edit service.kitchen, ["serve 200m roast"])
     }
 
     _ = service.ask("{if rng.below(2) == 0 { "load" } else { "unload" }} other-{rng.below(3)}")
@@ -407,7 +407,7 @@ test "whatever else goes in or out, a dish that's loaded when it's due is on tim
   service.close()
   next = service.ask("next").trim_prefix("ok tray=roast load_in=")
   load_in = next.to_int() else panic("the roast is next")
-  pass(edit service.kitchen, load_in)
+  wait(edit service.kitchen, load_in)
   service.open()
   done_in = number_in(service.ask("load roast"), "done_in") else panic("the roast is due")
   expect (load_in + done_in - 200 * 60).abs() <= 300
@@ -448,7 +448,7 @@ fn Service.add_sharer(edit self, edit rng: Rng, name: Str) {
   @add(name, draw_sharer(edit rng))
   if rng.below(3) == 0 { return }
   @serve_in[name] = 1200 + rng.below(7200)
-  send_all(edit @kitchen, ["serve {@serve_in[name]} {name}"])
+  tell(edit @kitchen, ["serve {@serve_in[name]} {name}"])
 }
 
 // The board, if a tray of this recipe went in as soon as the air was cool enough for the named one.
@@ -459,7 +459,7 @@ fn Service.rows_after_trying(self, name: Str, recipe: Recipe) -> List<Row> {
 
   // A model's wait reads the board twice, which is too slow to do for each second.
   var cooling = copy trial
-  while cooling.is_too_hot_for(name) { pass(edit cooling.kitchen, 1) }
+  while cooling.is_too_hot_for(name) { wait(edit cooling.kitchen, 1) }
   trial.wait(cooling.kitchen.now - trial.kitchen.now)
   trial.load("trial")
   trial.rows()
@@ -532,7 +532,7 @@ fn check_unhurried_trays(seed: Int) {
   with_them = Map.of(service.rows(), row => (row.name, row.late))
   unhurried = service.rows().filter(row => row.serve_in is none)
   for row in unhurried {
-    send_all(edit service.kitchen, ["cancel {row.name}"])
+    tell(edit service.kitchen, ["cancel {row.name}"])
     service.forget(row.name)
   }
 
@@ -607,7 +607,7 @@ fn run_service_with_keeps(seed: Int) {
     service.add(name, Recipe { ..recipe, keeps: if rng.below(5) > 0 { keeps } else { none } })
     if rng.below(5) == 0 { continue }
     service.serve_in[name] = 1 + rng.below(4 * 3600)
-    send_all(edit service.kitchen, ["serve {service.serve_in[name]} {name}"])
+    tell(edit service.kitchen, ["serve {service.serve_in[name]} {name}"])
   }
 
   for _ in 0..rng.below(60) {
@@ -675,7 +675,7 @@ test "as targets change, the board is true, and a cook who follows it finishes" 
     recipe = if rng.below(2) == 0 { draw_sharer(edit rng) } else { draw_recipe(edit rng, usual) }
     service.add(name, Recipe { ..recipe, keeps: draw(edit rng, 1, 3600) })
     service.serve_in[name] = 1 + rng.below(4 * 3600)
-    send_all(edit service.kitchen, ["serve {service.serve_in[name]} {name}"])
+    tell(edit service.kitchen, ["serve {service.serve_in[name]} {name}"])
   }
 
   for _ in 0..rng.below(60) {

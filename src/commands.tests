@@ -1,35 +1,35 @@
 import random
 import ./helpers {
-  Dinner, kitchen_after, Menu, meringue, order, pass, put_in, roast, send, send_all, shown,
+  Dinner, kitchen_after, Menu, meringue, order, wait, put_in, roast, ask, tell, shown,
 }
 
 const buns = "add buns heat=170-190 humidity=0-40 thickness=30 start=20 time=10m"
 
 test "a tray waits until it's canceled" {
   var kitchen = kitchen_after([buns])
-  expect send(edit kitchen, buns) == "no name-taken"
-  expect send(edit kitchen, "status").contains("\nwaiting buns")
-  expect send(edit kitchen, "cancel buns") == "ok"
-  expect send(edit kitchen, "cancel buns") == "no not-waiting"
+  expect ask(edit kitchen, buns) == "no name-taken"
+  expect ask(edit kitchen, "status").contains("\nwaiting buns")
+  expect ask(edit kitchen, "cancel buns") == "ok"
+  expect ask(edit kitchen, "cancel buns") == "no not-waiting"
 }
 
 test "the rack holds 100 trays" {
   var kitchen = Kitchen()
-  for i in 0..100 { send_all(edit kitchen, [buns.replace("buns", "buns-{i}")]) }
-  expect send(edit kitchen, buns) == "no rack-full"
+  for i in 0..100 { tell(edit kitchen, [buns.replace("buns", "buns-{i}")]) }
+  expect ask(edit kitchen, buns) == "no rack-full"
 }
 
 test "a tray goes in and comes out only through an open door" {
   var kitchen = kitchen_after([buns])
-  expect send(edit kitchen, "load buns") == "no door-shut"
-  expect send(edit kitchen, "open") == "ok"
-  expect send(edit kitchen, "unload buns") == "no not-inside"
-  expect send(edit kitchen, "load buns") == "ok shelf=1 done_in=880"
-  expect send(edit kitchen, "load buns") == "no not-waiting"
-  expect send(edit kitchen, buns) == "no name-taken"
-  expect send(edit kitchen, "close") == "ok"
-  expect send(edit kitchen, "unload buns") == "no door-shut"
-  send_all(edit kitchen, ["open", "unload buns", buns])
+  expect ask(edit kitchen, "load buns") == "no door-shut"
+  expect ask(edit kitchen, "open") == "ok"
+  expect ask(edit kitchen, "unload buns") == "no not-inside"
+  expect ask(edit kitchen, "load buns") == "ok shelf=1 done_in=880"
+  expect ask(edit kitchen, "load buns") == "no not-waiting"
+  expect ask(edit kitchen, buns) == "no name-taken"
+  expect ask(edit kitchen, "close") == "ok"
+  expect ask(edit kitchen, "unload buns") == "no door-shut"
+  tell(edit kitchen, ["open", "unload buns", buns])
 }
 
 fn timed(heat: Str, humidity: Str) -> Text { "heat={heat} humidity={humidity} thickness=9 time=1h" }
@@ -38,7 +38,7 @@ test "a dish has to share a climate with everything inside, if only at one point
   var kitchen = Kitchen()
   put_in(edit kitchen, "lamb", timed("150-180", "0-100"))
   put_in(edit kitchen, "leeks", timed("170-220", "30-60"))
-  send_all(edit kitchen, [
+  tell(edit kitchen, [
     "add too-hot {timed("181-200", "30-60")}",
     "add too-cool {timed("150-169", "30-60")}",
     "add too-dry {timed("170-180", "0-29")}",
@@ -46,27 +46,27 @@ test "a dish has to share a climate with everything inside, if only at one point
     "open",
   ])
 
-  expect send(edit kitchen, "share") == "ok heat=170-180 humidity=30-60 free=4 trays=corner"
+  expect ask(edit kitchen, "share") == "ok heat=170-180 humidity=30-60 free=4 trays=corner"
   expect kitchen.load("too-hot") fails :no_climate(["lamb"])
   expect kitchen.load("too-cool") fails :no_climate(["leeks"])
   expect kitchen.load("too-dry") fails :no_climate(["leeks"])
-  expect send(edit kitchen, "load corner") == "ok shelf=3 done_in=3883"
+  expect ask(edit kitchen, "load corner") == "ok shelf=3 done_in=3883"
   expect shown(kitchen, "oven", "set_heat") == "180"
   expect shown(kitchen, "oven", "set_humidity") == "60"
 
-  send_all(edit kitchen, ["unload corner", "unload lamb"])
+  tell(edit kitchen, ["unload corner", "unload lamb"])
   expect shown(kitchen, "oven", "set_heat") == "195"
   expect shown(kitchen, "oven", "set_humidity") == "45"
-  expect send(edit kitchen, "load too-hot") == "ok shelf=1 done_in=3904"
+  expect ask(edit kitchen, "load too-hot") == "ok shelf=1 done_in=3904"
 }
 
 test "a seventh tray has to wait for a shelf" {
   var kitchen = kitchen_after([buns])
   for i in 1..=6 { put_in(edit kitchen, "tray-{i}", timed("180", "0")) }
-  send_all(edit kitchen, ["open"])
-  expect send(edit kitchen, "load buns") == "no oven-full"
-  send_all(edit kitchen, ["unload tray-4"])
-  expect send(edit kitchen, "load buns") == "ok shelf=4 done_in=886"
+  tell(edit kitchen, ["open"])
+  expect ask(edit kitchen, "load buns") == "no oven-full"
+  tell(edit kitchen, ["unload tray-4"])
+  expect ask(edit kitchen, "load buns") == "ok shelf=4 done_in=886"
 }
 
 fn air_of(kitchen: Kitchen) -> Text {
@@ -76,17 +76,17 @@ fn air_of(kitchen: Kitchen) -> Text {
 test "the air climbs to the setting, escapes through an open door, and recovers" {
   var kitchen = Kitchen()
   put_in(edit kitchen, "bread", "heat=200 humidity=50 thickness=60 start=20 time=1h")
-  pass(edit kitchen, 20)
+  wait(edit kitchen, 20)
   expect air_of(kitchen) == "30.0 40"
-  pass(edit kitchen, 600)
+  wait(edit kitchen, 600)
   expect air_of(kitchen) == "200.0 50"
 
-  send_all(edit kitchen, ["open"])
-  pass(edit kitchen, 10)
+  tell(edit kitchen, ["open"])
+  wait(edit kitchen, 10)
   expect air_of(kitchen) == "172.1 17"
 
-  send_all(edit kitchen, ["close"])
-  pass(edit kitchen, 56)
+  tell(edit kitchen, ["close"])
+  wait(edit kitchen, 56)
   expect air_of(kitchen) == "200.0 50"
 }
 
@@ -99,7 +99,7 @@ test "a tray chills the air more if it's colder or thicker, and a hot one doesn'
   ] {
     var kitchen = Kitchen()
     put_in(edit kitchen, "first", timed("{heat}", "0"))
-    pass(edit kitchen, 600)
+    wait(edit kitchen, 600)
     put_in(edit kitchen, "second", "heat={heat} humidity=0 {tray} time=1h")
     expect air_of(kitchen) == after
   }
@@ -108,27 +108,27 @@ test "a tray chills the air more if it's colder or thicker, and a hot one doesn'
 test "a custard can't follow a pizza until the air has cooled" {
   var kitchen = Kitchen()
   put_in(edit kitchen, "pizza", timed("250", "0"))
-  pass(edit kitchen, 600)
-  send_all(edit kitchen, ["add custard {timed("80-90", "100")}", "open", "unload pizza"])
-  pass(edit kitchen, 70)
-  expect send(edit kitchen, "load custard") == "no too-hot"
-  pass(edit kitchen, 1)
-  expect send(edit kitchen, "load custard") == "ok shelf=1 done_in=3683"
+  wait(edit kitchen, 600)
+  tell(edit kitchen, ["add custard {timed("80-90", "100")}", "open", "unload pizza"])
+  wait(edit kitchen, 70)
+  expect ask(edit kitchen, "load custard") == "no too-hot"
+  wait(edit kitchen, 1)
+  expect ask(edit kitchen, "load custard") == "ok shelf=1 done_in=3683"
 }
 
 fn open_for(edit kitchen: Kitchen, seconds: Int) {
-  send_all(edit kitchen, ["open"])
-  pass(edit kitchen, seconds)
-  send_all(edit kitchen, ["close"])
+  tell(edit kitchen, ["open"])
+  wait(edit kitchen, seconds)
+  tell(edit kitchen, ["close"])
 }
 
 // An oven that's at 180 °C, where some buns have just started.
 fn baking() -> Kitchen {
   var kitchen = Kitchen()
   put_in(edit kitchen, "stone", timed("180", "0"))
-  pass(edit kitchen, 600)
+  wait(edit kitchen, 600)
   put_in(edit kitchen, "buns", "heat=180 humidity=0 thickness=30 start=20 time=10m")
-  pass(edit kitchen, 60)
+  wait(edit kitchen, 60)
   kitchen
 }
 
@@ -137,41 +137,41 @@ test "a timer stops while the door is open, and runs slowly until the air recove
   expect shown(kitchen, "inside buns", "timer") == "57/600"
   open_for(edit kitchen, 10)
   expect shown(kitchen, "inside buns", "timer") == "57/600"
-  pass(edit kitchen, 60)
+  wait(edit kitchen, 60)
   expect shown(kitchen, "inside buns", "timer") == "102/600"
-  pass(edit kitchen, 60)
+  wait(edit kitchen, 60)
   expect shown(kitchen, "inside buns", "timer") == "162/600"
 }
 
 test "a cold tray slows the other timers" {
   var kitchen = baking()
   put_in(edit kitchen, "pie", "heat=180 humidity=0 thickness=80 start=-18 time=1h")
-  pass(edit kitchen, 60)
+  wait(edit kitchen, 60)
   expect shown(kitchen, "inside buns", "timer") == "95/600"
 }
 
 test "raising the setting for a new dish doesn't stall a timer whose air is hot enough" {
   var kitchen = Kitchen()
   put_in(edit kitchen, "stone", timed("150-250", "0"))
-  pass(edit kitchen, 600)
+  wait(edit kitchen, 600)
   expect shown(kitchen, "inside stone", "timer") == "279/3600"
   put_in(edit kitchen, "pizza", "heat=250 humidity=0 thickness=1 start=99 time=5m")
-  pass(edit kitchen, 60)
+  wait(edit kitchen, 60)
   expect shown(kitchen, "inside stone", "timer") == "339/3600"
 }
 
 test "a hold that's broken by the door starts again from nothing" {
   var kitchen = Kitchen()
   put_in(edit kitchen, "eggs", "heat=64 humidity=100 thickness=5 probe=63 hold=5m")
-  while shown(kitchen, "inside eggs", "hold") != "200/300" { pass(edit kitchen, 1) }
+  while shown(kitchen, "inside eggs", "hold") != "200/300" { wait(edit kitchen, 1) }
 
   open_for(edit kitchen, 40)
   expect shown(kitchen, "inside eggs", "hold") == "0/300"
 
-  while shown(kitchen, "inside eggs", "hold") == "0/300" { pass(edit kitchen, 1) }
-  pass(edit kitchen, 298)
+  while shown(kitchen, "inside eggs", "hold") == "0/300" { wait(edit kitchen, 1) }
+  wait(edit kitchen, 298)
   expect shown(kitchen, "inside eggs", "state") == "cooking"
-  pass(edit kitchen, 1)
+  wait(edit kitchen, 1)
   expect shown(kitchen, "inside eggs", "state") == "done"
 
   // Cooling afterward doesn't undo it.
@@ -181,42 +181,42 @@ test "a hold that's broken by the door starts again from nothing" {
 
 test "unloading says whether the tray was done" {
   var kitchen = baking()
-  pass(edit kitchen, 600)
-  send_all(edit kitchen, ["open"])
-  expect send(edit kitchen, "unload buns").starts_with("ok state=done center=")
-  expect send(edit kitchen, "unload stone").starts_with("ok state=cooking center=")
+  wait(edit kitchen, 600)
+  tell(edit kitchen, ["open"])
+  expect ask(edit kitchen, "unload buns").starts_with("ok state=done center=")
+  expect ask(edit kitchen, "unload stone").starts_with("ok state=cooking center=")
 }
 
 test "cleaning needs every shelf to be empty, even of finished trays" {
   var kitchen = baking()
-  pass(edit kitchen, 7200)
+  wait(edit kitchen, 7200)
   expect kitchen.clean() fails :occupied(2)
-  send_all(edit kitchen, ["open", "unload stone", "close"])
-  expect send(edit kitchen, "clean") == "no occupied"
-  send_all(edit kitchen, ["open", "unload buns"])
-  expect send(edit kitchen, "clean") == "no door-open"
-  send_all(edit kitchen, ["close", "clean"])
+  tell(edit kitchen, ["open", "unload stone", "close"])
+  expect ask(edit kitchen, "clean") == "no occupied"
+  tell(edit kitchen, ["open", "unload buns"])
+  expect ask(edit kitchen, "clean") == "no door-open"
+  tell(edit kitchen, ["close", "clean"])
 }
 
 test "the door stays locked for the whole of a cleaning" {
   var kitchen = kitchen_after([buns, "clean", "close"])
-  pass(edit kitchen, 1199)
+  wait(edit kitchen, 1199)
   expect shown(kitchen, "oven", "clean_in") == "1"
   expect air_of(kitchen) == "90.0 100"
-  for line in ["open", "load buns", "clean"] { expect send(edit kitchen, line) == "no cleaning" }
+  for line in ["open", "load buns", "clean"] { expect ask(edit kitchen, line) == "no cleaning" }
 
-  pass(edit kitchen, 1)
+  wait(edit kitchen, 1)
   expect shown(kitchen, "oven", "door") == "shut"
-  send_all(edit kitchen, ["open", "load buns"])
+  tell(edit kitchen, ["open", "load buns"])
 }
 
 test "a serving time follows its tray into the oven, and leaves with it" {
   var kitchen = kitchen_after([buns, "serve 10m buns", "open", "load buns"])
-  expect send(edit kitchen, "serve 1h buns ghost") == "no no-such-tray"
+  expect ask(edit kitchen, "serve 1h buns ghost") == "no no-such-tray"
   expect shown(kitchen, "inside buns", "late") == "280"
-  expect send(edit kitchen, "next") == "no nothing-waiting"
+  expect ask(edit kitchen, "next") == "no nothing-waiting"
 
-  send_all(edit kitchen, ["unload buns"])
+  tell(edit kitchen, ["unload buns"])
   expect kitchen.serve_in("buns") is none
 }
 
@@ -226,8 +226,8 @@ test "a tray that was done in time isn't late, however long it stays inside" {
   var kitchen = Kitchen()
   put_in(edit kitchen, "rolls", "{rolls} serve=20m")
   expect shown(kitchen, "inside rolls", "done_in") == "820"
-  pass(edit kitchen, 1500)
-  expect send(edit kitchen, "status").ends_with(" done_in=0 serve_in=-300 late=0")
+  wait(edit kitchen, 1500)
+  expect ask(edit kitchen, "status").ends_with(" done_in=0 serve_in=-300 late=0")
 }
 
 test "a tray that was done late stays just that late, until it has a new serving time" {
@@ -238,9 +238,9 @@ test "a tray that was done late stays just that late, until it has a new serving
     expect shown(kitchen, "inside rolls", "late") == "220"
   }
 
-  expect send(edit kitchen, "status").ends_with(" done_in=0 serve_in=-900 late=220")
-  send_all(edit kitchen, ["serve 5m rolls"])
-  expect send(edit kitchen, "status").ends_with(" done_in=0 serve_in=300 late=0")
+  expect ask(edit kitchen, "status").ends_with(" done_in=0 serve_in=-900 late=220")
+  tell(edit kitchen, ["serve 5m rolls"])
+  expect ask(edit kitchen, "status").ends_with(" done_in=0 serve_in=300 late=0")
 }
 
 test "a tray that goes in too soon shows how stale it will be, and then how long it has left" {
@@ -254,17 +254,17 @@ test "a tray that goes in too soon shows how stale it will be, and then how long
     (2000, "done_in=0 serve_in=-200 late=0 stale=380 fit_for=-580"),
   ] {
     kitchen.advance_to(second)
-    expect send(edit kitchen, "status").ends_with(" {end}")
+    expect ask(edit kitchen, "status").ends_with(" {end}")
   }
 }
 
 test "a tray with no serving time shows only how long it has left" {
   var kitchen = kitchen_after(["add rolls {rolls} keeps=10m"])
   expect shown(kitchen, "waiting rolls", "stale") is none
-  send_all(edit kitchen, ["open", "load rolls", "close"])
-  expect send(edit kitchen, "status").ends_with(" done_in=820")
-  pass(edit kitchen, 1000)
-  expect send(edit kitchen, "status").ends_with(" done_in=0 fit_for=420")
+  tell(edit kitchen, ["open", "load rolls", "close"])
+  expect ask(edit kitchen, "status").ends_with(" done_in=820")
+  wait(edit kitchen, 1000)
+  expect ask(edit kitchen, "status").ends_with(" done_in=0 fit_for=420")
 }
 
 fn any_old_command(edit rng: random.Rng) -> List<Text> {
@@ -293,7 +293,7 @@ fn checksum_of_replies(start: Kitchen, wanted: fn(Text) -> Text) -> u64 {
         for byte in wanted(reply).bytes { checksum = checksum *% 31 +% u64(byte) }
       }
 
-      pass(edit kitchen, rng.below(300))
+      wait(edit kitchen, rng.below(300))
     }
   }
 
@@ -339,13 +339,13 @@ fn expect_beef_done_at(edit kitchen: Kitchen, second: Int) {
 test "a new target moves a tray's finish and the plan at once, and leaves the oven alone" {
   (target, done_in, late, load_in) = each((60, 3506, 306, 3666), (50, 2673, 0, 2833))
   var kitchen = beef_inside_at(0, "serve=70m")
-  send_all(edit kitchen, [order(:fish, "")])
+  tell(edit kitchen, [order(:fish, "")])
   kitchen.advance_to(1000)
-  before = send(edit kitchen, "status")
+  before = ask(edit kitchen, "status")
   expect before.contains(" done_in=2996 serve_in=3200 late=0\nwaiting fish load_in=3156 ")
 
-  expect send(edit kitchen, "target beef {target}") == "ok"
-  after = send(edit kitchen, "status")
+  expect ask(edit kitchen, "target beef {target}") == "ok"
+  after = ask(edit kitchen, "status")
   times = "done_in={done_in} serve_in=3200 late={late}"
   expect after.lines()[1] == before.lines()[1]
   expect after.lines()[2] == "inside beef shelf=1 state=cooking center=19.7 hold=0/600 {times}"
@@ -356,25 +356,25 @@ test "a new target moves a tray's finish and the plan at once, and leaves the ov
 test "a lower target shows at once that a tray inside will be stale" {
   var kitchen = beef_inside_at(1000, "keeps=5m serve=70m")
   expect shown(kitchen, "inside beef", "stale") == "0"
-  send_all(edit kitchen, [each("open", "close"), "target beef 50"])
+  tell(edit kitchen, [each("open", "close"), "target beef 50"])
   expect shown(kitchen, "inside beef", "stale") == "227"
 }
 
 test "if the center is already at a new target, the hold starts now" {
   var kitchen = beef_inside_at(3200)
-  expect send(edit kitchen, "status").ends_with(" center=51.5 hold=0/600 done_in=796")
-  send_all(edit kitchen, ["target beef 48"])
-  expect send(edit kitchen, "status").ends_with(" center=51.5 hold=0/600 done_in=600")
+  expect ask(edit kitchen, "status").ends_with(" center=51.5 hold=0/600 done_in=796")
+  tell(edit kitchen, ["target beef 48"])
+  expect ask(edit kitchen, "status").ends_with(" center=51.5 hold=0/600 done_in=600")
   expect_beef_done_at(edit kitchen, 3800)
 }
 
 test "a hold carries on through any targets that all of it has met" {
   var kitchen = beef_inside_at(3600)
-  before = send(edit kitchen, "status")
+  before = ask(edit kitchen, "status")
   expect before.ends_with(" center=56.4 hold=204/600 done_in=396")
   for target in [54, 50, 53, 54][..each(2, 4)] {
-    send_all(edit kitchen, ["target beef {target}"])
-    expect send(edit kitchen, "status") == before
+    tell(edit kitchen, ["target beef {target}"])
+    expect ask(edit kitchen, "status") == before
   }
 
   expect_beef_done_at(edit kitchen, 3996)
@@ -387,15 +387,15 @@ test "a target that's raised during a hold is held for as long as if it had been
   ordered.advance_to(3600)
 
   var kitchen = beef_inside_at(3600)
-  send_all(edit kitchen, ["target beef {target}"])
-  expect send(edit kitchen, "status") == send(edit ordered, "status")
+  tell(edit kitchen, ["target beef {target}"])
+  expect ask(edit kitchen, "status") == ask(edit ordered, "status")
   expect_beef_done_at(edit kitchen, 3600 + helpers.number(ordered, "inside beef", "done_in"))
 }
 
 test "changing a target back doesn't restore the seconds that a hold lost" {
   var kitchen = beef_inside_at(3600)
   for (target, held) in [(55, 122), (54, 122), (60, 0), (54, 0)] {
-    send_all(edit kitchen, ["target beef {target}"])
+    tell(edit kitchen, ["target beef {target}"])
     expect shown(kitchen, "inside beef", "hold") == "{held}/600"
   }
 
@@ -405,11 +405,11 @@ test "changing a target back doesn't restore the seconds that a hold lost" {
 test "a waiting tray can get a new target, even during a cleaning" {
   var kitchen = kitchen_after([order(:beef, "keeps=45m serve=2h")])
   expect shown(kitchen, "waiting beef", "load_in") == "3260"
-  send_all(edit kitchen, ["target beef 60"])
-  expect send(edit kitchen, "status")
+  tell(edit kitchen, ["target beef 60"])
+  expect ask(edit kitchen, "status")
     .ends_with("\nwaiting beef load_in=2749 done_in=7200 serve_in=7200 late=0 stale=0")
-  send_all(edit kitchen, ["clean"])
-  expect send(edit kitchen, "target beef 54") == "ok"
+  tell(edit kitchen, ["clean"])
+  expect ask(edit kitchen, "target beef 54") == "ok"
 }
 
 test "a waiting tray is then just as if it had been added with that `probe`" {
@@ -418,34 +418,34 @@ test "a waiting tray is then just as if it had been added with that `probe`" {
   as_medium = orders.map(line => line.replace("probe=54", "probe=60"))
   var ordered = kitchen_after(as_medium)
   for line in ["status", "share", "open", "load beef", "status"] {
-    expect send(edit kitchen, line) == send(edit ordered, line)
+    expect ask(edit kitchen, line) == ask(edit ordered, line)
   }
 }
 
 test "it's too late for a new target once a tray is done" {
   var kitchen = beef_inside_at(3996, "keeps=45m")
-  expect send(edit kitchen, "target beef 50") == "no already-done"
-  send_all(edit kitchen, ["open", "unload beef"])
-  expect send(edit kitchen, "target beef 50") == "no already-done"
-  send_all(edit kitchen, ["send beef"])
-  expect send(edit kitchen, "target beef 50") == "no no-such-tray"
+  expect ask(edit kitchen, "target beef 50") == "no already-done"
+  tell(edit kitchen, ["open", "unload beef"])
+  expect ask(edit kitchen, "target beef 50") == "no already-done"
+  tell(edit kitchen, ["send beef"])
+  expect ask(edit kitchen, "target beef 50") == "no no-such-tray"
 }
 
 test "a target needs a probed dish that can reach it" {
   var kitchen = kitchen_after([order(:fish, ""), order(:roots, "")])
-  before = send(edit kitchen, "status")
-  expect send(edit kitchen, "target hen 60") == "no no-such-tray"
-  expect send(edit kitchen, "target roots 60") == "no not-probed"
-  expect send(edit kitchen, "target fish 70") == "no never-done"
-  expect send(edit kitchen, "status") == before
-  send_all(edit kitchen, ["target fish 69", "target fish 30"])
+  before = ask(edit kitchen, "status")
+  expect ask(edit kitchen, "target hen 60") == "no no-such-tray"
+  expect ask(edit kitchen, "target roots 60") == "no not-probed"
+  expect ask(edit kitchen, "target fish 70") == "no never-done"
+  expect ask(edit kitchen, "status") == before
+  tell(edit kitchen, ["target fish 69", "target fish 30"])
 }
 
 test "a tray inside is refused for the same reasons, until it's done" {
   (item, reason) = each((Dinner.greens, "not-probed"), (Dinner.fish, "never-done"))
   var kitchen = Kitchen()
   put_in(edit kitchen, item.name, item.fields)
-  expect send(edit kitchen, "target {item.name} 99") == "no {reason}"
-  pass(edit kitchen, 3600)
-  expect send(edit kitchen, "target {item.name} 99") == "no already-done"
+  expect ask(edit kitchen, "target {item.name} 99") == "no {reason}"
+  wait(edit kitchen, 3600)
+  expect ask(edit kitchen, "target {item.name} 99") == "no already-done"
 }

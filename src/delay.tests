@@ -1,5 +1,5 @@
 import ./board
-import ./helpers { kitchen_after, Menu, meringue, number, pass, put_in, roast, send, send_all }
+import ./helpers { kitchen_after, Menu, meringue, number, wait, put_in, roast, ask, tell }
 import ./kitchen { Kitchen }
 
 fn roasting(serving: Str) -> Kitchen {
@@ -10,63 +10,62 @@ fn roasting(serving: Str) -> Kitchen {
 
 test "a tray that would make one inside late waits until that's out and the air has changed" {
   var kitchen = roasting("serve=70m")
-  send_all(edit kitchen, ["add meringue {meringue}"])
-  expect send(edit kitchen, "status").contains(" done_in=3822 serve_in=4200 late=0\n")
+  tell(edit kitchen, ["add meringue {meringue}"])
+  expect ask(edit kitchen, "status").contains(" done_in=3822 serve_in=4200 late=0\n")
   expect number(kitchen, "waiting meringue", "load_in") == 3972
-  expect send(edit kitchen, "next") == "ok tray=meringue load_in=3972"
+  expect ask(edit kitchen, "next") == "ok tray=meringue load_in=3972"
 }
 
 test "a tray doesn't wait for one that will still be in time, or that has no serving time" {
   var kitchen = roasting(each("serve=3h", ""))
-  send_all(edit kitchen, ["add meringue {meringue}"])
-  expect send(edit kitchen, "next") == "ok tray=meringue load_in=0"
+  tell(edit kitchen, ["add meringue {meringue}"])
+  expect ask(edit kitchen, "next") == "ok tray=meringue load_in=0"
 }
 
 test "a tray may add five minutes to another's lateness, and not a second more" {
   var kitchen = roasting("serve={7111 - 300}")
-  send_all(edit kitchen, ["add meringue {meringue}"])
-  expect send(edit kitchen, "next") == "ok tray=meringue load_in=0"
-  send_all(edit kitchen, ["serve {7111 - 301} roast"])
-  expect send(edit kitchen, "next") == "ok tray=meringue load_in=3972"
+  tell(edit kitchen, ["add meringue {meringue}"])
+  expect ask(edit kitchen, "next") == "ok tray=meringue load_in=0"
+  tell(edit kitchen, ["serve {7111 - 301} roast"])
+  expect ask(edit kitchen, "next") == "ok tray=meringue load_in=3972"
 }
 
 test "the cost of a cold tray is no reason to wait, even if it breaks a hold" {
   var kitchen = Kitchen()
   put_in(edit kitchen, "eggs", "heat=64 humidity=90-100 thickness=5 probe=63 hold=30m serve=1m")
-  pass(edit kitchen, 2400)
+  wait(edit kitchen, 2400)
   late = number(kitchen, "inside eggs", "late")
-  send_all(edit kitchen, ["add ox heat=64 humidity=94 thickness=200 start=-40 time=1h"])
-  expect send(edit kitchen, "next") == "ok tray=ox load_in=0"
-  send_all(edit kitchen, ["open", "load ox"])
+  tell(edit kitchen, ["add ox heat=64 humidity=94 thickness=200 start=-40 time=1h"])
+  expect ask(edit kitchen, "next") == "ok tray=ox load_in=0"
+  tell(edit kitchen, ["open", "load ox"])
   expect number(kitchen, "inside eggs", "late") > late + 300
 }
 
 test "a tray that's held back can still share, and be loaded against the advice" {
   var kitchen = roasting("serve=70m")
-  send_all(edit kitchen, ["add meringue {meringue}", "open"])
-  expect send(edit kitchen, "share") == "ok heat=110-220 humidity=0-40 free=5 trays=meringue"
-  expect send(edit kitchen, "load meringue") == "ok shelf=2 done_in=5535"
-  send_all(edit kitchen, ["close"])
-  expect send(edit kitchen, "status").contains(" done_in=7111 serve_in=4200 late=2911\n")
+  tell(edit kitchen, ["add meringue {meringue}", "open"])
+  expect ask(edit kitchen, "share") == "ok heat=110-220 humidity=0-40 free=5 trays=meringue"
+  expect ask(edit kitchen, "load meringue") == "ok shelf=2 done_in=5535"
+  tell(edit kitchen, ["close"])
+  expect ask(edit kitchen, "status").contains(" done_in=7111 serve_in=4200 late=2911\n")
 }
 
 test "a tray with a serving time waits too, and shows how late that makes it" {
   var kitchen = roasting("serve=70m")
-  send_all(edit kitchen, ["add meringue {meringue} serve=100m"])
-  expect send(edit kitchen, "status")
-    .ends_with(" load_in=3972 done_in=9462 serve_in=6000 late=3462")
-  expect send(edit kitchen, "next") == "ok tray=meringue load_in=3972"
+  tell(edit kitchen, ["add meringue {meringue} serve=100m"])
+  expect ask(edit kitchen, "status").ends_with(" load_in=3972 done_in=9462 serve_in=6000 late=3462")
+  expect ask(edit kitchen, "next") == "ok tray=meringue load_in=3972"
 }
 
 test "a tray doesn't wait if the other will be nearly done by its time" {
   var kitchen = roasting("serve=70m")
-  send_all(edit kitchen, ["add meringue {meringue} serve=145m"])
-  expect send(edit kitchen, "next") == "ok tray=meringue load_in=3210"
+  tell(edit kitchen, ["add meringue {meringue} serve=145m"])
+  expect ask(edit kitchen, "next") == "ok tray=meringue load_in=3210"
 }
 
 test "of two trays that are harmless only by themselves, the second waits" {
   var kitchen = roasting("serve=70m")
-  send_all(edit kitchen, [
+  tell(edit kitchen, [
     "add dry heat=110-220 humidity=0 thickness=9 time=2h",
     "add cool heat=110-180 humidity=0-40 thickness=9 time=2h",
     "serve 80m roast",
@@ -74,42 +73,42 @@ test "of two trays that are harmless only by themselves, the second waits" {
 
   expect number(kitchen, "waiting dry", "load_in") == 0
   expect number(kitchen, "waiting cool", "load_in") > 3822
-  send_all(edit kitchen, ["cancel dry"])
+  tell(edit kitchen, ["cancel dry"])
   expect number(kitchen, "waiting cool", "load_in") == 0
 }
 
 test "a tray that's held back counts down steadily" {
   var kitchen = roasting("serve=70m")
-  send_all(edit kitchen, ["add meringue {meringue}"])
+  tell(edit kitchen, ["add meringue {meringue}"])
   while kitchen.now < 3822 {
     expect number(kitchen, "waiting meringue", "load_in") == 3972 - kitchen.now
-    pass(edit kitchen, 100)
+    wait(edit kitchen, 100)
   }
 }
 
 test "a tray stops waiting when it would no longer do harm" {
   var kitchen = roasting("serve=70m")
-  send_all(edit kitchen, ["add meringue {meringue}", "add pavlova {meringue}", "open"])
-  send_all(edit kitchen, [each("serve 3h roast", "serve asap roast", "load pavlova")])
+  tell(edit kitchen, ["add meringue {meringue}", "add pavlova {meringue}", "open"])
+  tell(edit kitchen, [each("serve 3h roast", "serve asap roast", "load pavlova")])
   expect number(kitchen, "waiting meringue", "load_in") == 0
 }
 
 test "a tray waits only for the air once the other is taken out" {
   var kitchen = roasting("serve=70m")
-  send_all(edit kitchen, ["add meringue {meringue}", "open", "unload roast", "close"])
-  expect send(edit kitchen, "next") == "ok tray=meringue load_in=165"  // From 17.6 °C.
+  tell(edit kitchen, ["add meringue {meringue}", "open", "unload roast", "close"])
+  expect ask(edit kitchen, "next") == "ok tray=meringue load_in=165"  // From 17.6 °C.
 }
 
 test "trays that are held back leave their shelves to others" {
   var kitchen = roasting("serve=70m")
-  for i in 0..12 { send_all(edit kitchen, ["add meringue-{i} {meringue}"]) }
-  send_all(edit kitchen, ["add buns {Menu.buns.fields}"])
-  expect send(edit kitchen, "next") == "ok tray=buns load_in=0"
+  for i in 0..12 { tell(edit kitchen, ["add meringue-{i} {meringue}"]) }
+  tell(edit kitchen, ["add buns {Menu.buns.fields}"])
+  expect ask(edit kitchen, "next") == "ok tray=buns load_in=0"
 }
 
 test "a tray that's held back doesn't push out a later dish that's on time" {
   var kitchen = roasting("serve=70m")
-  send_all(edit kitchen, [
+  tell(edit kitchen, [
     "add meringue {meringue} serve=100m",
     "add fish {Menu.fish.fields} serve=130m",
   ])
@@ -120,9 +119,9 @@ test "a tray that's held back doesn't push out a later dish that's on time" {
 test "a tray gives way to one that isn't in yet" {
   var kitchen = kitchen_after(["add roast {roast} serve=70m", "add meringue {meringue}"])
   for line in ["status", "serve 100m meringue"] {
-    send_all(edit kitchen, [line])
+    tell(edit kitchen, [line])
     expect number(kitchen, "waiting roast", "late") == 0
-    expect send(edit kitchen, "next").starts_with("ok tray=roast ")
+    expect ask(edit kitchen, "next").starts_with("ok tray=roast ")
     expect number(kitchen, "waiting meringue", "load_in") == 4200 + 150
   }
 }
@@ -145,12 +144,12 @@ test "an unhurried tray gives way if slowing one dish would make the next one la
 
 test "an unhurried tray doesn't use up the spare time that one with a serving time needs" {
   var kitchen = roasting("serve=80m")
-  send_all(edit kitchen, [
+  tell(edit kitchen, [
     "add dry heat=110-220 humidity=0 thickness=9 time=2h",
     "add cool heat=110-180 humidity=0-40 thickness=9 time=2h serve=125m",
   ])
 
-  expect send(edit kitchen, "next").starts_with("ok tray=cool ")
+  expect ask(edit kitchen, "next").starts_with("ok tray=cool ")
   expect number(kitchen, "waiting cool", "late") == 0
 }
 
@@ -158,9 +157,7 @@ test "the door's cost is no reason to wait, however many trays it opens for" {
   var kitchen =
     kitchen_after(["add ham heat=150-250 humidity=0-40 thickness=30 start=20 time=2h serve=2h"])
   for i in 1..=20 {
-    send_all(edit kitchen, [
-      "add toast-{i} heat=160-240 humidity=0-30 thickness=5 start=20 time={i}m",
-    ])
+    tell(edit kitchen, ["add toast-{i} heat=160-240 humidity=0-30 thickness=5 start=20 time={i}m"])
   }
 
   expect number(kitchen, "waiting ham", "late") > 320 + 300

@@ -1,5 +1,5 @@
 // The pass, in the words of the protocol.
-import ./helpers { kitchen_after, pass, put_in, send, send_all, shown }
+import ./helpers { kitchen_after, wait, put_in, ask, tell, shown }
 import ./kitchen { Kitchen }
 
 const rolls = "heat=190-230 humidity=0-50 thickness=25 time=8m start=20"
@@ -10,33 +10,33 @@ fn rolls_on_the_pass() -> Kitchen {
   var kitchen = Kitchen()
   put_in(edit kitchen, "rolls", "{rolls} keeps=10m serve=30m")
   kitchen.advance_to(1000)
-  send_all(edit kitchen, ["open"])
-  expect send(edit kitchen, "unload rolls").starts_with("ok state=done center=")
+  tell(edit kitchen, ["open"])
+  expect ask(edit kitchen, "unload rolls").starts_with("ok state=done center=")
   kitchen
 }
 
 fn last_line(edit kitchen: Kitchen) -> Text {
-  send(edit kitchen, "status").cut_last('\n').1 else panic("a board has a line for the oven")
+  ask(edit kitchen, "status").cut_last('\n').1 else panic("a board has a line for the oven")
 }
 
 test "a done tray with `keeps` goes to the pass, where it can get a new serving time" {
   var kitchen = rolls_on_the_pass()
-  expect send(edit kitchen, "status").starts_with("ok lines=2\n")
+  expect ask(edit kitchen, "status").starts_with("ok lines=2\n")
   expect last_line(edit kitchen) == "pass rolls serve_in=800 late=0 stale=380 fit_for=420"
-  send_all(edit kitchen, ["serve 5m rolls"])
+  tell(edit kitchen, ["serve 5m rolls"])
   expect last_line(edit kitchen) == "pass rolls serve_in=300 late=0 stale=0 fit_for=420"
-  send_all(edit kitchen, ["serve asap rolls"])
+  tell(edit kitchen, ["serve asap rolls"])
   expect last_line(edit kitchen) == "pass rolls fit_for=420"
 }
 
 test "a tray on the pass keeps its name, and has nothing more to do with the oven" {
   var kitchen = rolls_on_the_pass()
-  expect send(edit kitchen, "add rolls {rolls}") == "no name-taken"
-  expect send(edit kitchen, "load rolls") == "no not-waiting"
-  expect send(edit kitchen, "unload rolls") == "no not-inside"
-  expect send(edit kitchen, "next") == "no nothing-waiting"
-  expect send(edit kitchen, "share") == "ok heat=20-300 humidity=0-100 free=6 trays="
-  send_all(edit kitchen, ["close", "clean"])
+  expect ask(edit kitchen, "add rolls {rolls}") == "no name-taken"
+  expect ask(edit kitchen, "load rolls") == "no not-waiting"
+  expect ask(edit kitchen, "unload rolls") == "no not-inside"
+  expect ask(edit kitchen, "next") == "no nothing-waiting"
+  expect ask(edit kitchen, "share") == "ok heat=20-300 humidity=0-100 free=6 trays="
+  tell(edit kitchen, ["close", "clean"])
 }
 
 test "a tray stays on the pass until it's canceled, whatever its age" {
@@ -44,7 +44,7 @@ test "a tray stays on the pass until it's canceled, whatever its age" {
   second = each(1000, 1421, 100_000)
   kitchen.advance_to(second)
   expect last_line(edit kitchen).ends_with(" late=0 stale=380 fit_for={1420 - second}")
-  send_all(edit kitchen, ["cancel rolls", "add rolls {rolls}"])
+  tell(edit kitchen, ["cancel rolls", "add rolls {rolls}"])
   expect last_line(edit kitchen).starts_with("waiting rolls ")
   expect shown(kitchen, "waiting rolls", "serve_in") is none
 }
@@ -54,8 +54,8 @@ test "a tray that isn't done, or has no `keeps`, is forgotten when it comes out"
   var kitchen = Kitchen()
   put_in(edit kitchen, "rolls", "{rolls} {keeps}")
   kitchen.advance_to(second)
-  send_all(edit kitchen, ["open", "unload rolls"])
-  expect send(edit kitchen, "status").starts_with("ok lines=1\n")
+  tell(edit kitchen, ["open", "unload rolls"])
+  expect ask(edit kitchen, "status").starts_with("ok lines=1\n")
 }
 
 // The rolls were done at second 812 and the roots at 1202, and it's now 1300.
@@ -70,80 +70,80 @@ fn two_on_the_pass() -> Kitchen {
   ])
 
   kitchen.advance_to(1300)
-  send_all(edit kitchen, ["open", "unload roots", "unload rolls"])
+  tell(edit kitchen, ["open", "unload roots", "unload rolls"])
   kitchen
 }
 
 test "the pass comes last on the board, with the least time left first" {
   var kitchen = two_on_the_pass()
-  send_all(edit kitchen, ["add more {rolls}"])
-  expect send(edit kitchen, "status")
+  tell(edit kitchen, ["add more {rolls}"])
+  expect ask(edit kitchen, "status")
     .ends_with("\npass rolls serve_in=-700 late=212 stale=0 fit_for=112\npass roots fit_for=1702")
 }
 
 test "trays with the same time left go by name" {
   var kitchen = kitchen_after(["open"])
   for name in ["b", "a"] {
-    send_all(edit kitchen, ["add {name} {rolls} keeps=1h", "load {name}"])
+    tell(edit kitchen, ["add {name} {rolls} keeps=1h", "load {name}"])
   }
 
-  send_all(edit kitchen, ["close"])
+  tell(edit kitchen, ["close"])
   kitchen.advance_to(1000)
-  send_all(edit kitchen, ["open", "unload b", "unload a"])
-  expect send(edit kitchen, "status").ends_with("\npass a fit_for=3420\npass b fit_for=3420")
+  tell(edit kitchen, ["open", "unload b", "unload a"])
+  expect ask(edit kitchen, "status").ends_with("\npass a fit_for=3420\npass b fit_for=3420")
 }
 
 test "the pass counts toward a full rack, but always has room for a tray that comes out" {
   var kitchen = rolls_on_the_pass()
   put_in(edit kitchen, "roots", "{roots} keeps=30m")
-  pass(edit kitchen, 2000)
-  for i in 0..99 { send_all(edit kitchen, ["add rolls-{i} {rolls}"]) }
-  expect send(edit kitchen, "add more {rolls}") == "no rack-full"
+  wait(edit kitchen, 2000)
+  for i in 0..99 { tell(edit kitchen, ["add rolls-{i} {rolls}"]) }
+  expect ask(edit kitchen, "add more {rolls}") == "no rack-full"
 
-  send_all(edit kitchen, ["open", "unload roots", "cancel rolls"])
+  tell(edit kitchen, ["open", "unload roots", "cancel rolls"])
   expect last_line(edit kitchen).starts_with("pass roots ")
-  expect send(edit kitchen, "add more {rolls}") == "no rack-full"
-  send_all(edit kitchen, ["cancel roots", "add more {rolls}"])
+  expect ask(edit kitchen, "add more {rolls}") == "no rack-full"
+  tell(edit kitchen, ["cancel roots", "add more {rolls}"])
 }
 
 test "a tray can't be sent from the rack or the oven, or once it's forgotten" {
   var kitchen = kitchen_after(["add rolls {rolls} keeps=10m serve=30m"])
-  expect send(edit kitchen, "send rolls") == "no not-on-pass"
-  send_all(edit kitchen, ["open", "load rolls", "close"])
+  expect ask(edit kitchen, "send rolls") == "no not-on-pass"
+  tell(edit kitchen, ["open", "load rolls", "close"])
   second = each(100, 1000)
   kitchen.advance_to(second)
-  expect send(edit kitchen, "send rolls") == "no not-on-pass"
-  send_all(edit kitchen, ["open", "unload rolls"])
-  expect send(edit kitchen, "send rolls") == if second == 100 { "no not-on-pass" } else { "ok" }
+  expect ask(edit kitchen, "send rolls") == "no not-on-pass"
+  tell(edit kitchen, ["open", "unload rolls"])
+  expect ask(edit kitchen, "send rolls") == if second == 100 { "no not-on-pass" } else { "ok" }
 }
 
 test "a tray can be sent until its last second, even early or during a cleaning" {
   var kitchen = rolls_on_the_pass()
-  send_all(edit kitchen, [each("serve asap rolls", "serve 1h rolls"), "close", "clean"])
+  tell(edit kitchen, [each("serve asap rolls", "serve 1h rolls"), "close", "clean"])
   kitchen.advance_to(1420)
-  expect send(edit kitchen, "send rolls") == "ok"
-  expect send(edit kitchen, "status").starts_with("ok lines=1\n")
-  send_all(edit kitchen, ["add rolls {rolls}"])
+  expect ask(edit kitchen, "send rolls") == "ok"
+  expect ask(edit kitchen, "status").starts_with("ok lines=1\n")
+  tell(edit kitchen, ["add rolls {rolls}"])
   expect shown(kitchen, "waiting rolls", "serve_in") is none
 }
 
 test "a second later it can only be thrown away" {
   var kitchen = rolls_on_the_pass()
-  send_all(edit kitchen, ["serve asap rolls", "close", "clean"])
+  tell(edit kitchen, ["serve asap rolls", "close", "clean"])
   kitchen.advance_to(1421)
-  expect send(edit kitchen, "send rolls") == "no stale"
+  expect ask(edit kitchen, "send rolls") == "no stale"
   expect last_line(edit kitchen) == "pass rolls fit_for=-1"
-  send_all(edit kitchen, ["cancel rolls", "add rolls {rolls}"])
+  tell(edit kitchen, ["cancel rolls", "add rolls {rolls}"])
 }
 
 test "`send` takes all of its trays or none, and a repeated name counts once" {
   var kitchen = two_on_the_pass()
   kitchen.advance_to(1500)
-  expect send(edit kitchen, "send roots rolls") == "no stale"
-  expect send(edit kitchen, "send rolls hen") == "no not-on-pass"
-  expect send(edit kitchen, "status").starts_with("ok lines=3\n")
-  expect send(edit kitchen, "send roots roots") == "ok"
-  expect send(edit kitchen, "status").starts_with("ok lines=2\n")
+  expect ask(edit kitchen, "send roots rolls") == "no stale"
+  expect ask(edit kitchen, "send rolls hen") == "no not-on-pass"
+  expect ask(edit kitchen, "status").starts_with("ok lines=3\n")
+  expect ask(edit kitchen, "send roots roots") == "ok"
+  expect ask(edit kitchen, "status").starts_with("ok lines=2\n")
   expect last_line(edit kitchen) == "pass rolls serve_in=-900 late=212 stale=0 fit_for=-88"
 }
 

@@ -1,15 +1,15 @@
-import ./helpers { Action, act, pass, put_in, send_all, shown }
+import ./helpers { Action, act, wait, put_in, tell, shown }
 import ./kitchen { Kitchen }
 
 test "an open door and a cold tray each put a finish time back" {
   var kitchen = Kitchen()
   put_in(edit kitchen, "hen", "heat=180 humidity=50 thickness=40 probe=74 hold=2m")
   put_in(edit kitchen, "buns", "heat=180 humidity=50 thickness=20 time=20m")
-  pass(edit kitchen, 600)
+  wait(edit kitchen, 600)
   undisturbed = seconds_left(kitchen.oven)
 
-  send_all(edit kitchen, ["open"])
-  pass(edit kitchen, 20)
+  tell(edit kitchen, ["open"])
+  wait(edit kitchen, 20)
   after_door = seconds_left(kitchen.oven)
 
   put_in(edit kitchen, "pie", "heat=180 humidity=50 thickness=80 start=-18 time=1h")
@@ -24,8 +24,8 @@ test "an open door and a cold tray each put a finish time back" {
 // How much later the tray on the first shelf is done, if the door is opened for this long.
 fn delay_from_door(edit kitchen: Kitchen, seconds: Int) -> Int {
   undisturbed = seconds_left(kitchen.oven)[0]
-  send_all(edit kitchen, ["open"])
-  pass(edit kitchen, seconds)
+  tell(edit kitchen, ["open"])
+  wait(edit kitchen, seconds)
   seconds + seconds_left(kitchen.oven)[0] - undisturbed
 }
 
@@ -52,7 +52,7 @@ test "an open door doesn't help a tray by keeping freezing air dry" {
 test "an open door doesn't help a tray by holding back full steam from freezing air" {
   var kitchen = Kitchen()
   put_in(edit kitchen, "dough", "heat=30 humidity=100 thickness=200 start=20 time=22")
-  pass(edit kitchen, 4)
+  wait(edit kitchen, 4)
   for i in 0..5 {
     put_in(edit kitchen, "ox-{i}", "heat=30 humidity=100 thickness=200 start=-40 time=1h")
   }
@@ -64,7 +64,7 @@ test "an open door doesn't keep in the heat or the steam that the oven is ventin
   var kitchen = Kitchen()
   accepts = each("heat=30-60 humidity=0", "heat=30 humidity=0-40")
   put_in(edit kitchen, "dough", "{accepts} thickness=200 start={each(-40, 18)} time=1m")
-  pass(edit kitchen, 100)
+  wait(edit kitchen, 100)
   put_in(edit kitchen, "other", "heat=30-45 humidity=0 thickness=1 start=99 time=1h")
   expect delay_from_door(edit kitchen, each(1, 10, 20, 30)) >= 0
 }
@@ -74,7 +74,7 @@ test "after any service, each tray is done at the very second reported" (actions
   for action in actions { act(edit kitchen, action) }
 
   promised = seconds_left(kitchen.oven)
-  send_all(edit kitchen, ["close"])
+  tell(edit kitchen, ["close"])
   start = kitchen.now
   for seconds in promised.flat_map(left => [max(left - 1, 0), left]).sorted() {
     kitchen.advance_to(start + seconds)

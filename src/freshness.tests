@@ -1,9 +1,7 @@
 // Which dishes are cooked early, as the board shows it.
 import random
 import ./board
-import ./helpers {
-  Dinner, every_order, kitchen_after, number, order, put_in, send_all, three_climates,
-}
+import ./helpers { Dinner, every_order, kitchen_after, number, order, put_in, tell, three_climates }
 import ./kitchen { Kitchen }
 
 fn done_in(kitchen: Kitchen, name: Str) -> Int { number(kitchen, "waiting {name}", "done_in") }
@@ -53,7 +51,7 @@ test "but it goes last if that's the only way for both to be fresh and in time" 
 test "it goes last too if the oven isn't free for it any sooner" {
   var kitchen = Kitchen()
   put_in(edit kitchen, "beef", Dinner.beef.fields)
-  send_all(edit kitchen, [order(:fish, "serve=90m"), order(:roots, "keeps=30m serve=90m")])
+  tell(edit kitchen, [order(:fish, "serve=90m"), order(:roots, "keeps=30m serve=90m")])
   expect is_all_in_time(kitchen) and done_in(kitchen, "fish") == 5400
 }
 

@@ -6,19 +6,20 @@ import ./kitchen { Kitchen }
 import ./protocol
 
 // Returns the reply, without the hint of a refusal.
-pub fn send(edit kitchen: Kitchen, line: Str) -> Text {
+pub fn ask(edit kitchen: Kitchen, line: Str) -> Text {
   commands.run(edit kitchen, protocol.parse(line)) catch refusal { refusal.reply().cut(':').0 }
 }
 
-pub fn send_all(edit kitchen: Kitchen, lines: [Str]) {
-  for line in lines { expect send(edit kitchen, line).starts_with("ok") }
+// Each of these has to be accepted.
+pub fn tell(edit kitchen: Kitchen, lines: [Str]) {
+  for line in lines { expect ask(edit kitchen, line).starts_with("ok") }
 }
 
-pub fn pass(edit kitchen: Kitchen, seconds: Int) { kitchen.advance_to(kitchen.now + seconds) }
+pub fn wait(edit kitchen: Kitchen, seconds: Int) { kitchen.advance_to(kitchen.now + seconds) }
 
 // Adds a dish, given as in an `add` command, and puts it in the oven.
 pub fn put_in(edit kitchen: Kitchen, name: Str, fields: Str) {
-  send_all(edit kitchen, ["add {name} {fields}", "open", "load {name}", "close"])
+  tell(edit kitchen, ["add {name} {fields}", "open", "load {name}", "close"])
 }
 
 // Returns a field of the board's line that begins with `subject`, such as "inside hen".
@@ -40,7 +41,7 @@ pub fn number(kitchen: Kitchen, subject: Str, key: Str) -> Int {
 
 pub fn kitchen_after(lines: [Str]) -> Kitchen {
   var kitchen = Kitchen()
-  send_all(edit kitchen, lines)
+  tell(edit kitchen, lines)
   kitchen
 }
 
@@ -126,8 +127,8 @@ pub fn act(edit kitchen: Kitchen, action: Action) {
     :open => ["open"]
     :close => ["close"]
     :clean => ["clean"]
-    :wait(seconds) => return pass(edit kitchen, seconds)
+    :wait(seconds) => return wait(edit kitchen, seconds)
   }
 
-  for line in lines { _ = send(edit kitchen, line) }
+  for line in lines { _ = ask(edit kitchen, line) }
 }

@@ -1,24 +1,24 @@
 // Whole services, by a cook who does what the plan says.
 import random
 import ./helpers {
-  act, Action, Dinner, kitchen_after, Menu, meringue, number, order, pass, put_in, roast, send,
-  send_all, shown, three_climates,
+  act, Action, Dinner, kitchen_after, Menu, meringue, number, order, wait, put_in, roast, ask, tell,
+  shown, three_climates,
 }
 
 test "an empty oven preheats for the next tray, and keeps its setting if there's none" {
   var kitchen = kitchen_after(["add pizza {Menu.pizza.fields}"])
-  pass(edit kitchen, 439)
-  expect send(edit kitchen, "next") == "ok tray=pizza load_in=1"
-  pass(edit kitchen, 1)
-  expect send(edit kitchen, "next") == "ok tray=pizza load_in=0"
+  wait(edit kitchen, 439)
+  expect ask(edit kitchen, "next") == "ok tray=pizza load_in=1"
+  wait(edit kitchen, 1)
+  expect ask(edit kitchen, "next") == "ok tray=pizza load_in=0"
 
   // Opening the door for it doesn't put it off again.
-  send_all(edit kitchen, ["open"])
-  pass(edit kitchen, 10)
-  expect send(edit kitchen, "next") == "ok tray=pizza load_in=0"
+  tell(edit kitchen, ["open"])
+  wait(edit kitchen, 10)
+  expect ask(edit kitchen, "next") == "ok tray=pizza load_in=0"
 
-  send_all(edit kitchen, ["close", "cancel pizza"])
-  pass(edit kitchen, 600)
+  tell(edit kitchen, ["close", "cancel pizza"])
+  wait(edit kitchen, 600)
   expect shown(kitchen, "oven", "heat") == "260.0"
 }
 
@@ -38,7 +38,7 @@ fn Kitchen.run_service(edit self, glance: Int) -> Map<Name, Int> {
   while not (@waiting.is_empty() and @oven.is_empty()) {
     expect @now < give_up_at
     if @finished().is_empty() and @due().is_empty() {
-      pass(edit self, glance)
+      wait(edit self, glance)
       continue
     }
 
@@ -49,10 +49,10 @@ fn Kitchen.run_service(edit self, glance: Int) -> Map<Name, Int> {
     }
 
     for name in @due() {
-      while send(edit self, "load {name}") == "no too-hot" { pass(edit self, 1) }
+      while ask(edit self, "load {name}") == "no too-hot" { wait(edit self, 1) }
     }
 
-    pass(edit self, 10)
+    wait(edit self, 10)
     @close()
   }
 
@@ -64,7 +64,7 @@ fn random_service(edit rng: random.Rng, spread: Int) -> Kitchen {
   var kitchen = Kitchen()
   for item in Menu.all {
     if rng.below(4) == 0 { continue }
-    send_all(edit kitchen, ["add {item.name} {item.fields} serve={150 + rng.below(spread)}m"])
+    tell(edit kitchen, ["add {item.name} {item.fields} serve={150 + rng.below(spread)}m"])
   }
 
   kitchen
@@ -91,7 +91,7 @@ test "a cook who's slow, or has ignored the plan, can still finish by it" (actio
   var kitchen = Kitchen()
   for action in actions { act(edit kitchen, action) }
 
-  send_all(edit kitchen, ["close"])
+  tell(edit kitchen, ["close"])
   waiting = kitchen.waiting.map(dish => dish.name)
   came_out = kitchen.run_service(180)
   expect waiting.all(name => came_out.has(name))
@@ -102,7 +102,7 @@ const beef = "add beef heat=110-220 humidity=0-20 thickness=80 probe=70 hold=2m 
 test "a roast is still served on time if the dish that kept the oven hot is taken out" {
   var kitchen = Kitchen()
   put_in(edit kitchen, "ribs", "heat=220 humidity=0-20 thickness=30 time=5h")
-  send_all(edit kitchen, [beef, "open", "unload ribs", "close"])
+  tell(edit kitchen, [beef, "open", "unload ribs", "close"])
   expect (kitchen.run_service(10)["beef"] - 3 * 3600).abs() <= 300
 }
 
@@ -115,7 +115,7 @@ test "a roast is still served on time if a cool dish is loaded out of turn" {
 test "a cook who follows the board has a roast on time, though a meringue is waiting" {
   var kitchen = Kitchen()
   put_in(edit kitchen, "roast", "{roast} serve=70m")
-  send_all(edit kitchen, ["add meringue {meringue} {each("", "serve=100m")}"])
+  tell(edit kitchen, ["add meringue {meringue} {each("", "serve=100m")}"])
   expect kitchen.run_service(10)["roast"] == 3830
 }
 
@@ -229,7 +229,7 @@ fn ordinary_service(edit rng: random.Rng) -> Kitchen {
     rng.shuffle(edit items)
     for item in items[..2 + rng.below(3)] {
       more = "keeps={usual_keeps(item)} serve={minutes}m"
-      send_all(edit kitchen, ["add {item.name}-{table_number} {item.fields} {more}"])
+      tell(edit kitchen, ["add {item.name}-{table_number} {item.fields} {more}"])
     }
 
     minutes += 20 + rng.below(41)
@@ -276,15 +276,15 @@ const pudding = "heat=95-99 humidity=90-100 thickness=60 time=4h start=20"
 test "rolls don't go on waiting for a pudding that's been taken out" {
   var kitchen = Kitchen()
   put_in(edit kitchen, "pudding", pudding)
-  send_all(edit kitchen, [
+  tell(edit kitchen, [
     order(:rolls, "serve=40m"),
     "add roast {roast} keeps=10m serve=7h",
     "add crisps {crisps} keeps=10m serve=380m",
   ])
 
-  pass(edit kitchen, 300)
-  send_all(edit kitchen, ["open", "unload pudding", "close"])
-  expect send(edit kitchen, "next").starts_with("ok tray=rolls ")
+  wait(edit kitchen, 300)
+  tell(edit kitchen, ["open", "unload pudding", "close"])
+  expect ask(edit kitchen, "next").starts_with("ok tray=rolls ")
   expect number(kitchen, "waiting rolls", "load_in") <= 1560
   expect number(kitchen, "waiting rolls", "late") == 0
   expect kitchen.run_service(10)["rolls"] <= 40 * 60
@@ -322,8 +322,8 @@ test "once a tray is taken out, no dish is later than if it had never been in" (
   take_out: List<Text> = ["open", "unload gone", "close"]
 
   var free = copy held_up
-  send_all(edit held_up, orders + take_out)
-  send_all(edit free, take_out + orders)
+  tell(edit held_up, orders + take_out)
+  tell(edit free, take_out + orders)
   for name, late in held_up.planned_late() { expect late <= free.planned_late()[name] }
 }
 
@@ -334,9 +334,9 @@ test "once a tray has been cooked out of turn, the other waits only for the air"
   ])
 
   [first, second] = kitchen.upcoming() else panic("there are two trays")
-  send_all(edit kitchen, ["open", "load {first.dish.name}", "close"])
-  pass(edit kitchen, number(kitchen, "inside {first.dish.name}", "done_in"))
-  send_all(edit kitchen, ["open", "unload {first.dish.name}", "close"])
+  tell(edit kitchen, ["open", "load {first.dish.name}", "close"])
+  wait(edit kitchen, number(kitchen, "inside {first.dish.name}", "done_in"))
+  tell(edit kitchen, ["open", "unload {first.dish.name}", "close"])
 
   // No two of these dishes need air that's more than 120 degrees apart.
   subject = "waiting {second.dish.name}"
@@ -347,7 +347,7 @@ test "a plan that has a roast and a meringue in time stays that way while nothin
   var kitchen = kitchen_after(["add roast {roast} serve=3h", "add meringue {meringue} serve=210m"])
   while kitchen.due().is_empty() {
     expect kitchen.planned_late().values() == [0, 0]
-    pass(edit kitchen, 10)
+    wait(edit kitchen, 10)
   }
 }
 
@@ -360,7 +360,7 @@ fn Kitchen.expect_steady_board(edit self) {
       if late == 0 { in_time.add(name) }
     }
 
-    pass(edit self, 60)
+    wait(edit self, 60)
   }
 }
 
@@ -370,12 +370,12 @@ fn check_steady_service(seed: Int) {
   var kitchen = kitchen_after(sharing_orders(edit rng) + ["add unhurried {any_sharer(edit rng)}"])
   for _ in 0..8 {
     kitchen.expect_steady_board()
-    pass(edit kitchen, [0, 0, 0, 300][rng.below(4)])
+    wait(edit kitchen, [0, 0, 0, 300][rng.below(4)])
     kitchen.open()
     for name in kitchen.finished() { _ = kitchen.unload(name) }
-    for name in kitchen.due() { _ = send(edit kitchen, "load {name}") }
-    if rng.below(8) == 0 { _ = send(edit kitchen, "load tray-{rng.below(5)}") }
-    pass(edit kitchen, [0, 10, 10, 100][rng.below(4)])
+    for name in kitchen.due() { _ = ask(edit kitchen, "load {name}") }
+    if rng.below(8) == 0 { _ = ask(edit kitchen, "load tray-{rng.below(5)}") }
+    wait(edit kitchen, [0, 10, 10, 100][rng.below(4)])
     kitchen.close()
   }
 }
@@ -389,8 +389,8 @@ test "a tray isn't put off as it falls due, even if an estimate would just have 
   var kitchen = Kitchen()
   ham = "heat=63-149 humidity=0-100 thickness=70 probe=59 hold=30m serve=21m"
   put_in(edit kitchen, "ham", ham)
-  send_all(edit kitchen, ["add pie heat=111-193 humidity=0-10 thickness=30 time=18m serve=54m"])
-  pass(edit kitchen, number(kitchen, "waiting pie", "load_in"))
+  tell(edit kitchen, ["add pie heat=111-193 humidity=0-10 thickness=30 time=18m serve=54m"])
+  wait(edit kitchen, number(kitchen, "waiting pie", "load_in"))
   expect kitchen.due() + kitchen.finished() != []
 }
 
@@ -414,7 +414,7 @@ test "a meringue with no serving time gives way to a roast that doesn't keep" {
 
 test "a confit with no serving time still goes first if it can be out in time" {
   var kitchen = kitchen_after([order(:fish, "serve=85m"), "add confit {confit}"])
-  expect send(edit kitchen, "next") == "ok tray=confit load_in=140"
+  expect ask(edit kitchen, "next") == "ok tray=confit load_in=140"
   kitchen.expect_to_end_well()
 }
 
@@ -423,11 +423,11 @@ test "an unhurried tray really makes no dish over five minutes late" {
   serve = "serve={80 + 5 * each(0..10)}m"
   slow = "add slow {each(roast, Dinner.beef.fields)} {each("", "keeps=30m")} {serve}"
   var without = kitchen_after([slow])
-  if each(false, true) { send_all(edit without, [order(:fish, "keeps=5m {serve}")]) }
+  if each(false, true) { tell(edit without, [order(:fish, "keeps=5m {serve}")]) }
 
   serving_times = copy without.serving_times
   var kitchen = copy without
-  send_all(edit kitchen, ["add unhurried {each(meringue, confit, crisps)}"])
+  tell(edit kitchen, ["add unhurried {each(meringue, confit, crisps)}"])
   anyway = without.run_service(10)
   came_out = kitchen.run_service(10)
 
@@ -481,22 +481,22 @@ test "if the first board has all in time, none ends over five minutes late, in 4
 fn hen_overdue(more_orders: [Text]) -> Kitchen {
   var kitchen = Kitchen()
   put_in(edit kitchen, "gratin", Dinner.gratin.fields)
-  send_all(edit kitchen, [order(:hen, "serve=50m"), order(:fish, "serve=50m")] + more_orders)
-  pass(edit kitchen, number(kitchen, "waiting hen", "load_in") + each(10, 60))
+  tell(edit kitchen, [order(:hen, "serve=50m"), order(:fish, "serve=50m")] + more_orders)
+  wait(edit kitchen, number(kitchen, "waiting hen", "load_in") + each(10, 60))
   kitchen
 }
 
 test "a hen that's due stays due when a later order is added" {
   var kitchen = hen_overdue([])
-  send_all(edit kitchen, [order(:roots, each("serve=3h", "serve=80m", ""))])
-  expect send(edit kitchen, "next") == "ok tray=hen load_in=0"
+  tell(edit kitchen, [order(:roots, each("serve=3h", "serve=80m", ""))])
+  expect ask(edit kitchen, "next") == "ok tray=hen load_in=0"
   kitchen.expect_to_end_well()
 }
 
 test "so it does when a later order is canceled or changed" {
   var kitchen = hen_overdue([order(:roots, "serve=3h"), order(:beef, "serve=6h")])
-  send_all(edit kitchen, [each("cancel roots", "serve 4h roots", "target beef 60")])
-  expect send(edit kitchen, "next") == "ok tray=hen load_in=0"
+  tell(edit kitchen, [each("cancel roots", "serve 4h roots", "target beef 60")])
+  expect ask(edit kitchen, "next") == "ok tray=hen load_in=0"
   kitchen.expect_to_end_well()
 }
 
@@ -504,21 +504,21 @@ test "an order for hours later never takes the turn of a tray that's due, in 300
   set_time_limit(120s)
   var rng = random.new(each(0..300)), kitchen = Kitchen()
   put_in(edit kitchen, "first", any_sharer(edit rng))
-  send_all(edit kitchen, sharing_orders(edit rng) + ["add later {any_sharer(edit rng)} serve=24h"])
-  pass(edit kitchen, kitchen.upcoming()[0].from + rng.below(120))
+  tell(edit kitchen, sharing_orders(edit rng) + ["add later {any_sharer(edit rng)} serve=24h"])
+  wait(edit kitchen, kitchen.upcoming()[0].from + rng.below(120))
 
   due = kitchen.due()
   for line in ["add more {any_sharer(edit rng)} serve=16h", "cancel later", "serve 16h later"] {
     var changed = copy kitchen
-    send_all(edit changed, [line])
+    tell(edit changed, [line])
     expect due.all(name => changed.due().has(name))
   }
 }
 
 test "an urgent order may still take the turn of a tray that can wait" {
   var kitchen = kitchen_after(["add confit {confit}"])
-  pass(edit kitchen, 140)
-  expect send(edit kitchen, "next") == "ok tray=confit load_in=0"
-  send_all(edit kitchen, [each(order(:fish, "serve=20m"), "add pudding {pudding} serve=250m")])
+  wait(edit kitchen, 140)
+  expect ask(edit kitchen, "next") == "ok tray=confit load_in=0"
+  tell(edit kitchen, [each(order(:fish, "serve=20m"), "add pudding {pudding} serve=250m")])
   expect kitchen.planned_late().values() == [0, 0]
 }

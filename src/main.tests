@@ -12,32 +12,32 @@ fn with_server(scenario: fn()) {
 }
 
 // Sends a line on the named connection, which stays open, and returns the reply.
-fn send(connection: Str, line: Str) -> Text {
+fn ask(connection: Str, line: Str) -> Text {
   write_bytes(connection, "{line}\n", 1s).bytes().utf8_lossy().trim_end()
 }
 
 test "callers share one kitchen" {
   with_server(() => {
-    expect send("chef", buns) == "ok"
-    expect send("display", "status").contains("\nwaiting buns")
+    expect ask("chef", buns) == "ok"
+    expect ask("display", "status").contains("\nwaiting buns")
   })
 }
 
 test "the oven heats as time passes, and not when the date is changed" {
   with_server(() => {
-    for line in [buns, "open", "load buns", "close"] { expect send("chef", line).starts_with("ok") }
+    for line in [buns, "open", "load buns", "close"] { expect ask("chef", line).starts_with("ok") }
     move_clock(1h)
-    expect send("chef", "status").contains(" heat=20.")
+    expect ask("chef", "status").contains(" heat=20.")
     wait(6m)
-    expect send("chef", "status").contains(" heat=180.0 ")
+    expect ask("chef", "status").contains(" heat=180.0 ")
   })
 }
 
 test "--speed makes the oven's time pass faster" {
   scenarios.run(main, settings: ["--listen", "127.0.0.1:8090", "--speed", "60"], () => {
-    for line in [buns, "open", "load buns", "close"] { expect send("chef", line).starts_with("ok") }
+    for line in [buns, "open", "load buns", "close"] { expect ask("chef", line).starts_with("ok") }
     wait(6s)
-    expect send("chef", "status").contains(" heat=180.0 ")
+    expect ask("chef", "status").contains(" heat=180.0 ")
   })
 }
 
@@ -45,13 +45,13 @@ fn receive(connection: Str) -> Text { write_bytes(connection, "", 2s).bytes().ut
 
 test "a watcher gets the board every second, and can still send commands" {
   with_server(() => {
-    expect send("display", "watch") == "ok"
+    expect ask("display", "watch") == "ok"
     expect receive("display")
       == "board lines=1\noven door=shut heat=20.0 humidity=0 set_heat=20 set_humidity=0\n"
 
-    expect send("chef", buns) == "ok"
+    expect ask("chef", buns) == "ok"
     expect receive("display").contains("\nwaiting buns load_in=")
-    expect send("display", "open") == "ok"
+    expect ask("display", "open") == "ok"
     expect receive("display").contains("door=open")
     expect receive("chef") == ""
   })
@@ -59,14 +59,12 @@ test "a watcher gets the board every second, and can still send commands" {
 
 test "a watcher that stops reading doesn't hold up the kitchen" {
   with_server(() => {
-    for i in 0..50 {
-      expect send("chef", buns.replace("buns", "buns-{i}")) == "ok"
-    }
+    for i in 0..50 { expect ask("chef", buns.replace("buns", "buns-{i}")) == "ok" }
 
-    expect send("stuck", "watch") == "ok"
+    expect ask("stuck", "watch") == "ok"
     wait(50s)
-    expect send("display", "watch") == "ok"
-    expect send("chef", "open") == "ok"
+    expect ask("display", "watch") == "ok"
+    expect ask("chef", "open") == "ok"
     expect receive("display").contains("door=open")
   })
 }
@@ -74,9 +72,9 @@ test "a watcher that stops reading doesn't hold up the kitchen" {
 test "a watcher who opens the door just as a board is posted isn't then shown it shut" {
   pause = each(780..1000) * 1ms
   with_server(() => {
-    expect send("display", "watch") == "ok"
+    expect ask("display", "watch") == "ok"
     wait(pause)
-    heard = "{send("display", "open")}\n{receive("display")}"
+    heard = "{ask("display", "open")}\n{receive("display")}"
     expect heard.cut_text("ok\n").1 is some(later) and not later.contains("door=shut")
   })
 }
@@ -85,9 +83,9 @@ test "when watchers act at once, each board shows just the commands that were an
   with_server(() => {
     simulate(only: [], () => {
       _ = tasks.map(["ann", "bob", "cy"], cook => {
-        var heard = send(cook, "watch")
+        var heard = ask(cook, "watch")
         for i in 0..25 {
-          heard.add("\n{send(cook, buns.replace("buns", "{cook}-{i}"))}")
+          heard.add("\n{ask(cook, buns.replace("buns", "{cook}-{i}"))}")
         }
 
         // Each piece but the first is a board, and then the replies that followed it.
@@ -106,21 +104,21 @@ test "when watchers act at once, each board shows just the commands that were an
 
 test "a refusal keeps the connection, and a line that isn't a command closes it" {
   with_server(() => {
-    expect send("chef", "cancel buns").starts_with("no not-waiting")
+    expect ask("chef", "cancel buns").starts_with("no not-waiting")
     reply = write_bytes("chef", "\r\nhello\n{buns}\n", 1s)
     expect reply.bytes() == "no unknown-command\n"
     expect reply.is_closed()
-    expect not send("display", "status").contains("buns")
+    expect not ask("display", "status").contains("buns")
   })
 }
 
 test "a line that's too long closes the connection" {
-  with_server(() => { expect send("chef", "x".repeat(2000)) == "no too-long" })
+  with_server(() => { expect ask("chef", "x".repeat(2000)) == "no too-long" })
 }
 
 test "when two cooks add the same name at once, only one gets it" {
   with_server(() => {
-    replies = simulate(only: [], () => tasks.map_index(2, i => send("cook-{i}", buns)))
+    replies = simulate(only: [], () => tasks.map_index(2, i => ask("cook-{i}", buns)))
     expect replies.sorted() == ["no name-taken: another tray has that name", "ok"]
   })
 }
@@ -129,8 +127,8 @@ test "when two cooks load dishes that can't share at once, only one goes in" {
   with_server(() => {
     simulate(only: [], () => {
       fish = "add fish heat=80-90 humidity=90-100 thickness=20 probe=55 hold=30"
-      for line in [buns, fish, "open"] { expect send("chef", line) == "ok" }
-      replies = tasks.map(["buns", "fish"], name => send(name, "load {name}")).sorted()
+      for line in [buns, fish, "open"] { expect ask("chef", line) == "ok" }
+      replies = tasks.map(["buns", "fish"], name => ask(name, "load {name}")).sorted()
       expect replies[0].starts_with("no no-climate") and replies[1].starts_with("ok shelf=1 ")
     })
   })
@@ -139,10 +137,10 @@ test "when two cooks load dishes that can't share at once, only one goes in" {
 test "when one cook loads as another starts a cleaning, only one of them succeeds" {
   with_server(() => {
     simulate(only: [], () => {
-      expect send("chef", buns) == "ok"
+      expect ask("chef", buns) == "ok"
       (loading, cleaning) = tasks.all(
-        () => ["open", "load buns", "close"].map(line => send("cook", line)),
-        () => ["close", "clean"].map(line => send("porter", line)),
+        () => ["open", "load buns", "close"].map(line => ask("cook", line)),
+        () => ["close", "clean"].map(line => ask("porter", line)),
       )
       expect loading[1].starts_with("ok") != cleaning[1].starts_with("ok")
     })
@@ -152,26 +150,26 @@ test "when one cook loads as another starts a cleaning, only one of them succeed
 test "when two waiters send the same tray at once, only one takes it and what goes with it" {
   scenarios.run(main, settings: ["--listen", "127.0.0.1:8090", "--speed", "100"], () => {
     names = ["buns", "for-ann", "for-bob"]
-    expect send("chef", "open") == "ok"
+    expect ask("chef", "open") == "ok"
     for name in names {
-      expect send("chef", "{buns.replace("buns", name)} keeps=24h") == "ok"
-      expect send("chef", "load {name}").starts_with("ok")
+      expect ask("chef", "{buns.replace("buns", name)} keeps=24h") == "ok"
+      expect ask("chef", "load {name}").starts_with("ok")
     }
 
-    expect send("chef", "close") == "ok"
+    expect ask("chef", "close") == "ok"
     wait(12s)
-    expect send("chef", "open") == "ok"
+    expect ask("chef", "open") == "ok"
     for name in names {
-      expect send("chef", "unload {name}").starts_with("ok state=done")
+      expect ask("chef", "unload {name}").starts_with("ok state=done")
     }
 
     replies = simulate(
       only: [],
-      () => tasks.map(["ann", "bob"], waiter => send(waiter, "send for-{waiter} buns")),
+      () => tasks.map(["ann", "bob"], waiter => ask(waiter, "send for-{waiter} buns")),
     )
     expect replies.sorted() == ["no not-on-pass: the pass doesn't have buns", "ok"]
     left = if replies[0] == "ok" { "for-bob" } else { "for-ann" }
-    status = send("chef", "status")
+    status = ask("chef", "status")
     expect status.starts_with("ok lines=2\n") and status.contains("\npass {left} ")
   })
 }
@@ -180,21 +178,21 @@ test "when one cook loads a tray as another changes its target, it cooks to the 
   with_server(() => {
     simulate(only: [], () => {
       beef = "add beef heat=110-180 humidity=0-50 thickness=80 start=50 probe=60 hold=2"
-      for line in [beef, "open"] { expect send("chef", line) == "ok" }
-      replies = tasks.map(["load beef", "target beef 40"], line => send(line, line))
+      for line in [beef, "open"] { expect ask("chef", line) == "ok" }
+      replies = tasks.map(["load beef", "target beef 40"], line => ask(line, line))
       expect replies[0].starts_with("ok shelf=1 ") and replies[1] == "ok"
     })
 
-    expect send("chef", "close") == "ok"
+    expect ask("chef", "close") == "ok"
     wait(2s)
-    expect send("chef", "status").contains("\ninside beef shelf=1 state=done ")
+    expect ask("chef", "status").contains("\ninside beef shelf=1 state=done ")
   })
 }
 
 test "a shutdown doesn't wait for an idle client or a watcher" {
   with_server(() => {
-    expect send("display", "watch") == "ok"
-    expect send("chef", buns) == "ok"
+    expect ask("display", "watch") == "ok"
+    expect ask("chef", buns) == "ok"
     since = checkpoint()
     send_sigterm()
     expect since.exit_codes() == [0]

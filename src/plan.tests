@@ -1,7 +1,7 @@
 import random
 import ./helpers {
-  act, Action, Dinner, kitchen_after, Menu, meringue, number, order, pass, put_in, roast, send,
-  send_all, shown,
+  act, Action, Dinner, kitchen_after, Menu, meringue, number, order, wait, put_in, roast, ask, tell,
+  shown,
 }
 import ./kitchen { Kitchen }
 
@@ -13,9 +13,9 @@ fn stays(kitchen: Kitchen) -> List<Text> {
 
 test "a tray is loaded in time to finish as it's served" {
   var kitchen = kitchen_after([add(:buns, "serve=1h")])
-  expect send(edit kitchen, "next") == "ok tray=buns load_in=2940"
-  pass(edit kitchen, 100)
-  expect send(edit kitchen, "status")
+  expect ask(edit kitchen, "next") == "ok tray=buns load_in=2940"
+  wait(edit kitchen, 100)
+  expect ask(edit kitchen, "status")
     .ends_with("\nwaiting buns load_in=2840 done_in=3500 serve_in=3500 late=0")
 }
 
@@ -32,7 +32,7 @@ test "of two dishes that can't share, one is cooked early and neither late" {
 test "a dish that would be late behind another is cooked early, beside what's inside" {
   var kitchen = Kitchen()
   put_in(edit kitchen, "ham", "heat=160-180 humidity=0-40 thickness=30 start=20 time=55m")
-  send_all(edit kitchen, [add(:buns, "serve=80m"), add(:fish, "serve=80m")])
+  tell(edit kitchen, [add(:buns, "serve=80m"), add(:fish, "serve=80m")])
   for name in ["buns", "fish"] { expect shown(kitchen, "waiting {name}", "late") == "0" }
 }
 
@@ -45,9 +45,9 @@ test "a serving time that can't be met is reported as late" {
 test "a tray with no serving time uses a gap only if it fits" {
   var kitchen = kitchen_after([add(:fish), add(:buns, "serve=1h")])
   expect stays(kitchen) == ["fish 100..947", "buns 2940..3600"]
-  send_all(edit kitchen, ["serve 20m buns"])
+  tell(edit kitchen, ["serve 20m buns"])
   expect stays(kitchen) == ["buns 540..1200", "fish 1430..2277"]
-  send_all(edit kitchen, ["serve asap buns"])
+  tell(edit kitchen, ["serve asap buns"])
   expect stays(kitchen) == ["fish 100..947", "buns 1177..1837"]
 }
 
@@ -58,9 +58,9 @@ test "a tray waits for a cleaning, and for the air to change after it" {
 test "a finished tray keeps out what it can't share with until it's unloaded" {
   var kitchen = Kitchen()
   put_in(edit kitchen, "buns", Menu.buns.fields)
-  pass(edit kitchen, 3600)
-  send_all(edit kitchen, [add(:fish)])
-  expect send(edit kitchen, "next") == "ok tray=fish load_in=231"
+  wait(edit kitchen, 3600)
+  tell(edit kitchen, [add(:fish)])
+  expect ask(edit kitchen, "next") == "ok tray=fish load_in=231"
 }
 
 test "after any service, every tray is planned, and one that's due can go in" (
@@ -76,9 +76,9 @@ test "after any service, every tray is planned, and one that's due can go in" (
     expect 0 <= slot.from < slot.to
     if slot.from > 0 { continue }
 
-    send_all(edit kitchen, ["open"])
-    while kitchen.oven.air.heat > slot.dish.accepts.high.heat * degree { pass(edit kitchen, 1) }
-    send_all(edit kitchen, ["load {slot.dish.name}"])
+    tell(edit kitchen, ["open"])
+    while kitchen.oven.air.heat > slot.dish.accepts.high.heat * degree { wait(edit kitchen, 1) }
+    tell(edit kitchen, ["load {slot.dish.name}"])
   }
 }
 
@@ -99,7 +99,7 @@ test "whatever is inside, no dish is planned late if there's a gap for it in tim
 
   for item in Menu.all {
     if rng.below(3) == 0 {
-      send_all(edit kitchen, [add(item, "serve={60 + rng.below(60)}m")])
+      tell(edit kitchen, [add(item, "serve={60 + rng.below(60)}m")])
     }
   }
 
@@ -132,10 +132,10 @@ test "a dish doesn't take an earlier gap if it wouldn't keep" {
   var kitchen = Kitchen()
   put_in(edit kitchen, "beef", Dinner.beef.fields)
   expect number(kitchen, "inside beef", "done_in") == 3996
-  send_all(edit kitchen, [order(:roots, "keeps=2m serve=75m"), order(:fish, "keeps=5m serve=75m")])
+  tell(edit kitchen, [order(:roots, "keeps=2m serve=75m"), order(:fish, "keeps=5m serve=75m")])
   for name in ["roots", "fish"] { expect number(kitchen, "waiting {name}", "stale") == 0 }
   expect number(kitchen, "waiting roots", "done_in") >= 4380
-  send_all(edit kitchen, ["serve 2h roots"])
+  tell(edit kitchen, ["serve 2h roots"])
   expect number(kitchen, "waiting roots", "done_in") >= 7080
 }
 
@@ -154,8 +154,8 @@ test "hurrying a tray that's inside is no reason to hold another back" {
   var kitchen = Kitchen()
   put_in(edit kitchen, "beef", "{Dinner.beef.fields} keeps=1m serve=4000")
   expect number(kitchen, "inside beef", "stale") == 0
-  send_all(edit kitchen, [order(:gratin, "")])
-  expect send(edit kitchen, "next") == "ok tray=gratin load_in=0"
-  send_all(edit kitchen, ["open", "load gratin", "close"])
+  tell(edit kitchen, [order(:gratin, "")])
+  expect ask(edit kitchen, "next") == "ok tray=gratin load_in=0"
+  tell(edit kitchen, ["open", "load gratin", "close"])
   expect number(kitchen, "inside beef", "stale") > 300
 }
