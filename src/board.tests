@@ -1,7 +1,7 @@
 // Services of any dishes that `add` accepts, judged by the replies that a cook would see. The
 // model here shares no rule with the code.
 import random { Rng }
-import ./helpers { wait, ask, tell }
+import ./helpers { ask, tell, wait }
 
 type Range { low: Int, high: Int }
 

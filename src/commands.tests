@@ -1,13 +1,10 @@
 import random
-import ./helpers {
-  Dinner, kitchen_after, Menu, meringue, order, wait, put_in, roast, ask, tell, shown,
-}
-
-const buns = "add buns heat=170-190 humidity=0-40 thickness=30 start=20 time=10m"
+import ./helpers { ask, kitchen_after, number, put_in, shown, tell, wait }
+import ./menu { lunch, Menu, order, order_as, order_with_goal, three_climates }
 
 test "a tray waits until it's canceled" {
-  var kitchen = kitchen_after([buns])
-  expect ask(edit kitchen, buns) == "no name-taken"
+  var kitchen = kitchen_after([order(:buns)])
+  expect ask(edit kitchen, order(:buns)) == "no name-taken"
   expect ask(edit kitchen, "status").contains("\nwaiting buns")
   expect ask(edit kitchen, "cancel buns") == "ok"
   expect ask(edit kitchen, "cancel buns") == "no not-waiting"
@@ -15,29 +12,29 @@ test "a tray waits until it's canceled" {
 
 test "the rack holds 100 trays" {
   var kitchen = Kitchen()
-  for i in 0..100 { tell(edit kitchen, [buns.replace("buns", "buns-{i}")]) }
-  expect ask(edit kitchen, buns) == "no rack-full"
+  for i in 0..100 { tell(edit kitchen, [order_as("buns-{i}", :buns)]) }
+  expect ask(edit kitchen, order(:buns)) == "no rack-full"
 }
 
 test "a tray goes in and comes out only through an open door" {
-  var kitchen = kitchen_after([buns])
+  var kitchen = kitchen_after([order(:buns)])
   expect ask(edit kitchen, "load buns") == "no door-shut"
   expect ask(edit kitchen, "open") == "ok"
   expect ask(edit kitchen, "unload buns") == "no not-inside"
   expect ask(edit kitchen, "load buns") == "ok shelf=1 done_in=880"
   expect ask(edit kitchen, "load buns") == "no not-waiting"
-  expect ask(edit kitchen, buns) == "no name-taken"
+  expect ask(edit kitchen, order(:buns)) == "no name-taken"
   expect ask(edit kitchen, "close") == "ok"
   expect ask(edit kitchen, "unload buns") == "no door-shut"
-  tell(edit kitchen, ["open", "unload buns", buns])
+  tell(edit kitchen, ["open", "unload buns", order(:buns)])
 }
 
 fn timed(heat: Str, humidity: Str) -> Text { "heat={heat} humidity={humidity} thickness=9 time=1h" }
 
 test "a dish has to share a climate with everything inside, if only at one point" {
   var kitchen = Kitchen()
-  put_in(edit kitchen, "lamb", timed("150-180", "0-100"))
-  put_in(edit kitchen, "leeks", timed("170-220", "30-60"))
+  put_in(edit kitchen, "add veal {timed("150-180", "0-100")}")
+  put_in(edit kitchen, "add leeks {timed("170-220", "30-60")}")
   tell(edit kitchen, [
     "add too-hot {timed("181-200", "30-60")}",
     "add too-cool {timed("150-169", "30-60")}",
@@ -47,22 +44,22 @@ test "a dish has to share a climate with everything inside, if only at one point
   ])
 
   expect ask(edit kitchen, "share") == "ok heat=170-180 humidity=30-60 free=4 trays=corner"
-  expect kitchen.load("too-hot") fails :no_climate(["lamb"])
+  expect kitchen.load("too-hot") fails :no_climate(["veal"])
   expect kitchen.load("too-cool") fails :no_climate(["leeks"])
   expect kitchen.load("too-dry") fails :no_climate(["leeks"])
   expect ask(edit kitchen, "load corner") == "ok shelf=3 done_in=3883"
   expect shown(kitchen, "oven", "set_heat") == "180"
   expect shown(kitchen, "oven", "set_humidity") == "60"
 
-  tell(edit kitchen, ["unload corner", "unload lamb"])
+  tell(edit kitchen, ["unload corner", "unload veal"])
   expect shown(kitchen, "oven", "set_heat") == "195"
   expect shown(kitchen, "oven", "set_humidity") == "45"
   expect ask(edit kitchen, "load too-hot") == "ok shelf=1 done_in=3904"
 }
 
 test "a seventh tray has to wait for a shelf" {
-  var kitchen = kitchen_after([buns])
-  for i in 1..=6 { put_in(edit kitchen, "tray-{i}", timed("180", "0")) }
+  var kitchen = kitchen_after([order(:buns)])
+  for i in 1..=6 { put_in(edit kitchen, "add tray-{i} {timed("180", "0")}") }
   tell(edit kitchen, ["open"])
   expect ask(edit kitchen, "load buns") == "no oven-full"
   tell(edit kitchen, ["unload tray-4"])
@@ -75,7 +72,7 @@ fn air_of(kitchen: Kitchen) -> Text {
 
 test "the air climbs to the setting, escapes through an open door, and recovers" {
   var kitchen = Kitchen()
-  put_in(edit kitchen, "bread", "heat=200 humidity=50 thickness=60 start=20 time=1h")
+  put_in(edit kitchen, "add bread heat=200 humidity=50 thickness=60 start=20 time=1h")
   wait(edit kitchen, 20)
   expect air_of(kitchen) == "30.0 40"
   wait(edit kitchen, 600)
@@ -98,22 +95,22 @@ test "a tray chills the air more if it's colder or thicker, and a hot one doesn'
     (60, "thickness=80 start=90", "60.0 0"),
   ] {
     var kitchen = Kitchen()
-    put_in(edit kitchen, "first", timed("{heat}", "0"))
+    put_in(edit kitchen, "add first {timed("{heat}", "0")}")
     wait(edit kitchen, 600)
-    put_in(edit kitchen, "second", "heat={heat} humidity=0 {tray} time=1h")
+    put_in(edit kitchen, "add second heat={heat} humidity=0 {tray} time=1h")
     expect air_of(kitchen) == after
   }
 }
 
-test "a custard can't follow a pizza until the air has cooled" {
+test "a flan can't follow a pita until the air has cooled" {
   var kitchen = Kitchen()
-  put_in(edit kitchen, "pizza", timed("250", "0"))
+  put_in(edit kitchen, "add pita {timed("250", "0")}")
   wait(edit kitchen, 600)
-  tell(edit kitchen, ["add custard {timed("80-90", "100")}", "open", "unload pizza"])
+  tell(edit kitchen, ["add flan {timed("80-90", "100")}", "open", "unload pita"])
   wait(edit kitchen, 70)
-  expect ask(edit kitchen, "load custard") == "no too-hot"
+  expect ask(edit kitchen, "load flan") == "no too-hot"
   wait(edit kitchen, 1)
-  expect ask(edit kitchen, "load custard") == "ok shelf=1 done_in=3683"
+  expect ask(edit kitchen, "load flan") == "ok shelf=1 done_in=3683"
 }
 
 fn open_for(edit kitchen: Kitchen, seconds: Int) {
@@ -122,47 +119,47 @@ fn open_for(edit kitchen: Kitchen, seconds: Int) {
   tell(edit kitchen, ["close"])
 }
 
-// An oven that's at 180 °C, where some buns have just started.
+// An oven that's at 180 °C, where some scones have just started.
 fn baking() -> Kitchen {
   var kitchen = Kitchen()
-  put_in(edit kitchen, "stone", timed("180", "0"))
+  put_in(edit kitchen, "add stone {timed("180", "0")}")
   wait(edit kitchen, 600)
-  put_in(edit kitchen, "buns", "heat=180 humidity=0 thickness=30 start=20 time=10m")
+  put_in(edit kitchen, "add scones heat=180 humidity=0 thickness=30 start=20 time=10m")
   wait(edit kitchen, 60)
   kitchen
 }
 
 test "a timer stops while the door is open, and runs slowly until the air recovers" {
   var kitchen = baking()
-  expect shown(kitchen, "inside buns", "timer") == "57/600"
+  expect shown(kitchen, "inside scones", "timer") == "57/600"
   open_for(edit kitchen, 10)
-  expect shown(kitchen, "inside buns", "timer") == "57/600"
+  expect shown(kitchen, "inside scones", "timer") == "57/600"
   wait(edit kitchen, 60)
-  expect shown(kitchen, "inside buns", "timer") == "102/600"
+  expect shown(kitchen, "inside scones", "timer") == "102/600"
   wait(edit kitchen, 60)
-  expect shown(kitchen, "inside buns", "timer") == "162/600"
+  expect shown(kitchen, "inside scones", "timer") == "162/600"
 }
 
 test "a cold tray slows the other timers" {
   var kitchen = baking()
-  put_in(edit kitchen, "pie", "heat=180 humidity=0 thickness=80 start=-18 time=1h")
+  put_in(edit kitchen, "add goose heat=180 humidity=0 thickness=80 start=-18 time=1h")
   wait(edit kitchen, 60)
-  expect shown(kitchen, "inside buns", "timer") == "95/600"
+  expect shown(kitchen, "inside scones", "timer") == "95/600"
 }
 
 test "raising the setting for a new dish doesn't stall a timer whose air is hot enough" {
   var kitchen = Kitchen()
-  put_in(edit kitchen, "stone", timed("150-250", "0"))
+  put_in(edit kitchen, "add stone {timed("150-250", "0")}")
   wait(edit kitchen, 600)
   expect shown(kitchen, "inside stone", "timer") == "279/3600"
-  put_in(edit kitchen, "pizza", "heat=250 humidity=0 thickness=1 start=99 time=5m")
+  put_in(edit kitchen, "add pita heat=250 humidity=0 thickness=1 start=99 time=5m")
   wait(edit kitchen, 60)
   expect shown(kitchen, "inside stone", "timer") == "339/3600"
 }
 
 test "a hold that's broken by the door starts again from nothing" {
   var kitchen = Kitchen()
-  put_in(edit kitchen, "eggs", "heat=64 humidity=100 thickness=5 probe=63 hold=5m")
+  put_in(edit kitchen, "add eggs heat=64 humidity=100 thickness=5 probe=63 hold=5m")
   while shown(kitchen, "inside eggs", "hold") != "200/300" { wait(edit kitchen, 1) }
 
   open_for(edit kitchen, 40)
@@ -183,7 +180,7 @@ test "unloading says whether the tray was done" {
   var kitchen = baking()
   wait(edit kitchen, 600)
   tell(edit kitchen, ["open"])
-  expect ask(edit kitchen, "unload buns").starts_with("ok state=done center=")
+  expect ask(edit kitchen, "unload scones").starts_with("ok state=done center=")
   expect ask(edit kitchen, "unload stone").starts_with("ok state=cooking center=")
 }
 
@@ -193,13 +190,13 @@ test "cleaning needs every shelf to be empty, even of finished trays" {
   expect kitchen.clean() fails :occupied(2)
   tell(edit kitchen, ["open", "unload stone", "close"])
   expect ask(edit kitchen, "clean") == "no occupied"
-  tell(edit kitchen, ["open", "unload buns"])
+  tell(edit kitchen, ["open", "unload scones"])
   expect ask(edit kitchen, "clean") == "no door-open"
   tell(edit kitchen, ["close", "clean"])
 }
 
 test "the door stays locked for the whole of a cleaning" {
-  var kitchen = kitchen_after([buns, "clean", "close"])
+  var kitchen = kitchen_after([order(:buns), "clean", "close"])
   wait(edit kitchen, 1199)
   expect shown(kitchen, "oven", "clean_in") == "1"
   expect air_of(kitchen) == "90.0 100"
@@ -211,7 +208,7 @@ test "the door stays locked for the whole of a cleaning" {
 }
 
 test "a serving time follows its tray into the oven, and leaves with it" {
-  var kitchen = kitchen_after([buns, "serve 10m buns", "open", "load buns"])
+  var kitchen = kitchen_after([order(:buns), "serve 10m buns", "open", "load buns"])
   expect ask(edit kitchen, "serve 1h buns ghost") == "no no-such-tray"
   expect shown(kitchen, "inside buns", "late") == "280"
   expect ask(edit kitchen, "next") == "no nothing-waiting"
@@ -220,11 +217,9 @@ test "a serving time follows its tray into the oven, and leaves with it" {
   expect kitchen.serve_in("buns") is none
 }
 
-const rolls = "heat=190-230 humidity=0-50 thickness=25 time=8m start=20"
-
 test "a tray that was done in time isn't late, however long it stays inside" {
   var kitchen = Kitchen()
-  put_in(edit kitchen, "rolls", "{rolls} serve=20m")
+  put_in(edit kitchen, order(:rolls, "serve=20m"))
   expect shown(kitchen, "inside rolls", "done_in") == "820"
   wait(edit kitchen, 1500)
   expect ask(edit kitchen, "status").ends_with(" done_in=0 serve_in=-300 late=0")
@@ -232,7 +227,7 @@ test "a tray that was done in time isn't late, however long it stays inside" {
 
 test "a tray that was done late stays just that late, until it has a new serving time" {
   var kitchen = Kitchen()
-  put_in(edit kitchen, "rolls", "{rolls} serve=10m")
+  put_in(edit kitchen, order(:rolls, "serve=10m"))
   for second in [0, 819, 820, 821, 1500] {
     kitchen.advance_to(second)
     expect shown(kitchen, "inside rolls", "late") == "220"
@@ -245,7 +240,7 @@ test "a tray that was done late stays just that late, until it has a new serving
 
 test "a tray that goes in too soon shows how stale it will be, and then how long it has left" {
   var kitchen = Kitchen()
-  put_in(edit kitchen, "rolls", "{rolls} keeps=10m serve=30m")
+  put_in(edit kitchen, order(:rolls, "keeps=10m serve=30m"))
   for (second, end) in [
     (0, "done_in=820 serve_in=1800 late=0 stale=380"),
     (819, "done_in=1 serve_in=981 late=0 stale=380"),
@@ -259,7 +254,7 @@ test "a tray that goes in too soon shows how stale it will be, and then how long
 }
 
 test "a tray with no serving time shows only how long it has left" {
-  var kitchen = kitchen_after(["add rolls {rolls} keeps=10m"])
+  var kitchen = kitchen_after([order(:rolls, "keeps=10m")])
   expect shown(kitchen, "waiting rolls", "stale") is none
   tell(edit kitchen, ["open", "load rolls", "close"])
   expect ask(edit kitchen, "status").ends_with(" done_in=820")
@@ -268,16 +263,19 @@ test "a tray with no serving time shows only how long it has left" {
 }
 
 fn any_old_command(edit rng: random.Rng) -> List<Text> {
-  item = Menu.all[rng.below(Menu.all.size)]
-  fields = [item.fields, roast, meringue][rng.below(3)]
+  item = lunch[rng.below(lunch.size)]
+
+  // The checksums were taken with that name.
+  name = if item is :stew { "gratin" } else { item.name }
+  served = [item, :roast, :meringue][rng.below(3)]
   serve_in = 1 + rng.below(3 * 3600)
   match rng.below(9) {
-    0 => ["add {item.name} {fields}"]
-    1..=3 => ["add {item.name} {fields} serve={serve_in}"]
-    4 => ["serve {serve_in} {item.name}"]
-    5 => ["cancel {item.name}"]
-    6 => ["open", "load {item.name}", "close"]
-    7 => ["open", "unload {item.name}", "close"]
+    0 => [order_as(name, served)]
+    1..=3 => [order_as(name, served, "serve={serve_in}")]
+    4 => ["serve {serve_in} {name}"]
+    5 => ["cancel {name}"]
+    6 => ["open", "load {name}", "close"]
+    7 => ["open", "unload {name}", "close"]
     else => ["share", "next", "clean"]
   }
 }
@@ -311,7 +309,7 @@ test "with no `keeps`, each reply and each board is as it was, apart from the ad
 
   // An oven that's never empty never preheats.
   var kitchen = Kitchen()
-  put_in(edit kitchen, "brick", "heat=30-300 humidity=0-100 thickness=1 time=10m")
+  put_in(edit kitchen, "add brick heat=30-300 humidity=0-100 thickness=1 time=10m")
   expect checksum_of_replies(kitchen, without_advice) == 11720573917834798937
 }
 
@@ -324,7 +322,7 @@ test "with no `keeps`, the advice changes only on purpose" {
 
 fn beef_inside_at(second: Int, more: Str = "") -> Kitchen {
   var kitchen = Kitchen()
-  put_in(edit kitchen, "beef", "{Dinner.beef.fields} {more}")
+  put_in(edit kitchen, order(:beef, more))
   kitchen.advance_to(second)
   kitchen
 }
@@ -339,7 +337,7 @@ fn expect_beef_done_at(edit kitchen: Kitchen, second: Int) {
 test "a new target moves a tray's finish and the plan at once, and leaves the oven alone" {
   (target, done_in, late, load_in) = each((60, 3506, 306, 3666), (50, 2673, 0, 2833))
   var kitchen = beef_inside_at(0, "serve=70m")
-  tell(edit kitchen, [order(:fish, "")])
+  tell(edit kitchen, [order(:fish)])
   kitchen.advance_to(1000)
   before = ask(edit kitchen, "status")
   expect before.contains(" done_in=2996 serve_in=3200 late=0\nwaiting fish load_in=3156 ")
@@ -383,13 +381,13 @@ test "a hold carries on through any targets that all of it has met" {
 test "a target that's raised during a hold is held for as long as if it had been ordered" {
   target = each(55, 56, 57, 60)
   var ordered = Kitchen()
-  put_in(edit ordered, "beef", Dinner.beef.fields.replace("probe=54", "probe={target}"))
+  put_in(edit ordered, order_with_goal(:beef, "probe={target} hold=10m"))
   ordered.advance_to(3600)
 
   var kitchen = beef_inside_at(3600)
   tell(edit kitchen, ["target beef {target}"])
   expect ask(edit kitchen, "status") == ask(edit ordered, "status")
-  expect_beef_done_at(edit kitchen, 3600 + helpers.number(ordered, "inside beef", "done_in"))
+  expect_beef_done_at(edit kitchen, 3600 + number(ordered, "inside beef", "done_in"))
 }
 
 test "changing a target back doesn't restore the seconds that a hold lost" {
@@ -413,7 +411,7 @@ test "a waiting tray can get a new target, even during a cleaning" {
 }
 
 test "a waiting tray is then just as if it had been added with that `probe`" {
-  orders = helpers.three_climates()
+  orders = three_climates()
   var kitchen = kitchen_after(orders + ["target beef 60"])
   as_medium = orders.map(line => line.replace("probe=54", "probe=60"))
   var ordered = kitchen_after(as_medium)
@@ -432,7 +430,7 @@ test "it's too late for a new target once a tray is done" {
 }
 
 test "a target needs a probed dish that can reach it" {
-  var kitchen = kitchen_after([order(:fish, ""), order(:roots, "")])
+  var kitchen = kitchen_after([order(:fish), order(:roots)])
   before = ask(edit kitchen, "status")
   expect ask(edit kitchen, "target hen 60") == "no no-such-tray"
   expect ask(edit kitchen, "target roots 60") == "no not-probed"
@@ -442,9 +440,9 @@ test "a target needs a probed dish that can reach it" {
 }
 
 test "a tray inside is refused for the same reasons, until it's done" {
-  (item, reason) = each((Dinner.greens, "not-probed"), (Dinner.fish, "never-done"))
+  (item, reason) = each((Menu.greens, "not-probed"), (Menu.fish, "never-done"))
   var kitchen = Kitchen()
-  put_in(edit kitchen, item.name, item.fields)
+  put_in(edit kitchen, order(item))
   expect ask(edit kitchen, "target {item.name} 99") == "no {reason}"
   wait(edit kitchen, 3600)
   expect ask(edit kitchen, "target {item.name} 99") == "no already-done"

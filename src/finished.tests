@@ -1,14 +1,12 @@
 // The pass, in the words of the protocol.
-import ./helpers { kitchen_after, wait, put_in, ask, tell, shown }
+import ./helpers { ask, kitchen_after, put_in, shown, tell, wait }
 import ./kitchen { Kitchen }
-
-const rolls = "heat=190-230 humidity=0-50 thickness=25 time=8m start=20"
-const roots = "heat=160-220 humidity=0-60 thickness=20 time=15m"
+import ./menu { order, order_as }
 
 // It's second 1000, and the rolls have been done since 820. The door is open.
 fn rolls_on_the_pass() -> Kitchen {
   var kitchen = Kitchen()
-  put_in(edit kitchen, "rolls", "{rolls} keeps=10m serve=30m")
+  put_in(edit kitchen, order(:rolls, "keeps=10m serve=30m"))
   kitchen.advance_to(1000)
   tell(edit kitchen, ["open"])
   expect ask(edit kitchen, "unload rolls").starts_with("ok state=done center=")
@@ -31,7 +29,7 @@ test "a done tray with `keeps` goes to the pass, where it can get a new serving 
 
 test "a tray on the pass keeps its name, and has nothing more to do with the oven" {
   var kitchen = rolls_on_the_pass()
-  expect ask(edit kitchen, "add rolls {rolls}") == "no name-taken"
+  expect ask(edit kitchen, order(:rolls)) == "no name-taken"
   expect ask(edit kitchen, "load rolls") == "no not-waiting"
   expect ask(edit kitchen, "unload rolls") == "no not-inside"
   expect ask(edit kitchen, "next") == "no nothing-waiting"
@@ -44,7 +42,7 @@ test "a tray stays on the pass until it's canceled, whatever its age" {
   second = each(1000, 1421, 100_000)
   kitchen.advance_to(second)
   expect last_line(edit kitchen).ends_with(" late=0 stale=380 fit_for={1420 - second}")
-  tell(edit kitchen, ["cancel rolls", "add rolls {rolls}"])
+  tell(edit kitchen, ["cancel rolls", order(:rolls)])
   expect last_line(edit kitchen).starts_with("waiting rolls ")
   expect shown(kitchen, "waiting rolls", "serve_in") is none
 }
@@ -52,7 +50,7 @@ test "a tray stays on the pass until it's canceled, whatever its age" {
 test "a tray that isn't done, or has no `keeps`, is forgotten when it comes out" {
   (keeps, second) = each(("keeps=10m", 100), ("keeps=10m", 819), ("", 1000))
   var kitchen = Kitchen()
-  put_in(edit kitchen, "rolls", "{rolls} {keeps}")
+  put_in(edit kitchen, order(:rolls, keeps))
   kitchen.advance_to(second)
   tell(edit kitchen, ["open", "unload rolls"])
   expect ask(edit kitchen, "status").starts_with("ok lines=1\n")
@@ -61,8 +59,8 @@ test "a tray that isn't done, or has no `keeps`, is forgotten when it comes out"
 // The rolls were done at second 812 and the roots at 1202, and it's now 1300.
 fn two_on_the_pass() -> Kitchen {
   var kitchen = kitchen_after([
-    "add rolls {rolls} keeps=10m serve=10m",
-    "add roots {roots} keeps=30m",
+    order(:rolls, "keeps=10m serve=10m"),
+    order(:roots, "keeps=30m"),
     "open",
     "load rolls",
     "load roots",
@@ -76,7 +74,7 @@ fn two_on_the_pass() -> Kitchen {
 
 test "the pass comes last on the board, with the least time left first" {
   var kitchen = two_on_the_pass()
-  tell(edit kitchen, ["add more {rolls}"])
+  tell(edit kitchen, [order_as("more", :rolls)])
   expect ask(edit kitchen, "status")
     .ends_with("\npass rolls serve_in=-700 late=212 stale=0 fit_for=112\npass roots fit_for=1702")
 }
@@ -84,7 +82,7 @@ test "the pass comes last on the board, with the least time left first" {
 test "trays with the same time left go by name" {
   var kitchen = kitchen_after(["open"])
   for name in ["b", "a"] {
-    tell(edit kitchen, ["add {name} {rolls} keeps=1h", "load {name}"])
+    tell(edit kitchen, [order_as("{name}", :rolls, "keeps=1h"), "load {name}"])
   }
 
   tell(edit kitchen, ["close"])
@@ -95,19 +93,19 @@ test "trays with the same time left go by name" {
 
 test "the pass counts toward a full rack, but always has room for a tray that comes out" {
   var kitchen = rolls_on_the_pass()
-  put_in(edit kitchen, "roots", "{roots} keeps=30m")
+  put_in(edit kitchen, order(:roots, "keeps=30m"))
   wait(edit kitchen, 2000)
-  for i in 0..99 { tell(edit kitchen, ["add rolls-{i} {rolls}"]) }
-  expect ask(edit kitchen, "add more {rolls}") == "no rack-full"
+  for i in 0..99 { tell(edit kitchen, [order_as("rolls-{i}", :rolls)]) }
+  expect ask(edit kitchen, order_as("more", :rolls)) == "no rack-full"
 
   tell(edit kitchen, ["open", "unload roots", "cancel rolls"])
   expect last_line(edit kitchen).starts_with("pass roots ")
-  expect ask(edit kitchen, "add more {rolls}") == "no rack-full"
-  tell(edit kitchen, ["cancel roots", "add more {rolls}"])
+  expect ask(edit kitchen, order_as("more", :rolls)) == "no rack-full"
+  tell(edit kitchen, ["cancel roots", order_as("more", :rolls)])
 }
 
 test "a tray can't be sent from the rack or the oven, or once it's forgotten" {
-  var kitchen = kitchen_after(["add rolls {rolls} keeps=10m serve=30m"])
+  var kitchen = kitchen_after([order(:rolls, "keeps=10m serve=30m")])
   expect ask(edit kitchen, "send rolls") == "no not-on-pass"
   tell(edit kitchen, ["open", "load rolls", "close"])
   second = each(100, 1000)
@@ -123,7 +121,7 @@ test "a tray can be sent until its last second, even early or during a cleaning"
   kitchen.advance_to(1420)
   expect ask(edit kitchen, "send rolls") == "ok"
   expect ask(edit kitchen, "status").starts_with("ok lines=1\n")
-  tell(edit kitchen, ["add rolls {rolls}"])
+  tell(edit kitchen, [order(:rolls)])
   expect shown(kitchen, "waiting rolls", "serve_in") is none
 }
 
@@ -133,7 +131,7 @@ test "a second later it can only be thrown away" {
   kitchen.advance_to(1421)
   expect ask(edit kitchen, "send rolls") == "no stale"
   expect last_line(edit kitchen) == "pass rolls fit_for=-1"
-  tell(edit kitchen, ["cancel rolls", "add rolls {rolls}"])
+  tell(edit kitchen, ["cancel rolls", order(:rolls)])
 }
 
 test "`send` takes all of its trays or none, and a repeated name counts once" {

@@ -1,8 +1,9 @@
 // Which dishes are cooked early, as the board shows it.
 import random
 import ./board
-import ./helpers { Dinner, every_order, kitchen_after, number, order, put_in, tell, three_climates }
+import ./helpers { every_order, kitchen_after, number, put_in, tell }
 import ./kitchen { Kitchen }
+import ./menu { dinner, Menu, order, three_climates }
 
 fn done_in(kitchen: Kitchen, name: Str) -> Int { number(kitchen, "waiting {name}", "done_in") }
 
@@ -12,8 +13,8 @@ fn is_all_in_time(kitchen: Kitchen) -> Bool {
 
 test "the fish and greens are cooked last, after the dishes that can wait" {
   keeps = each("keeps=30m", "")
-  sturdy = [Dinner.hen, :roots, :gratin].map(item => order(item, "{keeps} serve=90m"))
-  delicate = [Dinner.fish, :greens].map(item => order(item, "keeps=5m serve=90m"))
+  sturdy = [Menu.hen, :roots, :gratin].map(item => order(item, "{keeps} serve=90m"))
+  delicate = [Menu.fish, :greens].map(item => order(item, "keeps=5m serve=90m"))
   for lines in every_order(sturdy + delicate) {
     kitchen = kitchen_after(lines)
     expect is_all_in_time(kitchen)
@@ -50,7 +51,7 @@ test "but it goes last if that's the only way for both to be fresh and in time" 
 
 test "it goes last too if the oven isn't free for it any sooner" {
   var kitchen = Kitchen()
-  put_in(edit kitchen, "beef", Dinner.beef.fields)
+  put_in(edit kitchen, order(:beef))
   tell(edit kitchen, [order(:fish, "serve=90m"), order(:roots, "keeps=30m serve=90m")])
   expect is_all_in_time(kitchen) and done_in(kitchen, "fish") == 5400
 }
@@ -75,12 +76,12 @@ test "dishes that can't all be in time don't disturb another table" {
 // Lays dishes out one after another with time to spare, and gives each a serving time and a `keeps`
 // that this meets. So there's a plan that has them all fresh and in time.
 fn possible_service(edit rng: random.Rng) -> List<Text> {
-  var items = copy Dinner.all[..], lines = List<Text>(), end = 0
+  var items = copy dinner[..], lines = List<Text>(), end = 0
   rng.shuffle(edit items)
   for item in items[..2 + rng.below(5)] {
-    end += done_in(kitchen_after([order(item, "")]), item.name) + 300
-    wait = rng.below(3600)
-    lines.push(order(item, "serve={end + wait} keeps={wait + 120 + rng.below(600)}"))
+    end += done_in(kitchen_after([order(item)]), item.name) + 300
+    spare = rng.below(3600)
+    lines.push(order(item, "serve={end + spare} keeps={spare + 120 + rng.below(600)}"))
   }
 
   rng.shuffle(edit lines)

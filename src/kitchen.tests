@@ -1,12 +1,10 @@
 // Whole services, by a cook who does what the plan says.
 import random
-import ./helpers {
-  act, Action, Dinner, kitchen_after, Menu, meringue, number, order, wait, put_in, roast, ask, tell,
-  shown, three_climates,
-}
+import ./helpers { act, Action, ask, kitchen_after, number, put_in, shown, tell, wait }
+import ./menu { dinner, lunch, Menu, order, order_as, order_with_goal, three_climates }
 
 test "an empty oven preheats for the next tray, and keeps its setting if there's none" {
-  var kitchen = kitchen_after(["add pizza {Menu.pizza.fields}"])
+  var kitchen = kitchen_after([order(:pizza)])
   wait(edit kitchen, 439)
   expect ask(edit kitchen, "next") == "ok tray=pizza load_in=1"
   wait(edit kitchen, 1)
@@ -62,9 +60,9 @@ fn Kitchen.run_service(edit self, glance: Int) -> Map<Name, Int> {
 // Most of the menu, to be served in two and a half hours or up to `spread` minutes after.
 fn random_service(edit rng: random.Rng, spread: Int) -> Kitchen {
   var kitchen = Kitchen()
-  for item in Menu.all {
+  for item in lunch {
     if rng.below(4) == 0 { continue }
-    tell(edit kitchen, ["add {item.name} {item.fields} serve={150 + rng.below(spread)}m"])
+    tell(edit kitchen, [order(item, "serve={150 + rng.below(spread)}m")])
   }
 
   kitchen
@@ -97,32 +95,30 @@ test "a cook who's slow, or has ignored the plan, can still finish by it" (actio
   expect waiting.all(name => came_out.has(name))
 }
 
-const beef = "add beef heat=110-220 humidity=0-20 thickness=80 probe=70 hold=2m serve=3h"
-
 test "a roast is still served on time if the dish that kept the oven hot is taken out" {
   var kitchen = Kitchen()
-  put_in(edit kitchen, "ribs", "heat=220 humidity=0-20 thickness=30 time=5h")
-  tell(edit kitchen, [beef, "open", "unload ribs", "close"])
-  expect (kitchen.run_service(10)["beef"] - 3 * 3600).abs() <= 300
+  put_in(edit kitchen, "add ribs heat=220 humidity=0-20 thickness=30 time=5h")
+  tell(edit kitchen, [order(:sirloin, "serve=3h"), "open", "unload ribs", "close"])
+  expect (kitchen.run_service(10)["sirloin"] - 3 * 3600).abs() <= 300
 }
 
 test "a roast is still served on time if a cool dish is loaded out of turn" {
-  var kitchen = kitchen_after([beef])
-  put_in(edit kitchen, "meringue", "heat=100-110 humidity=0-20 thickness=20 time=4h serve=10h")
-  expect (kitchen.run_service(10)["beef"] - 3 * 3600).abs() <= 300
+  var kitchen = kitchen_after([order(:sirloin, "serve=3h")])
+  put_in(edit kitchen, "add pavlova heat=100-110 humidity=0-20 thickness=20 time=4h serve=10h")
+  expect (kitchen.run_service(10)["sirloin"] - 3 * 3600).abs() <= 300
 }
 
 test "a cook who follows the board has a roast on time, though a meringue is waiting" {
   var kitchen = Kitchen()
-  put_in(edit kitchen, "roast", "{roast} serve=70m")
-  tell(edit kitchen, ["add meringue {meringue} {each("", "serve=100m")}"])
+  put_in(edit kitchen, order(:roast, "serve=70m"))
+  tell(edit kitchen, [order(:meringue, each("", "serve=100m"))])
   expect kitchen.run_service(10)["roast"] == 3830
 }
 
 test "the roast is on time too if both trays start on the rack" {
   var kitchen = kitchen_after([
-    "add roast {roast} serve=70m",
-    "add meringue {meringue} {each("", "serve=97m", "serve=100m")}",
+    order(:roast, "serve=70m"),
+    order(:meringue, each("", "serve=97m", "serve=100m")),
   ])
 
   expect kitchen.run_service(each(10, 180))["roast"] <= 4500
@@ -130,8 +126,8 @@ test "the roast is on time too if both trays start on the rack" {
 
 test "a roast starts early enough that a short, cool dish can still share with it" {
   var kitchen = kitchen_after([
-    "add roast {roast} serve=3h",
-    "add meringue {meringue.replace("90m", each("5m", "20m", "1h"))} serve=150m",
+    order(:roast, "serve=3h"),
+    order_with_goal(:meringue, "time={each("5m", "20m", "1h")}", "serve=150m"),
   ])
 
   came_out = kitchen.run_service(10)
@@ -140,7 +136,7 @@ test "a roast starts early enough that a short, cool dish can still share with i
 }
 
 test "a roast and a meringue for the same table are cooked together, and neither is late" {
-  var kitchen = kitchen_after(["add roast {roast} serve=3h", "add meringue {meringue} serve=3h"])
+  var kitchen = kitchen_after([order(:roast, "serve=3h"), order(:meringue, "serve=3h")])
   came_out = kitchen.run_service(10)
   expect (came_out["roast"], came_out["meringue"]) == (10239, 10769)
 }
@@ -149,8 +145,8 @@ test "a roast and a meringue for the same table are cooked together, and neither
 
 test "a roast that doesn't keep isn't done early for sharing with a cool dish at the end" {
   var kitchen = kitchen_after([
-    "add roast {roast} keeps=5m serve=3h",
-    "add meringue {meringue.replace("90m", each("5m", "20m", "1h", "90m"))} serve=3h",
+    order(:roast, "keeps=5m serve=3h"),
+    order_with_goal(:meringue, "time={each("5m", "20m", "1h", "90m")}", "serve=3h"),
   ])
 
   came_out = kitchen.run_service(10)
@@ -160,8 +156,8 @@ test "a roast that doesn't keep isn't done early for sharing with a cool dish at
 
 fn roast_and_short_meringue(roast_keeps: Str, meringue_keeps: Str) -> Kitchen {
   kitchen_after([
-    "add roast {roast} keeps={roast_keeps} serve=3h",
-    "add meringue {meringue.replace("90m", each("5m", "20m"))} keeps={meringue_keeps} serve=150m",
+    order(:roast, "keeps={roast_keeps} serve=3h"),
+    order_with_goal(:meringue, "time={each("5m", "20m")}", "keeps={meringue_keeps} serve=150m"),
   ])
 }
 
@@ -193,8 +189,8 @@ test "a roast that keeps long enough still starts early to share" {
 
 test "a cook who follows the board has the fish and greens fresh, and the rest in time" {
   keeps = each("keeps=30m", "")
-  sturdy = [Dinner.hen, :roots, :gratin].map(item => order(item, "{keeps} serve=90m"))
-  delicate = [Dinner.fish, :greens].map(item => order(item, "keeps=5m serve=90m"))
+  sturdy = [Menu.hen, :roots, :gratin].map(item => order(item, "{keeps} serve=90m"))
+  delicate = [Menu.fish, :greens].map(item => order(item, "keeps=5m serve=90m"))
   var kitchen = kitchen_after(each(sturdy + delicate, delicate + sturdy))
   expect kitchen.run_service(each(10, 60)).all((_, time) => time <= 90 * 60 + 300)
   expect kitchen.pass.size == if keeps == "" { 2 } else { 5 }
@@ -212,12 +208,12 @@ fn Kitchen.worst_on_pass(self, key: Str) -> Int {
   @pass.map(each => number(self, "pass {each.dish.name}", key)).max() else panic("it has trays")
 }
 
-table usual_keeps(item: Dinner) -> Str {
-  :souffle                  => "2m"
-  :fish or :greens          => "5m"
-  :hen or :roots or :gratin => "30m"
-  :beef                     => "45m"
-  :rolls                    => "2h"
+table usual_keeps(item: Menu) -> Str {
+  :souffle         => "2m"
+  :fish or :greens => "5m"
+  :beef            => "45m"
+  :rolls           => "2h"
+  else             => "30m"
 }
 
 // One to three tables of two to four dishes each, 20 to 60 minutes apart. Nothing stops a table
@@ -225,11 +221,11 @@ table usual_keeps(item: Dinner) -> Str {
 fn ordinary_service(edit rng: random.Rng) -> Kitchen {
   var kitchen = Kitchen(), minutes = 90 + rng.below(60)
   for table_number in 0..=rng.below(3) {
-    var items = copy Dinner.all[..]
+    var items = copy dinner[..]
     rng.shuffle(edit items)
     for item in items[..2 + rng.below(3)] {
       more = "keeps={usual_keeps(item)} serve={minutes}m"
-      tell(edit kitchen, ["add {item.name}-{table_number} {item.fields} {more}"])
+      tell(edit kitchen, [order_as("{item.name}-{table_number}", item, more)])
     }
 
     minutes += 20 + rng.below(41)
@@ -269,17 +265,13 @@ test "how stale and how late dishes really come out, in 300 ordinary services" {
 
 // ## Following the board makes no dish needlessly late
 
-const confit = "heat=90-130 humidity=0-40 thickness=30 time=1h"
-const crisps = "heat=100-110 humidity=0-20 thickness=10 time=20m start=20"
-const pudding = "heat=95-99 humidity=90-100 thickness=60 time=4h start=20"
-
 test "rolls don't go on waiting for a pudding that's been taken out" {
   var kitchen = Kitchen()
-  put_in(edit kitchen, "pudding", pudding)
+  put_in(edit kitchen, order(:pudding))
   tell(edit kitchen, [
     order(:rolls, "serve=40m"),
-    "add roast {roast} keeps=10m serve=7h",
-    "add crisps {crisps} keeps=10m serve=380m",
+    order(:roast, "keeps=10m serve=7h"),
+    order(:crisps, "keeps=10m serve=380m"),
   ])
 
   wait(edit kitchen, 300)
@@ -292,11 +284,23 @@ test "rolls don't go on waiting for a pudding that's been taken out" {
 
 // Many of these can share, but slow or hurry the roast and the beef, which are drawn twice as
 // often.
-fn any_sharer(edit rng: random.Rng) -> Text {
-  items = [Dinner.beef, :beef, :hen, :fish, :gratin, :roots, :rolls]
-  menu: List<Text> = [roast, roast, confit, meringue, crisps]
-  at = rng.below(menu.size + items.size)
-  if at < menu.size { menu[at] } else { items[at - menu.size].fields }
+fn any_sharer(edit rng: random.Rng) -> Menu {
+  items: List<Menu> = [
+    :roast,
+    :roast,
+    :confit,
+    :meringue,
+    :crisps,
+    :beef,
+    :beef,
+    :hen,
+    :fish,
+    :gratin,
+    :roots,
+    :rolls,
+  ]
+
+  items[rng.below(items.size)]
 }
 
 // Orders for two to five of them, for one table or several.
@@ -304,7 +308,7 @@ fn sharing_orders(edit rng: random.Rng) -> List<Text> {
   var lines = List<Text>(), minutes = 80 + rng.below(120)
   for i in 0..2 + rng.below(4) {
     keeps = ["", "", "keeps=10m", "keeps=30m", "keeps=2h"][rng.below(5)]
-    lines.push("add tray-{i} {any_sharer(edit rng)} {keeps} serve={minutes}m")
+    lines.push(order_as("tray-{i}", any_sharer(edit rng), "{keeps} serve={minutes}m"))
     if rng.below(2) == 0 { minutes += 10 + rng.below(60) }
   }
 
@@ -317,7 +321,7 @@ fn Kitchen.planned_late(self) -> Map<Name, Int> {
 
 test "once a tray is taken out, no dish is later than if it had never been in" (seed: u32) {
   var rng = random.new(seed), held_up = Kitchen()
-  put_in(edit held_up, "gone", each(pudding, meringue, roast))
+  put_in(edit held_up, order_as("gone", each(Menu.pudding, :meringue, :roast)))
   orders = sharing_orders(edit rng)
   take_out: List<Text> = ["open", "unload gone", "close"]
 
@@ -329,8 +333,12 @@ test "once a tray is taken out, no dish is later than if it had never been in" (
 
 test "once a tray has been cooked out of turn, the other waits only for the air" {
   var kitchen = kitchen_after([
-    "add hot {each(roast, Dinner.beef.fields)} keeps={each("1m", "10m", "1h")} serve=3h",
-    "add cool {each(crisps, confit, meringue)} keeps=10m serve={120 + 10 * each(0..10)}m",
+    order_as("hot", each(Menu.roast, :beef), "keeps={each("1m", "10m", "1h")} serve=3h"),
+    order_as(
+      "cool",
+      each(Menu.crisps, :confit, :meringue),
+      "keeps=10m serve={120 + 10 * each(0..10)}m",
+    ),
   ])
 
   [first, second] = kitchen.upcoming() else panic("there are two trays")
@@ -344,7 +352,7 @@ test "once a tray has been cooked out of turn, the other waits only for the air"
 }
 
 test "a plan that has a roast and a meringue in time stays that way while nothing is touched" {
-  var kitchen = kitchen_after(["add roast {roast} serve=3h", "add meringue {meringue} serve=210m"])
+  var kitchen = kitchen_after([order(:roast, "serve=3h"), order(:meringue, "serve=210m")])
   while kitchen.due().is_empty() {
     expect kitchen.planned_late().values() == [0, 0]
     wait(edit kitchen, 10)
@@ -367,7 +375,8 @@ fn Kitchen.expect_steady_board(edit self) {
 // The cook mostly follows the board, but may dawdle, leave the door open or load out of turn.
 fn check_steady_service(seed: Int) {
   var rng = random.new(seed)
-  var kitchen = kitchen_after(sharing_orders(edit rng) + ["add unhurried {any_sharer(edit rng)}"])
+  var kitchen =
+    kitchen_after(sharing_orders(edit rng) + [order_as("unhurried", any_sharer(edit rng))])
   for _ in 0..8 {
     kitchen.expect_steady_board()
     wait(edit kitchen, [0, 0, 0, 300][rng.below(4)])
@@ -387,10 +396,12 @@ test "time alone never takes a dish from in time to over five minutes late, in 3
 
 test "a tray isn't put off as it falls due, even if an estimate would just have let it in" {
   var kitchen = Kitchen()
-  ham = "heat=63-149 humidity=0-100 thickness=70 probe=59 hold=30m serve=21m"
-  put_in(edit kitchen, "ham", ham)
-  tell(edit kitchen, ["add pie heat=111-193 humidity=0-10 thickness=30 time=18m serve=54m"])
-  wait(edit kitchen, number(kitchen, "waiting pie", "load_in"))
+  put_in(
+    edit kitchen,
+    "add ham heat=63-149 humidity=0-100 thickness=70 probe=59 hold=30m serve=21m",
+  )
+  tell(edit kitchen, ["add tart heat=111-193 humidity=0-10 thickness=30 time=18m serve=54m"])
+  wait(edit kitchen, number(kitchen, "waiting tart", "load_in"))
   expect kitchen.due() + kitchen.finished() != []
 }
 
@@ -403,17 +414,14 @@ fn Kitchen.expect_to_end_well(edit self) {
 }
 
 test "a meringue with no serving time gives way to a roast that doesn't keep" {
-  orders: List<Text> = [
-    "add roast {roast} keeps={each("30m", "24h")} serve=100m",
-    "add meringue {meringue}",
-  ]
+  orders: List<Text> = [order(:roast, "keeps={each("30m", "24h")} serve=100m"), order(:meringue)]
 
   var kitchen = kitchen_after(each(orders, orders.reversed()))
   kitchen.expect_to_end_well()
 }
 
 test "a confit with no serving time still goes first if it can be out in time" {
-  var kitchen = kitchen_after([order(:fish, "serve=85m"), "add confit {confit}"])
+  var kitchen = kitchen_after([order(:fish, "serve=85m"), order(:confit)])
   expect ask(edit kitchen, "next") == "ok tray=confit load_in=140"
   kitchen.expect_to_end_well()
 }
@@ -421,13 +429,13 @@ test "a confit with no serving time still goes first if it can be out in time" {
 test "an unhurried tray really makes no dish over five minutes late" {
   set_time_limit(240s)
   serve = "serve={80 + 5 * each(0..10)}m"
-  slow = "add slow {each(roast, Dinner.beef.fields)} {each("", "keeps=30m")} {serve}"
+  slow = order_as("slow", each(Menu.roast, :beef), "{each("", "keeps=30m")} {serve}")
   var without = kitchen_after([slow])
   if each(false, true) { tell(edit without, [order(:fish, "keeps=5m {serve}")]) }
 
   serving_times = copy without.serving_times
   var kitchen = copy without
-  tell(edit kitchen, ["add unhurried {each(meringue, confit, crisps)}"])
+  tell(edit kitchen, [order_as("unhurried", each(Menu.meringue, :confit, :crisps))])
   anyway = without.run_service(10)
   came_out = kitchen.run_service(10)
 
@@ -441,7 +449,7 @@ test "a confit doesn't slow a beef that's inside, if a fish has to follow that" 
   var kitchen = kitchen_after([
     order(:fish, "keeps=5m serve=87m"),
     order(:beef, "keeps=45m serve=87m"),
-    "add confit {confit}",
+    order(:confit),
   ])
 
   kitchen.expect_to_end_well()
@@ -450,7 +458,7 @@ test "a confit doesn't slow a beef that's inside, if a fish has to follow that" 
 test "a roast, a gratin and a beef for one table are cooked together" {
   serve = each("serve=3h", "serve=2h")
   orders: List<Text> = [
-    "add roast {roast} keeps=30m {serve}",
+    order(:roast, "keeps=30m {serve}"),
     order(:gratin, "keeps=30m {serve}"),
     order(:beef, "keeps=45m {serve}"),
   ]
@@ -462,7 +470,7 @@ test "a roast, a gratin and a beef for one table are cooked together" {
 test "a roast and a meringue for half an hour later are both in time" {
   set_time_limit(120s)
   var kitchen =
-    kitchen_after(["add roast {roast} serve=3h", "add meringue {meringue} serve={each(200..221)}m"])
+    kitchen_after([order(:roast, "serve=3h"), order(:meringue, "serve={each(200..221)}m")])
 
   kitchen.expect_to_end_well()
 }
@@ -480,7 +488,7 @@ test "if the first board has all in time, none ends over five minutes late, in 4
 // The hen has to be out before the fish can go in, and there's no time to spare.
 fn hen_overdue(more_orders: [Text]) -> Kitchen {
   var kitchen = Kitchen()
-  put_in(edit kitchen, "gratin", Dinner.gratin.fields)
+  put_in(edit kitchen, order(:gratin))
   tell(edit kitchen, [order(:hen, "serve=50m"), order(:fish, "serve=50m")] + more_orders)
   wait(edit kitchen, number(kitchen, "waiting hen", "load_in") + each(10, 60))
   kitchen
@@ -503,12 +511,19 @@ test "so it does when a later order is canceled or changed" {
 test "an order for hours later never takes the turn of a tray that's due, in 300 services" {
   set_time_limit(120s)
   var rng = random.new(each(0..300)), kitchen = Kitchen()
-  put_in(edit kitchen, "first", any_sharer(edit rng))
-  tell(edit kitchen, sharing_orders(edit rng) + ["add later {any_sharer(edit rng)} serve=24h"])
+  put_in(edit kitchen, order_as("first", any_sharer(edit rng)))
+  tell(
+    edit kitchen,
+    sharing_orders(edit rng) + [order_as("later", any_sharer(edit rng), "serve=24h")],
+  )
   wait(edit kitchen, kitchen.upcoming()[0].from + rng.below(120))
 
   due = kitchen.due()
-  for line in ["add more {any_sharer(edit rng)} serve=16h", "cancel later", "serve 16h later"] {
+  for line in [
+    order_as("more", any_sharer(edit rng), "serve=16h"),
+    "cancel later",
+    "serve 16h later",
+  ] {
     var changed = copy kitchen
     tell(edit changed, [line])
     expect due.all(name => changed.due().has(name))
@@ -516,9 +531,9 @@ test "an order for hours later never takes the turn of a tray that's due, in 300
 }
 
 test "an urgent order may still take the turn of a tray that can wait" {
-  var kitchen = kitchen_after(["add confit {confit}"])
+  var kitchen = kitchen_after([order(:confit)])
   wait(edit kitchen, 140)
   expect ask(edit kitchen, "next") == "ok tray=confit load_in=0"
-  tell(edit kitchen, [each(order(:fish, "serve=20m"), "add pudding {pudding} serve=250m")])
+  tell(edit kitchen, [each(order(:fish, "serve=20m"), order(:pudding, "serve=250m"))])
   expect kitchen.planned_late().values() == [0, 0]
 }

@@ -2,10 +2,9 @@
 // race can be repeated.
 import tasks
 import server/scenarios { checkpoint, move_clock, send_sigterm, wait, write_bytes }
+import ./menu { order, order_as, order_with_goal }
 
 with scenarios
-
-const buns = "add buns heat=170-190 humidity=0-40 thickness=30 start=20 time=10m"
 
 fn with_server(scenario: fn()) {
   scenarios.run(main, settings: ["--listen", "127.0.0.1:8090"], scenario)
@@ -18,14 +17,17 @@ fn ask(connection: Str, line: Str) -> Text {
 
 test "callers share one kitchen" {
   with_server(() => {
-    expect ask("chef", buns) == "ok"
+    expect ask("chef", order(:buns)) == "ok"
     expect ask("display", "status").contains("\nwaiting buns")
   })
 }
 
 test "the oven heats as time passes, and not when the date is changed" {
   with_server(() => {
-    for line in [buns, "open", "load buns", "close"] { expect ask("chef", line).starts_with("ok") }
+    for line in [order(:buns), "open", "load buns", "close"] {
+      expect ask("chef", line).starts_with("ok")
+    }
+
     move_clock(1h)
     expect ask("chef", "status").contains(" heat=20.")
     wait(6m)
@@ -35,7 +37,10 @@ test "the oven heats as time passes, and not when the date is changed" {
 
 test "--speed makes the oven's time pass faster" {
   scenarios.run(main, settings: ["--listen", "127.0.0.1:8090", "--speed", "60"], () => {
-    for line in [buns, "open", "load buns", "close"] { expect ask("chef", line).starts_with("ok") }
+    for line in [order(:buns), "open", "load buns", "close"] {
+      expect ask("chef", line).starts_with("ok")
+    }
+
     wait(6s)
     expect ask("chef", "status").contains(" heat=180.0 ")
   })
@@ -49,7 +54,7 @@ test "a watcher gets the board every second, and can still send commands" {
     expect receive("display")
       == "board lines=1\noven door=shut heat=20.0 humidity=0 set_heat=20 set_humidity=0\n"
 
-    expect ask("chef", buns) == "ok"
+    expect ask("chef", order(:buns)) == "ok"
     expect receive("display").contains("\nwaiting buns load_in=")
     expect ask("display", "open") == "ok"
     expect receive("display").contains("door=open")
@@ -59,7 +64,7 @@ test "a watcher gets the board every second, and can still send commands" {
 
 test "a watcher that stops reading doesn't hold up the kitchen" {
   with_server(() => {
-    for i in 0..50 { expect ask("chef", buns.replace("buns", "buns-{i}")) == "ok" }
+    for i in 0..50 { expect ask("chef", order_as("buns-{i}", :buns)) == "ok" }
 
     expect ask("stuck", "watch") == "ok"
     wait(50s)
@@ -84,9 +89,7 @@ test "when watchers act at once, each board shows just the commands that were an
     simulate(only: [], () => {
       _ = tasks.map(["ann", "bob", "cy"], cook => {
         var heard = ask(cook, "watch")
-        for i in 0..25 {
-          heard.add("\n{ask(cook, buns.replace("buns", "{cook}-{i}"))}")
-        }
+        for i in 0..25 { heard.add("\n{ask(cook, order_as("{cook}-{i}", :buns))}") }
 
         // Each piece but the first is a board, and then the replies that followed it.
         var answered = 0
@@ -105,7 +108,7 @@ test "when watchers act at once, each board shows just the commands that were an
 test "a refusal keeps the connection, and a line that isn't a command closes it" {
   with_server(() => {
     expect ask("chef", "cancel buns").starts_with("no not-waiting")
-    reply = write_bytes("chef", "\r\nhello\n{buns}\n", 1s)
+    reply = write_bytes("chef", "\r\nhello\n{order(:buns)}\n", 1s)
     expect reply.bytes() == "no unknown-command\n"
     expect reply.is_closed()
     expect not ask("display", "status").contains("buns")
@@ -118,7 +121,7 @@ test "a line that's too long closes the connection" {
 
 test "when two cooks add the same name at once, only one gets it" {
   with_server(() => {
-    replies = simulate(only: [], () => tasks.map_index(2, i => ask("cook-{i}", buns)))
+    replies = simulate(only: [], () => tasks.map_index(2, i => ask("cook-{i}", order(:buns))))
     expect replies.sorted() == ["no name-taken: another tray has that name", "ok"]
   })
 }
@@ -126,8 +129,7 @@ test "when two cooks add the same name at once, only one gets it" {
 test "when two cooks load dishes that can't share at once, only one goes in" {
   with_server(() => {
     simulate(only: [], () => {
-      fish = "add fish heat=80-90 humidity=90-100 thickness=20 probe=55 hold=30"
-      for line in [buns, fish, "open"] { expect ask("chef", line) == "ok" }
+      for line in [order(:buns), order(:fish), "open"] { expect ask("chef", line) == "ok" }
       replies = tasks.map(["buns", "fish"], name => ask(name, "load {name}")).sorted()
       expect replies[0].starts_with("no no-climate") and replies[1].starts_with("ok shelf=1 ")
     })
@@ -137,7 +139,7 @@ test "when two cooks load dishes that can't share at once, only one goes in" {
 test "when one cook loads as another starts a cleaning, only one of them succeeds" {
   with_server(() => {
     simulate(only: [], () => {
-      expect ask("chef", buns) == "ok"
+      expect ask("chef", order(:buns)) == "ok"
       (loading, cleaning) = tasks.all(
         () => ["open", "load buns", "close"].map(line => ask("cook", line)),
         () => ["close", "clean"].map(line => ask("porter", line)),
@@ -152,7 +154,7 @@ test "when two waiters send the same tray at once, only one takes it and what go
     names = ["buns", "for-ann", "for-bob"]
     expect ask("chef", "open") == "ok"
     for name in names {
-      expect ask("chef", "{buns.replace("buns", name)} keeps=24h") == "ok"
+      expect ask("chef", order_as(name, :buns, "keeps=24h")) == "ok"
       expect ask("chef", "load {name}").starts_with("ok")
     }
 
@@ -177,7 +179,7 @@ test "when two waiters send the same tray at once, only one takes it and what go
 test "when one cook loads a tray as another changes its target, it cooks to the new one" {
   with_server(() => {
     simulate(only: [], () => {
-      beef = "add beef heat=110-180 humidity=0-50 thickness=80 start=50 probe=60 hold=2"
+      beef = order_with_goal(:beef, "probe=60 hold=2", "start=50")
       for line in [beef, "open"] { expect ask("chef", line) == "ok" }
       replies = tasks.map(["load beef", "target beef 40"], line => ask(line, line))
       expect replies[0].starts_with("ok shelf=1 ") and replies[1] == "ok"
@@ -192,7 +194,7 @@ test "when one cook loads a tray as another changes its target, it cooks to the 
 test "a shutdown doesn't wait for an idle client or a watcher" {
   with_server(() => {
     expect ask("display", "watch") == "ok"
-    expect ask("chef", buns) == "ok"
+    expect ask("chef", order(:buns)) == "ok"
     since = checkpoint()
     send_sigterm()
     expect since.exit_codes() == [0]

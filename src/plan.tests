@@ -1,18 +1,14 @@
 import random
-import ./helpers {
-  act, Action, Dinner, kitchen_after, Menu, meringue, number, order, wait, put_in, roast, ask, tell,
-  shown,
-}
+import ./helpers { act, Action, ask, kitchen_after, number, put_in, shown, tell, wait }
 import ./kitchen { Kitchen }
-
-fn add(item: Menu, more: Str = "") -> Text { "add {item.name} {item.fields} {more}" }
+import ./menu { lunch, Menu, order, order_with_goal }
 
 fn stays(kitchen: Kitchen) -> List<Text> {
   kitchen.upcoming().map(slot => "{slot.dish.name} {slot.from}..{slot.to}")
 }
 
 test "a tray is loaded in time to finish as it's served" {
-  var kitchen = kitchen_after([add(:buns, "serve=1h")])
+  var kitchen = kitchen_after([order(:buns, "serve=1h")])
   expect ask(edit kitchen, "next") == "ok tray=buns load_in=2940"
   wait(edit kitchen, 100)
   expect ask(edit kitchen, "status")
@@ -20,30 +16,30 @@ test "a tray is loaded in time to finish as it's served" {
 }
 
 test "dishes for one table finish together, and the longer goes in first" {
-  var kitchen = kitchen_after([add(:buns), add(:roots), "serve 1h buns roots"])
+  var kitchen = kitchen_after([order(:buns), order(:roots), "serve 1h buns roots"])
   expect stays(kitchen) == ["roots 2499..3600", "buns 2940..3600"]
 }
 
 test "of two dishes that can't share, one is cooked early and neither late" {
-  kitchen = kitchen_after([add(:buns, "serve=1h"), add(:fish, "serve=1h")])
+  kitchen = kitchen_after([order(:buns, "serve=1h"), order(:fish, "serve=1h")])
   expect stays(kitchen) == ["fish 1863..2710", "buns 2940..3600"]
 }
 
 test "a dish that would be late behind another is cooked early, beside what's inside" {
   var kitchen = Kitchen()
-  put_in(edit kitchen, "ham", "heat=160-180 humidity=0-40 thickness=30 start=20 time=55m")
-  tell(edit kitchen, [add(:buns, "serve=80m"), add(:fish, "serve=80m")])
+  put_in(edit kitchen, "add ham heat=160-180 humidity=0-40 thickness=30 start=20 time=55m")
+  tell(edit kitchen, [order(:buns, "serve=80m"), order(:fish, "serve=80m")])
   for name in ["buns", "fish"] { expect shown(kitchen, "waiting {name}", "late") == "0" }
 }
 
 test "a serving time that can't be met is reported as late" {
-  kitchen = kitchen_after([add(:buns, "serve=5m")])
+  kitchen = kitchen_after([order(:buns, "serve=5m")])
   expect stays(kitchen) == ["buns 300..960"]
   expect shown(kitchen, "waiting buns", "late") == "660"
 }
 
 test "a tray with no serving time uses a gap only if it fits" {
-  var kitchen = kitchen_after([add(:fish), add(:buns, "serve=1h")])
+  var kitchen = kitchen_after([order(:fish), order(:buns, "serve=1h")])
   expect stays(kitchen) == ["fish 100..947", "buns 2940..3600"]
   tell(edit kitchen, ["serve 20m buns"])
   expect stays(kitchen) == ["buns 540..1200", "fish 1430..2277"]
@@ -52,14 +48,14 @@ test "a tray with no serving time uses a gap only if it fits" {
 }
 
 test "a tray waits for a cleaning, and for the air to change after it" {
-  expect stays(kitchen_after([add(:buns), "clean"])) == ["buns 1360..2020"]
+  expect stays(kitchen_after([order(:buns), "clean"])) == ["buns 1360..2020"]
 }
 
 test "a finished tray keeps out what it can't share with until it's unloaded" {
   var kitchen = Kitchen()
-  put_in(edit kitchen, "buns", Menu.buns.fields)
+  put_in(edit kitchen, order(:buns))
   wait(edit kitchen, 3600)
-  tell(edit kitchen, [add(:fish)])
+  tell(edit kitchen, [order(:fish)])
   expect ask(edit kitchen, "next") == "ok tray=fish load_in=231"
 }
 
@@ -92,14 +88,14 @@ fn is_plainly_free(others: [Slot], dish: Dish, from: Int, to: Int) -> Bool {
 test "whatever is inside, no dish is planned late if there's a gap for it in time" (seed: u32) {
   set_time_limit(120s)
   var rng = random.new(seed), kitchen = Kitchen()
-  accepts = Menu.all[rng.below(Menu.all.size)].fields.cut_text(" thickness").0
+  accepts = lunch[rng.below(lunch.size)].tray.cut_text(" thickness").0
   for i in 0..rng.below(7) {
-    put_in(edit kitchen, "ham-{i}", "{accepts} thickness=30 start=20 time={1 + rng.below(90)}m")
+    put_in(edit kitchen, "add ham-{i} {accepts} thickness=30 start=20 time={1 + rng.below(90)}m")
   }
 
-  for item in Menu.all {
+  for item in lunch {
     if rng.below(3) == 0 {
-      tell(edit kitchen, [add(item, "serve={60 + rng.below(60)}m")])
+      tell(edit kitchen, [order(item, "serve={60 + rng.below(60)}m")])
     }
   }
 
@@ -120,7 +116,7 @@ test "whatever is inside, no dish is planned late if there's a gap for it in tim
 // ## Dishes that don't keep
 
 test "of two dishes that can't share or wait, one is late and neither is stale" {
-  (one, other) = each((Dinner.fish, Dinner.souffle), (Dinner.souffle, Dinner.fish))
+  (one, other) = each((Menu.fish, Menu.souffle), (Menu.souffle, Menu.fish))
   kitchen = kitchen_after([order(one, "keeps=2m serve=60m"), order(other, "keeps=2m serve=60m")])
   [first, second] = kitchen.upcoming().map(slot => "waiting {slot.dish.name}") else panic("two")
   expect number(kitchen, first, "stale") == 0 and number(kitchen, second, "stale") == 0
@@ -130,7 +126,7 @@ test "of two dishes that can't share or wait, one is late and neither is stale" 
 
 test "a dish doesn't take an earlier gap if it wouldn't keep" {
   var kitchen = Kitchen()
-  put_in(edit kitchen, "beef", Dinner.beef.fields)
+  put_in(edit kitchen, order(:beef))
   expect number(kitchen, "inside beef", "done_in") == 3996
   tell(edit kitchen, [order(:roots, "keeps=2m serve=75m"), order(:fish, "keeps=5m serve=75m")])
   for name in ["roots", "fish"] { expect number(kitchen, "waiting {name}", "stale") == 0 }
@@ -142,8 +138,8 @@ test "a dish doesn't take an earlier gap if it wouldn't keep" {
 test "a dish doesn't start early to share if it wouldn't keep" {
   for (keeps, is_early) in [("", true), ("keeps=1m", false)] {
     kitchen = kitchen_after([
-      "add roast {roast} serve=3h {keeps}",
-      "add meringue {meringue.replace("90m", "20m")} serve=150m",
+      order(:roast, "serve=3h {keeps}"),
+      order_with_goal(:meringue, "time=20m", "serve=150m"),
     ])
 
     expect (number(kitchen, "waiting roast", "done_in") < 3 * 3600 - 60) == is_early
@@ -152,9 +148,9 @@ test "a dish doesn't start early to share if it wouldn't keep" {
 
 test "hurrying a tray that's inside is no reason to hold another back" {
   var kitchen = Kitchen()
-  put_in(edit kitchen, "beef", "{Dinner.beef.fields} keeps=1m serve=4000")
+  put_in(edit kitchen, order(:beef, "keeps=1m serve=4000"))
   expect number(kitchen, "inside beef", "stale") == 0
-  tell(edit kitchen, [order(:gratin, "")])
+  tell(edit kitchen, [order(:gratin)])
   expect ask(edit kitchen, "next") == "ok tray=gratin load_in=0"
   tell(edit kitchen, ["open", "load gratin", "close"])
   expect number(kitchen, "inside beef", "stale") > 300

@@ -1,4 +1,4 @@
-import ./helpers { dish_of, Menu }
+import ./menu { dish_of, Lunch }
 
 test "dishes that can share go in together, and a seventh waits for the first to leave" {
   var schedule = Schedule()
@@ -32,7 +32,7 @@ test "a slot's company sets its climate, and opens its door" {
 
 type Length = Int where 1 <= it <= 2000
 
-test "every dish gets a slot that has a climate" (bookings: List<(Menu, u8, Length)>) {
+test "every dish gets a slot that has a climate" (bookings: List<(Lunch, u8, Length)>) {
   var schedule = Schedule()
   for (item, earliest, length) in bookings { _ = schedule.book(dish_of(item), earliest, length) }
 
