@@ -1,7 +1,13 @@
 // Whole services, by a cook who does what the plan says.
 import random
+import ./cook {
+  done_trays, due_trays, expect_to_end_well, follow_board, planned_late, serving_times,
+  worst_on_pass,
+}
 import ./helpers { act, Action, ask, kitchen_after, number, put_in, shown, tell, wait }
-import ./menu { dinner, lunch, Menu, order, order_as, order_with_goal, three_climates }
+import ./menu {
+  any_sharer, dinner, lunch, Menu, order, order_as, order_with_goal, sharing_orders, three_climates,
+}
 
 test "an empty oven preheats for the next tray, and keeps its setting if there's none" {
   var kitchen = kitchen_after([order(:pizza)])
@@ -18,43 +24,6 @@ test "an empty oven preheats for the next tray, and keeps its setting if there's
   tell(edit kitchen, ["close", "cancel pizza"])
   wait(edit kitchen, 600)
   expect shown(kitchen, "oven", "heat") == "260.0"
-}
-
-fn Kitchen.finished(self) -> List<Name> {
-  @oven.shelves.filter_map(shelf => if (try shelf).is_done { (try shelf).dish.name } else { none })
-}
-
-fn Kitchen.due(self) -> List<Name> {
-  @upcoming().filter(slot => slot.from == 0).map(slot => slot.dish.name)
-}
-
-// The cook looks up every `glance` seconds, and each visit keeps the door open for ten. Returns
-// when each tray came out.
-fn Kitchen.run_service(edit self, glance: Int) -> Map<Name, Int> {
-  var came_out = Map<Name, Int>()
-  give_up_at = @now + 12 * 3600
-  while not (@waiting.is_empty() and @oven.is_empty()) {
-    expect @now < give_up_at
-    if @finished().is_empty() and @due().is_empty() {
-      wait(edit self, glance)
-      continue
-    }
-
-    @open()
-    for name in @finished() {
-      _ = @unload(name)
-      came_out[name] = @now
-    }
-
-    for name in @due() {
-      while ask(edit self, "load {name}") == "no too-hot" { wait(edit self, 1) }
-    }
-
-    wait(edit self, 10)
-    @close()
-  }
-
-  came_out
 }
 
 // Most of the menu, to be served in two and a half hours or up to `spread` minutes after.
@@ -78,7 +47,7 @@ test "a cook who follows the plan gets each dish out within five minutes of the 
       expect shown(kitchen, "waiting {slot.dish.name}", "late") == "0"
     }
 
-    came_out = kitchen.run_service(10)
+    came_out = follow_board(edit kitchen)
     for slot in first_plan {
       expect came_out.get(slot.dish.name) is some(time) and (time - slot.to).abs() <= 300
     }
@@ -91,7 +60,7 @@ test "a cook who's slow, or has ignored the plan, can still finish by it" (actio
 
   tell(edit kitchen, ["close"])
   waiting = kitchen.waiting.map(dish => dish.name)
-  came_out = kitchen.run_service(180)
+  came_out = follow_board(edit kitchen, 180)
   expect waiting.all(name => came_out.has(name))
 }
 
@@ -99,20 +68,20 @@ test "a roast is still served on time if the dish that kept the oven hot is take
   var kitchen = Kitchen()
   put_in(edit kitchen, "add ribs heat=220 humidity=0-20 thickness=30 time=5h")
   tell(edit kitchen, [order(:sirloin, "serve=3h"), "open", "unload ribs", "close"])
-  expect (kitchen.run_service(10)["sirloin"] - 3 * 3600).abs() <= 300
+  expect (follow_board(edit kitchen)["sirloin"] - 3 * 3600).abs() <= 300
 }
 
 test "a roast is still served on time if a cool dish is loaded out of turn" {
   var kitchen = kitchen_after([order(:sirloin, "serve=3h")])
   put_in(edit kitchen, "add pavlova heat=100-110 humidity=0-20 thickness=20 time=4h serve=10h")
-  expect (kitchen.run_service(10)["sirloin"] - 3 * 3600).abs() <= 300
+  expect (follow_board(edit kitchen)["sirloin"] - 3 * 3600).abs() <= 300
 }
 
 test "a cook who follows the board has a roast on time, though a meringue is waiting" {
   var kitchen = Kitchen()
   put_in(edit kitchen, order(:roast, "serve=70m"))
   tell(edit kitchen, [order(:meringue, each("", "serve=100m"))])
-  expect kitchen.run_service(10)["roast"] == 3830
+  expect follow_board(edit kitchen)["roast"] == 3830
 }
 
 test "the roast is on time too if both trays start on the rack" {
@@ -121,7 +90,7 @@ test "the roast is on time too if both trays start on the rack" {
     order(:meringue, each("", "serve=97m", "serve=100m")),
   ])
 
-  expect kitchen.run_service(each(10, 180))["roast"] <= 4500
+  expect follow_board(edit kitchen, each(10, 180))["roast"] <= 4500
 }
 
 test "a roast starts early enough that a short, cool dish can still share with it" {
@@ -130,14 +99,14 @@ test "a roast starts early enough that a short, cool dish can still share with i
     order_with_goal(:meringue, "time={each("5m", "20m", "1h")}", "serve=150m"),
   ])
 
-  came_out = kitchen.run_service(10)
+  came_out = follow_board(edit kitchen)
   expect (came_out["meringue"] - 150 * 60).abs() <= 300
   expect 160 * 60 <= came_out["roast"] <= 3 * 3600
 }
 
 test "a roast and a meringue for the same table are cooked together, and neither is late" {
   var kitchen = kitchen_after([order(:roast, "serve=3h"), order(:meringue, "serve=3h")])
-  came_out = kitchen.run_service(10)
+  came_out = follow_board(edit kitchen)
   expect (came_out["roast"], came_out["meringue"]) == (10239, 10769)
 }
 
@@ -149,7 +118,7 @@ test "a roast that doesn't keep isn't done early for sharing with a cool dish at
     order_with_goal(:meringue, "time={each("5m", "20m", "1h", "90m")}", "serve=3h"),
   ])
 
-  came_out = kitchen.run_service(10)
+  came_out = follow_board(edit kitchen)
   expect came_out["meringue"] <= 3 * 3600 + 10
   expect number(kitchen, "pass roast", "stale") == 0 and number(kitchen, "pass roast", "late") == 0
 }
@@ -163,7 +132,7 @@ fn roast_and_short_meringue(roast_keeps: Str, meringue_keeps: Str) -> Kitchen {
 
 test "if a roast doesn't keep long enough to start early, a cool dish that can wait goes first" {
   var kitchen = roast_and_short_meringue(each("1m", "5m"), "1h")
-  came_out = kitchen.run_service(10)
+  came_out = follow_board(edit kitchen)
   expect came_out["meringue"] < came_out["roast"] <= 3 * 3600
   for name in ["roast", "meringue"] { expect number(kitchen, "pass {name}", "stale") == 0 }
 }
@@ -171,7 +140,7 @@ test "if a roast doesn't keep long enough to start early, a cool dish that can w
 test "if that dish can't wait either, the board says from the start how late one will be" {
   var kitchen = roast_and_short_meringue("5m", "10m")
   first_plan = kitchen.upcoming()
-  came_out = kitchen.run_service(10)
+  came_out = follow_board(edit kitchen)
   for slot in first_plan {
     // The plan allows 150 seconds to change the air, which the roast turns out not to need.
     expected = if slot.dish.name == "roast" { slot.to - 150 } else { slot.to }
@@ -182,7 +151,7 @@ test "if that dish can't wait either, the board says from the start how late one
 
 test "a roast that keeps long enough still starts early to share" {
   var kitchen = roast_and_short_meringue("20m", "10m")
-  came_out = kitchen.run_service(10)
+  came_out = follow_board(edit kitchen)
   expect (came_out["meringue"] - 150 * 60).abs() <= 60 and came_out["roast"] <= 3 * 3600
   expect number(kitchen, "pass roast", "stale") == 0
 }
@@ -192,20 +161,16 @@ test "a cook who follows the board has the fish and greens fresh, and the rest i
   sturdy = [Menu.hen, :roots, :gratin].map(item => order(item, "{keeps} serve=90m"))
   delicate = [Menu.fish, :greens].map(item => order(item, "keeps=5m serve=90m"))
   var kitchen = kitchen_after(each(sturdy + delicate, delicate + sturdy))
-  expect kitchen.run_service(each(10, 60)).all((_, time) => time <= 90 * 60 + 300)
+  expect follow_board(edit kitchen, each(10, 60)).all((_, time) => time <= 90 * 60 + 300)
   expect kitchen.pass.size == if keeps == "" { 2 } else { 5 }
-  expect kitchen.worst_on_pass("late") <= 60 and kitchen.worst_on_pass("stale") == 0
+  expect worst_on_pass(kitchen, "late") <= 60 and worst_on_pass(kitchen, "stale") == 0
 }
 
 test "so does one with a dinner in three climates and a souffle" {
   var kitchen = kitchen_after(each(three_climates(), three_climates().reversed()))
-  _ = kitchen.run_service(each(10, 60))
+  _ = follow_board(edit kitchen, each(10, 60))
   expect kitchen.pass.size == 6
-  expect kitchen.worst_on_pass("late") <= 60 and kitchen.worst_on_pass("stale") == 0
-}
-
-fn Kitchen.worst_on_pass(self, key: Str) -> Int {
-  @pass.map(each => number(self, "pass {each.dish.name}", key)).max() else panic("it has trays")
+  expect worst_on_pass(kitchen, "late") <= 60 and worst_on_pass(kitchen, "stale") == 0
 }
 
 table usual_keeps(item: Menu) -> Str {
@@ -235,7 +200,7 @@ fn ordinary_service(edit rng: random.Rng) -> Kitchen {
 }
 
 // How a dish came out, beside the `late` that the board first showed for it.
-type Outcome { planned_late: Int, late: Int, stale: Int }
+type Outcome { first_late: Int, late: Int, stale: Int }
 
 // README.md gives these figures.
 test "how stale and how late dishes really come out, in 300 ordinary services" {
@@ -243,16 +208,15 @@ test "how stale and how late dishes really come out, in 300 ordinary services" {
   var rng = random.new(1), outcomes = List<Outcome>()
   for _ in 0..300 {
     var kitchen = ordinary_service(edit rng)
-    first_plan =
-      Map.of(kitchen.upcoming(), slot => (slot.dish.name, kitchen.late(slot.dish.name, slot.to)))
-    _ = kitchen.run_service(10)
-    for name, planned_late in first_plan {
+    first_plan = planned_late(kitchen)
+    _ = follow_board(edit kitchen)
+    for name, first_late in first_plan {
       late = number(kitchen, "pass {name}", "late")
-      outcomes.push(Outcome { planned_late, late, stale: number(kitchen, "pass {name}", "stale") })
+      outcomes.push(Outcome { first_late, late, stale: number(kitchen, "pass {name}", "stale") })
     }
   }
 
-  in_time = outcomes.filter(outcome => outcome.planned_late == 0)
+  in_time = outcomes.filter(outcome => outcome.first_late == 0)
   expect outcomes.size == 1783 and in_time.size >= 1534
   expect outcomes.count(outcome => outcome.stale > 0) <= 2
   expect outcomes.all(outcome => outcome.stale <= 60 and outcome.late <= 30 * 60)
@@ -260,7 +224,7 @@ test "how stale and how late dishes really come out, in 300 ordinary services" {
   expect outcomes.count(outcome => outcome.late > 300) <= 210
 
   // That one is a souffle, which is held back when it falls due beside a beef that's late already.
-  expect outcomes.count(outcome => outcome.late > outcome.planned_late + 300) <= 1
+  expect outcomes.count(outcome => outcome.late > outcome.first_late + 300) <= 1
 }
 
 // ## Following the board makes no dish needlessly late
@@ -279,44 +243,7 @@ test "rolls don't go on waiting for a pudding that's been taken out" {
   expect ask(edit kitchen, "next").starts_with("ok tray=rolls ")
   expect number(kitchen, "waiting rolls", "load_in") <= 1560
   expect number(kitchen, "waiting rolls", "late") == 0
-  expect kitchen.run_service(10)["rolls"] <= 40 * 60
-}
-
-// Many of these can share, but slow or hurry the roast and the beef, which are drawn twice as
-// often.
-fn any_sharer(edit rng: random.Rng) -> Menu {
-  items: List<Menu> = [
-    :roast,
-    :roast,
-    :confit,
-    :meringue,
-    :crisps,
-    :beef,
-    :beef,
-    :hen,
-    :fish,
-    :gratin,
-    :roots,
-    :rolls,
-  ]
-
-  items[rng.below(items.size)]
-}
-
-// Orders for two to five of them, for one table or several.
-fn sharing_orders(edit rng: random.Rng) -> List<Text> {
-  var lines = List<Text>(), minutes = 80 + rng.below(120)
-  for i in 0..2 + rng.below(4) {
-    keeps = ["", "", "keeps=10m", "keeps=30m", "keeps=2h"][rng.below(5)]
-    lines.push(order_as("tray-{i}", any_sharer(edit rng), "{keeps} serve={minutes}m"))
-    if rng.below(2) == 0 { minutes += 10 + rng.below(60) }
-  }
-
-  lines
-}
-
-fn Kitchen.planned_late(self) -> Map<Name, Int> {
-  Map.of(@upcoming(), slot => (slot.dish.name, @late(slot.dish.name, slot.to)))
+  expect follow_board(edit kitchen)["rolls"] <= 40 * 60
 }
 
 test "once a tray is taken out, no dish is later than if it had never been in" (seed: u32) {
@@ -328,7 +255,7 @@ test "once a tray is taken out, no dish is later than if it had never been in" (
   var free = copy held_up
   tell(edit held_up, orders + take_out)
   tell(edit free, take_out + orders)
-  for name, late in held_up.planned_late() { expect late <= free.planned_late()[name] }
+  for name, late in planned_late(held_up) { expect late <= planned_late(free)[name] }
 }
 
 test "once a tray has been cooked out of turn, the other waits only for the air" {
@@ -353,22 +280,24 @@ test "once a tray has been cooked out of turn, the other waits only for the air"
 
 test "a plan that has a roast and a meringue in time stays that way while nothing is touched" {
   var kitchen = kitchen_after([order(:roast, "serve=3h"), order(:meringue, "serve=210m")])
-  while kitchen.due().is_empty() {
-    expect kitchen.planned_late().values() == [0, 0]
+  while due_trays(kitchen).is_empty() {
+    expect planned_late(kitchen).values() == [0, 0]
     wait(edit kitchen, 10)
   }
 }
 
 // Lets time pass until there's something to do, with the door shut.
-fn Kitchen.expect_steady_board(edit self) {
+fn expect_steady_board(edit kitchen: Kitchen) {
   var in_time = Set<Name>()
-  while not @waiting.is_empty() and @finished().is_empty() and @due().is_empty() {
-    for name, late in @planned_late() {
+  while not kitchen.waiting.is_empty()
+      and done_trays(kitchen).is_empty()
+      and due_trays(kitchen).is_empty() {
+    for name, late in planned_late(kitchen) {
       expect late <= 300 or not in_time.has(name)
       if late == 0 { in_time.add(name) }
     }
 
-    wait(edit self, 60)
+    wait(edit kitchen, 60)
   }
 }
 
@@ -378,11 +307,11 @@ fn check_steady_service(seed: Int) {
   var kitchen =
     kitchen_after(sharing_orders(edit rng) + [order_as("unhurried", any_sharer(edit rng))])
   for _ in 0..8 {
-    kitchen.expect_steady_board()
+    expect_steady_board(edit kitchen)
     wait(edit kitchen, [0, 0, 0, 300][rng.below(4)])
     kitchen.open()
-    for name in kitchen.finished() { _ = kitchen.unload(name) }
-    for name in kitchen.due() { _ = ask(edit kitchen, "load {name}") }
+    for name in done_trays(kitchen) { _ = kitchen.unload(name) }
+    for name in due_trays(kitchen) { _ = ask(edit kitchen, "load {name}") }
     if rng.below(8) == 0 { _ = ask(edit kitchen, "load tray-{rng.below(5)}") }
     wait(edit kitchen, [0, 10, 10, 100][rng.below(4)])
     kitchen.close()
@@ -402,28 +331,20 @@ test "a tray isn't put off as it falls due, even if an estimate would just have 
   )
   tell(edit kitchen, ["add tart heat=111-193 humidity=0-10 thickness=30 time=18m serve=54m"])
   wait(edit kitchen, number(kitchen, "waiting tart", "load_in"))
-  expect kitchen.due() + kitchen.finished() != []
-}
-
-// Follows the board. Each dish has to come out fresh, and within two minutes of any serving time.
-fn Kitchen.expect_to_end_well(edit self) {
-  serving_times = copy @serving_times
-  came_out = @run_service(10)
-  for name, time in serving_times { expect came_out[name] <= time + 120 }
-  expect @pass.is_empty() or @worst_on_pass("stale") == 0
+  expect due_trays(kitchen) + done_trays(kitchen) != []
 }
 
 test "a meringue with no serving time gives way to a roast that doesn't keep" {
   orders: List<Text> = [order(:roast, "keeps={each("30m", "24h")} serve=100m"), order(:meringue)]
 
   var kitchen = kitchen_after(each(orders, orders.reversed()))
-  kitchen.expect_to_end_well()
+  expect_to_end_well(edit kitchen)
 }
 
 test "a confit with no serving time still goes first if it can be out in time" {
   var kitchen = kitchen_after([order(:fish, "serve=85m"), order(:confit)])
   expect ask(edit kitchen, "next") == "ok tray=confit load_in=140"
-  kitchen.expect_to_end_well()
+  expect_to_end_well(edit kitchen)
 }
 
 test "an unhurried tray really makes no dish over five minutes late" {
@@ -433,14 +354,14 @@ test "an unhurried tray really makes no dish over five minutes late" {
   var without = kitchen_after([slow])
   if each(false, true) { tell(edit without, [order(:fish, "keeps=5m {serve}")]) }
 
-  serving_times = copy without.serving_times
+  times = serving_times(without)
   var kitchen = copy without
   tell(edit kitchen, [order_as("unhurried", each(Menu.meringue, :confit, :crisps))])
-  anyway = without.run_service(10)
-  came_out = kitchen.run_service(10)
+  anyway = follow_board(edit without)
+  came_out = follow_board(edit kitchen)
 
   door_cost = 60  // The door opens twice for it, which is no reason to wait.
-  for name, time in serving_times {
+  for name, time in times {
     expect came_out[name] <= max(time, anyway[name]) + 300 + door_cost
   }
 }
@@ -452,7 +373,7 @@ test "a confit doesn't slow a beef that's inside, if a fish has to follow that" 
     order(:confit),
   ])
 
-  kitchen.expect_to_end_well()
+  expect_to_end_well(edit kitchen)
 }
 
 test "a roast, a gratin and a beef for one table are cooked together" {
@@ -464,7 +385,7 @@ test "a roast, a gratin and a beef for one table are cooked together" {
   ]
 
   var kitchen = kitchen_after(each(orders, orders.reversed()))
-  kitchen.expect_to_end_well()
+  expect_to_end_well(edit kitchen)
 }
 
 test "a roast and a meringue for half an hour later are both in time" {
@@ -472,17 +393,17 @@ test "a roast and a meringue for half an hour later are both in time" {
   var kitchen =
     kitchen_after([order(:roast, "serve=3h"), order(:meringue, "serve={each(200..221)}m")])
 
-  kitchen.expect_to_end_well()
+  expect_to_end_well(edit kitchen)
 }
 
 test "if the first board has all in time, none ends over five minutes late, in 400 services" {
   set_time_limit(240s)
   var rng = random.new(each(0..400))
   var kitchen = kitchen_after(sharing_orders(edit rng))
-  if kitchen.planned_late().any((_, late) => late > 0) { return }
+  if planned_late(kitchen).any((_, late) => late > 0) { return }
 
-  serving_times = copy kitchen.serving_times
-  for name, time in kitchen.run_service(10) { expect time <= serving_times[name] + 300 }
+  times = serving_times(kitchen)
+  for name, time in follow_board(edit kitchen) { expect time <= times[name] + 300 }
 }
 
 // The hen has to be out before the fish can go in, and there's no time to spare.
@@ -498,14 +419,14 @@ test "a hen that's due stays due when a later order is added" {
   var kitchen = hen_overdue([])
   tell(edit kitchen, [order(:roots, each("serve=3h", "serve=80m", ""))])
   expect ask(edit kitchen, "next") == "ok tray=hen load_in=0"
-  kitchen.expect_to_end_well()
+  expect_to_end_well(edit kitchen)
 }
 
 test "so it does when a later order is canceled or changed" {
   var kitchen = hen_overdue([order(:roots, "serve=3h"), order(:beef, "serve=6h")])
   tell(edit kitchen, [each("cancel roots", "serve 4h roots", "target beef 60")])
   expect ask(edit kitchen, "next") == "ok tray=hen load_in=0"
-  kitchen.expect_to_end_well()
+  expect_to_end_well(edit kitchen)
 }
 
 test "an order for hours later never takes the turn of a tray that's due, in 300 services" {
@@ -518,7 +439,7 @@ test "an order for hours later never takes the turn of a tray that's due, in 300
   )
   wait(edit kitchen, kitchen.upcoming()[0].from + rng.below(120))
 
-  due = kitchen.due()
+  due = due_trays(kitchen)
   for line in [
     order_as("more", any_sharer(edit rng), "serve=16h"),
     "cancel later",
@@ -526,7 +447,7 @@ test "an order for hours later never takes the turn of a tray that's due, in 300
   ] {
     var changed = copy kitchen
     tell(edit changed, [line])
-    expect due.all(name => changed.due().has(name))
+    expect due.all(name => due_trays(changed).has(name))
   }
 }
 
@@ -535,5 +456,5 @@ test "an urgent order may still take the turn of a tray that can wait" {
   wait(edit kitchen, 140)
   expect ask(edit kitchen, "next") == "ok tray=confit load_in=0"
   tell(edit kitchen, [each(order(:fish, "serve=20m"), order(:pudding, "serve=250m"))])
-  expect kitchen.planned_late().values() == [0, 0]
+  expect planned_late(kitchen).values() == [0, 0]
 }

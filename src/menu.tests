@@ -1,4 +1,5 @@
 // The dishes that the tests share, and the `add` commands that order them.
+import random
 import ./dish { Dish }
 import ./protocol
 
@@ -73,4 +74,37 @@ pub fn three_climates() -> List<Text> {
     order(:greens, "keeps=5m serve=150m"),
     order(:souffle, "keeps=2m serve=3h"),
   ]
+}
+
+// Many of these can share, but slow or hurry the roast and the beef, which are drawn twice as
+// often.
+pub fn any_sharer(edit rng: random.Rng) -> Menu {
+  items: List<Menu> = [
+    :roast,
+    :roast,
+    :confit,
+    :meringue,
+    :crisps,
+    :beef,
+    :beef,
+    :hen,
+    :fish,
+    :gratin,
+    :roots,
+    :rolls,
+  ]
+
+  items[rng.below(items.size)]
+}
+
+// Orders for two to five of them, for one table or several.
+pub fn sharing_orders(edit rng: random.Rng) -> List<Text> {
+  var lines = List<Text>(), minutes = 80 + rng.below(120)
+  for i in 0..2 + rng.below(4) {
+    keeps = ["", "", "keeps=10m", "keeps=30m", "keeps=2h"][rng.below(5)]
+    lines.push(order_as("tray-{i}", any_sharer(edit rng), "{keeps} serve={minutes}m"))
+    if rng.below(2) == 0 { minutes += 10 + rng.below(60) }
+  }
+
+  lines
 }
