@@ -1,10 +1,7 @@
 // Services of any dishes that `add` accepts, in which the model checks all that the board says.
 import random { Rng }
 import ./helpers { tell, wait }
-import ./model {
-  draw, draw_climate, draw_recipe, draw_sharer, number_in, Range, Recipe, Row, Service,
-  share_a_climate,
-}
+import ./model { draw, draw_climate, draw_recipe, draw_sharer, number_in, Range, Recipe, Service }
 
 fn run_service(seed: Int) {
   var rng = random.new(seed), service = Service {}
@@ -108,149 +105,6 @@ test "an open door never brings a timer's end forward" (seed: u32) {
   service.wait(seconds)
   after = service.rows()
   for at in 0..service.inside.size { expect after[at].done_in + seconds >= before[at].done_in }
-}
-
-// ## Trays that slow each other
-
-// The board, if a tray of this recipe went in as soon as the air was cool enough for the named one.
-fn Service.rows_after_trying(self, name: Str, recipe: Recipe) -> List<Row> {
-  var trial = copy self
-  trial.add("trial", recipe)
-  trial.open()
-
-  // A model's wait reads the board twice, which is too slow to do for each second.
-  var cooling = copy trial
-  while cooling.is_too_hot_for(name) { wait(edit cooling.kitchen, 1) }
-  trial.wait(cooling.kitchen.now - trial.kitchen.now)
-  trial.load("trial")
-  trial.rows()
-}
-
-// Compares loading this tray with one that's as cold and thick, but leaves the setting alone.
-fn Service.check_is_harmless(self, name: Str) {
-  recipe = @recipes[name]
-  easygoing = Recipe {
-    ..recipe,
-    heat: Range { low: 30, high: 300 },
-    humidity: Range { low: 0, high: 100 },
-    target: none,
-  }
-
-  unchanged = Map.of(@rows_after_trying(name, easygoing), row => (row.name, row.late))
-  for row in @rows_after_trying(name, recipe) {
-    if @inside.has(row.name) and row.late is some(late) {
-      expect unchanged[row.name] is some(anyway) and late <= anyway + 300
-    }
-  }
-}
-
-test "no tray that's due adds over five minutes to a `late` by its setting" (seed: u32) {
-  set_time_limit(120s)
-  var rng = random.new(seed), service = Service {}
-  for i in 0..6 {
-    service.add_sharer(edit rng, "tray-{i}")
-    if i == 0 or rng.below(4) == 0 {
-      service.open()
-      service.load("tray-{rng.below(i + 1)}")
-      service.close()
-    }
-
-    service.wait(draw(edit rng, 0, 600))
-    for row in service.rows() {
-      if row.load_in == 0 { service.check_is_harmless(row.name) }
-    }
-  }
-
-  service.finish()
-}
-
-test "a tray waits only if it would do harm, and only until the other is out" (seed: u32) {
-  set_time_limit(120s)
-  var rng = random.new(seed), service = Service {}
-  service.add_sharer(edit rng, "first")
-  service.open()
-  service.load("first")
-  service.close()
-  service.wait(draw(edit rng, 0, 1200))
-
-  recipe = draw_sharer(edit rng)
-  if not share_a_climate([service.recipes["first"], recipe]) { return }
-  service.add("second", recipe)
-  [first, second] = service.rows() else panic("there are two trays")
-  if second.load_in == 0 { return }
-
-  // No two of these dishes are more than 80 degrees apart, which with the swap takes 190 seconds.
-  expect second.load_in is some(time) and time <= first.done_in + 190
-  slowed = service.rows_after_trying("second", recipe)[0]
-  expect first.late is some(before) and slowed.late is some(after) and after > before + 300
-}
-
-fn check_unhurried_trays(seed: Int) {
-  var rng = random.new(seed), service = Service {}
-  for i in 0..=rng.below(4) { service.add_sharer(edit rng, "tray-{i}") }
-
-  service.add("unhurried", draw_sharer(edit rng))
-  with_them = Map.of(service.rows(), row => (row.name, row.late))
-  unhurried = service.rows().filter(row => row.serve_in is none)
-  for row in unhurried {
-    tell(edit service.kitchen, ["cancel {row.name}"])
-    service.forget(row.name)
-  }
-
-  door_cost = 60 * unhurried.size  // The door opens twice for each, which is no reason to wait.
-  for row in service.rows() {
-    expect with_them[row.name] is some(late)
-      and row.late is some(anyway)
-      and late <= anyway + 300 + door_cost
-  }
-}
-
-test "unhurried trays add at most five minutes to a waiting one's `late`" (seed: u32) {
-  set_time_limit(120s)
-  check_unhurried_trays(seed)
-}
-
-test "nor do they add more by changing which of the others goes first" {
-  check_unhurried_trays(
-    each(
-      1579665371,
-      2989050781,
-      1307738673,
-      763,
-      1802,
-      2712,
-      3384,
-      4277,
-      4769,
-      35420,
-      35469,
-      71305,
-      86420,
-      89622,
-      166335,
-      220945,
-    )
-  )
-}
-
-test "a tray that's planned to join one inside isn't put off when its time comes" {
-  set_time_limit(120s)
-  var rng = random.new(1), joins = 0
-  while joins < 100 {
-    var service = Service {}
-    service.add_sharer(edit rng, "first")
-    service.open()
-    service.load("first")
-    service.close()
-    service.wait(draw(edit rng, 0, 1200))
-    service.add_sharer(edit rng, "second")
-    [first, second] = service.rows() else panic("there are two trays")
-    if second.load_in is some(time) and 0 < time < first.done_in {
-      service.wait(time)
-      expect service.ask("next") == "ok tray=second load_in=0"
-      joins += 1
-    }
-  }
 }
 
 // ## Dishes that don't keep

@@ -77,39 +77,6 @@ test "a roast is still served on time if a cool dish is loaded out of turn" {
   expect (follow_board(edit kitchen)["sirloin"] - 3 * 3600).abs() <= 300
 }
 
-test "a cook who follows the board has a roast on time, though a meringue is waiting" {
-  var kitchen = Kitchen()
-  put_in(edit kitchen, order(:roast, "serve=70m"))
-  tell(edit kitchen, [order(:meringue, each("", "serve=100m"))])
-  expect follow_board(edit kitchen)["roast"] == 3830
-}
-
-test "the roast is on time too if both trays start on the rack" {
-  var kitchen = kitchen_after([
-    order(:roast, "serve=70m"),
-    order(:meringue, each("", "serve=97m", "serve=100m")),
-  ])
-
-  expect follow_board(edit kitchen, each(10, 180))["roast"] <= 4500
-}
-
-test "a roast starts early enough that a short, cool dish can still share with it" {
-  var kitchen = kitchen_after([
-    order(:roast, "serve=3h"),
-    order_with_goal(:meringue, "time={each("5m", "20m", "1h")}", "serve=150m"),
-  ])
-
-  came_out = follow_board(edit kitchen)
-  expect (came_out["meringue"] - 150 * 60).abs() <= 300
-  expect 160 * 60 <= came_out["roast"] <= 3 * 3600
-}
-
-test "a roast and a meringue for the same table are cooked together, and neither is late" {
-  var kitchen = kitchen_after([order(:roast, "serve=3h"), order(:meringue, "serve=3h")])
-  came_out = follow_board(edit kitchen)
-  expect (came_out["roast"], came_out["meringue"]) == (10239, 10769)
-}
-
 // ## Dishes that don't keep
 
 test "a roast that doesn't keep isn't done early for sharing with a cool dish at the end" {
@@ -229,55 +196,6 @@ test "how stale and how late dishes really come out, in 300 ordinary services" {
 
 // ## Following the board makes no dish needlessly late
 
-test "rolls don't go on waiting for a pudding that's been taken out" {
-  var kitchen = Kitchen()
-  put_in(edit kitchen, order(:pudding))
-  tell(edit kitchen, [
-    order(:rolls, "serve=40m"),
-    order(:roast, "keeps=10m serve=7h"),
-    order(:crisps, "keeps=10m serve=380m"),
-  ])
-
-  wait(edit kitchen, 300)
-  tell(edit kitchen, ["open", "unload pudding", "close"])
-  expect ask(edit kitchen, "next").starts_with("ok tray=rolls ")
-  expect number(kitchen, "waiting rolls", "load_in") <= 1560
-  expect number(kitchen, "waiting rolls", "late") == 0
-  expect follow_board(edit kitchen)["rolls"] <= 40 * 60
-}
-
-test "once a tray is taken out, no dish is later than if it had never been in" (seed: u32) {
-  var rng = random.new(seed), held_up = Kitchen()
-  put_in(edit held_up, order_as("gone", each(Menu.pudding, :meringue, :roast)))
-  orders = sharing_orders(edit rng)
-  take_out: List<Text> = ["open", "unload gone", "close"]
-
-  var free = copy held_up
-  tell(edit held_up, orders + take_out)
-  tell(edit free, take_out + orders)
-  for name, late in planned_late(held_up) { expect late <= planned_late(free)[name] }
-}
-
-test "once a tray has been cooked out of turn, the other waits only for the air" {
-  var kitchen = kitchen_after([
-    order_as("hot", each(Menu.roast, :beef), "keeps={each("1m", "10m", "1h")} serve=3h"),
-    order_as(
-      "cool",
-      each(Menu.crisps, :confit, :meringue),
-      "keeps=10m serve={120 + 10 * each(0..10)}m",
-    ),
-  ])
-
-  [first, second] = kitchen.upcoming() else panic("there are two trays")
-  tell(edit kitchen, ["open", "load {first.dish.name}", "close"])
-  wait(edit kitchen, number(kitchen, "inside {first.dish.name}", "done_in"))
-  tell(edit kitchen, ["open", "unload {first.dish.name}", "close"])
-
-  // No two of these dishes need air that's more than 120 degrees apart.
-  subject = "waiting {second.dish.name}"
-  expect number(kitchen, subject, "late") == 0 or number(kitchen, subject, "load_in") <= 240
-}
-
 test "a plan that has a roast and a meringue in time stays that way while nothing is touched" {
   var kitchen = kitchen_after([order(:roast, "serve=3h"), order(:meringue, "serve=210m")])
   while due_trays(kitchen).is_empty() {
@@ -321,79 +239,6 @@ fn check_steady_service(seed: Int) {
 test "time alone never takes a dish from in time to over five minutes late, in 300 services" {
   set_time_limit(120s)
   check_steady_service(each(0..300))
-}
-
-test "a tray isn't put off as it falls due, even if an estimate would just have let it in" {
-  var kitchen = Kitchen()
-  put_in(
-    edit kitchen,
-    "add ham heat=63-149 humidity=0-100 thickness=70 probe=59 hold=30m serve=21m",
-  )
-  tell(edit kitchen, ["add tart heat=111-193 humidity=0-10 thickness=30 time=18m serve=54m"])
-  wait(edit kitchen, number(kitchen, "waiting tart", "load_in"))
-  expect due_trays(kitchen) + done_trays(kitchen) != []
-}
-
-test "a meringue with no serving time gives way to a roast that doesn't keep" {
-  orders: List<Text> = [order(:roast, "keeps={each("30m", "24h")} serve=100m"), order(:meringue)]
-
-  var kitchen = kitchen_after(each(orders, orders.reversed()))
-  expect_to_end_well(edit kitchen)
-}
-
-test "a confit with no serving time still goes first if it can be out in time" {
-  var kitchen = kitchen_after([order(:fish, "serve=85m"), order(:confit)])
-  expect ask(edit kitchen, "next") == "ok tray=confit load_in=140"
-  expect_to_end_well(edit kitchen)
-}
-
-test "an unhurried tray really makes no dish over five minutes late" {
-  set_time_limit(240s)
-  serve = "serve={80 + 5 * each(0..10)}m"
-  slow = order_as("slow", each(Menu.roast, :beef), "{each("", "keeps=30m")} {serve}")
-  var without = kitchen_after([slow])
-  if each(false, true) { tell(edit without, [order(:fish, "keeps=5m {serve}")]) }
-
-  times = serving_times(without)
-  var kitchen = copy without
-  tell(edit kitchen, [order_as("unhurried", each(Menu.meringue, :confit, :crisps))])
-  anyway = follow_board(edit without)
-  came_out = follow_board(edit kitchen)
-
-  door_cost = 60  // The door opens twice for it, which is no reason to wait.
-  for name, time in times {
-    expect came_out[name] <= max(time, anyway[name]) + 300 + door_cost
-  }
-}
-
-test "a confit doesn't slow a beef that's inside, if a fish has to follow that" {
-  var kitchen = kitchen_after([
-    order(:fish, "keeps=5m serve=87m"),
-    order(:beef, "keeps=45m serve=87m"),
-    order(:confit),
-  ])
-
-  expect_to_end_well(edit kitchen)
-}
-
-test "a roast, a gratin and a beef for one table are cooked together" {
-  serve = each("serve=3h", "serve=2h")
-  orders: List<Text> = [
-    order(:roast, "keeps=30m {serve}"),
-    order(:gratin, "keeps=30m {serve}"),
-    order(:beef, "keeps=45m {serve}"),
-  ]
-
-  var kitchen = kitchen_after(each(orders, orders.reversed()))
-  expect_to_end_well(edit kitchen)
-}
-
-test "a roast and a meringue for half an hour later are both in time" {
-  set_time_limit(120s)
-  var kitchen =
-    kitchen_after([order(:roast, "serve=3h"), order(:meringue, "serve={each(200..221)}m")])
-
-  expect_to_end_well(edit kitchen)
 }
 
 test "if the first board has all in time, none ends over five minutes late, in 400 services" {

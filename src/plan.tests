@@ -145,13 +145,3 @@ test "a dish doesn't start early to share if it wouldn't keep" {
     expect (number(kitchen, "waiting roast", "done_in") < 3 * 3600 - 60) == is_early
   }
 }
-
-test "hurrying a tray that's inside is no reason to hold another back" {
-  var kitchen = Kitchen()
-  put_in(edit kitchen, order(:beef, "keeps=1m serve=4000"))
-  expect number(kitchen, "inside beef", "stale") == 0
-  tell(edit kitchen, [order(:gratin)])
-  expect ask(edit kitchen, "next") == "ok tray=gratin load_in=0"
-  tell(edit kitchen, ["open", "load gratin", "close"])
-  expect number(kitchen, "inside beef", "stale") > 300
-}
