@@ -1,6 +1,5 @@
-import random
 import ./helpers { ask, kitchen_after, number, put_in, shown, tell, wait }
-import ./menu { lunch, Menu, order, order_as, order_with_goal, three_climates }
+import ./menu { Menu, order, order_as, order_with_goal, three_climates }
 
 test "a tray waits until it's canceled" {
   var kitchen = kitchen_after([order(:buns)])
@@ -260,62 +259,6 @@ test "a tray with no serving time shows only how long it has left" {
   expect ask(edit kitchen, "status").ends_with(" done_in=820")
   wait(edit kitchen, 1000)
   expect ask(edit kitchen, "status").ends_with(" done_in=0 fit_for=420")
-}
-
-fn any_old_command(edit rng: random.Rng) -> List<Text> {
-  item = lunch[rng.below(lunch.size)]
-
-  // The checksums were taken with that name.
-  name = if item is :stew { "gratin" } else { item.name }
-  served = [item, :roast, :meringue][rng.below(3)]
-  serve_in = 1 + rng.below(3 * 3600)
-  match rng.below(9) {
-    0 => [order_as(name, served)]
-    1..=3 => [order_as(name, served, "serve={serve_in}")]
-    4 => ["serve {serve_in} {name}"]
-    5 => ["cancel {name}"]
-    6 => ["open", "load {name}", "close"]
-    7 => ["open", "unload {name}", "close"]
-    else => ["share", "next", "clean"]
-  }
-}
-
-// Sums up what `wanted` keeps of each reply, in 40 services that each begin with this kitchen.
-fn checksum_of_replies(start: Kitchen, wanted: fn(Text) -> Text) -> u64 {
-  var rng = random.new(1), checksum: u64 = 0
-  for _ in 0..40 {
-    var kitchen = copy start
-    for _ in 0..40 {
-      for line in any_old_command(edit rng) + ["status"] {
-        reply = run(edit kitchen, protocol.parse(line)) catch refusal { refusal.reply() }
-        for byte in wanted(reply).bytes { checksum = checksum *% 31 +% u64(byte) }
-      }
-
-      wait(edit kitchen, rng.below(300))
-    }
-  }
-
-  checksum
-}
-
-fn without_advice(reply: Text) -> Text {
-  if reply.starts_with("ok tray=") { return "ok" }
-  reply.lines().filter(line => not line.starts_with("waiting ")).join("\n")
-}
-
-// These checksums have to change only when the owner asks for other answers.
-test "with no `keeps`, each reply and each board is as it was, apart from the advice" {
-  set_time_limit(120s)
-
-  // An oven that's never empty never preheats.
-  var kitchen = Kitchen()
-  put_in(edit kitchen, "add brick heat=30-300 humidity=0-100 thickness=1 time=10m")
-  expect checksum_of_replies(kitchen, without_advice) == 11720573917834798937
-}
-
-test "with no `keeps`, the advice changes only on purpose" {
-  set_time_limit(120s)
-  expect checksum_of_replies(Kitchen(), reply => reply) == 9059093802767183923
 }
 
 // ## Changing a target

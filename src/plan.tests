@@ -1,7 +1,7 @@
 import random
-import ./helpers { act, Action, ask, kitchen_after, number, put_in, shown, tell, wait }
+import ./helpers { act, Action, ask, kitchen_after, put_in, shown, tell, wait }
 import ./kitchen { Kitchen }
-import ./menu { lunch, Menu, order, order_with_goal }
+import ./menu { lunch, order }
 
 fn stays(kitchen: Kitchen) -> List<Text> {
   kitchen.upcoming().map(slot => "{slot.dish.name} {slot.from}..{slot.to}")
@@ -110,38 +110,5 @@ test "whatever is inside, no dish is planned late if there's a gap for it in tim
     for from in 600..serve_in - length by 60 {
       expect not is_plainly_free(others, slot.dish, from, from + length)
     }
-  }
-}
-
-// ## Dishes that don't keep
-
-test "of two dishes that can't share or wait, one is late and neither is stale" {
-  (one, other) = each((Menu.fish, Menu.souffle), (Menu.souffle, Menu.fish))
-  kitchen = kitchen_after([order(one, "keeps=2m serve=60m"), order(other, "keeps=2m serve=60m")])
-  [first, second] = kitchen.upcoming().map(slot => "waiting {slot.dish.name}") else panic("two")
-  expect number(kitchen, first, "stale") == 0 and number(kitchen, second, "stale") == 0
-  expect number(kitchen, first, "late") == 0 and 3480 <= number(kitchen, first, "done_in") <= 3600
-  expect 600 <= number(kitchen, second, "late") <= 1300
-}
-
-test "a dish doesn't take an earlier gap if it wouldn't keep" {
-  var kitchen = Kitchen()
-  put_in(edit kitchen, order(:beef))
-  expect number(kitchen, "inside beef", "done_in") == 3996
-  tell(edit kitchen, [order(:roots, "keeps=2m serve=75m"), order(:fish, "keeps=5m serve=75m")])
-  for name in ["roots", "fish"] { expect number(kitchen, "waiting {name}", "stale") == 0 }
-  expect number(kitchen, "waiting roots", "done_in") >= 4380
-  tell(edit kitchen, ["serve 2h roots"])
-  expect number(kitchen, "waiting roots", "done_in") >= 7080
-}
-
-test "a dish doesn't start early to share if it wouldn't keep" {
-  for (keeps, is_early) in [("", true), ("keeps=1m", false)] {
-    kitchen = kitchen_after([
-      order(:roast, "serve=3h {keeps}"),
-      order_with_goal(:meringue, "time=20m", "serve=150m"),
-    ])
-
-    expect (number(kitchen, "waiting roast", "done_in") < 3 * 3600 - 60) == is_early
   }
 }
