@@ -21,7 +21,7 @@ test "with any dishes, the board is true, and a cook who follows it finishes" (s
   run_service(seed)
 }
 
-test "the same holds in 200 services that are the same on every run" {
+test "the board is true, and the cook finishes, in 200 fixed services of any dishes" {
   set_time_limit(120s)
   run_service(each(0..200))
 }
@@ -147,7 +147,7 @@ test "with any `keeps`, the board is true, and only a fresh tray is sent" (seed:
   run_service_with_keeps(seed)
 }
 
-test "the same holds in 100 services with `keeps` that are the same on every run" {
+test "the board is true, and only a fresh tray is sent, in 100 fixed services with `keeps`" {
   set_time_limit(120s)
   run_service_with_keeps(each(0..100))
 }

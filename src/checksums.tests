@@ -7,16 +7,16 @@ import ./kitchen { Kitchen }
 import ./menu { lunch, order_as }
 import ./protocol
 
-fn any_old_command(edit rng: random.Rng) -> List<Text> {
+fn draw_commands(edit rng: random.Rng) -> List<Text> {
   item = lunch[rng.below(lunch.size)]
 
   // The checksums were taken with that name.
   name = if item is :stew { "gratin" } else { item.name }
-  served = [item, :roast, :meringue][rng.below(3)]
+  cooked = [item, :roast, :meringue][rng.below(3)]
   serve_in = 1 + rng.below(3 * 3600)
   match rng.below(9) {
-    0 => [order_as(name, served)]
-    1..=3 => [order_as(name, served, "serve={serve_in}")]
+    0 => [order_as(name, cooked)]
+    1..=3 => [order_as(name, cooked, "serve={serve_in}")]
     4 => ["serve {serve_in} {name}"]
     5 => ["cancel {name}"]
     6 => ["open", "load {name}", "close"]
@@ -31,7 +31,7 @@ fn checksum_of_replies(start: Kitchen, wanted: fn(Text) -> Text) -> u64 {
   for _ in 0..40 {
     var kitchen = copy start
     for _ in 0..40 {
-      for line in any_old_command(edit rng) + ["status"] {
+      for line in draw_commands(edit rng) + ["status"] {
         reply = commands.run(edit kitchen, protocol.parse(line)) catch refusal { refusal.reply() }
         for byte in wanted(reply).bytes { checksum = checksum *% 31 +% u64(byte) }
       }
@@ -48,7 +48,7 @@ fn without_advice(reply: Text) -> Text {
   reply.lines().filter(line => not line.starts_with("waiting ")).join("\n")
 }
 
-test "with no `keeps`, each reply and each board is as it was, apart from the advice" {
+test "with no `keeps`, the replies and boards match their checksum, leaving out the advice" {
   set_time_limit(120s)
 
   // An oven that's never empty never preheats.
@@ -57,7 +57,7 @@ test "with no `keeps`, each reply and each board is as it was, apart from the ad
   expect checksum_of_replies(kitchen, without_advice) == 11720573917834798937
 }
 
-test "with no `keeps`, the advice changes only on purpose" {
+test "with no `keeps`, the replies and boards match their checksum, advice and all" {
   set_time_limit(120s)
   expect checksum_of_replies(Kitchen(), reply => reply) == 9059093802767183923
 }

@@ -353,7 +353,7 @@ test "a waiting tray can get a new target, even during a cleaning" {
   expect ask(edit kitchen, "target beef 54") == "ok"
 }
 
-test "a waiting tray is then just as if it had been added with that `probe`" {
+test "a waiting tray with a new target is just as if it had been added with that `probe`" {
   orders = three_climates()
   var kitchen = kitchen_after(orders + ["target beef 60"])
   as_medium = orders.map(line => line.replace("probe=54", "probe=60"))
@@ -382,7 +382,7 @@ test "a target needs a probed dish that can reach it" {
   tell(edit kitchen, ["target fish 69", "target fish 30"])
 }
 
-test "a tray inside is refused for the same reasons, until it's done" {
+test "a target for a tray inside is refused as not probed or never done, until the tray is done" {
   (item, reason) = each((Menu.greens, "not-probed"), (Menu.fish, "never-done"))
   var kitchen = Kitchen()
   put_in(edit kitchen, order(item))

@@ -69,7 +69,7 @@ test "a tray that's held back can still share, and be loaded against the advice"
   expect ask(edit kitchen, "status").contains(" done_in=7111 serve_in=4200 late=2911\n")
 }
 
-test "a tray with a serving time waits too, and shows how late that makes it" {
+test "a tray that has a serving time is held back, and shows how late that makes it" {
   var kitchen = roasting("serve=70m")
   tell(edit kitchen, [order(:meringue, "serve=100m")])
   expect ask(edit kitchen, "status").ends_with(" load_in=3972 done_in=9462 serve_in=6000 late=3462")
@@ -306,7 +306,7 @@ test "a tray gives way to one that isn't in yet" {
   }
 }
 
-test "the roast is on time too if both trays start on the rack" {
+test "a cook who follows the board has a roast on time, if it and a meringue start on the rack" {
   var kitchen = kitchen_after([
     order(:roast, "serve=70m"),
     order(:meringue, each("", "serve=97m", "serve=100m")),
@@ -459,7 +459,11 @@ test "unhurried trays add at most five minutes to a waiting one's `late`" (seed:
   check_unhurried_trays(seed)
 }
 
-test "nor do they add more by changing which of the others goes first" {
+// Drawn seeds seldom reach this harm, so these were kept when it was found. An unhurried tray would
+// change the sequence of the dishes that have serving times, and make one up to three hours later.
+// Eight of them fail without `decide_waits`' comparison of two plans. Of those, 35420 and 71305
+// also need its fallback sequence, and 35420 and 220945 its last resort.
+test "unhurried trays make no dish five minutes later by changing which of the others goes first" {
   check_unhurried_trays(
     each(
       1579665371,

@@ -125,7 +125,7 @@ test "a tray can be sent until its last second, even early or during a cleaning"
   expect shown(kitchen, "waiting rolls", "serve_in") is none
 }
 
-test "a second later it can only be thrown away" {
+test "a tray that's a second past its `keeps` can only be thrown away" {
   var kitchen = rolls_on_the_pass()
   tell(edit kitchen, ["serve asap rolls", "close", "clean"])
   kitchen.advance_to(1421)

@@ -46,13 +46,13 @@ test "of two dishes that can't share, the one that keeps longer goes first" {
   }
 }
 
-test "but it goes last if that's the only way for both to be fresh and in time" {
+test "the dish that keeps longer goes last if that's the only way for both to be fresh and in time" {
   // The rolls can wait longer, but not for as long as the beef takes.
   kitchen = kitchen_after([order(:beef, "keeps=20m serve=3h"), order(:rolls, "keeps=30m serve=3h")])
   expect is_all_in_time(kitchen) and done_in(kitchen, "rolls") == 3 * 3600
 }
 
-test "it goes last too if the oven isn't free for it any sooner" {
+test "a dish that can wait goes last if the oven isn't free for it any sooner" {
   var kitchen = Kitchen()
   put_in(edit kitchen, order(:beef))
   tell(edit kitchen, [order(:fish, "serve=90m"), order(:roots, "keeps=30m serve=90m")])
@@ -159,7 +159,7 @@ test "if a roast doesn't keep long enough to start early, a cool dish that can w
   for name in ["roast", "meringue"] { expect number(kitchen, "pass {name}", "stale") == 0 }
 }
 
-test "if that dish can't wait either, the board says from the start how late one will be" {
+test "if neither a roast nor a cool dish can wait, the first board says how late one will be" {
   var kitchen = roast_and_short_meringue("5m", "10m")
   first_plan = kitchen.upcoming()
   came_out = follow_board(edit kitchen)
@@ -171,7 +171,7 @@ test "if that dish can't wait either, the board says from the start how late one
   }
 }
 
-test "a roast that keeps long enough still starts early to share" {
+test "a roast that keeps long enough starts early to share with a cool dish" {
   var kitchen = roast_and_short_meringue("20m", "10m")
   came_out = follow_board(edit kitchen)
   expect (came_out["meringue"] - 150 * 60).abs() <= 60 and came_out["roast"] <= 3 * 3600
@@ -188,7 +188,7 @@ test "a cook who follows the board has the fish and greens fresh, and the rest i
   expect worst_on_pass(kitchen, "late") <= 60 and worst_on_pass(kitchen, "stale") == 0
 }
 
-test "so does one with a dinner in three climates and a souffle" {
+test "a cook who follows the board has a dinner in three climates and a souffle fresh and in time" {
   var kitchen = kitchen_after(each(three_climates(), three_climates().reversed()))
   _ = follow_board(edit kitchen, each(10, 60))
   expect kitchen.pass.size == 6

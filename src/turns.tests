@@ -21,7 +21,7 @@ test "a hen that's due stays due when a later order is added" {
   expect_to_end_well(edit kitchen)
 }
 
-test "so it does when a later order is canceled or changed" {
+test "a hen that's due stays due when a later order is canceled or changed" {
   var kitchen = hen_overdue([order(:roots, "serve=3h"), order(:beef, "serve=6h")])
   tell(edit kitchen, [each("cancel roots", "serve 4h roots", "target beef 60")])
   expect ask(edit kitchen, "next") == "ok tray=hen load_in=0"
