@@ -1,4 +1,4 @@
-import ./helpers { ask, kitchen_after, number, put_in, shown, tell, wait }
+import ./helpers { ask, full_reply, kitchen_after, number, put_in, shown, tell, wait }
 import ./menu { Menu, order, order_as, order_with_goal, three_climates }
 
 test "a tray waits until it's canceled" {
@@ -13,6 +13,15 @@ test "the rack holds 100 trays" {
   var kitchen = Kitchen()
   for i in 0..100 { tell(edit kitchen, [order_as("buns-{i}", :buns)]) }
   expect ask(edit kitchen, order(:buns)) == "no rack-full"
+}
+
+test "a name may have 32 letters and a time 24 hours, but no time may be longer" {
+  fields = "heat=150-250 humidity=0-30 thickness=5 serve=24h"
+  var kitchen = kitchen_after(["add {"a".repeat(32)} {fields} time=86400 keeps=1440m"])
+  for (key, times) in [("time", "time=86401 keeps=1440m"), ("keeps", "time=86400 keeps=1441m")] {
+    expect full_reply(edit kitchen, "add other {fields} {times}")
+      == "no bad-value: {key} is missing, malformed or out of range"
+  }
 }
 
 test "a tray goes in and comes out only through an open door" {
@@ -54,6 +63,14 @@ test "a dish has to share a climate with everything inside, if only at one point
   expect shown(kitchen, "oven", "set_heat") == "195"
   expect shown(kitchen, "oven", "set_humidity") == "45"
   expect ask(edit kitchen, "load too-hot") == "ok shelf=1 done_in=3904"
+}
+
+test "a refusal names the trays that can't share, or counts the shelves that are occupied" {
+  var kitchen = Kitchen()
+  for item in [Menu.hen, :roots] { put_in(edit kitchen, order(item)) }
+  tell(edit kitchen, [order(:fish), "open"])
+  expect full_reply(edit kitchen, "load fish") == "no no-climate: it can't share with hen, roots"
+  expect full_reply(edit kitchen, "clean") == "no occupied: there's food on 2 shelves"
 }
 
 test "a seventh tray has to wait for a shelf" {
@@ -204,6 +221,17 @@ test "the door stays locked for the whole of a cleaning" {
   wait(edit kitchen, 1)
   expect shown(kitchen, "oven", "door") == "shut"
   tell(edit kitchen, ["open", "load buns"])
+}
+
+test "during a cleaning, a tray is still planned, listed by `share`, and can be canceled" {
+  var kitchen = kitchen_after([order(:roots), "clean"])
+  expect ask(edit kitchen, "status") == """
+    ok lines=2
+    oven door=locked heat=20.0 humidity=0 set_heat=90 set_humidity=100 clean_in=1200
+    waiting roots load_in=1340 done_in=2400
+    """
+  expect ask(edit kitchen, "share") == "ok heat=20-300 humidity=0-100 free=6 trays=roots"
+  expect ask(edit kitchen, "cancel roots") == "ok"
 }
 
 test "a serving time follows its tray into the oven, and leaves with it" {

@@ -372,6 +372,14 @@ test "a confit with no serving time still goes first if it can be out in time" {
   expect_to_end_well(edit kitchen)
 }
 
+test "a roast and a beef with no serving time wait for a fish, and a confit goes ahead of it" {
+  var kitchen =
+    kitchen_after([order(:fish, "serve=85m"), order(:roast), order(:beef), order(:confit)])
+  expect kitchen.upcoming().map(slot => "{slot.dish.name} {slot.from}").join(", ")
+    == "confit 140, fish 4253, beef 5260, roast 5300"
+  expect_to_end_well(edit kitchen)
+}
+
 test "an unhurried tray gives way if slowing one dish would make the next one late" {
   // Beside the rusks, the pork would be in time, but the meringue can't go in until it's out.
   kitchen = kitchen_after([

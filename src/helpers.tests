@@ -5,10 +5,12 @@ import ./kitchen { Kitchen }
 import ./menu { Lunch, order }
 import ./protocol
 
-// Returns the reply, without the hint of a refusal.
-pub fn ask(edit kitchen: Kitchen, line: Str) -> Text {
-  commands.run(edit kitchen, protocol.parse(line)) catch refusal { refusal.reply().cut(':').0 }
+pub fn full_reply(edit kitchen: Kitchen, line: Str) -> Text {
+  commands.run(edit kitchen, protocol.parse(line)) catch refusal { refusal.reply() }
 }
+
+// Returns the reply, without the hint of a refusal.
+pub fn ask(edit kitchen: Kitchen, line: Str) -> Text { full_reply(edit kitchen, line).cut(':').0 }
 
 // Each of these has to be accepted.
 pub fn tell(edit kitchen: Kitchen, lines: [Str]) {

@@ -1,6 +1,6 @@
 // Whole services, by a cook who does what the plan says.
 import random
-import ./cook { follow_board, planned_late, serving_times }
+import ./cook { expect_to_end_well, follow_board, planned_late, serving_times }
 import ./helpers { act, Action, ask, kitchen_after, number, put_in, shown, tell, wait }
 import ./menu { dinner, lunch, Menu, order, order_as, sharing_orders }
 
@@ -70,6 +70,16 @@ test "a roast is still served on time if a cool dish is loaded out of turn" {
   var kitchen = kitchen_after([order(:sirloin, "serve=3h")])
   put_in(edit kitchen, "add pavlova heat=100-110 humidity=0-20 thickness=20 time=4h serve=10h")
   expect (follow_board(edit kitchen)["sirloin"] - 3 * 3600).abs() <= 300
+}
+
+test "taking an unfinished beef out gives the greens that it kept out their turn" {
+  var kitchen = Kitchen()
+  put_in(edit kitchen, order(:beef))
+  tell(edit kitchen, [order(:gratin, "serve=70m"), order(:greens, "serve=35m")])
+  tell(edit kitchen, ["open", "unload beef", "close"])
+  expect ask(edit kitchen, "next") == "ok tray=greens load_in=1740"
+  expect ask(edit kitchen, "status").contains("\nwaiting gratin load_in=2412 done_in=4200 ")
+  expect_to_end_well(edit kitchen)
 }
 
 test "if the first board has all in time, none ends over five minutes late, in 400 services" {

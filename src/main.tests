@@ -119,6 +119,13 @@ test "a line that's too long closes the connection" {
   with_server(() => { expect ask("chef", "x".repeat(2000)) == "no too-long" })
 }
 
+test "a line may have 1,024 bytes before its newline, and no more" {
+  with_server(() => {
+    expect ask("chef", "next".pad_end(1024)) == "no nothing-waiting: there's no tray to load"
+    expect ask("chef", "next".pad_end(1025)) == "no too-long"
+  })
+}
+
 test "when two cooks add the same name at once, only one gets it" {
   with_server(() => {
     replies = simulate(only: [], () => tasks.map_index(2, i => ask("cook-{i}", order(:buns))))

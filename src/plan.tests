@@ -1,5 +1,5 @@
 import random
-import ./helpers { act, Action, ask, kitchen_after, put_in, shown, tell, wait }
+import ./helpers { act, Action, ask, kitchen_after, number, put_in, shown, tell, wait }
 import ./kitchen { Kitchen }
 import ./menu { lunch, order }
 
@@ -111,4 +111,32 @@ test "whatever is inside, no dish is planned late if there's a gap for it in tim
       expect not is_plainly_free(others, slot.dish, from, from + length)
     }
   }
+}
+
+// ## Known limits
+// README.md gives these. They say what the plan does, and not what's best.
+
+test "the plan has a meringue late, though the rolls could go first" {
+  kitchen = kitchen_after([
+    order(:rolls, "keeps=2h serve=110m"),
+    order(:meringue, "keeps=2h serve=110m"),
+    order(:roast, "keeps=30m serve=110m"),
+  ])
+
+  expect stays(kitchen) == ["roast 2404..6120", "rolls 6060..6600", "meringue 6840..12330"]
+  expect number(kitchen, "waiting meringue", "late") == 5730
+}
+
+test "the plan has crisps late, though they, a beef and rolls can all be in time" {
+  kitchen = kitchen_after([
+    order(:beef, "keeps=45m serve=85m"),
+    order(:crisps, "keeps=10m serve=85m"),
+    order(:rolls, "keeps=2h serve=85m"),
+  ])
+
+  for (name, load_in) in [("rolls", 340), ("beef", 1160), ("crisps", 5210)] {
+    expect number(kitchen, "waiting {name}", "load_in") == load_in
+  }
+
+  expect number(kitchen, "waiting crisps", "late") == 1370
 }
