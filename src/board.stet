@@ -66,13 +66,13 @@ fn pass_lines(kitchen: Kitchen) -> List<Text> {
   claim result.size == kitchen.pass.size
   claim every each in kitchen.pass { result.has(pass_line(kitchen, each)) }
 
-  sorted = kitchen.pass.sorted_by(each => (each.fit_for(kitchen.now), each.dish.name[..]))
+  sorted = kitchen.pass.sorted_by(each => (each.fit_for(kitchen.now()), each.dish.name[..]))
   sorted.map(each => pass_line(kitchen, each))
 }
 
 fn pass_line(kitchen: Kitchen, finished: Finished) -> Text {
-  times = serving(kitchen, finished.dish, finished.done_in(kitchen.now))
-  "pass {finished.dish.name}{times} fit_for={finished.fit_for(kitchen.now)}"
+  times = serving(kitchen, finished.dish, finished.done_in(kitchen.now()))
+  "pass {finished.dish.name}{times} fit_for={finished.fit_for(kitchen.now())}"
 }
 
 pub fn next_tray(kitchen: Kitchen) -> Text {
@@ -116,9 +116,9 @@ pub fn progress(tray: Tray) -> Text {
 // The fields that compare a dish's finish with its serving time, if it has one, each after a space.
 // A dish that's done finished in the past.
 fn serving(kitchen: Kitchen, dish: Dish, finish: Int) -> Text {
-  serve_in = kitchen.serve_in(dish.name) else return ""
-  fields = " serve_in={serve_in} late={kitchen.late(dish.name, finish)}"
-  if dish.keeps is none { fields } else { "{fields} stale={kitchen.stale(dish, finish)}" }
+  serve_in = kitchen.serving.serve_in(dish.name) else return ""
+  fields = " serve_in={serve_in} late={kitchen.serving.late(dish.name, finish)}"
+  if dish.keeps is none { fields } else { "{fields} stale={kitchen.serving.stale(dish, finish)}" }
 }
 
 // A cook counts shelves from 1.

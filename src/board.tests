@@ -41,7 +41,7 @@ test "an extreme dish that's cooked alone finishes within five minutes and 1% of
 
   estimate = service.rows()[0].done_in
   service.finish()
-  expect (service.kitchen.now - estimate).abs() <= 300 + estimate / 100
+  expect (service.kitchen.now() - estimate).abs() <= 300 + estimate / 100
 }
 
 test "whatever else goes in or out, a dish that's loaded when it's due is on time" (seed: u32) {

@@ -9,7 +9,7 @@ import ./protocol { Command }
 pub fn run(edit kitchen: Kitchen, command: Command) -> Text {
   // A refusal or a question changes nothing, and no command makes time pass.
   claim if fails or command is :share | :next | :status | :watch { identical(kitchen, old kitchen) }
-  claim kitchen.now == old kitchen.now
+  claim kitchen.now() == old kitchen.now()
 
   claim succeeds == is_valid(command, old kitchen)
   claim if succeeds { moves_as_asked(command, old kitchen, kitchen) }
@@ -95,7 +95,7 @@ spec fn moves_as_asked(command: Command, before: Kitchen, after: Kitchen) -> Boo
     :send(names) => after.pass == before.pass_without(names)
     :unload(name) => every shelf in before.oven.shelves {
       if shelf is some(tray) and tray.dish.name == name {
-        finished.has_received(after.pass, before.pass, tray, before.now)
+        finished.has_received(after.pass, before.pass, tray, before.now())
       }
     }
     else => after.pass == before.pass

@@ -241,7 +241,7 @@ test "a serving time follows its tray into the oven, and leaves with it" {
   expect ask(edit kitchen, "next") == "no nothing-waiting"
 
   tell(edit kitchen, ["unload buns"])
-  expect kitchen.serve_in("buns") is none
+  expect kitchen.serving.serve_in("buns") is none
 }
 
 test "a tray that was done in time isn't late, however long it stays inside" {

@@ -17,15 +17,7 @@ pub fn due_trays(kitchen: Kitchen) -> List<Name> {
 
 // The `late` of each waiting tray.
 pub fn planned_late(kitchen: Kitchen) -> Map<Name, Int> {
-  Map.of(kitchen.upcoming(), slot => (slot.dish.name, kitchen.late(slot.dish.name, slot.to)))
-}
-
-// The serving times of the trays that are waiting or inside, on the kitchen's clock.
-pub fn serving_times(kitchen: Kitchen) -> Map<Name, Int> {
-  dishes = kitchen.waiting + kitchen.oven.shelves.filter_map(shelf => shelf?.dish)
-  Map.of_pairs(
-    dishes.filter_map(dish => (dish.name, kitchen.now + try kitchen.serve_in(dish.name)))
-  )
+  Map.of(kitchen.upcoming(), slot => (slot.dish.name, kitchen.serving.late_in(slot)))
 }
 
 pub fn worst_on_pass(kitchen: Kitchen, key: Str) -> Int {
@@ -37,9 +29,9 @@ pub fn worst_on_pass(kitchen: Kitchen, key: Str) -> Int {
 // when each tray came out.
 pub fn follow_board(edit kitchen: Kitchen, glance: Int = 10) -> Map<Name, Int> {
   var came_out = Map<Name, Int>()
-  give_up_at = kitchen.now + 12 * 3600
+  give_up_at = kitchen.now() + 12 * 3600
   while not (kitchen.waiting.is_empty() and kitchen.oven.is_empty()) {
-    expect kitchen.now < give_up_at
+    expect kitchen.now() < give_up_at
     if done_trays(kitchen).is_empty() and due_trays(kitchen).is_empty() {
       wait(edit kitchen, glance)
       continue
@@ -48,7 +40,7 @@ pub fn follow_board(edit kitchen: Kitchen, glance: Int = 10) -> Map<Name, Int> {
     kitchen.open()
     for name in done_trays(kitchen) {
       _ = kitchen.unload(name)
-      came_out[name] = kitchen.now
+      came_out[name] = kitchen.now()
     }
 
     for name in due_trays(kitchen) {
@@ -64,7 +56,7 @@ pub fn follow_board(edit kitchen: Kitchen, glance: Int = 10) -> Map<Name, Int> {
 
 // Follows the board. Each dish has to come out fresh, and within two minutes of any serving time.
 pub fn expect_to_end_well(edit kitchen: Kitchen) {
-  times = serving_times(kitchen)
+  times = copy kitchen.serving.times
   came_out = follow_board(edit kitchen)
   for name, time in times { expect came_out[name] <= time + 120 }
   expect kitchen.pass.is_empty() or worst_on_pass(kitchen, "stale") == 0

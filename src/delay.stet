@@ -5,35 +5,15 @@ import ./estimate { Outlook }
 import ./forecast
 import ./oven { Oven, shelf_count }
 import ./schedule { Schedule, Slot }
+import ./serving { Serving }
 import ./tray
 
 const max_added_late = 5 * 60
 const outlook_margin = 150  // For the error of an estimate, and the door that it leaves out.
 
-// Each tray's serving time on the kitchen's clock, and what that clock says.
-pub data Serving { times: read Map<Name, Int>, now: Int }
-
-pub fn Serving.serve_in(self, name: Name) -> Int? { (try @times.get(name)) - @now }
-
-pub fn Serving.late(self, slot: Slot) -> Int {
-  if @serve_in(slot.dish.name) is some(serve_in) { max(slot.to - serve_in, 0) } else { 0 }
-}
-
-// For choosing between plans. One long wait at a table is worse than two short ones.
-pub fn Serving.cost(self, slots: [Slot]) -> F64 { slots.sum(slot => F64(@late(slot)).powi(2)) }
-
-// The soonest that the dish can be done and still be fit to serve at its serving time.
-pub fn Serving.fresh_from(self, dish: Dish) -> Int? {
-  (try @serve_in(dish.name)) - (try dish.keeps)
-}
-
-pub fn Serving.can_go_stale(self, dish: Dish) -> Bool { @fresh_from(dish) is not none }
-
-pub fn Serving.has_time_for(self, dish: Dish) -> Bool { @times.has(dish.name) }
-
 // Whether it spoils the tray to move its finish from `before` to `after`.
-fn Serving.is_spoiled(self, name: Name, before: Int, after: Int) -> Bool {
-  @serve_in(name) is some(serve_in) and after - max(before, serve_in) > max_added_late
+fn is_spoiled(serving: Serving, name: Name, before: Int, after: Int) -> Bool {
+  serving.serve_in(name) is some(serve_in) and after - max(before, serve_in) > max_added_late
 }
 
 // The trays inside that the dish would spoil if it went in now, by the exact forecast. Both ovens
@@ -57,7 +37,7 @@ pub fn spoiled_now(oven: Oven, serving: Serving, dish: Dish) -> List<Name> {
   var spoiled = List<Name>()
   for at, shelf in oven.shelves {
     name = shelf?.dish.name else continue
-    if serving.is_spoiled(name, waited + before[at], waited + after[at]) { spoiled.push(name) }
+    if is_spoiled(serving, name, waited + before[at], waited + after[at]) { spoiled.push(name) }
   }
 
   spoiled
@@ -75,7 +55,7 @@ fn spoiled_after(seconds: Int, oven: Oven, serving: Serving, dish: Dish) -> List
 // A schedule, as its waiting trays are gone through in order of loading.
 type Review {
   oven: read Oven,
-  serving: Serving,
+  serving: read Serving,
   inside: [Slot],
   draft: Schedule,      // As it was before any tray was held back.
   earlier: List<Slot>,  // The trays inside, and the waiting ones that have passed so far.
@@ -166,7 +146,7 @@ fn Review.holds_up_follower(self, newcomer: Slot, slot: Slot, waiting: [Slot]) -
     if next.dish.accepts.can_share_with(slot.dish.accepts) { return false }
     length = next.to - next.from
     anyway = max(next.to, before.makes_way_for(next.dish) + length)
-    @serving.is_spoiled(next.dish.name, anyway, after.makes_way_for(next.dish) + length)
+    is_spoiled(@serving, next.dish.name, anyway, after.makes_way_for(next.dish) + length)
   })
 }
 
@@ -185,7 +165,7 @@ fn Review.spoils_waiting(self, newcomer: Slot, slot: Slot, schedule: Schedule) -
   // The trays that have a serving time have first call on any time that there is to spare.
   ahead = schedule.slots.filter(other => is_unhurried and @serving.has_time_for(other.dish))
   company = @earlier + ahead
-  @serving.is_spoiled(name, @end_among(slot, company), @end_among(slot, company + [newcomer]))
+  is_spoiled(@serving, name, @end_among(slot, company), @end_among(slot, company + [newcomer]))
     or @spoils_on_entry(newcomer, slot, estimate.outlook_alone(slot))
 }
 
@@ -210,7 +190,7 @@ fn Review.spoils_on_entry(self, newcomer: Slot, slot: Slot, start: Outlook) -> B
 
   before = start.at(time, slot, @earlier)
   after = start.at(time, slot, @earlier + [newcomer])
-  @serving.is_spoiled(slot.dish.name, before.done_in, after.done_in)
+  is_spoiled(@serving, slot.dish.name, before.done_in, after.done_in)
 }
 
 // The last tray in a schedule `without` the unhurried trays that's spoiled in the `whole` one.
@@ -219,7 +199,7 @@ pub fn last_spoiled(without: Schedule, whole: Schedule, serving: Serving) -> Slo
   spoiled = without.slots.filter(slot => {
     end = whole.slot_of(slot.dish).to
     visits = 2 * unhurried.count(other => other.from < end)
-    serving.is_spoiled(slot.dish.name, slot.to + visits * estimate.max_visit_allowance, end)
+    is_spoiled(serving, slot.dish.name, slot.to + visits * estimate.max_visit_allowance, end)
   })
 
   spoiled.max_by(slot => slot.to)
@@ -247,7 +227,7 @@ pub fn head_start(
 
     before = start.at(time, slot, company.filter(other => other.from < time))
     after = start.at(time, slot, company)
-    if not serving.is_spoiled(slot.dish.name, before.done_in, after.done_in + margin) {
+    if not is_spoiled(serving, slot.dish.name, before.done_in, after.done_in + margin) {
       return none
     }
 

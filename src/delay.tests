@@ -1,9 +1,7 @@
 // Which trays are held back, and for how long.
 import random
 import ./board
-import ./cook {
-  done_trays, due_trays, expect_to_end_well, follow_board, planned_late, serving_times,
-}
+import ./cook { done_trays, due_trays, expect_to_end_well, follow_board, planned_late }
 import ./helpers { ask, kitchen_after, number, put_in, tell, wait }
 import ./kitchen { Kitchen }
 import ./menu { Menu, order, order_as, order_with_goal, sharing_orders }
@@ -123,7 +121,7 @@ fn rows_after_trying(service: Service, name: Str, recipe: Recipe) -> List<Row> {
   // A model's wait reads the board twice, which is too slow to do for each second.
   var cooling = copy trial
   while cooling.is_too_hot_for(name) { wait(edit cooling.kitchen, 1) }
-  trial.wait(cooling.kitchen.now - trial.kitchen.now)
+  trial.wait(cooling.kitchen.now() - trial.kitchen.now())
   trial.load("trial")
   trial.rows()
 }
@@ -212,8 +210,8 @@ test "a tray that's planned to join one inside isn't put off when its time comes
 test "a tray that's held back counts down steadily" {
   var kitchen = roasting("serve=70m")
   tell(edit kitchen, [order(:meringue)])
-  while kitchen.now < 3822 {
-    expect number(kitchen, "waiting meringue", "load_in") == 3972 - kitchen.now
+  while kitchen.now() < 3822 {
+    expect number(kitchen, "waiting meringue", "load_in") == 3972 - kitchen.now()
     wait(edit kitchen, 100)
   }
 }
@@ -430,7 +428,7 @@ test "an unhurried tray really makes no dish over five minutes late" {
   var without = kitchen_after([slow])
   if each(false, true) { tell(edit without, [order(:fish, "keeps=5m {serve}")]) }
 
-  times = serving_times(without)
+  times = copy without.serving.times
   var kitchen = copy without
   tell(edit kitchen, [order_as("unhurried", each(Menu.meringue, :confit, :crisps))])
   anyway = follow_board(edit without)

@@ -75,7 +75,7 @@ test "after any service, each tray is done at the very second reported" (actions
 
   promised = seconds_left(kitchen.oven)
   tell(edit kitchen, ["close"])
-  start = kitchen.now
+  start = kitchen.now()
   for seconds in promised.flat_map(left => [max(left - 1, 0), left]).sorted() {
     kitchen.advance_to(start + seconds)
     for at, shelf in kitchen.oven.shelves {

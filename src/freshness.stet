@@ -2,6 +2,7 @@
 // needn't find the best choice. Times are in seconds from now.
 import ./dish { Dish, Name }
 import ./schedule { Schedule }
+import ./serving { Serving }
 
 // A try takes time by the square of the number of dishes, so a full rack gets only three.
 const max_tries = 24
@@ -23,10 +24,10 @@ fn with_margin(wish: Wish) -> Wish {
 }
 
 // When each dish should start, by the best sequence that the search finds.
-pub fn starts(inside: Schedule, wishes: [Wish]) -> Map<Name, Int> {
+pub fn starts(inside: Schedule, serving: Serving, wishes: [Wish]) -> Map<Name, Int> {
   require not wishes.is_empty()
 
-  ends = search(inside, wishes)
+  ends = search(inside, serving, wishes)
   tightest = positions(wishes).map(at => ends[at] - wishes[at].length)
   safer_ends = book_forward(inside, wishes.map(with_margin), tightest)
 
@@ -42,7 +43,7 @@ pub fn starts(inside: Schedule, wishes: [Wish]) -> Map<Name, Int> {
 // Returns when each dish would be done, in the best sequence that it finds. At first the dishes
 // that can wait go first. Any that would then have to start too soon moves toward the end for the
 // next try.
-fn search(inside: Schedule, wishes: [Wish]) -> List<Int> {
+fn search(inside: Schedule, serving: Serving, wishes: [Wish]) -> List<Int> {
   deadlines = wishes.map(wish => max(wish.serve_in, wish.soonest_end()))
   var ranks = wishes.map(first_rank), tries = List<List<Int>>()
   for _ in 0..min(max_tries, max_work.ceil_div(wishes.size * wishes.size)) {
@@ -56,17 +57,13 @@ fn search(inside: Schedule, wishes: [Wish]) -> List<Int> {
     }
   }
 
-  tries.min_by(ends => cost(wishes, ends)) else panic("there's at least one try")
+  tries.min_by(ends => positions(wishes).sum(at => serving.cost(wishes[at].dish.name, ends[at])))
+    else panic("there's at least one try")
 }
 
 // The moment from which the dish would be fit to serve. With no `keeps`, it's before any other's.
 fn first_rank(wish: Wish) -> Int {
   wish.serve_in - (wish.dish.keeps else (2 * dish.max_seconds))
-}
-
-// One long wait at a table is worse than two short ones.
-fn cost(wishes: [Wish], ends: [Int]) -> F64 {
-  positions(wishes).sum(at => F64(max(ends[at] - wishes[at].serve_in, 0)).powi(2))
 }
 
 // Each dish takes the last stay that meets its deadline, however early that is, and the highest

@@ -17,7 +17,7 @@ pub fn tell(edit kitchen: Kitchen, lines: [Str]) {
   for line in lines { expect ask(edit kitchen, line).starts_with("ok") }
 }
 
-pub fn wait(edit kitchen: Kitchen, seconds: Int) { kitchen.advance_to(kitchen.now + seconds) }
+pub fn wait(edit kitchen: Kitchen, seconds: Int) { kitchen.advance_to(kitchen.now() + seconds) }
 
 // Gives an `add` command, and puts that dish in the oven.
 pub fn put_in(edit kitchen: Kitchen, add: Str) {

@@ -1,5 +1,4 @@
 // The oven, the trays that wait for it, and the pass. Nothing here waits or reads a clock.
-import ./delay { Serving }
 import ./dish { Dish, Name, Seconds, Target }
 import ./finished { Finished }
 import ./forecast
@@ -7,16 +6,16 @@ import ./oven { Oven, Shelf, shelf_count }
 import ./plan { Change, Order, Plan }
 import ./refusal { Refusal }
 import ./schedule { Slot }
+import ./serving { Serving }
 import ./tray { Tray }
 
 pub const max_waiting = 100
 
 pub type Kitchen {
-  pub readonly now: Int = 0,  // The oven's seconds since it was switched on.
   pub readonly oven: Oven = Oven(),
   pub readonly waiting: List<Dish> = [],
   pub readonly pass: List<Finished> = [],
-  serving_times: Map<Name, Int> = Map(),  // For trays in any of those three places.
+  pub readonly serving: Serving = Serving {},  // For trays in any of those three places.
   plan: Plan = plan.empty(),
 }
   claim @waiting.size <= max_waiting
@@ -34,7 +33,7 @@ pub type Kitchen {
   claim is_permutation(@plan.dishes(), @waiting)
 
   // A serving time leaves with its tray.
-  claim every name, _ in @serving_times {
+  claim every name, _ in @serving.times {
     @oven.holds(name) or is_among(@waiting, name) or finished.is_among(@pass, name)
   }
 
@@ -61,13 +60,16 @@ pub spec fn Kitchen.pass_without(self, names: [Name]) -> [Finished] {
 
 pub fn Kitchen.new() -> Kitchen { Kitchen {} }
 
+pub fn Kitchen.now(self) -> Int { @serving.now }
+
 pub fn Kitchen.advance_to(edit self, time: Int) {
-  claim @now == max(old @now, time)
-  claim identical(self, Kitchen { ..old self, now: @now, oven: @oven, plan: @plan })
+  claim @now() == max(old @now(), time)
+  claim identical(self, Kitchen { ..old self, serving: @serving, oven: @oven, plan: @plan })
+  claim identical(@serving.times, old @serving.times)
   claim @plan.has_same_sequence(old @plan)
 
   // The oven gets one tick for each second, and nothing else but a new setting if it's empty.
-  spec elapsed = max(time - old @now, 0)
+  spec elapsed = max(time - old @now(), 0)
   claim identical((old @oven).preheating_to(@oven.setting).after(elapsed), some(@oven))
 
   // **Finish times.** Behind a shut door, a tray is done at the very second that was reported, and
@@ -95,14 +97,14 @@ pub fn Kitchen.advance_to(edit self, time: Int) {
   claim @oven.has_same_dishes(old @oven)
   claim @keeps_late(old self, [])
 
-  if @now < time {
-    @plan.keep_steady(@oven, Serving { times: @serving_times, now: @now })
+  if @now() < time {
+    @plan.keep_steady(@oven, @serving)
     @preheat()
   }
 
   spec start = @oven
-  while @now < time {
-    invariant @now >= old @now and identical(start.after(@now - old @now), some(@oven))
+  while @now() < time {
+    invariant @now() >= old @now() and identical(start.after(@now() - old @now()), some(@oven))
     invariant @oven.setting == start.setting and @oven.is_empty() == start.is_empty()
     invariant start.door is :locked(_) or @oven.door == start.door
     invariant @oven.has_same_dishes(start)
@@ -110,12 +112,12 @@ pub fn Kitchen.advance_to(edit self, time: Int) {
       if start.shelves[at] is some(was) and was.is_done {
         @oven.shelves[at] is some(tray)
           and tray.is_done
-          and tray.done_for == was.done_for + @now - old @now
+          and tray.done_for == was.done_for + @now() - old @now()
       }
     }
 
     @oven.tick()
-    @now += 1
+    @serving.now += 1
   }
 
   prove if old @oven.door is :shut {
@@ -166,11 +168,11 @@ pub spec fn Kitchen.has_set_serving(
 ) -> Bool {
   every name: Name {
     if not names.has(name) {
-      @serving_times.get(name) == before.serving_times.get(name)
+      @serving.times.get(name) == before.serving.times.get(name)
     } else if serve_in is some(seconds) {
-      @serving_times.get(name) is some(time) and time - @now == seconds
+      @serving.times.get(name) is some(time) and time - @now() == seconds
     } else {
-      not @serving_times.has(name)
+      not @serving.times.has(name)
     }
   }
 }
@@ -179,14 +181,14 @@ pub fn Kitchen.add(edit self, dish: Dish, serve_in: Seconds?) {
   claim succeeds == (not old @has(dish.name) and old @waiting.size + old @pass.size < max_waiting)
   claim if succeeds { @waiting == old @waiting + [dish] } else { identical(self, old self) }
   claim if succeeds { @has_set_serving(old self, [dish.name], serve_in) }
-  claim identical(@oven, old @oven) and @pass == old @pass and @now == old @now
+  claim identical(@oven, old @oven) and @pass == old @pass and @now() == old @now()
 
   if @has(dish.name) { fail Refusal.name_taken }
   if @waiting.size + @pass.size >= max_waiting { fail Refusal.rack_full }
   change = @change_to([Order { dish, serve_in }])
   @waiting.push(dish)
-  if serve_in is some(seconds) { @serving_times[dish.name] = @now + seconds }
-  @plan = plan_for(@oven, @waiting, Serving { times: @serving_times, now: @now }, change)
+  @serving.set(dish.name, serve_in)
+  @plan = plan_for(@oven, @waiting, @serving, change)
 }
 
 // Takes a tray off the rack, or throws one on the pass away.
@@ -198,7 +200,7 @@ pub fn Kitchen.cancel(edit self, name: Name) {
     identical(self, old self)
   }
 
-  claim identical(@oven, old @oven) and @now == old @now
+  claim identical(@oven, old @oven) and @now() == old @now()
 
   change = @change_to(@orders_of([name]))
   if @has_on_pass(name) {
@@ -207,8 +209,8 @@ pub fn Kitchen.cancel(edit self, name: Name) {
     _ = @waiting.remove(@place_on_rack(name))
   }
 
-  @serving_times.swap_remove(name)
-  @plan = plan_for(@oven, @waiting, Serving { times: @serving_times, now: @now }, change)
+  @serving.set(name, none)
+  @plan = plan_for(@oven, @waiting, @serving, change)
 }
 
 // Sets or clears these trays' serving time.
@@ -221,19 +223,13 @@ pub fn Kitchen.serve(edit self, names: [Name], serve_in: Seconds?) {
   }
 
   claim @waiting == old @waiting and @pass == old @pass
-  claim identical(@oven, old @oven) and @now == old @now
+  claim identical(@oven, old @oven) and @now() == old @now()
 
   if not names.all(name => @has(name)) { fail Refusal.no_such_tray }
   change = @change_to(@orders_of(names).flat_map(order => [order, Order { ..order, serve_in }]))
-  for name in names {
-    if serve_in is some(seconds) {
-      @serving_times[name] = @now + seconds
-    } else {
-      @serving_times.swap_remove(name)
-    }
-  }
+  for name in names { @serving.set(name, serve_in) }
 
-  @plan = plan_for(@oven, @waiting, Serving { times: @serving_times, now: @now }, change)
+  @plan = plan_for(@oven, @waiting, @serving, change)
 }
 
 pub spec fn Kitchen.can_set_target(self, name: Name, target: Target) -> Bool {
@@ -256,14 +252,14 @@ pub spec fn Kitchen.has_retargeted(self, before: Kitchen, name: Name, target: Ta
   is_rack_as_asked
     and is_oven_as_asked
     and @pass == before.pass
-    and identical(@serving_times, before.serving_times)
+    and identical(@serving.times, before.serving.times)
 }
 
 // Gives a probed dish another target, on the rack or in the oven.
 pub fn Kitchen.set_target(edit self, name: Name, target: Target) {
   claim succeeds == old @can_set_target(name, target)
   claim if succeeds { @has_retargeted(old self, name, target) } else { identical(self, old self) }
-  claim @now == old @now
+  claim @now() == old @now()
 
   if @has_on_pass(name) { fail Refusal.already_done }
   change = @change_to(@orders_of([name]))
@@ -273,27 +269,7 @@ pub fn Kitchen.set_target(edit self, name: Name, target: Target) {
     @oven.set_target(name, target)
   }
 
-  @plan = plan_for(@oven, @waiting, Serving { times: @serving_times, now: @now }, change)
-}
-
-pub fn Kitchen.serving(self) -> Serving { Serving { times: @serving_times, now: @now } }
-
-// This is negative once the serving time has passed.
-pub fn Kitchen.serve_in(self, name: Name) -> Int? { @serving().serve_in(name) }
-
-// How far a finish this long from now falls after the tray's serving time. With none, it's never
-// late.
-pub fn Kitchen.late(self, name: Name, done_in: Int) -> Int {
-  if @serve_in(name) is some(serve_in) { max(done_in - serve_in, 0) } else { 0 }
-}
-
-// How far the dish's serving time falls after a finish this long from now, plus its `keeps`.
-pub fn Kitchen.stale(self, dish: Dish, done_in: Int) -> Int {
-  if @serve_in(dish.name) is some(serve_in) and dish.keeps is some(keeps) {
-    max(serve_in - (done_in + keeps), 0)
-  } else {
-    0
-  }
+  @plan = plan_for(@oven, @waiting, @serving, change)
 }
 
 // **Lateness.** Each tray that was done, and is still inside or on the pass, is as late and as
@@ -312,18 +288,18 @@ pub spec fn Kitchen.keeps_late(self, before: Kitchen, rescheduled: [Name]) -> Bo
 
   stays_inside and every each in @pass {
     if not rescheduled.has(each.dish.name)
-        and each.done_in(before.now) returns was
-        and each.done_in(@now) returns finish {
+        and each.done_in(before.now()) returns was
+        and each.done_in(@now()) returns finish {
       @shows_same(before, each.dish, finish, was)
     }
   }
 }
 
 spec fn Kitchen.shows_same(self, before: Kitchen, dish: Dish, finish: Int, was: Int) -> Bool {
-  if before.late(dish.name, was) returns was_late
-      and before.stale(dish, was) returns was_stale
-      and @late(dish.name, finish) returns late
-      and @stale(dish, finish) returns stale {
+  if before.serving.late(dish.name, was) returns was_late
+      and before.serving.stale(dish, was) returns was_stale
+      and @serving.late(dish.name, finish) returns late
+      and @serving.stale(dish, finish) returns stale {
     late == was_late and stale == was_stale
   }
 }
@@ -346,7 +322,7 @@ fn Kitchen.orders_of(self, names: [Name]) -> List<Order> {
   dishes = @waiting + @oven.shelves.filter_map(shelf => shelf?.dish)
   dishes
     .filter(dish => names.has(dish.name))
-    .map(dish => Order { dish, serve_in: @serve_in(dish.name) })
+    .map(dish => Order { dish, serve_in: @serving.serve_in(dish.name) })
 }
 
 // When each waiting tray should go in and will come out, the next to load first.
@@ -356,12 +332,12 @@ pub fn Kitchen.upcoming(self) -> List<Slot> {
   claim is_permutation(result.map(slot => slot.dish), @waiting) and plan.is_in_order(result)
 
   // **Waiting.** No tray is due now whose setting would add over five minutes to a `late` inside.
-  claim plan.spoils_none_now(result, @oven, @serving())
+  claim plan.spoils_none_now(result, @oven, @serving)
 
   // **Freshness.** No tray finishes more than its `keeps` before its serving time.
-  claim plan.is_all_fresh(result, @serving())
+  claim plan.is_all_fresh(result, @serving)
   claim every slot in result {
-    if @stale(slot.dish, slot.to) returns shown { shown == 0 }
+    if @serving.stale(slot.dish, slot.to) returns shown { shown == 0 }
   }
 
   // A tray that's due now won't be refused for a cleaning, a full oven or its company.
@@ -386,11 +362,11 @@ pub fn Kitchen.upcoming(self) -> List<Slot> {
 pub fn Kitchen.upcoming_given(self, seconds_left: [Int]) -> List<Slot> {
   proved require seconds_left.size == shelf_count
   claim plan.is_safe(result, @oven, seconds_left)
-  claim plan.spoils_none_now(result, @oven, @serving()) and plan.is_all_fresh(result, @serving())
+  claim plan.spoils_none_now(result, @oven, @serving) and plan.is_all_fresh(result, @serving)
   claim is_permutation(result.map(slot => slot.dish), @waiting) and plan.is_in_order(result)
   claim every slot in result { slot.from >= @oven.locked_for() }
 
-  @plan.slots(@oven, seconds_left, @serving())
+  @plan.slots(@oven, seconds_left, @serving)
 }
 
 pub fn Kitchen.open(edit self) {
@@ -416,7 +392,7 @@ pub fn Kitchen.load(edit self, name: Name) -> Shelf {
   // A waiting tray goes in exactly when the oven admits it.
   claim succeeds == any dish in old @waiting { dish.name == name and (old @oven).admits(dish) }
   claim if succeeds { @has_loaded(old self, name, result) } else { identical(self, old self) }
-  claim @oven.door == old @oven.door and @pass == old @pass and @now == old @now
+  claim @oven.door == old @oven.door and @pass == old @pass and @now() == old @now()
 
   // **Timers.** Unless the new tray changes the setting, no timed dish ends sooner for it.
   claim if succeeds
@@ -445,7 +421,7 @@ pub fn Kitchen.load(edit self, name: Name) -> Shelf {
   proof forecast.only_the_air_matters(@oven, (old @oven).chilled_by(loaded).set_for(loaded))
   _ = @waiting.remove(place)
   @plan.remove(name)
-  @plan.review_waits(@oven, Serving { times: @serving_times, now: @now })
+  @plan.review_waits(@oven, @serving)
   shelf
 }
 
@@ -455,27 +431,27 @@ pub fn Kitchen.unload(edit self, name: Name) -> Tray {
   // The named tray goes to the pass or else leaves the kitchen, and no other tray moves.
   claim if succeeds {
     @oven.has_lost(old @oven, name, result)
-      and finished.has_received(@pass, old @pass, result, @now)
+      and finished.has_received(@pass, old @pass, result, @now())
       and @has(name) == (result.is_done and result.dish.keeps is not none)
   } else {
     identical(self, old self)
   }
 
-  claim @waiting == old @waiting and @oven.door == old @oven.door and @now == old @now
+  claim @waiting == old @waiting and @oven.door == old @oven.door and @now() == old @now()
 
   tray = @oven.unload(name)
-  if finished.from_tray(tray, @now) is some(kept) {
+  if finished.from_tray(tray, @serving.now) is some(kept) {
     @pass.push(kept)
   } else {
-    @serving_times.swap_remove(name)
+    @serving.set(name, none)
   }
 
-  @plan.review_waits(@oven, Serving { times: @serving_times, now: @now })
+  @plan.review_waits(@oven, @serving)
 
   // The sequence supposed that the tray would stay until it was done, whatever its serving time.
   if not tray.is_done {
     change = @change_to([Order { dish: tray.dish, serve_in: none }])
-    @plan = plan_for(@oven, @waiting, Serving { times: @serving_times, now: @now }, change)
+    @plan = plan_for(@oven, @waiting, @serving, change)
   }
 
   tray
@@ -484,7 +460,7 @@ pub fn Kitchen.unload(edit self, name: Name) -> Tray {
 // **Sending.** Each of these trays is on the pass, and has waited no longer than its `keeps`.
 pub spec fn Kitchen.can_send(self, names: [Name]) -> Bool {
   every name in names {
-    any each in @pass { each.dish.name == name and each.is_fresh(@now) }
+    any each in @pass { each.dish.name == name and each.is_fresh(@now()) }
   }
 }
 
@@ -492,17 +468,17 @@ pub spec fn Kitchen.can_send(self, names: [Name]) -> Bool {
 pub fn Kitchen.send(edit self, names: [Name]) {
   claim succeeds == old @can_send(names)
   claim if succeeds { @pass == old @pass_without(names) } else { identical(self, old self) }
-  claim @waiting == old @waiting and identical(@oven, old @oven) and @now == old @now
+  claim @waiting == old @waiting and identical(@oven, old @oven) and @now() == old @now()
   claim @keeps_late(old self, [])
 
   missing = names.filter(name => not @has_on_pass(name))
   if not missing.is_empty() { fail Refusal.not_on_pass(each_once(missing)) }
 
-  stale = @pass.filter(each => names.has(each.dish.name) and each.fit_for(@now) < 0)
+  stale = @pass.filter(each => names.has(each.dish.name) and each.fit_for(@now()) < 0)
   if not stale.is_empty() { fail Refusal.stale(stale.map(each => each.dish.name)) }
 
   @pass.retain(each => not names.has(each.dish.name))
-  @serving_times.retain((name, _) => not names.has(name))
+  @serving.times.retain((name, _) => not names.has(name))
 }
 
 fn each_once(names: [Name]) -> List<Text> {

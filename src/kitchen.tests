@@ -1,6 +1,6 @@
 // Whole services, by a cook who does what the plan says.
 import random
-import ./cook { expect_to_end_well, follow_board, planned_late, serving_times }
+import ./cook { expect_to_end_well, follow_board, planned_late }
 import ./helpers { act, Action, ask, kitchen_after, number, put_in, shown, tell, wait }
 import ./menu { dinner, lunch, Menu, order, order_as, sharing_orders }
 
@@ -88,7 +88,7 @@ test "if the first board has all in time, none ends over five minutes late, in 4
   var kitchen = kitchen_after(sharing_orders(edit rng))
   if planned_late(kitchen).any((_, late) => late > 0) { return }
 
-  times = serving_times(kitchen)
+  times = copy kitchen.serving.times
   for name, time in follow_board(edit kitchen) { expect time <= times[name] + 300 }
 }
 

@@ -155,7 +155,7 @@ fn Service.is_waiting(self, name: Str) -> Bool {
 }
 
 fn Service.fit_for(self, name: Str) -> Int? {
-  (try @done_at.get(name)) + (try @recipes[name].keeps) - @kitchen.now
+  (try @done_at.get(name)) + (try @recipes[name].keeps) - @kitchen.now()
 }
 
 fn Service.stale(self, name: Str, ends_in: Int) -> Int? {
@@ -166,7 +166,7 @@ fn Service.pass_lines(self) -> List<Text> {
   ordered = @on_pass.map(name => (@fit_for(name) else panic("it's done"), name)).sorted()
   ordered.map(((fit_for, name)) => {
     serve_in = @serve_in.get(name) else return "pass {name} fit_for={fit_for}"
-    late = max(@done_at[name] - @kitchen.now - serve_in, 0)
+    late = max(@done_at[name] - @kitchen.now() - serve_in, 0)
     stale = max(serve_in - fit_for, 0)
     "pass {name} serve_in={serve_in} late={late} stale={stale} fit_for={fit_for}"
   })
@@ -256,7 +256,7 @@ fn Service.note_finishes(edit self, seconds: Int) {
     watched.tick()
     for shelf in watched.shelves {
       if shelf is some(tray) and tray.is_done {
-        _ = @done_at.get_or_insert(tray.dish.name, @kitchen.now + second)
+        _ = @done_at.get_or_insert(tray.dish.name, @kitchen.now() + second)
       }
     }
   }
@@ -293,7 +293,7 @@ pub fn Service.rows(edit self) -> List<Row> {
     expect (row.load_in is none) == @inside.has(row.name)
     expect row.is_done == (row.done_in == 0)
     expect row.serve_in == @serve_in.get(row.name)
-    ends_in = if row.is_done { @done_at[row.name] - @kitchen.now } else { row.done_in }
+    ends_in = if row.is_done { @done_at[row.name] - @kitchen.now() } else { row.done_in }
     expect row.late == row.serve_in.map(serve_in => max(ends_in - serve_in, 0))
     expect row.stale == @stale(row.name, ends_in) and row.fit_for == @fit_for(row.name)
 

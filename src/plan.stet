@@ -3,13 +3,14 @@ part timetable, turns, proofs/plan
 
 import ./air { degree }
 import ./climate { Climate, Tolerance }
-import ./delay { Serving }
+import ./delay
 import ./dish { Dish, Name }
 import ./estimate { time_alone, time_in_company }
 import ./forecast
 import ./freshness { Wish }
 import ./oven { cleaning_climate, Oven, shelf_count }
 import ./schedule { Schedule, Slot }
+import ./serving { Serving }
 
 // An open door soon takes the air this many degrees down. A cook who's holding a tray shouldn't be
 // told to wait for them to come back.
@@ -102,8 +103,8 @@ fn line_up(oven: Oven, inside: Schedule, orders: [Order], serving: Serving) -> L
 
   if unslowed.is_empty() { return jobs }
   apart = line_up_with(oven, inside, orders, serving, unslowed.map(slot => slot.dish.name))
-  cost_together = serving.cost(settle(oven, inside, jobs, serving, 0).schedule.slots)
-  cost_apart = serving.cost(settle(oven, inside, apart, serving, 0).schedule.slots)
+  cost_together = serving.total_cost(settle(oven, inside, jobs, serving, 0).schedule.slots)
+  cost_apart = serving.total_cost(settle(oven, inside, apart, serving, 0).schedule.slots)
   if cost_together < cost_apart { jobs } else { apart }
 }
 
@@ -342,7 +343,7 @@ fn checked_length(job: Job, schedule: Schedule, serving: Serving, age: Int) -> I
   }
 
   // A stay that's too long does no harm, unless it makes the dish stale or shows it as late.
-  is_close_needed = serving.can_go_stale(job.dish) or serving.late(slot) > 0
+  is_close_needed = serving.can_go_stale(job.dish) or serving.late_in(slot) > 0
   if is_close_needed { length } else { max(length, job.length) }
 }
 
@@ -435,7 +436,7 @@ fn fresh_sequence(
     Job { dish: order.dish, length, start: order.serve_in.map(serve_in => serve_in - length) }
   })
 
-  starts = freshness.starts(inside, jobs.filter_map(job => {
+  starts = freshness.starts(inside, serving, jobs.filter_map(job => {
     serve_in = try serving.serve_in(job.dish.name)
     soonest = inside.first_fit(job.dish, soonest_start(oven, serving, job), job.length).from
     dish = Dish { ..job.dish, accepts: wished(job.dish, unslowed) }

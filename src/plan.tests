@@ -102,7 +102,7 @@ test "whatever is inside, no dish is planned late if there's a gap for it in tim
   waiting = kitchen.upcoming()
   all = schedule_inside(kitchen.oven, forecast.seconds_left(kitchen.oven)).slots + waiting
   for slot in waiting {
-    serve_in = kitchen.serve_in(slot.dish.name) else panic("each has a serving time")
+    serve_in = kitchen.serving.serve_in(slot.dish.name) else panic("each has a serving time")
     if slot.to <= serve_in { continue }
 
     others = all.filter(other => other.dish != slot.dish)

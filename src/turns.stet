@@ -24,9 +24,11 @@ pub fn remake(oven: Oven, serving: Serving, orders: [Order], change: Change) -> 
   }
 
   // A nearer order may take a turn, but not if that only makes for more lateness.
-  if put_off.any(slot => serving.late(slot) > 0) {
+  if put_off.any(slot => serving.late_in(slot) > 0) {
     kept = make_after(turns, oven, serving, orders)
-    if serving.cost(kept.slots(oven, seconds_left, serving)) < serving.cost(slots) { return kept }
+    if serving.total_cost(kept.slots(oven, seconds_left, serving)) < serving.total_cost(slots) {
+      return kept
+    }
   }
 
   // This saves working them out again for the next report.
