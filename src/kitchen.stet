@@ -3,7 +3,7 @@ import ./dish { Dish, Name, Seconds, Target }
 import ./finished { Finished }
 import ./forecast
 import ./oven { Oven, Shelf, shelf_count }
-import ./plan { Change, Order, Plan }
+import ./plan { Order, Plan, Turns }
 import ./refusal { Refusal }
 import ./schedule { Slot }
 import ./serving { Serving }
@@ -143,20 +143,22 @@ fn Kitchen.preheat(edit self) {
 fn Kitchen.has(self, name: Name) -> Bool {
   claim result == (@is_waiting(name) or @oven.holds(name) or @is_on_pass(name))
 
-  @waiting.any(dish => dish.name == name) or @oven.shelf_of(name) is not none or @has_on_pass(name)
+  @find_on_rack(name) is not none
+    or @oven.shelf_of(name) is not none
+    or @find_on_pass(name) is not none
 }
 
-fn Kitchen.has_on_pass(self, name: Name) -> Bool { @pass.any(each => each.dish.name == name) }
+// The code finds a tray by these two. The claims check it by `is_waiting` and `is_on_pass`.
+fn Kitchen.find_on_pass(self, name: Name) -> Int? {
+  @pass.find_where(each => each.dish.name == name)
+}
 
-fn Kitchen.place_on_rack(self, name: Name) -> Int {
-  claim succeeds == @is_waiting(name)
-  claim if succeeds {
-    0 <= result < @waiting.size and @waiting[result].name == name
-  }
+fn Kitchen.find_on_rack(self, name: Name) -> Int? {
+  claim (result is not none) == @is_waiting(name)
+  claim if result is some(place) { 0 <= place < @waiting.size and @waiting[place].name == name }
+  claim if result is some(place) { @waiting.without(place) == @rack_without(name) }
 
-  claim if succeeds { @waiting.without(result) == @rack_without(name) }
-
-  @waiting.find_where(dish => dish.name == name) else fail Refusal.not_waiting
+  @waiting.find_where(dish => dish.name == name)
 }
 
 // These trays are to be served this long from now, and no other serving time has changed.
@@ -185,10 +187,7 @@ pub fn Kitchen.add(edit self, dish: Dish, serve_in: Seconds?) {
 
   if @has(dish.name) { fail Refusal.name_taken }
   if @waiting.size + @pass.size >= max_waiting { fail Refusal.rack_full }
-  change = @change_to([Order { dish, serve_in }])
-  @waiting.push(dish)
-  @serving.set(dish.name, serve_in)
-  @plan = plan_for(@oven, @waiting, @serving, change)
+  @change_orders(:add(dish, serve_in))
 }
 
 // Takes a tray off the rack, or throws one on the pass away.
@@ -202,15 +201,8 @@ pub fn Kitchen.cancel(edit self, name: Name) {
 
   claim identical(@oven, old @oven) and @now() == old @now()
 
-  change = @change_to(@orders_of([name]))
-  if @has_on_pass(name) {
-    @pass.retain(each => each.dish.name != name)
-  } else {
-    _ = @waiting.remove(@place_on_rack(name))
-  }
-
-  @serving.set(name, none)
-  @plan = plan_for(@oven, @waiting, @serving, change)
+  if @find_on_rack(name) is none and @find_on_pass(name) is none { fail Refusal.not_waiting }
+  @change_orders(:cancel(name))
 }
 
 // Sets or clears these trays' serving time.
@@ -226,10 +218,7 @@ pub fn Kitchen.serve(edit self, names: [Name], serve_in: Seconds?) {
   claim identical(@oven, old @oven) and @now() == old @now()
 
   if not names.all(name => @has(name)) { fail Refusal.no_such_tray }
-  change = @change_to(@orders_of(names).flat_map(order => [order, Order { ..order, serve_in }]))
-  for name in names { @serving.set(name, serve_in) }
-
-  @plan = plan_for(@oven, @waiting, @serving, change)
+  @change_orders(:serve(names, serve_in))
 }
 
 pub spec fn Kitchen.can_set_target(self, name: Name, target: Target) -> Bool {
@@ -261,15 +250,8 @@ pub fn Kitchen.set_target(edit self, name: Name, target: Target) {
   claim if succeeds { @has_retargeted(old self, name, target) } else { identical(self, old self) }
   claim @now() == old @now()
 
-  if @has_on_pass(name) { fail Refusal.already_done }
-  change = @change_to(@orders_of([name]))
-  if @waiting.find_where(dish => dish.name == name) is some(place) {
-    @waiting[place] = @waiting[place].with_target(target)
-  } else {
-    @oven.set_target(name, target)
-  }
-
-  @plan = plan_for(@oven, @waiting, @serving, change)
+  if @find_on_pass(name) is not none { fail Refusal.already_done }
+  @change_orders(:target(name, target))
 }
 
 // **Lateness.** Each tray that was done, and is still inside or on the pass, is as late and as
@@ -304,17 +286,62 @@ spec fn Kitchen.shows_same(self, before: Kitchen, dish: Dish, finish: Int, was: 
   }
 }
 
-// This isn't a method, because a kitchen whose plan is out of date can't be passed on.
-fn plan_for(oven: Oven, waiting: [Dish], serving: Serving, change: Change) -> Plan {
-  claim is_permutation(result.dishes(), waiting)
+// What makes the plan work out its sequence again.
+type Change =
+  | add(Dish, serve_in: Seconds?)
+  | cancel(Name)
+  | serve(names: [Name], serve_in: Seconds?)
+  | target(Name, Target)
+  | early_unload  // The sequence supposed that the tray would stay until it was done.
 
-  orders = waiting.map(dish => Order { dish, serve_in: serving.serve_in(dish.name) })
-  plan.remake(oven, serving, orders, change)
+// The turns come from the plan while it still fits the rack, and the new plan from the rack as it's
+// left. In between, the kitchen's claims don't hold, so all three steps have to be in one method.
+fn Kitchen.change_orders(edit self, change: Change) {
+  proved require if change is :add(dish, _) { not @has(dish.name) and @waiting.size < max_waiting }
+  proved require if change is :serve(names, _) {
+    every name in names { @has(name) }
+  }
+
+  proved require if change is :cancel(name) { not @oven.holds(name) }
+
+  turns = @turns_before(change)
+  match change {
+    :add(dish, serve_in) => {
+      @waiting.push(dish)
+      @serving.set(dish.name, serve_in)
+    }
+    :cancel(name) => {
+      if @find_on_rack(name) is some(place) {
+        _ = @waiting.remove(place)
+      } else {
+        @pass.retain(each => each.dish.name != name)
+      }
+
+      @serving.set(name, none)
+    }
+    :serve(names, serve_in) => for name in names { @serving.set(name, serve_in) }
+    :target(name, target) => if @find_on_rack(name) is some(place) {
+      @waiting[place] = @waiting[place].with_target(target)
+    } else {
+      @oven.set_target(name, target)
+    }
+    :early_unload => {}
+  }
+
+  @plan = plan.remake(@oven, @waiting, @serving, turns)
 }
 
-// Call this while the plan still fits the rack.
-fn Kitchen.change_to(self, named: [Order]) -> Change {
-  Change { due: @upcoming().filter(slot => slot.from == 0), named }
+fn Kitchen.turns_before(self, change: Change) -> Turns {
+  due = @upcoming().filter(slot => slot.from == 0)
+  named: List<Order> = match change {
+    :add(dish, serve_in) => [Order { dish, serve_in }]
+    :cancel(name) | :target(name, _) => @orders_of([name])
+    :serve(names, serve_in) =>
+      @orders_of(names).flat_map(order => [order, Order { ..order, serve_in }])
+    :early_unload => return Turns { due, firm: [] }
+  }
+
+  plan.turns_despite(named, due, @serving)
 }
 
 // Those of these trays that are on the rack or in the oven.
@@ -414,7 +441,7 @@ pub fn Kitchen.load(edit self, name: Name) -> Shelf {
     }
   }
 
-  place = @place_on_rack(name)
+  place = @find_on_rack(name) else fail Refusal.not_waiting
   shelf = @oven.load(@waiting[place])
   proof forecast.no_timer_gains_by_a_chill(old @oven, @oven)
   spec loaded = @waiting[place]
@@ -447,13 +474,7 @@ pub fn Kitchen.unload(edit self, name: Name) -> Tray {
   }
 
   @plan.review_waits(@oven, @serving)
-
-  // The sequence supposed that the tray would stay until it was done, whatever its serving time.
-  if not tray.is_done {
-    change = @change_to([Order { dish: tray.dish, serve_in: none }])
-    @plan = plan_for(@oven, @waiting, @serving, change)
-  }
-
+  if not tray.is_done { @change_orders(:early_unload) }
   tray
 }
 
@@ -471,7 +492,7 @@ pub fn Kitchen.send(edit self, names: [Name]) {
   claim @waiting == old @waiting and identical(@oven, old @oven) and @now() == old @now()
   claim @keeps_late(old self, [])
 
-  missing = names.filter(name => not @has_on_pass(name))
+  missing = names.filter(name => @find_on_pass(name) is none)
   if not missing.is_empty() { fail Refusal.not_on_pass(each_once(missing)) }
 
   stale = @pass.filter(each => names.has(each.dish.name) and each.fit_for(@now()) < 0)

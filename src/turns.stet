@@ -5,35 +5,15 @@ part of plan
 // An order that isn't wanted until this long after a due tray is out never takes its turn.
 const clear_gap = 60 * 60
 
-// The trays that were due before a command, and each order that it names, as it was and as it is.
-pub data Change { due: List<Slot>, named: List<Order> }
+// The trays that were due before a change. Those that are `firm` stay due, whatever that costs.
+pub data Turns { due: List<Slot>, firm: List<Slot> }
 
-pub fn remake(oven: Oven, serving: Serving, orders: [Order], change: Change) -> Plan {
-  claim is_permutation(result.dishes(), orders.map(order => order.dish))
-
-  var fresh = make(oven, serving, orders)
-  turns = change.due.filter(slot => not change.named.any(order => order.dish == slot.dish))
-  if turns.is_empty() { return fresh }
-
-  seconds_left = forecast.seconds_left(oven)
-  slots = fresh.slots(oven, seconds_left, serving)
-  put_off = slots.filter(slot => slot.from > 0 and has_dish(turns, slot.dish))
-  firm = turns.filter(turn => change.named.all(order => is_clear_of(order, turn, serving)))
-  if put_off.any(slot => has_dish(firm, slot.dish)) {
-    return make_after(firm, oven, serving, orders)
-  }
-
-  // A nearer order may take a turn, but not if that only makes for more lateness.
-  if put_off.any(slot => serving.late_in(slot) > 0) {
-    kept = make_after(turns, oven, serving, orders)
-    if serving.total_cost(kept.slots(oven, seconds_left, serving)) < serving.total_cost(slots) {
-      return kept
-    }
-  }
-
-  // This saves working them out again for the next report.
-  if slots.any(slot => slot.from == 0) { fresh.post(slots, oven, serving) }
-  fresh
+// A tray has no turn to keep if the command names it. `named` has each order that it does name, and
+// for a new serving time, that order both before and after.
+pub fn turns_despite(named: [Order], due: [Slot], serving: Serving) -> Turns {
+  others = due.filter(slot => not named.any(order => order.dish == slot.dish))
+  firm = others.filter(turn => named.all(order => is_clear_of(order, turn, serving)))
+  Turns { due: others, firm }
 }
 
 fn is_clear_of(order: Order, turn: Slot, serving: Serving) -> Bool {
@@ -47,6 +27,34 @@ fn is_clear_of(order: Order, turn: Slot, serving: Serving) -> Bool {
   }
 
   wanted_in >= turn.to + clear_gap
+}
+
+pub fn remake(oven: Oven, waiting: [Dish], serving: Serving, turns: Turns) -> Plan {
+  claim is_permutation(result.dishes(), waiting)
+
+  orders = waiting.map(dish => Order { dish, serve_in: serving.serve_in(dish.name) })
+  prove orders.map(order => order.dish) == waiting
+  var fresh = make(oven, serving, orders)
+  if turns.due.is_empty() { return fresh }
+
+  seconds_left = forecast.seconds_left(oven)
+  slots = fresh.slots(oven, seconds_left, serving)
+  put_off = slots.filter(slot => slot.from > 0 and has_dish(turns.due, slot.dish))
+  if put_off.any(slot => has_dish(turns.firm, slot.dish)) {
+    return make_after(turns.firm, oven, serving, orders)
+  }
+
+  // A nearer order may take a turn, but not if that only makes for more lateness.
+  if put_off.any(slot => serving.late_in(slot) > 0) {
+    kept = make_after(turns.due, oven, serving, orders)
+    if serving.total_cost(kept.slots(oven, seconds_left, serving)) < serving.total_cost(slots) {
+      return kept
+    }
+  }
+
+  // This saves working them out again for the next report.
+  if slots.any(slot => slot.from == 0) { fresh.post(slots, oven, serving) }
+  fresh
 }
 
 fn has_dish(slots: [Slot], dish: Dish) -> Bool { slots.any(slot => slot.dish == dish) }
