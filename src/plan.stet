@@ -1,5 +1,5 @@
 // Works out when to load each waiting tray. Times are in seconds from now.
-part timetable, turns, proofs/plan
+part countdown, turns, proofs/plan
 
 import ./air { degree }
 import ./climate { Climate, Tolerance }
@@ -38,11 +38,13 @@ const shares_with_any = Dish {
 // A waiting dish. With no serving time, it takes the first gap that the others leave.
 pub data Order { dish: Dish, serve_in: Int? }
 
-// A start may be in the past. That's what keeps the sequence steady when a cook falls behind: the
-// dishes all slip a little, and none loses its turn.
+// A waiting dish's place in the sequence.
 type Job {
   dish: Dish,
   length: Int,
+
+  // When it would ideally go in, or none if it has no serving time. This may be in the past, which
+  // keeps the sequence steady when a cook falls behind: all slip a little, and none loses its turn.
   start: Int?,
 
   // The trays that it would have spoiled. If these weren't kept, it would fall due without warning,
@@ -57,11 +59,11 @@ type Job {
 // orders change or a tray comes out unfinished. If it were made for every report, a near tie could
 // reshuffle it in mid-service.
 pub type Plan {
-  made_at: Int = 0,
+  made_at: Int = 0,  // The second on the kitchen's clock that the jobs' starts count from.
   jobs: List<Job> = [],
-  posted: List<Job> = [],  // The times that the board is counting down, if any.
+  promises: List<Promise> = [],  // The times that the board is counting down, if any.
 }
-  claim @posted.is_empty() or is_permutation(@posted.map(job => job.dish), @dishes())
+  claim @promises.is_empty() or is_permutation(@promises.map(promise => promise.dish), @dishes())
 
 pub spec fn Plan.dishes(self) -> [Dish] { @jobs.map(job => job.dish) }
 
@@ -81,7 +83,7 @@ fn make(oven: Oven, serving: Serving, orders: [Order]) -> Plan {
     line_up(oven, inside, hurried, serving) + sequence(inside, unhurried, time_alone)
   }
 
-  Plan { made_at: serving.now, jobs: decide_waits(oven, inside, jobs, fallback, serving, 0) }
+  Plan { made_at: serving.now, jobs: decide_waits(oven, inside, jobs, fallback, serving) }
 }
 
 // A dish may not keep long enough for the head start that it needs. Its company would then be held
@@ -94,7 +96,7 @@ fn line_up(oven: Oven, inside: Schedule, orders: [Order], serving: Serving) -> L
   jobs = line_up_with(oven, inside, orders, serving, [])
   if not orders.any(order => serving.can_go_stale(order.dish)) { return jobs }
 
-  draft = arrange(oven, inside, jobs, serving, 0)
+  draft = arrange(oven, inside, jobs, serving)
   unslowed = draft.slots[inside.slots.size..].filter(slot => {
     serving.fresh_from(slot.dish) is some(soonest)
       and delay.head_start(slot, draft.slots, serving, margin: 0) is some(lead)
@@ -103,8 +105,8 @@ fn line_up(oven: Oven, inside: Schedule, orders: [Order], serving: Serving) -> L
 
   if unslowed.is_empty() { return jobs }
   apart = line_up_with(oven, inside, orders, serving, unslowed.map(slot => slot.dish.name))
-  cost_together = serving.total_cost(settle(oven, inside, jobs, serving, 0).schedule.slots)
-  cost_apart = serving.total_cost(settle(oven, inside, apart, serving, 0).schedule.slots)
+  cost_together = serving.total_cost(settle(oven, inside, jobs, serving).schedule.slots)
+  cost_apart = serving.total_cost(settle(oven, inside, apart, serving).schedule.slots)
   if cost_together < cost_apart { jobs } else { apart }
 }
 
@@ -120,7 +122,7 @@ fn line_up_with(
 
   // How long a dish takes depends on its company, so a draft comes first, to see who that is.
   alone = fresh_sequence(oven, inside, orders, serving, unslowed, time_alone)
-  draft = arrange(oven, inside, alone, serving, 0)
+  draft = arrange(oven, inside, alone, serving)
   var jobs = fresh_sequence(
     oven,
     inside,
@@ -132,7 +134,7 @@ fn line_up_with(
 
   // Moving one dish changes the company of others, which may then need a gap too.
   for _ in 0..max_gap_rounds {
-    revised = arrange_revised(oven, inside, jobs, serving, 0).jobs
+    revised = arrange_revised(oven, inside, jobs, serving).jobs
     jobs = use_earlier_gaps(oven, inside, revised, serving)
     if jobs == revised { break }
   }
@@ -140,10 +142,18 @@ fn line_up_with(
   jobs
 }
 
+// The jobs, with their starts counted from now.
+fn Plan.jobs_from(self, now: Int) -> List<Job> {
+  claim result.map(job => job.dish) == @dishes()
+
+  age = now - @made_at
+  @jobs.map(job => Job { ..job, start: job.start.map(start => start - age) })
+}
+
 pub fn Plan.remove(edit self, name: Name) {
   claim @dishes() == (old @dishes()).filter(dish => dish.name != name)
 
-  @posted = []
+  @promises = []
   @jobs.retain(job => job.dish.name != name)
 }
 
@@ -152,10 +162,9 @@ pub fn Plan.review_waits(edit self, oven: Oven, serving: Serving) {
   claim is_permutation(@dishes(), old @dishes())
 
   if @jobs.is_empty() { return }
-  @posted = []
   inside = schedule_inside(oven, forecast.seconds_left(oven))
-  freed = @jobs.map(job => Job { ..job, waits_for: [] })
-  @jobs = decide_waits(oven, inside, freed, freed, serving, serving.now - @made_at)
+  freed = @jobs_from(serving.now).map(job => Job { ..job, waits_for: [] })
+  self = Plan { made_at: serving.now, jobs: decide_waits(oven, inside, freed, freed, serving) }
 }
 
 // Fits the plan around the oven as it is now, given its forecast. Returns a slot for each waiting
@@ -169,7 +178,7 @@ pub fn Plan.slots(self, oven: Oven, seconds_left: [Int], serving: Serving) -> Li
 
   inside = schedule_inside(oven, seconds_left)
   schedule = @count_down(oven, inside, serving)
-    else settle(oven, inside, @jobs, serving, serving.now - @made_at).schedule
+    else settle(oven, inside, @jobs_from(serving.now), serving).schedule
   waiting = schedule.slots[inside.slots.size..]
   sorted = waiting.sorted_by(slot => slot.from)
   proof rest_is_safe(oven, seconds_left, schedule, inside.slots, waiting)
@@ -200,17 +209,16 @@ fn decide_waits(
   jobs: [Job],
   fallback: [Job],
   serving: Serving,
-  age: Int,
 ) -> List<Job> {
   proved require delay.lists_all(inside.slots, oven)
   proved require is_permutation(fallback.map(job => job.dish), jobs.map(job => job.dish))
   claim is_permutation(result.map(job => job.dish), jobs.map(job => job.dish))
 
-  var settled = settle(oven, inside, jobs, serving, age)
+  var settled = settle(oven, inside, jobs, serving)
   unhurried = fallback.filter(job => job.start is none)
   if unhurried.is_empty() { return settled.jobs }
 
-  hurried = settle(oven, inside, fallback.filter(job => job.start is not none), serving, age)
+  hurried = settle(oven, inside, fallback.filter(job => job.start is not none), serving)
   proof jobs_split(fallback)
   for is_last_resort in [false, true] {
     invariant is_permutation(settled.jobs.map(job => job.dish), jobs.map(job => job.dish))
@@ -228,7 +236,7 @@ fn decide_waits(
       (hurried.jobs + behind).map(job => job.dish),
       fallback.map(job => job.dish),
     )
-    settled = settle(oven, inside, copy hurried.jobs + behind, serving, age)
+    settled = settle(oven, inside, copy hurried.jobs + behind, serving)
   }
 
   settled.jobs
@@ -243,14 +251,14 @@ type Settled { jobs: List<Job>, schedule: Schedule }
 
 // Books the jobs so that none spoils another, and returns them with what each now waits for. To
 // hold one back changes the company of others and frees a shelf, so they're all booked again.
-fn settle(oven: Oven, inside: Schedule, jobs: [Job], serving: Serving, age: Int) -> Settled {
+fn settle(oven: Oven, inside: Schedule, jobs: [Job], serving: Serving) -> Settled {
   proved require delay.lists_all(inside.slots, oven)
   claim is_permutation(result.jobs.map(job => job.dish), jobs.map(job => job.dish))
   claim is_fitted(result.schedule, oven, inside, jobs.map(job => job.dish), serving)
 
   var settled = copy jobs, rounds = 0
   loop {
-    var schedule = arrange_revised(oven, inside, settled, serving, age).schedule
+    var schedule = arrange_revised(oven, inside, settled, serving).schedule
     waits = delay.hold_back(edit schedule, inside.slots, oven, serving)
     prove schedule.slots[inside.slots.size..].map(slot => slot.dish) == settled.map(job => job.dish)
     if waits.is_empty() { return Settled { jobs: settled, schedule } }
@@ -274,15 +282,16 @@ fn with_waits(jobs: [Job], waits: Map<Name, Name>) -> List<Job> {
   marked.sorted_by(job => (job.start is none, waits.has(job.dish.name)))
 }
 
-// Books the jobs in turn, `age` seconds after their starts were worked out.
-fn arrange(oven: Oven, inside: Schedule, jobs: [Job], serving: Serving, age: Int) -> Schedule {
-  claim is_arranged(result.slots, oven, inside.slots, jobs)
+// Books the jobs in turn, each at its start or as soon after that as it fits.
+fn arrange(oven: Oven, inside: Schedule, jobs: [Job], serving: Serving) -> Schedule {
+  claim is_arranged(result.slots, oven, inside.slots, jobs.map(job => job.dish))
   claim is_all_fresh(result.slots[inside.slots.size..], serving)
 
   var schedule = copy inside
   for job in jobs {
-    wanted = if job.start is some(start) { start - age } else { 0 }
-    earliest = end_of_wait(schedule, job, max(wanted, soonest_start(oven, serving, job)))
+    wanted = job.start else 0
+    earliest =
+      end_of_wait(schedule, job, max(wanted, soonest_start(oven, serving, job.dish, job.length)))
     _ = schedule.book(job.dish, earliest, job.length)
   }
 
@@ -305,25 +314,19 @@ fn end_of_wait(schedule: Schedule, job: Job, earliest: Int) -> Int {
 // Books the jobs for as long as they take in their company, which may not be what it was when the
 // plan was made. A new length moves a job into other company again, so that's then checked.
 // Head starts go by the lengths, and so come last.
-fn arrange_revised(
-  oven: Oven,
-  inside: Schedule,
-  jobs: [Job],
-  serving: Serving,
-  age: Int,
-) -> Settled {
-  claim is_arranged(result.schedule.slots, oven, inside.slots, jobs)
+fn arrange_revised(oven: Oven, inside: Schedule, jobs: [Job], serving: Serving) -> Settled {
+  claim is_arranged(result.schedule.slots, oven, inside.slots, jobs.map(job => job.dish))
   claim is_all_fresh(result.schedule.slots[inside.slots.size..], serving)
   claim result.jobs.map(job => job.dish) == jobs.map(job => job.dish)
 
-  draft = arrange(oven, inside, jobs, serving, age)
+  draft = arrange(oven, inside, jobs, serving)
   var revised =
     revise(jobs, job => time_in_company(draft, job.dish, serving.can_go_stale(job.dish)))
   var rounds = 0
   loop {
-    schedule = arrange(oven, inside, revised, serving, age)
-    var checked = revise(revised, job => checked_length(job, schedule, serving, age))
-    if checked == revised { checked = give_head_starts(revised, schedule, serving, age) }
+    schedule = arrange(oven, inside, revised, serving)
+    var checked = revise(revised, job => checked_length(job, schedule, serving))
+    if checked == revised { checked = give_head_starts(revised, schedule, serving) }
     if checked == revised or rounds == max_length_rounds {
       return Settled { jobs: revised, schedule }
     }
@@ -334,9 +337,9 @@ fn arrange_revised(
 }
 
 // A job that's been held up has a fixed start, and any other has a fixed end.
-fn checked_length(job: Job, schedule: Schedule, serving: Serving, age: Int) -> Int {
+fn checked_length(job: Job, schedule: Schedule, serving: Serving) -> Int {
   slot = schedule.slot_of(job.dish)
-  length = if job.start == slot.from + age {
+  length = if job.start == slot.from {
     estimate.time_to_end(schedule, slot)
   } else {
     estimate.time_from_start(schedule, slot)
@@ -359,13 +362,13 @@ fn revise(jobs: [Job], length_of: fn(Job) -> Int) -> List<Job> {
 }
 
 // A dish starts early if that saves a later one from having to wait for it.
-fn give_head_starts(jobs: [Job], draft: Schedule, serving: Serving, age: Int) -> List<Job> {
+fn give_head_starts(jobs: [Job], draft: Schedule, serving: Serving) -> List<Job> {
   claim result.map(job => job.dish) == jobs.map(job => job.dish)
 
   jobs.map(job => {
     slot = draft.slot_of(job.dish)
     lead = delay.head_start(slot, draft.slots, serving) else return job
-    Job { ..job, start: job.start.map(start => min(start, slot.from + age - lead)) }
+    Job { ..job, start: job.start.map(start => min(start, slot.from - lead)) }
   })
 }
 
@@ -438,7 +441,11 @@ fn fresh_sequence(
 
   starts = freshness.starts(inside, serving, jobs.filter_map(job => {
     serve_in = try serving.serve_in(job.dish.name)
-    soonest = inside.first_fit(job.dish, soonest_start(oven, serving, job), job.length).from
+    soonest = inside.first_fit(
+      job.dish,
+      soonest_start(oven, serving, job.dish, job.length),
+      job.length,
+    ).from
     dish = Dish { ..job.dish, accepts: wished(job.dish, unslowed) }
     Wish { dish, length: job.length, serve_in, soonest }
   }))
@@ -496,7 +503,7 @@ fn use_earlier_gaps(oven: Oven, inside: Schedule, jobs: [Job], serving: Serving)
       continue
     }
 
-    ready = soonest_start(oven, serving, job)
+    ready = soonest_start(oven, serving, job.dish, job.length)
     gap = schedule.last_start(job.dish, ideal, job.length)
     start = if gap >= ready { gap } else { ideal }
     earliest = end_of_wait(schedule, job, max(start, ready))
@@ -506,10 +513,10 @@ fn use_earlier_gaps(oven: Oven, inside: Schedule, jobs: [Job], serving: Serving)
   booked.sorted_by(((from, _)) => from).map(((_, job)) => job) + unhurried
 }
 
-// A job can't start until the oven is ready, nor so soon that it would be stale when it's served.
-fn soonest_start(oven: Oven, serving: Serving, job: Job) -> Int {
-  ready = ready_in(oven, job.dish)
-  if serving.fresh_from(job.dish) is some(end) { max(ready, end - job.length) } else { ready }
+// A dish can't start until the oven is ready, nor so soon that it would be stale when it's served.
+fn soonest_start(oven: Oven, serving: Serving, dish: Dish, length: Int) -> Int {
+  ready = ready_in(oven, dish)
+  if serving.fresh_from(dish) is some(end) { max(ready, end - length) } else { ready }
 }
 
 // How long an empty oven needs to end any cleaning, and to bring its air into the dish's range. If

@@ -53,7 +53,7 @@ pub fn remake(oven: Oven, waiting: [Dish], serving: Serving, turns: Turns) -> Pl
   }
 
   // This saves working them out again for the next report.
-  if slots.any(slot => slot.from == 0) { fresh.post(slots, oven, serving) }
+  if slots.any(slot => slot.from == 0) { fresh.promise(slots, oven, serving) }
   fresh
 }
 
@@ -95,6 +95,6 @@ fn make_after(turns: [Slot], oven: Oven, serving: Serving, orders: [Order]) -> P
   prove is_permutation(slots.map(slot => slot.dish), orders.map(order => order.dish))
 
   var plan = Plan { made_at: serving.now, jobs }
-  plan.post(slots, oven, serving)
+  plan.promise(slots, oven, serving)
   plan
 }

@@ -18,12 +18,12 @@ proof fn rest_is_safe(
   }
 }
 
-// The slots inside, and then one for each job, which starts once the door can open.
-spec fn is_arranged(slots: [Slot], oven: Oven, inside: [Slot], jobs: [Job]) -> Bool {
-  slots.size == inside.size + jobs.size
+// The slots inside, and then one for each dish, which starts once the door can open.
+spec fn is_arranged(slots: [Slot], oven: Oven, inside: [Slot], dishes: [Dish]) -> Bool {
+  slots.size == inside.size + dishes.size
     and slots[..inside.size] == inside
     and every at in inside.size..slots.size {
-      slots[at].dish == jobs[at - inside.size].dish
+      slots[at].dish == dishes[at - inside.size]
         and oven.locked_for() <= slots[at].from < slots[at].to
     }
 }

@@ -1,23 +1,28 @@
 // Keeps the board steady between commands. Fitting the plan to the oven goes by estimates and
 // thresholds, so two fittings a second apart can differ by an hour. So the times that the board has
-// given are *posted*, and just count down for as long as nothing disturbs them.
+// given are kept as promises, and just count down for as long as nothing disturbs them.
 part of plan
 
 // A cook has this long to load a tray that's due, before the plan is fitted to the oven again.
 const loading_grace = 90
+
+// A stay that the board has shown. `load_at` is on the kitchen's clock.
+type Promise { dish: Dish, load_at: Int, length: Int }
 
 // Call this before time passes.
 pub fn Plan.keep_steady(edit self, oven: Oven, serving: Serving) {
   claim @has_same_sequence(old self)
 
   if @jobs.is_empty() { return }
-  if @posted_load_in(serving) is some(load_in) and load_in > 0 and is_undisturbed(oven) { return }
+  if @promises.first() is some(next) and next.load_at > serving.now and is_undisturbed(oven) {
+    return
+  }
 
   seconds_left = forecast.seconds_left(oven)
   if @count_down(oven, schedule_inside(oven, seconds_left), serving) is not none { return }
 
-  @posted = []
-  if is_undisturbed(oven) { @post(@slots(oven, seconds_left, serving), oven, serving) }
+  @promises = []
+  if is_undisturbed(oven) { @promise(@slots(oven, seconds_left, serving), oven, serving) }
 }
 
 pub spec fn Plan.has_same_sequence(self, other: Plan) -> Bool {
@@ -25,34 +30,41 @@ pub spec fn Plan.has_same_sequence(self, other: Plan) -> Bool {
 }
 
 // The slots have to be in order of loading, so that if one slips, the others just slip behind it.
-fn Plan.post(edit self, slots: [Slot], oven: Oven, serving: Serving) {
+fn Plan.promise(edit self, slots: [Slot], oven: Oven, serving: Serving) {
   proved require is_permutation(slots.map(slot => slot.dish), @dishes())
   claim @has_same_sequence(old self)
 
-  age = serving.now - @made_at
-  @posted = slots.map(slot => {
+  @promises = slots.map(slot => {
     // A tray that's only waiting for the air may yet go in with the first.
-    start = if slot.from == ready_in(oven, slot.dish) { slots[0].from } else { slot.from }
-    Job { dish: slot.dish, length: slot.to - slot.from, start: start + age }
+    load_in = if slot.from == ready_in(oven, slot.dish) { slots[0].from } else { slot.from }
+    Promise { dish: slot.dish, load_at: serving.now + load_in, length: slot.to - slot.from }
   })
 }
 
-// When the first tray was to go in, which is negative once it's overdue.
-fn Plan.posted_load_in(self, serving: Serving) -> Int? {
-  (try (try @posted.first()).start) - (serving.now - @made_at)
-}
-
-// The trays inside and then the posted ones, or none if those times no longer stand.
+// The trays inside and then the promised ones, or none if those times no longer stand.
 fn Plan.count_down(self, oven: Oven, inside: Schedule, serving: Serving) -> Schedule? {
   claim if result is some(schedule) { is_fitted(schedule, oven, inside, @dishes(), serving) }
 
-  load_in = try @posted_load_in(serving)
+  load_in = (try @promises.first()).load_at - serving.now
   if load_in < -loading_grace or (load_in > 0 and not is_undisturbed(oven)) { return none }
 
-  schedule = arrange(oven, inside, @posted, serving, serving.now - @made_at)
+  schedule = book_promises(oven, inside, @promises, serving)
   due = schedule.slots[inside.slots.size..].filter(slot => slot.from == 0)
   if load_in <= 0 and due.is_empty() { return none }
   if due.any(slot => not delay.spoiled_now(oven, serving, slot.dish).is_empty()) { return none }
+  schedule
+}
+
+fn book_promises(oven: Oven, inside: Schedule, promises: [Promise], serving: Serving) -> Schedule {
+  claim is_arranged(result.slots, oven, inside.slots, promises.map(promise => promise.dish))
+  claim is_all_fresh(result.slots[inside.slots.size..], serving)
+
+  var schedule = copy inside
+  for promise in promises {
+    soonest = soonest_start(oven, serving, promise.dish, promise.length)
+    _ = schedule.book(promise.dish, max(promise.load_at - serving.now, soonest), promise.length)
+  }
+
   schedule
 }
 
