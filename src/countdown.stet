@@ -56,7 +56,7 @@ fn Plan.count_down(self, oven: Oven, inside: Schedule, serving: Serving) -> Sche
 }
 
 fn book_promises(oven: Oven, inside: Schedule, promises: [Promise], serving: Serving) -> Schedule {
-  claim is_arranged(result.slots, oven, inside.slots, promises.map(promise => promise.dish))
+  claim is_booked(result.slots, oven, inside.slots, promises.map(promise => promise.dish))
   claim is_all_fresh(result.slots[inside.slots.size..], serving)
 
   var schedule = copy inside

@@ -32,7 +32,7 @@ fn expect_steady_board(edit kitchen: Kitchen) {
 fn check_steady_service(seed: Int) {
   var rng = random.new(seed)
   var kitchen =
-    kitchen_after(sharing_orders(edit rng) + [order_as("unhurried", any_sharer(edit rng))])
+    kitchen_after(sharing_orders(edit rng) + [order_as("standby", any_sharer(edit rng))])
   for _ in 0..8 {
     expect_steady_board(edit kitchen)
     wait(edit kitchen, [0, 0, 0, 300][rng.below(4)])

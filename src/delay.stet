@@ -1,5 +1,6 @@
 // A tray that goes in may change the setting, and so slow the others. It *spoils* one if that adds
-// more than five minutes to its `late`. Times are in seconds from now.
+// more than five minutes to its `late`. A *standby* tray has no serving time. Times are in seconds
+// from now.
 import ./dish { Dish, Name }
 import ./estimate { Outlook }
 import ./forecast
@@ -136,7 +137,7 @@ fn Review.spoiled_inside(self, newcomer: Slot) -> List<Slot> {
   @inside.filter(slot => foreseen.has(slot.dish.name))
 }
 
-// An unhurried tray may slow one inside that's still in time, and so spoil the next.
+// A standby tray may slow one inside that's still in time, and so spoil the next.
 fn Review.holds_up_follower(self, newcomer: Slot, slot: Slot, waiting: [Slot]) -> Bool {
   if @serving.has_time_for(newcomer.dish) or newcomer.from >= slot.to { return false }
 
@@ -158,12 +159,12 @@ fn Review.spoils_waiting(self, newcomer: Slot, slot: Slot, schedule: Schedule) -
   if @will_be_held_back(newcomer, slot) { return true }
 
   // A waiting tray's times already allow for its company, so one that's in time is unharmed.
-  is_unhurried = not @serving.has_time_for(newcomer.dish)
-  gives_way = is_unhurried or slot.from <= newcomer.from
+  is_standby = not @serving.has_time_for(newcomer.dish)
+  gives_way = is_standby or slot.from <= newcomer.from
   if not gives_way or @end_among(slot, schedule.slots) <= serve_in + max_added_late { return false }
 
   // The trays that have a serving time have first call on any time that there is to spare.
-  ahead = schedule.slots.filter(other => is_unhurried and @serving.has_time_for(other.dish))
+  ahead = schedule.slots.filter(other => is_standby and @serving.has_time_for(other.dish))
   company = @earlier + ahead
   is_spoiled(@serving, name, @end_among(slot, company), @end_among(slot, company + [newcomer]))
     or @spoils_on_entry(newcomer, slot, estimate.outlook_alone(slot))
@@ -193,12 +194,12 @@ fn Review.spoils_on_entry(self, newcomer: Slot, slot: Slot, start: Outlook) -> B
   is_spoiled(@serving, slot.dish.name, before.done_in, after.done_in)
 }
 
-// The last tray in a schedule `without` the unhurried trays that's spoiled in the `whole` one.
+// The last tray in a schedule `without` the standby trays that's spoiled in the `whole` one.
 pub fn last_spoiled(without: Schedule, whole: Schedule, serving: Serving) -> Slot? {
-  unhurried = whole.slots.filter(slot => not without.slots.any(other => other.dish == slot.dish))
+  standby = whole.slots.filter(slot => not without.slots.any(other => other.dish == slot.dish))
   spoiled = without.slots.filter(slot => {
     end = whole.slot_of(slot.dish).to
-    visits = 2 * unhurried.count(other => other.from < end)
+    visits = 2 * standby.count(other => other.from < end)
     is_spoiled(serving, slot.dish.name, slot.to + visits * estimate.max_visit_allowance, end)
   })
 

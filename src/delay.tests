@@ -355,7 +355,7 @@ test "a roast, a gratin and a beef for one table are cooked together" {
   expect_to_end_well(edit kitchen)
 }
 
-// ## Trays with no serving time
+// ## Standby trays, which have no serving time
 
 test "a meringue with no serving time gives way to a roast that doesn't keep" {
   orders: List<Text> = [order(:roast, "keeps={each("30m", "24h")} serve=100m"), order(:meringue)]
@@ -378,7 +378,7 @@ test "a roast and a beef with no serving time wait for a fish, and a confit goes
   expect_to_end_well(edit kitchen)
 }
 
-test "an unhurried tray gives way if slowing one dish would make the next one late" {
+test "a standby tray gives way if slowing one dish would make the next one late" {
   // Beside the rusks, the pork would be in time, but the meringue can't go in until it's out.
   kitchen = kitchen_after([
     "add pork heat=120-240 humidity=0-19 thickness=73 probe=61 hold=5m serve=2h",
@@ -399,7 +399,7 @@ test "a confit doesn't slow a beef that's inside, if a fish has to follow that" 
   expect_to_end_well(edit kitchen)
 }
 
-test "an unhurried tray doesn't use up the spare time that one with a serving time needs" {
+test "a standby tray doesn't use up the spare time that one with a serving time needs" {
   var kitchen = roasting("serve=80m")
   tell(edit kitchen, [
     "add dry heat=110-220 humidity=0 thickness=9 time=2h",
@@ -421,7 +421,7 @@ test "the door's cost is no reason to wait, however many trays it opens for" {
   expect kitchen.upcoming().all(slot => slot.from < 3600)
 }
 
-test "an unhurried tray really makes no dish over five minutes late" {
+test "a standby tray really makes no dish over five minutes late" {
   set_time_limit(240s)
   serve = "serve={80 + 5 * each(0..10)}m"
   slow = order_as("slow", each(Menu.roast, :beef), "{each("", "keeps=30m")} {serve}")
@@ -430,7 +430,7 @@ test "an unhurried tray really makes no dish over five minutes late" {
 
   times = copy without.serving.times
   var kitchen = copy without
-  tell(edit kitchen, [order_as("unhurried", each(Menu.meringue, :confit, :crisps))])
+  tell(edit kitchen, [order_as("standby", each(Menu.meringue, :confit, :crisps))])
   anyway = follow_board(edit without)
   came_out = follow_board(edit kitchen)
 
@@ -440,19 +440,19 @@ test "an unhurried tray really makes no dish over five minutes late" {
   }
 }
 
-fn check_unhurried_trays(seed: Int) {
+fn check_standby_trays(seed: Int) {
   var rng = random.new(seed), service = Service {}
   for i in 0..=rng.below(4) { service.add_sharer(edit rng, "tray-{i}") }
 
-  service.add("unhurried", draw_sharer(edit rng))
+  service.add("standby", draw_sharer(edit rng))
   with_them = Map.of(service.rows(), row => (row.name, row.late))
-  unhurried = service.rows().filter(row => row.serve_in is none)
-  for row in unhurried {
+  standby = service.rows().filter(row => row.serve_in is none)
+  for row in standby {
     tell(edit service.kitchen, ["cancel {row.name}"])
     service.forget(row.name)
   }
 
-  door_cost = 60 * unhurried.size  // The door opens twice for each, which is no reason to wait.
+  door_cost = 60 * standby.size  // The door opens twice for each, which is no reason to wait.
   for row in service.rows() {
     expect with_them[row.name] is some(late)
       and row.late is some(anyway)
@@ -460,17 +460,17 @@ fn check_unhurried_trays(seed: Int) {
   }
 }
 
-test "unhurried trays add at most five minutes to a waiting one's `late`" (seed: u32) {
+test "standby trays add at most five minutes to a waiting one's `late`" (seed: u32) {
   set_time_limit(120s)
-  check_unhurried_trays(seed)
+  check_standby_trays(seed)
 }
 
-// Drawn seeds seldom reach this harm, so these were kept when it was found. An unhurried tray would
+// Drawn seeds seldom reach this harm, so these were kept when it was found. A standby tray would
 // change the sequence of the dishes that have serving times, and make one up to three hours later.
 // Eight of them fail without `decide_waits`' comparison of two plans. Of those, 35420 and 71305
 // also need its fallback sequence, and 35420 and 220945 its last resort.
-test "unhurried trays make no dish five minutes later by changing which of the others goes first" {
-  check_unhurried_trays(
+test "standby trays make no dish five minutes later by changing which of the others goes first" {
+  check_standby_trays(
     each(
       1579665371,
       2989050781,

@@ -35,7 +35,8 @@ const shares_with_any = Dish {
   goal: :timed(1),
 }
 
-// A waiting dish. With no serving time, it takes the first gap that the others leave.
+// A waiting dish. With a serving time it's *scheduled*. With none it's on *standby*, and takes the
+// first gap that the others leave.
 pub data Order { dish: Dish, serve_in: Int? }
 
 // A waiting dish's place in the sequence.
@@ -43,9 +44,9 @@ type Job {
   dish: Dish,
   length: Int,
 
-  // When it would ideally go in, or none if it has no serving time. This may be in the past, which
+  // When it would ideally go in, or none if it's on standby. This may be in the past, which
   // keeps the sequence steady when a cook falls behind: all slip a little, and none loses its turn.
-  start: Int?,
+  ideal_start: Int?,
 
   // The trays that it would have spoiled. If these weren't kept, it would fall due without warning,
   // as soon as it would make them just five minutes late.
@@ -54,6 +55,8 @@ type Job {
   // The trays that it could share with, but is planned apart from.
   apart_from: List<Name> = [],
 }
+
+fn Job.is_standby(self) -> Bool { @ideal_start is none }
 
 // The sequence of the waiting trays, and when each would ideally start. It's made only when the
 // orders change or a tray comes out unfinished. If it were made for every report, a near tie could
@@ -69,18 +72,19 @@ pub spec fn Plan.dishes(self) -> [Dish] { @jobs.map(job => job.dish) }
 
 pub fn empty() -> Plan { Plan {} }
 
-fn make(oven: Oven, serving: Serving, orders: [Order]) -> Plan {
+fn plan_afresh(oven: Oven, serving: Serving, orders: [Order]) -> Plan {
   claim is_permutation(result.dishes(), orders.map(order => order.dish))
 
   inside = schedule_inside(oven, forecast.seconds_left(oven))
-  jobs = line_up(oven, inside, orders, serving)
-  hurried = orders.filter(order => order.serve_in is not none)
-  unhurried = orders.filter(order => order.serve_in is none)
+  jobs = choose_sequence(oven, inside, orders, serving)
+  scheduled = orders.filter(order => order.serve_in is not none)
+  standby = orders.filter(order => order.serve_in is none)
   proof orders_split(orders)
-  fallback = if unhurried.is_empty() {
+  fallback = if standby.is_empty() {
     copy jobs
   } else {
-    line_up(oven, inside, hurried, serving) + sequence(inside, unhurried, time_alone)
+    choose_sequence(oven, inside, scheduled, serving)
+      + sequence_by_serving_time(inside, standby, time_alone)
   }
 
   Plan { made_at: serving.now, jobs: decide_waits(oven, inside, jobs, fallback, serving) }
@@ -89,14 +93,14 @@ fn make(oven: Oven, serving: Serving, orders: [Order]) -> Plan {
 // A dish may not keep long enough for the head start that it needs. Its company would then be held
 // back when it fell due, and the dish would be done early without it. So they're planned apart,
 // unless that makes for more lateness.
-fn line_up(oven: Oven, inside: Schedule, orders: [Order], serving: Serving) -> List<Job> {
+fn choose_sequence(oven: Oven, inside: Schedule, orders: [Order], serving: Serving) -> List<Job> {
   proved require delay.lists_all(inside.slots, oven)
   claim is_permutation(result.map(job => job.dish), orders.map(order => order.dish))
 
-  jobs = line_up_with(oven, inside, orders, serving, [])
+  jobs = sequence_for_company(oven, inside, orders, serving, [])
   if not orders.any(order => serving.can_go_stale(order.dish)) { return jobs }
 
-  draft = arrange(oven, inside, jobs, serving)
+  draft = book_jobs(oven, inside, jobs, serving)
   unslowed = draft.slots[inside.slots.size..].filter(slot => {
     serving.fresh_from(slot.dish) is some(soonest)
       and delay.head_start(slot, draft.slots, serving, margin: 0) is some(lead)
@@ -104,14 +108,14 @@ fn line_up(oven: Oven, inside: Schedule, orders: [Order], serving: Serving) -> L
   })
 
   if unslowed.is_empty() { return jobs }
-  apart = line_up_with(oven, inside, orders, serving, unslowed.map(slot => slot.dish.name))
-  cost_together = serving.total_cost(settle(oven, inside, jobs, serving).schedule.slots)
-  cost_apart = serving.total_cost(settle(oven, inside, apart, serving).schedule.slots)
+  apart = sequence_for_company(oven, inside, orders, serving, unslowed.map(slot => slot.dish.name))
+  cost_together = serving.total_cost(book_with_waits(oven, inside, jobs, serving).schedule.slots)
+  cost_apart = serving.total_cost(book_with_waits(oven, inside, apart, serving).schedule.slots)
   if cost_together < cost_apart { jobs } else { apart }
 }
 
 // The `unslowed` dishes get no company that needs cooler or drier air than they'd have alone.
-fn line_up_with(
+fn sequence_for_company(
   oven: Oven,
   inside: Schedule,
   orders: [Order],
@@ -121,9 +125,9 @@ fn line_up_with(
   claim is_permutation(result.map(job => job.dish), orders.map(order => order.dish))
 
   // How long a dish takes depends on its company, so a draft comes first, to see who that is.
-  alone = fresh_sequence(oven, inside, orders, serving, unslowed, time_alone)
-  draft = arrange(oven, inside, alone, serving)
-  var jobs = fresh_sequence(
+  alone = draft_sequence(oven, inside, orders, serving, unslowed, time_alone)
+  draft = book_jobs(oven, inside, alone, serving)
+  var jobs = draft_sequence(
     oven,
     inside,
     orders,
@@ -134,7 +138,7 @@ fn line_up_with(
 
   // Moving one dish changes the company of others, which may then need a gap too.
   for _ in 0..max_gap_rounds {
-    revised = arrange_revised(oven, inside, jobs, serving).jobs
+    revised = book_and_revise(oven, inside, jobs, serving).jobs
     jobs = use_earlier_gaps(oven, inside, revised, serving)
     if jobs == revised { break }
   }
@@ -147,7 +151,7 @@ fn Plan.jobs_from(self, now: Int) -> List<Job> {
   claim result.map(job => job.dish) == @dishes()
 
   age = now - @made_at
-  @jobs.map(job => Job { ..job, start: job.start.map(start => start - age) })
+  @jobs.map(job => Job { ..job, ideal_start: job.ideal_start.map(start => start - age) })
 }
 
 pub fn Plan.remove(edit self, name: Name) {
@@ -178,7 +182,7 @@ pub fn Plan.slots(self, oven: Oven, seconds_left: [Int], serving: Serving) -> Li
 
   inside = schedule_inside(oven, seconds_left)
   schedule = @count_down(oven, inside, serving)
-    else settle(oven, inside, @jobs_from(serving.now), serving).schedule
+    else book_with_waits(oven, inside, @jobs_from(serving.now), serving).schedule
   waiting = schedule.slots[inside.slots.size..]
   sorted = waiting.sorted_by(slot => slot.from)
   proof rest_is_safe(oven, seconds_left, schedule, inside.slots, waiting)
@@ -201,8 +205,8 @@ fn schedule_inside(oven: Oven, seconds_left: [Int]) -> Schedule {
   inside
 }
 
-// An unhurried tray may slow one that's still in time, and so hold up the next. That shows only
-// beside a plan that has no unhurried trays. The same jobs then go in the sequence of `fallback`.
+// A standby tray may slow one that's still in time, and so hold up the next. That shows only
+// beside a plan that has no standby trays. The same jobs then go in the sequence of `fallback`.
 fn decide_waits(
   oven: Oven,
   inside: Schedule,
@@ -214,32 +218,32 @@ fn decide_waits(
   proved require is_permutation(fallback.map(job => job.dish), jobs.map(job => job.dish))
   claim is_permutation(result.map(job => job.dish), jobs.map(job => job.dish))
 
-  var settled = settle(oven, inside, jobs, serving)
-  unhurried = fallback.filter(job => job.start is none)
-  if unhurried.is_empty() { return settled.jobs }
+  var whole = book_with_waits(oven, inside, jobs, serving)
+  standby = fallback.filter(job => job.is_standby())
+  if standby.is_empty() { return whole.jobs }
 
-  hurried = settle(oven, inside, fallback.filter(job => job.start is not none), serving)
+  scheduled = book_with_waits(oven, inside, fallback.filter(job => not job.is_standby()), serving)
   proof jobs_split(fallback)
   for is_last_resort in [false, true] {
-    invariant is_permutation(settled.jobs.map(job => job.dish), jobs.map(job => job.dish))
+    invariant is_permutation(whole.jobs.map(job => job.dish), jobs.map(job => job.dish))
 
-    spoiled = delay.last_spoiled(hurried.schedule, settled.schedule, serving) else break
-    behind = unhurried.map(job => {
-      awaited = hurried.schedule.slots.filter(
+    spoiled = delay.last_spoiled(scheduled.schedule, whole.schedule, serving) else break
+    behind = standby.map(job => {
+      awaited = scheduled.schedule.slots.filter(
         slot => is_last_resort or (slot.from < spoiled.to and narrows(job.dish, slot.dish))
       )
       Job { ..job, waits_for: awaited.map(slot => slot.dish.name) }
     })
 
-    prove behind.map(job => job.dish) == unhurried.map(job => job.dish)
+    prove behind.map(job => job.dish) == standby.map(job => job.dish)
     prove is_permutation(
-      (hurried.jobs + behind).map(job => job.dish),
+      (scheduled.jobs + behind).map(job => job.dish),
       fallback.map(job => job.dish),
     )
-    settled = settle(oven, inside, copy hurried.jobs + behind, serving)
+    whole = book_with_waits(oven, inside, copy scheduled.jobs + behind, serving)
   }
 
-  settled.jobs
+  whole.jobs
 }
 
 // Whether the newcomer could change the setting by joining the other dish.
@@ -247,29 +251,30 @@ fn narrows(newcomer: Dish, other: Dish) -> Bool {
   other.accepts.overlap(newcomer.accepts) is some(shared) and shared != other.accepts
 }
 
-type Settled { jobs: List<Job>, schedule: Schedule }
+// The schedule has the trays inside, and then a slot for each of the jobs.
+type Booking { jobs: List<Job>, schedule: Schedule }
 
 // Books the jobs so that none spoils another, and returns them with what each now waits for. To
 // hold one back changes the company of others and frees a shelf, so they're all booked again.
-fn settle(oven: Oven, inside: Schedule, jobs: [Job], serving: Serving) -> Settled {
+fn book_with_waits(oven: Oven, inside: Schedule, jobs: [Job], serving: Serving) -> Booking {
   proved require delay.lists_all(inside.slots, oven)
   claim is_permutation(result.jobs.map(job => job.dish), jobs.map(job => job.dish))
   claim is_fitted(result.schedule, oven, inside, jobs.map(job => job.dish), serving)
 
-  var settled = copy jobs, rounds = 0
+  var current = copy jobs, rounds = 0
   loop {
-    var schedule = arrange_revised(oven, inside, settled, serving).schedule
+    var schedule = book_and_revise(oven, inside, current, serving).schedule
     waits = delay.hold_back(edit schedule, inside.slots, oven, serving)
-    prove schedule.slots[inside.slots.size..].map(slot => slot.dish) == settled.map(job => job.dish)
-    if waits.is_empty() { return Settled { jobs: settled, schedule } }
+    prove schedule.slots[inside.slots.size..].map(slot => slot.dish) == current.map(job => job.dish)
+    if waits.is_empty() { return Booking { jobs: current, schedule } }
 
-    settled = with_waits(settled, waits)
+    current = with_waits(current, waits)
     rounds += 1
-    if rounds == max_wait_rounds { return Settled { jobs: settled, schedule } }
+    if rounds == max_wait_rounds { return Booking { jobs: current, schedule } }
   }
 }
 
-// A job that waits goes to the back, though ahead of the unhurried ones if it has a serving time.
+// A job that waits goes to the back, though ahead of the standby ones if it has a serving time.
 // It's then booked after those that it waits for, and can't push out a dish that's on time.
 fn with_waits(jobs: [Job], waits: Map<Name, Name>) -> List<Job> {
   claim is_permutation(result.map(job => job.dish), jobs.map(job => job.dish))
@@ -279,17 +284,17 @@ fn with_waits(jobs: [Job], waits: Map<Name, Name>) -> List<Job> {
     Job { ..job, waits_for: job.waits_for + [other] }
   })
 
-  marked.sorted_by(job => (job.start is none, waits.has(job.dish.name)))
+  marked.sorted_by(job => (job.is_standby(), waits.has(job.dish.name)))
 }
 
 // Books the jobs in turn, each at its start or as soon after that as it fits.
-fn arrange(oven: Oven, inside: Schedule, jobs: [Job], serving: Serving) -> Schedule {
-  claim is_arranged(result.slots, oven, inside.slots, jobs.map(job => job.dish))
+fn book_jobs(oven: Oven, inside: Schedule, jobs: [Job], serving: Serving) -> Schedule {
+  claim is_booked(result.slots, oven, inside.slots, jobs.map(job => job.dish))
   claim is_all_fresh(result.slots[inside.slots.size..], serving)
 
   var schedule = copy inside
   for job in jobs {
-    wanted = job.start else 0
+    wanted = job.ideal_start else 0
     earliest =
       end_of_wait(schedule, job, max(wanted, soonest_start(oven, serving, job.dish, job.length)))
     _ = schedule.book(job.dish, earliest, job.length)
@@ -314,21 +319,21 @@ fn end_of_wait(schedule: Schedule, job: Job, earliest: Int) -> Int {
 // Books the jobs for as long as they take in their company, which may not be what it was when the
 // plan was made. A new length moves a job into other company again, so that's then checked.
 // Head starts go by the lengths, and so come last.
-fn arrange_revised(oven: Oven, inside: Schedule, jobs: [Job], serving: Serving) -> Settled {
-  claim is_arranged(result.schedule.slots, oven, inside.slots, jobs.map(job => job.dish))
+fn book_and_revise(oven: Oven, inside: Schedule, jobs: [Job], serving: Serving) -> Booking {
+  claim is_booked(result.schedule.slots, oven, inside.slots, jobs.map(job => job.dish))
   claim is_all_fresh(result.schedule.slots[inside.slots.size..], serving)
   claim result.jobs.map(job => job.dish) == jobs.map(job => job.dish)
 
-  draft = arrange(oven, inside, jobs, serving)
+  draft = book_jobs(oven, inside, jobs, serving)
   var revised =
     revise(jobs, job => time_in_company(draft, job.dish, serving.can_go_stale(job.dish)))
   var rounds = 0
   loop {
-    schedule = arrange(oven, inside, revised, serving)
+    schedule = book_jobs(oven, inside, revised, serving)
     var checked = revise(revised, job => checked_length(job, schedule, serving))
     if checked == revised { checked = give_head_starts(revised, schedule, serving) }
     if checked == revised or rounds == max_length_rounds {
-      return Settled { jobs: revised, schedule }
+      return Booking { jobs: revised, schedule }
     }
 
     revised = checked
@@ -339,7 +344,7 @@ fn arrange_revised(oven: Oven, inside: Schedule, jobs: [Job], serving: Serving) 
 // A job that's been held up has a fixed start, and any other has a fixed end.
 fn checked_length(job: Job, schedule: Schedule, serving: Serving) -> Int {
   slot = schedule.slot_of(job.dish)
-  length = if job.start == slot.from {
+  length = if job.ideal_start == slot.from {
     estimate.time_to_end(schedule, slot)
   } else {
     estimate.time_from_start(schedule, slot)
@@ -357,7 +362,7 @@ fn revise(jobs: [Job], length_of: fn(Job) -> Int) -> List<Job> {
   jobs.map(job => {
     length = length_of(job)
     if (length - job.length).abs() <= estimate_slack { return job }
-    Job { ..job, length, start: job.start.map(start => start + job.length - length) }
+    Job { ..job, length, ideal_start: job.ideal_start.map(start => start + job.length - length) }
   })
 }
 
@@ -368,13 +373,17 @@ fn give_head_starts(jobs: [Job], draft: Schedule, serving: Serving) -> List<Job>
   jobs.map(job => {
     slot = draft.slot_of(job.dish)
     lead = delay.head_start(slot, draft.slots, serving) else return job
-    Job { ..job, start: job.start.map(start => min(start, slot.from - lead)) }
+    Job { ..job, ideal_start: job.ideal_start.map(start => min(start, slot.from - lead)) }
   })
 }
 
 // First the dishes that have a serving time, each with the latest start that meets it given the
 // others, and then the rest as they were ordered.
-fn sequence(inside: Schedule, orders: [Order], length_of: fn(Dish) -> Int) -> List<Job> {
+fn sequence_by_serving_time(
+  inside: Schedule,
+  orders: [Order],
+  length_of: fn(Dish) -> Int,
+) -> List<Job> {
   claim is_permutation(result.map(job => job.dish), orders.map(order => order.dish))
 
   // With time running backward, the first stay that fits is the latest one.
@@ -384,24 +393,23 @@ fn sequence(inside: Schedule, orders: [Order], length_of: fn(Dish) -> Int) -> Li
   // over would send the dish that follows it to the front of the line.
   for slot in inside.slots { _ = mirrored.book(shares_with_any, -slot.to, slot.to) }
 
-  var unplaced = List<Slot>(), placed = List<Job>(), unhurried = List<Job>()
+  var unplaced = List<Slot>(), placed = List<Job>(), standby = List<Job>()
   for at, order in orders {
     invariant every dish: Dish {
-      copies(dish, unplaced, placed, unhurried)
-        == orders[..at].map(each => each.dish).count_of(dish)
+      copies(dish, unplaced, placed, standby) == orders[..at].map(each => each.dish).count_of(dish)
     }
 
     length = length_of(order.dish)
     if order.serve_in is some(serve_in) {
       unplaced.push(mirrored.first_fit(order.dish, -serve_in, length))
     } else {
-      unhurried.push(Job { dish: order.dish, length, start: none })
+      standby.push(Job { dish: order.dish, length, ideal_start: none })
     }
   }
 
   while unplaced.find_min_by(slot => slot.from) is some(at) {
     invariant every dish: Dish {
-      copies(dish, unplaced, placed, unhurried) == orders.map(order => order.dish).count_of(dish)
+      copies(dish, unplaced, placed, standby) == orders.map(order => order.dish).count_of(dish)
     }
 
     wanted = unplaced.remove(at)
@@ -409,18 +417,18 @@ fn sequence(inside: Schedule, orders: [Order], length_of: fn(Dish) -> Int) -> Li
     fit = mirrored.first_fit(wanted.dish, wanted.from, length)
     if fit.from == wanted.from {
       _ = mirrored.book(fit.dish, fit.from, length)
-      placed.push(Job { dish: fit.dish, length, start: -fit.to })
+      placed.push(Job { dish: fit.dish, length, ideal_start: -fit.to })
     } else {
       // It has to be early anyway, so those that needn't be as early choose first.
       unplaced.insert(at, fit)
     }
   }
 
-  placed.sorted_by(job => job.start else panic("each was given a start")) + unhurried
+  placed.sorted_by(job => job.ideal_start else panic("each was given a start")) + standby
 }
 
-// The same, except that if any dish could be stale, those that can wait are the ones to go early.
-fn fresh_sequence(
+// A sequence for dishes that take this long, whatever company it gives them.
+fn draft_sequence(
   oven: Oven,
   inside: Schedule,
   orders: [Order],
@@ -430,13 +438,28 @@ fn fresh_sequence(
 ) -> List<Job> {
   claim is_permutation(result.map(job => job.dish), orders.map(order => order.dish))
 
-  if not orders.any(order => serving.can_go_stale(order.dish)) {
-    return sequence(inside, orders, length_of)
+  if orders.any(order => serving.can_go_stale(order.dish)) {
+    sequence_by_keeps(oven, inside, orders, serving, unslowed, length_of)
+  } else {
+    sequence_by_serving_time(inside, orders, length_of)
   }
+}
+
+// The dishes that can wait are the ones to go early. Those on standby come last, as they were
+// ordered.
+fn sequence_by_keeps(
+  oven: Oven,
+  inside: Schedule,
+  orders: [Order],
+  serving: Serving,
+  unslowed: [Name],
+  length_of: fn(Dish) -> Int,
+) -> List<Job> {
+  claim is_permutation(result.map(job => job.dish), orders.map(order => order.dish))
 
   jobs = orders.map(order => {
     length = length_of(order.dish)
-    Job { dish: order.dish, length, start: order.serve_in.map(serve_in => serve_in - length) }
+    Job { dish: order.dish, length, ideal_start: order.serve_in.map(serve_in => serve_in - length) }
   })
 
   starts = freshness.starts(inside, serving, jobs.filter_map(job => {
@@ -451,7 +474,7 @@ fn fresh_sequence(
   }))
 
   prove jobs.map(job => job.dish) == orders.map(order => order.dish)
-  sorted = jobs.sorted_by(job => (job.start is none, starts.get(job.dish.name) else 0))
+  sorted = jobs.sorted_by(job => (job.is_standby(), starts.get(job.dish.name) else 0))
   prove is_permutation(sorted.map(job => job.dish), orders.map(order => order.dish))
 
   with_starts(sorted, starts, unslowed)
@@ -463,9 +486,9 @@ fn with_starts(jobs: [Job], starts: Map<Name, Int>, unslowed: [Name]) -> List<Jo
   claim result.map(job => job.dish) == jobs.map(job => job.dish)
 
   jobs.map(job => {
-    ideal = job.start else return job
+    ideal = job.ideal_start else return job
     found = starts[job.dish.name]
-    if found <= ideal { return Job { ..job, start: found } }
+    if found <= ideal { return Job { ..job, ideal_start: found } }
 
     wish = wished(job.dish, unslowed)
     apart = jobs.filter(other => {
@@ -486,20 +509,20 @@ fn wished(dish: Dish, unslowed: [Name]) -> Tolerance {
 }
 
 // The trays inside may hold a sequence up. A dish that would then be late takes the last gap that's
-// in time, if there is one. The jobs come back in the order that they'd be loaded, unhurried last.
+// in time, if there is one. The jobs come back in the order that they'd be loaded, standby last.
 fn use_earlier_gaps(oven: Oven, inside: Schedule, jobs: [Job], serving: Serving) -> List<Job> {
   claim is_permutation(result.map(job => job.dish), jobs.map(job => job.dish))
 
-  var schedule = copy inside, booked = List<(Int, Job)>(), unhurried = List<Job>()
+  var schedule = copy inside, booked = List<(Int, Job)>(), standby = List<Job>()
   for at, job in jobs {
     invariant every dish: Dish {
       booked.map(entry => entry.1.dish).count_of(dish)
-          + unhurried.map(each => each.dish).count_of(dish)
+          + standby.map(each => each.dish).count_of(dish)
         == jobs[..at].map(each => each.dish).count_of(dish)
     }
 
-    ideal = job.start else {
-      unhurried.push(job)
+    ideal = job.ideal_start else {
+      standby.push(job)
       continue
     }
 
@@ -507,10 +530,10 @@ fn use_earlier_gaps(oven: Oven, inside: Schedule, jobs: [Job], serving: Serving)
     gap = schedule.last_start(job.dish, ideal, job.length)
     start = if gap >= ready { gap } else { ideal }
     earliest = end_of_wait(schedule, job, max(start, ready))
-    booked.push((schedule.book(job.dish, earliest, job.length), Job { ..job, start }))
+    booked.push((schedule.book(job.dish, earliest, job.length), Job { ..job, ideal_start: start }))
   }
 
-  booked.sorted_by(((from, _)) => from).map(((_, job)) => job) + unhurried
+  booked.sorted_by(((from, _)) => from).map(((_, job)) => job) + standby
 }
 
 // A dish can't start until the oven is ready, nor so soon that it would be stale when it's served.

@@ -19,7 +19,7 @@ pub fn turns_despite(named: [Order], due: [Slot], serving: Serving) -> Turns {
 fn is_clear_of(order: Order, turn: Slot, serving: Serving) -> Bool {
   serve_in = order.serve_in else return false
 
-  // An unhurried tray gives way to any that has a serving time, so it has to be clear of the start.
+  // A standby tray gives way to any that has a serving time, so it has to be clear of the start.
   wanted_in = if serving.has_time_for(turn.dish) {
     serve_in
   } else {
@@ -34,33 +34,33 @@ pub fn remake(oven: Oven, waiting: [Dish], serving: Serving, turns: Turns) -> Pl
 
   orders = waiting.map(dish => Order { dish, serve_in: serving.serve_in(dish.name) })
   prove orders.map(order => order.dish) == waiting
-  var fresh = make(oven, serving, orders)
-  if turns.due.is_empty() { return fresh }
+  var afresh = plan_afresh(oven, serving, orders)
+  if turns.due.is_empty() { return afresh }
 
   seconds_left = forecast.seconds_left(oven)
-  slots = fresh.slots(oven, seconds_left, serving)
+  slots = afresh.slots(oven, seconds_left, serving)
   put_off = slots.filter(slot => slot.from > 0 and has_dish(turns.due, slot.dish))
   if put_off.any(slot => has_dish(turns.firm, slot.dish)) {
-    return make_after(turns.firm, oven, serving, orders)
+    return plan_after_turns(turns.firm, oven, serving, orders)
   }
 
   // A nearer order may take a turn, but not if that only makes for more lateness.
   if put_off.any(slot => serving.late_in(slot) > 0) {
-    kept = make_after(turns.due, oven, serving, orders)
+    kept = plan_after_turns(turns.due, oven, serving, orders)
     if serving.total_cost(kept.slots(oven, seconds_left, serving)) < serving.total_cost(slots) {
       return kept
     }
   }
 
   // This saves working them out again for the next report.
-  if slots.any(slot => slot.from == 0) { fresh.promise(slots, oven, serving) }
-  fresh
+  if slots.any(slot => slot.from == 0) { afresh.promise(slots, oven, serving) }
+  afresh
 }
 
 fn has_dish(slots: [Slot], dish: Dish) -> Bool { slots.any(slot => slot.dish == dish) }
 
 // These trays stay due, and the other orders are planned as if they had just gone in.
-fn make_after(turns: [Slot], oven: Oven, serving: Serving, orders: [Order]) -> Plan {
+fn plan_after_turns(turns: [Slot], oven: Oven, serving: Serving, orders: [Order]) -> Plan {
   claim is_permutation(result.dishes(), orders.map(order => order.dish))
 
   var loaded = copy oven, due = List<Slot>(), others = List<Order>()
@@ -82,13 +82,13 @@ fn make_after(turns: [Slot], oven: Oven, serving: Serving, orders: [Order]) -> P
   first = due.map(slot => Job {
     dish: slot.dish,
     length: slot.to - slot.from,
-    start: if serving.has_time_for(slot.dish) { 0 } else { none },
+    ideal_start: if serving.has_time_for(slot.dish) { 0 } else { none },
   })
 
-  rest = make(loaded, serving, others)
+  rest = plan_afresh(loaded, serving, others)
   prove first.map(job => job.dish) == due.map(slot => slot.dish)
   prove is_permutation((first + rest.jobs).map(job => job.dish), orders.map(order => order.dish))
-  jobs = (first + rest.jobs).sorted_by(job => job.start is none)
+  jobs = (first + rest.jobs).sorted_by(job => job.is_standby())
   prove is_permutation(jobs.map(job => job.dish), orders.map(order => order.dish))
 
   slots = due + rest.slots(loaded, forecast.seconds_left(loaded), serving)

@@ -19,7 +19,7 @@ proof fn rest_is_safe(
 }
 
 // The slots inside, and then one for each dish, which starts once the door can open.
-spec fn is_arranged(slots: [Slot], oven: Oven, inside: [Slot], dishes: [Dish]) -> Bool {
+spec fn is_booked(slots: [Slot], oven: Oven, inside: [Slot], dishes: [Dish]) -> Bool {
   slots.size == inside.size + dishes.size
     and slots[..inside.size] == inside
     and every at in inside.size..slots.size {
@@ -65,14 +65,14 @@ pub proof fn due_tray_fits(oven: Oven, seconds_left: [Int], slots: [Slot], due: 
   }
 }
 
-// How often a dish appears in the three lists that `sequence` works with.
-spec fn copies(dish: Dish, unplaced: [Slot], placed: [Job], unhurried: [Job]) -> Int {
+// How often a dish appears in the three lists that `sequence_by_serving_time` works with.
+spec fn copies(dish: Dish, unplaced: [Slot], placed: [Job], standby: [Job]) -> Int {
   unplaced.map(slot => slot.dish).count_of(dish)
     + placed.map(job => job.dish).count_of(dish)
-    + unhurried.map(job => job.dish).count_of(dish)
+    + standby.map(job => job.dish).count_of(dish)
 }
 
-// Each order is either hurried or unhurried, and so is each job.
+// Each order is either scheduled or on standby, and so is each job.
 proof fn orders_split(orders: [Order]) {
   claim every dish: Dish {
     orders.filter(order => order.serve_in is not none).map(order => order.dish).count_of(dish)
@@ -83,8 +83,8 @@ proof fn orders_split(orders: [Order]) {
 
 proof fn jobs_split(jobs: [Job]) {
   claim every dish: Dish {
-    jobs.filter(job => job.start is not none).map(job => job.dish).count_of(dish)
-        + jobs.filter(job => job.start is none).map(job => job.dish).count_of(dish)
+    jobs.filter(job => not job.is_standby()).map(job => job.dish).count_of(dish)
+        + jobs.filter(job => job.is_standby()).map(job => job.dish).count_of(dish)
       == jobs.map(job => job.dish).count_of(dish)
   }
 }
