@@ -26,7 +26,7 @@ pub fn Plan.keep_steady(edit self, oven: Oven, serving: Serving) {
 }
 
 pub spec fn Plan.has_same_sequence(self, other: Plan) -> Bool {
-  @made_at == other.made_at and @jobs == other.jobs
+  @counted_from == other.counted_from and @jobs == other.jobs
 }
 
 // The slots have to be in order of loading, so that if one slips, the others just slip behind it.
@@ -61,8 +61,8 @@ fn book_promises(oven: Oven, inside: Schedule, promises: [Promise], serving: Ser
 
   var schedule = copy inside
   for promise in promises {
-    soonest = soonest_start(oven, serving, promise.dish, promise.length)
-    _ = schedule.book(promise.dish, max(promise.load_at - serving.now, soonest), promise.length)
+    ready = soonest_start(oven, serving, promise.dish, promise.length)
+    _ = schedule.book(promise.dish, max(promise.load_at - serving.now, ready), promise.length)
   }
 
   schedule

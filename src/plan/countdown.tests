@@ -1,9 +1,9 @@
 // The board stays steady while nothing is touched.
 import random
-import ./cook { done_trays, due_trays, planned_late }
-import ./helpers { ask, kitchen_after, wait }
-import ./kitchen { Kitchen }
-import ./menu { any_sharer, order, order_as, sharing_orders }
+import ../cook { done_trays, due_trays, planned_late }
+import ../helpers { ask, kitchen_after, wait }
+import ../kitchen { Kitchen }
+import ../menu { any_sharer, order, order_as, sharing_orders }
 
 test "a plan that has a roast and a meringue in time stays that way while nothing is touched" {
   var kitchen = kitchen_after([order(:roast, "serve=3h"), order(:meringue, "serve=210m")])

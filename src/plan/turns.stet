@@ -94,7 +94,7 @@ fn plan_after_turns(turns: [Slot], oven: Oven, serving: Serving, orders: [Order]
   slots = due + rest.slots(loaded, forecast.seconds_left(loaded), serving)
   prove is_permutation(slots.map(slot => slot.dish), orders.map(order => order.dish))
 
-  var plan = Plan { made_at: serving.now, jobs }
+  var plan = Plan { counted_from: serving.now, jobs }
   plan.promise(slots, oven, serving)
   plan
 }

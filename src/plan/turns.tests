@@ -1,9 +1,9 @@
 // A tray that's due keeps its turn when the orders change.
 import random
-import ./cook { due_trays, expect_to_end_well, planned_late }
-import ./helpers { ask, kitchen_after, number, put_in, tell, wait }
-import ./kitchen { Kitchen }
-import ./menu { any_sharer, order, order_as, sharing_orders }
+import ../cook { due_trays, expect_to_end_well, planned_late }
+import ../helpers { ask, kitchen_after, number, put_in, tell, wait }
+import ../kitchen { Kitchen }
+import ../menu { any_sharer, order, order_as, sharing_orders }
 
 // The hen has to be out before the fish can go in, and there's no time to spare.
 fn hen_overdue(more_orders: [Text]) -> Kitchen {
