@@ -141,8 +141,8 @@ fn Review.spoiled_inside(self, newcomer: Slot) -> List<Slot> {
 fn Review.holds_up_follower(self, newcomer: Slot, slot: Slot, waiting: [Slot]) -> Bool {
   if @serving.has_time_for(newcomer.dish) or newcomer.from >= slot.to { return false }
 
-  before = estimate.stay_among(slot, @oven.setting, @earlier)
-  after = estimate.stay_among(slot, @oven.setting, @earlier + [newcomer])
+  before = estimate.slot_inside_among(slot, @oven.setting, @earlier)
+  after = estimate.slot_inside_among(slot, @oven.setting, @earlier + [newcomer])
   waiting.any(next => {
     if next.dish.accepts.can_share_with(slot.dish.accepts) { return false }
     length = next.to - next.from
@@ -180,8 +180,8 @@ fn Review.will_be_held_back(self, newcomer: Slot, slot: Slot) -> Bool {
 
 // When a waiting tray would be done with this company, in place of what it had in the draft.
 fn Review.end_among(self, slot: Slot, company: [Slot]) -> Int {
-  drafted = estimate.cooking_time(@draft.slot_of(slot.dish), @draft.slots)
-  slot.to - drafted + estimate.cooking_time(slot, company)
+  drafted = estimate.cooking_on_average(@draft.slot_of(slot.dish), @draft.slots)
+  slot.to - drafted + estimate.cooking_on_average(slot, company)
 }
 
 // Whether the board would show the slot's tray as spoiled once the newcomer was in beside it.

@@ -9,26 +9,28 @@ const loading_allowance = 60  // About how much cooking a dish loses as it goes 
 pub const max_visit_allowance = 30
 const climate_samples = 8
 
-pub fn time_alone(dish: Dish) -> Int {
+// ## Lengths
+// A *length* is how long to book a shelf for, and allows for loading and for the door. These differ
+// in how they count the dish's company, which changes the setting as it comes and goes.
+
+// With no company.
+pub fn length_alone(dish: Dish) -> Int {
   tray.steady_time(dish, dish.accepts.middle()) + loading_allowance
 }
 
-// An average over its settings is often minutes too long for a roast. That only makes it early,
-// which does no harm unless it `can_go_stale`.
-pub fn time_in_company(draft: Schedule, dish: Dish, can_go_stale: Bool) -> Int {
-  slot = draft.slot_of(dish)
-  if can_go_stale { return time_to_end(draft, slot) }
-  cooking_time(slot, draft.slots) + loading_allowance + door_allowance(draft, slot)
+// By an average over the slot's settings, which is often minutes too long for a roast.
+pub fn length_on_average(draft: Schedule, slot: Slot) -> Int {
+  cooking_on_average(slot, draft.slots) + loading_allowance + door_allowance(draft, slot)
 }
 
-// How long a dish takes if it's to be done at the end of its slot.
-pub fn time_to_end(draft: Schedule, slot: Slot) -> Int {
-  time_to_finish(slot, draft.slots) + loading_allowance + door_allowance(draft, slot)
+// For a dish that's to be done at the end of its slot. This follows the center back from there,
+// through each change of company.
+pub fn length_back_from_end(draft: Schedule, slot: Slot) -> Int {
+  cooking_back_from_end(slot, draft.slots) + loading_allowance + door_allowance(draft, slot)
 }
 
-// How long a dish takes if it goes in at the start of its slot. It follows the center on from
-// there, through each change of company.
-pub fn time_from_start(draft: Schedule, slot: Slot) -> Int {
+// For a dish that goes in at the start of its slot. This follows the center on from there.
+pub fn length_on_from_start(draft: Schedule, slot: Slot) -> Int {
   outlook = outlook_alone(slot).at(slot.to - 1, slot, draft.slots)
   outlook.done_in - slot.from + door_allowance(draft, slot)
 }
@@ -37,9 +39,16 @@ fn door_allowance(draft: Schedule, slot: Slot) -> Int {
   visit_allowance(slot.dish.goal) * draft.visits_during(slot)
 }
 
-// How long before the end of its slot a dish has to go in. It follows the center back from there,
-// through each change of company.
-fn time_to_finish(slot: Slot, company: [Slot]) -> Int {
+// About how much it loses each time the door opens for another. A center hardly notices.
+table visit_allowance(goal: Goal) -> Int {
+  :timed(_)     => max_visit_allowance
+  :probed(_, _) => 10
+}
+
+// ## Cooking
+// These are the lengths of the same names without the allowances, as if the door stayed shut.
+
+fn cooking_back_from_end(slot: Slot, company: [Slot]) -> Int {
   met = company.filter(other => other.overlaps(slot.from, slot.to))
   changes = met.flat_map(other => [other.from, other.to]).filter(time => slot.from < time < slot.to)
   var time = slot.to, setting = slot.setting_among(met, time - 1), left = 0
@@ -53,8 +62,7 @@ fn time_to_finish(slot: Slot, company: [Slot]) -> Int {
   slot.to - time + tray.steady_time(slot.dish, setting) - left
 }
 
-// How long the slot's dish takes at the settings that this company gives it, behind a shut door.
-pub fn cooking_time(slot: Slot, company: [Slot]) -> Int {
+pub fn cooking_on_average(slot: Slot, company: [Slot]) -> Int {
   var total = 0
   for sample in 0..climate_samples {
     time = slot.from + (slot.to - slot.from) * (2 * sample + 1) / (2 * climate_samples)
@@ -64,11 +72,7 @@ pub fn cooking_time(slot: Slot, company: [Slot]) -> Int {
   total / climate_samples
 }
 
-// About how much it loses each time the door opens for another. A center hardly notices.
-table visit_allowance(goal: Goal) -> Int {
-  :timed(_)     => max_visit_allowance
-  :probed(_, _) => 10
-}
+// ## Outlooks
 
 // When a tray would be done if the oven stayed at this setting, which is what the board supposes of
 // a tray that's inside.
@@ -76,7 +80,7 @@ pub data Outlook { setting: Climate, done_in: Int }
 
 // A waiting tray's outlook as it goes in, before any company is counted.
 pub fn outlook_alone(slot: Slot) -> Outlook {
-  Outlook { setting: slot.dish.accepts.middle(), done_in: slot.from + time_alone(slot.dish) }
+  Outlook { setting: slot.dish.accepts.middle(), done_in: slot.from + length_alone(slot.dish) }
 }
 
 // Follows a tray's outlook from the start of its slot to `time`, as its company comes and goes.
@@ -96,7 +100,7 @@ pub fn Outlook.at(self, time: Int, slot: Slot, company: [Slot]) -> Outlook {
 
 // The stay of a tray that's inside, if this company comes and goes. Its slot supposes that the
 // `setting` stays as it is.
-pub fn stay_among(slot: Slot, setting: Climate, company: [Slot]) -> Slot {
+pub fn slot_inside_among(slot: Slot, setting: Climate, company: [Slot]) -> Slot {
   last = company.map(other => other.to).max() else return slot
   start = Outlook { setting, done_in: slot.to }
   Slot { ..slot, to: start.at(last, Slot { ..slot, to: last + 1 }, company).done_in }

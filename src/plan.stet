@@ -13,7 +13,7 @@ import ./air { degree }
 import ./climate { Climate, Tolerance }
 import ./delay
 import ./dish { Dish, Name }
-import ./estimate { time_alone, time_in_company }
+import ./estimate { length_alone }
 import ./forecast
 import ./freshness { Wish }
 import ./oven { cleaning_climate, Oven, shelf_count }
@@ -79,7 +79,7 @@ fn plan_afresh(oven: Oven, serving: Serving, orders: [Order]) -> Plan {
     copy jobs
   } else {
     choose_sequence(oven, inside, scheduled, serving)
-      + sequence_by_serving_time(inside, standby, time_alone)
+      + sequence_by_serving_time(inside, standby, length_alone)
   }
 
   Plan { counted_from: serving.now, jobs: decide_waits(oven, inside, jobs, fallback, serving) }

@@ -89,8 +89,7 @@ fn book_and_revise(oven: Oven, inside: Schedule, jobs: [Job], serving: Serving) 
   claim result.jobs.map(job => job.dish) == jobs.map(job => job.dish)
 
   draft = book_jobs(oven, inside, jobs, serving)
-  var revised =
-    revise(jobs, job => time_in_company(draft, job.dish, serving.can_go_stale(job.dish)))
+  var revised = revise(jobs, job => drafted_length(draft, job.dish, serving))
   var rounds = 0
   loop {
     schedule = book_jobs(oven, inside, revised, serving)
@@ -105,13 +104,23 @@ fn book_and_revise(oven: Oven, inside: Schedule, jobs: [Job], serving: Serving) 
   }
 }
 
+// An average only makes a dish early, which does no harm unless it can go stale.
+fn drafted_length(draft: Schedule, dish: Dish, serving: Serving) -> Int {
+  slot = draft.slot_of(dish)
+  if serving.can_go_stale(dish) {
+    estimate.length_back_from_end(draft, slot)
+  } else {
+    estimate.length_on_average(draft, slot)
+  }
+}
+
 // A job that's been held up has a fixed start, and any other has a fixed end.
 fn checked_length(job: Job, schedule: Schedule, serving: Serving) -> Int {
   slot = schedule.slot_of(job.dish)
   length = if job.ideal_start == slot.from {
-    estimate.time_to_end(schedule, slot)
+    estimate.length_back_from_end(schedule, slot)
   } else {
-    estimate.time_from_start(schedule, slot)
+    estimate.length_on_from_start(schedule, slot)
   }
 
   // A stay that's too long does no harm, unless it makes the dish stale or shows it as late.

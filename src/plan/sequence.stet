@@ -48,7 +48,7 @@ fn sequence_for_company(
   claim is_permutation(result.map(job => job.dish), orders.map(order => order.dish))
 
   // How long a dish takes depends on its company, so a draft comes first, to see who that is.
-  alone = draft_sequence(oven, inside, orders, serving, unslowed, time_alone)
+  alone = draft_sequence(oven, inside, orders, serving, unslowed, length_alone)
   draft = book_jobs(oven, inside, alone, serving)
   var jobs = draft_sequence(
     oven,
@@ -56,7 +56,7 @@ fn sequence_for_company(
     orders,
     serving,
     unslowed,
-    dish => time_in_company(draft, dish, serving.can_go_stale(dish)),
+    dish => drafted_length(draft, dish, serving),
   )
 
   // Moving one dish changes the company of others, which may then need a gap too.

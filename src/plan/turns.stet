@@ -23,7 +23,7 @@ fn is_clear_of(order: Order, turn: Slot, serving: Serving) -> Bool {
   wanted_in = if serving.has_time_for(turn.dish) {
     serve_in
   } else {
-    serve_in - time_alone(order.dish)
+    serve_in - length_alone(order.dish)
   }
 
   wanted_in >= turn.to + clear_gap
