@@ -1,57 +1,23 @@
-// A tray that goes in may change the setting, and so slow the others. It *spoils* one if that adds
-// more than five minutes to its `late`. A *standby* tray has no serving time. Times are in seconds
-// from now.
-import ./dish { Dish, Name }
+// Holds a waiting tray back if it would spoil another. Times are in seconds from now, and a tray on
+// *standby* has no serving time. These are all the cases in which a newcomer is held back:
+//
+//     The newcomer           Would spoil                                 Judged by
+//  1  is due now             a tray inside                               the exact forecast
+//  2  is the next to go in   a tray inside, by then                      the exact forecast
+//  3  goes in at any time    a tray inside, by then                      an estimate
+//  4  is on standby          a tray that has to follow one inside        an estimate
+//  5  joins a waiting tray   that one, as the board will then show it    an estimate
+//  6  meets a waiting tray   that one, by when it will really be done    an estimate
+//  7  is on standby          any tray, in some other way                 two estimated plans
+//
+// Only the first is proved. `hold_back` tries the first six, and `decide_waits` the last.
+import ./dish { Name }
 import ./estimate { Outlook }
-import ./forecast
-import ./oven { Oven, shelf_count }
+import ./oven { Oven }
 import ./schedule { Schedule, Slot }
 import ./serving { Serving }
+import ./spoiling { is_harmless, is_spoiled, max_added_late }
 import ./tray
-
-const max_added_late = 5 * 60
-const outlook_margin = 150  // For the error of an estimate, and the door that it leaves out.
-
-// Whether it spoils the tray to move its finish from `before` to `after`.
-fn is_spoiled(serving: Serving, name: Name, before: Int, after: Int) -> Bool {
-  serving.serve_in(name) is some(serve_in) and after - max(before, serve_in) > max_added_late
-}
-
-// The trays inside that the dish would spoil if it went in now, by the exact forecast. Both ovens
-// here pay for the door and the cold tray, so only the setting differs.
-pub fn spoiled_now(oven: Oven, serving: Serving, dish: Dish) -> List<Name> {
-  claim if result.is_empty() { is_harmless(oven, serving, dish) }
-  claim every name in result { oven.holds(name) }
-
-  is_any_at_stake =
-    oven.shelves.any(shelf => shelf is some(tray) and serving.has_time_for(tray.dish))
-  if not is_any_at_stake { return [] }
-
-  (cooled, waited) = oven.cooled_for(dish)
-  chilled = cooled.chilled_by(dish)
-  changed = chilled.set_for(dish)
-  if changed.setting == chilled.setting { return [] }
-
-  before = forecast.seconds_left(chilled)
-  after = forecast.seconds_left(changed)
-
-  var spoiled = List<Name>()
-  for at, shelf in oven.shelves {
-    name = shelf?.dish.name else continue
-    if is_spoiled(serving, name, waited + before[at], waited + after[at]) { spoiled.push(name) }
-  }
-
-  spoiled
-}
-
-// The same, if the oven is left shut for this long first.
-fn spoiled_after(seconds: Int, oven: Oven, serving: Serving, dish: Dish) -> List<Name> {
-  if oven.is_empty() or oven.set_for(dish).setting == oven.setting { return [] }
-
-  var future = oven.closed()
-  for _ in 0..seconds { future.tick() }
-  spoiled_now(future, Serving { ..serving, now: serving.now + seconds }, dish)
-}
 
 // A schedule, as its waiting trays are gone through in order of loading.
 type Review {
@@ -94,11 +60,7 @@ pub fn hold_back(
 
     at = pending[place]
     newcomer = schedule.slots[at]
-    waiting = schedule.slots[inside.size..]
-    spoiled = review.spoiled_inside(newcomer)
-      + inside.filter(slot => review.holds_up_follower(newcomer, slot, waiting))
-      + waiting.filter(slot => review.spoils_waiting(newcomer, slot, schedule))
-    if spoiled.max_by(slot => slot.to) is some(last) {
+    if review.spoiled_by(newcomer, schedule).max_by(slot => slot.to) is some(last) {
       _ = waits.get_or_insert(newcomer.dish.name, last.dish.name)
       schedule.postpone(at, last.makes_way_for(newcomer.dish))
     } else {
@@ -110,6 +72,24 @@ pub fn hold_back(
   waits
 }
 
+fn Review.spoiled_by(self, newcomer: Slot, schedule: Schedule) -> List<Slot> {
+  proved require lists_all(@inside, @oven) and @inside.size <= schedule.slots.size
+  claim if result.is_empty() and newcomer.from == 0 { is_harmless(@oven, @serving, newcomer.dish) }
+
+  waiting = schedule.slots[@inside.size..]
+  @spoiled_inside(newcomer)
+    + @inside.filter(slot => @seems_to_spoil_follower(newcomer, slot, waiting))
+    + waiting.filter(slot => {
+      @is_at_stake(newcomer, slot)
+        and (@seems_to_spoil_on_board(newcomer, slot)
+          or @seems_to_spoil_finish(newcomer, slot, schedule))
+    })
+}
+
+// ## Spoiling a tray that's inside
+
+// The forecast knows only of the trays inside, so it's the whole answer just for the first
+// newcomer.
 fn Review.spoiled_inside(self, newcomer: Slot) -> List<Slot> {
   proved require lists_all(@inside, @oven)
   claim if result.is_empty() and newcomer.from == 0 { is_harmless(@oven, @serving, newcomer.dish) }
@@ -117,28 +97,57 @@ fn Review.spoiled_inside(self, newcomer: Slot) -> List<Slot> {
   // A cook may load any of the trays that are due first, so each has to be harmless by itself.
   is_first = @earlier.size == @inside.size
   if newcomer.from == 0 {
-    names = spoiled_now(@oven, @serving, newcomer.dish)
-    spoiled = @inside.filter(slot => names.has(slot.dish.name))
-    prove if names.first() is some(name) {
-      any slot in spoiled { slot.dish.name == name }
-    }
-
+    spoiled = @exactly_spoiled_now(newcomer)
     if is_first or not spoiled.is_empty() { return spoiled }
   }
 
-  estimated = @inside.filter(slot => {
-    @spoils_on_entry(newcomer, slot, Outlook { setting: @oven.setting, done_in: slot.to })
-  })
-
-  // If it's the cook's next job, the check that it will face when it falls due can be made now.
+  // An estimate is quicker, so the forecast is asked about the next tray only if that finds no
+  // harm.
+  estimated = @inside.filter(slot => @seems_to_spoil_inside(newcomer, slot))
   is_next = is_first and @inside.all(slot => newcomer.from < slot.to)
-  if not is_next or not estimated.is_empty() { return estimated }
-  foreseen = spoiled_after(newcomer.from, @oven, @serving, newcomer.dish)
-  @inside.filter(slot => foreseen.has(slot.dish.name))
+  if is_next and estimated.is_empty() { @exactly_spoiled_when_due(newcomer) } else { estimated }
 }
 
-// A standby tray may slow one inside that's still in time, and so spoil the next.
-fn Review.holds_up_follower(self, newcomer: Slot, slot: Slot, waiting: [Slot]) -> Bool {
+// Case 1.
+fn Review.exactly_spoiled_now(self, newcomer: Slot) -> List<Slot> {
+  proved require lists_all(@inside, @oven)
+  claim if result.is_empty() { is_harmless(@oven, @serving, newcomer.dish) }
+
+  names = spoiling.spoiled_now(@oven, @serving, newcomer.dish)
+  spoiled = @inside.filter(slot => names.has(slot.dish.name))
+  prove if names.first() is some(name) {
+    any slot in spoiled { slot.dish.name == name }
+  }
+
+  spoiled
+}
+
+// Case 2. Nothing goes in or out before then, so the check that it will face can be made now.
+fn Review.exactly_spoiled_when_due(self, newcomer: Slot) -> List<Slot> {
+  names = spoiling.spoiled_after(newcomer.from, @oven, @serving, newcomer.dish)
+  @inside.filter(slot => names.has(slot.dish.name))
+}
+
+// Case 3.
+fn Review.seems_to_spoil_inside(self, newcomer: Slot, slot: Slot) -> Bool {
+  @spoils_outlook(newcomer, slot, Outlook { setting: @oven.setting, done_in: slot.to })
+}
+
+// Whether the board would show the slot's tray as spoiled once the newcomer was in beside it, if
+// that tray's outlook began as `start`. Cases 3, 5 and 6 all ask this.
+fn Review.spoils_outlook(self, newcomer: Slot, slot: Slot, start: Outlook) -> Bool {
+  time = newcomer.from
+  if not (slot.from <= time < slot.to) { return false }
+
+  before = start.at(time, slot, @earlier)
+  after = start.at(time, slot, @earlier + [newcomer])
+  is_spoiled(@serving, slot.dish.name, before.done_in, after.done_in)
+}
+
+// ## Spoiling a tray that's waiting
+
+// Case 4. The slot's tray is inside, and may well be in time itself. It's the one to wait for.
+fn Review.seems_to_spoil_follower(self, newcomer: Slot, slot: Slot, waiting: [Slot]) -> Bool {
   if @serving.has_time_for(newcomer.dish) or newcomer.from >= slot.to { return false }
 
   before = estimate.slot_inside_among(slot, @oven.setting, @earlier)
@@ -151,31 +160,35 @@ fn Review.holds_up_follower(self, newcomer: Slot, slot: Slot, waiting: [Slot]) -
   })
 }
 
-fn Review.spoils_waiting(self, newcomer: Slot, slot: Slot, schedule: Schedule) -> Bool {
-  name = slot.dish.name
-  if not slot.overlaps(newcomer.from, newcomer.to) or name == newcomer.dish.name { return false }
+// Cases 5 and 6 are about another tray that's in at the same time, and has a serving time.
+fn Review.is_at_stake(self, newcomer: Slot, slot: Slot) -> Bool {
+  slot.overlaps(newcomer.from, newcomer.to)
+    and slot.dish.name != newcomer.dish.name
+    and @serving.has_time_for(slot.dish)
+}
 
-  serve_in = @serving.serve_in(name) else return false
-  if @will_be_held_back(newcomer, slot) { return true }
+// Case 5. Once the slot's tray is inside, its `late` won't allow for any company that's still to
+// come or go, so case 1 would hold the newcomer back then. This goes by the outlook at best, which
+// leaves a close call until it can be made exactly.
+fn Review.seems_to_spoil_on_board(self, newcomer: Slot, slot: Slot) -> Bool {
+  @earlier.any(other => other.dish == slot.dish)
+    and @spoils_outlook(newcomer, slot, estimate.outlook_alone(slot).at_best())
+}
+
+// Case 6. A newcomer gives way to a tray that goes in first, and a standby one to any.
+fn Review.seems_to_spoil_finish(self, newcomer: Slot, slot: Slot, schedule: Schedule) -> Bool {
+  is_standby = not @serving.has_time_for(newcomer.dish)
+  if not is_standby and slot.from > newcomer.from { return false }
 
   // A waiting tray's times already allow for its company, so one that's in time is unharmed.
-  is_standby = not @serving.has_time_for(newcomer.dish)
-  gives_way = is_standby or slot.from <= newcomer.from
-  if not gives_way or @end_among(slot, schedule.slots) <= serve_in + max_added_late { return false }
+  name = slot.dish.name
+  if @serving.late(name, @end_among(slot, schedule.slots)) <= max_added_late { return false }
 
   // The trays that have a serving time have first call on any time that there is to spare.
   ahead = schedule.slots.filter(other => is_standby and @serving.has_time_for(other.dish))
   company = @earlier + ahead
   is_spoiled(@serving, name, @end_among(slot, company), @end_among(slot, company + [newcomer]))
-    or @spoils_on_entry(newcomer, slot, estimate.outlook_alone(slot))
-}
-
-// Once the slot's tray is inside, its `late` won't allow for any company that's still to come or
-// go. A close call is left until then, when it can be made exactly.
-fn Review.will_be_held_back(self, newcomer: Slot, slot: Slot) -> Bool {
-  if not @earlier.any(other => other.dish == slot.dish) { return false }
-  outlook = estimate.outlook_alone(slot)
-  @spoils_on_entry(newcomer, slot, Outlook { ..outlook, done_in: outlook.done_in - outlook_margin })
+    or @spoils_outlook(newcomer, slot, estimate.outlook_alone(slot))
 }
 
 // When a waiting tray would be done with this company, in place of what it had in the draft.
@@ -184,18 +197,9 @@ fn Review.end_among(self, slot: Slot, company: [Slot]) -> Int {
   slot.to - drafted + estimate.cooking_on_average(slot, company)
 }
 
-// Whether the board would show the slot's tray as spoiled once the newcomer was in beside it.
-fn Review.spoils_on_entry(self, newcomer: Slot, slot: Slot, start: Outlook) -> Bool {
-  time = newcomer.from
-  if not (slot.from <= time < slot.to) { return false }
-
-  before = start.at(time, slot, @earlier)
-  after = start.at(time, slot, @earlier + [newcomer])
-  is_spoiled(@serving, slot.dish.name, before.done_in, after.done_in)
-}
-
-// The last tray in a schedule `without` the standby trays that's spoiled in the `whole` one.
-pub fn last_spoiled(without: Schedule, whole: Schedule, serving: Serving) -> Slot? {
+// Case 7. The last tray in a schedule `without` the standby trays that's spoiled in the `whole`
+// one.
+pub fn last_spoiled_by_standby(without: Schedule, whole: Schedule, serving: Serving) -> Slot? {
   standby = whole.slots.filter(slot => not without.slots.any(other => other.dish == slot.dish))
   spoiled = without.slots.filter(slot => {
     end = whole.slot_of(slot.dish).to
@@ -206,16 +210,17 @@ pub fn last_spoiled(without: Schedule, whole: Schedule, serving: Serving) -> Slo
   spoiled.max_by(slot => slot.to)
 }
 
+// ## Starting early, so that no tray has to be held back
+
+// A risk is `likely` if the outlook shows it, and `possible` if the outlook at worst does. A head
+// start costs little, so it's given for any that's possible. Planning two dishes apart may make one
+// late, so that's tried only for a likely one.
+pub type Risk = likely | possible
+
 // The board's `late` supposes that the setting stays as a newcomer leaves it. So one that's planned
 // to share could still be held back when it falls due. Returns how much sooner the slot's tray has
-// to go in for the board to show it in time throughout, or none if there's no such risk, even with
-// an estimate that's `margin` too short.
-pub fn head_start(
-  slot: Slot,
-  slots: [Slot],
-  serving: Serving,
-  margin: Int = outlook_margin,
-) -> Int? {
+// to go in for the board to show it in time throughout, or none if there's no such risk.
+pub fn head_start(slot: Slot, slots: [Slot], serving: Serving, risk: Risk) -> Int? {
   serve_in = try serving.serve_in(slot.dish.name)
   if slot.to > serve_in { return none }
 
@@ -228,9 +233,12 @@ pub fn head_start(
 
     before = start.at(time, slot, company.filter(other => other.from < time))
     after = start.at(time, slot, company)
-    if not is_spoiled(serving, slot.dish.name, before.done_in, after.done_in + margin) {
-      return none
+    feared = match risk {
+      :likely => after
+      :possible => after.at_worst()
     }
+
+    if not is_spoiled(serving, slot.dish.name, before.done_in, feared.done_in) { return none }
 
     affordable =
       tray.time_left_after_change(slot.dish, serve_in - time, after.setting, before.setting)
@@ -241,22 +249,6 @@ pub fn head_start(
 }
 
 // ## What the claims mean
-
-// **Waiting.** Suppose that the door is opened now, and the dish goes in as soon as the air is cool
-// enough. Then its setting adds at most five minutes to the `late` of each tray inside. The number
-// is written out, so that changing the code's can't change the rule.
-pub spec fn is_harmless(oven: Oven, serving: Serving, dish: Dish) -> Bool {
-  if oven.cooled_for(dish) returns (cooled, waited)
-      and forecast.seconds_left(cooled.chilled_by(dish)) returns anyway
-      and forecast.seconds_left(cooled.chilled_by(dish).set_for(dish)) returns left {
-    every at in 0..shelf_count {
-      if oven.shelves[at] is some(tray) and serving.times.get(tray.dish.name) is some(time) {
-        serve_in = time - serving.now - waited
-        max(left[at] - serve_in, 0) <= max(anyway[at] - serve_in, 0) + 300
-      }
-    }
-  }
-}
 
 pub spec fn lists_all(inside: [Slot], oven: Oven) -> Bool {
   every shelf in oven.shelves {

@@ -8,6 +8,7 @@ import ./tray
 const loading_allowance = 60  // About how much cooking a dish loses as it goes in.
 pub const max_visit_allowance = 30
 const climate_samples = 8
+const outlook_error = 150  // How far out an outlook may be, since it leaves out the door.
 
 // ## Lengths
 // A *length* is how long to book a shelf for, and allows for loading and for the door. These differ
@@ -77,6 +78,10 @@ pub fn cooking_on_average(slot: Slot, company: [Slot]) -> Int {
 // When a tray would be done if the oven stayed at this setting, which is what the board supposes of
 // a tray that's inside.
 pub data Outlook { setting: Climate, done_in: Int }
+
+pub fn Outlook.at_best(self) -> Outlook { Outlook { ..self, done_in: @done_in - outlook_error } }
+
+pub fn Outlook.at_worst(self) -> Outlook { Outlook { ..self, done_in: @done_in + outlook_error } }
 
 // A waiting tray's outlook as it goes in, before any company is counted.
 pub fn outlook_alone(slot: Slot) -> Outlook {

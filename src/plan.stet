@@ -19,6 +19,7 @@ import ./freshness { Wish }
 import ./oven { cleaning_climate, Oven, shelf_count }
 import ./schedule { Schedule, Slot }
 import ./serving { Serving }
+import ./spoiling
 
 // Each step repeats until nothing changes, and nothing says that it ever comes to that, since
 // moving one dish changes the company of others. So each has a limit. A round of the first or the
@@ -144,7 +145,7 @@ pub spec fn is_safe(slots: [Slot], oven: Oven, seconds_left: [Int]) -> Bool {
 
 pub spec fn spoils_none_now(slots: [Slot], oven: Oven, serving: Serving) -> Bool {
   every slot in slots {
-    if slot.from == 0 { delay.is_harmless(oven, serving, slot.dish) }
+    if slot.from == 0 { spoiling.is_harmless(oven, serving, slot.dish) }
   }
 }
 

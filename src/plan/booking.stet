@@ -145,7 +145,7 @@ fn give_head_starts(jobs: [Job], draft: Schedule, serving: Serving) -> List<Job>
 
   jobs.map(job => {
     slot = draft.slot_of(job.dish)
-    lead = delay.head_start(slot, draft.slots, serving) else return job
+    lead = delay.head_start(slot, draft.slots, serving, :possible) else return job
     Job { ..job, ideal_start: job.ideal_start.map(start => min(start, slot.from - lead)) }
   })
 }

@@ -51,7 +51,7 @@ fn Plan.count_down(self, oven: Oven, inside: Schedule, serving: Serving) -> Sche
   schedule = book_promises(oven, inside, @promises, serving)
   due = schedule.slots[inside.slots.size..].filter(slot => slot.from == 0)
   if load_in <= 0 and due.is_empty() { return none }
-  if due.any(slot => not delay.spoiled_now(oven, serving, slot.dish).is_empty()) { return none }
+  if due.any(slot => not spoiling.spoiled_now(oven, serving, slot.dish).is_empty()) { return none }
   schedule
 }
 

@@ -26,7 +26,7 @@ fn choose_sequence(oven: Oven, inside: Schedule, orders: [Order], serving: Servi
   draft = book_jobs(oven, inside, jobs, serving)
   unslowed = draft.slots[inside.slots.size..].filter(slot => {
     serving.fresh_from(slot.dish) is some(soonest)
-      and delay.head_start(slot, draft.slots, serving, margin: 0) is some(lead)
+      and delay.head_start(slot, draft.slots, serving, :likely) is some(lead)
       and slot.to - lead < soonest
   })
 

@@ -23,7 +23,7 @@ fn decide_waits(
   for is_last_resort in [false, true] {
     invariant is_permutation(whole.jobs.map(job => job.dish), jobs.map(job => job.dish))
 
-    spoiled = delay.last_spoiled(scheduled.schedule, whole.schedule, serving) else break
+    spoiled = delay.last_spoiled_by_standby(scheduled.schedule, whole.schedule, serving) else break
     behind = standby.map(job => {
       awaited = scheduled.schedule.slots.filter(
         slot => is_last_resort or (slot.from < spoiled.to and narrows(job.dish, slot.dish))
