@@ -89,6 +89,6 @@
 
 ### Connections
 - A watcher's boards and replies come in order: a board shows every command answered before it.
-- A caller that's silent for an hour is disconnected, unless it's watching. A watcher that falls
-  behind skips to the latest board, and one that reads nothing for a minute is disconnected.
-  So is any caller that takes 30 seconds over a line, or closes its sending side.
+- A caller that's silent for an hour is disconnected, unless it's watching. So is a watcher that
+  reads nothing for a minute, and any caller that takes 30 seconds over a line, or closes its sending
+  side.

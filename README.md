@@ -1,49 +1,75 @@
 # Shared restaurant oven
 
-A TCP server that plays a six-shelf steam and convection oven for a kitchen display. It models the
-air and the center of each dish, says what can share the oven, corrects each timer for opened doors
-and cold trays, and says when to load the next tray so that it meets its serving time. If it's told
-how long a dish keeps, it plans by that, and watches the dish on the pass until it's sent.
+During dinner service, one oven holds many dishes and its door opens constantly. This TCP server plays
+a six-shelf steam and convection oven for a kitchen display. It models the air and the center of each
+dish, says what can share the oven, and corrects each timer for opened doors and cold trays. It also
+says when to load each tray, so that the dish is done for its serving time and still fresh.
 
-    stet build
-    tmp/main --listen 127.0.0.1:9000
-
-Add `--speed 60` to make a minute pass each second (up to 1000). There's no sign-in, so listen only
-where you trust every caller. Nothing is saved, and a restart gives a cold, empty oven.
+A tray waits on the *rack*, cooks in the oven, and may then wait on the *pass* until it's sent to the
+table. The *board* shows every tray and its times. The *plan* is the board's advice on when to load.
 
 ## A first service
 
-Connect with any line client, such as `nc 127.0.0.1 9000`, and type the lines that begin with `>`.
-Your times and temperatures will differ as the clock runs.
+Build the server and start it. With `--speed 10`, ten of the oven's seconds pass in each real one, so
+this service takes four minutes. The default speed is 1, and the most is 1000.
 
-    > add hen heat=160-190 humidity=20-60 thickness=30 probe=74 hold=2m
+    stet build
+    tmp/main --listen 127.0.0.1:9000 --speed 10
+
+There's no sign-in, so listen only where you trust every caller. Nothing is saved, and a restart gives
+a cold, empty oven.
+
+Connect with any line client, such as `nc 127.0.0.1 9000`, and type what follows each `>`. Order two
+dishes for one table, load each when its `load_in` is 0, and unload and send them when they're done.
+
+    > add gratin heat=160-200 humidity=0-40 thickness=35 time=25m keeps=30m
     ok
-    > add roots heat=160-220 humidity=0-60 thickness=20 time=15m
+    > add hen heat=160-190 humidity=20-60 thickness=30 probe=74 hold=2m keeps=30m
     ok
-    > add fish heat=70-90 humidity=80-100 thickness=20 probe=55 hold=30
-    ok
-    > serve 30m hen roots
+    > serve 40m gratin hen
     ok
     > next
-    ok tray=roots load_in=711
+    ok tray=gratin load_in=582
+    (582 of the oven's seconds pass)
+    > next
+    ok tray=gratin load_in=0
+    > open
+    ok
+    > load gratin
+    ok shelf=1 done_in=1728
+    > close
+    ok
+    > next
+    ok tray=hen load_in=712
+    (712 of the oven's seconds pass)
+    > next
+    ok tray=hen load_in=0
     > open
     ok
     > load hen
-    ok shelf=1 done_in=1104
-    > load fish
-    no no-climate: it can't share with hen
+    ok shelf=2 done_in=1046
     > close
     ok
-    > share
-    ok heat=160-190 humidity=20-60 free=5 trays=roots
-    > clean
-    no occupied: there's food on 1 shelf
+    (1046 of the oven's seconds pass)
     > status
-    ok lines=4
-    oven door=shut heat=18.9 humidity=0 set_heat=175 set_humidity=40
-    inside hen shelf=1 state=cooking center=4.0 hold=0/120 done_in=1104 serve_in=1800 late=0
-    waiting roots load_in=711 done_in=1800 serve_in=1800 late=0
-    waiting fish load_in=2050 done_in=2897
+    ok lines=3
+    oven door=shut heat=175.0 humidity=30 set_heat=175 set_humidity=30
+    inside gratin shelf=1 state=done center=98.0 done_in=0 serve_in=60 late=0 stale=0 fit_for=1772
+    inside hen shelf=2 state=done center=80.6 done_in=0 serve_in=60 late=0 stale=0 fit_for=1800
+    > open
+    ok
+    > unload gratin
+    ok state=done center=98.0
+    > unload hen
+    ok state=done center=80.6
+    > close
+    ok
+    > send gratin hen
+    ok
+
+Those numbers are for a cook who takes no time to type. The clock runs while you do, so your
+`load_in`, `done_in`, `serve_in`, `late`, `fit_for` and `center` will differ. Wait for as long as your
+own replies say, and if `status` still shows `state=cooking`, ask again before you open the door.
 
 ## Commands
 
@@ -84,8 +110,12 @@ waiting, it's an estimate. `late` is how far that falls after the serving time. 
 its `late` goes by the second at which it was done.
 
 A tray that goes in may change the setting, and so slow the others. The plan holds it back if that
-would add over five minutes to another's `late`, and its own times show the wait. That's only advice:
-`share` still lists it, and `load` still admits it.
+would add over five minutes to another's `late`, and its own times show the wait. The plan is only
+advice: `share` still lists that tray, and `load` takes any tray that the oven admits.
+
+While the door is shut and there's nothing to load or unload, the board's times count down. A tray
+that's due stays due if you change an order that's an hour or more clear of it. If you unload an
+unfinished tray, the rest are planned again. [NOTES.md](NOTES.md) has the plan's rules in full.
 
 ## When a table changes its mind
 
@@ -126,29 +156,60 @@ Many of those tables can't be served in time, as when one orders both a fish and
 with wide ranges, which slow or hurry each other a lot, do worse. In 6,000 such services, run once by
 hand, three dishes were over five minutes stale, and the worst was 12 minutes.
 
-## Where the board can still make a dish needlessly late
+## Known limits
 
-While the door is shut and there's nothing to load or unload, the board's times count down. A tray
-that's due stays due if you change an order that's an hour or more clear of it. Unloading an
-unfinished tray plans the rest again.
+The examples here use these dishes, with `keeps` and `serve` added as each says:
 
-But the plan comes from a short search, by estimates, so it can miss a way to have all in time. These
-are the worst cases known. Most involve a thick roast or beef, which a cool dish slows a lot.
+    add beef heat=110-180 humidity=0-50 thickness=80 probe=54 hold=10m
+    add crisps heat=100-110 humidity=0-20 thickness=10 time=20m start=20
+    add fish heat=70-90 humidity=80-100 thickness=20 probe=55 hold=30
+    add gratin heat=160-200 humidity=0-40 thickness=35 time=25m
+    add hen heat=160-190 humidity=20-60 thickness=30 probe=74 hold=2m
+    add meringue heat=100-110 humidity=0-20 thickness=30 time=90m start=20
+    add roast heat=110-220 humidity=0-40 thickness=80 probe=60 hold=5m
+    add rolls heat=190-230 humidity=0-50 thickness=25 time=8m start=20
+    add roots heat=160-220 humidity=0-60 thickness=20 time=15m
+    add souffle heat=180-190 humidity=0-20 thickness=40 time=12m start=20
 
-| What goes wrong | An example | How late |
-|-|-|-|
-| The plan misses a sequence that would work, and shows a dish late from the start | Rolls and a meringue (`keeps=2h`) and a roast (`keeps=30m`), all with `serve=110m`. The rolls could go first | The meringue, 94 minutes |
-| A tray is held back for another, whatever that costs it | With a fish inside, a roast and a meringue with `serve=105m`. The roast ends in time | The meringue, 91 minutes |
-| With no room for a head start, a tray that showed `late=0` is held back once the other is in | A roast and a gratin (`keeps=30m`) and a beef (`keeps=45m`), all with `serve=70m`. The beef could go first | The beef, 31 minutes |
-| A tray with no serving time changes what a crowded oven can share | Seven dishes for three tables, and a roast with no serving time | Crisps, 18 minutes |
-| A tray inside is supposed to stay as slow as it is now, so any new order may reshuffle those that aren't yet due | A meringue with `serve=105m`, and a fish, a souffle and a roast with `serve=170m`. Roots are added after 94 minutes | The fish, 15 minutes |
+### Following the board can make a dish needlessly late
 
-Eight or more trays that are held back can also keep a harmless one off a free shelf. With five roasts
-inside and eight meringues waiting, roots are told to wait 95 minutes. [REVIEWS.md](REVIEWS.md) has
-these dishes' fields.
+The plan comes from a short search, by estimates, so it can miss a way to have every dish in time.
+These are the worst cases known. Most involve a thick roast or beef, which a cool dish slows a lot.
 
-In 4,738 of those 6,000 services, the first board had every dish in time. Two of them still ended
-with a dish over five minutes late, and the worse by 35 minutes.
+- **The plan can miss a sequence that would work,** and show a dish late from the start. Add the rolls
+  and the meringue (`keeps=2h`) and the roast (`keeps=30m`), all with `serve=110m`. The meringue ends
+  94 minutes late, though the rolls could go first. Or add the beef (`keeps=45m`), the crisps
+  (`keeps=10m`) and the rolls (`keeps=2h`), all with `serve=85m`. The crisps end 20 minutes late,
+  though all three can be in time.
+- **A tray is held back for another, whatever that costs it.** With the fish inside, add the roast and
+  the meringue with `serve=105m`. The roast ends in time, and the meringue 91 minutes late.
+- **A tray that showed `late=0` can be held back once another is in,** if that one has no room to
+  start early. Add the roast and the gratin (`keeps=30m`) and the beef (`keeps=45m`), all with
+  `serve=70m`. The beef ends 31 minutes late, though it could go first.
+- **A tray with no serving time can change how a crowded service goes.** Add the fish and the meringue
+  (`keeps=2h`) and the roast (`keeps=10m`) with `serve=2h`, the rolls and the hen (`keeps=10m`) with
+  `serve=150m`, and more rolls (`keeps=30m`) and the beef (`keeps=2h`) with `serve=200m`. The first
+  board shows the meringue late, but it ends in time. If you also add a second roast with no serving
+  time, the meringue ends 172 minutes late.
+- **A new order can reshuffle the trays that aren't yet due,** because a tray inside is supposed to
+  stay as slow as it is now. Add the fish with `serve=170m`, the meringue with `serve=105m`, and the
+  souffle and the roast with `serve=170m`. After 94 minutes, add the roots with `keeps=30m serve=5h`.
+  The fish then ends 15 minutes late.
+- **Eight or more trays that are held back can keep a harmless one off a free shelf.** With five roasts
+  inside (`serve=70m`) and eight meringues waiting, the roots are told to wait 95 minutes.
+
+Of the 6,000 services above, 4,738 had every dish in time on the first board. Two of those still
+ended with a dish over five minutes late, and the worse by 35 minutes.
+
+### Other limits
+
+- **A done dish that's left inside goes on cooking, and can still be sent.** The beef with `keeps=45m`
+  is done at 61 °C. If it's left for 43 minutes more it reaches 85 °C, and `send` still accepts it.
+- **A mistyped `target` can finish a dish for good.** The hen is at 51 °C after 11 minutes. Then
+  `target hen 47` makes it done two minutes later, at 60 °C, and `target hen 74` gives
+  `no already-done`. The board never shows a target, so the slip is easy to miss.
+- **A watcher that falls behind first gets the old boards that its connection had buffered.** Only
+  then does it skip to the latest, and nothing on a board shows its age.
 
 ## What's proved
 
@@ -210,35 +271,38 @@ Nothing here proves that a cook who follows the plan gets a dish out on time, or
 
 ## What's only tested
 
-- That the door and a cold tray put a probed dish's finish back, in one ordinary case.
-- The exact rates of an open door and of a center, the choice of setting, and preheating.
-- How good the plan is, and its `done_in` for a waiting tray. In 150 simulated services from a menu
-  of ten, a cook who follows it gets every dish out within five minutes of the first estimate. An
-  extreme dish that's cooked alone is within five minutes and 1%. In services of any dishes that
-  `add` accepts, the cook always finishes, but no test limits how late. Where trays change each
-  other's climate a lot, an estimate can be ten minutes out, and over an hour for extreme dishes.
-  It isn't always the best possible plan.
-- That a tray which has left holds no other back, that time alone never takes a dish from `late=0` to
-  over five minutes late, and that a tray that's due keeps its turn. Each is tried in generated services.
-- That a waiting tray's times are revised when others go in or out, and that a dish which would be
+Tests check each of these, and no proof covers them.
+
+- **The model.** An open door and a center change at their exact rates, the oven chooses its setting,
+  and an empty one preheats. In one ordinary case, the door and a cold tray put a probed dish's finish
+  back.
+- **Estimates.** In 150 simulated services from a menu of ten, a cook who follows the plan gets every
+  dish out within five minutes of the first estimate. An extreme dish that's cooked alone is within
+  five minutes and 1%. In services of any dishes that `add` accepts, the cook always finishes, but no
+  test limits how late. Where trays change each other's climate a lot, an estimate can be ten minutes
+  out, and over an hour for extreme dishes. The plan isn't always the best possible one.
+- **A steady board.** In generated services, a tray that has left holds no other back, time alone
+  never takes a dish from `late=0` to over five minutes late, and a tray that's due keeps its turn.
+- **Revising.** A waiting tray's times are revised when others go in or out, and a dish that would be
   late takes an earlier gap.
-- Which trays are held back, apart from those that are due now, and for how long: that a tray waits
-  only if it would do harm, that it gives way to trays that aren't in yet, and that dishes which are
-  in time still share. These go by estimates, so a tray that was planned to share may yet be held
-  back once the other is inside, by as long as that one takes.
-- Which dishes are cooked early when some don't keep, and how stale and late they really come out. In
-  500 services that are built so that all can be fresh and in time, the plan finds a way. Its search
-  is short, and shorter with over 35 trays, so it can miss one.
-- That the old commands answer as they did while no dish has `keeps` and `target` isn't used, apart
-  from the plan's advice and preheating, in 40 generated services.
-- Which reason a refused `target` gives, and that a waiting tray with a new target is planned as if it
-  had been added with it.
-- The values of `serve_in`, `late`, `stale` and `fit_for` that the board shows, the order of the pass,
-  and the reply to `share`.
-- Parsing, the wording of replies, the real clock, watching, and callers who act at the same time.
+- **Holding back.** A tray waits only if it would do harm, it gives way to trays that aren't in yet,
+  and dishes that are in time still share. Except for a tray that's due now, these mostly go by
+  estimates. So a tray that was planned to share may yet be held back once the other is inside, by as
+  long as that one takes.
+- **Cooking early.** The dishes that can wait are the ones to go early, and dishes come out as stale
+  and as late as the table above says. In 500 services that are built so that all can be fresh and in
+  time, the plan finds a way. Its search is short, and shorter with over 35 trays, so it can miss one.
+- **Targets.** A refused `target` gives the right reason, and a waiting tray with a new target is
+  planned as if it had been added with it.
+- **The board.** It shows the right `serve_in`, `late`, `stale` and `fit_for`, and has the pass in
+  order. `share` names the right trays.
+- **The server.** It parses commands, words its replies, follows the real clock, sends boards to
+  watchers, and keeps its rules when callers act at the same time.
 
 ## What's checked as it runs
 
-- The range of every number in a command, and that a dish can finish at its lowest heat.
-- Indexes and overflow, and the few assumptions that are written as a `panic`. If one failed in a
-  command, it would end that caller's connection and leave the kitchen as it was.
+- Every number in a command has to be in range, and a dish has to be able to finish at its lowest heat.
+- Indexes, overflow and the few assumptions that are written as a `panic` are checked on every call.
+  If one failed in a command, it would end that caller's connection and leave the kitchen as it was.
+
+To run the proofs and the tests, use `stet prove --thorough` and `stet test --thorough --scripts`.

@@ -41,7 +41,7 @@ pub fn handle_connection(edit connection: listener.Connection) {
   }
 }
 
-// A watcher that falls behind skips to the latest board.
+// A watcher that falls behind gets what its connection has buffered, and then the latest board.
 fn send_new_board(edit connection: listener.Connection, edit last_board: Int?) {
   if last_board is some(number) and number != state.latest_number() {
     posting = state.latest_posting()
