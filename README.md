@@ -50,7 +50,12 @@ dishes for one table, load each when its `load_in` is 0, and unload and send the
     ok shelf=2 done_in=1046
     > close
     ok
-    (1046 of the oven's seconds pass)
+    > status
+    ok lines=3
+    oven door=shut heat=168.2 humidity=20 set_heat=175 set_humidity=30
+    inside gratin shelf=1 state=cooking center=49.3 timer=484/1500 done_in=1018 serve_in=1106 late=0 stale=0
+    inside hen shelf=2 state=cooking center=4.0 hold=0/120 done_in=1046 serve_in=1106 late=0 stale=0
+    (1046 of the oven's seconds pass, which is the later `done_in`)
     > status
     ok lines=3
     oven door=shut heat=175.0 humidity=30 set_heat=175 set_humidity=30
@@ -67,9 +72,9 @@ dishes for one table, load each when its `load_in` is 0, and unload and send the
     > send gratin hen
     ok
 
-Those numbers are for a cook who takes no time to type. The clock runs while you do, so your
-`load_in`, `done_in`, `serve_in`, `late`, `fit_for` and `center` will differ. Wait for as long as your
-own replies say, and if `status` still shows `state=cooking`, ask again before you open the door.
+Those numbers are for a cook who takes no time to type. The clock runs while you do, so your times
+will differ: `load_in`, `done_in`, `serve_in`, `late`, `fit_for` and `timer`. So will the readings of
+`heat`, `humidity` and `center`. Wait for as long as your own replies say.
 
 ## Commands
 
